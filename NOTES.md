@@ -1,0 +1,18 @@
+# Open questions
+- **How long does input that fails to convert stay?** The spec gives no end. Here it stays through
+  all editing and through losing focus, and gives way only to a change that begins after that, or
+  to `refresh`. Otherwise an abandoned typo would keep its endpoint out of step for good.
+- **What if input can be read, but another endpoint can't show it?** Here that also "fails to
+  convert", and changes nothing else. A conversion that would rather show its nearest value can.
+- **May an echo cause a write?** If a write crosses with a change made at the same endpoint, its
+  echo shows that the older value won there. Here the current value is then sent back, once. That
+  finishes the current change, and doesn't start one.
+
+# Rules that must always hold
+1. One edit causes at most one write to each other endpoint, however late that write is sent.
+2. A recognized echo never starts a new change, even when rounding altered it.
+3. Nothing overwrites what I'm typing. Only the program's own `refresh` writes to an endpoint that
+   has focus.
+4. Input that fails to convert stays where I typed it, and changes nothing else.
+5. No update is forgotten. Every endpoint is given the current value, unless it has focus or holds
+   input that failed to convert.
