@@ -39,6 +39,12 @@ pub type Verdict =
 
 pub data Outcome<Form: Equal + Copy + Owned> { verdict: Verdict, writes: List<Write<Form>> = [] }
 
+pub type Status =
+  | in_step    // It shows the value, as nearly as it can.
+  | unwritten  // It was linked, and hasn't been given the value yet.
+  | held       // An update is waiting for it to lose focus.
+  | invalid    // It holds input that failed to convert.
+
 pub data CantShow { endpoint: Endpoint }
 
 CantShow is Shown {
@@ -87,6 +93,31 @@ pub fn Binding.edited(edit self, endpoint: Endpoint, take input: Form) -> Outcom
   Outcome { verdict: :changed, writes: @all_due_writes() }
 }
 
+// Reports that someone has begun to edit an endpoint. Its updates are held until it's blurred.
+// Several endpoints can have focus at once.
+pub fn Binding.focused(edit self, endpoint: Endpoint) { @mirrors[endpoint.index].set_focus(true) }
+
+// Reports that the editing has ended, and returns the newest update that was held, if any. Input
+// that failed to convert is left where it is.
+pub fn Binding.blurred(edit self, endpoint: Endpoint) -> List<Write<Form>> {
+  @mirrors[endpoint.index].set_focus(false)
+  @due_writes(endpoint)
+}
+
+// Writes the current value to one endpoint, whatever it holds and even if it has focus. Use it for
+// the Escape key, a new endpoint or a device that has reconnected. It doesn't begin a change.
+pub fn Binding.refresh(edit self, endpoint: Endpoint) -> List<Write<Form>> { [@write(endpoint)] }
+
+pub fn Binding.status(self, endpoint: Endpoint) -> Status {
+  mirror = @mirrors[endpoint.index]
+  if mirror.has_focus and mirror.is_behind() { return :held }
+  match mirror.content {
+    :unknown => :unwritten
+    :rejected => :invalid
+    :entered(_) | :showing(_) => :in_step
+  }
+}
+
 fn Binding.begin_change(edit self, take value: Value, origin: Origin) fails CantShow {
   // Every conversion comes before any edit, so that a failure changes nothing.
   var forms = List<Form>()
@@ -102,11 +133,18 @@ fn Binding.begin_change(edit self, take value: Value, origin: Origin) fails Cant
 fn Binding.all_due_writes(edit self) -> List<Write<Form>> {
   var writes = List<Write<Form>>()
   for index in 0..@mirrors.size {
-    edit mirror = @mirrors[index]
-    if not mirror.is_behind() { continue }
-    mirror.write()
-    writes.push(Write { to: Endpoint { index }, form: mirror.wanted, change: @change })
+    if @mirrors[index].is_due() { writes.push(@write(Endpoint { index })) }
   }
 
   writes
+}
+
+fn Binding.due_writes(edit self, endpoint: Endpoint) -> List<Write<Form>> {
+  if @mirrors[endpoint.index].is_due() { [@write(endpoint)] } else { [] }
+}
+
+fn Binding.write(edit self, endpoint: Endpoint) -> Write<Form> {
+  edit mirror = @mirrors[endpoint.index]
+  mirror.write()
+  Write { to: endpoint, form: mirror.wanted, change: @change }
 }

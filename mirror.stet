@@ -12,6 +12,7 @@ pub type Mirror<Form: Equal + Copy + Owned> {
   // The current value, in this endpoint's form.
   pub readonly wanted: Form,
   pub readonly content: Content<Form> = :unknown,
+  pub readonly has_focus: Bool = false,
 }
 
 pub fn Mirror.new(take wanted: Form) -> Mirror<Form> { Mirror { wanted } }
@@ -21,7 +22,7 @@ pub fn Mirror.follow(edit self, take wanted: Form) {
   @wanted = wanted
   match @content {
     :entered(form) => @content = :showing(form)
-    :rejected => @content = :unknown
+    :rejected => if not @has_focus { @content = :unknown }
     :unknown | :showing(_) => {}
   }
 }
@@ -31,6 +32,8 @@ pub fn Mirror.enter(edit self, take input: Form) { @content = :entered(input) }
 
 pub fn Mirror.reject(edit self) { @content = :rejected }
 
+pub fn Mirror.set_focus(edit self, has_focus: Bool) { @has_focus = has_focus }
+
 // Whether a write is needed to bring the endpoint in step.
 pub fn Mirror.is_behind(self) -> Bool {
   match @content {
@@ -39,6 +42,8 @@ pub fn Mirror.is_behind(self) -> Bool {
     :showing(form) => form != @wanted
   }
 }
+
+pub fn Mirror.is_due(self) -> Bool { @is_behind() and not @has_focus }
 
 // Records that the wanted form is being sent.
 pub fn Mirror.write(edit self) { @content = :showing(@wanted) }
