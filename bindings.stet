@@ -8,11 +8,14 @@
 pub module
 
 import ./mirror { Mirror }
+import ./outbox { Outbox }
 
 // One of the places that show the value. Use it only with the binding that it came from.
 pub type Endpoint { index: Size }
 
 Endpoint is Equal
+
+pub type Echoes = outbox.Echoes
 
 // How an endpoint is joined to the value. Form is what endpoints show. If they show different
 // types, make it a variant with a case for each.
@@ -21,7 +24,15 @@ pub data Link<Value: Copy + Owned, Form: Equal + Copy + Owned> {
   to_form: fn(Value) -> Form?,
   // Returns none for input that isn't a valid value.
   to_value: fn(Form) -> Value?,
+  echoes: Echoes,
+  // Whether a report could be what the endpoint made of a write. If the endpoint rounds, this has
+  // to allow for it, but a real change that passes this test can be taken for an echo.
+  is_echo: fn(written: Form, report: Form) -> Bool = is_same,
+  // How long each write is expected to echo for. Make it longer than the slowest reply.
+  echo_timeout: Duration = 10s,
 }
+
+fn is_same<Form: Equal>(written: Form, report: Form) -> Bool { written == report }
 
 pub type Origin = program | endpoint(Endpoint)
 
@@ -29,21 +40,31 @@ pub type Origin = program | endpoint(Endpoint)
 pub data Change { number: Int, origin: Origin }
 
 // An update for you to send. An endpoint's writes have to be applied in the order they're returned.
-pub data Write<Form: Equal + Copy + Owned> { to: Endpoint, form: Form, change: Change }
+pub data Write<Form: Equal + Copy + Owned> {
+  to: Endpoint,
+  form: Form,
+  // Each endpoint's writes are numbered from 1.
+  number: Int,
+  change: Change,
+}
 
 // What the binding made of a report.
 pub type Verdict =
   | changed               // It began a new change.
+  | echo(Int)             // It was the echo of the write with that number.
+  | repeat                // The endpoint was already known to show it.
   | unreadable            // The endpoint's to_value refused it.
   | unshowable(Endpoint)  // That endpoint's to_form refused its value.
 
 pub data Outcome<Form: Equal + Copy + Owned> { verdict: Verdict, writes: List<Write<Form>> = [] }
 
 pub type Status =
-  | in_step    // It shows the value, as nearly as it can.
-  | unwritten  // It was linked, and hasn't been given the value yet.
-  | held       // An update is waiting for it to lose focus.
-  | invalid    // It holds input that failed to convert.
+  | in_step        // It shows the value, as nearly as it can.
+  | unwritten      // It was linked, and hasn't been given the value yet.
+  | held           // An update is waiting for it to lose focus.
+  | awaiting_echo  // It has been sent the value, and should answer soon.
+  | unconfirmed    // That write has timed out, so what it shows is unknown.
+  | invalid        // It holds input that failed to convert.
 
 pub data CantShow { endpoint: Endpoint }
 
@@ -66,31 +87,55 @@ pub fn Binding.new(take value: Value) -> Binding<Value, Form> { Binding { value 
 pub fn Binding.link(edit self, take link: Link<Value, Form>) -> Endpoint fails CantShow {
   endpoint = Endpoint { index: @mirrors.size }
   wanted = link.to_form(@value) else fail CantShow { endpoint }
+  @mirrors.push(Mirror.new(wanted, Outbox.new(link.echoes, link.is_echo, link.echo_timeout)))
   @links.push(link)
-  @mirrors.push(Mirror.new(wanted))
   endpoint
 }
 
 // Changes the value from the program itself. If some endpoint can't show it, nothing changes.
-pub fn Binding.set(edit self, take value: Value) -> List<Write<Form>> fails CantShow {
+pub fn Binding.set(edit self, take value: Value, now: MonotonicTime) -> List<Write<Form>>
+    fails CantShow {
   @begin_change(value, :program)
-  @all_due_writes()
+  @all_due_writes(now)
 }
 
-// Reports that someone changed what an endpoint shows.
-pub fn Binding.edited(edit self, endpoint: Endpoint, take input: Form) -> Outcome<Form> {
+// Reports that someone changed what an endpoint shows. This is never taken for an echo.
+pub fn Binding.edited(
+  edit self,
+  endpoint: Endpoint,
+  take input: Form,
+  now: MonotonicTime,
+) -> Outcome<Form> {
   value = @links[endpoint.index].to_value(input) else {
-    @mirrors[endpoint.index].reject()
+    @mirrors[endpoint.index].reject(input)
     return Outcome { verdict: :unreadable }
   }
 
   @begin_change(value, :endpoint(endpoint)) catch e {
-    @mirrors[endpoint.index].reject()
+    @mirrors[endpoint.index].reject(input)
     return Outcome { verdict: :unshowable(e.endpoint) }
   }
 
   @mirrors[endpoint.index].enter(input)
-  Outcome { verdict: :changed, writes: @all_due_writes() }
+  Outcome { verdict: :changed, writes: @all_due_writes(now) }
+}
+
+// Reports a notification, which may be the echo of a write or a change made at the endpoint. Unless
+// it's an echo or a repeat, it counts as an edit.
+pub fn Binding.notified(
+  edit self,
+  endpoint: Endpoint,
+  take report: Form,
+  now: MonotonicTime,
+) -> Outcome<Form> {
+  edit mirror = @mirrors[endpoint.index]
+  if mirror.recognize(report, now) is some(number) {
+    mirror.hear_echo(number, report)
+    return Outcome { verdict: :echo(number) }
+  }
+
+  if mirror.is_repeat(report, now) { return Outcome { verdict: :repeat } }
+  @edited(endpoint, report, now)
 }
 
 // Reports that someone has begun to edit an endpoint. Its updates are held until it's blurred.
@@ -99,23 +144,34 @@ pub fn Binding.focused(edit self, endpoint: Endpoint) { @mirrors[endpoint.index]
 
 // Reports that the editing has ended, and returns the newest update that was held, if any. Input
 // that failed to convert is left where it is.
-pub fn Binding.blurred(edit self, endpoint: Endpoint) -> List<Write<Form>> {
+pub fn Binding.blurred(edit self, endpoint: Endpoint, now: MonotonicTime) -> List<Write<Form>> {
   @mirrors[endpoint.index].set_focus(false)
-  @due_writes(endpoint)
+  @due_writes(endpoint, now)
 }
 
 // Writes the current value to one endpoint, whatever it holds and even if it has focus. Use it for
 // the Escape key, a new endpoint or a device that has reconnected. It doesn't begin a change.
-pub fn Binding.refresh(edit self, endpoint: Endpoint) -> List<Write<Form>> { [@write(endpoint)] }
+pub fn Binding.refresh(edit self, endpoint: Endpoint, now: MonotonicTime) -> List<Write<Form>> {
+  [@write(endpoint, now)]
+}
 
-pub fn Binding.status(self, endpoint: Endpoint) -> Status {
+pub fn Binding.status(self, endpoint: Endpoint, now: MonotonicTime) -> Status {
   mirror = @mirrors[endpoint.index]
-  if mirror.has_focus and mirror.is_behind() { return :held }
+  if mirror.has_focus and mirror.is_behind(now) { return :held }
   match mirror.content {
     :unknown => :unwritten
     :rejected => :invalid
+    :sent(_) => if mirror.is_unconfirmed(now) { :unconfirmed } else { :awaiting_echo }
     :entered(_) | :showing(_) => :in_step
   }
+}
+
+// Returns what an endpoint was last known to show, which includes input that failed to convert.
+pub fn Binding.last_seen(self, endpoint: Endpoint) -> Form? { @mirrors[endpoint.index].last_seen }
+
+// Returns the numbers of an endpoint's writes that have neither echoed nor timed out.
+pub fn Binding.awaited_echoes(self, endpoint: Endpoint, now: MonotonicTime) -> List<Int> {
+  @mirrors[endpoint.index].outbox.awaited(now)
 }
 
 fn Binding.begin_change(edit self, take value: Value, origin: Origin) fails CantShow {
@@ -130,21 +186,21 @@ fn Binding.begin_change(edit self, take value: Value, origin: Origin) fails Cant
   for index, form in take forms { @mirrors[index].follow(form) }
 }
 
-fn Binding.all_due_writes(edit self) -> List<Write<Form>> {
+fn Binding.all_due_writes(edit self, now: MonotonicTime) -> List<Write<Form>> {
   var writes = List<Write<Form>>()
   for index in 0..@mirrors.size {
-    if @mirrors[index].is_due() { writes.push(@write(Endpoint { index })) }
+    if @mirrors[index].is_due(now) { writes.push(@write(Endpoint { index }, now)) }
   }
 
   writes
 }
 
-fn Binding.due_writes(edit self, endpoint: Endpoint) -> List<Write<Form>> {
-  if @mirrors[endpoint.index].is_due() { [@write(endpoint)] } else { [] }
+fn Binding.due_writes(edit self, endpoint: Endpoint, now: MonotonicTime) -> List<Write<Form>> {
+  if @mirrors[endpoint.index].is_due(now) { [@write(endpoint, now)] } else { [] }
 }
 
-fn Binding.write(edit self, endpoint: Endpoint) -> Write<Form> {
+fn Binding.write(edit self, endpoint: Endpoint, now: MonotonicTime) -> Write<Form> {
   edit mirror = @mirrors[endpoint.index]
-  mirror.write()
-  Write { to: endpoint, form: mirror.wanted, change: @change }
+  mirror.write(now)
+  Write { to: endpoint, form: mirror.wanted, number: mirror.outbox.sent, change: @change }
 }

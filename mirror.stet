@@ -1,11 +1,14 @@
 // What a binding knows about one endpoint, and the decision to write to it. Everything here is in
 // the endpoint's own form, so this module never sees the shared value or a conversion.
 
+import ./outbox { Outbox }
+
 // What the endpoint holds, as far as the binding can tell.
 pub type Content<Form: Equal + Copy + Owned> =
   | unknown
   | entered(Form)  // Its own input, which began the current change.
   | rejected       // Its own input, which failed to convert.
+  | sent(Form)     // The newest write, which hasn't echoed yet.
   | showing(Form)
 
 pub type Mirror<Form: Equal + Copy + Owned> {
@@ -13,37 +16,90 @@ pub type Mirror<Form: Equal + Copy + Owned> {
   pub readonly wanted: Form,
   pub readonly content: Content<Form> = :unknown,
   pub readonly has_focus: Bool = false,
+  // Whether it has been sent a write since the current change began.
+  pub readonly is_written: Bool = false,
+  // What it was last known to show. Unlike the content, this doesn't count writes on their way.
+  pub readonly last_seen: Form? = none,
+  pub readonly outbox: Outbox<Form>,
 }
 
-pub fn Mirror.new(take wanted: Form) -> Mirror<Form> { Mirror { wanted } }
+pub fn Mirror.new(take wanted: Form, take outbox: Outbox<Form>) -> Mirror<Form> {
+  Mirror { wanted, outbox }
+}
 
 // Begins a change that came from somewhere else.
 pub fn Mirror.follow(edit self, take wanted: Form) {
   @wanted = wanted
+  @is_written = false
   match @content {
     :entered(form) => @content = :showing(form)
     :rejected => if not @has_focus { @content = :unknown }
-    :unknown | :showing(_) => {}
+    :unknown | :sent(_) | :showing(_) => {}
   }
 }
 
 // Records that the current change began with this input.
-pub fn Mirror.enter(edit self, take input: Form) { @content = :entered(input) }
+pub fn Mirror.enter(edit self, take input: Form) {
+  @last_seen = input
+  @content = :entered(input)
+}
 
-pub fn Mirror.reject(edit self) { @content = :rejected }
+pub fn Mirror.reject(edit self, take input: Form) {
+  @last_seen = input
+  @content = :rejected
+}
 
 pub fn Mirror.set_focus(edit self, has_focus: Bool) { @has_focus = has_focus }
 
-// Whether a write is needed to bring the endpoint in step.
-pub fn Mirror.is_behind(self) -> Bool {
+// Whether the current change still owes the endpoint its one write.
+pub fn Mirror.is_behind(self, now: MonotonicTime) -> Bool {
+  if @is_written { return false }
   match @content {
     :unknown => true
     :entered(_) | :rejected => false
+    :sent(form) => form != @wanted or @outbox.is_overdue(now)
     :showing(form) => form != @wanted
   }
 }
 
-pub fn Mirror.is_due(self) -> Bool { @is_behind() and not @has_focus }
+pub fn Mirror.is_due(self, now: MonotonicTime) -> Bool { @is_behind(now) and not @has_focus }
 
 // Records that the wanted form is being sent.
-pub fn Mirror.write(edit self) { @content = :showing(@wanted) }
+pub fn Mirror.write(edit self, now: MonotonicTime) {
+  @is_written = true
+  @outbox.send(@wanted, now)
+  if @outbox.echoes is :silent {
+    @last_seen = @wanted
+    @content = :showing(@wanted)
+  } else {
+    @content = :sent(@wanted)
+  }
+}
+
+// Returns the number of the write that a report is the echo of.
+pub fn Mirror.recognize(self, report: Form, now: MonotonicTime) -> Int? {
+  is_repeat = @is_repeat(report, now)
+  @outbox.recognize(report, now, is_repeat, is_newest_current: @content is :sent(_))
+}
+
+// Whether a report says nothing new. After a write has timed out, the same report is news, since it
+// shows that the write didn't take.
+pub fn Mirror.is_repeat(self, report: Form, now: MonotonicTime) -> Bool {
+  @last_seen == some(report) and not @is_unconfirmed(now)
+}
+
+pub fn Mirror.is_unconfirmed(self, now: MonotonicTime) -> Bool {
+  @content is :sent(_) and @outbox.is_overdue(now)
+}
+
+// Records that a write has echoed, and what the endpoint made of it.
+pub fn Mirror.hear_echo(edit self, number: Int, take report: Form) {
+  is_overtaken = number <= @outbox.applied
+  @outbox.settle(number)
+  if is_overtaken { return }
+
+  if @content is :sent(form) {
+    @last_seen = report
+    if number == @outbox.sent { @content = :showing(form) }
+  }
+}

@@ -1,5 +1,5 @@
 // The binding that most tests use: a volume in tenths of a percent, shown in three places.
-import bindings { Binding, Endpoint, Link, Write }
+import bindings { Binding, Echoes, Endpoint, Link, Write }
 
 pub type Reading = slider(Int) | text(Text) | amp(Int)
 
@@ -23,17 +23,35 @@ fn to_tenths(reading: Reading) -> Int? {
   }
 }
 
-pub fn slider_link() -> Link<Int, Reading> { Link { to_form: to_slider, to_value: to_tenths } }
-pub fn box_link() -> Link<Int, Reading> { Link { to_form: to_text, to_value: to_tenths } }
-pub fn amp_link() -> Link<Int, Reading> { Link { to_form: to_amp, to_value: to_tenths } }
+// The amplifier only has steps of 5%, and takes the nearest.
+pub fn amp_step(percent: Int) -> Int { (percent + 2) / 5 * 5 }
 
-// Returns a panel on which everything shows 20%.
-pub fn new_panel() -> Panel {
+fn is_amp_echo(written: Reading, report: Reading) -> Bool {
+  written is :amp(percent) and report == :amp(amp_step(percent))
+}
+
+pub fn slider_link() -> Link<Int, Reading> {
+  Link { to_form: to_slider, to_value: to_tenths, echoes: :silent }
+}
+
+pub fn box_link(echoes: Echoes = :silent) -> Link<Int, Reading> {
+  Link { to_form: to_text, to_value: to_tenths, echoes }
+}
+
+pub fn amp_link(echoes: Echoes = :in_order) -> Link<Int, Reading> {
+  Link { to_form: to_amp, to_value: to_tenths, echoes, is_echo: is_amp_echo, echo_timeout: 2s }
+}
+
+pub fn now() -> MonotonicTime { Clock.monotonic() }
+
+// Returns a panel on which everything shows 20%. Write 1 to the amplifier has already echoed.
+pub fn new_panel(amp_echoes: Echoes = :in_order) -> Panel {
   var volume = Binding<Int, Reading>.new(200)
   slider = volume.link(slider_link())
   box = volume.link(box_link())
-  amp = volume.link(amp_link())
-  _ = volume.set(200)
+  amp = volume.link(amp_link(amp_echoes))
+  _ = volume.set(200, now())
+  _ = volume.notified(amp, :amp(20), now())
   Panel { volume, slider, box, amp }
 }
 

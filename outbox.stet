@@ -1,0 +1,101 @@
+// The writes to one endpoint that are still expected to echo back.
+
+// How an endpoint answers writes.
+pub type Echoes =
+  | silent     // It never reports them.
+  | in_order   // It reports them in the order they were sent, and may skip some.
+  | any_order  // Its reports of them can overtake each other.
+
+type Expected<Form: Equal + Copy + Owned> { number: Int, form: Form, deadline: MonotonicTime }
+
+pub type Outbox<Form: Equal + Copy + Owned> {
+  pub readonly echoes: Echoes,
+  is_echo: fn(Form, Form) -> Bool,
+  timeout: Duration,
+  // Writes are numbered from 1. These are the newest that was sent, and the newest that's known to
+  // have been applied.
+  pub readonly sent: Int = 0,
+  pub readonly applied: Int = 0,
+  // The oldest is first.
+  expected: Deque<Expected<Form>> = Deque(),
+}
+
+pub fn Outbox.new(
+  echoes: Echoes,
+  take is_echo: fn(Form, Form) -> Bool,
+  timeout: Duration,
+) -> Outbox<Form> {
+  Outbox { echoes, is_echo, timeout }
+}
+
+pub fn Outbox.send(edit self, take form: Form, now: MonotonicTime) {
+  @sent += 1
+  if @echoes is :silent {
+    @applied = @sent
+    return
+  }
+
+  // Without this, the queue of an endpoint that has stopped answering would grow forever.
+  while @expected.first() is some(oldest) and oldest.deadline <= now {
+    decreases @expected.size
+
+    @expected.pop_front()
+  }
+
+  @expected.push_back(Expected { number: @sent, form, deadline: now + @timeout })
+}
+
+// Returns the number of the write that a report is the echo of. `is_repeat` says that the
+// endpoint's last report was the same. `is_newest_current` says that it hasn't changed since the
+// newest write.
+pub fn Outbox.recognize(
+  self,
+  report: Form,
+  now: MonotonicTime,
+  is_repeat: Bool,
+  is_newest_current: Bool,
+) -> Int? {
+  for write in @expected {
+    // The newest write doesn't time out, since a report that matches it is in step anyway.
+    if write.deadline <= now and not (write.number == @sent and is_newest_current) { continue }
+    if @is_echo(write.form, report) { return write.number }
+
+    // A repeat is likelier to be a status report than an echo that skipped some writes. Taking it
+    // for one would drop those writes, and their echoes would then begin changes.
+    if is_repeat and @echoes is :in_order { break }
+  }
+
+  none
+}
+
+// Records a write's echo.
+pub fn Outbox.settle(edit self, number: Int) {
+  @applied = max(@applied, number)
+  if @echoes is :in_order {
+    while @expected.first() is some(oldest) and oldest.number <= number {
+      decreases @expected.size
+
+      @expected.pop_front()
+    }
+  } else if @position_of(number) is some(position) {
+    @expected.remove(position)
+  }
+}
+
+fn Outbox.position_of(self, number: Int) -> Int? {
+  for position, write in @expected {
+    if write.number == number { return position }
+  }
+
+  none
+}
+
+// Returns the numbers of the writes that have neither echoed nor timed out.
+pub fn Outbox.awaited(self, now: MonotonicTime) -> List<Int> {
+  @expected.filter_map(write => if now < write.deadline { write.number } else { none })
+}
+
+// Whether the newest write has timed out with no echo.
+pub fn Outbox.is_overdue(self, now: MonotonicTime) -> Bool {
+  @applied < @sent and @expected.last() is some(newest) and newest.deadline <= now
+}

@@ -1,0 +1,112 @@
+import bindings { Binding, Outcome, Verdict }
+import ./panel { Panel, Reading, box_link, forms, new_panel, now }
+
+fn Panel.drag(edit self, percents: [Int]) {
+  for percent in percents { _ = @volume.edited(@slider, :slider(percent), now()) }
+}
+
+fn Panel.hear(edit self, percent: Int, after: Duration = 0s) -> Verdict {
+  @volume.notified(@amp, :amp(percent), now() + after).verdict
+}
+
+test "an echo that rounding altered starts nothing" {
+  var panel = new_panel()
+  _ = panel.volume.edited(panel.box, :text("43.3"), now())
+  expect panel.volume.status(panel.amp, now()) == :awaiting_echo
+  expect panel.volume.notified(panel.amp, :amp(45), now()) == Outcome { verdict: :echo(2) }
+  expect panel.volume.value == 433 and panel.volume.change.origin == :endpoint(panel.box)
+  expect panel.volume.status(panel.amp, now()) == :in_step
+  expect panel.volume.last_seen(panel.amp) == :amp(45)
+}
+
+test "the late echoes of a drag don't pull the slider back" {
+  var panel = new_panel()
+  panel.drag([31, 42, 53])
+  expect panel.volume.awaited_echoes(panel.amp, now()) == [2, 3, 4]
+  expect [30, 40, 55].map(percent => panel.hear(percent)) == [:echo(2), :echo(3), :echo(4)]
+  expect panel.volume.value == 530 and panel.volume.awaited_echoes(panel.amp, now()).is_empty()
+}
+
+test "a notification that matches no write is a change" {
+  var panel = new_panel()
+  outcome = panel.volume.notified(panel.amp, :amp(70), now())
+  expect outcome.verdict == :changed and forms(outcome.writes) == [:slider(70), :text("70.0")]
+  expect panel.hear(-5) == :unreadable and panel.volume.value == 700
+}
+
+test "a write that was skipped over is no longer expected" {
+  var panel = new_panel()
+  panel.drag([30, 40, 50])
+  expect panel.hear(50) == :echo(4)
+  expect panel.hear(40) == :changed
+}
+
+test "echoes can overtake each other if the link says so" {
+  var panel = new_panel(:any_order)
+  panel.drag([30, 40, 50])
+  expect [50, 30, 40].map(percent => panel.hear(percent)) == [:echo(4), :echo(2), :echo(3)]
+  expect panel.volume.last_seen(panel.amp) == :amp(50)
+  expect panel.hear(40) == :changed
+}
+
+test "a status report changes nothing, before a write's echo or after it" {
+  var panel = new_panel()
+  panel.drag([43])
+  expect [20, 45, 45].map(percent => panel.hear(percent)) == [:repeat, :echo(2), :repeat]
+  expect panel.volume.value == 430
+}
+
+test "a status report isn't taken for the echo of a drag that came back" {
+  var panel = new_panel()
+  panel.drag([60, 20])
+  expect [20, 60, 20].map(percent => panel.hear(percent)) == [:repeat, :echo(2), :echo(3)]
+}
+
+test "a write stops being expected at its timeout" {
+  var panel = new_panel()
+  panel.drag([30, 40])
+  var earlier = copy panel
+  expect earlier.hear(30, after: 1999ms) == :echo(2)
+  expect panel.volume.awaited_echoes(panel.amp, now() + 2s).is_empty()
+  expect panel.hear(30, after: 2s) == :changed
+}
+
+test "the newest write's echo is recognized however late, unless the endpoint has moved on" {
+  var panel = new_panel()
+  panel.drag([43])
+  expect panel.volume.status(panel.amp, now() + 2s) == :unconfirmed
+  var moved = copy panel
+  expect panel.hear(45, after: 1h) == :echo(2) and panel.volume.value == 430
+  expect moved.hear(70, after: 1h) == :changed and moved.hear(45, after: 1h) == :changed
+}
+
+test "once a write has timed out, the old reading shows that it didn't take" {
+  var panel = new_panel()
+  panel.drag([60])
+  expect panel.hear(20, after: 2s) == :changed and panel.volume.value == 200
+}
+
+test "a write that timed out is sent again by the next change, and not before" {
+  var panel = new_panel()
+  panel.drag([60])
+  expect forms(panel.volume.set(601, now())) == [:text("60.1")]
+  expect forms(panel.volume.set(602, now() + 2s)) == [:text("60.2"), :amp(60)]
+  expect panel.volume.blurred(panel.amp, now() + 1h).is_empty()
+}
+
+test "by default an echo has to be exact, and an edit is never one" {
+  var volume = Binding<Int, Reading>.new(0)
+  box = volume.link(box_link(:in_order))
+  _ = volume.set(50, now())
+  var typed = copy volume, reworded = copy volume
+  expect volume.notified(box, :text("5.0"), now()).verdict == :echo(1)
+  expect typed.edited(box, :text("5.0"), now()).verdict == :changed
+  expect reworded.notified(box, :text("5"), now()).verdict == :changed
+}
+
+test "a silent endpoint can go back to where it was" {
+  var panel = new_panel(:silent)
+  panel.drag([60])
+  expect panel.volume.status(panel.amp, now()) == :in_step
+  expect panel.hear(20) == :changed
+}
