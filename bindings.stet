@@ -122,6 +122,9 @@ pub fn Binding.edited(
 
 // Reports a notification, which may be the echo of a write or a change made at the endpoint. Unless
 // it's an echo or a repeat, it counts as an edit.
+//
+// If an echo shows that an older write has replaced the endpoint's own change, the outcome has a
+// write that puts the current value back.
 pub fn Binding.notified(
   edit self,
   endpoint: Endpoint,
@@ -131,7 +134,7 @@ pub fn Binding.notified(
   edit mirror = @mirrors[endpoint.index]
   if mirror.recognize(report, now) is some(number) {
     mirror.hear_echo(number, report)
-    return Outcome { verdict: :echo(number) }
+    return Outcome { verdict: :echo(number), writes: @due_writes(endpoint, now) }
   }
 
   if mirror.is_repeat(report, now) { return Outcome { verdict: :repeat } }

@@ -98,8 +98,14 @@ pub fn Mirror.hear_echo(edit self, number: Int, take report: Form) {
   @outbox.settle(number)
   if is_overtaken { return }
 
-  if @content is :sent(form) {
-    @last_seen = report
-    if number == @outbox.sent { @content = :showing(form) }
+  match @content {
+    // A late echo doesn't show that the input has gone, and taking it so would let a write erase
+    // it.
+    :rejected => return
+    :sent(form) => if number == @outbox.sent { @content = :showing(form) }
+    // The write crossed with the endpoint's own input, and may have replaced it.
+    :unknown | :entered(_) | :showing(_) => @content = :showing(report)
   }
+
+  @last_seen = report
 }

@@ -1,0 +1,53 @@
+// A write and a change made at its endpoint can pass each other on the way.
+import bindings { Binding }
+import ./panel { Panel, Reading, box_link, forms, new_panel, now }
+
+// The knob is turned to 70 while writes of 30 and 40 are on their way to the amplifier.
+fn crossed_panel() -> Panel {
+  var panel = new_panel()
+  _ = panel.volume.edited(panel.slider, :slider(30), now())
+  _ = panel.volume.edited(panel.slider, :slider(40), now())
+  _ = panel.volume.notified(panel.amp, :amp(70), now())
+  panel
+}
+
+test "a change that older writes replaced is put back, once" {
+  var panel = crossed_panel()
+  change = panel.volume.change
+  first = panel.volume.notified(panel.amp, :amp(30), now())
+  expect first.verdict == :echo(2) and forms(first.writes) == [:amp(70)]
+  expect first.writes[0].change == change
+
+  expect panel.volume.notified(panel.amp, :amp(40), now()).writes.is_empty()
+  expect panel.volume.notified(panel.amp, :amp(70), now()).writes.is_empty()
+  expect panel.volume.change == change and panel.volume.status(panel.amp, now()) == :in_step
+}
+
+test "it's put back even if a later change had no need to write" {
+  var panel = crossed_panel()
+  expect forms(panel.volume.set(701, now())) == [:text("70.1")]
+  expect forms(panel.volume.notified(panel.amp, :amp(30), now()).writes) == [:amp(70)]
+}
+
+test "it isn't put back if a later write is on its way" {
+  var panel = crossed_panel()
+  _ = panel.volume.set(900, now())
+  expect panel.volume.notified(panel.amp, :amp(30), now()).writes.is_empty()
+}
+
+test "it isn't put back until the editing has ended" {
+  var panel = crossed_panel()
+  panel.volume.focused(panel.amp)
+  expect panel.volume.notified(panel.amp, :amp(30), now()).writes.is_empty()
+  expect forms(panel.volume.blurred(panel.amp, now())) == [:amp(70)]
+}
+
+test "a late echo doesn't disturb input that failed to convert" {
+  var volume = Binding<Int, Reading>.new(0)
+  box = volume.link(box_link(:in_order))
+  _ = volume.set(50, now())
+  _ = volume.edited(box, :text("5x"), now())
+  outcome = volume.notified(box, :text("5.0"), now())
+  expect outcome.verdict == :echo(1) and outcome.writes.is_empty()
+  expect volume.status(box, now()) == :invalid and volume.last_seen(box) == :text("5x")
+}
