@@ -72,6 +72,12 @@ CantShow is Shown {
   fn text(self) -> Text { "endpoint {@endpoint.index} can't show the value" }
 }
 
+pub data UnknownWrite { endpoint: Endpoint, number: Int }
+
+UnknownWrite is Shown {
+  fn text(self) -> Text { "endpoint {@endpoint.index} was never sent write {@number}" }
+}
+
 pub type Binding<Value: Copy + Owned, Form: Equal + Copy + Owned> {
   pub readonly value: Value,
   // The change that set the value.
@@ -131,14 +137,29 @@ pub fn Binding.notified(
   take report: Form,
   now: MonotonicTime,
 ) -> Outcome<Form> {
-  edit mirror = @mirrors[endpoint.index]
-  if mirror.recognize(report, now) is some(number) {
-    mirror.hear_echo(number, report)
+  if @mirrors[endpoint.index].recognize(report, now) is some(number) {
+    @mirrors[endpoint.index].hear_echo(number, report)
     return Outcome { verdict: :echo(number), writes: @due_writes(endpoint, now) }
   }
 
-  if mirror.is_repeat(report, now) { return Outcome { verdict: :repeat } }
+  if @mirrors[endpoint.index].is_repeat(report, now) { return Outcome { verdict: :repeat } }
   @edited(endpoint, report, now)
+}
+
+// Reports a reply that carries a write's number, along with what the endpoint then showed. It's an
+// echo whatever it says, however late it is and however often it arrives. As with `notified`, it
+// may return a write that puts the current value back.
+pub fn Binding.acknowledged(
+  edit self,
+  endpoint: Endpoint,
+  number: Int,
+  take report: Form,
+  now: MonotonicTime,
+) -> List<Write<Form>> fails UnknownWrite {
+  edit mirror = @mirrors[endpoint.index]
+  if not 1 <= number <= mirror.outbox.sent { fail UnknownWrite { endpoint, number } }
+  mirror.hear_echo(number, report)
+  @due_writes(endpoint, now)
 }
 
 // Reports that someone has begun to edit an endpoint. Its updates are held until it's blurred.

@@ -3,6 +3,7 @@
 // How an endpoint answers writes.
 pub type Echoes =
   | silent     // It never reports them.
+  | numbered   // It replies with the write's number, so its other reports are never echoes.
   | in_order   // It reports them in the order they were sent, and may skip some.
   | any_order  // Its reports of them can overtake each other.
 
@@ -55,6 +56,7 @@ pub fn Outbox.recognize(
   is_repeat: Bool,
   is_newest_current: Bool,
 ) -> Int? {
+  if @echoes is :numbered { return none }
   for write in @expected {
     // The newest write doesn't time out, since a report that matches it is in step anyway.
     if write.deadline <= now and not (write.number == @sent and is_newest_current) { continue }

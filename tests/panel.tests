@@ -51,7 +51,7 @@ pub fn new_panel(amp_echoes: Echoes = :in_order) -> Panel {
   box = volume.link(box_link())
   amp = volume.link(amp_link(amp_echoes))
   _ = volume.set(200, now())
-  _ = volume.notified(amp, :amp(20), now())
+  _ = volume.acknowledged(amp, 1, :amp(20), now())
   Panel { volume, slider, box, amp }
 }
 
