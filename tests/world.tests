@@ -1,0 +1,252 @@
+// Runs a binding among people and devices that all act at once. The world keeps its own record of
+// what each endpoint really shows, and checks every write against the rules in NOTES.md.
+import bindings { Binding, Echoes, Endpoint, Outcome, Write }
+import ./panel { Reading, amp_link, amp_step, box_link, now, slider_link }
+
+// There are few values, so that they often match each other, before rounding or after it.
+type Percent = Int where 0 <= it <= 16
+type Side = left | right
+
+table Typing | text: Str | tenths: Int? {
+  whole      | "4"       | 40
+  fraction   | "7.26"    | 73
+  nearby     | "7.1"     | 71
+  typo       | "4x"      | none
+  too_loud   | "150"     | none
+}
+
+type Step =
+  | drag(Percent)
+  | key_in(Typing)
+  | focus
+  | blur
+  | set(Percent)
+  | turn(Side, Percent)
+  | poll(Side)
+  | apply(Side)
+  | deliver(Side)
+  | overtake(Side)
+  | lose_write(Side)
+  | lose_report(Side)
+  | wait
+
+// `number` is that of the write that the report answers, if there is one.
+type Report { percent: Int, number: Int? = none }
+
+type Device {
+  endpoint: Endpoint,
+  percent: Int = 0,
+  inbox: Deque<Write<Reading>> = Deque(),
+  reports: Deque<Report> = Deque(),
+}
+
+type World {
+  volume: Binding<Int, Reading>,
+  echoes: Echoes,
+  time: MonotonicTime,
+  slider: Endpoint,
+  box: Endpoint,
+  devices: List<Device>,
+  position: Reading = :slider(0),
+  text: Reading = :text(""),
+  is_typing: Bool = false,
+  // The last thing that a person or the program put in, if it was valid.
+  intended: Int = 0,
+  // Whether the box has bad input that no later change has had the right to replace.
+  has_typo: Bool = false,
+  written: Set<(Endpoint, Int)> = Set(),
+}
+
+fn World.new(echoes: Echoes) -> World {
+  var volume = Binding<Int, Reading>.new(0)
+  slider = volume.link(slider_link())
+  box = volume.link(box_link())
+  devices = Side.all.map(_ => Device { endpoint: volume.link(amp_link(echoes)) })
+  var world = World { volume, echoes, time: now(), slider, box, devices }
+  world.take_step(:set(0))
+  world.settle()
+  world
+}
+
+fn World.send(edit self, writes: [Write<Reading>]) {
+  for write in writes {
+    expect write.change == @volume.change and not @written.has((write.to, write.change.number))
+    @written.add((write.to, write.change.number))
+    if write.to == @slider { @position = write.form }
+    if write.to == @box {
+      expect not @is_typing and not @has_typo
+      @text = write.form
+    }
+
+    for edit device in @devices {
+      if write.to == device.endpoint { device.inbox.push_back(write) }
+    }
+  }
+}
+
+fn World.send_change(edit self, writes: [Write<Reading>]) {
+  if not @is_typing { @has_typo = false }
+  @send(writes)
+}
+
+fn World.take_step(edit self, step: Step) {
+  match step {
+    :drag(percent) => {
+      @position = :slider(percent)
+      @intended = percent * 10
+      @send_change(@volume.edited(@slider, @position, @time).writes)
+    }
+    :key_in(typing) => @key_in(typing)
+    :focus => {
+      @is_typing = true
+      @volume.focused(@box)
+    }
+    :blur => {
+      @is_typing = false
+      @send(@volume.blurred(@box, @time))
+    }
+    :set(percent) => {
+      @intended = percent * 10 + 3
+      @send_change(@volume.set(@intended, @time))
+    }
+    :turn(side, percent) => {
+      @devices[Int(side)].percent = amp_step(percent)
+      @take_step(:poll(side))
+    }
+    :poll(side) => {
+      edit device = @devices[Int(side)]
+      device.reports.push_back(Report { percent: device.percent })
+    }
+    :apply(side) => {
+      edit device = @devices[Int(side)]
+      write = device.inbox.pop_front() else return
+      :amp(percent) = write.form else panic("a device was sent another endpoint's form")
+      device.percent = amp_step(percent)
+      if @echoes is :silent { return }
+      device.reports.push_back(Report { percent: device.percent, number: write.number })
+    }
+    :deliver(side) => @hear(side, @devices[Int(side)].reports.pop_front() else return)
+    :overtake(side) => @hear(side, @devices[Int(side)].reports.pop_back() else return)
+    :lose_write(side) => _ = @devices[Int(side)].inbox.pop_front()
+    :lose_report(side) => _ = @devices[Int(side)].reports.pop_front()
+    :wait => @time += 1s
+  }
+}
+
+fn World.key_in(edit self, typing: Typing) {
+  @text = :text(typing.text)
+  before = (@volume.value, @volume.change)
+  outcome = @volume.edited(@box, @text, @time)
+  @has_typo = typing.tenths is none
+  if typing.tenths is some(tenths) {
+    @intended = tenths
+    expect @volume.value == tenths and outcome.writes.all(write => write.to != @box)
+  } else {
+    expect (@volume.value, @volume.change) == before and outcome.writes.is_empty()
+  }
+
+  @send(outcome.writes)
+}
+
+fn World.hear(edit self, side: Side, report: Report) {
+  endpoint = @devices[Int(side)].endpoint
+  before = (@volume.value, @volume.change)
+  outcome = if @echoes is :numbered and report.number is some(number) {
+    writes = @volume.acknowledged(endpoint, number, :amp(report.percent), @time)
+    Outcome { verdict: :echo(number), writes }
+  } else {
+    @volume.notified(endpoint, :amp(report.percent), @time)
+  }
+
+  if outcome.verdict is :changed {
+    expect @volume.value == report.percent * 10
+    expect outcome.writes.all(write => write.to != endpoint)
+    @send_change(outcome.writes)
+  } else {
+    expect (@volume.value, @volume.change) == before
+    expect outcome.writes.all(write => write.to == endpoint)
+    @send(outcome.writes)
+  }
+}
+
+// Ends the typing, and delivers everything. A feedback loop would never let the traffic stop.
+fn World.settle(edit self) {
+  @take_step(:blur)
+  var rounds = 0
+  while @devices.any(device => device.inbox.size + device.reports.size > 0) {
+    rounds += 1
+    expect rounds < 10_000
+    for side in Side.all {
+      @take_step(:apply(side))
+      @take_step(:deliver(side))
+    }
+  }
+}
+
+fn World.run(edit self, steps: [Step]) {
+  for step in steps { @take_step(step) }
+  @settle()
+}
+
+fn World.expect_screen_in_step(self) {
+  tenths = @volume.value
+  expect @position == :slider((tenths + 5) / 10)
+  expect (@volume.status(@box, @time) == :invalid) == @has_typo
+  expect @has_typo or box_link().to_value(@text) == tenths
+}
+
+fn World.expect_all_in_step(self) {
+  @expect_screen_in_step()
+  for device in @devices { expect device.percent == amp_step((@volume.value + 5) / 10) }
+}
+
+fn is_fault(step: Step) -> Bool { step is :lose_write(_) | :lose_report(_) | :wait }
+
+// A plain list of steps is mostly short, and seldom fills a device's queues.
+fn busy_steps(rounds: [[Step; 8]]) -> List<Step> { rounds.flat_map(round => round.list()) }
+
+test "everything ends up in step, however edits and knobs cross" (rounds: List<[Step; 8]>) {
+  var world = World.new(each(:numbered, :in_order, :any_order))
+  world.run(busy_steps(rounds).filter(step => not is_fault(step) and step is not :overtake(_)))
+  world.expect_all_in_step()
+}
+
+test "echoes and status reports never alter what was put in" (rounds: List<[Step; 8]>) {
+  var world = World.new(each(:numbered, :in_order))
+  for step in busy_steps(rounds) {
+    if is_fault(step) or step is :turn(_, _) | :overtake(_) { continue }
+    world.take_step(step)
+    expect world.volume.value == world.intended
+  }
+
+  world.settle()
+  expect world.volume.value == world.intended
+  world.expect_all_in_step()
+}
+
+test "nor do echoes that overtake each other" (rounds: List<[Step; 8]>) {
+  var world = World.new(each(:numbered, :any_order))
+  for step in busy_steps(rounds) {
+    if is_fault(step) or step is :turn(_, _) | :poll(_) { continue }
+    world.take_step(step)
+    expect world.volume.value == world.intended
+  }
+
+  world.settle()
+  expect world.volume.value == world.intended
+  world.expect_all_in_step()
+}
+
+test "the rules hold through any fault, and a refresh then mends it" (rounds: List<[Step; 8]>) {
+  var world = World.new(each(Echoes.all))
+  world.run(busy_steps(rounds))
+  world.expect_screen_in_step()
+
+  for index in 0..world.devices.size {
+    writes = world.volume.refresh(world.devices[index].endpoint, world.time)
+    for write in writes { world.devices[index].inbox.push_back(write) }
+  }
+
+  world.settle()
+  world.expect_all_in_step()
+}
