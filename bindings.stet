@@ -86,6 +86,10 @@ pub type Binding<Value: Copy + Owned, Form: Equal + Copy + Owned> {
   links: List<Link<Value, Form>> = [],
   mirrors: List<Mirror<Form>> = [],
 } where links.size == mirrors.size
+  // Each form is converted straight from the current value, so rounding never builds up.
+  claim @links.size == @mirrors.size and every index, mirror in @mirrors {
+    identical(@links[index].to_form(@value), some(mirror.wanted))
+  }
 
 pub fn Binding.new(take value: Value) -> Binding<Value, Form> { Binding { value } }
 
@@ -101,6 +105,15 @@ pub fn Binding.link(edit self, take link: Link<Value, Form>) -> Endpoint fails C
 // Changes the value from the program itself. If some endpoint can't show it, nothing changes.
 pub fn Binding.set(edit self, take value: Value, now: MonotonicTime) -> List<Write<Form>>
     fails CantShow {
+  claim fails == not (old self).can_show(old value)
+  claim if fails {
+    identical(self, old self)
+  } else {
+    identical(@value, old value) and @follows_change(old self, :program, result)
+  }
+
+  claim if succeeds { @may_send(old self, result) }
+
   @begin_change(value, :program)
   @all_due_writes(now)
 }
@@ -112,6 +125,9 @@ pub fn Binding.edited(
   take input: Form,
   now: MonotonicTime,
 ) -> Outcome<Form> {
+  claim @is_edit(old self, endpoint, old input, result)
+  claim @may_send(old self, result.writes)
+
   value = @links[endpoint.index].to_value(input) else {
     @mirrors[endpoint.index].reject(input)
     return Outcome { verdict: :unreadable }
@@ -137,6 +153,14 @@ pub fn Binding.notified(
   take report: Form,
   now: MonotonicTime,
 ) -> Outcome<Form> {
+  claim match result.verdict {
+    :echo(_) => @is_echo_only(old self, endpoint, result.writes)
+    :repeat => identical(self, old self) and result.writes.is_empty()
+    :changed | :unreadable | :unshowable(_) => @is_edit(old self, endpoint, old report, result)
+  }
+
+  claim @may_send(old self, result.writes)
+
   if @mirrors[endpoint.index].recognize(report, now) is some(number) {
     @mirrors[endpoint.index].hear_echo(number, report)
     return Outcome { verdict: :echo(number), writes: @due_writes(endpoint, now) }
@@ -156,6 +180,13 @@ pub fn Binding.acknowledged(
   take report: Form,
   now: MonotonicTime,
 ) -> List<Write<Form>> fails UnknownWrite {
+  claim fails == not 1 <= number <= (old @mirrors)[endpoint.index].outbox.sent
+  claim if fails {
+    identical(self, old self)
+  } else {
+    @is_echo_only(old self, endpoint, result) and @may_send(old self, result)
+  }
+
   edit mirror = @mirrors[endpoint.index]
   if not 1 <= number <= mirror.outbox.sent { fail UnknownWrite { endpoint, number } }
   mirror.hear_echo(number, report)
@@ -164,11 +195,18 @@ pub fn Binding.acknowledged(
 
 // Reports that someone has begun to edit an endpoint. Its updates are held until it's blurred.
 // Several endpoints can have focus at once.
-pub fn Binding.focused(edit self, endpoint: Endpoint) { @mirrors[endpoint.index].set_focus(true) }
+pub fn Binding.focused(edit self, endpoint: Endpoint) {
+  claim @mirrors[endpoint.index].has_focus and @only_touches(old self, endpoint)
+
+  @mirrors[endpoint.index].set_focus(true)
+}
 
 // Reports that the editing has ended, and returns the newest update that was held, if any. Input
 // that failed to convert is left where it is.
 pub fn Binding.blurred(edit self, endpoint: Endpoint, now: MonotonicTime) -> List<Write<Form>> {
+  claim not @mirrors[endpoint.index].has_focus and @only_touches(old self, endpoint)
+  claim @may_send(old self, result)
+
   @mirrors[endpoint.index].set_focus(false)
   @due_writes(endpoint, now)
 }
@@ -199,6 +237,9 @@ pub fn Binding.awaited_echoes(self, endpoint: Endpoint, now: MonotonicTime) -> L
 }
 
 fn Binding.begin_change(edit self, take value: Value, origin: Origin) fails CantShow {
+  claim fails == not (old self).can_show(old value)
+  claim if fails { identical(self, old self) }
+
   // Every conversion comes before any edit, so that a failure changes nothing.
   var forms = List<Form>()
   for index, link in @links {
@@ -227,4 +268,81 @@ fn Binding.write(edit self, endpoint: Endpoint, now: MonotonicTime) -> Write<For
   edit mirror = @mirrors[endpoint.index]
   mirror.write(now)
   Write { to: endpoint, form: mirror.wanted, number: mirror.outbox.sent, change: @change }
+}
+
+// The claims above are written in these terms, which are never compiled.
+
+spec fn Binding.can_show(self, value: Value) -> Bool {
+  every link in @links { link.to_form(value) is not none }
+}
+
+// Whether a call that began in the state `before` was allowed to return these writes.
+pub spec fn Binding.may_send(self, before: Binding<Value, Form>, writes: [Write<Form>]) -> Bool {
+  (every i in 0..writes.size {
+    every j in 0..i { writes[j].to.index < writes[i].to.index }
+  })
+    and every write in writes {
+      write.to.index < @mirrors.size
+        and write.change == @change
+        and identical(some(write.form), @links[write.to.index].to_form(@value))
+        and not @mirrors[write.to.index].has_focus
+        and not before.is_spent(write.to, write.change.number)
+        and @is_spent(write.to, write.change.number)
+    }
+}
+
+// Whether a change has had its one chance to write to an endpoint.
+pub spec fn Binding.is_spent(self, endpoint: Endpoint, change: Int) -> Bool {
+  change < @change.number
+    or (change == @change.number
+      and endpoint.index < @mirrors.size
+      and @mirrors[endpoint.index].is_written)
+}
+
+// Whether the value, the change and all the other endpoints are as they were.
+spec fn Binding.only_touches(self, before: Binding<Value, Form>, endpoint: Endpoint) -> Bool {
+  identical(self, Binding { ..before, mirrors: @mirrors })
+    and @mirrors.size == before.mirrors.size
+    and every index, mirror in @mirrors {
+      index == endpoint.index or identical(mirror, before.mirrors[index])
+    }
+}
+
+spec fn Binding.is_echo_only(
+  self,
+  before: Binding<Value, Form>,
+  endpoint: Endpoint,
+  writes: [Write<Form>],
+) -> Bool {
+  @only_touches(before, endpoint) and every write in writes { write.to == endpoint }
+}
+
+spec fn Binding.follows_change(
+  self,
+  before: Binding<Value, Form>,
+  origin: Origin,
+  writes: [Write<Form>],
+) -> Bool {
+  @change.number == before.change.number + 1
+    and @change.origin == origin
+    and every write in writes { origin != :endpoint(write.to) }
+}
+
+spec fn Binding.is_edit(
+  self,
+  before: Binding<Value, Form>,
+  endpoint: Endpoint,
+  input: Form,
+  outcome: Outcome<Form>,
+) -> Bool {
+  if endpoint.index >= before.links.size { return false }
+  if before.links[endpoint.index].to_value(input) is some(value) and before.can_show(value) {
+    outcome.verdict is :changed
+      and identical(@value, value)
+      and @follows_change(before, :endpoint(endpoint), outcome.writes)
+  } else {
+    outcome.verdict is :unreadable | :unshowable(_)
+      and outcome.writes.is_empty()
+      and @only_touches(before, endpoint)
+  }
 }
