@@ -159,6 +159,11 @@ pub fn Binding.notified(
     :changed | :unreadable | :unshowable(_) => @is_edit(old self, endpoint, old report, result)
   }
 
+  // A report that matches a write that's expected to echo is never taken for input.
+  claim if (old @mirrors)[endpoint.index].outbox.expects(old report, now) {
+    result.verdict is :echo(_) | :repeat
+  }
+
   claim @may_send(old self, result.writes)
 
   if @mirrors[endpoint.index].recognize(report, now) is some(number) {
@@ -196,7 +201,7 @@ pub fn Binding.acknowledged(
 // Reports that someone has begun to edit an endpoint. Its updates are held until it's blurred.
 // Several endpoints can have focus at once.
 pub fn Binding.focused(edit self, endpoint: Endpoint) {
-  claim @mirrors[endpoint.index].has_focus and @only_touches(old self, endpoint)
+  claim @has_focus(endpoint) and @only_touches(old self, endpoint)
 
   @mirrors[endpoint.index].set_focus(true)
 }
@@ -204,8 +209,15 @@ pub fn Binding.focused(edit self, endpoint: Endpoint) {
 // Reports that the editing has ended, and returns the newest update that was held, if any. Input
 // that failed to convert is left where it is.
 pub fn Binding.blurred(edit self, endpoint: Endpoint, now: MonotonicTime) -> List<Write<Form>> {
-  claim not @mirrors[endpoint.index].has_focus and @only_touches(old self, endpoint)
+  claim not @has_focus(endpoint) and @only_touches(old self, endpoint)
   claim @may_send(old self, result)
+
+  // An update that was held is sent now, unless that would erase bad input.
+  spec before = old @mirrors[endpoint.index]
+  claim if before.content is :rejected { result.is_empty() and @has_bad_input(endpoint) }
+  claim before.content is :rejected | :entered(_)
+    or before.holds(before.wanted)
+    or any write in result { write.to == endpoint }
 
   @mirrors[endpoint.index].set_focus(false)
   @due_writes(endpoint, now)
@@ -238,7 +250,15 @@ pub fn Binding.awaited_echoes(self, endpoint: Endpoint, now: MonotonicTime) -> L
 
 fn Binding.begin_change(edit self, take value: Value, origin: Origin) fails CantShow {
   claim fails == not (old self).can_show(old value)
-  claim if fails { identical(self, old self) }
+  claim if fails {
+    identical(self, old self)
+  } else {
+    identical(@value, old value)
+      and identical(@links, old @links)
+      and @change.number == old @change.number + 1
+      and @change.origin == origin
+      and every index, mirror in @mirrors { mirror.has_followed((old @mirrors)[index]) }
+  }
 
   // Every conversion comes before any edit, so that a failure changes nothing.
   var forms = List<Form>()
@@ -252,6 +272,17 @@ fn Binding.begin_change(edit self, take value: Value, origin: Origin) fails Cant
 }
 
 fn Binding.all_due_writes(edit self, now: MonotonicTime) -> List<Write<Form>> {
+  claim identical(self, Binding { ..old self, mirrors: @mirrors })
+  claim @may_send(old self, result)
+  claim every write in result { (old @mirrors)[write.to.index].is_due(now) }
+  claim every index, before in old @mirrors {
+    if before.is_due(now) {
+      any write in result { write.to.index == index }
+    } else {
+      identical(@mirrors[index], before)
+    }
+  }
+
   var writes = List<Write<Form>>()
   for index in 0..@mirrors.size {
     if @mirrors[index].is_due(now) { writes.push(@write(Endpoint { index }, now)) }
@@ -285,7 +316,7 @@ pub spec fn Binding.may_send(self, before: Binding<Value, Form>, writes: [Write<
       write.to.index < @mirrors.size
         and write.change == @change
         and identical(some(write.form), @links[write.to.index].to_form(@value))
-        and not @mirrors[write.to.index].has_focus
+        and not @has_focus(write.to)
         and not before.is_spent(write.to, write.change.number)
         and @is_spent(write.to, write.change.number)
     }
@@ -297,6 +328,14 @@ pub spec fn Binding.is_spent(self, endpoint: Endpoint, change: Int) -> Bool {
     or (change == @change.number
       and endpoint.index < @mirrors.size
       and @mirrors[endpoint.index].is_written)
+}
+
+pub spec fn Binding.has_focus(self, endpoint: Endpoint) -> Bool {
+  endpoint.index < @mirrors.size and @mirrors[endpoint.index].has_focus
+}
+
+pub spec fn Binding.has_bad_input(self, endpoint: Endpoint) -> Bool {
+  endpoint.index < @mirrors.size and @mirrors[endpoint.index].content is :rejected
 }
 
 // Whether the value, the change and all the other endpoints are as they were.
@@ -325,7 +364,14 @@ spec fn Binding.follows_change(
 ) -> Bool {
   @change.number == before.change.number + 1
     and @change.origin == origin
-    and every write in writes { origin != :endpoint(write.to) }
+    and (every write in writes { origin != :endpoint(write.to) })
+    and @mirrors.size == before.mirrors.size
+    and every index, mirror in @mirrors {
+      origin == :endpoint(Endpoint { index })
+        or mirror.has_focus
+        or before.mirrors[index].holds(mirror.wanted)
+        or any write in writes { write.to.index == index }
+    }
 }
 
 spec fn Binding.is_edit(
@@ -343,6 +389,7 @@ spec fn Binding.is_edit(
   } else {
     outcome.verdict is :unreadable | :unshowable(_)
       and outcome.writes.is_empty()
+      and @has_bad_input(endpoint)
       and @only_touches(before, endpoint)
   }
 }

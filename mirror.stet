@@ -22,6 +22,11 @@ pub type Mirror<Form: Equal + Copy + Owned> {
   pub readonly last_seen: Form? = none,
   pub readonly outbox: Outbox<Form>,
 }
+  // Once a change's one write has been sent, no echo can show that another is needed.
+  claim if @is_written and @content is not :rejected {
+    @content == :sent(@wanted)
+      or (@content == :showing(@wanted) and @outbox.applied == @outbox.sent)
+  }
 
 pub fn Mirror.new(take wanted: Form, take outbox: Outbox<Form>) -> Mirror<Form> {
   Mirror { wanted, outbox }
@@ -42,6 +47,7 @@ pub fn Mirror.follow(edit self, take wanted: Form) {
 pub fn Mirror.enter(edit self, take input: Form) {
   @last_seen = input
   @content = :entered(input)
+  @is_written = false
 }
 
 pub fn Mirror.reject(edit self, take input: Form) {
@@ -108,4 +114,18 @@ pub fn Mirror.hear_echo(edit self, number: Int, take report: Form) {
   }
 
   @last_seen = report
+}
+
+// Whether the endpoint shows this form, or will once its writes have been applied.
+pub spec fn Mirror.holds(self, form: Form) -> Bool {
+  @content is :entered(held) | :sent(held) | :showing(held) and held == form
+}
+
+// Whether this is what `follow` may make of the state `before`.
+pub spec fn Mirror.has_followed(self, before: Mirror<Form>) -> Bool {
+  not @is_written
+    and @has_focus == before.has_focus
+    and (@content is :rejected) == (before.content is :rejected and @has_focus)
+    and @content is not :entered(_)
+    and (not @holds(@wanted) or before.holds(@wanted))
 }

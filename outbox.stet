@@ -20,6 +20,7 @@ pub type Outbox<Form: Equal + Copy + Owned> {
   // The oldest is first.
   expected: Deque<Expected<Form>> = Deque(),
 }
+  claim @applied <= @sent and every write in @expected { write.number <= @sent }
 
 pub fn Outbox.new(
   echoes: Echoes,
@@ -56,6 +57,8 @@ pub fn Outbox.recognize(
   is_repeat: Bool,
   is_newest_current: Bool,
 ) -> Int? {
+  claim if result is some(number) { number <= @sent }
+
   if @echoes is :numbered { return none }
   for write in @expected {
     // The newest write doesn't time out, since a report that matches it is in step anyway.
@@ -72,6 +75,8 @@ pub fn Outbox.recognize(
 
 // Records a write's echo.
 pub fn Outbox.settle(edit self, number: Int) {
+  require number <= @sent
+
   @applied = max(@applied, number)
   if @echoes is :in_order {
     while @expected.first() is some(oldest) and oldest.number <= number {
@@ -100,4 +105,10 @@ pub fn Outbox.awaited(self, now: MonotonicTime) -> List<Int> {
 // Whether the newest write has timed out with no echo.
 pub fn Outbox.is_overdue(self, now: MonotonicTime) -> Bool {
   @applied < @sent and @expected.last() is some(newest) and newest.deadline <= now
+}
+
+// Whether a report passes the link's test for a write that's still expected to echo.
+pub spec fn Outbox.expects(self, report: Form, now: MonotonicTime) -> Bool {
+  @echoes is not :numbered
+    and any write in @expected { now < write.deadline and @is_echo(write.form, report) }
 }
