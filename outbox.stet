@@ -90,6 +90,8 @@ pub fn Outbox.settle(edit self, number: Int) {
 }
 
 fn Outbox.position_of(self, number: Int) -> Int? {
+  claim if result is some(position) { 0 <= position < @expected.size }
+
   for position, write in @expected {
     if write.number == number { return position }
   }
