@@ -87,9 +87,8 @@ pub type Binding<Value: Copy + Owned, Form: Equal + Copy + Owned> {
   mirrors: List<Mirror<Form>> = [],
 } where links.size == mirrors.size
   // Each form is converted straight from the current value, so rounding never builds up.
-  claim @links.size == @mirrors.size and every index, mirror in @mirrors {
-    identical(@links[index].to_form(@value), some(mirror.wanted))
-  }
+  claim @links.size == @mirrors.size
+    and every index, mirror in @mirrors { @links[index].gives(@value, mirror.wanted) }
 
 pub fn Binding.new(take value: Value) -> Binding<Value, Form> { Binding { value } }
 
@@ -226,6 +225,11 @@ pub fn Binding.blurred(edit self, endpoint: Endpoint, now: MonotonicTime) -> Lis
 // Writes the current value to one endpoint, whatever it holds and even if it has focus. Use it for
 // the Escape key, a new endpoint or a device that has reconnected. It doesn't begin a change.
 pub fn Binding.refresh(edit self, endpoint: Endpoint, now: MonotonicTime) -> List<Write<Form>> {
+  claim @only_touches(old self, endpoint)
+  claim result is [write]
+    and write.to == endpoint
+    and @links[endpoint.index].gives(@value, write.form)
+
   [@write(endpoint, now)]
 }
 
@@ -261,14 +265,27 @@ fn Binding.begin_change(edit self, take value: Value, origin: Origin) fails Cant
   }
 
   // Every conversion comes before any edit, so that a failure changes nothing.
-  var forms = List<Form>()
-  for index, link in @links {
-    forms.push(link.to_form(value) else fail CantShow { endpoint: Endpoint { index } })
-  }
-
+  forms = @forms_of(value)
   @value = value
   @change = Change { number: @change.number + 1, origin }
   for index, form in take forms { @mirrors[index].follow(form) }
+}
+
+fn Binding.forms_of(self, value: Value) -> List<Form> fails CantShow {
+  claim fails == not @can_show(value)
+  claim if succeeds {
+    result.size == @links.size and every index, link in @links { link.gives(value, result[index]) }
+  }
+
+  var forms = List<Form>()
+  for index, link in @links {
+    invariant forms.size == index
+    invariant every done in 0..index { @links[done].gives(value, forms[done]) }
+
+    forms.push(link.to_form(value) else fail CantShow { endpoint: Endpoint { index } })
+  }
+
+  forms
 }
 
 fn Binding.all_due_writes(edit self, now: MonotonicTime) -> List<Write<Form>> {
@@ -303,6 +320,13 @@ fn Binding.write(edit self, endpoint: Endpoint, now: MonotonicTime) -> Write<For
 
 // The claims above are written in these terms, which are never compiled.
 
+spec fn Link.gives(self, value: Value, form: Form) -> Bool {
+  // Few proofs need the conversion's own arithmetic, and with floats it slows the others down.
+  opaque
+
+  identical(@to_form(value), some(form))
+}
+
 spec fn Binding.can_show(self, value: Value) -> Bool {
   every link in @links { link.to_form(value) is not none }
 }
@@ -315,7 +339,7 @@ pub spec fn Binding.may_send(self, before: Binding<Value, Form>, writes: [Write<
     and every write in writes {
       write.to.index < @mirrors.size
         and write.change == @change
-        and identical(some(write.form), @links[write.to.index].to_form(@value))
+        and @links[write.to.index].gives(@value, write.form)
         and not @has_focus(write.to)
         and not before.is_spent(write.to, write.change.number)
         and @is_spent(write.to, write.change.number)

@@ -24,8 +24,8 @@ pub type Mirror<Form: Equal + Copy + Owned> {
 }
   // Once a change's one write has been sent, no echo can show that another is needed.
   claim if @is_written and @content is not :rejected {
-    @content == :sent(@wanted)
-      or (@content == :showing(@wanted) and @outbox.applied == @outbox.sent)
+    identical(@content, :sent(@wanted))
+      or (identical(@content, :showing(@wanted)) and @outbox.applied == @outbox.sent)
   }
 
 pub fn Mirror.new(take wanted: Form, take outbox: Outbox<Form>) -> Mirror<Form> {
@@ -116,9 +116,11 @@ pub fn Mirror.hear_echo(edit self, number: Int, take report: Form) {
   @last_seen = report
 }
 
-// Whether the endpoint shows this form, or will once its writes have been applied.
+// Whether the endpoint shows this form, or will once its writes have been applied. It takes both
+// comparisons, since a form may hold a NaN.
 pub spec fn Mirror.holds(self, form: Form) -> Bool {
-  @content is :entered(held) | :sent(held) | :showing(held) and held == form
+  @content is :entered(held) | :sent(held) | :showing(held)
+    and (held == form or identical(held, form))
 }
 
 // Whether this is what `follow` may make of the state `before`.

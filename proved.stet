@@ -1,7 +1,7 @@
 // This file is only here for its proofs, and the package's users can't import it.
 import ./bindings { Binding, CantShow, Echoes, Endpoint, Link, Write }
 
-// Every call that edits a binding, apart from `refresh`.
+// Every call that edits a binding.
 pub type Call =
   | link(Link<Int, Int>)
   | set(Int)
@@ -10,6 +10,7 @@ pub type Call =
   | acknowledged(Endpoint, Int, Int)
   | focused(Endpoint)
   | blurred(Endpoint)
+  | refresh(Endpoint)
 
 pub data Event { call: Call, time: MonotonicTime }
 
@@ -81,6 +82,8 @@ fn handle(edit binding: Binding<Int, Int>, event: Event) -> List<Write<Int>> {
     }
     :focused(endpoint) => binding.focused(endpoint)
     :blurred(endpoint) => return binding.blurred(endpoint, now)
+    // The program asked for this write by name, so the rules above don't count it.
+    :refresh(endpoint) => _ = binding.refresh(endpoint, now)
   }
 
   []
