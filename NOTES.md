@@ -16,3 +16,12 @@
 4. Input that fails to convert stays where I typed it, and changes nothing else.
 5. No update is forgotten. Every endpoint is given the current value, unless it has focus or holds
    input that failed to convert.
+
+# Other rules
+- The change that's reported last wins, even over one that was held for the endpoint it came from.
+- An endpoint isn't sent a form that it already shows or is about to, unless that write timed out.
+- Valid input isn't reformatted where it was typed, until a later change, a crossing or a `refresh`.
+- Every valid `edited` and `set` is a new change, even if the value is the same.
+- Once the newest write has timed out, a repeat of the endpoint's old reading is a change, since it
+  shows that the write didn't take.
+- An endpoint that can't show the current value can't be linked. Endpoints are never unlinked.
