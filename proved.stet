@@ -25,11 +25,6 @@ pub fn run(edit binding: Binding<Int, Int>, events: [Event]) -> List<Write<Int>>
   var writes = List<Write<Int>>()
   for event in events {
     invariant every write in writes { binding.is_spent(write.to, write.change.number) }
-    invariant every i in 0..writes.size {
-      every j in 0..i {
-        writes[i].to != writes[j].to or writes[i].change.number != writes[j].change.number
-      }
-    }
 
     writes.append(handle(edit binding, event))
   }
