@@ -24,4 +24,5 @@
 - Every valid `edited` and `set` is a new change, even if the value is the same.
 - Once the newest write has timed out, a repeat of the endpoint's old reading is a change, since it
   shows that the write didn't take.
+- If several endpoints can't show a value, the refusal names the one that was linked first.
 - An endpoint that can't show the current value can't be linked. Endpoints are never unlinked.

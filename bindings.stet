@@ -54,7 +54,7 @@ pub type Verdict =
   | echo(Int)             // It was the echo of the write with that number.
   | repeat                // The endpoint was already known to show it.
   | unreadable            // The endpoint's to_value refused it.
-  | unshowable(Endpoint)  // That endpoint's to_form refused its value.
+  | unshowable(Endpoint)  // That endpoint's to_form was the first to refuse its value.
 
 pub data Outcome<Form: Equal + Copy + Owned> { verdict: Verdict, writes: List<Write<Form>> = [] }
 
@@ -94,6 +94,18 @@ pub fn Binding.new(take value: Value) -> Binding<Value, Form> { Binding { value 
 
 // Adds an endpoint. Nothing is sent to it yet, so that a device can be left to speak first.
 pub fn Binding.link(edit self, take link: Link<Value, Form>) -> Endpoint fails CantShow {
+  claim fails == ((old link).to_form(@value) is none)
+  claim if fails CantShow(refusal) {
+    refusal.endpoint.index == @links.size and identical(self, old self)
+  }
+
+  claim if succeeds {
+    result.index == old @links.size
+      and identical(self, Binding { ..old self, links: @links, mirrors: @mirrors })
+      and identical(@links, old @links + [old link])
+      and every index, before in old @mirrors { identical(@mirrors[index], before) }
+  }
+
   endpoint = Endpoint { index: @mirrors.size }
   wanted = link.to_form(@value) else fail CantShow { endpoint }
   @mirrors.push(Mirror.new(wanted, Outbox.new(link.echoes, link.is_echo, link.echo_timeout)))
@@ -111,6 +123,7 @@ pub fn Binding.set(edit self, take value: Value, now: MonotonicTime) -> List<Wri
     identical(@value, old value) and @follows_change(old self, :program, result)
   }
 
+  claim if fails CantShow(refusal) { @is_first_to_refuse(refusal.endpoint, old value) }
   claim if succeeds { @may_send(old self, result) }
 
   @begin_change(value, :program)
@@ -254,6 +267,7 @@ pub fn Binding.awaited_echoes(self, endpoint: Endpoint, now: MonotonicTime) -> L
 
 fn Binding.begin_change(edit self, take value: Value, origin: Origin) fails CantShow {
   claim fails == not (old self).can_show(old value)
+  claim if fails CantShow(refusal) { @is_first_to_refuse(refusal.endpoint, old value) }
   claim if fails {
     identical(self, old self)
   } else {
@@ -273,6 +287,7 @@ fn Binding.begin_change(edit self, take value: Value, origin: Origin) fails Cant
 
 fn Binding.forms_of(self, value: Value) -> List<Form> fails CantShow {
   claim fails == not @can_show(value)
+  claim if fails CantShow(refusal) { @is_first_to_refuse(refusal.endpoint, value) }
   claim if succeeds {
     result.size == @links.size and every index, link in @links { link.gives(value, result[index]) }
   }
@@ -329,6 +344,12 @@ spec fn Link.gives(self, value: Value, form: Form) -> Bool {
 
 spec fn Binding.can_show(self, value: Value) -> Bool {
   every link in @links { link.to_form(value) is not none }
+}
+
+spec fn Binding.is_first_to_refuse(self, endpoint: Endpoint, value: Value) -> Bool {
+  endpoint.index < @links.size
+    and @links[endpoint.index].to_form(value) is none
+    and every index in 0..endpoint.index { @links[index].to_form(value) is not none }
 }
 
 // Whether a call that began in the state `before` was allowed to return these writes.
@@ -406,14 +427,18 @@ spec fn Binding.is_edit(
   outcome: Outcome<Form>,
 ) -> Bool {
   if endpoint.index >= before.links.size { return false }
-  if before.links[endpoint.index].to_value(input) is some(value) and before.can_show(value) {
+  is_refused =
+    outcome.writes.is_empty() and @has_bad_input(endpoint) and @only_touches(before, endpoint)
+  value = before.links[endpoint.index].to_value(input)
+    else return outcome.verdict is :unreadable and is_refused
+
+  if before.can_show(value) {
     outcome.verdict is :changed
       and identical(@value, value)
       and @follows_change(before, :endpoint(endpoint), outcome.writes)
   } else {
-    outcome.verdict is :unreadable | :unshowable(_)
-      and outcome.writes.is_empty()
-      and @has_bad_input(endpoint)
-      and @only_touches(before, endpoint)
+    outcome.verdict is :unshowable(refuser)
+      and before.is_first_to_refuse(refuser, value)
+      and is_refused
   }
 }

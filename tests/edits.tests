@@ -52,6 +52,21 @@ test "the program can't set a value that an endpoint can't show" {
   expect panel.volume == before
 }
 
+test "a refusal names the first endpoint that can't show the value, wherever it was linked" {
+  var volume = Binding<Int, Reading>.new(0)
+  position = each(0..3)
+  endpoints = List.filled_by(3, index => {
+    volume.link(if index == position { amp_link() } else { box_link() })
+  })
+
+  if each(false, true) { _ = volume.link(amp_link()) }
+  refuser = endpoints[position]
+  input: Reading = :text("150")
+  expect volume.edited(endpoints[each(0..3)], input, now()).verdict == :unshowable(refuser)
+  expect volume.set(1500, now()) fails CantShow(refusal) and refusal.endpoint == refuser
+  expect "{CantShow { endpoint: refuser }}" == "endpoint {position} can't show the value"
+}
+
 test "an endpoint that can't show the value isn't linked" {
   var volume = Binding<Int, Reading>.new(1500)
   expect volume.link(amp_link()) fails CantShow { .. }
