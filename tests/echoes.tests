@@ -1,4 +1,4 @@
-import bindings { Binding, Outcome, Verdict }
+import bindings { Binding, Link, Outcome, Verdict }
 import ./panel { Panel, Reading, box_link, forms, new_panel, now }
 
 fn Panel.drag(edit self, percents: [Int]) {
@@ -69,6 +69,32 @@ test "a write stops being expected at its timeout" {
   expect earlier.hear(30, after: 1999ms) == :echo(2)
   expect panel.volume.awaited_echoes(panel.amp, now() + 2s).is_empty()
   expect panel.hear(30, after: 2s) == :changed
+}
+
+test "by default a write is expected for 10 seconds" {
+  var volume = Binding<Int, Reading>.new(0)
+  box = volume.link(box_link(each(:in_order, :any_order)))
+  start = now()
+  for value in [50, 60] { _ = volume.set(value, start) }
+  deadline = start + 10s
+  expect volume.awaited_echoes(box, deadline - 1us) == [1, 2]
+  expect volume.status(box, deadline - 1us) == :awaiting_echo
+  expect volume.awaited_echoes(box, deadline).is_empty()
+  expect volume.status(box, deadline) == :unconfirmed
+
+  var earlier = copy volume
+  expect earlier.notified(box, :text("5.0"), deadline - 1us).verdict == :echo(1)
+  expect volume.notified(box, :text("5.0"), deadline).verdict == :changed
+}
+
+test "the longest timeout doesn't overflow, and the shortest still allows the newest echo" {
+  echo_timeout = each(Duration.from_ms(Int.max_value()), 0s, -1s)
+  var volume = Binding<Int, Reading>.new(0)
+  box = volume.link(Link { ..box_link(:in_order), echo_timeout })
+  for value in [50, 60] { _ = volume.set(value, now()) }
+  next_century = now() + 100 * 365 * 24h
+  expect volume.awaited_echoes(box, next_century) == if echo_timeout > 0s { [1, 2] } else { [] }
+  expect volume.notified(box, :text("6.0"), next_century).verdict == :echo(2)
 }
 
 test "the newest write's echo is recognized however late, unless the endpoint has moved on" {
