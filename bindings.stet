@@ -8,7 +8,7 @@
 pub module
 
 import ./mirror { Mirror }
-import ./outbox { Outbox }
+import ./outbox { Expected, Outbox }
 
 // One of the places that show the value. Use it only with the binding that it came from.
 pub type Endpoint { index: Size }
@@ -89,6 +89,9 @@ pub type Binding<Value: Copy + Owned, Form: Equal + Copy + Owned> {
   // Each form is converted straight from the current value, so rounding never builds up.
   claim @links.size == @mirrors.size
     and every index, mirror in @mirrors { @links[index].gives(@value, mirror.wanted) }
+  claim @links.size == @mirrors.size and every index, link in @links {
+    @mirrors[index].outbox.has_settings_of(Outbox.new(link.echoes, link.is_echo, link.echo_timeout))
+  }
 
 pub fn Binding.new(take value: Value) -> Binding<Value, Form> { Binding { value } }
 
@@ -124,7 +127,9 @@ pub fn Binding.set(edit self, take value: Value, now: MonotonicTime) -> List<Wri
   }
 
   claim if fails CantShow(refusal) { @is_first_to_refuse(refusal.endpoint, old value) }
-  claim if succeeds { @may_send(old self, result) }
+  claim if succeeds {
+    @may_send(old self, result) and @tracks(old self, result, now, echo: none)
+  }
 
   @begin_change(value, :program)
   @all_due_writes(now)
@@ -138,7 +143,7 @@ pub fn Binding.edited(
   now: MonotonicTime,
 ) -> Outcome<Form> {
   claim @is_edit(old self, endpoint, old input, result)
-  claim @may_send(old self, result.writes)
+  claim @may_send(old self, result.writes) and @tracks(old self, result.writes, now, echo: none)
 
   value = @links[endpoint.index].to_value(input) else {
     @mirrors[endpoint.index].reject(input)
@@ -177,6 +182,11 @@ pub fn Binding.notified(
   }
 
   claim @may_send(old self, result.writes)
+  claim if result.verdict is :echo(number) {
+    @tracks(old self, result.writes, now, echo: (endpoint, number))
+  } else {
+    @tracks(old self, result.writes, now, echo: none)
+  }
 
   if @mirrors[endpoint.index].recognize(report, now) is some(number) {
     @mirrors[endpoint.index].hear_echo(number, report)
@@ -201,7 +211,9 @@ pub fn Binding.acknowledged(
   claim if fails {
     identical(self, old self)
   } else {
-    @is_echo_only(old self, endpoint, result) and @may_send(old self, result)
+    @is_echo_only(old self, endpoint, result)
+      and @may_send(old self, result)
+      and @tracks(old self, result, now, echo: (endpoint, number))
   }
 
   edit mirror = @mirrors[endpoint.index]
@@ -214,6 +226,7 @@ pub fn Binding.acknowledged(
 // Several endpoints can have focus at once.
 pub fn Binding.focused(edit self, endpoint: Endpoint) {
   claim @has_focus(endpoint) and @only_touches(old self, endpoint)
+  claim identical(@mirrors[endpoint.index].outbox, old @mirrors[endpoint.index].outbox)
 
   @mirrors[endpoint.index].set_focus(true)
 }
@@ -222,7 +235,7 @@ pub fn Binding.focused(edit self, endpoint: Endpoint) {
 // that failed to convert is left where it is.
 pub fn Binding.blurred(edit self, endpoint: Endpoint, now: MonotonicTime) -> List<Write<Form>> {
   claim not @has_focus(endpoint) and @only_touches(old self, endpoint)
-  claim @may_send(old self, result)
+  claim @may_send(old self, result) and @tracks(old self, result, now, echo: none)
 
   // An update that was held is sent now, unless that would erase bad input.
   spec before = old @mirrors[endpoint.index]
@@ -238,7 +251,7 @@ pub fn Binding.blurred(edit self, endpoint: Endpoint, now: MonotonicTime) -> Lis
 // Writes the current value to one endpoint, whatever it holds and even if it has focus. Use it for
 // the Escape key, a new endpoint or a device that has reconnected. It doesn't begin a change.
 pub fn Binding.refresh(edit self, endpoint: Endpoint, now: MonotonicTime) -> List<Write<Form>> {
-  claim @only_touches(old self, endpoint)
+  claim @only_touches(old self, endpoint) and @tracks(old self, result, now, echo: none)
   claim result is [write]
     and write.to == endpoint
     and @links[endpoint.index].gives(@value, write.form)
@@ -305,7 +318,7 @@ fn Binding.forms_of(self, value: Value) -> List<Form> fails CantShow {
 
 fn Binding.all_due_writes(edit self, now: MonotonicTime) -> List<Write<Form>> {
   claim identical(self, Binding { ..old self, mirrors: @mirrors })
-  claim @may_send(old self, result)
+  claim @may_send(old self, result) and @tracks(old self, result, now, echo: none)
   claim every write in result { (old @mirrors)[write.to.index].is_due(now) }
   claim every index, before in old @mirrors {
     if before.is_due(now) {
@@ -365,6 +378,43 @@ pub spec fn Binding.may_send(self, before: Binding<Value, Form>, writes: [Write<
         and not before.is_spent(write.to, write.change.number)
         and @is_spent(write.to, write.change.number)
     }
+}
+
+// Whether a call's writes are now expected to echo, along with all those that were before it. The
+// only exceptions are those that have timed out, and those that the echo it heard has answered.
+pub spec fn Binding.tracks(
+  self,
+  before: Binding<Value, Form>,
+  writes: [Write<Form>],
+  now: MonotonicTime,
+  echo: (Endpoint, Int)?,
+) -> Bool {
+  identical(@links, before.links)
+    and (every write in writes { @awaits(write, now) })
+    and every index, mirror in before.mirrors {
+      echoed = if echo is some((from, number)) and from.index == index {
+        some(number)
+      } else {
+        none
+      }
+
+      @mirrors[index].outbox.keeps(mirror.outbox, now, echoed)
+    }
+}
+
+// Whether the binding is waiting for the echo of a write, if its endpoint makes any.
+pub spec fn Binding.awaits(self, write: Write<Form>, sent_at: MonotonicTime) -> Bool {
+  link = @link_of(write.to) else return false
+  deadline = sent_at + link.echo_timeout
+  link.echoes is :silent or @mirrors[write.to.index].outbox.has(Expected {
+    number: write.number,
+    form: write.form,
+    deadline,
+  })
+}
+
+pub spec fn Binding.link_of(self, endpoint: Endpoint) -> Link<Value, Form>? {
+  @links.get(endpoint.index)
 }
 
 // Whether a change has had its one chance to write to an endpoint.

@@ -127,6 +127,7 @@ pub spec fn Mirror.holds(self, form: Form) -> Bool {
 pub spec fn Mirror.has_followed(self, before: Mirror<Form>) -> Bool {
   not @is_written
     and @has_focus == before.has_focus
+    and identical(@outbox, before.outbox)
     and (@content is :rejected) == (before.content is :rejected and @has_focus)
     and @content is not :entered(_)
     and (not @holds(@wanted) or before.holds(@wanted))

@@ -7,7 +7,7 @@ pub type Echoes =
   | in_order   // It reports them in the order they were sent, and may skip some.
   | any_order  // Its reports of them can overtake each other.
 
-type Expected<Form: Equal + Copy + Owned> { number: Int, form: Form, deadline: MonotonicTime }
+pub data Expected<Form: Equal + Copy + Owned> { number: Int, form: Form, deadline: MonotonicTime }
 
 pub type Outbox<Form: Equal + Copy + Owned> {
   pub readonly echoes: Echoes,
@@ -31,6 +31,10 @@ pub fn Outbox.new(
 }
 
 pub fn Outbox.send(edit self, take form: Form, now: MonotonicTime) {
+  claim @sent == old @sent + 1 and @keeps(old self, now, echoed: none)
+  claim @echoes is :silent
+    or @has(Expected { number: @sent, form: old form, deadline: now + @timeout })
+
   @sent += 1
   if @echoes is :silent {
     @applied = @sent
@@ -76,6 +80,7 @@ pub fn Outbox.recognize(
 // Records a write's echo.
 pub fn Outbox.settle(edit self, number: Int) {
   require number <= @sent
+  claim @keeps(old self, MonotonicTime.distant_past(), echoed: number)
 
   @applied = max(@applied, number)
   if @echoes is :in_order {
@@ -113,4 +118,27 @@ pub fn Outbox.is_overdue(self, now: MonotonicTime) -> Bool {
 pub spec fn Outbox.expects(self, report: Form, now: MonotonicTime) -> Bool {
   @echoes is not :numbered
     and any write in @expected { now < write.deadline and @is_echo(write.form, report) }
+}
+
+pub spec fn Outbox.has(self, write: Expected<Form>) -> Bool {
+  any each in @expected { identical(each, write) }
+}
+
+// Whether every write that was expected in the state `before` still is, unless it has timed out or
+// the echo of the write numbered `echoed` answered it.
+pub spec fn Outbox.keeps(self, before: Outbox<Form>, now: MonotonicTime, echoed: Int?) -> Bool {
+  every write in before.expected {
+    @has(write)
+      or write.deadline <= now
+      or (echoed is some(number) and answers(before.echoes, number, write.number))
+  }
+}
+
+// Whether the echo of one write shows that no echo of another is still to come.
+pub spec fn answers(echoes: Echoes, echoed: Int, other: Int) -> Bool {
+  other == echoed or (echoes is :in_order and other < echoed)
+}
+
+pub spec fn Outbox.has_settings_of(self, other: Outbox<Form>) -> Bool {
+  @echoes == other.echoes and identical(@is_echo, other.is_echo) and @timeout == other.timeout
 }

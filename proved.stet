@@ -1,5 +1,6 @@
 // This file is only here for its proofs, and the package's users can't import it.
-import ./bindings { Binding, CantShow, Echoes, Endpoint, Link, Write }
+import ./bindings { Binding, CantShow, Echoes, Endpoint, Link, Outcome, Verdict, Write }
+import ./outbox { answers }
 
 // Every call that edits a binding.
 pub type Call =
@@ -14,7 +15,11 @@ pub type Call =
 
 pub data Event { call: Call, time: MonotonicTime }
 
-// Whatever happens, in whatever order, no change writes to an endpoint twice.
+// What a call returned. Only a report from an endpoint has a verdict.
+data Response { writes: List<Write<Int>> = [], verdict: Verdict? = none }
+
+// Whatever happens, in whatever order, no change writes to an endpoint twice. The program asks for
+// a refresh by name, so neither this rule nor the next counts its write.
 pub fn run(edit binding: Binding<Int, Int>, events: [Event]) -> List<Write<Int>> {
   claim every i in 0..result.size {
     every j in 0..i {
@@ -26,7 +31,8 @@ pub fn run(edit binding: Binding<Int, Int>, events: [Event]) -> List<Write<Int>>
   for event in events {
     invariant every write in writes { binding.is_spent(write.to, write.change.number) }
 
-    writes.append(handle(edit binding, event))
+    response = handle(edit binding, event)
+    if event.call is not :refresh(_) { writes.append(response.writes) }
   }
 
   writes
@@ -46,14 +52,71 @@ pub fn run_while_typing(
     invariant binding.has_focus(box) and every write in writes { write.to != box }
 
     if event.call is :blurred(endpoint) and endpoint == box { break }
-    writes.append(handle(edit binding, event))
+    response = handle(edit binding, event)
+    if event.call is not :refresh(_) { writes.append(response.writes) }
   }
 
   writes
 }
 
-fn handle(edit binding: Binding<Int, Int>, event: Event) -> List<Write<Int>> {
-  claim binding.may_send(old binding, result)
+// A write, the numbers of the echoes that were heard from its endpoint afterward, and the verdict
+// on one last report.
+pub data LateReport { write: Write<Int>, echoed: List<Int>, verdict: Verdict }
+
+// Whatever calls come between a write and its echo, the echo isn't taken for an edit, unless the
+// write has timed out or been answered. Returns none if `cause` didn't write to the device.
+pub fn run_until_echo(
+  edit binding: Binding<Int, Int>,
+  device: Endpoint,
+  cause: Event,
+  events: [Event],
+  report: Int,
+  now: MonotonicTime,
+) -> LateReport? {
+  claim if result is some(late) and (old binding).link_of(device) is some(link) {
+    is_expected = match link.echoes {
+      :silent | :numbered => false
+      :in_order => late.echoed.all(number => number < late.write.number)
+      :any_order => not late.echoed.has(late.write.number)
+    }
+
+    is_in_time = now < cause.time + link.echo_timeout and events.all(event => event.time <= now)
+    if is_expected and is_in_time and link.is_echo(late.write.form, report) {
+      late.verdict is :echo(_) | :repeat
+    }
+  }
+
+  spec link = binding.link_of(device)
+  writes = handle(edit binding, cause).writes
+  write = try writes.first_where(each => each.to == device)
+  var echoed = List<Int>()
+  for done, event in events {
+    invariant if link is some(known) {
+      identical(binding.link_of(device), link)
+        and (binding.awaits(write, cause.time)
+          or (any earlier in events[..done] { cause.time + known.echo_timeout <= earlier.time })
+          or any number in echoed { answers(known.echoes, number, write.number) })
+    }
+
+    response = handle(edit binding, event)
+    if event.call.reporter() == device and response.verdict is some(:echo(number)) {
+      echoed.push(number)
+    }
+  }
+
+  LateReport { write, echoed, verdict: binding.notified(device, report, now).verdict }
+}
+
+// Returns the endpoint that a call reports input or a reply from.
+fn Call.reporter(self) -> Endpoint? {
+  match self {
+    :edited(endpoint, _) | :notified(endpoint, _) | :acknowledged(endpoint, _, _) => endpoint
+    :link(_) | :set(_) | :focused(_) | :blurred(_) | :refresh(_) => none
+  }
+}
+
+fn handle(edit binding: Binding<Int, Int>, event: Event) -> Response {
+  claim event.call is :refresh(_) or binding.may_send(old binding, result.writes)
   claim every endpoint: Endpoint, change: Int {
     if (old binding).is_spent(endpoint, change) { binding.is_spent(endpoint, change) }
   }
@@ -64,24 +127,47 @@ fn handle(edit binding: Binding<Int, Int>, event: Event) -> List<Write<Int>> {
     }
   }
 
-  now = event.time
-  match event.call {
-    :link(link) => _ = binding.link(link) catch _ { return [] }
-    :set(value) => return binding.set(value, now) catch _ { [] }
-    :edited(endpoint, input) => return binding.edited(endpoint, input, now).writes
-    :notified(endpoint, report) => return binding.notified(endpoint, report, now).writes
-    :acknowledged(endpoint, number, report) => return binding.acknowledged(
-      endpoint, number, report, now,
-    ) catch _ {
-      []
+  claim every write in result.writes { binding.awaits(write, event.time) }
+  claim every endpoint: Endpoint {
+    if (old binding).link_of(endpoint) is some(link) {
+      identical(binding.link_of(endpoint), some(link))
     }
-    :focused(endpoint) => binding.focused(endpoint)
-    :blurred(endpoint) => return binding.blurred(endpoint, now)
-    // The program asked for this write by name, so the rules above don't count it.
-    :refresh(endpoint) => _ = binding.refresh(endpoint, now)
   }
 
-  []
+  claim every write: Write<Int>, sent_at: MonotonicTime {
+    if (old binding).awaits(write, sent_at) and binding.link_of(write.to) is some(link) {
+      binding.awaits(write, sent_at)
+        or sent_at + link.echo_timeout <= event.time
+        or (event.call.reporter() == write.to
+          and result.verdict is some(:echo(number))
+          and answers(link.echoes, number, write.number))
+    }
+  }
+
+  now = event.time
+  match event.call {
+    :link(link) => {
+      _ = binding.link(link) catch _ { return Response {} }
+      Response {}
+    }
+    :set(value) => Response { writes: binding.set(value, now) catch _ { [] } }
+    :edited(endpoint, input) => response_of(binding.edited(endpoint, input, now))
+    :notified(endpoint, report) => response_of(binding.notified(endpoint, report, now))
+    :acknowledged(endpoint, number, report) => {
+      writes = binding.acknowledged(endpoint, number, report, now) catch _ { return Response {} }
+      Response { writes, verdict: :echo(number) }
+    }
+    :focused(endpoint) => {
+      binding.focused(endpoint)
+      Response {}
+    }
+    :blurred(endpoint) => Response { writes: binding.blurred(endpoint, now) }
+    :refresh(endpoint) => Response { writes: binding.refresh(endpoint, now) }
+  }
+}
+
+fn response_of(take outcome: Outcome<Int>) -> Response {
+  Response { writes: outcome.writes, verdict: outcome.verdict }
 }
 
 // A proof about a stored function only covers the functions that some code stores. These ones look
@@ -103,7 +189,7 @@ pub fn link_by_tables(
   })
 }
 
-fn look_up(key: Int, answers: Map<Int, Int>) -> Int? { answers.get(key) }
+fn look_up(key: Int, results: Map<Int, Int>) -> Int? { results.get(key) }
 
 fn is_listed(written: Int, report: Int, pairs: Set<(Int, Int)>) -> Bool {
   pairs.has((written, report))

@@ -51,3 +51,14 @@ test "a late echo doesn't disturb input that failed to convert" {
   expect outcome.verdict == :echo(1) and outcome.writes.is_empty()
   expect volume.status(box, now()) == :invalid and volume.last_seen(box) == :text("5x")
 }
+
+test "writes are still expected after their endpoint reports something bad" {
+  var panel = new_panel(each(:in_order, :any_order))
+  for value in [310, 430] { _ = panel.volume.set(value, now()) }
+  bad = each(-5, 150)
+  expect panel.volume.notified(panel.amp, :amp(bad), now()).verdict is :unreadable | :unshowable(_)
+  expect panel.volume.awaited_echoes(panel.amp, now()) == [2, 3]
+  expect panel.volume.notified(panel.amp, :amp(30), now()).verdict == :echo(2)
+  expect panel.volume.notified(panel.amp, :amp(45), now()).verdict == :echo(3)
+  expect panel.volume.value == 430
+}
