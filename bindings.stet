@@ -177,9 +177,15 @@ pub fn Binding.notified(
   }
 
   // A report that matches a write that's expected to echo is never taken for input.
-  claim if (old @mirrors)[endpoint.index].outbox.expects(old report, now) {
-    result.verdict is :echo(_) | :repeat
+  spec before = old @mirrors[endpoint.index]
+  claim if before.outbox.expects(old report, now) { result.verdict is :echo(_) | :repeat }
+
+  // Nor is a real change swallowed, unless it looks like one of those or like what was there.
+  claim if result.verdict is :echo(number) {
+    before.outbox.is_oldest_match(number, old report, now)
   }
+
+  claim if result.verdict is :repeat { before.last_seen == some(old report) }
 
   claim @may_send(old self, result.writes)
   claim if result.verdict is :echo(number) {

@@ -17,10 +17,10 @@ pub type Outbox<Form: Equal + Copy + Owned> {
   // have been applied.
   pub readonly sent: Int = 0,
   pub readonly applied: Int = 0,
-  // The oldest is first.
   expected: Deque<Expected<Form>> = Deque(),
 }
   claim @applied <= @sent and every write in @expected { write.number <= @sent }
+  claim is_oldest_first(@expected.items())
 
 pub fn Outbox.new(
   echoes: Echoes,
@@ -43,6 +43,8 @@ pub fn Outbox.send(edit self, take form: Form, now: MonotonicTime) {
 
   // Without this, the queue of an endpoint that has stopped answering would grow forever.
   while @expected.first() is some(oldest) and oldest.deadline <= now {
+    invariant is_oldest_first(@expected.items())
+      and every write in @expected { write.number < @sent }
     decreases @expected.size
 
     @expected.pop_front()
@@ -61,7 +63,7 @@ pub fn Outbox.recognize(
   is_repeat: Bool,
   is_newest_current: Bool,
 ) -> Int? {
-  claim if result is some(number) { number <= @sent }
+  claim if result is some(number) { number <= @sent and @is_oldest_match(number, report, now) }
 
   if @echoes is :numbered { return none }
   for write in @expected {
@@ -81,10 +83,14 @@ pub fn Outbox.recognize(
 pub fn Outbox.settle(edit self, number: Int) {
   require number <= @sent
   claim @keeps(old self, MonotonicTime.distant_past(), echoed: number)
+  claim every write in @expected {
+    (old self).has(write) and not answers(@echoes, number, write.number)
+  }
 
   @applied = max(@applied, number)
   if @echoes is :in_order {
     while @expected.first() is some(oldest) and oldest.number <= number {
+      invariant is_oldest_first(@expected.items())
       decreases @expected.size
 
       @expected.pop_front()
@@ -95,7 +101,10 @@ pub fn Outbox.settle(edit self, number: Int) {
 }
 
 fn Outbox.position_of(self, number: Int) -> Int? {
-  claim if result is some(position) { 0 <= position < @expected.size }
+  claim match result {
+    some(position) => 0 <= position < @expected.size and @expected[position].number == number
+    none => every write in @expected { write.number != number }
+  }
 
   for position, write in @expected {
     if write.number == number { return position }
@@ -114,10 +123,30 @@ pub fn Outbox.is_overdue(self, now: MonotonicTime) -> Bool {
   @applied < @sent and @expected.last() is some(newest) and newest.deadline <= now
 }
 
+spec fn is_oldest_first<Form: Equal + Copy + Owned>(writes: [Expected<Form>]) -> Bool {
+  every i in 0..writes.size {
+    every j in 0..i { writes[j].number < writes[i].number }
+  }
+}
+
 // Whether a report passes the link's test for a write that's still expected to echo.
 pub spec fn Outbox.expects(self, report: Form, now: MonotonicTime) -> Bool {
   @echoes is not :numbered
     and any write in @expected { now < write.deadline and @is_echo(write.form, report) }
+}
+
+// Whether a report passes the link's test for the write with this number, and for no older one
+// that's still expected. Only the newest write may have timed out.
+pub spec fn Outbox.is_oldest_match(self, number: Int, report: Form, now: MonotonicTime) -> Bool {
+  @echoes is not :numbered
+    and (any write in @expected {
+      write.number == number
+        and @is_echo(write.form, report)
+        and (now < write.deadline or number == @sent)
+    })
+    and every write in @expected {
+      write.number >= number or write.deadline <= now or not @is_echo(write.form, report)
+    }
 }
 
 pub spec fn Outbox.has(self, write: Expected<Form>) -> Bool {
