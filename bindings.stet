@@ -232,6 +232,7 @@ pub fn Binding.acknowledged(
 // Several endpoints can have focus at once.
 pub fn Binding.focused(edit self, endpoint: Endpoint) {
   claim @has_focus(endpoint) and @only_touches(old self, endpoint)
+  claim @spares_bad_input(old self, endpoint, [])
   claim identical(@mirrors[endpoint.index].outbox, old @mirrors[endpoint.index].outbox)
 
   @mirrors[endpoint.index].set_focus(true)
@@ -245,7 +246,7 @@ pub fn Binding.blurred(edit self, endpoint: Endpoint, now: MonotonicTime) -> Lis
 
   // An update that was held is sent now, unless that would erase bad input.
   spec before = old @mirrors[endpoint.index]
-  claim if before.content is :rejected { result.is_empty() and @has_bad_input(endpoint) }
+  claim @spares_bad_input(old self, endpoint, result)
   claim before.content is :rejected | :entered(_)
     or before.holds(before.wanted)
     or any write in result { write.to == endpoint }
@@ -328,7 +329,9 @@ fn Binding.all_due_writes(edit self, now: MonotonicTime) -> List<Write<Form>> {
   claim every write in result { (old @mirrors)[write.to.index].is_due(now) }
   claim every index, before in old @mirrors {
     if before.is_due(now) {
-      any write in result { write.to.index == index }
+      @mirrors[index].holds(before.wanted)
+        and not @mirrors[index].has_focus
+        and any write in result { write.to.index == index }
     } else {
       identical(@mirrors[index], before)
     }
@@ -435,8 +438,21 @@ pub spec fn Binding.has_focus(self, endpoint: Endpoint) -> Bool {
   endpoint.index < @mirrors.size and @mirrors[endpoint.index].has_focus
 }
 
-pub spec fn Binding.has_bad_input(self, endpoint: Endpoint) -> Bool {
-  endpoint.index < @mirrors.size and @mirrors[endpoint.index].content is :rejected
+// The input that an endpoint is recorded as holding, if that failed to convert.
+pub spec fn Binding.bad_input(self, endpoint: Endpoint) -> Form? {
+  mirror = try @mirrors.get(endpoint.index)
+  if mirror.content is :rejected { mirror.last_seen } else { none }
+}
+
+// Whether any bad input that an endpoint held is still recorded, and wasn't written over.
+pub spec fn Binding.spares_bad_input(
+  self,
+  before: Binding<Value, Form>,
+  endpoint: Endpoint,
+  writes: [Write<Form>],
+) -> Bool {
+  input = before.bad_input(endpoint) else return true
+  identical(@bad_input(endpoint), some(input)) and every write in writes { write.to != endpoint }
 }
 
 // Whether the value, the change and all the other endpoints are as they were.
@@ -454,7 +470,10 @@ spec fn Binding.is_echo_only(
   endpoint: Endpoint,
   writes: [Write<Form>],
 ) -> Bool {
-  @only_touches(before, endpoint) and every write in writes { write.to == endpoint }
+  @only_touches(before, endpoint)
+    and @has_focus(endpoint) == before.has_focus(endpoint)
+    and @spares_bad_input(before, endpoint, writes)
+    and every write in writes { write.to == endpoint }
 }
 
 spec fn Binding.follows_change(
@@ -467,6 +486,14 @@ spec fn Binding.follows_change(
     and @change.origin == origin
     and (every write in writes { origin != :endpoint(write.to) })
     and @mirrors.size == before.mirrors.size
+    and (every index, mirror in @mirrors {
+      endpoint = Endpoint { index }
+      if mirror.has_focus and origin != :endpoint(endpoint) {
+        @spares_bad_input(before, endpoint, writes)
+      } else {
+        @bad_input(endpoint) is none
+      }
+    })
     and every index, mirror in @mirrors {
       origin == :endpoint(Endpoint { index })
         or mirror.has_focus
@@ -483,8 +510,9 @@ spec fn Binding.is_edit(
   outcome: Outcome<Form>,
 ) -> Bool {
   if endpoint.index >= before.links.size { return false }
-  is_refused =
-    outcome.writes.is_empty() and @has_bad_input(endpoint) and @only_touches(before, endpoint)
+  is_refused = outcome.writes.is_empty()
+    and identical(@bad_input(endpoint), some(input))
+    and @only_touches(before, endpoint)
   value = before.links[endpoint.index].to_value(input)
     else return outcome.verdict is :unreadable and is_refused
 

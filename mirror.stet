@@ -27,6 +27,7 @@ pub type Mirror<Form: Equal + Copy + Owned> {
     identical(@content, :sent(@wanted))
       or (identical(@content, :showing(@wanted)) and @outbox.applied == @outbox.sent)
   }
+  claim if @content is :rejected { @last_seen is not none }
 
 pub fn Mirror.new(take wanted: Form, take outbox: Outbox<Form>) -> Mirror<Form> {
   Mirror { wanted, outbox }
@@ -127,6 +128,7 @@ pub spec fn Mirror.holds(self, form: Form) -> Bool {
 pub spec fn Mirror.has_followed(self, before: Mirror<Form>) -> Bool {
   not @is_written
     and @has_focus == before.has_focus
+    and identical(@last_seen, before.last_seen)
     and identical(@outbox, before.outbox)
     and (@content is :rejected) == (before.content is :rejected and @has_focus)
     and @content is not :entered(_)

@@ -64,6 +64,7 @@ pub fn Outbox.recognize(
   is_newest_current: Bool,
 ) -> Int? {
   claim if result is some(number) { number <= @sent and @is_oldest_match(number, report, now) }
+  claim if @expects(report, now) and not is_repeat { result is not none }
 
   if @echoes is :numbered { return none }
   for write in @expected {

@@ -1,5 +1,5 @@
 // This file is only here for its proofs, and the package's users can't import it.
-import ./bindings { Binding, CantShow, Echoes, Endpoint, Link, Outcome, Verdict, Write }
+import ./bindings { Binding, CantShow, Echoes, Endpoint, Link, Outcome, Status, Verdict, Write }
 import ./outbox { answers }
 
 // Every call that edits a binding.
@@ -59,6 +59,48 @@ pub fn run_while_typing(
   writes
 }
 
+// The writes of a run, and what the binding then said of one endpoint.
+pub data Aftermath { writes: List<Write<Int>>, status: Status, last_seen: Int? }
+
+// Input that fails to convert is never written over, and stays on record, until something has the
+// right to replace it. That's newer input there, a refresh, or a change while it doesn't have
+// focus. Returns none if one of those came, or if the input wasn't refused.
+pub fn run_after_bad_input(
+  edit binding: Binding<Int, Int>,
+  box: Endpoint,
+  has_focus: Bool,
+  typing: Event,
+  events: [Event],
+) -> Aftermath? {
+  claim if result is some(after) {
+    typing.call is :edited(_, input) | :notified(_, input)
+      and after.last_seen == input
+      and after.status == :invalid
+      and every write in after.writes { write.to != box }
+  }
+
+  if has_focus { binding.focused(box) } else { _ = binding.blurred(box, typing.time) }
+  refusal = handle(edit binding, typing)
+  if not is_input_from(box, typing.call, refusal) or refusal.verdict == :changed { return none }
+
+  spec typed = binding.bad_input(box)
+  var writes = refusal.writes, is_typing = has_focus
+  for event in events {
+    invariant binding.bad_input(box) == typed and binding.has_focus(box) == is_typing
+    invariant every write in writes { write.to != box }
+
+    change = binding.change
+    response = handle(edit binding, event)
+    if event.call == :focused(box) { is_typing = true }
+    if event.call == :blurred(box) { is_typing = false }
+    if is_input_from(box, event.call, response) or event.call == :refresh(box) { return none }
+    if binding.change != change and not is_typing { return none }
+    writes.append(response.writes)
+  }
+
+  Aftermath { writes, status: binding.status(box, typing.time), last_seen: binding.last_seen(box) }
+}
+
 // A write, the numbers of the echoes that were heard from its endpoint afterward, and the verdict
 // on one last report.
 pub data LateReport { write: Write<Int>, echoed: List<Int>, verdict: Verdict }
@@ -115,6 +157,10 @@ fn Call.reporter(self) -> Endpoint? {
   }
 }
 
+fn is_input_from(endpoint: Endpoint, call: Call, response: Response) -> Bool {
+  call.reporter() == endpoint and response.verdict is some(:changed | :unreadable | :unshowable(_))
+}
+
 fn handle(edit binding: Binding<Int, Int>, event: Event) -> Response {
   claim event.call is :refresh(_) or binding.may_send(old binding, result.writes)
   claim every endpoint: Endpoint, change: Int {
@@ -122,9 +168,22 @@ fn handle(edit binding: Binding<Int, Int>, event: Event) -> Response {
   }
 
   claim every endpoint: Endpoint {
-    if (old binding).has_focus(endpoint) and event.call != :blurred(endpoint) {
-      binding.has_focus(endpoint)
-    }
+    binding.has_focus(endpoint)
+      == (event.call == :focused(endpoint)
+        or ((old binding).has_focus(endpoint) and event.call != :blurred(endpoint)))
+  }
+
+  claim if result.verdict is some(:unreadable | :unshowable(_)) {
+    event.call is :edited(endpoint, input) | :notified(endpoint, input)
+      and binding.bad_input(endpoint) == input
+      and result.writes.is_empty()
+  }
+
+  claim every endpoint: Endpoint {
+    is_input_from(endpoint, event.call, result)
+      or event.call == :refresh(endpoint)
+      or (binding.change != old binding.change and not binding.has_focus(endpoint))
+      or binding.spares_bad_input(old binding, endpoint, result.writes)
   }
 
   claim every write in result.writes { binding.awaits(write, event.time) }

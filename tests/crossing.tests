@@ -52,6 +52,21 @@ test "a late echo doesn't disturb input that failed to convert" {
   expect volume.status(box, now()) == :invalid and volume.last_seen(box) == :text("5x")
 }
 
+test "nor does a numbered reply, even if the value has moved on meanwhile" {
+  var volume = Binding<Int, Reading>.new(0)
+  box = volume.link(box_link(each(:numbered, :in_order, :any_order)))
+  for value in [40, 50] { _ = volume.set(value, now()) }
+  volume.focused(box)
+  _ = volume.edited(box, :text("5x"), now())
+  if each(false, true) { _ = volume.set(60, now()) }
+  if each(false, true) { expect volume.blurred(box, now()).is_empty() }
+
+  expect volume.acknowledged(box, 1, :text("4.0"), now()).is_empty()
+  expect volume.acknowledged(box, 2, :text("5.0"), now()).is_empty()
+  expect volume.blurred(box, now()).is_empty()
+  expect volume.status(box, now()) == :invalid and volume.last_seen(box) == :text("5x")
+}
+
 test "writes are still expected after their endpoint reports something bad" {
   var panel = new_panel(each(:in_order, :any_order))
   for value in [310, 430] { _ = panel.volume.set(value, now()) }
