@@ -92,6 +92,13 @@ pub type Binding<Value: Copy + Owned, Form: Equal + Copy + Owned> {
   claim @links.size == @mirrors.size and every index, link in @links {
     @mirrors[index].outbox.has_settings_of(Outbox.new(link.echoes, link.is_echo, link.echo_timeout))
   }
+  // No call leaves an endpoint behind.
+  claim every pub method {
+    every index in 0..old @mirrors.size {
+      endpoint = Endpoint { index }
+      if (old self).is_up_to_date(endpoint) or @change != old @change { @is_up_to_date(endpoint) }
+    }
+  }
 
 pub fn Binding.new(take value: Value) -> Binding<Value, Form> { Binding { value } }
 
@@ -329,7 +336,8 @@ fn Binding.all_due_writes(edit self, now: MonotonicTime) -> List<Write<Form>> {
   claim every write in result { (old @mirrors)[write.to.index].is_due(now) }
   claim every index, before in old @mirrors {
     if before.is_due(now) {
-      @mirrors[index].holds(before.wanted)
+      identical(@mirrors[index].recorded_form(), some(before.wanted))
+        and @mirrors[index].is_last_written()
         and not @mirrors[index].has_focus
         and any write in result { write.to.index == index }
     } else {
@@ -424,6 +432,46 @@ pub spec fn Binding.awaits(self, write: Write<Form>, sent_at: MonotonicTime) -> 
 
 pub spec fn Binding.link_of(self, endpoint: Endpoint) -> Link<Value, Form>? {
   @links.get(endpoint.index)
+}
+
+// Whether an endpoint is recorded as having the current value, or has a reason not to.
+internal spec fn Binding.is_up_to_date(self, endpoint: Endpoint) -> Bool {
+  mirror = @mirrors.get(endpoint.index) else return false
+  match mirror.content {
+    :rejected => true
+    :entered(input) => @change.origin == :endpoint(endpoint)
+      and identical(@links[endpoint.index].to_value(input), some(@value))
+    :unknown | :sent(_) | :showing(_) => mirror.has_focus or mirror.holds(mirror.wanted)
+  }
+}
+
+// The form that an endpoint is recorded as showing, once its writes have been applied.
+internal spec fn Binding.recorded_form(self, endpoint: Endpoint) -> Form? {
+  (try @mirrors.get(endpoint.index)).recorded_form()
+}
+
+// Whether an endpoint has had no writes and no input.
+internal spec fn Binding.is_untouched(self, endpoint: Endpoint) -> Bool {
+  @mirrors.get(endpoint.index) is some(mirror)
+    and mirror.content is :unknown
+    and mirror.outbox.sent == 0
+}
+
+// Whether all that's recorded about what an endpoint shows is still as it was.
+internal spec fn Binding.keeps_record(
+  self,
+  before: Binding<Value, Form>,
+  endpoint: Endpoint,
+) -> Bool {
+  identical(@recorded_form(endpoint), before.recorded_form(endpoint))
+    and identical(@bad_input(endpoint), before.bad_input(endpoint))
+    and (@is_untouched(endpoint) or not before.is_untouched(endpoint))
+    and (@is_last_written(endpoint) or not before.is_last_written(endpoint))
+}
+
+// Whether a write has replaced any input at an endpoint, so that no echo can alter its record.
+internal spec fn Binding.is_last_written(self, endpoint: Endpoint) -> Bool {
+  @mirrors.get(endpoint.index) is some(mirror) and mirror.is_last_written()
 }
 
 // Whether a change has had its one chance to write to an endpoint.

@@ -124,6 +124,14 @@ pub spec fn Mirror.holds(self, form: Form) -> Bool {
     and (held == form or identical(held, form))
 }
 
+pub spec fn Mirror.recorded_form(self) -> Form? {
+  if @content is :entered(form) | :sent(form) | :showing(form) { form } else { none }
+}
+
+pub spec fn Mirror.is_last_written(self) -> Bool {
+  @content is :sent(_) or (@content is :showing(_) and @outbox.applied == @outbox.sent)
+}
+
 // Whether this is what `follow` may make of the state `before`.
 pub spec fn Mirror.has_followed(self, before: Mirror<Form>) -> Bool {
   not @is_written
@@ -132,5 +140,7 @@ pub spec fn Mirror.has_followed(self, before: Mirror<Form>) -> Bool {
     and identical(@outbox, before.outbox)
     and (@content is :rejected) == (before.content is :rejected and @has_focus)
     and @content is not :entered(_)
-    and (not @holds(@wanted) or before.holds(@wanted))
+    and identical(@recorded_form(), before.recorded_form())
+    and (before.content is not :unknown or @content is :unknown)
+    and (@is_last_written() or not before.is_last_written())
 }

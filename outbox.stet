@@ -19,7 +19,7 @@ pub type Outbox<Form: Equal + Copy + Owned> {
   pub readonly applied: Int = 0,
   expected: Deque<Expected<Form>> = Deque(),
 }
-  claim @applied <= @sent and every write in @expected { write.number <= @sent }
+  claim 0 <= @applied <= @sent and every write in @expected { 1 <= write.number <= @sent }
   claim is_oldest_first(@expected.items())
 
 pub fn Outbox.new(
@@ -44,7 +44,7 @@ pub fn Outbox.send(edit self, take form: Form, now: MonotonicTime) {
   // Without this, the queue of an endpoint that has stopped answering would grow forever.
   while @expected.first() is some(oldest) and oldest.deadline <= now {
     invariant is_oldest_first(@expected.items())
-      and every write in @expected { write.number < @sent }
+      and every write in @expected { 1 <= write.number < @sent }
     decreases @expected.size
 
     @expected.pop_front()

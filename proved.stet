@@ -101,6 +101,79 @@ pub fn run_after_bad_input(
   Aftermath { writes, status: binding.status(box, typing.time), last_seen: binding.last_seen(box) }
 }
 
+// What an endpoint was last given, going only by the calls and what they returned.
+pub type Given =
+  | nothing
+  | written(Int)
+  | typed(List<Int>)  // Its own input, and then the echoes of any writes that crossed with that.
+  | bad_input
+
+pub data Watched { endpoint: Endpoint, given: Given = :nothing, has_focus: Bool = false }
+
+// No update is forgotten. This links an endpoint and watches it through any run of calls. From the
+// next change on, it has been given the current value, unless it has focus or holds bad input.
+pub fn run_and_watch(
+  edit binding: Binding<Int, Int>,
+  link: Link<Int, Int>,
+  events: [Event],
+) -> Watched fails CantShow {
+  claim if succeeds and not result.has_focus {
+    match result.given {
+      :nothing => binding.change == old binding.change
+      :written(form) => link.to_form(binding.value) == form
+      :typed(forms) => any form in forms {
+        link.to_form(binding.value) == form or link.to_value(form) == binding.value
+      }
+      :bad_input => true
+    }
+  }
+
+  var watched = Watched { endpoint: binding.link(link) }
+  for event in events {
+    invariant identical(binding.link_of(watched.endpoint), some(link))
+    invariant binding.has_focus(watched.endpoint) == watched.has_focus
+    invariant is_recorded(binding, watched.endpoint, watched.given)
+    invariant binding.is_up_to_date(watched.endpoint)
+      or (watched.given is :nothing and binding.change == old binding.change)
+
+    response = handle(edit binding, event)
+    if event.call == :focused(watched.endpoint) { watched.has_focus = true }
+    if event.call == :blurred(watched.endpoint) { watched.has_focus = false }
+    watched.given = watched.given.after(watched.endpoint, event.call, response)
+  }
+
+  watched
+}
+
+fn Given.after(take self, endpoint: Endpoint, call: Call, response: Response) -> Given {
+  if response.writes.first_where(write => write.to == endpoint) is some(write) {
+    return :written(write.form)
+  }
+
+  if call is :edited(from, form) | :notified(from, form) | :acknowledged(from, _, form)
+      and from == endpoint {
+    match response.verdict {
+      some(:changed) => return :typed([form])
+      some(:unreadable | :unshowable(_)) => return :bad_input
+      some(:echo(_)) => if self is :typed(forms) { return :typed(forms + [form]) }
+      some(:repeat) | none => {}
+    }
+  }
+
+  self
+}
+
+// Whether the binding's record of an endpoint agrees with what it was given.
+spec fn is_recorded(binding: Binding<Int, Int>, endpoint: Endpoint, given: Given) -> Bool {
+  recorded = binding.recorded_form(endpoint)
+  match given {
+    :nothing => binding.is_untouched(endpoint)
+    :written(form) => recorded == form and binding.is_last_written(endpoint)
+    :typed(forms) => recorded is some(form) and forms.has(form)
+    :bad_input => binding.bad_input(endpoint) is not none
+  }
+}
+
 // A write, the numbers of the echoes that were heard from its endpoint afterward, and the verdict
 // on one last report.
 pub data LateReport { write: Write<Int>, echoed: List<Int>, verdict: Verdict }
@@ -161,18 +234,22 @@ fn is_input_from(endpoint: Endpoint, call: Call, response: Response) -> Bool {
   call.reporter() == endpoint and response.verdict is some(:changed | :unreadable | :unshowable(_))
 }
 
+// Makes one call. Its claims are the steps from which the rules above follow.
 fn handle(edit binding: Binding<Int, Int>, event: Event) -> Response {
+  // A change gets one chance to write to each endpoint.
   claim event.call is :refresh(_) or binding.may_send(old binding, result.writes)
   claim every endpoint: Endpoint, change: Int {
     if (old binding).is_spent(endpoint, change) { binding.is_spent(endpoint, change) }
   }
 
+  // Focus is just what was reported.
   claim every endpoint: Endpoint {
     binding.has_focus(endpoint)
       == (event.call == :focused(endpoint)
         or ((old binding).has_focus(endpoint) and event.call != :blurred(endpoint)))
   }
 
+  // Bad input is recorded, and then stays.
   claim if result.verdict is some(:unreadable | :unshowable(_)) {
     event.call is :edited(endpoint, input) | :notified(endpoint, input)
       and binding.bad_input(endpoint) == input
@@ -186,6 +263,42 @@ fn handle(edit binding: Binding<Int, Int>, event: Event) -> Response {
       or binding.spares_bad_input(old binding, endpoint, result.writes)
   }
 
+  // No endpoint falls behind.
+  claim every endpoint: Endpoint {
+    is_linked = (old binding).link_of(endpoint) is not none
+    if (old binding).is_up_to_date(endpoint)
+        or (is_linked and binding.change != old binding.change) {
+      binding.is_up_to_date(endpoint)
+    }
+  }
+
+  // An endpoint's record only follows its writes, its input and the echoes that crossed with that.
+  claim every write in result.writes {
+    is_recorded(binding, write.to, :written(write.form)) and binding.is_up_to_date(write.to)
+  }
+
+  claim if result.verdict == :changed {
+    event.call is :edited(endpoint, input) | :notified(endpoint, input)
+      and binding.recorded_form(endpoint) == input
+      and binding.is_up_to_date(endpoint)
+  }
+
+  claim every endpoint: Endpoint {
+    is_input_from(endpoint, event.call, result)
+      or (any write in result.writes { write.to == endpoint })
+      or binding.keeps_record(old binding, endpoint)
+      or (event.call is :notified(from, report) | :acknowledged(from, _, report)
+        and from == endpoint
+        and result.verdict is some(:echo(_))
+        and not (old binding).is_untouched(endpoint)
+        and (old binding).bad_input(endpoint) is none
+        and not (old binding).is_last_written(endpoint)
+        and binding.recorded_form(endpoint) == report)
+  } by {
+    cases event.call
+  }
+
+  // A write is expected to echo until it's answered or times out.
   claim every write in result.writes { binding.awaits(write, event.time) }
   claim every endpoint: Endpoint {
     if (old binding).link_of(endpoint) is some(link) {
