@@ -5,8 +5,8 @@
 - **What if input can be read, but another endpoint can't show it?** Here that also "fails to
   convert", and changes nothing else. A conversion that would rather show its nearest value can.
 - **May an echo cause a write?** If a write crosses with a change made at the same endpoint, its
-  echo shows that the older value won there. Here the current value is then sent back, once. That
-  finishes the current change, and doesn't start one.
+  echo shows that the older value may have won there. Here the current value is then sent back,
+  once. That finishes the current change, and doesn't start one.
 
 # Rules that must always hold
 1. One edit causes at most one write to each other endpoint, however late that write is sent.
@@ -19,7 +19,8 @@
 
 # Other rules
 - The change that's reported last wins, even over one that was held for the endpoint it came from.
-- An endpoint isn't sent a form that it already shows or is about to, unless that write timed out.
+- An endpoint isn't sent a form that it already shows or is about to, unless that write timed out,
+  or an echo that crossed with its own input has left in doubt which of the two it shows.
 - Valid input isn't reformatted where it was typed, until a later change, a crossing or a `refresh`.
 - Every valid `edited` and `set` is a new change, even if the value is the same.
 - Once the newest write has timed out, a repeat of the endpoint's old reading is a change, since it

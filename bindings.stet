@@ -169,8 +169,8 @@ pub fn Binding.edited(
 // Reports a notification, which may be the echo of a write or a change made at the endpoint. Unless
 // it's an echo or a repeat, it counts as an edit.
 //
-// If an echo shows that an older write has replaced the endpoint's own change, the outcome has a
-// write that puts the current value back.
+// If an echo shows that an older write may have replaced the endpoint's own change, the outcome has
+// a write that puts the current value back.
 pub fn Binding.notified(
   edit self,
   endpoint: Endpoint,
@@ -450,23 +450,20 @@ internal spec fn Binding.recorded_form(self, endpoint: Endpoint) -> Form? {
   (try @mirrors.get(endpoint.index)).recorded_form()
 }
 
-// Whether an endpoint has had no writes and no input.
-internal spec fn Binding.is_untouched(self, endpoint: Endpoint) -> Bool {
-  @mirrors.get(endpoint.index) is some(mirror)
-    and mirror.content is :unknown
-    and mirror.outbox.sent == 0
-}
-
-// Whether all that's recorded about what an endpoint shows is still as it was.
+// Whether what's recorded about an endpoint is as it was. Only a record of its own input may be
+// dropped, as when an echo puts that in doubt.
 internal spec fn Binding.keeps_record(
   self,
   before: Binding<Value, Form>,
   endpoint: Endpoint,
 ) -> Bool {
-  identical(@recorded_form(endpoint), before.recorded_form(endpoint))
-    and identical(@bad_input(endpoint), before.bad_input(endpoint))
-    and (@is_untouched(endpoint) or not before.is_untouched(endpoint))
-    and (@is_last_written(endpoint) or not before.is_last_written(endpoint))
+  is_kept = identical(@recorded_form(endpoint), before.recorded_form(endpoint))
+  identical(@bad_input(endpoint), before.bad_input(endpoint))
+    and if before.is_last_written(endpoint) {
+      is_kept and @is_last_written(endpoint)
+    } else {
+      is_kept or @recorded_form(endpoint) is none
+    }
 }
 
 // Whether a write has replaced any input at an endpoint, so that no echo can alter its record.

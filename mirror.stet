@@ -5,7 +5,7 @@ import ./outbox { Outbox }
 
 // What the endpoint holds, as far as the binding can tell.
 pub type Content<Form: Equal + Copy + Owned> =
-  | unknown
+  | unknown        // It hasn't been written to, or an echo crossed with its input.
   | entered(Form)  // Its own input, which began the current change.
   | rejected       // Its own input, which failed to convert.
   | sent(Form)     // The newest write, which hasn't echoed yet.
@@ -110,8 +110,12 @@ pub fn Mirror.hear_echo(edit self, number: Int, take report: Form) {
     // it.
     :rejected => return
     :sent(form) => if number == @outbox.sent { @content = :showing(form) }
-    // The write crossed with the endpoint's own input, and may have replaced it.
-    :unknown | :entered(_) | :showing(_) => @content = :showing(report)
+    // The write crossed with the endpoint's own input. Either it replaced that input, or its echo
+    // was just slower, so the endpoint may be showing either one.
+    :entered(form) | :showing(form) => {
+      @content = if form == report { :showing(form) } else { :unknown }
+    }
+    :unknown => {}
   }
 
   @last_seen = report
@@ -141,6 +145,5 @@ pub spec fn Mirror.has_followed(self, before: Mirror<Form>) -> Bool {
     and (@content is :rejected) == (before.content is :rejected and @has_focus)
     and @content is not :entered(_)
     and identical(@recorded_form(), before.recorded_form())
-    and (before.content is not :unknown or @content is :unknown)
     and (@is_last_written() or not before.is_last_written())
 }

@@ -102,11 +102,7 @@ pub fn run_after_bad_input(
 }
 
 // What an endpoint was last given, going only by the calls and what they returned.
-pub type Given =
-  | nothing
-  | written(Int)
-  | typed(List<Int>)  // Its own input, and then the echoes of any writes that crossed with that.
-  | bad_input
+pub type Given = nothing | written(Int) | typed(Int) | bad_input
 
 pub data Watched { endpoint: Endpoint, given: Given = :nothing, has_focus: Bool = false }
 
@@ -121,9 +117,7 @@ pub fn run_and_watch(
     match result.given {
       :nothing => binding.change == old binding.change
       :written(form) => link.to_form(binding.value) == form
-      :typed(forms) => any form in forms {
-        link.to_form(binding.value) == form or link.to_value(form) == binding.value
-      }
+      :typed(input) => link.to_value(input) == binding.value or link.to_form(binding.value) == input
       :bad_input => true
     }
   }
@@ -145,19 +139,13 @@ pub fn run_and_watch(
   watched
 }
 
-fn Given.after(take self, endpoint: Endpoint, call: Call, response: Response) -> Given {
+fn Given.after(self, endpoint: Endpoint, call: Call, response: Response) -> Given {
   if response.writes.first_where(write => write.to == endpoint) is some(write) {
     return :written(write.form)
   }
 
-  if call is :edited(from, form) | :notified(from, form) | :acknowledged(from, _, form)
-      and from == endpoint {
-    match response.verdict {
-      some(:changed) => return :typed([form])
-      some(:unreadable | :unshowable(_)) => return :bad_input
-      some(:echo(_)) => if self is :typed(forms) { return :typed(forms + [form]) }
-      some(:repeat) | none => {}
-    }
+  if call is :edited(_, input) | :notified(_, input) and is_input_from(endpoint, call, response) {
+    return if response.verdict == :changed { :typed(input) } else { :bad_input }
   }
 
   self
@@ -166,10 +154,11 @@ fn Given.after(take self, endpoint: Endpoint, call: Call, response: Response) ->
 // Whether the binding's record of an endpoint agrees with what it was given.
 spec fn is_recorded(binding: Binding<Int, Int>, endpoint: Endpoint, given: Given) -> Bool {
   recorded = binding.recorded_form(endpoint)
+  is_unknown = recorded is none and binding.bad_input(endpoint) is none
   match given {
-    :nothing => binding.is_untouched(endpoint)
+    :nothing => is_unknown
     :written(form) => recorded == form and binding.is_last_written(endpoint)
-    :typed(forms) => recorded is some(form) and forms.has(form)
+    :typed(input) => recorded == input or is_unknown
     :bad_input => binding.bad_input(endpoint) is not none
   }
 }
@@ -272,7 +261,7 @@ fn handle(edit binding: Binding<Int, Int>, event: Event) -> Response {
     }
   }
 
-  // An endpoint's record only follows its writes, its input and the echoes that crossed with that.
+  // An endpoint's record only follows its writes and its input.
   claim every write in result.writes {
     is_recorded(binding, write.to, :written(write.form)) and binding.is_up_to_date(write.to)
   }
@@ -287,13 +276,6 @@ fn handle(edit binding: Binding<Int, Int>, event: Event) -> Response {
     is_input_from(endpoint, event.call, result)
       or (any write in result.writes { write.to == endpoint })
       or binding.keeps_record(old binding, endpoint)
-      or (event.call is :notified(from, report) | :acknowledged(from, _, report)
-        and from == endpoint
-        and result.verdict is some(:echo(_))
-        and not (old binding).is_untouched(endpoint)
-        and (old binding).bad_input(endpoint) is none
-        and not (old binding).is_last_written(endpoint)
-        and binding.recorded_form(endpoint) == report)
   } by {
     cases event.call
   }

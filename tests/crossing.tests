@@ -42,6 +42,19 @@ test "it isn't put back until the editing has ended" {
   expect forms(panel.volume.blurred(panel.amp, now())) == [:amp(70)]
 }
 
+test "a slow echo isn't taken to show that the typing after its write has gone" {
+  var volume = Binding<Int, Reading>.new(0)
+  box = volume.link(box_link(each(:in_order, :any_order)))
+  _ = volume.set(50, now())
+  volume.focused(box)
+  _ = volume.edited(box, :text("7"), now())
+  expect volume.notified(box, :text("5.0"), now()).verdict == :echo(1)
+
+  // The box may still show 7, so it has to be told that the value is back at 5.
+  expect volume.set(50, now()).is_empty() and volume.status(box, now()) == :held
+  expect forms(volume.blurred(box, now())) == [:text("5.0")]
+}
+
 test "a late echo doesn't disturb input that failed to convert" {
   var volume = Binding<Int, Reading>.new(0)
   box = volume.link(box_link(:in_order))

@@ -1,6 +1,6 @@
 // Runs a binding among people and devices that all act at once. The world keeps its own record of
 // what each endpoint really shows, and checks every write against the rules in NOTES.md.
-import bindings { Binding, Echoes, Endpoint, Outcome, Write }
+import bindings { Binding, Echoes, Endpoint, Link, Outcome, Write }
 import ./panel { Reading, amp_link, amp_step, box_link, now, slider_link }
 
 // There are few values, so that they often match each other, before rounding or after it.
@@ -20,6 +20,7 @@ type Step =
   | key_in(Typing)
   | focus
   | blur
+  | deliver_box
   | set(Percent)
   | turn(Side, Percent)
   | poll(Side)
@@ -43,12 +44,15 @@ type Device {
 type World {
   volume: Binding<Int, Reading>,
   echoes: Echoes,
+  box_echoes: Echoes,
   time: MonotonicTime,
   slider: Endpoint,
   box: Endpoint,
   devices: List<Device>,
   position: Reading = :slider(0),
   text: Reading = :text(""),
+  // The box shows a write at once, but may only report it after more has been typed.
+  box_reports: Deque<Write<Reading>> = Deque(),
   is_typing: Bool = false,
   // The last thing that a person or the program put in, if it was valid.
   intended: Int = 0,
@@ -57,12 +61,14 @@ type World {
   written: Set<(Endpoint, Int)> = Set(),
 }
 
-fn World.new(echoes: Echoes) -> World {
+fn World.new(echoes: Echoes, box_echoes: Echoes) -> World {
   var volume = Binding<Int, Reading>.new(0)
   slider = volume.link(slider_link())
-  box = volume.link(box_link())
+
+  // The box always answers in time, since an echo that has timed out can't be told from typing.
+  box = volume.link(Link { ..box_link(box_echoes), echo_timeout: 24h })
   devices = Side.all.map(_ => Device { endpoint: volume.link(amp_link(echoes)) })
-  var world = World { volume, echoes, time: now(), slider, box, devices }
+  var world = World { volume, echoes, box_echoes, time: now(), slider, box, devices }
   world.take_step(:set(0))
   world.settle()
   world
@@ -76,6 +82,7 @@ fn World.send(edit self, writes: [Write<Reading>]) {
     if write.to == @box {
       expect not @is_typing and not @has_typo
       @text = write.form
+      if @box_echoes is not :silent { @box_reports.push_back(write) }
     }
 
     for edit device in @devices {
@@ -105,6 +112,7 @@ fn World.take_step(edit self, step: Step) {
       @is_typing = false
       @send(@volume.blurred(@box, @time))
     }
+    :deliver_box => @hear_box(@box_reports.pop_front() else return)
     :set(percent) => {
       @intended = percent * 10 + 3
       @send_change(@volume.set(@intended, @time))
@@ -148,18 +156,27 @@ fn World.key_in(edit self, typing: Typing) {
   @send(outcome.writes)
 }
 
+fn World.hear_box(edit self, write: Write<Reading>) {
+  @report(@box, write.form, number: if @box_echoes is :numbered { write.number } else { none })
+}
+
 fn World.hear(edit self, side: Side, report: Report) {
   endpoint = @devices[Int(side)].endpoint
+  @report(endpoint, :amp(report.percent), if @echoes is :numbered { report.number } else { none })
+}
+
+fn World.report(edit self, endpoint: Endpoint, reading: Reading, number: Int?) {
   before = (@volume.value, @volume.change)
-  outcome = if @echoes is :numbered and report.number is some(number) {
-    writes = @volume.acknowledged(endpoint, number, :amp(report.percent), @time)
-    Outcome { verdict: :echo(number), writes }
+  outcome = if number is some(known) {
+    writes = @volume.acknowledged(endpoint, known, reading, @time)
+    Outcome { verdict: :echo(known), writes }
   } else {
-    @volume.notified(endpoint, :amp(report.percent), @time)
+    @volume.notified(endpoint, reading, @time)
   }
 
   if outcome.verdict is :changed {
-    expect @volume.value == report.percent * 10
+    expect endpoint != @box
+    expect @volume.value == amp_link().to_value(reading)
     expect outcome.writes.all(write => write.to != endpoint)
     @send_change(outcome.writes)
   } else {
@@ -173,9 +190,11 @@ fn World.hear(edit self, side: Side, report: Report) {
 fn World.settle(edit self) {
   @take_step(:blur)
   var rounds = 0
-  while @devices.any(device => device.inbox.size + device.reports.size > 0) {
+  while @box_reports.size > 0
+      or @devices.any(device => device.inbox.size + device.reports.size > 0) {
     rounds += 1
     expect rounds < 10_000
+    @take_step(:deliver_box)
     for side in Side.all {
       @take_step(:apply(side))
       @take_step(:deliver(side))
@@ -206,13 +225,13 @@ fn is_fault(step: Step) -> Bool { step is :lose_write(_) | :lose_report(_) | :wa
 fn busy_steps(rounds: [[Step; 8]]) -> List<Step> { rounds.flat_map(round => round.list()) }
 
 test "everything ends up in step, however edits and knobs cross" (rounds: List<[Step; 8]>) {
-  var world = World.new(each(:numbered, :in_order, :any_order))
+  var world = World.new(each(:numbered, :in_order, :any_order), box_echoes: each(Echoes.all))
   world.run(busy_steps(rounds).filter(step => not is_fault(step) and step is not :overtake(_)))
   world.expect_all_in_step()
 }
 
 test "echoes and status reports never alter what was put in" (rounds: List<[Step; 8]>) {
-  var world = World.new(each(:numbered, :in_order))
+  var world = World.new(each(:numbered, :in_order), box_echoes: each(Echoes.all))
   for step in busy_steps(rounds) {
     if is_fault(step) or step is :turn(_, _) | :overtake(_) { continue }
     world.take_step(step)
@@ -225,7 +244,7 @@ test "echoes and status reports never alter what was put in" (rounds: List<[Step
 }
 
 test "nor do echoes that overtake each other" (rounds: List<[Step; 8]>) {
-  var world = World.new(each(:numbered, :any_order))
+  var world = World.new(each(:numbered, :any_order), box_echoes: each(Echoes.all))
   for step in busy_steps(rounds) {
     if is_fault(step) or step is :turn(_, _) | :poll(_) { continue }
     world.take_step(step)
@@ -238,7 +257,7 @@ test "nor do echoes that overtake each other" (rounds: List<[Step; 8]>) {
 }
 
 test "the rules hold through any fault, and a refresh then mends it" (rounds: List<[Step; 8]>) {
-  var world = World.new(each(Echoes.all))
+  var world = World.new(each(Echoes.all), box_echoes: each(Echoes.all))
   world.run(busy_steps(rounds))
   world.expect_screen_in_step()
 
