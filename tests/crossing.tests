@@ -90,3 +90,14 @@ test "writes are still expected after their endpoint reports something bad" {
   expect panel.volume.notified(panel.amp, :amp(45), now()).verdict == :echo(3)
   expect panel.volume.value == 430
 }
+
+test "after bad input, a report of the old reading is the edit that corrects it" {
+  var panel = new_panel()
+  _ = panel.volume.set(433, now())
+  _ = panel.volume.notified(panel.amp, :amp(-5), now())
+  expect panel.volume.notified(panel.amp, :amp(-5), now()).verdict == :repeat
+  expect panel.volume.notified(panel.amp, :amp(45), now()).verdict == :echo(2)
+  expect panel.volume.status(panel.amp, now()) == :invalid
+  expect panel.volume.notified(panel.amp, :amp(45), now()).verdict == :changed
+  expect panel.volume.status(panel.amp, now()) == :in_step and panel.volume.value == 450
+}

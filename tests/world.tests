@@ -1,6 +1,6 @@
 // Runs a binding among people and devices that all act at once. The world keeps its own record of
 // what each endpoint really shows, and checks every write against the rules in NOTES.md.
-import bindings { Binding, Echoes, Endpoint, Link, Outcome, Write }
+import bindings { Binding, Echoes, Endpoint, Link, Outcome, Verdict, Write }
 import ./panel { Reading, amp_link, amp_step, box_link, now, slider_link }
 
 // There are few values, so that they often match each other, before rounding or after it.
@@ -15,6 +15,12 @@ table Typing | text: Str | tenths: Int? {
   too_loud   | "150"     | none
 }
 
+// What a device may report when it misreads its own knob.
+table Glitch | percent: Int {
+  negative   | -5
+  too_high   | 150
+}
+
 type Step =
   | drag(Percent)
   | key_in(Typing)
@@ -23,6 +29,9 @@ type Step =
   | deliver_box
   | set(Percent)
   | turn(Side, Percent)
+  | grab(Side)
+  | release(Side)
+  | glitch(Side, Glitch)
   | poll(Side)
   | apply(Side)
   | deliver(Side)
@@ -39,6 +48,9 @@ type Device {
   percent: Int = 0,
   inbox: Deque<Write<Reading>> = Deque(),
   reports: Deque<Report> = Deque(),
+  has_focus: Bool = false,
+  // Whether it gave bad input that nothing has had the right to replace.
+  has_bad_input: Bool = false,
 }
 
 type World {
@@ -86,13 +98,22 @@ fn World.send(edit self, writes: [Write<Reading>]) {
     }
 
     for edit device in @devices {
-      if write.to == device.endpoint { device.inbox.push_back(write) }
+      if write.to == device.endpoint {
+        expect not device.has_focus and not device.has_bad_input
+        device.inbox.push_back(write)
+      }
     }
   }
 }
 
 fn World.send_change(edit self, writes: [Write<Reading>]) {
   if not @is_typing { @has_typo = false }
+  for edit device in @devices {
+    if not device.has_focus or @volume.change.origin == :endpoint(device.endpoint) {
+      device.has_bad_input = false
+    }
+  }
+
   @send(writes)
 }
 
@@ -121,6 +142,16 @@ fn World.take_step(edit self, step: Step) {
       @devices[Int(side)].percent = amp_step(percent)
       @take_step(:poll(side))
     }
+    :grab(side) => {
+      @devices[Int(side)].has_focus = true
+      @volume.focused(@devices[Int(side)].endpoint)
+    }
+    :release(side) => {
+      @devices[Int(side)].has_focus = false
+      @send(@volume.blurred(@devices[Int(side)].endpoint, @time))
+    }
+    :glitch(side, glitch) =>
+      @devices[Int(side)].reports.push_back(Report { percent: glitch.percent })
     :poll(side) => {
       edit device = @devices[Int(side)]
       device.reports.push_back(Report { percent: device.percent })
@@ -149,23 +180,31 @@ fn World.key_in(edit self, typing: Typing) {
   if typing.tenths is some(tenths) {
     @intended = tenths
     expect @volume.value == tenths and outcome.writes.all(write => write.to != @box)
+    @send_change(outcome.writes)
   } else {
     expect (@volume.value, @volume.change) == before and outcome.writes.is_empty()
   }
-
-  @send(outcome.writes)
 }
 
 fn World.hear_box(edit self, write: Write<Reading>) {
-  @report(@box, write.form, number: if @box_echoes is :numbered { write.number } else { none })
+  number = if @box_echoes is :numbered { some(write.number) } else { none }
+  expect @report(@box, write.form, number) is :echo(_)
 }
 
 fn World.hear(edit self, side: Side, report: Report) {
   endpoint = @devices[Int(side)].endpoint
-  @report(endpoint, :amp(report.percent), if @echoes is :numbered { report.number } else { none })
+  number = if @echoes is :numbered { report.number } else { none }
+  verdict = @report(endpoint, :amp(report.percent), number)
+  if 0 <= report.percent <= 100 {
+    expect verdict is :changed | :echo(_) | :repeat
+  } else if verdict is not :repeat {
+    expect verdict
+      == if report.percent < 0 { :unreadable } else { :unshowable(@devices[0].endpoint) }
+    @devices[Int(side)].has_bad_input = true
+  }
 }
 
-fn World.report(edit self, endpoint: Endpoint, reading: Reading, number: Int?) {
+fn World.report(edit self, endpoint: Endpoint, reading: Reading, number: Int?) -> Verdict {
   before = (@volume.value, @volume.change)
   outcome = if number is some(known) {
     writes = @volume.acknowledged(endpoint, known, reading, @time)
@@ -175,20 +214,22 @@ fn World.report(edit self, endpoint: Endpoint, reading: Reading, number: Int?) {
   }
 
   if outcome.verdict is :changed {
-    expect endpoint != @box
-    expect @volume.value == amp_link().to_value(reading)
+    expect reading is :amp(percent) and @volume.value == percent * 10
     expect outcome.writes.all(write => write.to != endpoint)
     @send_change(outcome.writes)
   } else {
     expect (@volume.value, @volume.change) == before
-    expect outcome.writes.all(write => write.to == endpoint)
+    expect outcome.writes.all(write => write.to == endpoint and outcome.verdict is :echo(_))
     @send(outcome.writes)
   }
+
+  outcome.verdict
 }
 
-// Ends the typing, and delivers everything. A feedback loop would never let the traffic stop.
+// Ends the editing, and delivers everything. A feedback loop would never let the traffic stop.
 fn World.settle(edit self) {
   @take_step(:blur)
+  for side in Side.all { @take_step(:release(side)) }
   var rounds = 0
   while @box_reports.size > 0
       or @devices.any(device => device.inbox.size + device.reports.size > 0) {
@@ -216,7 +257,10 @@ fn World.expect_screen_in_step(self) {
 
 fn World.expect_all_in_step(self) {
   @expect_screen_in_step()
-  for device in @devices { expect device.percent == amp_step((@volume.value + 5) / 10) }
+  for device in @devices {
+    expect (@volume.status(device.endpoint, @time) == :invalid) == device.has_bad_input
+    expect device.has_bad_input or device.percent == amp_step((@volume.value + 5) / 10)
+  }
 }
 
 fn is_fault(step: Step) -> Bool { step is :lose_write(_) | :lose_report(_) | :wait }
@@ -232,8 +276,12 @@ test "everything ends up in step, however edits and knobs cross" (rounds: List<[
 
 test "echoes and status reports never alter what was put in" (rounds: List<[Step; 8]>) {
   var world = World.new(each(:numbered, :in_order), box_echoes: each(Echoes.all))
+  has_polls = each(true, false)
   for step in busy_steps(rounds) {
     if is_fault(step) or step is :turn(_, _) | :overtake(_) { continue }
+
+    // After bad input, a status report is the edit that corrects it, so a run has one or the other.
+    if step is :poll(_) and not has_polls or step is :glitch(_, _) and has_polls { continue }
     world.take_step(step)
     expect world.volume.value == world.intended
   }
@@ -264,6 +312,7 @@ test "the rules hold through any fault, and a refresh then mends it" (rounds: Li
   for index in 0..world.devices.size {
     writes = world.volume.refresh(world.devices[index].endpoint, world.time)
     for write in writes { world.devices[index].inbox.push_back(write) }
+    world.devices[index].has_bad_input = false
   }
 
   world.settle()
