@@ -5,7 +5,9 @@ import ./panel { Reading, amp_link, amp_step, box_link, now, slider_link }
 
 // There are few values, so that they often match each other, before rounding or after it.
 type Percent = Int where 0 <= it <= 16
-type Side = left | right
+
+// The device at the rear is only there once a `link` step has added it.
+type Side = left | right | rear
 
 table Typing | text: Str | tenths: Int? {
   whole      | "4"       | 40
@@ -26,19 +28,36 @@ type Step =
   | key_in(Typing)
   | focus
   | blur
+  | escape
   | deliver_box
   | set(Percent)
+  | link
   | turn(Side, Percent)
   | grab(Side)
   | release(Side)
   | glitch(Side, Glitch)
   | poll(Side)
+  | refresh(Side)
   | apply(Side)
   | deliver(Side)
   | overtake(Side)
   | lose_write(Side)
   | lose_report(Side)
   | wait
+
+fn Step.side(self) -> Side? {
+  match self {
+    :turn(side, _)
+      | :glitch(side, _)
+      | :grab(side)
+      | :release(side)
+      | :poll(side)
+      | :refresh(side) => side
+    :apply(side) | :deliver(side) | :overtake(side) | :lose_write(side) | :lose_report(side) => side
+    :drag(_) | :key_in(_) | :focus | :blur | :escape | :deliver_box | :set(_) | :link | :wait =>
+      none
+  }
+}
 
 // `number` is that of the write that the report answers, if there is one.
 type Report { percent: Int, number: Int? = none }
@@ -51,6 +70,10 @@ type Device {
   has_focus: Bool = false,
   // Whether it gave bad input that nothing has had the right to replace.
   has_bad_input: Bool = false,
+  // Whether there has been a change or a refresh since it was linked.
+  is_owed_value: Bool = false,
+  // Whether any write to it has echoed.
+  has_echoed: Bool = false,
 }
 
 type World {
@@ -79,7 +102,7 @@ fn World.new(echoes: Echoes, box_echoes: Echoes) -> World {
 
   // The box always answers in time, since an echo that has timed out can't be told from typing.
   box = volume.link(Link { ..box_link(box_echoes), echo_timeout: 24h })
-  devices = Side.all.map(_ => Device { endpoint: volume.link(amp_link(echoes)) })
+  devices = List.filled_by(2, _ => Device { endpoint: volume.link(amp_link(echoes)) })
   var world = World { volume, echoes, box_echoes, time: now(), slider, box, devices }
   world.take_step(:set(0))
   world.settle()
@@ -88,20 +111,39 @@ fn World.new(echoes: Echoes, box_echoes: Echoes) -> World {
 
 fn World.send(edit self, writes: [Write<Reading>]) {
   for write in writes {
-    expect write.change == @volume.change and not @written.has((write.to, write.change.number))
-    @written.add((write.to, write.change.number))
-    if write.to == @slider { @position = write.form }
-    if write.to == @box {
-      expect not @is_typing and not @has_typo
-      @text = write.form
-      if @box_echoes is not :silent { @box_reports.push_back(write) }
+    expect not @written.has((write.to, write.change.number))
+    if write.to == @box { expect not @is_typing and not @has_typo }
+    for device in @devices {
+      if write.to == device.endpoint { expect not device.has_focus and not device.has_bad_input }
     }
 
-    for edit device in @devices {
-      if write.to == device.endpoint {
-        expect not device.has_focus and not device.has_bad_input
-        device.inbox.push_back(write)
-      }
+    @dispatch(write)
+  }
+}
+
+// A refresh is the one write that may replace anything.
+fn World.refresh(edit self, endpoint: Endpoint) {
+  before = (@volume.value, @volume.change)
+  writes = @volume.refresh(endpoint, @time)
+  expect writes.map(write => write.to) == [endpoint] and (@volume.value, @volume.change) == before
+  @dispatch(writes[0])
+}
+
+fn World.dispatch(edit self, write: Write<Reading>) {
+  expect write.change == @volume.change
+  @written.add((write.to, write.change.number))
+  if write.to == @slider { @position = write.form }
+  if write.to == @box {
+    @text = write.form
+    @has_typo = false
+    if @box_echoes is not :silent { @box_reports.push_back(write) }
+  }
+
+  for edit device in @devices {
+    if write.to == device.endpoint {
+      device.inbox.push_back(write)
+      device.has_bad_input = false
+      device.is_owed_value = true
     }
   }
 }
@@ -109,6 +151,7 @@ fn World.send(edit self, writes: [Write<Reading>]) {
 fn World.send_change(edit self, writes: [Write<Reading>]) {
   if not @is_typing { @has_typo = false }
   for edit device in @devices {
+    device.is_owed_value = true
     if not device.has_focus or @volume.change.origin == :endpoint(device.endpoint) {
       device.has_bad_input = false
     }
@@ -118,6 +161,8 @@ fn World.send_change(edit self, writes: [Write<Reading>]) {
 }
 
 fn World.take_step(edit self, step: Step) {
+  if step.side() is some(side) and Int(side) >= @devices.size { return }
+
   match step {
     :drag(percent) => {
       @position = :slider(percent)
@@ -133,10 +178,14 @@ fn World.take_step(edit self, step: Step) {
       @is_typing = false
       @send(@volume.blurred(@box, @time))
     }
+    :escape => @refresh(@box)
     :deliver_box => @hear_box(@box_reports.pop_front() else return)
     :set(percent) => {
       @intended = percent * 10 + 3
       @send_change(@volume.set(@intended, @time))
+    }
+    :link => if @devices.size < Side.all.size {
+      @devices.push(Device { endpoint: @volume.link(amp_link(@echoes)) })
     }
     :turn(side, percent) => {
       @devices[Int(side)].percent = amp_step(percent)
@@ -156,6 +205,7 @@ fn World.take_step(edit self, step: Step) {
       edit device = @devices[Int(side)]
       device.reports.push_back(Report { percent: device.percent })
     }
+    :refresh(side) => @refresh(@devices[Int(side)].endpoint)
     :apply(side) => {
       edit device = @devices[Int(side)]
       write = device.inbox.pop_front() else return
@@ -170,6 +220,8 @@ fn World.take_step(edit self, step: Step) {
     :lose_report(side) => _ = @devices[Int(side)].reports.pop_front()
     :wait => @time += 1s
   }
+
+  @expect_screen_in_step()
 }
 
 fn World.key_in(edit self, typing: Typing) {
@@ -195,6 +247,7 @@ fn World.hear(edit self, side: Side, report: Report) {
   endpoint = @devices[Int(side)].endpoint
   number = if @echoes is :numbered { report.number } else { none }
   verdict = @report(endpoint, :amp(report.percent), number)
+  if verdict is :echo(_) { @devices[Int(side)].has_echoed = true }
   if 0 <= report.percent <= 100 {
     expect verdict is :changed | :echo(_) | :repeat
   } else if verdict is not :repeat {
@@ -252,14 +305,17 @@ fn World.expect_screen_in_step(self) {
   tenths = @volume.value
   expect @position == :slider((tenths + 5) / 10)
   expect (@volume.status(@box, @time) == :invalid) == @has_typo
-  expect @has_typo or box_link().to_value(@text) == tenths
+  expect @is_typing or @has_typo or box_link().to_value(@text) == tenths
 }
 
 fn World.expect_all_in_step(self) {
+  expect not @is_typing
   @expect_screen_in_step()
   for device in @devices {
     expect (@volume.status(device.endpoint, @time) == :invalid) == device.has_bad_input
-    expect device.has_bad_input or device.percent == amp_step((@volume.value + 5) / 10)
+    if device.is_owed_value and not device.has_bad_input {
+      expect device.percent == amp_step((@volume.value + 5) / 10)
+    }
   }
 }
 
@@ -282,6 +338,9 @@ test "echoes and status reports never alter what was put in" (rounds: List<[Step
 
     // After bad input, a status report is the edit that corrects it, so a run has one or the other.
     if step is :poll(_) and not has_polls or step is :glitch(_, _) and has_polls { continue }
+
+    // A new device that speaks first sets the value, as if it had been turned.
+    if step is :poll(:rear) and not world.devices.all(device => device.has_echoed) { continue }
     world.take_step(step)
     expect world.volume.value == world.intended
   }
@@ -307,14 +366,7 @@ test "nor do echoes that overtake each other" (rounds: List<[Step; 8]>) {
 test "the rules hold through any fault, and a refresh then mends it" (rounds: List<[Step; 8]>) {
   var world = World.new(each(Echoes.all), box_echoes: each(Echoes.all))
   world.run(busy_steps(rounds))
-  world.expect_screen_in_step()
-
-  for index in 0..world.devices.size {
-    writes = world.volume.refresh(world.devices[index].endpoint, world.time)
-    for write in writes { world.devices[index].inbox.push_back(write) }
-    world.devices[index].has_bad_input = false
-  }
-
+  for side in Side.all { world.take_step(:refresh(side)) }
   world.settle()
   world.expect_all_in_step()
 }
