@@ -1,0 +1,217 @@
+// Checks all that a binding says about one endpoint against a slow model of README.md and NOTES.md,
+// which keeps every write. Unlike the world's, these reports needn't come from any real device.
+import bindings { Binding, Echoes, Endpoint, Link, Outcome, Status, UnknownWrite, Verdict, Write }
+
+type Value = Int where 0 <= it <= 7
+
+// Forms 0 to 3 stand for the even values. 4 is another way to write 2, 5 can be read but not shown,
+// and 6 can't be read.
+type Form = Int where 0 <= it <= 6
+
+const values_of_forms = [0, 2, 4, 6, 2, 99]
+const echo_timeout = 2s
+
+fn to_form(value: Int) -> Int? {
+  if value <= 7 { value / 2 } else { none }
+}
+
+fn to_value(form: Int) -> Int? { values_of_forms.get(form) }
+fn is_echo(written: Int, report: Int) -> Bool { report == written or report == written / 2 * 2 }
+
+type Step =
+  | set(Value)
+  | input(Form)
+  | notify(Form)
+  | reply(WritesAgo, Form)
+  | focus
+  | blur
+  | refresh
+  | wait
+
+type WritesAgo = Int where -1 <= it <= 3
+
+type Sent { form: Int, deadline: MonotonicTime, is_answered: Bool }
+
+// What the endpoint was last given.
+type Latest = in_doubt | write | input(Int) | bad_input
+
+type Model {
+  endpoint: Endpoint,
+  echoes: Echoes,
+  time: MonotonicTime,
+  value: Int = 0,
+  has_focus: Bool = false,
+  latest: Latest = :in_doubt,
+  // Whether its input began the current change, and no write has crossed with that.
+  is_source: Bool = false,
+  is_change_written: Bool = false,
+  last_seen: Int? = none,
+  // Write number n is at index n - 1.
+  sent: List<Sent> = [],
+  newest_applied: Int = 0,
+}
+
+fn Model.is_waiting(self) -> Bool { @latest is :write and @newest_applied < @sent.size }
+
+fn Model.is_unconfirmed(self) -> Bool { @is_waiting() and @sent[@sent.size - 1].deadline <= @time }
+
+fn Model.needs_value(self) -> Bool {
+  not @is_change_written and match @latest {
+    :in_doubt => true
+    :write => @sent[@sent.size - 1].form != to_form(@value) or @is_unconfirmed()
+    :input(form) => not @is_source and form != to_form(@value)
+    :bad_input => false
+  }
+}
+
+fn Model.status(self) -> Status {
+  if @has_focus and @needs_value() { return :held }
+  if @latest is :in_doubt { return :unwritten }
+  if @latest is :bad_input { return :invalid }
+  if @is_unconfirmed() { return :unconfirmed }
+  if @is_waiting() { :awaiting_echo } else { :in_step }
+}
+
+fn Model.awaited(self) -> List<Int> {
+  var numbers = List<Int>()
+  for index, write in @sent {
+    if not write.is_answered and @time < write.deadline { numbers.push(index + 1) }
+  }
+
+  numbers
+}
+
+fn Model.write(edit self) {
+  form = @value / 2
+  @sent.push(Sent { form, deadline: @time + echo_timeout, is_answered: @echoes is :silent })
+  @latest = :write
+  @is_change_written = true
+  if @echoes is :silent {
+    @newest_applied = @sent.size
+    @last_seen = form
+  }
+}
+
+fn Model.catch_up(edit self) {
+  if @needs_value() and not @has_focus { @write() }
+}
+
+fn Model.set(edit self, value: Int) {
+  @value = value
+  @is_source = false
+  @is_change_written = false
+  if @latest is :bad_input and not @has_focus { @latest = :in_doubt }
+  @catch_up()
+}
+
+fn Model.input(edit self, form: Int) -> Verdict {
+  @last_seen = form
+  @latest = :bad_input
+  value = to_value(form) else return :unreadable
+  if to_form(value) is none { return :unshowable(@endpoint) }
+
+  @value = value
+  @latest = :input(form)
+  @is_source = true
+  @is_change_written = false
+  :changed
+}
+
+fn Model.notify(edit self, report: Int) -> Verdict {
+  is_repeat = @last_seen == report and not @is_unconfirmed()
+  var candidates = @awaited()
+  if @latest is :write and not @sent[@sent.size - 1].is_answered {
+    candidates.push_unique(@sent.size)
+  }
+
+  if @echoes is :numbered { candidates.clear() }
+  if @echoes is :in_order and is_repeat { candidates.truncate(1) }
+  if candidates.first_where(each => is_echo(@sent[each - 1].form, report)) is some(number) {
+    @echo(number, report)
+    return :echo(number)
+  }
+
+  if is_repeat { :repeat } else { @input(report) }
+}
+
+fn Model.echo(edit self, number: Int, report: Int) {
+  first_answered = if @echoes is :in_order { 1 } else { number }
+  for answered in first_answered..=number { @sent[answered - 1].is_answered = true }
+
+  if number > @newest_applied {
+    @newest_applied = number
+    if @latest is not :bad_input { @last_seen = report }
+    if @latest is :input(form) {
+      @is_source = false
+      if form != report { @latest = :in_doubt }
+    }
+  }
+
+  @catch_up()
+}
+
+// Takes a step in both, and returns the number and form of each write that the binding made.
+fn take_step(edit binding: Binding<Int, Int>, edit model: Model, step: Step) -> List<(Int, Int)> {
+  endpoint = model.endpoint
+  now = model.time
+  writes = match step {
+    :set(value) => {
+      model.set(value)
+      binding.set(value, now)
+    }
+    :input(form) => writes_of(binding.edited(endpoint, form, now), expected: model.input(form))
+    :notify(form) => writes_of(binding.notified(endpoint, form, now), expected: model.notify(form))
+    :reply(writes_ago, form) => {
+      number = model.sent.size - writes_ago
+      if not 1 <= number <= model.sent.size {
+        expect binding.acknowledged(endpoint, number, form, now) fails UnknownWrite(refusal)
+          and refusal == UnknownWrite { endpoint, number }
+        return []
+      }
+
+      model.echo(number, form)
+      binding.acknowledged(endpoint, number, form, now)
+    }
+    :focus => {
+      model.has_focus = true
+      binding.focused(endpoint)
+      return []
+    }
+    :blur => {
+      model.has_focus = false
+      model.catch_up()
+      binding.blurred(endpoint, now)
+    }
+    :refresh => {
+      model.write()
+      binding.refresh(endpoint, now)
+    }
+    :wait => {
+      model.time += 1s
+      return []
+    }
+  }
+
+  writes.map(write => (write.number, write.form))
+}
+
+fn writes_of(take outcome: Outcome<Int>, expected: Verdict) -> List<Write<Int>> {
+  expect outcome.verdict == expected
+  outcome.writes
+}
+
+test "a binding agrees with the model after every call" (rounds: List<[Step; 8]>) {
+  echoes = each(Echoes.all)
+  var binding = Binding<Int, Int>.new(0)
+  endpoint = binding.link(Link { to_form, to_value, echoes, is_echo, echo_timeout })
+  var model = Model { endpoint, echoes, time: Clock.monotonic() }
+  var writes = List<(Int, Int)>()
+  for step in rounds.flat_map(round => round.list()) {
+    writes.append(take_step(edit binding, edit model, step))
+    expect writes == List.filled_by(model.sent.size, index => (index + 1, model.sent[index].form))
+    expect binding.value == model.value
+    expect binding.status(endpoint, model.time) == model.status()
+    expect binding.last_seen(endpoint) == model.last_seen
+    expect binding.awaited_echoes(endpoint, model.time) == model.awaited()
+  }
+}
