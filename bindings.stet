@@ -397,9 +397,9 @@ pub spec fn Binding.may_send(self, before: Binding<Value, Form>, writes: [Write<
     }
 }
 
-// Whether a call's writes are now expected to echo, along with all those that were before it. The
-// only exceptions are those that have timed out, and those that the echo it heard has answered.
-pub spec fn Binding.tracks(
+// Whether a call's writes are on record and expected to echo, and all those that were expected
+// before it still are, unless they've timed out or the echo that it heard has answered them.
+spec fn Binding.tracks(
   self,
   before: Binding<Value, Form>,
   writes: [Write<Form>],
@@ -407,7 +407,11 @@ pub spec fn Binding.tracks(
   echo: (Endpoint, Int)?,
 ) -> Bool {
   identical(@links, before.links)
-    and (every write in writes { @awaits(write, now) })
+    and (every write in writes {
+      @awaits(write, now)
+        and identical(@recorded_form(write.to), some(write.form))
+        and @is_last_written(write.to)
+    })
     and every index, mirror in before.mirrors {
       echoed = if echo is some((from, number)) and from.index == index {
         some(number)
@@ -518,6 +522,7 @@ spec fn Binding.is_echo_only(
   @only_touches(before, endpoint)
     and @has_focus(endpoint) == before.has_focus(endpoint)
     and @spares_bad_input(before, endpoint, writes)
+    and (writes.size > 0 or @keeps_record(before, endpoint))
     and every write in writes { write.to == endpoint }
 }
 
@@ -538,6 +543,12 @@ spec fn Binding.follows_change(
       } else {
         @bad_input(endpoint) is none
       }
+    })
+    and (every index in 0..@mirrors.size {
+      endpoint = Endpoint { index }
+      origin == :endpoint(endpoint)
+        or @keeps_record(before, endpoint)
+        or any write in writes { write.to == endpoint }
     })
     and every index, mirror in @mirrors {
       origin == :endpoint(Endpoint { index })

@@ -101,6 +101,11 @@ pub fn Mirror.is_unconfirmed(self, now: MonotonicTime) -> Bool {
 
 // Records that a write has echoed, and what the endpoint made of it.
 pub fn Mirror.hear_echo(edit self, number: Int, take report: Form) {
+  // An echo can put the endpoint's own input in doubt, but never a write that came after that.
+  claim if (old self).is_last_written() {
+    @is_last_written() and identical(@recorded_form(), (old self).recorded_form())
+  }
+
   is_overtaken = number <= @outbox.applied
   @outbox.settle(number)
   if is_overtaken { return }
