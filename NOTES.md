@@ -7,6 +7,10 @@
 - **May an echo cause a write?** If a write crosses with a change made at the same endpoint, its
   echo shows that the older value may have won there. Here the current value is then sent back,
   once. That finishes the current change, and doesn't start one.
+- **Is a status report an edit if it follows bad input?** Here it is, unless it's an echo, since it
+  can't be told from someone correcting the input. So after one garbled report, a device's next
+  reading sets the value, even if it's rounded or older than a write that's on its way. A program
+  whose devices garble reports should drop those, and not pass them on.
 
 # Rules that must always hold
 1. One edit causes at most one write to each other endpoint, however late that write is sent.

@@ -82,18 +82,33 @@ Each link says how its endpoint answers writes.
 For the last two, a report is an echo if the link's `is_echo` matches it to a write that's still expected. By default that's `==`, so give your own for an endpoint that rounds. A write is expected for `echo_timeout`, which is 10 seconds by default. The newest is recognized even after that, unless the endpoint has changed since.
 
 - An echo that isn't recognized counts as an edit, and two devices whose echoes aren't can keep correcting each other. So make `is_echo` cover the real rounding, and the timeout cover the slowest reply.
-- Without numbers, a real change that matches an expected write is taken for its echo.
+- Without numbers, a real change or a status report that matches an expected write is taken for its echo. Under `:any_order`, the true echo may then count as an edit.
 - If a write crosses with a change made at its endpoint, its echo causes one write that puts that change back.
+- A write that was already on its way can land on bad input. `status` still says `:invalid`, until the next edit, change or `refresh`.
 - A lost or reordered message can leave a device out of step. Nothing is resent by itself. `status` says `:unconfirmed` when the newest write has timed out, and `refresh` sends it again.
 
 ## What's proved
-These leave out the write that `refresh` returns.
-- Over any run of calls, no change writes to an endpoint twice. The writes that an edit returns never go to the endpoint that it came from.
-- An echo leaves the value, the change and all other endpoints alone. A report that matches a write that's still expected is never taken for an edit.
+These hold over any run of calls (proved.stet). The first two leave out the write that `refresh` returns.
+- No change writes to an endpoint twice.
 - Nothing is written to an endpoint between `focused` and `blurred`.
-- An edit is accepted exactly when it can be read and every endpoint can show it. Otherwise it causes no writes, and leaves the value and the other endpoints alone. `blurred` doesn't overwrite input that's recorded as bad.
-- Each write carries the current value, converted straight to its endpoint's form. A change writes to every other endpoint that doesn't have focus and isn't recorded as holding that form, and `blurred` sends what was held, unless newer or bad input is there.
+- On an `:in_order` or `:any_order` link, a notification that matches a write is never taken for an edit, until that write times out or is answered. It's answered by its own echo, or under `:in_order` by a later write's.
+- Input that's refused is never written over, and `status` and `last_seen` go on reporting it. That only ends with newer input there, a `refresh`, or a change while the endpoint doesn't have focus.
+- No update is forgotten. From the first change after an endpoint is linked, its latest write or input stands for the current value, unless it has focus or that input was refused.
 
-The proofs are for values and forms that are Ints, with conversions and echo tests given by arbitrary tables (proved.stet). Those about a single call are also checked for the demo's types.
+These hold for each call (bindings.stet).
+- An echo leaves the value, the change and all other endpoints alone, and a repeat changes nothing.
+- A notification is only called an echo if it matches the write that the verdict names, and no older one that's still expected. It's only called a repeat if it equals `last_seen`.
+- An edit is accepted exactly when it can be read and every endpoint can show it. Otherwise it causes no writes, and leaves the value and the other endpoints alone. The verdict says which of the two failed. It names the first endpoint that can't show the value, and so does a `set` that fails.
+- Each write carries the current value, converted straight to its endpoint's form. The writes that an edit returns never go to the endpoint that it came from.
 
-The rest is only tested: which writes are still expected, repeats, timeouts, putting back a crossed change, `status`, and that the binding's records match what endpoints really show. tests/world.tests runs a slider, a box and two devices at once, with delayed, reordered and lost messages. Passing an endpoint from another binding is a mistake that's only caught, by a panic, if this one has too few endpoints.
+The proofs are for values and forms that are Ints, with conversions and echo tests given by arbitrary tables. Those about a single call are also checked for the demo's types, except for `acknowledged` and `refresh`, which it doesn't call. They cover calls that return, and stop at the writes that are returned. They say nothing about whether those arrive, or whether your `is_echo` fits the device.
+
+## What's only tested
+- That a repeat is recognized, that a write stops being expected at its timeout, and that the newest is recognized even then. The default of 10 seconds is only tested too.
+- That an endpoint isn't sent what it already shows, and that a crossed change is put back.
+- The numbers that writes carry, `awaited_echoes`, and the rest of `status` and `last_seen`.
+- That the traffic stops, and that real endpoints end up in step.
+
+tests/model.tests compares one endpoint's verdicts, writes and status with a slow model, after each of a generated list of calls. tests/world.tests runs a slider, a box and up to three devices at once, with delayed, reordered and lost messages. The box may echo, the box and the devices take focus, give bad input and are refreshed, and the third device is linked partway through.
+
+One thing is left to a check at run time. Passing an endpoint from another binding is a mistake that's only caught, by a panic, if this one has too few endpoints.
