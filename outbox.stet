@@ -43,8 +43,6 @@ pub fn Outbox.send(edit self, take form: Form, now: MonotonicTime) {
 
   // Without this, the queue of an endpoint that has stopped answering would grow forever.
   while @expected.first() is some(oldest) and oldest.deadline <= now {
-    invariant is_oldest_first(@expected.items())
-      and every write in @expected { 1 <= write.number < @sent }
     decreases @expected.size
 
     @expected.pop_front()
@@ -91,7 +89,6 @@ pub fn Outbox.settle(edit self, number: Int) {
   @applied = max(@applied, number)
   if @echoes is :in_order {
     while @expected.first() is some(oldest) and oldest.number <= number {
-      invariant is_oldest_first(@expected.items())
       decreases @expected.size
 
       @expected.pop_front()

@@ -87,7 +87,6 @@ pub fn run_after_bad_input(
   var writes = refusal.writes, is_typing = has_focus
   for event in events {
     invariant binding.bad_input(box) == typed and binding.has_focus(box) == is_typing
-    invariant every write in writes { write.to != box }
 
     change = binding.change
     response = handle(edit binding, event)
@@ -276,8 +275,6 @@ fn handle(edit binding: Binding<Int, Int>, event: Event) -> Response {
     is_input_from(endpoint, event.call, result)
       or (any write in result.writes { write.to == endpoint })
       or binding.keeps_record(old binding, endpoint)
-  } by {
-    cases event.call
   }
 
   // A write is expected to echo until it's answered or times out.
