@@ -88,7 +88,7 @@ For the last two, a report is an echo if the link's `is_echo` matches it to a wr
 - A lost or reordered message can leave a device out of step. Nothing is resent by itself. `status` says `:unconfirmed` when the newest write has timed out, and `refresh` sends it again.
 
 ## What's proved
-These hold over any run of calls (proved.stet). The first two leave out the write that `refresh` returns.
+These hold over any run of calls (proved.stet), if the times that you pass never go backward. The first two leave out the write that `refresh` returns.
 - No change writes to an endpoint twice.
 - Nothing is written to an endpoint between `focused` and `blurred`.
 - On an `:in_order` or `:any_order` link, a notification that matches a write is never taken for an edit, until that write times out or is answered. It's answered by its own echo, or under `:in_order` by a later write's.
