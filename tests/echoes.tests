@@ -1,5 +1,5 @@
 import bindings { Binding, Link, Outcome, Verdict }
-import ./panel { Panel, Reading, box_link, forms, new_panel, now }
+import ./panel { Panel, Reading, amp_link, box_link, forms, new_panel, now }
 
 fn Panel.drag(edit self, percents: [Int]) {
   for percent in percents { _ = @volume.edited(@slider, :slider(percent), now()) }
@@ -47,6 +47,24 @@ test "echoes can overtake each other if the link says so" {
   expect [50, 30, 40].map(percent => panel.hear(percent)) == [:echo(4), :echo(2), :echo(3)]
   expect panel.volume.last_seen(panel.amp) == :amp(50)
   expect panel.hear(40) == :changed
+}
+
+fn is_within_a_step(written: Reading, report: Reading) -> Bool {
+  written is :amp(sent) and report is :amp(shown) and (sent - shown).abs() < 5
+}
+
+test "an echo that matches two writes doesn't leave the other's to be taken for an edit" {
+  var volume = Binding<Int, Reading>.new(0)
+  amp = volume.link(Link { ..amp_link(:any_order), is_echo: is_within_a_step })
+  for value in [410, 460] { _ = volume.set(value, now()) }
+
+  // 45 is the echo of 46, but it's near 41 too. 40 is only near 41.
+  for percent in [45, 40] {
+    expect volume.notified(amp, :amp(percent), now()).verdict is :echo(_)
+  }
+
+  expect volume.value == 460 and volume.status(amp, now()) == :in_step
+  expect volume.notified(amp, :amp(42), now()).verdict == :changed
 }
 
 test "a status report changes nothing, before a write's echo or after it" {
