@@ -81,6 +81,8 @@ Each link says how its endpoint answers writes.
 
 For the last two, a report is an echo if the link's `is_echo` matches it to a write that's still expected. By default that's `==`, so give your own for an endpoint that rounds. A write is expected for `echo_timeout`, which is 10 seconds by default. The newest is recognized even after that, unless the endpoint has changed since.
 
+A report that matches several writes answers the oldest. Under `:any_order` it may really be the echo of another, so those writes are *tied*: until they time out, a report that matches one of them can answer any other. That only matters if `is_echo` allows several reports for one write, as a tolerance does.
+
 - An echo that isn't recognized counts as an edit, and two devices whose echoes aren't can keep correcting each other. So make `is_echo` cover the real rounding, and the timeout cover the slowest reply.
 - Without numbers, a real change or a status report that matches an expected write is taken for its echo. Under `:any_order`, the true echo may then count as an edit.
 - If a write crosses with a change made at its endpoint, its echo causes one write that puts that change back.
@@ -91,24 +93,25 @@ For the last two, a report is an echo if the link's `is_echo` matches it to a wr
 These hold over any run of calls (proved.stet), if the times that you pass never go backward. The first two leave out the write that `refresh` returns.
 - No change writes to an endpoint twice.
 - Nothing is written to an endpoint between `focused` and `blurred`.
-- On an `:in_order` or `:any_order` link, a notification that matches a write is never taken for an edit, until that write times out or is answered. It's answered by its own echo, or under `:in_order` by a later write's.
+- On an `:in_order` or `:any_order` link, a notification that matches a write is never taken for an edit, until that write times out or is answered. It's answered once some report has been taken for its echo, or under `:in_order` for a later write's.
 - Input that's refused is never written over, and `status` and `last_seen` go on reporting it. That only ends with newer input there, a `refresh`, or a change while the endpoint doesn't have focus.
 - No update is forgotten. From the first change after an endpoint is linked, its latest write or input stands for the current value, unless it has focus or that input was refused.
 
 These hold for each call (bindings.stet).
 - An echo leaves the value, the change and all other endpoints alone, and a repeat changes nothing.
-- A notification is only called an echo if it matches the write that the verdict names, and no older one that's still expected. It's only called a repeat if it equals `last_seen`.
+- A notification is only called an echo if it matches the write that the verdict names, or one that's tied to it, and no older one that's still expected. It's only called a repeat if it equals `last_seen`.
 - An edit is accepted exactly when it can be read and every endpoint can show it. Otherwise it causes no writes, and leaves the value and the other endpoints alone. The verdict says which of the two failed. It names the first endpoint that can't show the value, and so does a `set` that fails.
 - Each write carries the current value, converted straight to its endpoint's form. The writes that an edit returns never go to the endpoint that it came from.
 
 The proofs are for values and forms that are Ints, with conversions and echo tests given by arbitrary tables. Those about a single call are also checked for the demo's types, except for `acknowledged` and `refresh`, which it doesn't call. They cover calls that return, and stop at the writes that are returned. They say nothing about whether those arrive, or whether your `is_echo` fits the device.
 
 ## What's only tested
+- That every echo that arrives in time is recognized, even if an earlier one was taken for the wrong write's, and that the right writes are tied.
 - That a repeat is recognized, that a write stops being expected at its timeout, and that the newest is recognized even then. The default of 10 seconds is only tested too.
 - That an endpoint isn't sent what it already shows, and that a crossed change is put back.
 - The numbers that writes carry, `awaited_echoes`, and the rest of `status` and `last_seen`.
 - That the traffic stops, and that real endpoints end up in step.
 
-tests/model.tests compares one endpoint's verdicts, writes and status with a slow model, after each of a generated list of calls. tests/world.tests runs a slider, a box and up to three devices at once, with delayed, reordered and lost messages. The box may echo, the box and the devices take focus, give bad input and are refreshed, and the third device is linked partway through.
+tests/model.tests compares one endpoint's verdicts, writes and status with a slow model, after each of a generated list of calls. tests/world.tests runs a slider, a box and up to three devices at once, with delayed, reordered and lost messages. The box may echo, the box and the devices take focus, give bad input and are refreshed, and the third device is linked partway through. tests/any_device.tests runs one device with a generated rounding and `is_echo`, whose echoes are delayed, skipped and reordered.
 
 One thing is left to a check at run time. Passing an endpoint from another binding is a mistake that's only caught, by a panic, if this one has too few endpoints.

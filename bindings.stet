@@ -202,7 +202,7 @@ pub fn Binding.notified(
   }
 
   if @mirrors[endpoint.index].recognize(report, now) is some(number) {
-    @mirrors[endpoint.index].hear_echo(number, report)
+    @mirrors[endpoint.index].hear_matched_echo(number, report, now)
     return Outcome { verdict: :echo(number), writes: @due_writes(endpoint, now) }
   }
 

@@ -99,6 +99,20 @@ pub fn Mirror.is_unconfirmed(self, now: MonotonicTime) -> Bool {
   @content is :sent(_) and @outbox.is_overdue(now)
 }
 
+// Records an echo that had no number. `number` is the oldest write that it could be the echo of.
+pub fn Mirror.hear_matched_echo(edit self, number: Int, report: Form, now: MonotonicTime) {
+  if @outbox.echoes is not :any_order {
+    @hear_echo(number, report)
+    return
+  }
+
+  // If it only matches writes that were counted as answered, a newer one's echo has overtaken it.
+  is_stale = @outbox.newest_match(report, now) is none
+  shown = if is_stale and @last_seen is some(seen) { seen } else { report }
+  @outbox.tie_candidates(report, now)
+  @hear_echo(number, shown)
+}
+
 // Records that a write has echoed, and what the endpoint made of it.
 pub fn Mirror.hear_echo(edit self, number: Int, take report: Form) {
   // An echo can put the endpoint's own input in doubt, but never a write that came after that.

@@ -1,5 +1,7 @@
 // The writes to one endpoint that are still expected to echo back.
 
+import ./ties { Ties }
+
 // How an endpoint answers writes.
 pub type Echoes =
   | silent     // It never reports them.
@@ -18,9 +20,11 @@ pub type Outbox<Form: Equal + Copy + Owned> {
   pub readonly sent: Int = 0,
   pub readonly applied: Int = 0,
   expected: Deque<Expected<Form>> = Deque(),
+  ties: Ties<Form> = Ties.new(),
 }
   claim 0 <= @applied <= @sent and every write in @expected { 1 <= write.number <= @sent }
   claim is_oldest_first(@expected.items())
+  claim @echoes is :any_order or @ties.is_empty()
 
 pub fn Outbox.new(
   echoes: Echoes,
@@ -65,10 +69,11 @@ pub fn Outbox.recognize(
   claim if @expects(report, now) and not is_repeat { result is not none }
 
   if @echoes is :numbered { return none }
+  tied = @ties.answerable(@expected, report, now, @is_echo)
   for write in @expected {
     // The newest write doesn't time out, since a report that matches it is in step anyway.
     if write.deadline <= now and not (write.number == @sent and is_newest_current) { continue }
-    if @is_echo(write.form, report) { return write.number }
+    if @is_echo(write.form, report) or tied.has(write.number) { return write.number }
 
     // A repeat is likelier to be a status report than an echo that skipped some writes. Taking it
     // for one would drop those writes, and their echoes would then begin changes.
@@ -76,6 +81,30 @@ pub fn Outbox.recognize(
   }
 
   none
+}
+
+// Returns the number of the newest unanswered write that a report matches, not counting ties.
+pub fn Outbox.newest_match(self, report: Form, now: MonotonicTime) -> Int? {
+  for position in reverse 0..@expected.size {
+    write = @expected[position]
+    if write.deadline <= now and write.number != @sent { continue }
+    if @is_echo(write.form, report) { return write.number }
+  }
+
+  none
+}
+
+// Ties together all the writes that a report could answer.
+pub fn Outbox.tie_candidates(edit self, report: Form, now: MonotonicTime) {
+  require @echoes is :any_order
+  claim identical(self, Outbox { ..old self, ties: @ties })
+
+  tied = @ties.answerable(@expected, report, now, @is_echo)
+  candidates = @expected.filter(write => {
+    now < write.deadline and (@is_echo(write.form, report) or tied.has(write.number))
+  })
+
+  @ties.join(candidates.into_list(), now)
 }
 
 // Records a write's echo.
@@ -133,13 +162,14 @@ pub spec fn Outbox.expects(self, report: Form, now: MonotonicTime) -> Bool {
     and any write in @expected { now < write.deadline and @is_echo(write.form, report) }
 }
 
-// Whether a report passes the link's test for the write with this number, and for no older one
-// that's still expected. Only the newest write may have timed out.
+// Whether a report passes the link's test for the write with this number or one that's tied to it,
+// and for no older one that's still expected. Only the newest write may have timed out.
 pub spec fn Outbox.is_oldest_match(self, number: Int, report: Form, now: MonotonicTime) -> Bool {
   @echoes is not :numbered
     and (any write in @expected {
       write.number == number
-        and @is_echo(write.form, report)
+        and (@is_echo(write.form, report)
+          or (@echoes is :any_order and @ties.can_answer(number, report, now, @is_echo)))
         and (now < write.deadline or number == @sent)
     })
     and every write in @expected {

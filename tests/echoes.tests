@@ -64,6 +64,7 @@ test "an echo that matches two writes doesn't leave the other's to be taken for 
   }
 
   expect volume.value == 460 and volume.status(amp, now()) == :in_step
+  expect volume.notified(amp, :amp(45), now()).verdict == :repeat
   expect volume.notified(amp, :amp(42), now()).verdict == :changed
 }
 

@@ -30,7 +30,8 @@ type Step =
 
 type WritesAgo = Int where -1 <= it <= 3
 
-type Sent { form: Int, deadline: MonotonicTime, is_answered: Bool }
+// Writes have the same `tie` once a report could have been the echo of either.
+type Sent { form: Int, deadline: MonotonicTime, is_answered: Bool, tie: Int }
 
 // What the endpoint was last given.
 type Latest = in_doubt | write | input(Int) | bad_input
@@ -83,7 +84,8 @@ fn Model.awaited(self) -> List<Int> {
 
 fn Model.write(edit self) {
   form = @value / 2
-  @sent.push(Sent { form, deadline: @time + echo_timeout, is_answered: @echoes is :silent })
+  deadline = @time + echo_timeout
+  @sent.push(Sent { form, deadline, is_answered: @echoes is :silent, tie: @sent.size })
   @latest = :write
   @is_change_written = true
   if @echoes is :silent {
@@ -117,6 +119,12 @@ fn Model.input(edit self, form: Int) -> Verdict {
   :changed
 }
 
+fn Model.can_answer(self, write: Sent, report: Int) -> Bool {
+  is_echo(write.form, report) or @sent.any(other => {
+    other.tie == write.tie and @time < other.deadline and is_echo(other.form, report)
+  })
+}
+
 fn Model.notify(edit self, report: Int) -> Verdict {
   is_repeat = @last_seen == report and not @is_unconfirmed()
   var candidates = @awaited()
@@ -126,8 +134,17 @@ fn Model.notify(edit self, report: Int) -> Verdict {
 
   if @echoes is :numbered { candidates.clear() }
   if @echoes is :in_order and is_repeat { candidates.truncate(1) }
-  if candidates.first_where(each => is_echo(@sent[each - 1].form, report)) is some(number) {
-    @echo(number, report)
+  candidates.retain(each => @can_answer(@sent[each - 1], report))
+  if candidates.first() is some(number) {
+    if @echoes is :any_order {
+      ties = candidates.map(each => @sent[each - 1].tie)
+      for edit write in @sent {
+        if ties.has(write.tie) { write.tie = ties[0] }
+      }
+    }
+
+    is_stale = not candidates.any(each => is_echo(@sent[each - 1].form, report))
+    @echo(number, if is_stale { @last_seen else report } else { report })
     return :echo(number)
   }
 

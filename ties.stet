@@ -1,0 +1,64 @@
+// If echoes can overtake each other, a report that matches several writes may be the echo of any of
+// them. The oldest is counted as answered, but its own echo may be the one that's still to come. So
+// those writes are tied: from then on, a report that matches one of them can answer any other.
+
+import ./outbox { Expected }
+
+// Each tie has its writes by number. A write is in at most one, and stays there until it times out,
+// even once it's answered.
+pub type Ties<Form: Equal + Copy + Owned> { ties: List<Map<Int, Expected<Form>>> = [] }
+
+pub fn Ties.new() -> Ties<Form> { Ties {} }
+
+// Ties these writes to each other, and to all that they were tied to before.
+pub fn Ties.join(edit self, writes: [Expected<Form>], now: MonotonicTime) {
+  var joined = Map<Int, Expected<Form>>()
+  for edit tie in @ties {
+    tie.retain((_, write) => now < write.deadline)
+    if not writes.any(write => tie.has(write.number)) { continue }
+
+    // A long drag makes one large tie, which would be slow to copy for each echo.
+    if tie.size > joined.size { swap(edit tie, edit joined) }
+    for number, write in tie { joined[number] = write }
+    tie.clear()
+  }
+
+  for write in writes { joined[write.number] = write }
+  @ties.push(joined)
+  @ties.retain(tie => tie.size > 1)
+}
+
+// Returns the numbers of those among `writes` that are tied to one that the report matches.
+pub fn Ties.answerable(
+  self,
+  writes: Deque<Expected<Form>>,
+  report: Form,
+  now: MonotonicTime,
+  is_echo: fn(Form, Form) -> Bool,
+) -> Set<Int> {
+  claim every number in result { @can_answer(number, report, now, is_echo) }
+
+  var numbers = Set<Int>()
+  for tie in @ties {
+    if not tie.any((_, write) => now < write.deadline and is_echo(write.form, report)) { continue }
+    for write in writes {
+      if tie.has(write.number) { numbers.add(write.number) }
+    }
+  }
+
+  numbers
+}
+
+pub spec fn Ties.is_empty(self) -> Bool { @ties.is_empty() }
+
+pub spec fn Ties.can_answer(
+  self,
+  number: Int,
+  report: Form,
+  now: MonotonicTime,
+  is_echo: fn(Form, Form) -> Bool,
+) -> Bool {
+  any tie in @ties {
+    tie.has(number) and any _, write in tie { now < write.deadline and is_echo(write.form, report) }
+  }
+}
