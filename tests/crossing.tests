@@ -101,3 +101,13 @@ test "after bad input, a report of the old reading is the edit that corrects it"
   expect panel.volume.notified(panel.amp, :amp(45), now()).verdict == :changed
   expect panel.volume.status(panel.amp, now()) == :in_step and panel.volume.value == 450
 }
+
+test "it's put back even if the echo also matches an older write, whose echo was skipped" {
+  var panel = new_panel(:any_order)
+  for value in [300, 400, 300] { _ = panel.volume.set(value, now()) }
+  expect panel.volume.notified(panel.amp, :amp(40), now()).verdict == :echo(3)
+  expect panel.volume.notified(panel.amp, :amp(70), now()).verdict == :changed
+
+  // The last write has landed on the knob's 70.
+  expect forms(panel.volume.notified(panel.amp, :amp(30), now()).writes) == [:amp(70)]
+}
