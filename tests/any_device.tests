@@ -1,6 +1,6 @@
 // Runs a binding against a device that rounds in any way, with any `is_echo` that allows for that.
 // It does all that its link says it may, and it's known here which write each report really echoes.
-import bindings { Binding, Echoes, Endpoint, Link, Write }
+import bindings { Binding, Echoes, Endpoint, Link, Outcome, Write }
 
 type Level = Int where 0 <= it <= 4
 
@@ -11,16 +11,23 @@ const echo_timeout = 3s
 
 fn unchanged(level: Int) -> Int? { level }
 
+// Each turn of the knob is to a new level above these, so that it can't be taken for an echo.
+fn shown(written: Int, quirks: Quirks) -> Int {
+  if written <= 4 { quirks.rounded[written] } else { written }
+}
+
 fn is_echo(written: Int, report: Int, quirks: Quirks) -> Bool {
-  report == quirks.rounded[written] or quirks.tolerated[written][report]
+  report == shown(written, quirks)
+    or (written <= 4 and report <= 4 and quirks.tolerated[written][report])
 }
 
 // A position among the reports that are on their way.
 type Position = Int where 0 <= it <= 3
 
-type Step = set(Level) | deliver(Position) | skip(Position) | wait
+type Step = set(Level) | apply | turn | deliver(Position) | skip(Position) | wait
 
-type Report { level: Int, deadline: MonotonicTime }
+type Echo { level: Int, deadline: MonotonicTime }
+type Report = echo(Echo) | turn(Int)
 
 type Rig {
   binding: Binding<Int, Int>,
@@ -28,6 +35,10 @@ type Rig {
   echoes: Echoes,
   quirks: Quirks,
   time: MonotonicTime,
+  level: Int = 0,
+  last_turn: Int = 4,
+  // The writes that are on their way, as the echoes that they'll cause.
+  inbox: Deque<Echo> = Deque(),
   reports: List<Report> = [],
 }
 
@@ -46,36 +57,70 @@ fn Rig.new(echoes: Echoes, quirks: Quirks) -> Rig {
 
 fn Rig.send(edit self, writes: [Write<Int>]) {
   for write in writes {
-    @reports.push(Report { level: @quirks.rounded[write.form], deadline: @time + echo_timeout })
+    @inbox.push_back(Echo { level: shown(write.form, @quirks), deadline: @time + echo_timeout })
   }
 }
 
+fn Rig.apply(edit self) {
+  echo = @inbox.pop_front() else return
+  @level = echo.level
+  @reports.push(:echo(echo))
+}
+
 fn Rig.deliver(edit self, position: Int) {
-  report = @reports.remove(position)
-  outcome = @binding.notified(@device, report.level, @time)
-  expect outcome.verdict is :echo(_) | :repeat
-  @send(outcome.writes)
+  match @reports.remove(position) {
+    :echo(echo) => {
+      outcome = @binding.notified(@device, echo.level, @time)
+      expect outcome.verdict is :echo(_) | :repeat
+      @send(outcome.writes)
+    }
+    :turn(level) => expect @binding.notified(@device, level, @time) == Outcome { verdict: :changed }
+  }
+}
+
+// A turn that's overtaken is news of a state that has gone, which README.md says isn't mended.
+fn Rig.may_arrive_next(self, position: Int) -> Bool {
+  position < @reports.size
+    and (position == 0 or @echoes is :any_order)
+    and @reports[..position].all(report => report is :echo(_))
 }
 
 fn Rig.take_step(edit self, step: Step) {
   match step {
     :set(level) => @send(@binding.set(level, @time))
-    :deliver(position) => if position < @reports.size {
-      @deliver(if @echoes is :any_order { position } else { 0 })
+    :apply => @apply()
+    :turn => {
+      @last_turn += 1
+      @level = @last_turn
+      @reports.push(:turn(@level))
     }
+    :deliver(position) => if @may_arrive_next(position) { @deliver(position) }
     // The device always reports the state that it ends up in.
     :skip(position) => if position < @reports.size - 1 { _ = @reports.remove(position) }
     :wait => {
       // Each echo arrives before its timeout, if only just.
-      while @reports.first() is some(oldest) and oldest.deadline <= @time + 1s { @deliver(0) }
-      @time += 1s
+      later = @time + 1s
+      while @inbox.any(echo => echo.deadline <= later) { @apply() }
+      while @reports.any(report => report is :echo(echo) and echo.deadline <= later) { @deliver(0) }
+      @time = later
     }
   }
 }
 
-test "no echo that arrives in time is taken for an edit" (quirks: Quirks, rounds: List<[Step; 8]>) {
+fn Rig.run(edit self, rounds: [[Step; 8]]) {
+  @take_step(:set(0))
+  for step in rounds.flat_map(round => round.list()) { @take_step(step) }
+  while @inbox.size + @reports.size > 0 {
+    @apply()
+    @deliver(0)
+  }
+}
+
+test "no timely echo is an edit, and it all ends in step" (
+  quirks: Quirks,
+  rounds: List<[Step; 8]>,
+) {
   var rig = Rig.new(each(:in_order, :any_order), quirks)
-  for step in rounds.flat_map(round => round.list()) { rig.take_step(step) }
-  while not rig.reports.is_empty() { rig.deliver(0) }
-  expect rig.binding.change.origin == :program
+  rig.run(rounds)
+  expect rig.level == shown(rig.binding.value, quirks)
 }
