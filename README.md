@@ -112,6 +112,6 @@ The proofs are for values and forms that are Ints, with conversions and echo tes
 - The numbers that writes carry, `awaited_echoes`, and the rest of `status` and `last_seen`.
 - That the traffic stops, and that real endpoints end up in step.
 
-tests/model.tests compares one endpoint's verdicts, writes and status with a slow model, after each of a generated list of calls. tests/world.tests runs a slider, a box and up to three devices at once, with delayed, reordered and lost messages. The box may echo, the box and the devices take focus, give bad input and are refreshed, and the third device is linked partway through. tests/any_device.tests runs one device with a generated rounding and `is_echo`, whose echoes are delayed, skipped and reordered.
+tests/model.tests compares one endpoint's verdicts, writes and status with a slow model, after each of a generated list of calls. tests/world.tests runs a slider, a box and up to three devices at once, with delayed, reordered and lost messages. The box may echo, the box and the devices take focus, give bad input and are refreshed, and the third device is linked partway through. tests/any_device.tests runs one device with a generated rounding and `is_echo`, whose echoes are delayed, skipped and reordered while its knob is turned.
 
 One thing is left to a check at run time. Passing an endpoint from another binding is a mistake that's only caught, by a panic, if this one has too few endpoints.

@@ -11,6 +11,14 @@ pub type Content<Form: Equal + Copy + Owned> =
   | sent(Form)     // The newest write, which hasn't echoed yet.
   | showing(Form)
 
+// Records that a write crossed with the endpoint's own input, if it holds any. Either the write
+// replaced that input, or its echo was just slower, so the endpoint may be showing either one.
+fn Content.cross(edit self, report: Form) {
+  if self is :entered(form) | :showing(form) {
+    self = if form == report { :showing(form) } else { :unknown }
+  }
+}
+
 pub type Mirror<Form: Equal + Copy + Owned> {
   // The current value, in this endpoint's form.
   pub readonly wanted: Form,
@@ -106,9 +114,12 @@ pub fn Mirror.hear_matched_echo(edit self, number: Int, report: Form, now: Monot
     return
   }
 
+  // Even if write `number` is old news, the report may be the echo of one that has just landed.
+  newest = @outbox.newest_match(report, now)
+  if newest is some(landed) and landed > @outbox.applied { @content.cross(report) }
+
   // If it only matches writes that were counted as answered, a newer one's echo has overtaken it.
-  is_stale = @outbox.newest_match(report, now) is none
-  shown = if is_stale and @last_seen is some(seen) { seen } else { report }
+  shown = if newest is none and @last_seen is some(seen) { seen } else { report }
   @outbox.tie_candidates(report, now)
   @hear_echo(number, shown)
 }
@@ -129,11 +140,7 @@ pub fn Mirror.hear_echo(edit self, number: Int, take report: Form) {
     // it.
     :rejected => return
     :sent(form) => if number == @outbox.sent { @content = :showing(form) }
-    // The write crossed with the endpoint's own input. Either it replaced that input, or its echo
-    // was just slower, so the endpoint may be showing either one.
-    :entered(form) | :showing(form) => {
-      @content = if form == report { :showing(form) } else { :unknown }
-    }
+    :entered(_) | :showing(_) => @content.cross(report)
     :unknown => {}
   }
 

@@ -85,6 +85,8 @@ pub fn Outbox.recognize(
 
 // Returns the number of the newest unanswered write that a report matches, not counting ties.
 pub fn Outbox.newest_match(self, report: Form, now: MonotonicTime) -> Int? {
+  claim if result is some(number) { number <= @sent }
+
   for position in reverse 0..@expected.size {
     write = @expected[position]
     if write.deadline <= now and write.number != @sent { continue }

@@ -143,8 +143,9 @@ fn Model.notify(edit self, report: Int) -> Verdict {
       }
     }
 
-    is_stale = not candidates.any(each => is_echo(@sent[each - 1].form, report))
-    @echo(number, if is_stale { @last_seen else report } else { report })
+    matches = candidates.filter(each => is_echo(@sent[each - 1].form, report))
+    if matches.any(each => each > @newest_applied) { @cross(report) }
+    @echo(number, if matches.is_empty() { @last_seen else report } else { report })
     return :echo(number)
   }
 
@@ -158,13 +159,16 @@ fn Model.echo(edit self, number: Int, report: Int) {
   if number > @newest_applied {
     @newest_applied = number
     if @latest is not :bad_input { @last_seen = report }
-    if @latest is :input(form) {
-      @is_source = false
-      if form != report { @latest = :in_doubt }
-    }
+    @cross(report)
   }
 
   @catch_up()
+}
+
+fn Model.cross(edit self, report: Int) {
+  :input(form) = @latest else return
+  @is_source = false
+  if form != report { @latest = :in_doubt }
 }
 
 // Takes a step in both, and returns the number and form of each write that the binding made.
