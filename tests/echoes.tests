@@ -155,3 +155,20 @@ test "a silent endpoint can go back to where it was" {
   expect panel.volume.status(panel.amp, now()) == :in_step
   expect panel.hear(20) == :changed
 }
+
+fn unchanged(celsius: F64) -> F64? { celsius }
+
+test "by default a NaN is the echo of a NaN, so two devices don't pass it back and forth" {
+  var target = Binding<F64, F64>.new(20.0)
+  link = Link { to_form: unchanged, to_value: unchanged, echoes: each(:in_order, :any_order) }
+  left = target.link(link)
+  right = target.link(link)
+  nan = 0.0 / 0.0
+  expect target.notified(left, nan, now()).writes.map(write => write.to) == [right]
+  var turned = copy target
+  expect target.notified(right, nan, now()) == Outcome { verdict: :echo(1) }
+  expect turned.notified(right, 21.0, now()).verdict == :changed
+
+  _ = target.set(22.0, now())
+  expect target.notified(right, nan, now()).verdict == :changed
+}
