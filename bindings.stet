@@ -32,7 +32,12 @@ pub data Link<Value: Copy + Owned, Form: Equal + Copy + Owned> {
   echo_timeout: Duration = 10s,
 }
 
-fn is_same<Form: Equal>(written: Form, report: Form) -> Bool { written == report }
+fn is_same<Form: Equal>(written: Form, report: Form) -> Bool {
+  // An endpoint that reports just what it was sent is never taken to have been edited.
+  claim if identical(written, report) { result }
+
+  written == report
+}
 
 pub type Origin = program | endpoint(Endpoint)
 
