@@ -79,7 +79,7 @@ Each link says how its endpoint answers writes.
 | `:in_order` | Reports its new state after writes, in order, and may skip some. |
 | `:any_order` | The same, but its reports can overtake each other. |
 
-For the last two, a report is an echo if the link's `is_echo` matches it to a write that's still expected. By default that's `==`, so give your own for an endpoint that rounds. A write is expected for `echo_timeout`, which is 10 seconds by default. The newest is recognized even after that, unless the endpoint has changed since.
+For the last two, a report is an echo if the link's `is_echo` matches it to a write that's still expected. By default that's `==`, except that any two forms that hold a NaN match. Give your own for an endpoint that rounds, and have it match a NaN if your conversions let one through. A write is expected for `echo_timeout`, which is 10 seconds by default. The newest is recognized even after that, unless the endpoint has changed since.
 
 A report that matches several writes answers the oldest. Under `:any_order` it may really be the echo of another, so those writes are *tied*: until they time out, a report that matches one of them can answer any other. That only matters if `is_echo` allows several reports for one write, as a tolerance does.
 
@@ -100,6 +100,7 @@ These hold over any run of calls (proved.stet), if the times that you pass never
 These hold for each call (bindings.stet).
 - An echo leaves the value, the change and all other endpoints alone, and a repeat changes nothing.
 - A notification is only called an echo if it matches the write that the verdict names, or one that's tied to it, and no older one that's still expected. It's only called a repeat if it equals `last_seen`.
+- The default `is_echo` matches a report of exactly what was written.
 - An edit is accepted exactly when it can be read and every endpoint can show it. Otherwise it causes no writes, and leaves the value and the other endpoints alone. The verdict says which of the two failed. It names the first endpoint that can't show the value, and so does a `set` that fails.
 - Each write carries the current value, converted straight to its endpoint's form. The writes that an edit returns never go to the endpoint that it came from.
 

@@ -36,7 +36,8 @@ fn is_same<Form: Equal>(written: Form, report: Form) -> Bool {
   // An endpoint that reports just what it was sent is never taken to have been edited.
   claim if identical(written, report) { result }
 
-  written == report
+  // A form that holds a NaN isn't equal to anything, even itself, and can't be compared further.
+  written == report or (written != written and report != report)
 }
 
 pub type Origin = program | endpoint(Endpoint)
