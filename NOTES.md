@@ -10,7 +10,20 @@
 - **Is a status report an edit if it follows bad input?** Here it is, unless it's an echo, since it
   can't be told from someone correcting the input. So after one garbled report, a device's next
   reading sets the value, even if it's rounded or older than a write that's on its way. A program
-  whose devices garble reports should drop those, and not pass them on.
+  whose devices garble reports should drop those, and not pass them on. The alternative is to ignore
+  a return to the last good reading at an endpoint that doesn't have focus.
+- **Which wins, if a report could be an echo or a real change?** Here the echo does. So if a device
+  skips an echo, turning its knob to that value within the timeout is ignored or put back, and
+  `status` may say `:in_step`. With a tolerance under `:any_order`, that can be any value that a
+  drag has just passed. The alternative lets late echoes undo edits. `:numbered` has neither fault.
+- **Is a device in step if its numbered reply shows that it refused the write?** Here it is, and the
+  value stays. The alternative is to test the reply with `is_echo`, and have a status for a refusal.
+- **What if two devices both ignore writes, and keep reporting different values?** Here the value
+  flips between them once per timeout, without end. The alternative is to leave them `:unconfirmed`.
+- **Should a write that lands on bad input end `:invalid`?** Here it doesn't, since its echo may just
+  be slow. So a box can show a valid, older value while it's `:invalid`, and isn't updated on blur.
+- **Should an endpoint from another binding always be refused?** Here it usually isn't. Telling them
+  apart would take an id for each binding, from the caller or from a port.
 
 # Rules that must always hold
 1. One edit causes at most one write to each other endpoint, however late that write is sent.
@@ -25,6 +38,7 @@
 - The change that's reported last wins, even over one that was held for the endpoint it came from.
 - An endpoint isn't sent a form that it already shows or is about to, unless that write timed out,
   or an echo that crossed with its own input has left in doubt which of the two it shows.
+- An echo that matches no unanswered write, and only counts by a tie, leaves `last_seen` alone.
 - Valid input isn't reformatted where it was typed, until a later change, a crossing or a `refresh`.
 - Every valid `edited` and `set` is a new change, even if the value is the same.
 - Once the newest write has timed out, a repeat of the endpoint's old reading is a change, since it

@@ -84,10 +84,12 @@ For the last two, a report is an echo if the link's `is_echo` matches it to a wr
 A report that matches several writes answers the oldest. Under `:any_order` it may really be the echo of another, so those writes are *tied*: until they time out, a report that matches one of them can answer any other. That only matters if `is_echo` allows several reports for one write, as a tolerance does.
 
 - An echo that isn't recognized counts as an edit, and two devices whose echoes aren't can keep correcting each other. So make `is_echo` cover the real rounding, and the timeout cover the slowest reply.
-- Without numbers, a real change or a status report that matches an expected write is taken for its echo. Under `:any_order`, the true echo may then count as an edit.
+- Without numbers, a real change or a status report that matches an expected or tied write is taken for an echo, and a true echo may then count as an edit. A write whose echo was skipped may stay expected until it times out.
+- If an endpoint both replies with numbers and notifies you of the same writes, pass on just one of the two. Otherwise a notification can count as an edit.
+- A numbered reply makes `status` say `:in_step` even if the device refused the write. `last_seen` has what it really shows.
 - If a write crosses with a change made at its endpoint, its echo causes one write that puts that change back.
-- A write that was already on its way can land on bad input. `status` still says `:invalid`, until the next edit, change or `refresh`.
-- A lost or reordered message can leave a device out of step. Nothing is resent by itself. `status` says `:unconfirmed` when the newest write has timed out, and `refresh` sends it again.
+- A write that was already on its way can land on what's being typed. If that's bad input, `status` still says `:invalid`, until the next edit, change or `refresh`.
+- A lost or reordered message can leave a device out of step, or make its next status report count as an edit. Nothing is resent by itself. `status` says `:unconfirmed` when the newest write has timed out, and `refresh` sends it again.
 
 ## What's proved
 These hold over any run of calls (proved.stet), if the times that you pass never go backward. The first two leave out the write that `refresh` returns.
@@ -115,4 +117,4 @@ The proofs are for values and forms that are Ints, with conversions and echo tes
 
 tests/model.tests compares one endpoint's verdicts, writes and status with a slow model, after each of a generated list of calls. tests/world.tests runs a slider, a box and up to three devices at once, with delayed, reordered and lost messages. The box may echo, the box and the devices take focus, give bad input and are refreshed, and the third device is linked partway through. tests/any_device.tests runs one device with a generated rounding and `is_echo`, whose echoes are delayed, skipped and reordered while its knob is turned.
 
-One thing is left to a check at run time. Passing an endpoint from another binding is a mistake that's only caught, by a panic, if this one has too few endpoints.
+One thing is left to a check at run time. Passing an endpoint from another binding is a mistake that's only caught, by a panic, if this one has too few endpoints. Otherwise the call acts on the endpoint that was linked in the same position.
