@@ -15,13 +15,13 @@
 - **Which wins, if a report could be an echo or a real change?** Here the echo does. So if a device
   skips an echo, turning its knob to that value within the timeout is ignored or put back, and
   `status` may say `:in_step`. With a tolerance under `:any_order`, that can be any value that a
-  drag has just passed. The alternative lets late echoes undo edits. `:numbered` has neither fault.
+  drag has just passed. The alternative lets late echoes undo edits. `:numbered` avoids the guess.
 - **Is a device in step if its numbered reply shows that it refused the write?** Here it is, and the
   value stays. The alternative is to test the reply with `is_echo`, and have a status for a refusal.
 - **What if two devices both ignore writes, and keep reporting different values?** Here the value
   flips between them once per timeout, without end. The alternative is to leave them `:unconfirmed`.
-- **Should a write that lands on bad input end `:invalid`?** Here it doesn't, since its echo may just
-  be slow. So a box can show a valid, older value while it's `:invalid`, and isn't updated on blur.
+- **Should a write that lands on bad input end `:invalid`?** Here it doesn't, since its echo may
+  just be slow. So a box can show an older value while it's `:invalid`, and isn't updated on blur.
 - **Should an endpoint from another binding always be refused?** Here it usually isn't. Telling them
   apart would take an id for each binding, from the caller or from a port.
 
