@@ -1,13 +1,5 @@
-import bindings { Binding, Link, Outcome, Verdict }
-import ./panel { Panel, Reading, amp_link, box_link, forms, new_panel, now }
-
-fn Panel.drag(edit self, percents: [Int]) {
-  for percent in percents { _ = @volume.edited(@slider, :slider(percent), now()) }
-}
-
-fn Panel.hear(edit self, percent: Int, after: Duration = 0s) -> Verdict {
-  @volume.notified(@amp, :amp(percent), now() + after).verdict
-}
+import bindings { Binding, Link, Outcome }
+import ./panel { Reading, amp_link, box_link, forms, new_panel, now }
 
 test "an echo that rounding altered starts nothing" {
   var panel = new_panel()

@@ -1,5 +1,5 @@
 // The binding that most tests use: a volume in tenths of a percent, shown in three places.
-import bindings { Binding, Echoes, Endpoint, Link, Write }
+import bindings { Binding, Echoes, Endpoint, Link, Status, Verdict, Write }
 
 pub type Reading = slider(Int) | text(Text) | amp(Int)
 
@@ -56,3 +56,15 @@ pub fn new_panel(amp_echoes: Echoes = :in_order) -> Panel {
 }
 
 pub fn forms(writes: [Write<Reading>]) -> List<Reading> { writes.map(write => write.form) }
+
+pub fn Panel.drag(edit self, percents: [Int]) {
+  for percent in percents { _ = @volume.edited(@slider, :slider(percent), now()) }
+}
+
+pub fn Panel.hear(edit self, percent: Int, after: Duration = 0s) -> Verdict {
+  @volume.notified(@amp, :amp(percent), now() + after).verdict
+}
+
+pub fn Panel.amp_status(self, after: Duration = 0s) -> Status {
+  @volume.status(@amp, now() + after)
+}

@@ -1,0 +1,72 @@
+// A notification is garbled if it fails to convert while its endpoint doesn't have focus.
+import bindings { Outcome, Verdict }
+import ./panel { Panel, forms, new_panel, now }
+
+// The amplifier reports something that can't be read, or that can't be shown.
+fn Panel.garble(edit self) {
+  (percent, verdict) = each((-5, Verdict.unreadable), (150, Verdict.unshowable(@amp)))
+  expect @volume.notified(@amp, :amp(percent), now()) == Outcome { verdict }
+  expect @amp_status() == :invalid and @volume.last_seen(@amp) == :amp(percent)
+}
+
+test "a garbled report doesn't let a stale reading undo an edit" {
+  var panel = new_panel()
+  is_before_edit = each(false, true)
+  if is_before_edit { panel.garble() }
+  panel.drag([60])
+  if not is_before_edit { panel.garble() }
+
+  expect panel.volume.notified(panel.amp, :amp(20), now()) == Outcome { verdict: :repeat }
+  expect panel.amp_status() == :awaiting_echo and panel.volume.value == 600
+  expect panel.hear(60) == :echo(2)
+  expect panel.amp_status() == :in_step and panel.volume.value == 600
+}
+
+test "nor does it let a rounded reading replace the value" {
+  var panel = new_panel()
+  panel.drag([43])
+  is_before_echo = each(false, true)
+  if is_before_echo { panel.garble() }
+  expect panel.hear(45) == :echo(2) and panel.amp_status() == :in_step
+  if not is_before_echo { panel.garble() }
+
+  expect panel.volume.notified(panel.amp, :amp(45), now()) == Outcome { verdict: :repeat }
+  expect panel.amp_status() == :in_step and panel.volume.last_seen(panel.amp) == :amp(45)
+  expect panel.volume.value == 430
+}
+
+test "a new reading after a garbled report is a change" {
+  var panel = new_panel()
+  panel.drag([43])
+  expect panel.hear(45) == :echo(2)
+  panel.garble()
+  outcome = panel.volume.notified(panel.amp, :amp(70), now())
+  expect outcome.verdict == :changed and forms(outcome.writes) == [:slider(70), :text("70.0")]
+}
+
+test "a crossed change is put back after a garbled report" {
+  var panel = new_panel()
+  panel.drag([30])
+  expect panel.hear(70) == :changed
+  panel.garble()
+  outcome = panel.volume.notified(panel.amp, :amp(30), now())
+  expect outcome.verdict == :echo(2) and forms(outcome.writes) == [:amp(70)]
+  expect panel.volume.value == 700
+}
+
+test "bad input at an endpoint with focus was typed, so the old reading corrects it" {
+  var panel = new_panel()
+  panel.volume.focused(panel.amp)
+  panel.drag([70])
+  expect panel.hear(-5) == :unreadable
+  outcome = panel.volume.notified(panel.amp, :amp(20), now())
+  expect outcome.verdict == :changed and forms(outcome.writes) == [:slider(20), :text("20.0")]
+}
+
+test "bad input that comes by edited was typed, so an echo leaves it" {
+  var panel = new_panel()
+  panel.drag([60])
+  expect panel.volume.edited(panel.amp, :amp(-5), now()).verdict == :unreadable
+  expect panel.volume.notified(panel.amp, :amp(60), now()) == Outcome { verdict: :echo(2) }
+  expect panel.amp_status() == :invalid and panel.volume.last_seen(panel.amp) == :amp(-5)
+}
