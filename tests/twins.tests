@@ -1,0 +1,99 @@
+// Makes the same calls on two bindings, except that only one of them hears the garbled reports.
+import bindings { Binding, Echoes, Endpoint, Link }
+
+type Value = Int where 0 <= it <= 7
+
+// 4 can be read but not shown, and 5 can't be read.
+type Form = Int where 0 <= it <= 5
+
+fn to_form(value: Int) -> Int? {
+  if value <= 7 { value / 2 } else { none }
+}
+
+fn to_value(form: Int) -> Int? {
+  if form <= 4 { form * 2 } else { none }
+}
+
+fn is_echo(written: Int, report: Int) -> Bool { report == written or report == written / 2 * 2 }
+
+type Step =
+  | set(Value)
+  | input(Form)
+  | notify(Form)
+  | reply(WritesAgo, Form)
+  | focus
+  | blur
+  | refresh
+  | wait
+
+type WritesAgo = Int where 0 <= it <= 2
+
+type Twins {
+  noisy: Binding<Int, Int>,
+  clean: Binding<Int, Int>,
+  device: Endpoint,
+  time: MonotonicTime,
+  has_focus: Bool = false,
+  // The last report, if it was garbled.
+  garbled: Int? = none,
+}
+
+fn Twins.take_step(edit self, step: Step) {
+  match step {
+    // A change replaces a garbled report even with the same form, which only one twin would send.
+    :set(value) => if @garbled is none or to_form(value) != to_form(@clean.value) {
+      expect @noisy.set(value, @time) == @clean.set(value, @time)
+    }
+    :input(form) => {
+      expect @noisy.edited(@device, form, @time) == @clean.edited(@device, form, @time)
+      @garbled = none
+    }
+    :notify(form) => @notify(form)
+    :reply(writes_ago, form) => {
+      number = (@clean.awaited_echoes(@device, @time).last() else 1) - writes_ago
+      writes = @clean.acknowledged(@device, number, form, @time) catch _ { return }
+      expect @noisy.acknowledged(@device, number, form, @time) == writes
+      @garbled = none
+    }
+    :focus => {
+      @has_focus = true
+      @noisy.focused(@device)
+      @clean.focused(@device)
+    }
+    :blur => {
+      @has_focus = false
+      expect @noisy.blurred(@device, @time) == @clean.blurred(@device, @time)
+    }
+    :refresh => expect @noisy.refresh(@device, @time) == @clean.refresh(@device, @time)
+    :wait => @time += 1s
+  }
+}
+
+fn Twins.notify(edit self, form: Int) {
+  is_same_again = @garbled == form and @noisy.last_seen(@device) == form
+  outcome = @noisy.notified(@device, form, @time)
+  if not @has_focus and outcome.verdict is :unreadable | :unshowable(_) {
+    expect @noisy.status(@device, @time) == :invalid and @noisy.last_seen(@device) == form
+    @garbled = form
+  } else if @has_focus or not is_same_again {
+    expect outcome == @clean.notified(@device, form, @time)
+    @garbled = none
+  } else {
+    expect outcome.verdict == :repeat
+  }
+}
+
+test "after a garbled report, all goes on as if it had never come" (rounds: List<[Step; 8]>) {
+  var binding = Binding<Int, Int>.new(0)
+  device =
+    binding.link(Link { to_form, to_value, echoes: each(Echoes.all), is_echo, echo_timeout: 2s })
+  var twins = Twins { noisy: binding, clean: binding, device, time: Clock.monotonic() }
+  for step in rounds.flat_map(round => round.list()) {
+    twins.take_step(step)
+    expect twins.noisy.value == twins.clean.value
+    if twins.garbled is none {
+      expect twins.noisy.status(device, twins.time) == twins.clean.status(device, twins.time)
+      expect twins.noisy.last_seen(device) == twins.clean.last_seen(device)
+    }
+  }
+}
