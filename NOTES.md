@@ -7,11 +7,6 @@
 - **May an echo cause a write?** If a write crosses with a change made at the same endpoint, its
   echo shows that the older value may have won there. Here the current value is then sent back,
   once. That finishes the current change, and doesn't start one.
-- **Is a status report an edit if it follows bad input?** Here it is, unless it's an echo, since it
-  can't be told from someone correcting the input. So after one garbled report, a device's next
-  reading sets the value, even if it's rounded or older than a write that's on its way. A program
-  whose devices garble reports should drop those, and not pass them on. The alternative is to ignore
-  a return to the last good reading at an endpoint that doesn't have focus.
 - **Which wins, if a report could be an echo or a real change?** Here the echo does. So if a device
   skips an echo, turning its knob to that value within the timeout is ignored or put back, and
   `status` may say `:in_step`. With a tolerance under `:any_order`, that can be any value that a
@@ -30,9 +25,10 @@
 2. A recognized echo never starts a new change, even when rounding altered it.
 3. Nothing overwrites what I'm typing. Only the program's own `refresh` writes to an endpoint that
    has focus.
-4. Input that fails to convert stays where I typed it, and changes nothing else.
+4. Bad input that I typed stays where I typed it, and changes nothing else.
 5. No update is forgotten. Every endpoint is given the current value, unless it has focus or holds
-   input that failed to convert.
+   bad input that was typed.
+6. A garbled report never turns a later echo or routine report into a change.
 
 # Other rules
 - The change that's reported last wins, even over one that was held for the endpoint it came from.
@@ -40,6 +36,10 @@
   or an echo that crossed with its own input has left in doubt which of the two it shows.
 - An echo that matches no unanswered write, and only counts by a tie, leaves `last_seen` alone.
 - Valid input isn't reformatted where it was typed, until a later change, a crossing or a `refresh`.
+- A garbled report may be what the endpoint really shows, so the next change is written there
+  whatever its form, unless it has focus by then. Any write ends that `:invalid`.
+- The same garbled report again is a repeat, unless the endpoint now has focus, when it was typed,
+  or a write has since timed out.
 - Every valid `edited` and `set` is a new change, even if the value is the same.
 - Once the newest write has timed out, a repeat of the endpoint's old reading is a change, since it
   shows that the write didn't take.

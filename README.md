@@ -91,17 +91,23 @@ A report that matches several writes answers the oldest. Under `:any_order` it m
 - A write that was already on its way can land on what's being typed. If that's bad input, `status` still says `:invalid`, until the next edit, change or `refresh`.
 - A lost or reordered message can leave a device out of step, or make its next status report count as an edit. Nothing is resent by itself. `status` says `:unconfirmed` when the newest write has timed out, and `refresh` sends it again.
 
+## Input that fails to convert
+Bad input that comes by `edited`, or at an endpoint with focus, was *typed*. It stays where it is, and its endpoint is `:invalid`. Any different report from there that isn't an echo is the edit that corrects it.
+
+Any other notification that fails to convert is *garbled*. It shows in `status` and `last_seen`, but the next different notification that isn't garbled, or numbered reply, is judged as if it had never come, and the garbled one then stops making the endpoint `:invalid`. So typing that's reported by `notified` is only protected if its focus is reported too.
+
 ## What's proved
 These hold over any run of calls (proved.stet), if the times that you pass never go backward. The first two leave out the write that `refresh` returns.
 - No change writes to an endpoint twice.
 - Nothing is written to an endpoint between `focused` and `blurred`.
 - On an `:in_order` or `:any_order` link, a notification that matches a write is never taken for an edit, until that write times out or is answered. It's answered once some report has been taken for its echo, or under `:in_order` for a later write's.
-- Input that's refused is never written over, and `status` and `last_seen` go on reporting it. That only ends with newer input there, a `refresh`, or a change while the endpoint doesn't have focus.
-- No update is forgotten. From the first change after an endpoint is linked, its latest write or input stands for the current value, unless it has focus or that input was refused.
+- Typed input that's refused is never written over, `status` stays `:invalid`, and `last_seen` has that input or a garbled report that came after it. That only ends with newer input there that isn't garbled, a `refresh`, or a change while the endpoint doesn't have focus.
+- No update is forgotten. From the first change after an endpoint is linked, its latest write or input stands for the current value, unless it has focus or that input was typed and refused. A garbled report doesn't count as input.
 
 These hold for each call (bindings.stet).
-- An echo leaves the value, the change and all other endpoints alone, and a repeat changes nothing.
-- A notification is only called an echo if it matches the write that the verdict names, or one that's tied to it, and no older one that's still expected. It's only called a repeat if it equals `last_seen`.
+- An echo leaves the value, the change and all other endpoints alone, and a repeat changes nothing, except that it may end the record of a garbled report.
+- A garbled report shows in `last_seen`, and changes nothing but that record.
+- A notification is only called an echo if it matches the write that the verdict names, or one that's tied to it, and no older one that's still expected. It's only called a repeat if it equals `last_seen`, or what that would be without garbled reports.
 - The default `is_echo` matches a report of exactly what was written.
 - An edit is accepted exactly when it can be read and every endpoint can show it. Otherwise it causes no writes, and leaves the value and the other endpoints alone. The verdict says which of the two failed. It names the first endpoint that can't show the value, and so does a `set` that fails.
 - Each write carries the current value, converted straight to its endpoint's form. The writes that an edit returns never go to the endpoint that it came from.
@@ -111,10 +117,11 @@ The proofs are for values and forms that are Ints, with conversions and echo tes
 ## What's only tested
 - That every echo that arrives in time is recognized, even if an earlier one was taken for the wrong write's, and that the right writes are tied.
 - That a repeat is recognized, that a write stops being expected at its timeout, and that the newest is recognized even then. The default of 10 seconds is only tested too.
+- That later reports are judged as if a garbled one had never come.
 - That an endpoint isn't sent what it already shows, and that a crossed change is put back.
 - The numbers that writes carry, `awaited_echoes`, and the rest of `status` and `last_seen`.
 - That the traffic stops, and that real endpoints end up in step.
 
-tests/model.tests compares one endpoint's verdicts, writes and status with a slow model, after each of a generated list of calls. tests/world.tests runs a slider, a box and up to three devices at once, with delayed, reordered and lost messages. The box may echo, the box and the devices take focus, give bad input and are refreshed, and the third device is linked partway through. tests/any_device.tests runs one device with a generated rounding and `is_echo`, whose echoes are delayed, skipped and reordered while its knob is turned.
+tests/model.tests compares one endpoint's verdicts, writes and status with a slow model, after each of a generated list of calls. tests/world.tests runs a slider, a box and up to three devices at once, with delayed, reordered and lost messages. The box may echo, the box and the devices take focus, give bad input and are refreshed, and the third device is linked partway through. tests/any_device.tests runs one device with a generated rounding and `is_echo`, whose echoes are delayed, skipped and reordered while its knob is turned. tests/twins.tests makes the same calls on two bindings, of which only one hears the garbled reports.
 
 One thing is left to a check at run time. Passing an endpoint from another binding is a mistake that's only caught, by a panic, if this one has too few endpoints. Otherwise the call acts on the endpoint that was linked in the same position.

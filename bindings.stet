@@ -70,7 +70,7 @@ pub type Status =
   | held           // An update is waiting for it to lose focus.
   | awaiting_echo  // It has been sent the value, and should answer soon.
   | unconfirmed    // That write has timed out, so what it shows is unknown.
-  | invalid        // It holds input that failed to convert.
+  | invalid        // It holds input that failed to convert, or its last report was garbled.
 
 pub data CantShow { endpoint: Endpoint }
 
@@ -155,25 +155,15 @@ pub fn Binding.edited(
   take input: Form,
   now: MonotonicTime,
 ) -> Outcome<Form> {
-  claim @is_edit(old self, endpoint, old input, result)
+  claim @is_edit(old self, endpoint, old input, result, is_typed: true)
   claim @may_send(old self, result.writes) and @tracks(old self, result.writes, now, echo: none)
 
-  value = @links[endpoint.index].to_value(input) else {
-    @mirrors[endpoint.index].reject(input)
-    return Outcome { verdict: :unreadable }
-  }
-
-  @begin_change(value, :endpoint(endpoint)) catch e {
-    @mirrors[endpoint.index].reject(input)
-    return Outcome { verdict: :unshowable(e.endpoint) }
-  }
-
-  @mirrors[endpoint.index].enter(input)
-  Outcome { verdict: :changed, writes: @all_due_writes(now) }
+  @take_input(endpoint, input, now, is_typed: true)
 }
 
 // Reports a notification, which may be the echo of a write or a change made at the endpoint. Unless
-// it's an echo or a repeat, it counts as an edit.
+// it's an echo or a repeat, it counts as an edit. But if it fails to convert while the endpoint
+// doesn't have focus, it's garbled, and later reports are judged as if it had never come.
 //
 // If an echo shows that an older write may have replaced the endpoint's own change, the outcome has
 // a write that puts the current value back.
@@ -183,14 +173,17 @@ pub fn Binding.notified(
   take report: Form,
   now: MonotonicTime,
 ) -> Outcome<Form> {
+  spec before = old @mirrors[endpoint.index]
   claim match result.verdict {
     :echo(_) => @is_echo_only(old self, endpoint, result.writes)
-    :repeat => identical(self, old self) and result.writes.is_empty()
-    :changed | :unreadable | :unshowable(_) => @is_edit(old self, endpoint, old report, result)
+    :repeat => result.writes.is_empty()
+      and @only_garbling_differs(old self, endpoint)
+      and @adds_no_garbling(old self, endpoint)
+    :changed | :unreadable | :unshowable(_) =>
+      @is_edit(old self, endpoint, old report, result, is_typed: before.has_focus)
   }
 
   // A report that matches a write that's expected to echo is never taken for input.
-  spec before = old @mirrors[endpoint.index]
   claim if before.outbox.expects(old report, now) { result.verdict is :echo(_) | :repeat }
 
   // Nor is a real change swallowed, unless it looks like one of those or like what was there.
@@ -198,7 +191,9 @@ pub fn Binding.notified(
     before.outbox.is_oldest_match(number, old report, now)
   }
 
-  claim if result.verdict is :repeat { before.last_seen == some(old report) }
+  claim if result.verdict is :repeat {
+    before.last_seen() == some(old report) or before.reading == some(old report)
+  }
 
   claim @may_send(old self, result.writes)
   claim if result.verdict is :echo(number) {
@@ -212,8 +207,12 @@ pub fn Binding.notified(
     return Outcome { verdict: :echo(number), writes: @due_writes(endpoint, now) }
   }
 
-  if @mirrors[endpoint.index].is_repeat(report, now) { return Outcome { verdict: :repeat } }
-  @edited(endpoint, report, now)
+  if @mirrors[endpoint.index].is_repeat(report, now) {
+    @mirrors[endpoint.index].hear_repeat(report)
+    return Outcome { verdict: :repeat }
+  }
+
+  @take_input(endpoint, report, now, is_typed: @mirrors[endpoint.index].has_focus)
 }
 
 // Reports a reply that carries a write's number, along with what the endpoint then showed. It's an
@@ -245,7 +244,7 @@ pub fn Binding.acknowledged(
 // Several endpoints can have focus at once.
 pub fn Binding.focused(edit self, endpoint: Endpoint) {
   claim @has_focus(endpoint) and @only_touches(old self, endpoint)
-  claim @spares_bad_input(old self, endpoint, [])
+  claim @spares_bad_input(old self, endpoint, []) and @adds_no_garbling(old self, endpoint)
   claim identical(@mirrors[endpoint.index].outbox, old @mirrors[endpoint.index].outbox)
 
   @mirrors[endpoint.index].set_focus(true)
@@ -259,7 +258,7 @@ pub fn Binding.blurred(edit self, endpoint: Endpoint, now: MonotonicTime) -> Lis
 
   // An update that was held is sent now, unless that would erase bad input.
   spec before = old @mirrors[endpoint.index]
-  claim @spares_bad_input(old self, endpoint, result)
+  claim @spares_bad_input(old self, endpoint, result) and @adds_no_garbling(old self, endpoint)
   claim before.content is :rejected | :entered(_)
     or before.holds(before.wanted)
     or any write in result { write.to == endpoint }
@@ -272,6 +271,7 @@ pub fn Binding.blurred(edit self, endpoint: Endpoint, now: MonotonicTime) -> Lis
 // the Escape key, a new endpoint or a device that has reconnected. It doesn't begin a change.
 pub fn Binding.refresh(edit self, endpoint: Endpoint, now: MonotonicTime) -> List<Write<Form>> {
   claim @only_touches(old self, endpoint) and @tracks(old self, result, now, echo: none)
+  claim @adds_no_garbling(old self, endpoint)
   claim result is [write]
     and write.to == endpoint
     and @links[endpoint.index].gives(@value, write.form)
@@ -281,6 +281,7 @@ pub fn Binding.refresh(edit self, endpoint: Endpoint, now: MonotonicTime) -> Lis
 
 pub fn Binding.status(self, endpoint: Endpoint, now: MonotonicTime) -> Status {
   mirror = @mirrors[endpoint.index]
+  if mirror.is_garbled() { return :invalid }
   if mirror.has_focus and mirror.is_behind(now) { return :held }
   match mirror.content {
     :unknown => :unwritten
@@ -291,11 +292,35 @@ pub fn Binding.status(self, endpoint: Endpoint, now: MonotonicTime) -> Status {
 }
 
 // Returns what an endpoint was last known to show, which includes input that failed to convert.
-pub fn Binding.last_seen(self, endpoint: Endpoint) -> Form? { @mirrors[endpoint.index].last_seen }
+pub fn Binding.last_seen(self, endpoint: Endpoint) -> Form? { @mirrors[endpoint.index].last_seen() }
 
 // Returns the numbers of an endpoint's writes that have neither echoed nor timed out.
 pub fn Binding.awaited_echoes(self, endpoint: Endpoint, now: MonotonicTime) -> List<Int> {
   @mirrors[endpoint.index].outbox.awaited(now)
+}
+
+fn Binding.take_input(
+  edit self,
+  endpoint: Endpoint,
+  take input: Form,
+  now: MonotonicTime,
+  is_typed: Bool,
+) -> Outcome<Form> {
+  claim @is_edit(old self, endpoint, old input, result, is_typed)
+  claim @may_send(old self, result.writes) and @tracks(old self, result.writes, now, echo: none)
+
+  value = @links[endpoint.index].to_value(input) else {
+    @mirrors[endpoint.index].reject(input, is_typed)
+    return Outcome { verdict: :unreadable }
+  }
+
+  @begin_change(value, :endpoint(endpoint)) catch e {
+    @mirrors[endpoint.index].reject(input, is_typed)
+    return Outcome { verdict: :unshowable(e.endpoint) }
+  }
+
+  @mirrors[endpoint.index].enter(input)
+  Outcome { verdict: :changed, writes: @all_due_writes(now) }
 }
 
 fn Binding.begin_change(edit self, take value: Value, origin: Origin) fails CantShow {
@@ -339,12 +364,13 @@ fn Binding.forms_of(self, value: Value) -> List<Form> fails CantShow {
 fn Binding.all_due_writes(edit self, now: MonotonicTime) -> List<Write<Form>> {
   claim identical(self, Binding { ..old self, mirrors: @mirrors })
   claim @may_send(old self, result) and @tracks(old self, result, now, echo: none)
-  claim every write in result { (old @mirrors)[write.to.index].is_due(now) }
+  claim every write in result { (old @mirrors)[write.to.index].is_due_at_change(now) }
   claim every index, before in old @mirrors {
-    if before.is_due(now) {
+    if before.is_due_at_change(now) {
       identical(@mirrors[index].recorded_form(), some(before.wanted))
         and @mirrors[index].is_last_written()
         and not @mirrors[index].has_focus
+        and @adds_no_garbling(old self, Endpoint { index })
         and any write in result { write.to.index == index }
     } else {
       identical(@mirrors[index], before)
@@ -353,7 +379,7 @@ fn Binding.all_due_writes(edit self, now: MonotonicTime) -> List<Write<Form>> {
 
   var writes = List<Write<Form>>()
   for index in 0..@mirrors.size {
-    if @mirrors[index].is_due(now) { writes.push(@write(Endpoint { index }, now)) }
+    if @mirrors[index].is_due_at_change(now) { writes.push(@write(Endpoint { index }, now)) }
   }
 
   writes
@@ -493,10 +519,10 @@ pub spec fn Binding.has_focus(self, endpoint: Endpoint) -> Bool {
   endpoint.index < @mirrors.size and @mirrors[endpoint.index].has_focus
 }
 
-// The input that an endpoint is recorded as holding, if that failed to convert.
+// The typed input that an endpoint is recorded as holding, if that failed to convert.
 pub spec fn Binding.bad_input(self, endpoint: Endpoint) -> Form? {
   mirror = try @mirrors.get(endpoint.index)
-  if mirror.content is :rejected { mirror.last_seen } else { none }
+  if mirror.content is :rejected { mirror.reading } else { none }
 }
 
 // Whether any bad input that an endpoint held is still recorded, and wasn't written over.
@@ -519,6 +545,30 @@ spec fn Binding.only_touches(self, before: Binding<Value, Form>, endpoint: Endpo
     }
 }
 
+// Whether everything is as it was, apart from the record of one endpoint's garbled report.
+spec fn Binding.only_garbling_differs(
+  self,
+  before: Binding<Value, Form>,
+  endpoint: Endpoint,
+) -> Bool {
+  @only_touches(before, endpoint)
+    and @mirrors.get(endpoint.index) is some(mirror)
+    and mirror.only_garbling_differs(before.mirrors[endpoint.index])
+}
+
+internal spec fn Binding.garbled_report(self, endpoint: Endpoint) -> Form? {
+  (try (try @mirrors.get(endpoint.index)).garbled).report
+}
+
+internal spec fn Binding.adds_no_garbling(
+  self,
+  before: Binding<Value, Form>,
+  endpoint: Endpoint,
+) -> Bool {
+  @garbled_report(endpoint) is none
+    or identical(@garbled_report(endpoint), before.garbled_report(endpoint))
+}
+
 spec fn Binding.is_echo_only(
   self,
   before: Binding<Value, Form>,
@@ -528,6 +578,7 @@ spec fn Binding.is_echo_only(
   @only_touches(before, endpoint)
     and @has_focus(endpoint) == before.has_focus(endpoint)
     and @spares_bad_input(before, endpoint, writes)
+    and @garbled_report(endpoint) is none
     and (writes.size > 0 or @keeps_record(before, endpoint))
     and every write in writes { write.to == endpoint }
 }
@@ -541,6 +592,7 @@ spec fn Binding.follows_change(
   @change.number == before.change.number + 1
     and @change.origin == origin
     and (every write in writes { origin != :endpoint(write.to) })
+    and (every index in 0..@mirrors.size { @adds_no_garbling(before, Endpoint { index }) })
     and @mirrors.size == before.mirrors.size
     and (every index, mirror in @mirrors {
       endpoint = Endpoint { index }
@@ -570,11 +622,18 @@ spec fn Binding.is_edit(
   endpoint: Endpoint,
   input: Form,
   outcome: Outcome<Form>,
+  is_typed: Bool,
 ) -> Bool {
   if endpoint.index >= before.links.size { return false }
   is_refused = outcome.writes.is_empty()
-    and identical(@bad_input(endpoint), some(input))
     and @only_touches(before, endpoint)
+    and identical(@last_seen(endpoint), some(input))
+    and if is_typed {
+      identical(@bad_input(endpoint), some(input)) and @garbled_report(endpoint) is none
+    } else {
+      @mirrors[endpoint.index].is_garbled() and @only_garbling_differs(before, endpoint)
+    }
+
   value = before.links[endpoint.index].to_value(input)
     else return outcome.verdict is :unreadable and is_refused
 

@@ -7,7 +7,7 @@ import ./outbox { Outbox }
 pub type Content<Form: Equal + Copy + Owned> =
   | unknown        // It hasn't been written to, or an echo crossed with its input.
   | entered(Form)  // Its own input, which began the current change.
-  | rejected       // Its own input, which failed to convert.
+  | rejected       // What was typed there, which failed to convert.
   | sent(Form)     // The newest write, which hasn't echoed yet.
   | showing(Form)
 
@@ -19,6 +19,9 @@ fn Content.cross(edit self, report: Form) {
   }
 }
 
+// A notification that failed to convert while the endpoint didn't have focus.
+pub data Garbled<Form: Equal + Copy + Owned> { report: Form, is_overwritten: Bool = false }
+
 pub type Mirror<Form: Equal + Copy + Owned> {
   // The current value, in this endpoint's form.
   pub readonly wanted: Form,
@@ -27,7 +30,9 @@ pub type Mirror<Form: Equal + Copy + Owned> {
   // Whether it has been sent a write since the current change began.
   pub readonly is_written: Bool = false,
   // What it was last known to show. Unlike the content, this doesn't count writes on their way.
-  pub readonly last_seen: Form? = none,
+  pub readonly reading: Form? = none,
+  // Its last report, if that was garbled. The other fields stay as if it had never come.
+  pub readonly garbled: Garbled<Form>? = none,
   pub readonly outbox: Outbox<Form>,
 }
   // Once a change's one write has been sent, no echo can show that another is needed.
@@ -35,7 +40,7 @@ pub type Mirror<Form: Equal + Copy + Owned> {
     identical(@content, :sent(@wanted))
       or (identical(@content, :showing(@wanted)) and @outbox.applied == @outbox.sent)
   }
-  claim if @content is :rejected { @last_seen is not none }
+  claim if @content is :rejected { @reading is not none }
 
 pub fn Mirror.new(take wanted: Form, take outbox: Outbox<Form>) -> Mirror<Form> {
   Mirror { wanted, outbox }
@@ -54,15 +59,29 @@ pub fn Mirror.follow(edit self, take wanted: Form) {
 
 // Records that the current change began with this input.
 pub fn Mirror.enter(edit self, take input: Form) {
-  @last_seen = input
+  @reading = input
+  @garbled = none
   @content = :entered(input)
   @is_written = false
 }
 
-pub fn Mirror.reject(edit self, take input: Form) {
-  @last_seen = input
-  @content = :rejected
+// Records input that failed to convert.
+pub fn Mirror.reject(edit self, take input: Form, is_typed: Bool) {
+  if is_typed {
+    @reading = input
+    @garbled = none
+    @content = :rejected
+  } else {
+    @garbled = Garbled { report: input }
+  }
 }
+
+pub fn Mirror.last_seen(self) -> Form? {
+  if @garbled is some(garbled) { garbled.report } else { @reading }
+}
+
+// Whether it may still be showing a garbled report.
+pub fn Mirror.is_garbled(self) -> Bool { @garbled is some(garbled) and not garbled.is_overwritten }
 
 pub fn Mirror.set_focus(edit self, has_focus: Bool) { @has_focus = has_focus }
 
@@ -79,14 +98,22 @@ pub fn Mirror.is_behind(self, now: MonotonicTime) -> Bool {
 
 pub fn Mirror.is_due(self, now: MonotonicTime) -> Bool { @is_behind(now) and not @has_focus }
 
+// Whether a change that has just begun writes to the endpoint. A garbled report may be what it
+// really shows, so that's replaced even if the form is the same as before.
+pub fn Mirror.is_due_at_change(self, now: MonotonicTime) -> Bool {
+  @is_due(now) or (@is_garbled() and not @has_focus and not @is_written)
+}
+
 // Records that the wanted form is being sent.
 pub fn Mirror.write(edit self, now: MonotonicTime) {
   @is_written = true
   @outbox.send(@wanted, now)
   if @outbox.echoes is :silent {
-    @last_seen = @wanted
+    @reading = @wanted
+    @garbled = none
     @content = :showing(@wanted)
   } else {
+    if edit @garbled is some(garbled) { garbled.is_overwritten = true }
     @content = :sent(@wanted)
   }
 }
@@ -100,7 +127,17 @@ pub fn Mirror.recognize(self, report: Form, now: MonotonicTime) -> Int? {
 // Whether a report says nothing new. After a write has timed out, the same report is news, since it
 // shows that the write didn't take.
 pub fn Mirror.is_repeat(self, report: Form, now: MonotonicTime) -> Bool {
-  @last_seen == some(report) and not @is_unconfirmed(now)
+  if @is_garbled_again(report) { return @is_garbled() or not @is_unconfirmed(now) }
+  @reading == some(report) and not @is_unconfirmed(now)
+}
+
+// With focus the same report was typed, and has to be recorded as that.
+fn Mirror.is_garbled_again(self, report: Form) -> Bool {
+  not @has_focus and @garbled is some(garbled) and garbled.report == report
+}
+
+pub fn Mirror.hear_repeat(edit self, report: Form) {
+  if not @is_garbled_again(report) { @garbled = none }
 }
 
 pub fn Mirror.is_unconfirmed(self, now: MonotonicTime) -> Bool {
@@ -119,7 +156,7 @@ pub fn Mirror.hear_matched_echo(edit self, number: Int, report: Form, now: Monot
   if newest is some(landed) and landed > @outbox.applied { @content.cross(report) }
 
   // If it only matches writes that were counted as answered, a newer one's echo has overtaken it.
-  shown = if newest is none and @last_seen is some(seen) { seen } else { report }
+  shown = if newest is none and @reading is some(seen) { seen } else { report }
   @outbox.tie_candidates(report, now)
   @hear_echo(number, shown)
 }
@@ -131,6 +168,7 @@ pub fn Mirror.hear_echo(edit self, number: Int, take report: Form) {
     @is_last_written() and identical(@recorded_form(), (old self).recorded_form())
   }
 
+  @garbled = none
   is_overtaken = number <= @outbox.applied
   @outbox.settle(number)
   if is_overtaken { return }
@@ -144,7 +182,7 @@ pub fn Mirror.hear_echo(edit self, number: Int, take report: Form) {
     :unknown => {}
   }
 
-  @last_seen = report
+  @reading = report
 }
 
 // Whether the endpoint shows this form, or will once its writes have been applied. It takes both
@@ -166,10 +204,15 @@ pub spec fn Mirror.is_last_written(self) -> Bool {
 pub spec fn Mirror.has_followed(self, before: Mirror<Form>) -> Bool {
   not @is_written
     and @has_focus == before.has_focus
-    and identical(@last_seen, before.last_seen)
+    and identical(@reading, before.reading)
+    and identical(@garbled, before.garbled)
     and identical(@outbox, before.outbox)
     and (@content is :rejected) == (before.content is :rejected and @has_focus)
     and @content is not :entered(_)
     and identical(@recorded_form(), before.recorded_form())
     and (@is_last_written() or not before.is_last_written())
+}
+
+pub spec fn Mirror.only_garbling_differs(self, before: Mirror<Form>) -> Bool {
+  identical(self, Mirror { ..before, garbled: @garbled })
 }

@@ -59,12 +59,13 @@ pub fn run_while_typing(
   writes
 }
 
-// The writes of a run, and what the binding then said of one endpoint.
-pub data Aftermath { writes: List<Write<Int>>, status: Status, last_seen: Int? }
+// The writes of a run, what the binding then said of one endpoint, and its last garbled report.
+pub data Aftermath { writes: List<Write<Int>>, status: Status, last_seen: Int?, garbled: Int? }
 
-// Input that fails to convert is never written over, and stays on record, until something has the
-// right to replace it. That's newer input there, a refresh, or a change while it doesn't have
-// focus. Returns none if one of those came, or if the input wasn't refused.
+// Typed input that fails to convert is never written over, and stays on record, until something has
+// the right to replace it. That's newer input there that isn't garbled, a refresh, or a change
+// while it doesn't have focus. Returns none if one of those came, or if the input wasn't refused,
+// or was garbled.
 pub fn run_after_bad_input(
   edit binding: Binding<Int, Int>,
   box: Endpoint,
@@ -74,30 +75,35 @@ pub fn run_after_bad_input(
 ) -> Aftermath? {
   claim if result is some(after) {
     typing.call is :edited(_, input) | :notified(_, input)
-      and after.last_seen == input
+      and (after.last_seen == input or after.last_seen is some(seen) and after.garbled == seen)
       and after.status == :invalid
       and every write in after.writes { write.to != box }
   }
 
   if has_focus { binding.focused(box) } else { _ = binding.blurred(box, typing.time) }
   refusal = handle(edit binding, typing)
-  if not is_input_from(box, typing.call, refusal) or refusal.verdict == :changed { return none }
+  if not is_input_from(box, typing.call, refusal, has_focus) { return none }
+  if refusal.verdict == :changed { return none }
 
   spec typed = binding.bad_input(box)
-  var writes = refusal.writes, is_typing = has_focus
+  var writes = refusal.writes, is_typing = has_focus, garbled: Int? = none
   for event in events {
     invariant binding.bad_input(box) == typed and binding.has_focus(box) == is_typing
+    invariant binding.garbled_report(box) is none or binding.garbled_report(box) == garbled
 
     change = binding.change
     response = handle(edit binding, event)
     if event.call == :focused(box) { is_typing = true }
     if event.call == :blurred(box) { is_typing = false }
-    if is_input_from(box, event.call, response) or event.call == :refresh(box) { return none }
+    if is_input_from(box, event.call, response, is_typing) { return none }
+    if event.call == :refresh(box) { return none }
     if binding.change != change and not is_typing { return none }
+    if garbled_from(box, event.call, response, is_typing) is some(report) { garbled = report }
     writes.append(response.writes)
   }
 
-  Aftermath { writes, status: binding.status(box, typing.time), last_seen: binding.last_seen(box) }
+  status = binding.status(box, typing.time)
+  Aftermath { writes, status, last_seen: binding.last_seen(box), garbled }
 }
 
 // What an endpoint was last given, going only by the calls and what they returned.
@@ -106,7 +112,7 @@ pub type Given = nothing | written(Int) | typed(Int) | bad_input
 pub data Watched { endpoint: Endpoint, given: Given = :nothing, has_focus: Bool = false }
 
 // No update is forgotten. This links an endpoint and watches it through any run of calls. From the
-// next change on, it has been given the current value, unless it has focus or holds bad input.
+// next change on, it has been given the current value, unless it has focus or holds a typo.
 pub fn run_and_watch(
   edit binding: Binding<Int, Int>,
   link: Link<Int, Int>,
@@ -132,22 +138,23 @@ pub fn run_and_watch(
     response = handle(edit binding, event)
     if event.call == :focused(watched.endpoint) { watched.has_focus = true }
     if event.call == :blurred(watched.endpoint) { watched.has_focus = false }
-    watched.given = watched.given.after(watched.endpoint, event.call, response)
+    watched.given = watched.given_after(event.call, response)
   }
 
   watched
 }
 
-fn Given.after(self, endpoint: Endpoint, call: Call, response: Response) -> Given {
-  if response.writes.first_where(write => write.to == endpoint) is some(write) {
+fn Watched.given_after(self, call: Call, response: Response) -> Given {
+  if response.writes.first_where(write => write.to == @endpoint) is some(write) {
     return :written(write.form)
   }
 
-  if call is :edited(_, input) | :notified(_, input) and is_input_from(endpoint, call, response) {
+  if call is :edited(_, input) | :notified(_, input)
+      and is_input_from(@endpoint, call, response, @has_focus) {
     return if response.verdict == :changed { :typed(input) } else { :bad_input }
   }
 
-  self
+  @given
 }
 
 // Whether the binding's record of an endpoint agrees with what it was given.
@@ -218,8 +225,18 @@ fn Call.reporter(self) -> Endpoint? {
   }
 }
 
-fn is_input_from(endpoint: Endpoint, call: Call, response: Response) -> Bool {
-  call.reporter() == endpoint and response.verdict is some(:changed | :unreadable | :unshowable(_))
+// Returns the report that a call passed on from an endpoint, if it was garbled.
+fn garbled_from(endpoint: Endpoint, call: Call, response: Response, has_focus: Bool) -> Int? {
+  :notified(from, report) = call else return none
+  is_refused = response.verdict is some(:unreadable | :unshowable(_))
+  if from == endpoint and is_refused and not has_focus { report } else { none }
+}
+
+// A garbled report doesn't count as input.
+fn is_input_from(endpoint: Endpoint, call: Call, response: Response, has_focus: Bool) -> Bool {
+  call.reporter() == endpoint
+    and response.verdict is some(:changed | :unreadable | :unshowable(_))
+    and garbled_from(endpoint, call, response, has_focus) is none
 }
 
 // Makes one call. Its claims are the steps from which the rules above follow.
@@ -240,12 +257,21 @@ fn handle(edit binding: Binding<Int, Int>, event: Event) -> Response {
   // Bad input is recorded, and then stays.
   claim if result.verdict is some(:unreadable | :unshowable(_)) {
     event.call is :edited(endpoint, input) | :notified(endpoint, input)
-      and binding.bad_input(endpoint) == input
       and result.writes.is_empty()
+      and if is_input_from(endpoint, event.call, result, binding.has_focus(endpoint)) {
+        binding.bad_input(endpoint) == input and binding.garbled_report(endpoint) is none
+      }
   }
 
   claim every endpoint: Endpoint {
-    is_input_from(endpoint, event.call, result)
+    match garbled_from(endpoint, event.call, result, binding.has_focus(endpoint)) {
+      some(report) => binding.garbled_report(endpoint) == report
+      none => binding.adds_no_garbling(old binding, endpoint)
+    }
+  }
+
+  claim every endpoint: Endpoint {
+    is_input_from(endpoint, event.call, result, binding.has_focus(endpoint))
       or event.call == :refresh(endpoint)
       or (binding.change != old binding.change and not binding.has_focus(endpoint))
       or binding.spares_bad_input(old binding, endpoint, result.writes)
@@ -272,7 +298,7 @@ fn handle(edit binding: Binding<Int, Int>, event: Event) -> Response {
   }
 
   claim every endpoint: Endpoint {
-    is_input_from(endpoint, event.call, result)
+    is_input_from(endpoint, event.call, result, binding.has_focus(endpoint))
       or (any write in result.writes { write.to == endpoint })
       or binding.keeps_record(old binding, endpoint)
   }

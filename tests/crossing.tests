@@ -91,10 +91,12 @@ test "writes are still expected after their endpoint reports something bad" {
   expect panel.volume.value == 430
 }
 
-test "after bad input, a report of the old reading is the edit that corrects it" {
+test "after bad input is typed, a report of the old reading is the edit that corrects it" {
   var panel = new_panel()
   _ = panel.volume.set(433, now())
+  panel.volume.focused(panel.amp)
   _ = panel.volume.notified(panel.amp, :amp(-5), now())
+  if each(false, true) { expect panel.volume.blurred(panel.amp, now()).is_empty() }
   expect panel.volume.notified(panel.amp, :amp(-5), now()).verdict == :repeat
   expect panel.volume.notified(panel.amp, :amp(45), now()).verdict == :echo(2)
   expect panel.volume.status(panel.amp, now()) == :invalid

@@ -1,5 +1,5 @@
 // A notification is garbled if it fails to convert while its endpoint doesn't have focus.
-import bindings { Outcome, Verdict }
+import bindings { Echoes, Outcome, Verdict }
 import ./panel { Panel, forms, new_panel, now }
 
 // The amplifier reports something that can't be read, or that can't be shown.
@@ -69,4 +69,48 @@ test "bad input that comes by edited was typed, so an echo leaves it" {
   expect panel.volume.edited(panel.amp, :amp(-5), now()).verdict == :unreadable
   expect panel.volume.notified(panel.amp, :amp(60), now()) == Outcome { verdict: :echo(2) }
   expect panel.amp_status() == :invalid and panel.volume.last_seen(panel.amp) == :amp(-5)
+}
+
+test "a refresh doesn't make a garbled report count" {
+  var panel = new_panel(each(:numbered, :in_order, :any_order))
+  panel.drag([60])
+  panel.garble()
+  expect forms(panel.volume.refresh(panel.amp, now())) == [:amp(60)]
+  expect panel.amp_status() == :awaiting_echo
+  expect panel.hear(20) == :repeat and panel.volume.value == 600
+}
+
+test "a garbled report stays until something else is heard, even a reply that came before" {
+  var panel = new_panel(:numbered)
+  expect [-5, -5, 150].map(percent => panel.hear(percent))
+    == [:unreadable, :repeat, :unshowable(panel.amp)]
+  expect panel.amp_status() == :invalid
+  expect panel.volume.acknowledged(panel.amp, 1, :amp(20), now()).is_empty()
+  expect panel.amp_status() == :in_step and panel.volume.last_seen(panel.amp) == :amp(20)
+}
+
+test "an update that was held replaces a garbled report, unless that has since been typed" {
+  var panel = new_panel()
+  expect panel.hear(-5) == :unreadable
+  panel.volume.focused(panel.amp)
+  panel.drag([60])
+  var typed = copy panel
+  expect forms(panel.volume.blurred(panel.amp, now())) == [:amp(60)]
+  expect typed.hear(-5) == :unreadable and typed.volume.blurred(panel.amp, now()).is_empty()
+}
+
+test "a garbled report doesn't end the protection of what was typed" {
+  var panel = new_panel()
+  panel.drag([60])
+  _ = panel.volume.edited(panel.amp, :amp(-7), now())
+  panel.garble()
+  expect panel.volume.notified(panel.amp, :amp(60), now()) == Outcome { verdict: :echo(2) }
+  expect panel.amp_status() == :invalid and panel.volume.last_seen(panel.amp) == :amp(-7)
+}
+
+test "a change replaces a garbled report, even with the form that was there before" {
+  var panel = new_panel(each(Echoes.all))
+  panel.garble()
+  expect forms(panel.volume.set(200, now())) == [:amp(20)]
+  expect panel.amp_status() != :invalid
 }

@@ -46,7 +46,10 @@ type Model {
   // Whether its input began the current change, and no write has crossed with that.
   is_source: Bool = false,
   is_change_written: Bool = false,
+  // This leaves out garbled reports.
   last_seen: Int? = none,
+  // Its last report, if that was garbled, and how many writes had been sent by then.
+  garbled: (Int, Int)? = none,
   // Write number n is at index n - 1.
   sent: List<Sent> = [],
   newest_applied: Int = 0,
@@ -55,6 +58,12 @@ type Model {
 fn Model.is_waiting(self) -> Bool { @latest is :write and @newest_applied < @sent.size }
 
 fn Model.is_unconfirmed(self) -> Bool { @is_waiting() and @sent[@sent.size - 1].deadline <= @time }
+
+fn Model.is_garbled(self) -> Bool { @garbled is some((_, writes)) and writes == @sent.size }
+
+fn Model.shown(self) -> Int? {
+  if @garbled is some((report, _)) { report } else { @last_seen }
+}
 
 fn Model.needs_value(self) -> Bool {
   not @is_change_written and match @latest {
@@ -66,6 +75,7 @@ fn Model.needs_value(self) -> Bool {
 }
 
 fn Model.status(self) -> Status {
+  if @is_garbled() { return :invalid }
   if @has_focus and @needs_value() { return :held }
   if @latest is :in_doubt { return :unwritten }
   if @latest is :bad_input { return :invalid }
@@ -91,6 +101,7 @@ fn Model.write(edit self) {
   if @echoes is :silent {
     @newest_applied = @sent.size
     @last_seen = form
+    @garbled = none
   }
 }
 
@@ -103,16 +114,22 @@ fn Model.set(edit self, value: Int) {
   @is_source = false
   @is_change_written = false
   if @latest is :bad_input and not @has_focus { @latest = :in_doubt }
+  if @is_garbled() and not @has_focus { @write() }
   @catch_up()
+}
+
+fn Model.refusal(self, form: Int) -> Verdict? {
+  value = to_value(form) else return :unreadable
+  if to_form(value) is none { :unshowable(@endpoint) } else { none }
 }
 
 fn Model.input(edit self, form: Int) -> Verdict {
   @last_seen = form
+  @garbled = none
   @latest = :bad_input
-  value = to_value(form) else return :unreadable
-  if to_form(value) is none { return :unshowable(@endpoint) }
+  if @refusal(form) is some(verdict) { return verdict }
 
-  @value = value
+  @value = values_of_forms[form]
   @latest = :input(form)
   @is_source = true
   @is_change_written = false
@@ -126,7 +143,17 @@ fn Model.can_answer(self, write: Sent, report: Int) -> Bool {
 }
 
 fn Model.notify(edit self, report: Int) -> Verdict {
+  if not @has_focus and @garbled is some((garbled, _)) and garbled == report {
+    if @is_garbled() or not @is_unconfirmed() { return :repeat }
+  }
+
   is_repeat = @last_seen == report and not @is_unconfirmed()
+  if not @has_focus and not is_repeat and @refusal(report) is some(verdict) {
+    @garbled = (report, @sent.size)
+    return verdict
+  }
+
+  @garbled = none
   var candidates = @awaited()
   if @latest is :write and not @sent[@sent.size - 1].is_answered {
     candidates.push_unique(@sent.size)
@@ -153,6 +180,7 @@ fn Model.notify(edit self, report: Int) -> Verdict {
 }
 
 fn Model.echo(edit self, number: Int, report: Int) {
+  @garbled = none
   first_answered = if @echoes is :in_order { 1 } else { number }
   for answered in first_answered..=number { @sent[answered - 1].is_answered = true }
 
@@ -232,7 +260,7 @@ test "a binding agrees with the model after every call" (rounds: List<[Step; 8]>
     expect writes == List.filled_by(model.sent.size, index => (index + 1, model.sent[index].form))
     expect binding.value == model.value
     expect binding.status(endpoint, model.time) == model.status()
-    expect binding.last_seen(endpoint) == model.last_seen
+    expect binding.last_seen(endpoint) == model.shown()
     expect binding.awaited_echoes(endpoint, model.time) == model.awaited()
   }
 }

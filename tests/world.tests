@@ -68,8 +68,10 @@ type Device {
   inbox: Deque<Write<Reading>> = Deque(),
   reports: Deque<Report> = Deque(),
   has_focus: Bool = false,
-  // Whether it gave bad input that nothing has had the right to replace.
+  // Whether it gave bad input while it had focus, that nothing has had the right to replace.
   has_bad_input: Bool = false,
+  // Its last report, if that was garbled and nothing has been written to it since.
+  garbled: Int? = none,
   // Whether there has been a change or a refresh since it was linked.
   is_owed_value: Bool = false,
   // Whether any write to it has echoed.
@@ -143,6 +145,7 @@ fn World.dispatch(edit self, write: Write<Reading>) {
     if write.to == device.endpoint {
       device.inbox.push_back(write)
       device.has_bad_input = false
+      device.garbled = none
       device.is_owed_value = true
     }
   }
@@ -244,16 +247,18 @@ fn World.hear_box(edit self, write: Write<Reading>) {
 }
 
 fn World.hear(edit self, side: Side, report: Report) {
+  first = @devices[0].endpoint
   endpoint = @devices[Int(side)].endpoint
   number = if @echoes is :numbered { report.number } else { none }
   verdict = @report(endpoint, :amp(report.percent), number)
-  if verdict is :echo(_) { @devices[Int(side)].has_echoed = true }
+  edit device = @devices[Int(side)]
+  if verdict is :echo(_) { device.has_echoed = true }
+  if device.garbled != report.percent or device.has_focus { device.garbled = none }
   if 0 <= report.percent <= 100 {
     expect verdict is :changed | :echo(_) | :repeat
   } else if verdict is not :repeat {
-    expect verdict
-      == if report.percent < 0 { :unreadable } else { :unshowable(@devices[0].endpoint) }
-    @devices[Int(side)].has_bad_input = true
+    expect verdict == if report.percent < 0 { :unreadable } else { :unshowable(first) }
+    if device.has_focus { device.has_bad_input = true } else { device.garbled = report.percent }
   }
 }
 
@@ -312,7 +317,8 @@ fn World.expect_all_in_step(self) {
   expect not @is_typing
   @expect_screen_in_step()
   for device in @devices {
-    expect (@volume.status(device.endpoint, @time) == :invalid) == device.has_bad_input
+    is_invalid = device.has_bad_input or device.garbled is not none
+    expect (@volume.status(device.endpoint, @time) == :invalid) == is_invalid
     if device.is_owed_value and not device.has_bad_input {
       expect device.percent == amp_step((@volume.value + 5) / 10)
     }
@@ -320,6 +326,19 @@ fn World.expect_all_in_step(self) {
 }
 
 fn is_fault(step: Step) -> Bool { step is :lose_write(_) | :lose_report(_) | :wait }
+
+// A glitch at a device with focus counts as typed, and a status report is then the edit that
+// corrects it. That takes all three of these.
+type Hazard = grab | glitch | poll
+
+fn Step.hazard(self) -> Hazard? {
+  match self {
+    :grab(_) => :grab
+    :glitch(_, _) => :glitch
+    :poll(_) => :poll
+    else => none
+  }
+}
 
 // A plain list of steps is mostly short, and seldom fills a device's queues.
 fn busy_steps(rounds: [[Step; 8]]) -> List<Step> { rounds.flat_map(round => round.list()) }
@@ -332,12 +351,10 @@ test "everything ends up in step, however edits and knobs cross" (rounds: List<[
 
 test "echoes and status reports never alter what was put in" (rounds: List<[Step; 8]>) {
   var world = World.new(each(:numbered, :in_order), box_echoes: each(Echoes.all))
-  has_polls = each(true, false)
+  left_out = each(Hazard.all)
   for step in busy_steps(rounds) {
     if is_fault(step) or step is :turn(_, _) | :overtake(_) { continue }
-
-    // After bad input, a status report is the edit that corrects it, so a run has one or the other.
-    if step is :poll(_) and not has_polls or step is :glitch(_, _) and has_polls { continue }
+    if step.hazard() == left_out { continue }
 
     // A new device that speaks first sets the value, as if it had been turned.
     if step is :poll(:rear) and not world.devices.all(device => device.has_echoed) { continue }
