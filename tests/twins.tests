@@ -83,10 +83,9 @@ fn Twins.notify(edit self, form: Int) {
   }
 }
 
-test "after a garbled report, all goes on as if it had never come" (rounds: List<[Step; 8]>) {
+fn Twins.run(echoes: Echoes, rounds: [[Step; 8]]) -> Twins {
   var binding = Binding<Int, Int>.new(0)
-  device =
-    binding.link(Link { to_form, to_value, echoes: each(Echoes.all), is_echo, echo_timeout: 2s })
+  device = binding.link(Link { to_form, to_value, echoes, is_echo, echo_timeout: 2s })
   var twins = Twins { noisy: binding, clean: binding, device, time: Clock.monotonic() }
   for step in rounds.flat_map(round => round.list()) {
     twins.take_step(step)
@@ -94,6 +93,41 @@ test "after a garbled report, all goes on as if it had never come" (rounds: List
     if twins.garbled is none {
       expect twins.noisy.status(device, twins.time) == twins.clean.status(device, twins.time)
       expect twins.noisy.last_seen(device) == twins.clean.last_seen(device)
+    }
+  }
+
+  twins
+}
+
+test "after a garbled report, all goes on as if it had never come" (rounds: List<[Step; 8]>) {
+  _ = Twins.run(each(Echoes.all), rounds)
+}
+
+// What may happen while the device stays as it is, and answers nothing.
+type Idling = garble | set_again | wait | poll
+
+test "nor do the writes that it causes turn a routine report into a change" (
+  rounds: List<[Step; 8]>,
+  idling: [Idling; 12],
+) {
+  var twins = Twins.run(each(Echoes.all), rounds)
+  twins.take_step(:blur)
+  device = twins.device
+  reading = twins.clean.last_seen(device) else return
+  for step in idling {
+    now = twins.time
+    match step {
+      :garble => _ = twins.noisy.notified(device, 5, now)
+      :set_again => {
+        value = twins.clean.value
+        _ = twins.noisy.set(value, now)
+        _ = twins.clean.set(value, now)
+      }
+      :wait => twins.time += 2s
+      :poll => {
+        if twins.clean.notified(device, reading, now).verdict == :changed { return }
+        expect twins.noisy.notified(device, reading, now).verdict != :changed
+      }
     }
   }
 }
