@@ -42,7 +42,7 @@
   or a write has since timed out.
 - Every valid `edited` and `set` is a new change, even if the value is the same.
 - Once the newest write has timed out, a repeat of the endpoint's old reading is a change, since it
-  shows that the write didn't take.
+  shows that the write didn't take. That leaves out a write that only a garbled report caused.
 - A form that holds a NaN is never a repeat, and each change sends it again, since its other parts
   can't be compared.
 - If several endpoints can't show a value, the refusal names the one that was linked first.

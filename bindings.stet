@@ -276,7 +276,7 @@ pub fn Binding.refresh(edit self, endpoint: Endpoint, now: MonotonicTime) -> Lis
     and write.to == endpoint
     and @links[endpoint.index].gives(@value, write.form)
 
-  [@write(endpoint, now)]
+  [@write(endpoint, now, is_refresh: true)]
 }
 
 pub fn Binding.status(self, endpoint: Endpoint, now: MonotonicTime) -> Status {
@@ -389,9 +389,14 @@ fn Binding.due_writes(edit self, endpoint: Endpoint, now: MonotonicTime) -> List
   if @mirrors[endpoint.index].is_due(now) { [@write(endpoint, now)] } else { [] }
 }
 
-fn Binding.write(edit self, endpoint: Endpoint, now: MonotonicTime) -> Write<Form> {
+fn Binding.write(
+  edit self,
+  endpoint: Endpoint,
+  now: MonotonicTime,
+  is_refresh: Bool = false,
+) -> Write<Form> {
   edit mirror = @mirrors[endpoint.index]
-  mirror.write(now)
+  mirror.write(now, is_refresh)
   Write { to: endpoint, form: mirror.wanted, number: mirror.outbox.sent, change: @change }
 }
 

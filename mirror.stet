@@ -33,6 +33,9 @@ pub type Mirror<Form: Equal + Copy + Owned> {
   pub readonly reading: Form? = none,
   // Its last report, if that was garbled. The other fields stay as if it had never come.
   pub readonly garbled: Garbled<Form>? = none,
+  // The number of the newest write that it needed, or 0 if its own input came after that. Any later
+  // writes are copies, which were only sent because of a garbled report.
+  needed: Int = 0,
   pub readonly outbox: Outbox<Form>,
 }
   // Once a change's one write has been sent, no echo can show that another is needed.
@@ -62,6 +65,7 @@ pub fn Mirror.enter(edit self, take input: Form) {
   @reading = input
   @garbled = none
   @content = :entered(input)
+  @needed = 0
   @is_written = false
 }
 
@@ -105,9 +109,12 @@ pub fn Mirror.is_due_at_change(self, now: MonotonicTime) -> Bool {
 }
 
 // Records that the wanted form is being sent.
-pub fn Mirror.write(edit self, now: MonotonicTime) {
+pub fn Mirror.write(edit self, now: MonotonicTime, is_refresh: Bool) {
+  is_same_form = @content is :sent(form) | :showing(form) and form == @wanted
+  is_needed = is_refresh or not is_same_form or @has_missed_write(now)
   @is_written = true
   @outbox.send(@wanted, now)
+  if is_needed { @needed = @outbox.sent }
   if @outbox.echoes is :silent {
     @reading = @wanted
     @garbled = none
@@ -128,7 +135,7 @@ pub fn Mirror.recognize(self, report: Form, now: MonotonicTime) -> Int? {
 // shows that the write didn't take.
 pub fn Mirror.is_repeat(self, report: Form, now: MonotonicTime) -> Bool {
   if @is_garbled_again(report) { return @is_garbled() or not @is_unconfirmed(now) }
-  @reading == some(report) and not @is_unconfirmed(now)
+  @reading == some(report) and not @has_missed_write(now)
 }
 
 // With focus the same report was typed, and has to be recorded as that.
@@ -142,6 +149,11 @@ pub fn Mirror.hear_repeat(edit self, report: Form) {
 
 pub fn Mirror.is_unconfirmed(self, now: MonotonicTime) -> Bool {
   @content is :sent(_) and @outbox.is_overdue(now)
+}
+
+// A copy that times out doesn't count, since the endpoint would show the same if it had taken.
+fn Mirror.has_missed_write(self, now: MonotonicTime) -> Bool {
+  @is_unconfirmed(now) and @outbox.applied < @needed
 }
 
 // Records an echo that had no number. `number` is the oldest write that it could be the echo of.

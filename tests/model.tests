@@ -53,11 +53,17 @@ type Model {
   // Write number n is at index n - 1.
   sent: List<Sent> = [],
   newest_applied: Int = 0,
+  // The writes since its last valid input, leaving out those that only a garbled report caused.
+  needed: List<Int> = [],
 }
 
 fn Model.is_waiting(self) -> Bool { @latest is :write and @newest_applied < @sent.size }
 
 fn Model.is_unconfirmed(self) -> Bool { @is_waiting() and @sent[@sent.size - 1].deadline <= @time }
+
+fn Model.has_missed_write(self) -> Bool {
+  @is_unconfirmed() and @needed.any(number => number > @newest_applied)
+}
 
 fn Model.is_garbled(self) -> Bool { @garbled is some((_, writes)) and writes == @sent.size }
 
@@ -92,10 +98,11 @@ fn Model.awaited(self) -> List<Int> {
   numbers
 }
 
-fn Model.write(edit self) {
+fn Model.write(edit self, is_needed: Bool) {
   form = @value / 2
   deadline = @time + echo_timeout
   @sent.push(Sent { form, deadline, is_answered: @echoes is :silent, tie: @sent.size })
+  if is_needed { @needed.push(@sent.size) }
   @latest = :write
   @is_change_written = true
   if @echoes is :silent {
@@ -106,7 +113,9 @@ fn Model.write(edit self) {
 }
 
 fn Model.catch_up(edit self) {
-  if @needs_value() and not @has_focus { @write() }
+  if not @needs_value() or @has_focus { return }
+  is_resend = @latest is :write and @sent[@sent.size - 1].form == to_form(@value)
+  @write(is_needed: not is_resend or @has_missed_write())
 }
 
 fn Model.set(edit self, value: Int) {
@@ -114,8 +123,8 @@ fn Model.set(edit self, value: Int) {
   @is_source = false
   @is_change_written = false
   if @latest is :bad_input and not @has_focus { @latest = :in_doubt }
-  if @is_garbled() and not @has_focus { @write() }
   @catch_up()
+  if @is_garbled() and not @has_focus { @write(is_needed: false) }
 }
 
 fn Model.refusal(self, form: Int) -> Verdict? {
@@ -131,6 +140,7 @@ fn Model.input(edit self, form: Int) -> Verdict {
 
   @value = values_of_forms[form]
   @latest = :input(form)
+  @needed.clear()
   @is_source = true
   @is_change_written = false
   :changed
@@ -147,7 +157,7 @@ fn Model.notify(edit self, report: Int) -> Verdict {
     if @is_garbled() or not @is_unconfirmed() { return :repeat }
   }
 
-  is_repeat = @last_seen == report and not @is_unconfirmed()
+  is_repeat = @last_seen == report and not @has_missed_write()
   if not @has_focus and not is_repeat and @refusal(report) is some(verdict) {
     @garbled = (report, @sent.size)
     return verdict
@@ -232,7 +242,7 @@ fn take_step(edit binding: Binding<Int, Int>, edit model: Model, step: Step) -> 
       binding.blurred(endpoint, now)
     }
     :refresh => {
-      model.write()
+      model.write(is_needed: true)
       binding.refresh(endpoint, now)
     }
     :wait => {
