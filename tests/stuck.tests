@@ -27,3 +27,74 @@ test "two devices that ignore writes only take the value back once" {
   expect volume.notified(b, :amp(35), later).verdict == :changed
   expect volume.notified(a, :amp(20), later + 11s).verdict == :changed
 }
+
+type Level = Int where 0 <= it <= 4
+type Answering = numbered | in_order | any_order
+type Stuck { reading: Level, answering: Answering, tolerance: Level, timeout_seconds: Level }
+type Which = Int where 0 <= it <= 2
+type Act = poll | garble | reply | refresh | focus | blur | wait
+
+fn unchanged(level: Int) -> Int? {
+  if level >= 0 { level } else { none }
+}
+
+fn is_within(written: Int, report: Int, tolerance: Int) -> Bool {
+  (written - report).abs() <= tolerance
+}
+
+fn Stuck.link(self) -> Link<Int, Int> {
+  Link {
+    to_form: unchanged,
+    to_value: unchanged,
+    echoes: match @answering {
+      :numbered => :numbered
+      :in_order => :in_order
+      :any_order => :any_order
+    },
+    is_echo: is_within(_, _, @tolerance / 2),
+    echo_timeout: @timeout_seconds * 1s,
+  }
+}
+
+test "however devices ignore writes, the value stops changing" (
+  devices: [Stuck; 3],
+  start: Level,
+  rounds: List<[(Which, Act); 8]>,
+) {
+  var binding = Binding<Int, Int>.new(0), time = now(), with_focus = Set<Int>()
+  endpoints = devices.map(device => binding.link(device.link()))
+  _ = binding.set(start, time)
+  for (which, act) in rounds.flat_map(round => round.list()) {
+    endpoint = endpoints[which]
+    reading = devices[which].reading
+    match act {
+      :poll => _ = binding.notified(endpoint, reading, time)
+      // With focus it would be someone's typing.
+      :garble => if not with_focus.has(which) { _ = binding.notified(endpoint, -1, time) }
+      :reply => if binding.awaited_echoes(endpoint, time).last() is some(number) {
+        _ = binding.acknowledged(endpoint, number, reading, time)
+      }
+      :refresh => _ = binding.refresh(endpoint, time)
+      :focus => {
+        with_focus.add(which)
+        binding.focused(endpoint)
+      }
+      :blur => {
+        with_focus.swap_remove(which)
+        _ = binding.blurred(endpoint, time)
+      }
+      :wait => time += 1s
+    }
+  }
+
+  for _ in 0..10 {
+    for which, endpoint in endpoints {
+      time += 5s
+      _ = binding.notified(endpoint, devices[which].reading, time)
+    }
+  }
+
+  // The program made one change, and each device's first report may be another. An old reading may
+  // follow each of those.
+  expect binding.change.number <= 2 * (1 + devices.size)
+}
