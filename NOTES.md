@@ -1,4 +1,8 @@
 # Open questions
+- **Should rule 7 cover devices whose old reading can't be recognized?** Here it doesn't, in two
+  cases. A `:silent` endpoint has no timeout, so its old reading is taken for someone moving it
+  back. A reading that holds a NaN is always new. If such a device ignores writes and keeps
+  reporting, each report can be a change. Stopping that would swallow real changes.
 - **How long does input that fails to convert stay?** The spec gives no end. Here it stays through
   all editing and through losing focus, and gives way only to a change that begins after that, or
   to `refresh`. Otherwise an abandoned typo would keep its endpoint out of step for good.
@@ -13,8 +17,6 @@
   drag has just passed. The alternative lets late echoes undo edits. `:numbered` avoids the guess.
 - **Is a device in step if its numbered reply shows that it refused the write?** Here it is, and the
   value stays. The alternative is to test the reply with `is_echo`, and have a status for a refusal.
-- **What if two devices both ignore writes, and keep reporting different values?** Here the value
-  flips between them once per timeout, without end. The alternative is to leave them `:unconfirmed`.
 - **Should a write that lands on bad input end `:invalid`?** Here it doesn't, since its echo may
   just be slow. So a box can show an older value while it's `:invalid`, and isn't updated on blur.
 - **Should an endpoint from another binding always be refused?** Here it usually isn't. Telling them
@@ -29,6 +31,7 @@
 5. No update is forgotten. Every endpoint is given the current value, unless it has focus or holds
    bad input that was typed.
 6. A garbled report never turns a later echo or routine report into a change.
+7. Devices that ignore writes can't keep the value changing forever.
 
 # Other rules
 - The change that's reported last wins, even over one that was held for the endpoint it came from.
@@ -43,6 +46,7 @@
 - Every valid `edited` and `set` is a new change, even if the value is the same.
 - Once the newest write has timed out, a repeat of the endpoint's old reading is a change, since it
   shows that the write didn't take. That leaves out a write that only a garbled report caused.
+  If the current change itself began from such a reading, it's a repeat, even after a `refresh`.
 - A form that holds a NaN is never a repeat, and each change sends it again, since its other parts
   can't be compared.
 - If several endpoints can't show a value, the refusal names the one that was linked first.

@@ -87,6 +87,7 @@ A report that matches several writes answers the oldest. Under `:any_order` it m
 - Without numbers, a real change or a status report that matches an expected or tied write is taken for an echo, and a true echo may then count as an edit. A write whose echo was skipped may stay expected until it times out.
 - If an endpoint both replies with numbers and notifies you of the same writes, pass on just one of the two. Otherwise a notification can count as an edit.
 - A numbered reply makes `status` say `:in_step` even if the device refused the write. `last_seen` has what it really shows.
+- Once a write has timed out, the device's old reading is a change, unless the current change itself began from such a reading. Then it's a repeat, and the device stays `:unconfirmed`, so devices that ignore writes can't keep the value changing. For that to work, don't link a device that sends status reports as `:silent`, and have `to_value` refuse a NaN, which is never a repeat.
 - If a write crosses with a change made at its endpoint, its echo causes one write that puts that change back.
 - A write that was already on its way can land on what's being typed. If that's bad input, `status` still says `:invalid`, until the next edit, change or `refresh`.
 - A lost or reordered message can leave a device out of step, or make its next status report count as an edit. Nothing is resent by itself. `status` says `:unconfirmed` when the newest write has timed out, and `refresh` sends it again.
@@ -103,6 +104,7 @@ These hold over any run of calls (proved.stet), if the times that you pass never
 - On an `:in_order` or `:any_order` link, a notification that matches a write is never taken for an edit, until that write times out or is answered. It's answered once some report has been taken for its echo, or under `:in_order` for a later write's.
 - Typed input that's refused is never written over, `status` stays `:invalid`, and `last_seen` has that input or a garbled report that came after it. That only ends with newer input there that isn't garbled, a `refresh`, or a change while the endpoint doesn't have focus.
 - No update is forgotten. From the first change after an endpoint is linked, its latest write or input stands for the current value, unless it has focus or that input was typed and refused. A garbled report doesn't count as input.
+- While nothing happens but endpoints repeating their last readings, the value changes at most once. A `:silent` endpoint's last reading may be what was written to it.
 
 These hold for each call (bindings.stet).
 - An echo leaves the value, the change and all other endpoints alone, and a repeat changes nothing, except that it may end the record of a garbled report.
@@ -122,6 +124,6 @@ The proofs are for values and forms that are Ints, with conversions and echo tes
 - The numbers that writes carry, `awaited_echoes`, and the rest of `status` and `last_seen`.
 - That the traffic stops, and that real endpoints end up in step.
 
-tests/model.tests compares one endpoint's verdicts, writes and status with a slow model, after each of a generated list of calls. tests/world.tests runs a slider, a box and up to three devices at once, with delayed, reordered and lost messages. The box may echo, the box and the devices take focus, give bad input and are refreshed, and the third device is linked partway through. tests/any_device.tests runs one device with a generated rounding and `is_echo`, whose echoes are delayed, skipped and reordered while its knob is turned. tests/twins.tests makes the same calls on two bindings, of which only one hears the garbled reports.
+tests/model.tests compares one endpoint's verdicts, writes and status with a slow model, after each of a generated list of calls. tests/world.tests runs a slider, a box and up to three devices at once, with delayed, reordered and lost messages. The box may echo, the box and the devices take focus, give bad input and are refreshed, and the third device is linked partway through. tests/any_device.tests runs one device with a generated rounding and `is_echo`, whose echoes are delayed, skipped and reordered while its knob is turned. tests/twins.tests makes the same calls on two bindings, of which only one hears the garbled reports. tests/stuck.tests runs three generated devices that ignore writes.
 
 One thing is left to a check at run time. Passing an endpoint from another binding is a mistake that's only caught, by a panic, if this one has too few endpoints. Otherwise the call acts on the endpoint that was linked in the same position.

@@ -88,6 +88,9 @@ pub type Binding<Value: Copy + Owned, Form: Equal + Copy + Owned> {
   pub readonly value: Value,
   // The change that set the value.
   pub readonly change: Change = Change { number: 0, origin: :program },
+  // Whether that change began from an endpoint's old reading, after a write to it had timed out.
+  // If another such reading could undo it, two devices that ignore writes would take turns forever.
+  is_fallback: Bool = false,
   // These two have an item for each endpoint.
   links: List<Link<Value, Form>> = [],
   mirrors: List<Mirror<Form>> = [],
@@ -158,7 +161,7 @@ pub fn Binding.edited(
   claim @is_edit(old self, endpoint, old input, result, is_typed: true)
   claim @may_send(old self, result.writes) and @tracks(old self, result.writes, now, echo: none)
 
-  @take_input(endpoint, input, now, is_typed: true)
+  @take_input(endpoint, input, now, is_typed: true, is_fallback: false)
 }
 
 // Reports a notification, which may be the echo of a write or a change made at the endpoint. Unless
@@ -195,6 +198,11 @@ pub fn Binding.notified(
     before.last_seen() == some(old report) or before.reading == some(old report)
   }
 
+  // An old reading never undoes a change that began from one.
+  claim if result.verdict is :changed {
+    @is_fallback == (before.reading == some(old report)) and not (@is_fallback and old @is_fallback)
+  }
+
   claim @may_send(old self, result.writes)
   claim if result.verdict is :echo(number) {
     @tracks(old self, result.writes, now, echo: (endpoint, number))
@@ -202,17 +210,21 @@ pub fn Binding.notified(
     @tracks(old self, result.writes, now, echo: none)
   }
 
-  if @mirrors[endpoint.index].recognize(report, now) is some(number) {
-    @mirrors[endpoint.index].hear_matched_echo(number, report, now)
+  edit mirror = @mirrors[endpoint.index]
+  is_repeat = mirror.is_repeat(report, now, @is_fallback)
+  if mirror.recognize(report, now, is_repeat) is some(number) {
+    mirror.hear_matched_echo(number, report, now)
     return Outcome { verdict: :echo(number), writes: @due_writes(endpoint, now) }
   }
 
-  if @mirrors[endpoint.index].is_repeat(report, now) {
-    @mirrors[endpoint.index].hear_repeat(report)
+  if is_repeat {
+    mirror.hear_repeat(report)
     return Outcome { verdict: :repeat }
   }
 
-  @take_input(endpoint, report, now, is_typed: @mirrors[endpoint.index].has_focus)
+  is_old_reading = mirror.reading == some(report)
+  is_typed = mirror.has_focus
+  @take_input(endpoint, report, now, is_typed, is_fallback: is_old_reading)
 }
 
 // Reports a reply that carries a write's number, along with what the endpoint then showed. It's an
@@ -299,14 +311,19 @@ pub fn Binding.awaited_echoes(self, endpoint: Endpoint, now: MonotonicTime) -> L
   @mirrors[endpoint.index].outbox.awaited(now)
 }
 
+// Returns what `last_seen` would if there had been no garbled reports.
+internal fn Binding.reading(self, endpoint: Endpoint) -> Form? { @mirrors[endpoint.index].reading }
+
 fn Binding.take_input(
   edit self,
   endpoint: Endpoint,
   take input: Form,
   now: MonotonicTime,
   is_typed: Bool,
+  is_fallback: Bool,
 ) -> Outcome<Form> {
   claim @is_edit(old self, endpoint, old input, result, is_typed)
+  claim if result.verdict is :changed { @is_fallback == is_fallback }
   claim @may_send(old self, result.writes) and @tracks(old self, result.writes, now, echo: none)
 
   value = @links[endpoint.index].to_value(input) else {
@@ -319,6 +336,7 @@ fn Binding.take_input(
     return Outcome { verdict: :unshowable(e.endpoint) }
   }
 
+  @is_fallback = is_fallback
   @mirrors[endpoint.index].enter(input)
   Outcome { verdict: :changed, writes: @all_due_writes(now) }
 }
@@ -340,6 +358,7 @@ fn Binding.begin_change(edit self, take value: Value, origin: Origin) fails Cant
   forms = @forms_of(value)
   @value = value
   @change = Change { number: @change.number + 1, origin }
+  @is_fallback = false
   for index, form in take forms { @mirrors[index].follow(form) }
 }
 
@@ -519,6 +538,8 @@ pub spec fn Binding.is_spent(self, endpoint: Endpoint, change: Int) -> Bool {
       and endpoint.index < @mirrors.size
       and @mirrors[endpoint.index].is_written)
 }
+
+internal spec fn Binding.has_fallen_back(self) -> Bool { @is_fallback }
 
 pub spec fn Binding.has_focus(self, endpoint: Endpoint) -> Bool {
   endpoint.index < @mirrors.size and @mirrors[endpoint.index].has_focus

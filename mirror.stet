@@ -126,16 +126,15 @@ pub fn Mirror.write(edit self, now: MonotonicTime, is_refresh: Bool) {
 }
 
 // Returns the number of the write that a report is the echo of.
-pub fn Mirror.recognize(self, report: Form, now: MonotonicTime) -> Int? {
-  is_repeat = @is_repeat(report, now)
+pub fn Mirror.recognize(self, report: Form, now: MonotonicTime, is_repeat: Bool) -> Int? {
   @outbox.recognize(report, now, is_repeat, is_newest_current: @content is :sent(_))
 }
 
 // Whether a report says nothing new. After a write has timed out, the same report is news, since it
-// shows that the write didn't take.
-pub fn Mirror.is_repeat(self, report: Form, now: MonotonicTime) -> Bool {
-  if @is_garbled_again(report) { return @is_garbled() or not @is_unconfirmed(now) }
-  @reading == some(report) and not @has_missed_write(now)
+// shows that the write didn't take, unless the current change began from such news.
+pub fn Mirror.is_repeat(self, report: Form, now: MonotonicTime, is_fallback: Bool) -> Bool {
+  if @is_garbled_again(report) and (@is_garbled() or not @is_unconfirmed(now)) { return true }
+  @reading == some(report) and (is_fallback or not @has_missed_write(now))
 }
 
 // With focus the same report was typed, and has to be recorded as that.
@@ -158,6 +157,8 @@ fn Mirror.has_missed_write(self, now: MonotonicTime) -> Bool {
 
 // Records an echo that had no number. `number` is the oldest write that it could be the echo of.
 pub fn Mirror.hear_matched_echo(edit self, number: Int, report: Form, now: MonotonicTime) {
+  claim @has_heard(old self, number)
+
   if @outbox.echoes is not :any_order {
     @hear_echo(number, report)
     return
@@ -175,10 +176,7 @@ pub fn Mirror.hear_matched_echo(edit self, number: Int, report: Form, now: Monot
 
 // Records that a write has echoed, and what the endpoint made of it.
 pub fn Mirror.hear_echo(edit self, number: Int, take report: Form) {
-  // An echo can put the endpoint's own input in doubt, but never a write that came after that.
-  claim if (old self).is_last_written() {
-    @is_last_written() and identical(@recorded_form(), (old self).recorded_form())
-  }
+  claim @has_heard(old self, number)
 
   @garbled = none
   is_overtaken = number <= @outbox.applied
@@ -223,6 +221,27 @@ pub spec fn Mirror.has_followed(self, before: Mirror<Form>) -> Bool {
     and @content is not :entered(_)
     and identical(@recorded_form(), before.recorded_form())
     and (@is_last_written() or not before.is_last_written())
+}
+
+// Whether this is what the echo of write `number` may make of the state `before`.
+spec fn Mirror.has_heard(self, before: Mirror<Form>, number: Int) -> Bool {
+  is_kept = identical(@recorded_form(), before.recorded_form())
+  identical(@wanted, before.wanted)
+    and @has_focus == before.has_focus
+    and @is_written == before.is_written
+    and @garbled is none
+    and @outbox.sent == before.outbox.sent
+    and @outbox.has_settings_of(before.outbox)
+    and @outbox.keeps(before.outbox, MonotonicTime.distant_past(), echoed: number)
+    and (@content is :rejected) == (before.content is :rejected)
+    and (@content is not :rejected or identical(@reading, before.reading))
+    and (@content is not :entered(_) or before.content is :entered(_))
+    // An echo can put the endpoint's own input in doubt, but never a write that came after that.
+    and if before.is_last_written() {
+      is_kept and @is_last_written()
+    } else {
+      is_kept or @content is :unknown
+    }
 }
 
 pub spec fn Mirror.only_garbling_differs(self, before: Mirror<Form>) -> Bool {

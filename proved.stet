@@ -217,6 +217,19 @@ pub fn run_until_echo(
   LateReport { write, echoed, verdict: binding.notified(device, report, now).verdict }
 }
 
+// However often and however late endpoints repeat their old readings, the value changes at most
+// once.
+pub fn run_on_old_readings(edit binding: Binding<Int, Int>, polls: [(Endpoint, MonotonicTime)]) {
+  claim binding.change.number <= old binding.change.number + 1
+
+  for (endpoint, now) in polls {
+    invariant binding.change.number == old binding.change.number
+      or (binding.change.number == old binding.change.number + 1 and binding.has_fallen_back())
+
+    if binding.reading(endpoint) is some(reading) { _ = binding.notified(endpoint, reading, now) }
+  }
+}
+
 // Returns the endpoint that a call reports input or a reply from.
 fn Call.reporter(self) -> Endpoint? {
   match self {

@@ -46,6 +46,8 @@ type Model {
   // Whether its input began the current change, and no write has crossed with that.
   is_source: Bool = false,
   is_change_written: Bool = false,
+  // Whether the current change began from its old reading.
+  is_from_old_reading: Bool = false,
   // This leaves out garbled reports.
   last_seen: Int? = none,
   // Its last report, if that was garbled, and how many writes had been sent by then.
@@ -122,6 +124,7 @@ fn Model.set(edit self, value: Int) {
   @value = value
   @is_source = false
   @is_change_written = false
+  @is_from_old_reading = false
   if @latest is :bad_input and not @has_focus { @latest = :in_doubt }
   @catch_up()
   if @is_garbled() and not @has_focus { @write(is_needed: false) }
@@ -132,7 +135,7 @@ fn Model.refusal(self, form: Int) -> Verdict? {
   if to_form(value) is none { :unshowable(@endpoint) } else { none }
 }
 
-fn Model.input(edit self, form: Int) -> Verdict {
+fn Model.input(edit self, form: Int, is_old_reading: Bool = false) -> Verdict {
   @last_seen = form
   @garbled = none
   @latest = :bad_input
@@ -143,6 +146,7 @@ fn Model.input(edit self, form: Int) -> Verdict {
   @needed.clear()
   @is_source = true
   @is_change_written = false
+  @is_from_old_reading = is_old_reading
   :changed
 }
 
@@ -157,7 +161,7 @@ fn Model.notify(edit self, report: Int) -> Verdict {
     if @is_garbled() or not @is_unconfirmed() { return :repeat }
   }
 
-  is_repeat = @last_seen == report and not @has_missed_write()
+  is_repeat = @last_seen == report and (@is_from_old_reading or not @has_missed_write())
   if not @has_focus and not is_repeat and @refusal(report) is some(verdict) {
     @garbled = (report, @sent.size)
     return verdict
@@ -186,7 +190,7 @@ fn Model.notify(edit self, report: Int) -> Verdict {
     return :echo(number)
   }
 
-  if is_repeat { :repeat } else { @input(report) }
+  if is_repeat { :repeat } else { @input(report, is_old_reading: @last_seen == report) }
 }
 
 fn Model.echo(edit self, number: Int, report: Int) {

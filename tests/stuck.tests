@@ -70,7 +70,9 @@ test "however devices ignore writes, the value stops changing" (
     match act {
       :poll => _ = binding.notified(endpoint, reading, time)
       // With focus it would be someone's typing.
-      :garble => if not with_focus.has(which) { _ = binding.notified(endpoint, -1, time) }
+      :garble => if not with_focus.has(which) {
+        expect binding.notified(endpoint, -99, time).verdict is :unreadable | :repeat
+      }
       :reply => if binding.awaited_echoes(endpoint, time).last() is some(number) {
         _ = binding.acknowledged(endpoint, number, reading, time)
       }
