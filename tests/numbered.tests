@@ -48,3 +48,19 @@ test "an endpoint can both reply with a number and notify, in either order" {
   expect panel.volume.acknowledged(panel.amp, 2, :amp(45), now()).is_empty()
   expect panel.volume.value == 433
 }
+
+test "a device that refused a write isn't in step, and is sent the same form again" {
+  var panel = new_panel(:numbered)
+  panel.drag([80])
+  after = each(0s, 11s)
+  expect panel.volume.acknowledged(panel.amp, 2, :amp(20), now() + after).is_empty()
+  expect panel.volume.value == 800 and panel.volume.last_seen(panel.amp) == :amp(20)
+  for delay in [after, after + 1m] {
+    expect panel.hear(20, after: delay) == :repeat and panel.amp_status(after: delay) != :in_step
+  }
+
+  later = now() + 2m
+  expect forms(panel.volume.edited(panel.slider, :slider(80), later).writes) == [:amp(80)]
+  expect panel.volume.acknowledged(panel.amp, 3, :amp(80), later).is_empty()
+  expect panel.amp_status(after: 2m) == :in_step
+}
