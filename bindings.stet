@@ -246,6 +246,13 @@ pub fn Binding.acknowledged(
       and @tracks(old self, result, now, echo: (endpoint, number))
   }
 
+  // A reply only puts an endpoint in step if it shows what was written.
+  claim if (old self).is_waiting_for(endpoint, number) and succeeds {
+    @recorded_form(endpoint) is some(written)
+      and (@status(endpoint, now) is not :in_step
+        or @links[endpoint.index].is_echo(written, old report))
+  }
+
   edit mirror = @mirrors[endpoint.index]
   if not 1 <= number <= mirror.outbox.sent { fail UnknownWrite { endpoint, number } }
   mirror.hear_echo(number, report)
@@ -529,6 +536,12 @@ internal spec fn Binding.keeps_record(
 // Whether a write has replaced any input at an endpoint, so that no echo can alter its record.
 internal spec fn Binding.is_last_written(self, endpoint: Endpoint) -> Bool {
   @mirrors.get(endpoint.index) is some(mirror) and mirror.is_last_written()
+}
+
+// Whether this is the newest write to an endpoint, and no reply or input has come since.
+spec fn Binding.is_waiting_for(self, endpoint: Endpoint, number: Int) -> Bool {
+  mirror = @mirrors.get(endpoint.index) else return false
+  mirror.content is :sent(_) and number == mirror.outbox.sent
 }
 
 // Whether a change has had its one chance to write to an endpoint.

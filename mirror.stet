@@ -43,6 +43,9 @@ pub type Mirror<Form: Equal + Copy + Owned> {
     identical(@content, :sent(@wanted))
       or (identical(@content, :showing(@wanted)) and @outbox.applied == @outbox.sent)
   }
+  claim if @content is :sent(_) {
+    @outbox.applied < @outbox.sent and @outbox.echoes is not :silent
+  }
   claim if @content is :rejected { @reading is not none }
 
 pub fn Mirror.new(take wanted: Form, take outbox: Outbox<Form>) -> Mirror<Form> {
