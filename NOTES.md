@@ -15,8 +15,6 @@
   skips an echo, turning its knob to that value within the timeout is ignored or put back, and
   `status` may say `:in_step`. With a tolerance under `:any_order`, that can be any value that a
   drag has just passed. The alternative lets late echoes undo edits. `:numbered` avoids the guess.
-- **Is a device in step if its numbered reply shows that it refused the write?** Here it is, and the
-  value stays. The alternative is to test the reply with `is_echo`, and have a status for a refusal.
 - **Should a write that lands on bad input end `:invalid`?** Here it doesn't, since its echo may
   just be slow. So a box can show an older value while it's `:invalid`, and isn't updated on blur.
 - **Should an endpoint from another binding always be refused?** Here it usually isn't. Telling them
@@ -39,6 +37,8 @@
   or an echo that crossed with its own input has left in doubt which of the two it shows.
 - An echo that matches no unanswered write, and only counts by a tie, leaves `last_seen` alone.
 - Valid input isn't reformatted where it was typed, until a later change, a crossing or a `refresh`.
+- A numbered reply is tested by `is_echo` on any link, if it's the first for the newest write and
+  no input has come since. A refusal causes no write, even if a later change had the same form.
 - A garbled report may be what the endpoint really shows, so the next change is written there
   whatever its form, unless it has focus by then. Any write ends that `:invalid`.
 - The same garbled report again is a repeat, unless the endpoint now has focus, when it was typed,

@@ -86,7 +86,7 @@ A report that matches several writes answers the oldest. Under `:any_order` it m
 - An echo that isn't recognized counts as an edit, and two devices whose echoes aren't can keep correcting each other. So make `is_echo` cover the real rounding, and the timeout cover the slowest reply.
 - Without numbers, a real change or a status report that matches an expected or tied write is taken for an echo, and a true echo may then count as an edit. A write whose echo was skipped may stay expected until it times out.
 - If an endpoint both replies with numbers and notifies you of the same writes, pass on just one of the two. Otherwise a notification can count as an edit.
-- A numbered reply makes `status` say `:in_step` even if the device refused the write. `last_seen` has what it really shows.
+- If the numbered reply to the newest write fails `is_echo`, `status` says `:out_of_step` until the next write or input there, and `last_seen` has what the device really shows. The value stays, and the next change is written to it whatever its form, or is held if it has focus. So a `:numbered` device that rounds needs its own `is_echo` too.
 - Once a write has timed out, the device's old reading is a change, unless the current change itself began from such a reading. Then it's a repeat, and the device stays `:unconfirmed`, so devices that ignore writes can't keep the value changing. For that to work, don't link a device that sends status reports as `:silent`, and have `to_value` refuse a NaN, which is never a repeat.
 - If a write crosses with a change made at its endpoint, its echo causes one write that puts that change back.
 - A write that was already on its way can land on what's being typed. If that's bad input, `status` still says `:invalid`, until the next edit, change or `refresh`.
@@ -110,6 +110,7 @@ These hold for each call (bindings.stet).
 - An echo leaves the value, the change and all other endpoints alone, and a repeat changes nothing, except that it may end the record of a garbled report.
 - A garbled report shows in `last_seen`, and changes nothing but that record.
 - A notification is only called an echo if it matches the write that the verdict names, or one that's tied to it, and no older one that's still expected. It's only called a repeat if it equals `last_seen`, or what that would be without garbled reports.
+- The awaited reply to a write of the current value causes no write. It gives `:in_step` if it passes `is_echo`, and `:out_of_step` if not. A change is written to an endpoint that's `:out_of_step`, unless it has focus or the change began there.
 - The default `is_echo` matches a report of exactly what was written.
 - An edit is accepted exactly when it can be read and every endpoint can show it. Otherwise it causes no writes, and leaves the value and the other endpoints alone. The verdict says which of the two failed. It names the first endpoint that can't show the value, and so does a `set` that fails.
 - Each write carries the current value, converted straight to its endpoint's form. The writes that an edit returns never go to the endpoint that it came from.

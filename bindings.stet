@@ -70,6 +70,7 @@ pub type Status =
   | held           // An update is waiting for it to lose focus.
   | awaiting_echo  // It has been sent the value, and should answer soon.
   | unconfirmed    // That write has timed out, so what it shows is unknown.
+  | out_of_step    // Its numbered reply to that write showed something else.
   | invalid        // It holds input that failed to convert, or its last report was garbled.
 
 pub data CantShow { endpoint: Endpoint }
@@ -229,7 +230,8 @@ pub fn Binding.notified(
 
 // Reports a reply that carries a write's number, along with what the endpoint then showed. It's an
 // echo whatever it says, however late it is and however often it arrives. As with `notified`, it
-// may return a write that puts the current value back.
+// may return a write that puts the current value back. If the reply to the newest write fails the
+// link's `is_echo`, the endpoint is `:out_of_step`, and the next change is written to it.
 pub fn Binding.acknowledged(
   edit self,
   endpoint: Endpoint,
@@ -253,9 +255,20 @@ pub fn Binding.acknowledged(
         or @links[endpoint.index].is_echo(written, old report))
   }
 
+  // The reply to a write of the current value causes no other, whatever it shows.
+  spec before = old @mirrors[endpoint.index]
+  claim if (old self).is_waiting_for(endpoint, number)
+      and before.holds(before.wanted)
+      and succeeds {
+    result.is_empty()
+      and before.content is :sent(written)
+      and @status(endpoint, now)
+        == if @links[endpoint.index].is_echo(written, old report) { :in_step } else { :out_of_step }
+  }
+
   edit mirror = @mirrors[endpoint.index]
   if not 1 <= number <= mirror.outbox.sent { fail UnknownWrite { endpoint, number } }
-  mirror.hear_echo(number, report)
+  mirror.hear_reply(number, report)
   @due_writes(endpoint, now)
 }
 
@@ -279,7 +292,7 @@ pub fn Binding.blurred(edit self, endpoint: Endpoint, now: MonotonicTime) -> Lis
   spec before = old @mirrors[endpoint.index]
   claim @spares_bad_input(old self, endpoint, result) and @adds_no_garbling(old self, endpoint)
   claim before.content is :rejected | :entered(_)
-    or before.holds(before.wanted)
+    or (before.holds(before.wanted) and (before.content is not :refused(_) or before.is_written))
     or any write in result { write.to == endpoint }
 
   @mirrors[endpoint.index].set_focus(false)
@@ -306,6 +319,7 @@ pub fn Binding.status(self, endpoint: Endpoint, now: MonotonicTime) -> Status {
     :unknown => :unwritten
     :rejected => :invalid
     :sent(_) => if mirror.is_unconfirmed(now) { :unconfirmed } else { :awaiting_echo }
+    :refused(_) => :out_of_step
     :entered(_) | :showing(_) => :in_step
   }
 }
@@ -508,7 +522,8 @@ internal spec fn Binding.is_up_to_date(self, endpoint: Endpoint) -> Bool {
     :rejected => true
     :entered(input) => @change.origin == :endpoint(endpoint)
       and identical(@links[endpoint.index].to_value(input), some(@value))
-    :unknown | :sent(_) | :showing(_) => mirror.has_focus or mirror.holds(mirror.wanted)
+    :unknown | :sent(_) | :showing(_) | :refused(_) =>
+      mirror.has_focus or mirror.holds(mirror.wanted)
   }
 }
 
@@ -650,7 +665,8 @@ spec fn Binding.follows_change(
     and every index, mirror in @mirrors {
       origin == :endpoint(Endpoint { index })
         or mirror.has_focus
-        or before.mirrors[index].holds(mirror.wanted)
+        or (before.mirrors[index].holds(mirror.wanted)
+          and before.mirrors[index].content is not :refused(_))
         or any write in writes { write.to.index == index }
     }
 }

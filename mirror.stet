@@ -10,6 +10,7 @@ pub type Content<Form: Equal + Copy + Owned> =
   | rejected       // What was typed there, which failed to convert.
   | sent(Form)     // The newest write, which hasn't echoed yet.
   | showing(Form)
+  | refused(Form)  // The newest write, whose numbered reply showed something else.
 
 // Records that a write crossed with the endpoint's own input, if it holds any. Either the write
 // replaced that input, or its echo was just slower, so the endpoint may be showing either one.
@@ -27,7 +28,7 @@ pub type Mirror<Form: Equal + Copy + Owned> {
   pub readonly wanted: Form,
   pub readonly content: Content<Form> = :unknown,
   pub readonly has_focus: Bool = false,
-  // Whether it has been sent a write since the current change began.
+  // Whether it has been sent a write, or has refused the wanted form, since the change began.
   pub readonly is_written: Bool = false,
   // What it was last known to show. Unlike the content, this doesn't count writes on their way.
   pub readonly reading: Form? = none,
@@ -42,7 +43,9 @@ pub type Mirror<Form: Equal + Copy + Owned> {
   claim if @is_written and @content is not :rejected {
     identical(@content, :sent(@wanted))
       or (identical(@content, :showing(@wanted)) and @outbox.applied == @outbox.sent)
+      or (@content is :refused(_) and @holds(@wanted))
   }
+  claim if @content is :refused(_) { @outbox.applied == @outbox.sent }
   claim if @content is :sent(_) {
     @outbox.applied < @outbox.sent and @outbox.echoes is not :silent
   }
@@ -59,7 +62,7 @@ pub fn Mirror.follow(edit self, take wanted: Form) {
   match @content {
     :entered(form) => @content = :showing(form)
     :rejected => if not @has_focus { @content = :unknown }
-    :unknown | :sent(_) | :showing(_) => {}
+    :unknown | :sent(_) | :showing(_) | :refused(_) => {}
   }
 }
 
@@ -96,7 +99,7 @@ pub fn Mirror.set_focus(edit self, has_focus: Bool) { @has_focus = has_focus }
 pub fn Mirror.is_behind(self, now: MonotonicTime) -> Bool {
   if @is_written { return false }
   match @content {
-    :unknown => true
+    :unknown | :refused(_) => true
     :entered(_) | :rejected => false
     :sent(form) => form != @wanted or @outbox.is_overdue(now)
     :showing(form) => form != @wanted
@@ -177,8 +180,19 @@ pub fn Mirror.hear_matched_echo(edit self, number: Int, report: Form, now: Monot
   @hear_echo(number, shown)
 }
 
+// Records a reply that carried a write's number.
+pub fn Mirror.hear_reply(edit self, number: Int, report: Form) {
+  was_waiting = @content is :sent(_)
+  @hear_echo(number, report)
+  if was_waiting and @content is :showing(form) and not @outbox.is_echo(form, report) {
+    // Sending it again is left to the next change, even if an earlier one sent this write.
+    if form == @wanted { @is_written = true }
+    @content = :refused(form)
+  }
+}
+
 // Records that a write has echoed, and what the endpoint made of it.
-pub fn Mirror.hear_echo(edit self, number: Int, take report: Form) {
+fn Mirror.hear_echo(edit self, number: Int, take report: Form) {
   claim @has_heard(old self, number)
 
   @garbled = none
@@ -192,25 +206,30 @@ pub fn Mirror.hear_echo(edit self, number: Int, take report: Form) {
     :rejected => return
     :sent(form) => if number == @outbox.sent { @content = :showing(form) }
     :entered(_) | :showing(_) => @content.cross(report)
-    :unknown => {}
+    :unknown | :refused(_) => {}
   }
 
   @reading = report
 }
 
-// Whether the endpoint shows this form, or will once its writes have been applied. It takes both
-// comparisons, since a form may hold a NaN.
+// Whether the endpoint shows this form, will once its writes have been applied, or has refused it.
+// It takes both comparisons, since a form may hold a NaN.
 pub spec fn Mirror.holds(self, form: Form) -> Bool {
-  @content is :entered(held) | :sent(held) | :showing(held)
+  @content is :entered(held) | :sent(held) | :showing(held) | :refused(held)
     and (held == form or identical(held, form))
 }
 
 pub spec fn Mirror.recorded_form(self) -> Form? {
-  if @content is :entered(form) | :sent(form) | :showing(form) { form } else { none }
+  if @content is :entered(form) | :sent(form) | :showing(form) | :refused(form) {
+    form
+  } else {
+    none
+  }
 }
 
 pub spec fn Mirror.is_last_written(self) -> Bool {
-  @content is :sent(_) or (@content is :showing(_) and @outbox.applied == @outbox.sent)
+  @content is :sent(_) | :refused(_)
+    or (@content is :showing(_) and @outbox.applied == @outbox.sent)
 }
 
 // Whether this is what `follow` may make of the state `before`.
@@ -222,6 +241,7 @@ pub spec fn Mirror.has_followed(self, before: Mirror<Form>) -> Bool {
     and identical(@outbox, before.outbox)
     and (@content is :rejected) == (before.content is :rejected and @has_focus)
     and @content is not :entered(_)
+    and (@content is :refused(_)) == (before.content is :refused(_))
     and identical(@recorded_form(), before.recorded_form())
     and (@is_last_written() or not before.is_last_written())
 }

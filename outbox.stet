@@ -13,7 +13,7 @@ pub data Expected<Form: Equal + Copy + Owned> { number: Int, form: Form, deadlin
 
 pub type Outbox<Form: Equal + Copy + Owned> {
   pub readonly echoes: Echoes,
-  is_echo: fn(Form, Form) -> Bool,
+  pub readonly is_echo: fn(Form, Form) -> Bool,
   timeout: Duration,
   // Writes are numbered from 1. These are the newest that was sent, and the newest that's known to
   // have been applied.

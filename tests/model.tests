@@ -34,7 +34,7 @@ type WritesAgo = Int where -1 <= it <= 3
 type Sent { form: Int, deadline: MonotonicTime, is_answered: Bool, tie: Int }
 
 // What the endpoint was last given.
-type Latest = in_doubt | write | input(Int) | bad_input
+type Latest = in_doubt | write | refused_write | input(Int) | bad_input
 
 type Model {
   endpoint: Endpoint,
@@ -46,6 +46,7 @@ type Model {
   // Whether its input began the current change, and no write has crossed with that.
   is_source: Bool = false,
   is_change_written: Bool = false,
+  is_changed_since_refusal: Bool = false,
   // Whether the current change began from its old reading.
   is_from_old_reading: Bool = false,
   // This leaves out garbled reports.
@@ -77,6 +78,7 @@ fn Model.needs_value(self) -> Bool {
   not @is_change_written and match @latest {
     :in_doubt => true
     :write => @sent[@sent.size - 1].form != to_form(@value) or @is_unconfirmed()
+    :refused_write => @sent[@sent.size - 1].form != to_form(@value) or @is_changed_since_refusal
     :input(form) => not @is_source and form != to_form(@value)
     :bad_input => false
   }
@@ -87,6 +89,7 @@ fn Model.status(self) -> Status {
   if @has_focus and @needs_value() { return :held }
   if @latest is :in_doubt { return :unwritten }
   if @latest is :bad_input { return :invalid }
+  if @latest is :refused_write { return :out_of_step }
   if @is_unconfirmed() { return :unconfirmed }
   if @is_waiting() { :awaiting_echo } else { :in_step }
 }
@@ -124,6 +127,7 @@ fn Model.set(edit self, value: Int) {
   @value = value
   @is_source = false
   @is_change_written = false
+  @is_changed_since_refusal = true
   @is_from_old_reading = false
   if @latest is :bad_input and not @has_focus { @latest = :in_doubt }
   @catch_up()
@@ -193,6 +197,15 @@ fn Model.notify(edit self, report: Int) -> Verdict {
   if is_repeat { :repeat } else { @input(report, is_old_reading: @last_seen == report) }
 }
 
+fn Model.reply(edit self, number: Int, report: Int) {
+  if @is_waiting() and number == @sent.size and not is_echo(@sent[number - 1].form, report) {
+    @latest = :refused_write
+    @is_changed_since_refusal = false
+  }
+
+  @echo(number, report)
+}
+
 fn Model.echo(edit self, number: Int, report: Int) {
   @garbled = none
   first_answered = if @echoes is :in_order { 1 } else { number }
@@ -232,7 +245,7 @@ fn take_step(edit binding: Binding<Int, Int>, edit model: Model, step: Step) -> 
         return []
       }
 
-      model.echo(number, form)
+      model.reply(number, form)
       binding.acknowledged(endpoint, number, form, now)
     }
     :focus => {
