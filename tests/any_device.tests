@@ -124,3 +124,36 @@ test "no timely echo is an edit, and it all ends in step" (
   rig.run(rounds)
   expect rig.level == shown(rig.binding.value, quirks)
 }
+
+fn is_near(written: Int, report: Int) -> Bool { (written - report).abs() <= 1 }
+
+// Delivers these echoes in every order, each as high and as low as `is_near` allows.
+fn expect_all_recognized(binding: Binding<Int, Int>, device: Endpoint, written: [Int]) {
+  for position, level in written {
+    var rest = copy written
+    rest.remove(position)
+    for report in [level - 1, level + 1] {
+      var after = copy binding
+      outcome = after.notified(device, report, Clock.monotonic())
+      expect outcome.verdict is :echo(_) and outcome.writes.is_empty()
+      expect_all_recognized(after, device, rest)
+    }
+  }
+}
+
+// Drawn runs seldom make a chain of ties, where each write's echo could also be the next one's.
+test "no echo is an edit, in any order, for any four writes to a device with a tolerance" {
+  var binding = Binding<Int, Int>.new(0)
+  device = binding.link(Link {
+    to_form: unchanged,
+    to_value: unchanged,
+    echoes: :any_order,
+    is_echo: is_near,
+  })
+
+  writes = List
+    .filled_by(4, _ => 2 * each(0..4))
+    .flat_map(level => { binding.set(level, Clock.monotonic()) })
+
+  expect_all_recognized(binding, device, writes.map(write => write.form))
+}

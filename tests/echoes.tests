@@ -60,6 +60,19 @@ test "an echo that matches two writes doesn't leave the other's to be taken for 
   expect volume.notified(amp, :amp(42), now()).verdict == :changed
 }
 
+test "nor does a chain of such echoes" {
+  var volume = Binding<Int, Reading>.new(0)
+  amp = volume.link(Link { ..amp_link(:any_order), is_echo: is_within_a_step })
+  for value in [410, 460, 360] { _ = volume.set(value, now()) }
+
+  // Write 2 is only answered by its tie to write 1, and 49 is near no other.
+  for index, percent in [45, 39, 49] {
+    expect volume.notified(amp, :amp(percent), now()) == Outcome { verdict: :echo(index + 1) }
+  }
+
+  expect volume.value == 360
+}
+
 test "a status report changes nothing, before a write's echo or after it" {
   var panel = new_panel()
   panel.drag([43])
