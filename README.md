@@ -104,6 +104,7 @@ These hold over any run of calls (proved.stet), if the times that you pass never
 - On an `:in_order` or `:any_order` link, a notification that matches a write is never taken for an edit, until that write times out or is answered. It's answered once some report has been taken for its echo, or under `:in_order` for a later write's.
 - Typed input that's refused is never written over, `status` stays `:invalid`, and `last_seen` has that input or a garbled report that came after it. That only ends with newer input there that isn't garbled, a `refresh`, or a change while the endpoint doesn't have focus.
 - No update is forgotten. From the first change after an endpoint is linked, its latest write or input stands for the current value, unless it has focus or that input was typed and refused. A garbled report doesn't count as input.
+- A notification is only called an echo if it matches a write that was really returned for that endpoint, and that's the newest or hasn't timed out.
 - While nothing happens but endpoints repeating their last readings, the value changes at most once. A `:silent` endpoint's last reading may be what was written to it.
 
 These hold for each call (bindings.stet).

@@ -191,8 +191,10 @@ pub fn Binding.notified(
   claim if before.outbox.expects(old report, now) { result.verdict is :echo(_) | :repeat }
 
   // Nor is a real change swallowed, unless it looks like one of those or like what was there.
+  // Only writes that were really sent are remembered, as every call's `tracks` says.
   claim if result.verdict is :echo(number) {
     before.outbox.is_oldest_match(number, old report, now)
+      and before.outbox.remembers_match(old report, now)
   }
 
   claim if result.verdict is :repeat {
@@ -419,6 +421,9 @@ fn Binding.all_due_writes(edit self, now: MonotonicTime) -> List<Write<Form>> {
 
   var writes = List<Write<Form>>()
   for index in 0..@mirrors.size {
+    invariant every write in writes { write.to.index < index }
+    invariant @may_send(old self, writes)
+
     if @mirrors[index].is_due_at_change(now) { writes.push(@write(Endpoint { index }, now)) }
   }
 
@@ -475,7 +480,8 @@ pub spec fn Binding.may_send(self, before: Binding<Value, Form>, writes: [Write<
 }
 
 // Whether a call's writes are on record and expected to echo, and all those that were expected
-// before it still are, unless they've timed out or the echo that it heard has answered them.
+// before it still are, unless they've timed out or the echo that it heard has answered them. No
+// other write is added to the record.
 spec fn Binding.tracks(
   self,
   before: Binding<Value, Form>,
@@ -484,6 +490,7 @@ spec fn Binding.tracks(
   echo: (Endpoint, Int)?,
 ) -> Bool {
   identical(@links, before.links)
+    and @only_adds(before, writes, now)
     and (every write in writes {
       @awaits(write, now)
         and identical(@recorded_form(write.to), some(write.form))
@@ -498,6 +505,25 @@ spec fn Binding.tracks(
 
       @mirrors[index].outbox.keeps(mirror.outbox, now, echoed)
     }
+}
+
+// Whether these writes are all that has been added to those that are remembered.
+internal spec fn Binding.only_adds(
+  self,
+  before: Binding<Value, Form>,
+  writes: [Write<Form>],
+  now: MonotonicTime,
+) -> Bool {
+  @mirrors.size >= before.mirrors.size and every index, mirror in before.mirrors {
+    outbox = @mirrors[index].outbox
+    (every write in writes {
+      write.to.index != index or outbox.only_adds(mirror.outbox, write.form, now)
+    }) and (outbox.adds_nothing(mirror.outbox) or any write in writes { write.to.index == index })
+  }
+}
+
+internal spec fn Binding.outbox_of(self, endpoint: Endpoint) -> Outbox<Form>? {
+  (try @mirrors.get(endpoint.index)).outbox
 }
 
 // Whether the binding is waiting for the echo of a write, if its endpoint makes any.

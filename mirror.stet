@@ -253,7 +253,7 @@ spec fn Mirror.has_heard(self, before: Mirror<Form>, number: Int) -> Bool {
     and @has_focus == before.has_focus
     and @is_written == before.is_written
     and @garbled is none
-    and @outbox.sent == before.outbox.sent
+    and @outbox.adds_nothing(before.outbox)
     and @outbox.has_settings_of(before.outbox)
     and @outbox.keeps(before.outbox, MonotonicTime.distant_past(), echoed: number)
     and (@content is :rejected) == (before.content is :rejected)

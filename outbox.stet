@@ -36,6 +36,7 @@ pub fn Outbox.new(
 
 pub fn Outbox.send(edit self, take form: Form, now: MonotonicTime) {
   claim @sent == old @sent + 1 and @keeps(old self, now, echoed: none)
+  claim @only_adds(old self, old form, now)
   claim @echoes is :silent
     or @has(Expected { number: @sent, form: old form, deadline: now + @timeout })
 
@@ -66,6 +67,7 @@ pub fn Outbox.recognize(
   is_newest_current: Bool,
 ) -> Int? {
   claim if result is some(number) { number <= @sent and @is_oldest_match(number, report, now) }
+  claim if result is not none { @remembers_match(report, now) }
   claim if @expects(report, now) and not is_repeat { result is not none }
 
   if @echoes is :numbered { return none }
@@ -99,7 +101,7 @@ pub fn Outbox.newest_match(self, report: Form, now: MonotonicTime) -> Int? {
 // Ties together all the writes that a report could answer.
 pub fn Outbox.tie_candidates(edit self, report: Form, now: MonotonicTime) {
   require @echoes is :any_order
-  claim identical(self, Outbox { ..old self, ties: @ties })
+  claim identical(self, Outbox { ..old self, ties: @ties }) and @adds_nothing(old self)
 
   tied = @ties.answerable(@expected, report, now, @is_echo)
   candidates = @expected.filter(write => {
@@ -112,7 +114,7 @@ pub fn Outbox.tie_candidates(edit self, report: Form, now: MonotonicTime) {
 // Records a write's echo.
 pub fn Outbox.settle(edit self, number: Int) {
   require number <= @sent
-  claim @keeps(old self, MonotonicTime.distant_past(), echoed: number)
+  claim @keeps(old self, MonotonicTime.distant_past(), echoed: number) and @adds_nothing(old self)
   claim every write in @expected {
     (old self).has(write) and not answers(@echoes, number, write.number)
   }
@@ -181,6 +183,35 @@ pub spec fn Outbox.is_oldest_match(self, number: Int, report: Form, now: Monoton
 
 pub spec fn Outbox.has(self, write: Expected<Form>) -> Bool {
   any each in @expected { identical(each, write) }
+}
+
+// Whether a write is expected or tied. No other can make a report count as an echo.
+pub spec fn Outbox.remembers(self, write: Expected<Form>) -> Bool {
+  @has(write) or @ties.has(write)
+}
+
+// Whether a report passes the link's test for a write that's remembered, and that's the newest or
+// hasn't timed out.
+pub spec fn Outbox.remembers_match(self, report: Form, now: MonotonicTime) -> Bool {
+  @ties.has_match(report, now, @is_echo) or any write in @expected {
+    @is_echo(write.form, report) and (now < write.deadline or write.number == @sent)
+  }
+}
+
+// Whether it has sent nothing since the state `before`, and remembers nothing new.
+pub spec fn Outbox.adds_nothing(self, before: Outbox<Form>) -> Bool {
+  @sent == before.sent
+    and every write: Expected<Form> { not @remembers(write) or before.remembers(write) }
+}
+
+// Whether it has sent this one form since the state `before`, and remembers nothing else that's
+// new.
+pub spec fn Outbox.only_adds(self, before: Outbox<Form>, form: Form, now: MonotonicTime) -> Bool {
+  @sent == before.sent + 1 and every write: Expected<Form> {
+    not @remembers(write)
+      or before.remembers(write)
+      or identical(write, Expected { number: @sent, form, deadline: now + @timeout })
+  }
 }
 
 // Whether every write that was expected in the state `before` still is, unless it has timed out or

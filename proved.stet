@@ -1,6 +1,6 @@
 // This file is only here for its proofs, and the package's users can't import it.
 import ./bindings { Binding, CantShow, Echoes, Endpoint, Link, Outcome, Status, Verdict, Write }
-import ./outbox { answers }
+import ./outbox { Expected, answers }
 
 // Every call that edits a binding.
 pub type Call =
@@ -217,6 +217,59 @@ pub fn run_until_echo(
   LateReport { write, echoed, verdict: binding.notified(device, report, now).verdict }
 }
 
+pub data Sent { form: Int, time: MonotonicTime }
+
+// All the writes that were returned for an endpoint, and the verdict on one last report from it.
+pub data History { sent: List<Sent>, verdict: Verdict }
+
+// A real change isn't swallowed. This links an endpoint and lists its writes through any run of
+// calls. A report is only an echo if it matches one of them that's the newest or hasn't timed out.
+pub fn run_and_report(
+  edit binding: Binding<Int, Int>,
+  link: Link<Int, Int>,
+  events: [Event],
+  report: Int,
+  now: MonotonicTime,
+) -> History fails CantShow {
+  claim if succeeds and result.verdict is :echo(_) {
+    any index, write in result.sent {
+      link.is_echo(write.form, report)
+        and (now < write.time + link.echo_timeout or index == result.sent.size - 1)
+    }
+  }
+
+  device = binding.link(link)
+  var sent = List<Sent>()
+  for event in events {
+    invariant identical(binding.link_of(device), some(link))
+    invariant only_remembers(binding, device, sent, link.echo_timeout)
+
+    response = handle(edit binding, event)
+    if response.writes.first_where(write => write.to == device) is some(write) {
+      sent.push(Sent { form: write.form, time: event.time })
+    }
+  }
+
+  History { sent, verdict: binding.notified(device, report, now).verdict }
+}
+
+// Whether each write that the binding expects or has tied for an endpoint is one of these.
+spec fn only_remembers(
+  binding: Binding<Int, Int>,
+  endpoint: Endpoint,
+  sent: [Sent],
+  timeout: Duration,
+) -> Bool {
+  outbox = binding.outbox_of(endpoint) else return false
+  outbox.sent == sent.size and every write: Expected<Int> {
+    if outbox.remembers(write) {
+      1 <= write.number <= sent.size
+        and write.form == sent[write.number - 1].form
+        and write.deadline == sent[write.number - 1].time + timeout
+    }
+  }
+}
+
 // However often and however late endpoints repeat their old readings, the value changes at most
 // once.
 pub fn run_on_old_readings(edit binding: Binding<Int, Int>, polls: [(Endpoint, MonotonicTime)]) {
@@ -333,6 +386,9 @@ fn handle(edit binding: Binding<Int, Int>, event: Event) -> Response {
           and answers(link.echoes, number, write.number))
     }
   }
+
+  // No other write is remembered.
+  claim binding.only_adds(old binding, result.writes, event.time)
 
   now = event.time
   match event.call {

@@ -12,18 +12,42 @@ pub fn Ties.new() -> Ties<Form> { Ties {} }
 
 // Ties these writes to each other, and to all that they were tied to before.
 pub fn Ties.join(edit self, writes: [Expected<Form>], now: MonotonicTime) {
+  // A tie only ever holds writes that it was given.
+  claim every write: Expected<Form> {
+    if @has(write) {
+      (old self).has(write) or any each in writes { identical(each, write) }
+    }
+  }
+
   var joined = Map<Int, Expected<Form>>()
   for edit tie in @ties {
+    invariant every _, write in joined { (old self).has(write) }
+    invariant every each in @ties {
+      every _, write in each { (old self).has(write) }
+    }
+
     tie.retain((_, write) => now < write.deadline)
     if not writes.any(write => tie.has(write.number)) { continue }
 
     // A long drag makes one large tie, which would be slow to copy for each echo.
     if tie.size > joined.size { swap(edit tie, edit joined) }
-    for number, write in tie { joined[number] = write }
+    for number, write in tie {
+      invariant every _, each in joined { (old self).has(each) }
+
+      joined[number] = write
+    }
+
     tie.clear()
   }
 
-  for write in writes { joined[write.number] = write }
+  for write in writes {
+    invariant every _, member in joined {
+      (old self).has(member) or any each in writes { identical(each, member) }
+    }
+
+    joined[write.number] = write
+  }
+
   @ties.push(joined)
   @ties.retain(tie => tie.size > 1)
 }
@@ -50,6 +74,23 @@ pub fn Ties.answerable(
 }
 
 pub spec fn Ties.is_empty(self) -> Bool { @ties.is_empty() }
+
+pub spec fn Ties.has(self, write: Expected<Form>) -> Bool {
+  any tie in @ties {
+    any _, each in tie { identical(each, write) }
+  }
+}
+
+pub spec fn Ties.has_match(
+  self,
+  report: Form,
+  now: MonotonicTime,
+  is_echo: fn(Form, Form) -> Bool,
+) -> Bool {
+  any tie in @ties {
+    any _, write in tie { now < write.deadline and is_echo(write.form, report) }
+  }
+}
 
 pub spec fn Ties.can_answer(
   self,
