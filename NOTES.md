@@ -3,22 +3,6 @@
   cases. A `:silent` endpoint has no timeout, so its old reading is taken for someone moving it
   back. A reading that holds a NaN is always new. If such a device ignores writes and keeps
   reporting, each report can be a change. Stopping that would swallow real changes.
-- **How long does input that fails to convert stay?** The spec gives no end. Here it stays through
-  all editing and through losing focus, and gives way only to a change that begins after that, or
-  to `refresh`. Otherwise an abandoned typo would keep its endpoint out of step for good.
-- **What if input can be read, but another endpoint can't show it?** Here that also "fails to
-  convert", and changes nothing else. A conversion that would rather show its nearest value can.
-- **May an echo cause a write?** If a write crosses with a change made at the same endpoint, its
-  echo shows that the older value may have won there. Here the current value is then sent back,
-  once. That finishes the current change, and doesn't start one.
-- **Which wins, if a report could be an echo or a real change?** Here the echo does. So if a device
-  skips an echo, turning its knob to that value within the timeout is ignored or put back, and
-  `status` may say `:in_step`. With a tolerance under `:any_order`, that can be any value that a
-  drag has just passed. The alternative lets late echoes undo edits. `:numbered` avoids the guess.
-- **Should a write that lands on bad input end `:invalid`?** Here it doesn't, since its echo may
-  just be slow. So a box can show an older value while it's `:invalid`, and isn't updated on blur.
-- **Should an endpoint from another binding always be refused?** Here it usually isn't. Telling them
-  apart would take an id for each binding, from the caller or from a port.
 
 # Rules that must always hold
 1. One edit causes at most one write to each other endpoint, however late that write is sent.
@@ -32,10 +16,22 @@
 7. Devices that ignore writes can't keep the value changing forever.
 
 # Other rules
+- Typed input that fails to convert stays through all editing and through losing focus. It only
+  gives way to a change that begins after that, or to `refresh`.
+- Input that can be read, but that another endpoint can't show, also fails to convert.
+- A write that lands on typed bad input doesn't end `:invalid`, since its echo may just be slow. So
+  a box can show an older value while it's `:invalid`, and isn't updated on blur.
+- If a write crosses with a change made at the same endpoint, its echo causes the current value to
+  be sent back, once. That finishes the current change, and doesn't start one.
+- A report that could be an echo or a real change is an echo. So if a device skips an echo, turning
+  its knob to that value within the timeout is ignored or put back, and `status` may say `:in_step`.
+  With a tolerance under `:any_order`, that can be any value that a drag has just passed.
+- An endpoint from another binding usually isn't refused.
 - The change that's reported last wins, even over one that was held for the endpoint it came from.
-- An endpoint isn't sent a form that it already shows or is about to, unless that write timed out,
-  or an echo that crossed with its own input has left in doubt which of the two it shows.
-- An echo that matches no unanswered write, and only counts by a tie, leaves `last_seen` alone.
+- An endpoint isn't sent a form that it already shows or is about to, unless that write timed out
+  or was refused, or a garbled report or a crossing has left in doubt what it shows.
+- An echo that matches no unanswered write, and only counts by a tie, leaves `last_seen` at the last
+  report that wasn't garbled.
 - Valid input isn't reformatted where it was typed, until a later change, a crossing or a `refresh`.
 - A numbered reply is tested by `is_echo` on any link, if it's the first for the newest write and
   no input has come since. A refusal causes no write, even if a later change had the same form.

@@ -60,7 +60,7 @@ demo/main.stet is a longer program, with a slider, a text box and a thermostat.
 | `link(link)` | Adds an endpoint. Nothing is sent until `set`, `refresh` or another report calls for it. |
 | `set(value, now)` | Changes the value from the program. It fails if some endpoint can't show it. |
 | `edited(endpoint, input, now)` | Reports someone's input. The verdict says whether it converted. |
-| `notified(endpoint, report, now)` | Reports a notification. Unless it's an echo or a repeat of the last one, it counts as an edit. |
+| `notified(endpoint, report, now)` | Reports a notification. Unless it's an echo, a repeat of the last one or garbled, it counts as an edit. |
 | `acknowledged(endpoint, number, report, now)` | Reports a reply that carries a write's `number`. |
 | `focused(endpoint)`, `blurred(endpoint, now)` | Holds back the endpoint's updates, and then releases the newest. |
 | `refresh(endpoint, now)` | Writes the value to one endpoint whatever it holds, as for Escape or a reconnection. |
@@ -89,7 +89,7 @@ A report that matches several writes answers the oldest. Under `:any_order` it m
 - If the numbered reply to the newest write fails `is_echo`, `status` says `:out_of_step` until the next write or input there, and `last_seen` has what the device really shows. The value stays, and the next change is written to it whatever its form, or is held if it has focus. So a `:numbered` device that rounds needs its own `is_echo` too.
 - Once a write has timed out, the device's old reading is a change, unless the current change itself began from such a reading. Then it's a repeat, and the device stays `:unconfirmed`, so devices that ignore writes can't keep the value changing. For that to work, don't link a device that sends status reports as `:silent`, and have `to_value` refuse a NaN, which is never a repeat.
 - If a write crosses with a change made at its endpoint, its echo causes one write that puts that change back.
-- A write that was already on its way can land on what's being typed. If that's bad input, `status` still says `:invalid`, until the next edit, change or `refresh`.
+- A write that was already on its way can land on what's being typed. If that's typed bad input, `status` still says `:invalid`, until the next edit, change or `refresh`.
 - A lost or reordered message can leave a device out of step, or make its next status report count as an edit. Nothing is resent by itself. `status` says `:unconfirmed` when the newest write has timed out, and `refresh` sends it again.
 
 ## Input that fails to convert
