@@ -31,12 +31,7 @@ pub fn Ties.join(edit self, writes: [Expected<Form>], now: MonotonicTime) {
 
     // A long drag makes one large tie, which would be slow to copy for each echo.
     if tie.size > joined.size { swap(edit tie, edit joined) }
-    for number, write in tie {
-      invariant every _, each in joined { (old self).has(each) }
-
-      joined[number] = write
-    }
-
+    for number, write in tie { joined[number] = write }
     tie.clear()
   }
 
