@@ -146,3 +146,23 @@ test "but the old reading still shows that a write which was needed didn't take"
   expect forms(panel.volume.set(600, now())) == [:amp(60)]
   expect panel.hear(20, after: 11s) == :changed
 }
+
+test "a change after a garbled report doesn't make a crossed write look like old news" {
+  var panel = new_panel(:any_order)
+  panel.drag([30])
+  expect panel.hear(70) == :changed
+  panel.garble()
+  _ = panel.volume.set(700, now())
+
+  // The device reports before and after the write of 30 lands.
+  expect [70, 30, 30].all(percent => panel.hear(percent) != :changed)
+}
+
+test "nor does it stop a write that timed out from being sent again" {
+  var panel = new_panel()
+  panel.drag([60])
+  panel.garble()
+  _ = panel.volume.set(600, now() + 1s)
+  expect forms(panel.volume.set(600, now() + 2s)) == [:amp(60)]
+  expect panel.hear(20, after: 3s) == :repeat
+}
