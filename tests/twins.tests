@@ -131,3 +131,36 @@ test "nor do the writes that it causes turn a routine report into a change" (
     }
   }
 }
+
+// From here, tries every run of this many steps, until the twins disagree on whether there was a
+// change. The reports are `reading`, and the echo of a write of 2.
+fn expect_no_new_change(twins: Twins, reading: Int, steps: Int) {
+  if steps == 0 { return }
+  for step in [Step.notify(5), :set(twins.clean.value), :wait, :notify(reading), :notify(2)] {
+    var next = copy twins
+    match step {
+      :notify(5) => _ = next.noisy.notified(next.device, 5, next.time)
+      :notify(form) => {
+        verdict = next.noisy.notified(next.device, form, next.time).verdict
+        if next.clean.notified(next.device, form, next.time).verdict == :changed { continue }
+        expect verdict != :changed
+      }
+      :set(value) => {
+        _ = next.noisy.set(value, next.time)
+        _ = next.clean.set(value, next.time)
+      }
+      else => next.take_step(step)
+    }
+
+    expect_no_new_change(next, reading, steps - 1)
+  }
+}
+
+test "nor do they in any short race with a write that's on its way" {
+  var twins = Twins.run(each(Echoes.all), [])
+  twins.take_step(:input(1))
+  twins.take_step(:set(4))
+  is_crossed = each(false, true)
+  if is_crossed { twins.take_step(:input(0)) }
+  expect_no_new_change(twins, reading: if is_crossed { 0 } else { 1 }, steps: 7)
+}
