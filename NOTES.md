@@ -36,7 +36,8 @@
 - A numbered reply is tested by `is_echo` on any link, if it's the first for the newest write and
   no input has come since. A refusal causes no write, even if a later change had the same form.
 - A garbled report may be what the endpoint really shows, so the next change is written there
-  whatever its form, unless it has focus by then. Any write ends that `:invalid`.
+  even with the same form, unless it has focus by then or a write is still on its way. Any write
+  ends that `:invalid`.
 - The same garbled report again is a repeat, unless the endpoint now has focus, when it was typed,
   or a write has since timed out.
 - Every valid `edited` and `set` is a new change, even if the value is the same.

@@ -95,7 +95,7 @@ A report that matches several writes answers the oldest. Under `:any_order` it m
 ## Input that fails to convert
 Bad input that comes by `edited`, or at an endpoint with focus, was *typed*. It stays where it is, and its endpoint is `:invalid`. Any different report from there that isn't an echo is the edit that corrects it.
 
-Any other notification that fails to convert is *garbled*. It shows in `status` and `last_seen`, but the next different notification that isn't garbled, or numbered reply, is judged as if it had never come, and the garbled one then stops making the endpoint `:invalid`. So typing that's reported by `notified` is only protected if its focus is reported too.
+Any other notification that fails to convert is *garbled*. It shows in `status` and `last_seen`, but the next different notification that isn't garbled, or numbered reply, is judged as if it had never come, and the garbled one then stops making the endpoint `:invalid`. A change, or an update that was held, may write over it. So typing that's reported by `notified` is only protected if its focus is reported too.
 
 ## What's proved
 These hold over any run of calls (proved.stet), if the times that you pass never go backward. The first two leave out the write that `refresh` returns.
@@ -121,7 +121,7 @@ The proofs are for values and forms that are Ints, with conversions and echo tes
 ## What's only tested
 - That every echo that arrives in time is recognized, even if an earlier one was taken for the wrong write's, and that the right writes are tied.
 - That a repeat is recognized, that a write stops being expected at its timeout, and that the newest is recognized even then. The default of 10 seconds is only tested too.
-- That later reports are judged as if a garbled one had never come.
+- That later reports are judged as if a garbled one had never come, and that the next change replaces it.
 - That an endpoint isn't sent what it already shows, and that a crossed change is put back.
 - The numbers that writes carry, `awaited_echoes`, and the rest of `status` and `last_seen`.
 - That the traffic stops, and that real endpoints end up in step.

@@ -34,9 +34,8 @@ pub type Mirror<Form: Equal + Copy + Owned> {
   pub readonly reading: Form? = none,
   // Its last report, if that was garbled. The other fields stay as if it had never come.
   pub readonly garbled: Garbled<Form>? = none,
-  // The number of the newest write that it needed, or 0 if its own input came after that. Any later
-  // writes are copies, which were only sent because of a garbled report.
-  needed: Int = 0,
+  // Whether the newest write has the form that it already had, and is only due to a garbled report.
+  is_copy: Bool = false,
   pub readonly outbox: Outbox<Form>,
 }
   // Once a change's one write has been sent, no echo can show that another is needed.
@@ -71,7 +70,6 @@ pub fn Mirror.enter(edit self, take input: Form) {
   @reading = input
   @garbled = none
   @content = :entered(input)
-  @needed = 0
   @is_written = false
 }
 
@@ -109,18 +107,23 @@ pub fn Mirror.is_behind(self, now: MonotonicTime) -> Bool {
 pub fn Mirror.is_due(self, now: MonotonicTime) -> Bool { @is_behind(now) and not @has_focus }
 
 // Whether a change that has just begun writes to the endpoint. A garbled report may be what it
-// really shows, so that's replaced even if the form is the same as before.
+// really shows, so that's replaced even if the form is the same as before. But a write that's on
+// its way is left to do that, since a copy could be confused with it.
 pub fn Mirror.is_due_at_change(self, now: MonotonicTime) -> Bool {
-  @is_due(now) or (@is_garbled() and not @has_focus and not @is_written)
+  needs_copy = @is_garbled() and not @is_written and not @outbox.is_waiting(now)
+  (@is_behind(now) or needs_copy) and not @has_focus
 }
 
 // Records that the wanted form is being sent.
 pub fn Mirror.write(edit self, now: MonotonicTime, is_refresh: Bool) {
-  is_same_form = @content is :sent(form) | :showing(form) and form == @wanted
-  is_needed = is_refresh or not is_same_form or @has_missed_write(now)
+  @is_copy = not is_refresh and match @content {
+    :showing(form) => form == @wanted
+    :sent(form) => form == @wanted and @is_copy
+    :unknown | :entered(_) | :rejected | :refused(_) => false
+  }
+
   @is_written = true
   @outbox.send(@wanted, now)
-  if is_needed { @needed = @outbox.sent }
   if @outbox.echoes is :silent {
     @reading = @wanted
     @garbled = none
@@ -158,7 +161,7 @@ pub fn Mirror.is_unconfirmed(self, now: MonotonicTime) -> Bool {
 
 // A copy that times out doesn't count, since the endpoint would show the same if it had taken.
 fn Mirror.has_missed_write(self, now: MonotonicTime) -> Bool {
-  @is_unconfirmed(now) and @outbox.applied < @needed
+  @is_unconfirmed(now) and not @is_copy
 }
 
 // Records an echo that had no number. `number` is the oldest write that it could be the echo of.

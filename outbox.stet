@@ -154,6 +154,11 @@ pub fn Outbox.is_overdue(self, now: MonotonicTime) -> Bool {
   @applied < @sent and @expected.last() is some(newest) and newest.deadline <= now
 }
 
+// Whether the newest write has neither echoed nor timed out.
+pub fn Outbox.is_waiting(self, now: MonotonicTime) -> Bool {
+  @applied < @sent and not @is_overdue(now)
+}
+
 spec fn is_oldest_first<Form: Equal + Copy + Owned>(writes: [Expected<Form>]) -> Bool {
   every i in 0..writes.size {
     every j in 0..i { writes[j].number < writes[i].number }

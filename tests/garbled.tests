@@ -118,11 +118,9 @@ test "a change replaces a garbled report, even with the form that was there befo
 test "if that write goes unanswered, a routine report still isn't a change" {
   var panel = new_panel(:numbered)
   panel.drag([43])
-  is_reply_late = each(false, true)
-  if not is_reply_late { _ = panel.volume.acknowledged(panel.amp, 2, :amp(45), now()) }
+  _ = panel.volume.acknowledged(panel.amp, 2, :amp(45), now())
   panel.garble()
   expect forms(panel.volume.set(430, now())) == [:amp(43)]
-  if is_reply_late { _ = panel.volume.acknowledged(panel.amp, 2, :amp(45), now()) }
   expect panel.hear(45, after: 11s) == :repeat and panel.amp_status(after: 11s) == :unconfirmed
 
   // Nor is it one when the write is sent again because it timed out.
@@ -135,15 +133,15 @@ test "nor is a report of the device's own last input" {
   panel.drag([60])
   expect panel.hear(72) == :changed
   panel.garble()
-  expect forms(panel.volume.set(721, now())) == [:text("72.1"), :amp(72)]
+  expect forms(panel.volume.set(721, now() + 2s)) == [:text("72.1"), :amp(72)]
   expect panel.hear(72, after: 11s) == :repeat and panel.volume.value == 721
 }
 
-test "but the old reading still shows that a write which was needed didn't take" {
+test "a write that's on its way isn't copied, and the old reading shows if it didn't take" {
   var panel = new_panel(each(:numbered, :in_order, :any_order))
   panel.drag([60])
   panel.garble()
-  expect forms(panel.volume.set(600, now())) == [:amp(60)]
+  expect panel.volume.set(600, now()).is_empty() and panel.amp_status() == :invalid
   expect panel.hear(20, after: 11s) == :changed
 }
 

@@ -56,17 +56,15 @@ type Model {
   // Write number n is at index n - 1.
   sent: List<Sent> = [],
   newest_applied: Int = 0,
-  // The writes since its last valid input, leaving out those that only a garbled report caused.
-  needed: List<Int> = [],
+  // Whether the newest write would have been sent if there had been no garbled reports.
+  is_newest_needed: Bool = false,
 }
 
 fn Model.is_waiting(self) -> Bool { @latest is :write and @newest_applied < @sent.size }
 
 fn Model.is_unconfirmed(self) -> Bool { @is_waiting() and @sent[@sent.size - 1].deadline <= @time }
 
-fn Model.has_missed_write(self) -> Bool {
-  @is_unconfirmed() and @needed.any(number => number > @newest_applied)
-}
+fn Model.has_missed_write(self) -> Bool { @is_unconfirmed() and @is_newest_needed }
 
 fn Model.is_garbled(self) -> Bool { @garbled is some((_, writes)) and writes == @sent.size }
 
@@ -107,7 +105,7 @@ fn Model.write(edit self, is_needed: Bool) {
   form = @value / 2
   deadline = @time + echo_timeout
   @sent.push(Sent { form, deadline, is_answered: @echoes is :silent, tie: @sent.size })
-  if is_needed { @needed.push(@sent.size) }
+  @is_newest_needed = is_needed
   @latest = :write
   @is_change_written = true
   if @echoes is :silent {
@@ -131,7 +129,8 @@ fn Model.set(edit self, value: Int) {
   @is_from_old_reading = false
   if @latest is :bad_input and not @has_focus { @latest = :in_doubt }
   @catch_up()
-  if @is_garbled() and not @has_focus { @write(is_needed: false) }
+  is_on_its_way = @newest_applied < @sent.size and @awaited().has(@sent.size)
+  if @is_garbled() and not @has_focus and not is_on_its_way { @write(is_needed: false) }
 }
 
 fn Model.refusal(self, form: Int) -> Verdict? {
@@ -147,7 +146,6 @@ fn Model.input(edit self, form: Int, is_old_reading: Bool = false) -> Verdict {
 
   @value = values_of_forms[form]
   @latest = :input(form)
-  @needed.clear()
   @is_source = true
   @is_change_written = false
   @is_from_old_reading = is_old_reading
