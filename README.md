@@ -93,7 +93,7 @@ A report that matches several writes answers the oldest. Under `:any_order` it m
 - A lost or reordered message can leave a device out of step, or make its next status report count as an edit. Nothing is resent by itself. `status` says `:unconfirmed` when the newest write has timed out, and `refresh` sends it again.
 
 ## Input that fails to convert
-Bad input that comes by `edited`, or at an endpoint with focus, was *typed*. It stays where it is, and its endpoint is `:invalid`. Any different report from there that isn't an echo is the edit that corrects it.
+Bad input that comes by `edited`, or at an endpoint with focus, was *typed*. It stays where it is, and its endpoint is `:invalid`. Any valid report from there that isn't an echo is the edit that corrects it.
 
 Any other notification that fails to convert is *garbled*. It shows in `status` and `last_seen`, but the next different notification that isn't garbled, or numbered reply, is judged as if it had never come, and the garbled one then stops making the endpoint `:invalid`. A change, or an update that was held, may write over it. So typing that's reported by `notified` is only protected if its focus is reported too.
 
@@ -126,6 +126,6 @@ The proofs are for values and forms that are Ints, with conversions and echo tes
 - The numbers that writes carry, `awaited_echoes`, and the rest of `status` and `last_seen`.
 - That the traffic stops, and that real endpoints end up in step.
 
-tests/model.tests compares one endpoint's verdicts, writes and status with a slow model, after each of a generated list of calls. tests/world.tests runs a slider, a box and up to three devices at once, with delayed, reordered and lost messages. The box may echo, the box and the devices take focus, give bad input and are refreshed, and the third device is linked partway through. tests/any_device.tests runs one device with a generated rounding and `is_echo`, whose echoes are delayed, skipped and reordered while its knob is turned. tests/twins.tests makes the same calls on two bindings, of which only one hears the garbled reports. tests/stuck.tests runs three generated devices that ignore writes.
+tests/model.tests compares one endpoint's verdicts, writes and status with a slow model, after each of a generated list of calls. tests/world.tests runs a slider, a box and up to three devices at once, with delayed, reordered and lost messages. The box may echo, the box and the devices take focus, give bad input and are refreshed, and the third device is linked partway through. tests/any_device.tests runs one device with a generated rounding and `is_echo`, whose echoes are delayed, skipped and reordered while its knob is turned. It also tries every order of echoes for four writes under a tolerance. tests/twins.tests makes the same calls on two bindings, of which only one hears the garbled reports. tests/stuck.tests runs three generated devices that ignore writes.
 
 One thing is left to a check at run time. Passing an endpoint from another binding is a mistake that's only caught, by a panic, if this one has too few endpoints. Otherwise the call acts on the endpoint that was linked in the same position.
