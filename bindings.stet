@@ -421,8 +421,12 @@ fn Binding.all_due_writes(edit self, now: MonotonicTime) -> List<Write<Form>> {
 
   var writes = List<Write<Form>>()
   for index in 0..@mirrors.size {
+    // These keep the proof's search short.
     invariant every write in writes { write.to.index < index }
-    invariant @may_send(old self, writes)
+    invariant identical(self, Binding { ..old self, mirrors: @mirrors })
+    invariant every later in index..@mirrors.size {
+      identical(@mirrors[later], (old @mirrors)[later])
+    }
 
     if @mirrors[index].is_due_at_change(now) { writes.push(@write(Endpoint { index }, now)) }
   }
