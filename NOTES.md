@@ -1,19 +1,22 @@
 # Open questions
-- **Should rule 7 cover devices whose old reading can't be recognized?** Here it doesn't, in two
-  cases. A `:silent` endpoint has no timeout, so its old reading is taken for someone moving it
-  back. A reading that holds a NaN is always new. If such a device ignores writes and keeps
-  reporting, each report can be a change. Stopping that would swallow real changes.
+None.
 
 # Rules that must always hold
-1. One edit causes at most one write to each other endpoint, however late that write is sent.
+1. One edit causes at most one write to each other endpoint, however late that write is sent. A
+   queued update is its change's one write.
 2. A recognized echo never starts a new change, even when rounding altered it.
 3. Nothing overwrites what I'm typing. Only the program's own `refresh` writes to an endpoint that
    has focus.
 4. Bad input that I typed stays where I typed it, and changes nothing else.
-5. No update is forgotten. Every endpoint is given the current value, unless it has focus or holds
-   bad input that was typed.
+5. No update is forgotten. Every endpoint is given the current value, unless it has focus, holds
+   bad input that was typed, or has an update queued.
 6. A garbled report never turns a later echo or routine report into a change.
-7. Devices that ignore writes can't keep the value changing forever.
+7. Devices that ignore writes can't keep the value changing forever. That leaves out a `:silent`
+   endpoint that sends status reports, and a reading that holds a NaN, since neither can be told
+   from a real change.
+8. Except by a `refresh`, no endpoint is written to sooner than its pace allows.
+9. While an update is queued a poll is due, and a poll at that time always returns a write.
+10. With no gap and no wait, nothing is ever queued, and the pace changes nothing.
 
 # Other rules
 - Typed input that fails to convert stays through all editing and through losing focus. It only
@@ -35,6 +38,7 @@
 - Valid input isn't reformatted where it was typed, until a later change, a crossing or a `refresh`.
 - A numbered reply is tested by `is_echo` on any link, if it's the first for the newest write and
   no input has come since. A refusal causes no write, even if a later change had the same form.
+  It does answer the write, so it may release a queued update of another form.
 - A garbled report may be what the endpoint really shows, so the next change is written there
   even with the same form, unless it has focus by then or a write is still on its way. Any write
   ends that `:invalid`.
@@ -44,7 +48,16 @@
 - Once the newest write has timed out, a repeat of the endpoint's old reading is a change, since it
   shows that the write didn't take. That leaves out a write that only a garbled report caused.
   If the current change itself began from such a reading, it's a repeat, even after a `refresh`.
+  It's also a repeat while an update is queued there, but not once focus has made that a held one.
 - A form that holds a NaN is never a repeat, and each change sends it again, since its other parts
   can't be compared.
 - If several endpoints can't show a value, the refusal names the one that was linked first.
 - An endpoint that can't show the current value can't be linked. Endpoints are never unlinked.
+- Only an answer to the newest write ends the wait. A report that matches several writes answers the
+  oldest, and a change made at the endpoint answers none.
+- A queued update that would only resend a write that timed out is dropped if that write's echo or
+  numbered reply comes after all, even a refusal.
+- A queued update that only replaces a garbled report still goes if a repeat or an echo ends that
+  report first, or if the endpoint has had focus meanwhile.
+- Typed bad input gives way to a change as soon as its update is queued, so the status is then
+  `:queued`, though the input is still there.
