@@ -9,6 +9,7 @@ pub module
 
 import ./mirror { Mirror }
 import ./outbox { Expected, Outbox }
+import ./pace { Pace }
 
 // One of the places that show the value. Use it only with the binding that it came from.
 pub type Endpoint { index: Size }
@@ -30,7 +31,13 @@ pub data Link<Value: Copy + Owned, Form: Equal + Copy + Owned> {
   is_echo: fn(written: Form, report: Form) -> Bool = is_same,
   // How long each write is expected to echo for. Make it longer than the slowest reply.
   echo_timeout: Duration = 10s,
+  // These two are the endpoint's pace. After a write, the next is queued until the gap has passed,
+  // and until that write is answered or times out, or the wait has passed. Less than 0 counts as 0.
+  gap: Duration = 0s,
+  wait: Duration = 0s,
 }
+
+fn Link.pace(self) -> Pace { Pace.new(@gap, @wait, @echo_timeout) }
 
 fn is_same<Form: Equal>(written: Form, report: Form) -> Bool {
   // An endpoint that reports just what it was sent is never taken to have been edited.
@@ -68,6 +75,7 @@ pub type Status =
   | in_step        // It shows the value, as nearly as it can.
   | unwritten      // It was linked, and hasn't been given the value yet.
   | held           // An update is waiting for it to lose focus.
+  | queued         // An update is waiting for its pace to allow a write.
   | awaiting_echo  // It has been sent the value, and should answer soon.
   | unconfirmed    // That write has timed out, so what it shows is unknown.
   | out_of_step    // Its numbered reply to that write showed something else.
@@ -128,7 +136,8 @@ pub fn Binding.link(edit self, take link: Link<Value, Form>) -> Endpoint fails C
 
   endpoint = Endpoint { index: @mirrors.size }
   wanted = link.to_form(@value) else fail CantShow { endpoint }
-  @mirrors.push(Mirror.new(wanted, Outbox.new(link.echoes, link.is_echo, link.echo_timeout)))
+  outbox = Outbox.new(link.echoes, link.is_echo, link.echo_timeout)
+  @mirrors.push(Mirror.new(wanted, outbox, link.pace()))
   @links.push(link)
   endpoint
 }
@@ -170,7 +179,7 @@ pub fn Binding.edited(
 // doesn't have focus, it's garbled, and later reports are judged as if it had never come.
 //
 // If an echo shows that an older write may have replaced the endpoint's own change, the outcome has
-// a write that puts the current value back.
+// a write that puts the current value back. An echo also returns a queued update that may now go.
 pub fn Binding.notified(
   edit self,
   endpoint: Endpoint,
@@ -232,8 +241,9 @@ pub fn Binding.notified(
 
 // Reports a reply that carries a write's number, along with what the endpoint then showed. It's an
 // echo whatever it says, however late it is and however often it arrives. As with `notified`, it
-// may return a write that puts the current value back. If the reply to the newest write fails the
-// link's `is_echo`, the endpoint is `:out_of_step`, and the next change is written to it.
+// may return a queued update, or a write that puts the current value back. If the reply to the
+// newest write fails the link's `is_echo`, the endpoint is `:out_of_step`, and the next change is
+// written to it.
 pub fn Binding.acknowledged(
   edit self,
   endpoint: Endpoint,
@@ -284,8 +294,8 @@ pub fn Binding.focused(edit self, endpoint: Endpoint) {
   @mirrors[endpoint.index].set_focus(true)
 }
 
-// Reports that the editing has ended, and returns the newest update that was held, if any. Input
-// that failed to convert is left where it is.
+// Reports that the editing has ended, and returns the newest update that was held, if any, unless
+// that has to be queued. Input that failed to convert is left where it is.
 pub fn Binding.blurred(edit self, endpoint: Endpoint, now: MonotonicTime) -> List<Write<Form>> {
   claim not @has_focus(endpoint) and @only_touches(old self, endpoint)
   claim @may_send(old self, result) and @tracks(old self, result, now, echo: none)
@@ -302,7 +312,8 @@ pub fn Binding.blurred(edit self, endpoint: Endpoint, now: MonotonicTime) -> Lis
 }
 
 // Writes the current value to one endpoint, whatever it holds and even if it has focus. Use it for
-// the Escape key, a new endpoint or a device that has reconnected. It doesn't begin a change.
+// the Escape key, a new endpoint or a device that has reconnected. It doesn't begin a change. It
+// ignores the pace, and replaces a queued update.
 pub fn Binding.refresh(edit self, endpoint: Endpoint, now: MonotonicTime) -> List<Write<Form>> {
   claim @only_touches(old self, endpoint) and @tracks(old self, result, now, echo: none)
   claim @adds_no_garbling(old self, endpoint)
@@ -313,10 +324,37 @@ pub fn Binding.refresh(edit self, endpoint: Endpoint, now: MonotonicTime) -> Lis
   [@write(endpoint, now, is_refresh: true)]
 }
 
+// Returns each queued update that may go now, in the order the endpoints were linked. It does
+// nothing else, so it's safe to call at any time.
+pub fn Binding.poll(edit self, now: MonotonicTime) -> List<Write<Form>> {
+  var writes = List<Write<Form>>()
+  for index in 0..@mirrors.size {
+    if @mirrors[index].is_queued() and @mirrors[index].is_ready(now) {
+      writes.push(@write(Endpoint { index }, now))
+    }
+  }
+
+  writes
+}
+
+// Returns the earliest moment at which a poll would return a write, which may be past, or none if
+// nothing is queued. Ask again after any call that edits the binding.
+pub fn Binding.next_poll(self) -> MonotonicTime? {
+  var earliest: MonotonicTime? = none
+  for mirror in @mirrors {
+    if not mirror.is_queued() { continue }
+    time = mirror.ready_at()
+    earliest = if earliest is some(other) { min(other, time) } else { time }
+  }
+
+  earliest
+}
+
 pub fn Binding.status(self, endpoint: Endpoint, now: MonotonicTime) -> Status {
   mirror = @mirrors[endpoint.index]
   if mirror.is_garbled() { return :invalid }
   if mirror.has_focus and mirror.is_behind(now) { return :held }
+  if mirror.is_queued() { return :queued }
   match mirror.content {
     :unknown => :unwritten
     :rejected => :invalid
@@ -428,14 +466,23 @@ fn Binding.all_due_writes(edit self, now: MonotonicTime) -> List<Write<Form>> {
       identical(@mirrors[later], (old @mirrors)[later])
     }
 
-    if @mirrors[index].is_due_at_change(now) { writes.push(@write(Endpoint { index }, now)) }
+    if not @mirrors[index].is_due_at_change(now) { continue }
+    if @mirrors[index].is_ready(now) {
+      writes.push(@write(Endpoint { index }, now))
+    } else {
+      @mirrors[index].defer()
+    }
   }
 
   writes
 }
 
 fn Binding.due_writes(edit self, endpoint: Endpoint, now: MonotonicTime) -> List<Write<Form>> {
-  if @mirrors[endpoint.index].is_due(now) { [@write(endpoint, now)] } else { [] }
+  edit mirror = @mirrors[endpoint.index]
+  if not mirror.is_due(now) { return [] }
+  if mirror.is_ready(now) { return [@write(endpoint, now)] }
+  mirror.defer()
+  []
 }
 
 fn Binding.write(

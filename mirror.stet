@@ -2,6 +2,7 @@
 // the endpoint's own form, so this module never sees the shared value or a conversion.
 
 import ./outbox { Outbox }
+import ./pace { Pace }
 
 // What the endpoint holds, as far as the binding can tell.
 pub type Content<Form: Equal + Copy + Owned> =
@@ -36,6 +37,10 @@ pub type Mirror<Form: Equal + Copy + Owned> {
   pub readonly garbled: Garbled<Form>? = none,
   // Whether the newest write has the form that it already had, and is only due to a garbled report.
   is_copy: Bool = false,
+  // Whether the pace has put off the current change's write. That's queued, or held while there's
+  // focus. It can't be worked out from the content, which is also behind if a write was lost.
+  pub readonly is_deferred: Bool = false,
+  pub readonly pace: Pace,
   pub readonly outbox: Outbox<Form>,
 }
   // Once a change's one write has been sent, no echo can show that another is needed.
@@ -50,14 +55,15 @@ pub type Mirror<Form: Equal + Copy + Owned> {
   }
   claim if @content is :rejected { @reading is not none }
 
-pub fn Mirror.new(take wanted: Form, take outbox: Outbox<Form>) -> Mirror<Form> {
-  Mirror { wanted, outbox }
+pub fn Mirror.new(take wanted: Form, take outbox: Outbox<Form>, pace: Pace) -> Mirror<Form> {
+  Mirror { wanted, outbox, pace }
 }
 
 // Begins a change that came from somewhere else.
 pub fn Mirror.follow(edit self, take wanted: Form) {
   @wanted = wanted
   @is_written = false
+  @is_deferred = false
   match @content {
     :entered(form) => @content = :showing(form)
     :rejected => if not @has_focus { @content = :unknown }
@@ -71,6 +77,7 @@ pub fn Mirror.enter(edit self, take input: Form) {
   @garbled = none
   @content = :entered(input)
   @is_written = false
+  @is_deferred = false
 }
 
 // Records input that failed to convert.
@@ -79,6 +86,7 @@ pub fn Mirror.reject(edit self, take input: Form, is_typed: Bool) {
     @reading = input
     @garbled = none
     @content = :rejected
+    @is_deferred = false
   } else {
     @garbled = Garbled { report: input }
   }
@@ -96,6 +104,7 @@ pub fn Mirror.set_focus(edit self, has_focus: Bool) { @has_focus = has_focus }
 // Whether the current change still owes the endpoint its one write.
 pub fn Mirror.is_behind(self, now: MonotonicTime) -> Bool {
   if @is_written { return false }
+  if @is_deferred { return true }
   match @content {
     :unknown | :refused(_) => true
     :entered(_) | :rejected => false
@@ -114,6 +123,18 @@ pub fn Mirror.is_due_at_change(self, now: MonotonicTime) -> Bool {
   (@is_behind(now) or needs_copy) and not @has_focus
 }
 
+// Returns the earliest moment at which the pace allows a write, unless an answer comes first.
+pub fn Mirror.ready_at(self) -> MonotonicTime {
+  @pace.ready_at(is_answered: @outbox.applied == @outbox.sent)
+}
+
+pub fn Mirror.is_ready(self, now: MonotonicTime) -> Bool { @ready_at() <= now }
+
+// Records that a write is due, but that the pace forbids it.
+pub fn Mirror.defer(edit self) { @is_deferred = true }
+
+pub fn Mirror.is_queued(self) -> Bool { @is_deferred and not @has_focus }
+
 // Records that the wanted form is being sent.
 pub fn Mirror.write(edit self, now: MonotonicTime, is_refresh: Bool) {
   @is_copy = not is_refresh and match @content {
@@ -123,6 +144,8 @@ pub fn Mirror.write(edit self, now: MonotonicTime, is_refresh: Bool) {
   }
 
   @is_written = true
+  @is_deferred = false
+  @pace.restart(now)
   @outbox.send(@wanted, now)
   if @outbox.echoes is :silent {
     @reading = @wanted
@@ -207,7 +230,11 @@ fn Mirror.hear_echo(edit self, number: Int, take report: Form) {
     // A late echo doesn't show that the input has gone, and taking it so would let a write erase
     // it.
     :rejected => return
-    :sent(form) => if number == @outbox.sent { @content = :showing(form) }
+    :sent(form) => if number == @outbox.sent {
+      // An update that would only have sent this write again is no longer needed.
+      if form == @wanted { @is_deferred = false }
+      @content = :showing(form)
+    }
     :entered(_) | :showing(_) => @content.cross(report)
     :unknown | :refused(_) => {}
   }

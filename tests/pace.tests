@@ -1,0 +1,172 @@
+// A slider, and a slow device whose writes are paced. Times are in ms from the first edit.
+import bindings { Binding, Echoes, Endpoint, Link, Outcome, Status, Write }
+
+fn level(form: Int) -> Int? {
+  if form >= 0 { form } else { none }
+}
+
+fn unpaced(echoes: Echoes) -> Link<Int, Int> { Link { to_form: level, to_value: level, echoes } }
+
+fn paced(echoes: Echoes = :in_order) -> Link<Int, Int> {
+  Link { ..unpaced(echoes), gap: 100ms, wait: 1s }
+}
+
+// The clock stands still in these tests.
+fn at(ms: Int) -> MonotonicTime { Clock.monotonic() + ms * 1ms }
+
+type Desk { binding: Binding<Int, Int>, slider: Endpoint, device: Endpoint }
+
+// The value was set to 20 a minute ago, and the device has answered that, its write 1.
+fn Desk.new(link: Link<Int, Int>) -> Desk {
+  var binding = Binding<Int, Int>.new(0)
+  slider = binding.link(unpaced(:silent))
+  device = binding.link(link)
+  _ = binding.set(20, at(-60_000))
+  _ = binding.acknowledged(device, 1, 20, at(-60_000))
+  Desk { binding, slider, device }
+}
+
+// The device has been sent 30 as write 2, and 50 is queued.
+fn queued_desk(link: Link<Int, Int> = paced()) -> Desk {
+  var desk = Desk.new(link)
+  expect desk.drag(30, 0) == [(2, 30)]
+  expect desk.drag(50, 10).is_empty()
+  desk
+}
+
+// Returns each write's number and form. They all have to be for the device, and the current change.
+fn Desk.sent(self, writes: [Write<Int>]) -> List<(Int, Int)> {
+  expect writes.all(write => write.to == @device and write.change == @binding.change)
+  writes.map(write => (write.number, write.form))
+}
+
+fn Desk.drag(edit self, form: Int, ms: Int) -> List<(Int, Int)> {
+  @sent(@binding.edited(@slider, form, at(ms)).writes)
+}
+
+fn Desk.echo(edit self, form: Int, ms: Int) -> List<(Int, Int)> {
+  outcome = @hear(form, ms)
+  expect outcome.verdict is :echo(_)
+  @sent(outcome.writes)
+}
+
+fn Desk.reply(edit self, number: Int, form: Int, ms: Int) -> List<(Int, Int)> {
+  @sent(@binding.acknowledged(@device, number, form, at(ms)))
+}
+
+fn Desk.hear(edit self, form: Int, ms: Int) -> Outcome<Int> {
+  @binding.notified(@device, form, at(ms))
+}
+
+fn Desk.poll(edit self, ms: Int) -> List<(Int, Int)> { @sent(@binding.poll(at(ms))) }
+fn Desk.blur(edit self, ms: Int) -> List<(Int, Int)> { @sent(@binding.blurred(@device, at(ms))) }
+fn Desk.status(self, ms: Int) -> Status { @binding.status(@device, at(ms)) }
+fn Desk.due(self) -> Duration? { @binding.next_poll().map(time => time - at(0)) }
+
+test "a queued update waits for the echo and the gap, and then carries the newest change" {
+  var desk = queued_desk()
+  expect desk.binding.value == 50 and desk.status(10) == :queued and desk.due() == 1s
+  expect desk.drag(55, 20).is_empty()
+  change = desk.binding.change
+  var slow = copy desk
+
+  expect desk.echo(30, 60).is_empty() and desk.due() == 100ms
+  expect desk.poll(99).is_empty()
+  expect desk.binding.poll(at(100)) == [Write { to: desk.device, form: 55, number: 3, change }]
+  expect desk.status(100) == :awaiting_echo and desk.due() is none
+
+  expect slow.echo(30, 250) == [(3, 55)] and slow.binding.change == change
+}
+
+test "with no echo it goes after the wait, and a poll neither resends it nor fills a new device" {
+  var desk = queued_desk()
+  expect desk.poll(999).is_empty() and desk.poll(1000) == [(3, 50)]
+  expect desk.status(10_999) == :awaiting_echo and desk.status(11_000) == :unconfirmed
+  _ = desk.binding.link(paced())
+  expect desk.due() is none and desk.poll(11_000).is_empty()
+}
+
+test "it's dropped by a drag back to what was last sent" {
+  var desk = queued_desk()
+  expect desk.drag(30, 20).is_empty() and desk.status(20) == :awaiting_echo and desk.due() is none
+  var lost = copy desk
+  expect desk.echo(30, 250).is_empty() and desk.status(250) == :in_step
+  expect lost.poll(11_000).is_empty() and lost.status(11_000) == :unconfirmed
+}
+
+test "it's dropped by a change at the device, and the write that puts that back is paced too" {
+  var desk = queued_desk()
+  outcome = desk.hear(70, 20)
+  expect outcome.verdict == :changed and desk.due() is none
+  expect outcome.writes.map(write => (write.to, write.form)) == [(desk.slider, 70)]
+  expect desk.echo(30, 60).is_empty() and desk.status(60) == :queued
+  expect desk.poll(100) == [(3, 70)] and desk.due() is none
+}
+
+fn paced_box() -> Link<Int, Int> { Link { ..unpaced(:silent), gap: 500ms } }
+
+test "focus holds a queued update, and at the blur it goes or is queued again" {
+  var desk = queued_desk(paced_box())
+  expect desk.due() == 500ms
+  desk.binding.focused(desk.device)
+  expect desk.status(200) == :held and desk.due() is none
+  var brief = copy desk
+
+  expect desk.poll(500).is_empty() and desk.blur(600) == [(3, 50)]
+  expect brief.blur(300).is_empty() and brief.due() == 500ms
+}
+
+test "typed bad input drops a queued update" {
+  var desk = queued_desk(paced_box())
+  expect desk.binding.edited(desk.device, -1, at(200)) == Outcome { verdict: :unreadable }
+  expect desk.status(200) == :invalid and desk.due() is none and desk.poll(500).is_empty()
+}
+
+test "a refusal answers a write" {
+  var desk = queued_desk(paced(:numbered))
+  expect desk.reply(2, 20, 200) == [(3, 50)]
+  expect desk.binding.value == 50 and desk.status(200) == :awaiting_echo
+}
+
+test "a refresh ignores the pace and restarts it, and a garbled report drops nothing" {
+  var desk = queued_desk()
+  expect desk.sent(desk.binding.refresh(desk.device, at(20))) == [(3, 50)] and desk.due() is none
+  expect desk.drag(60, 30).is_empty() and desk.due() == 1020ms
+  expect desk.echo(30, 200).is_empty()
+  expect desk.hear(-1, 210) == Outcome { verdict: :unreadable }
+  expect desk.status(210) == :invalid and desk.due() == 1020ms
+  expect desk.echo(50, 300) == [(4, 60)]
+}
+
+test "a long drag sends a paced device 8 writes, and another device all 70" {
+  Desk { binding: first, slider, device } = Desk.new(paced())
+  var binding = first
+  other = binding.link(unpaced(:in_order))
+  _ = binding.refresh(other, at(-60_000))
+  _ = binding.notified(other, 20, at(-60_000))
+
+  var sent = List<(Int, Write<Int>)>()
+  for ms in 0..3000 {
+    var writes = binding.poll(at(ms))
+    if ms % 25 == 0 and ms <= 1725 {
+      writes.append(binding.edited(slider, 21 + ms / 25, at(ms)).writes)
+    }
+
+    for (time, write) in sent {
+      if time + 251 == ms {
+        writes.append(binding.notified(write.to, write.form, at(ms)).writes)
+      }
+    }
+
+    for write in writes { sent.push((ms, write)) }
+  }
+
+  slow = sent.filter(((_, write)) => write.to == device)
+  expect slow.map(((_, write)) => write.form) == [21, 31, 41, 51, 61, 71, 81, 90]
+  expect slow[7].0 == 1757
+  expect sent.filter(((_, write)) => write.to != device).map(((_, write)) => (write.to, write.form))
+    == List.filled_by(70, index => (other, 21 + index))
+  for endpoint in [slider, device, other] {
+    expect binding.status(endpoint, at(3000)) == :in_step and binding.last_seen(endpoint) == 90
+  }
+}
