@@ -163,10 +163,11 @@ pub fn Mirror.recognize(self, report: Form, now: MonotonicTime, is_repeat: Bool)
 }
 
 // Whether a report says nothing new. After a write has timed out, the same report is news, since it
-// shows that the write didn't take, unless the current change began from such news.
+// shows that the write didn't take, unless the current change began from such news. Nor is it news
+// while an update is queued, since it would undo a change that the endpoint was never sent.
 pub fn Mirror.is_repeat(self, report: Form, now: MonotonicTime, is_fallback: Bool) -> Bool {
   if @is_garbled_again(report) and (@is_garbled() or not @is_unconfirmed(now)) { return true }
-  @reading == some(report) and (is_fallback or not @has_missed_write(now))
+  @reading == some(report) and (is_fallback or @is_queued() or not @has_missed_write(now))
 }
 
 // With focus the same report was typed, and has to be recorded as that.

@@ -86,6 +86,15 @@ test "with no echo it goes after the wait, and a poll neither resends it nor fil
   expect desk.due() is none and desk.poll(11_000).is_empty()
 }
 
+test "while it's queued the old reading is a repeat, even if the write before has timed out" {
+  var desk = queued_desk(paced(each(:numbered, :in_order, :any_order)))
+  expect desk.hear(20, 11_000) == Outcome { verdict: :repeat } and desk.binding.value == 50
+  expect desk.status(11_000) == :queued and desk.poll(11_000) == [(3, 50)]
+
+  // Once the update has itself timed out, the old reading shows that it didn't take.
+  expect desk.hear(20, 20_999).verdict == :repeat and desk.hear(20, 21_000).verdict == :changed
+}
+
 test "it's dropped by a drag back to what was last sent" {
   var desk = queued_desk()
   expect desk.drag(30, 20).is_empty() and desk.status(20) == :awaiting_echo and desk.due() is none
