@@ -179,3 +179,84 @@ test "a long drag sends a paced device 8 writes, and another device all 70" {
     expect binding.status(endpoint, at(3000)) == :in_step and binding.last_seen(endpoint) == 90
   }
 }
+
+test "an endpoint's first write goes at once, and each keeps its own pace" {
+  var binding = Binding<Int, Int>.new(0)
+  endpoints = [300ms, 100ms, 200ms].map(gap => binding.link(Link { ..unpaced(:silent), gap }))
+  expect binding.set(1, at(0)).size == 3 and binding.set(2, at(0)).is_empty()
+  expect binding.next_poll() == at(100)
+  var late = copy binding
+
+  expect binding.poll(at(100)).map(write => write.to) == [endpoints[1]]
+  expect binding.next_poll() == at(200)
+  expect binding.set(3, at(200)).map(write => write.to) == endpoints[1..]
+  expect late.poll(at(300)).map(write => write.to) == endpoints
+}
+
+test "a timeout ends the wait, but not the gap" {
+  (gap, due) = each((100ms, 400ms), (700ms, 700ms))
+  expect queued_desk(Link { ..paced(), gap, echo_timeout: 400ms }).due() == due
+}
+
+test "a silent endpoint's writes are answered at once" {
+  expect queued_desk(paced(:silent)).due() == 100ms
+}
+
+test "a pace of zero or less holds nothing up, even if the times are out of order" {
+  link = Link { ..unpaced(each(Echoes.all)), gap: each(0s, -1s), wait: each(0s, -1s) }
+  var desk = Desk.new(link)
+  expect desk.drag(30, 0) == [(2, 30)] and desk.drag(40, 0) == [(3, 40)]
+  expect desk.drag(50, -5000) == [(4, 50)] and desk.due() is none
+}
+
+test "the longest pace doesn't overflow, and its poll still returns the write" {
+  longest = Duration.from_ms(Int.max_value())
+  var binding = Binding<Int, Int>.new(0)
+  _ = binding.link(Link { ..paced(), gap: each(0s, longest), wait: longest, echo_timeout: longest })
+  expect binding.set(1, at(0)).size == 1 and binding.set(2, at(10)).is_empty()
+  expect binding.next_poll() == MonotonicTime.distant_future()
+  expect binding.poll(MonotonicTime.distant_future()).size == 1
+}
+
+test "a queued resend is dropped if the write that timed out is answered after all" {
+  var desk = Desk.new(Link { ..paced(), gap: 20s })
+  expect desk.drag(30, 0) == [(2, 30)] and desk.drag(30, 11_000).is_empty() and desk.due() == 20s
+  ms = each(12_000, 21_000)
+  var refusing = copy desk, lost = copy desk
+
+  expect desk.echo(30, ms).is_empty() and desk.status(ms) == :in_step and desk.due() is none
+  expect refusing.reply(2, 20, ms).is_empty()
+  expect refusing.status(ms) == :out_of_step and refusing.due() is none
+  expect lost.poll(20_000) == [(3, 30)]
+}
+
+test "the write that replaces a garbled report is queued, and its timeout still shows nothing" {
+  var desk = Desk.new(paced(:numbered))
+  expect desk.drag(30, 0) == [(2, 30)] and desk.reply(2, 30, 10).is_empty()
+  expect desk.hear(-1, 20).verdict == :unreadable and desk.due() is none
+  expect desk.drag(30, 30).is_empty() and desk.status(30) == :invalid and desk.due() == 100ms
+  if each(false, true) {
+    expect desk.hear(30, 40) == Outcome { verdict: :repeat } and desk.status(40) == :queued
+  }
+
+  if each(false, true) {
+    desk.binding.focused(desk.device)
+    expect desk.due() is none and desk.blur(50).is_empty()
+  }
+
+  expect desk.poll(100) == [(3, 30)] and desk.status(100) == :awaiting_echo
+  expect desk.hear(30, 11_000).verdict == :repeat
+}
+
+test "typed bad input gives way to a later change, whose update is queued" {
+  var desk = queued_desk(paced_box())
+  _ = desk.binding.edited(desk.device, -1, at(200))
+  expect desk.drag(30, 300).is_empty() and desk.status(300) == :queued
+  expect desk.poll(500) == [(3, 30)] and desk.status(500) == :in_step
+}
+
+test "a change that's refused leaves another endpoint's queued update alone" {
+  var desk = queued_desk()
+  expect desk.drag(-1, 2000).is_empty() and desk.due() == 1s
+  expect desk.poll(2000) == [(3, 50)]
+}
