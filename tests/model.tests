@@ -26,12 +26,13 @@ type Step =
   | focus
   | blur
   | refresh
+  | poll
   | wait
 
 type WritesAgo = Int where -1 <= it <= 3
 
 // Writes have the same `tie` once a report could have been the echo of either.
-type Sent { form: Int, deadline: MonotonicTime, is_answered: Bool, tie: Int }
+type Sent { form: Int, time: MonotonicTime, deadline: MonotonicTime, is_answered: Bool, tie: Int }
 
 // What the endpoint was last given.
 type Latest = in_doubt | write | refused_write | input(Int) | bad_input
@@ -39,6 +40,8 @@ type Latest = in_doubt | write | refused_write | input(Int) | bad_input
 type Model {
   endpoint: Endpoint,
   echoes: Echoes,
+  gap: Duration,
+  wait: Duration,
   time: MonotonicTime,
   value: Int = 0,
   has_focus: Bool = false,
@@ -58,6 +61,9 @@ type Model {
   newest_applied: Int = 0,
   // Whether the newest write would have been sent if there had been no garbled reports.
   is_newest_needed: Bool = false,
+  is_queued: Bool = false,
+  // Whether the pace has put off a write that only a garbled report called for.
+  owes_copy: Bool = false,
 }
 
 fn Model.is_waiting(self) -> Bool { @latest is :write and @newest_applied < @sent.size }
@@ -84,7 +90,8 @@ fn Model.needs_value(self) -> Bool {
 
 fn Model.status(self) -> Status {
   if @is_garbled() { return :invalid }
-  if @has_focus and @needs_value() { return :held }
+  if @has_focus and (@needs_value() or @owes_copy) { return :held }
+  if @is_queued { return :queued }
   if @latest is :in_doubt { return :unwritten }
   if @latest is :bad_input { return :invalid }
   if @latest is :refused_write { return :out_of_step }
@@ -101,10 +108,30 @@ fn Model.awaited(self) -> List<Int> {
   numbers
 }
 
+fn Model.pace_allows(self, time: MonotonicTime) -> Bool {
+  last = @sent.last() else return true
+  last.time + @gap <= time
+    and (last.is_answered or last.deadline <= time or last.time + @wait <= time)
+}
+
+// Every duration here is a whole number of seconds.
+fn Model.next_poll(self) -> MonotonicTime? {
+  if not @is_queued { return none }
+  var time = @sent[@sent.size - 1].time
+  while not @pace_allows(time) { time += 1s }
+  time
+}
+
+fn Model.drop_update(edit self) {
+  @is_queued = false
+  @owes_copy = false
+}
+
 fn Model.write(edit self, is_needed: Bool) {
+  @drop_update()
   form = @value / 2
   deadline = @time + echo_timeout
-  @sent.push(Sent { form, deadline, is_answered: @echoes is :silent, tie: @sent.size })
+  @sent.push(Sent { form, time: @time, deadline, is_answered: @echoes is :silent, tie: @sent.size })
   @is_newest_needed = is_needed
   @latest = :write
   @is_change_written = true
@@ -116,9 +143,10 @@ fn Model.write(edit self, is_needed: Bool) {
 }
 
 fn Model.catch_up(edit self) {
-  if not @needs_value() or @has_focus { return }
+  @is_queued = (@needs_value() or @owes_copy) and not @has_focus
+  if not @is_queued or not @pace_allows(@time) { return }
   is_resend = @latest is :write and @sent[@sent.size - 1].form == to_form(@value)
-  @write(is_needed: not is_resend or @has_missed_write())
+  @write(is_needed: @needs_value() and (not is_resend or @has_missed_write()))
 }
 
 fn Model.set(edit self, value: Int) {
@@ -128,9 +156,9 @@ fn Model.set(edit self, value: Int) {
   @is_changed_since_refusal = true
   @is_from_old_reading = false
   if @latest is :bad_input and not @has_focus { @latest = :in_doubt }
-  @catch_up()
   is_on_its_way = @newest_applied < @sent.size and @awaited().has(@sent.size)
-  if @is_garbled() and not @has_focus and not is_on_its_way { @write(is_needed: false) }
+  @owes_copy = @is_garbled() and not @has_focus and not is_on_its_way and not @needs_value()
+  @catch_up()
 }
 
 fn Model.refusal(self, form: Int) -> Verdict? {
@@ -142,6 +170,7 @@ fn Model.input(edit self, form: Int, is_old_reading: Bool = false) -> Verdict {
   @last_seen = form
   @garbled = none
   @latest = :bad_input
+  @drop_update()
   if @refusal(form) is some(verdict) { return verdict }
 
   @value = values_of_forms[form]
@@ -163,7 +192,8 @@ fn Model.notify(edit self, report: Int) -> Verdict {
     if @is_garbled() or not @is_unconfirmed() { return :repeat }
   }
 
-  is_repeat = @last_seen == report and (@is_from_old_reading or not @has_missed_write())
+  is_repeat =
+    @last_seen == report and (@is_from_old_reading or @is_queued or not @has_missed_write())
   if not @has_focus and not is_repeat and @refusal(report) is some(verdict) {
     @garbled = (report, @sent.size)
     return verdict
@@ -248,6 +278,7 @@ fn take_step(edit binding: Binding<Int, Int>, edit model: Model, step: Step) -> 
     }
     :focus => {
       model.has_focus = true
+      model.is_queued = false
       binding.focused(endpoint)
       return []
     }
@@ -259,6 +290,10 @@ fn take_step(edit binding: Binding<Int, Int>, edit model: Model, step: Step) -> 
     :refresh => {
       model.write(is_needed: true)
       binding.refresh(endpoint, now)
+    }
+    :poll => {
+      if model.is_queued { model.catch_up() }
+      binding.poll(now)
     }
     :wait => {
       model.time += 1s
@@ -274,11 +309,10 @@ fn writes_of(take outcome: Outcome<Int>, expected: Verdict) -> List<Write<Int>> 
   outcome.writes
 }
 
-test "a binding agrees with the model after every call" (rounds: List<[Step; 8]>) {
-  echoes = each(Echoes.all)
+fn expect_agreement(echoes: Echoes, gap: Duration, wait: Duration, rounds: [[Step; 8]]) {
   var binding = Binding<Int, Int>.new(0)
-  endpoint = binding.link(Link { to_form, to_value, echoes, is_echo, echo_timeout })
-  var model = Model { endpoint, echoes, time: Clock.monotonic() }
+  endpoint = binding.link(Link { to_form, to_value, echoes, is_echo, echo_timeout, gap, wait })
+  var model = Model { endpoint, echoes, gap, wait, time: Clock.monotonic() }
   var writes = List<(Int, Int)>()
   for step in rounds.flat_map(round => round.list()) {
     writes.append(take_step(edit binding, edit model, step))
@@ -287,5 +321,17 @@ test "a binding agrees with the model after every call" (rounds: List<[Step; 8]>
     expect binding.status(endpoint, model.time) == model.status()
     expect binding.last_seen(endpoint) == model.shown()
     expect binding.awaited_echoes(endpoint, model.time) == model.awaited()
+    expect binding.next_poll() == model.next_poll()
   }
+}
+
+test "a binding agrees with the model after every call" (rounds: List<[Step; 8]>) {
+  expect_agreement(each(Echoes.all), gap: 0s, wait: 0s, rounds: rounds)
+}
+
+// These fall on both sides of zero, and of the timeout.
+type Seconds = Int where -1 <= it <= 4
+
+test "so does one with any pace" (gap: Seconds, wait: Seconds, rounds: List<[Step; 8]>) {
+  expect_agreement(each(Echoes.all), gap * 1s, wait * 1s, rounds)
 }
