@@ -30,9 +30,18 @@ test "two devices that ignore writes only take the value back once" {
 
 type Level = Int where 0 <= it <= 4
 type Answering = numbered | in_order | any_order
-type Stuck { reading: Level, answering: Answering, tolerance: Level, timeout_seconds: Level }
+
+type Stuck {
+  reading: Level,
+  answering: Answering,
+  tolerance: Level,
+  timeout_seconds: Level,
+  gap_seconds: Level,
+  wait_seconds: Level,
+}
+
 type Which = Int where 0 <= it <= 2
-type Act = poll | garble | reply | refresh | focus | blur | wait
+type Act = poll | garble | reply | refresh | focus | blur | send_queued | wait
 
 fn unchanged(level: Int) -> Int? {
   if level >= 0 { level } else { none }
@@ -42,7 +51,7 @@ fn is_within(written: Int, report: Int, tolerance: Int) -> Bool {
   (written - report).abs() <= tolerance
 }
 
-fn Stuck.link(self) -> Link<Int, Int> {
+fn Stuck.link(self, is_paced: Bool) -> Link<Int, Int> {
   Link {
     to_form: unchanged,
     to_value: unchanged,
@@ -53,6 +62,8 @@ fn Stuck.link(self) -> Link<Int, Int> {
     },
     is_echo: is_within(_, _, @tolerance / 2),
     echo_timeout: @timeout_seconds * 1s,
+    gap: if is_paced { @gap_seconds * 1s } else { 0s },
+    wait: if is_paced { @wait_seconds * 1s } else { 0s },
   }
 }
 
@@ -62,7 +73,8 @@ test "however devices ignore writes, the value stops changing" (
   rounds: List<[(Which, Act); 8]>,
 ) {
   var binding = Binding<Int, Int>.new(0), time = now(), with_focus = Set<Int>()
-  endpoints = devices.map(device => binding.link(device.link()))
+  is_paced = each(false, true)
+  endpoints = devices.map(device => binding.link(device.link(is_paced)))
   _ = binding.set(start, time)
   for (which, act) in rounds.flat_map(round => round.list()) {
     endpoint = endpoints[which]
@@ -85,6 +97,7 @@ test "however devices ignore writes, the value stops changing" (
         with_focus.swap_remove(which)
         _ = binding.blurred(endpoint, time)
       }
+      :send_queued => _ = binding.poll(time)
       :wait => time += 1s
     }
   }
@@ -93,6 +106,7 @@ test "however devices ignore writes, the value stops changing" (
     for which, endpoint in endpoints {
       time += 5s
       _ = binding.notified(endpoint, devices[which].reading, time)
+      _ = binding.poll(time)
     }
   }
 

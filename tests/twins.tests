@@ -24,6 +24,7 @@ type Step =
   | focus
   | blur
   | refresh
+  | send_queued
   | wait
 
 type WritesAgo = Int where 0 <= it <= 2
@@ -38,10 +39,19 @@ type Twins {
   garbled: Int? = none,
 }
 
+// Whether a change keeps the device's form, or drags back to the one that a queued update would
+// have replaced.
+fn Twins.has_same_form(self, value: Int) -> Bool {
+  var after = copy @clean
+  writes = after.set(value, @time)
+  to_form(value) == to_form(@clean.value)
+    or (@clean.next_poll() is not none and after.next_poll() is none and writes.is_empty())
+}
+
 fn Twins.take_step(edit self, step: Step) {
   match step {
     // A change replaces a garbled report even with the same form, which only one twin would send.
-    :set(value) => if @garbled is none or to_form(value) != to_form(@clean.value) {
+    :set(value) => if @garbled is none or not @has_same_form(value) {
       expect @noisy.set(value, @time) == @clean.set(value, @time)
     }
     :input(form) => {
@@ -65,6 +75,7 @@ fn Twins.take_step(edit self, step: Step) {
       expect @noisy.blurred(@device, @time) == @clean.blurred(@device, @time)
     }
     :refresh => expect @noisy.refresh(@device, @time) == @clean.refresh(@device, @time)
+    :send_queued => expect @noisy.poll(@time) == @clean.poll(@time)
     :wait => @time += 1s
   }
 }
@@ -83,13 +94,16 @@ fn Twins.notify(edit self, form: Int) {
   }
 }
 
+// Each test runs with no pace, with a wait, and with a gap that outlasts the timeout.
 fn Twins.run(echoes: Echoes, rounds: [[Step; 8]]) -> Twins {
+  (gap, wait) = each((0s, 0s), (0s, 1s), (3s, 0s))
   var binding = Binding<Int, Int>.new(0)
-  device = binding.link(Link { to_form, to_value, echoes, is_echo, echo_timeout: 2s })
+  device = binding.link(Link { to_form, to_value, echoes, is_echo, echo_timeout: 2s, gap, wait })
   var twins = Twins { noisy: binding, clean: binding, device, time: Clock.monotonic() }
   for step in rounds.flat_map(round => round.list()) {
     twins.take_step(step)
     expect twins.noisy.value == twins.clean.value
+    expect twins.noisy.next_poll() == twins.clean.next_poll()
     if twins.garbled is none {
       expect twins.noisy.status(device, twins.time) == twins.clean.status(device, twins.time)
       expect twins.noisy.last_seen(device) == twins.clean.last_seen(device)
@@ -104,7 +118,7 @@ test "after a garbled report, all goes on as if it had never come" (rounds: List
 }
 
 // What may happen while the device stays as it is, and answers nothing.
-type Idling = garble | set_again | wait | poll
+type Idling = garble | set_again | wait | poll | send_queued
 
 test "nor do the writes that it causes turn a routine report into a change" (
   rounds: List<[Step; 8]>,
@@ -124,6 +138,10 @@ test "nor do the writes that it causes turn a routine report into a change" (
         _ = twins.clean.set(value, now)
       }
       :wait => twins.time += 2s
+      :send_queued => {
+        _ = twins.noisy.poll(now)
+        _ = twins.clean.poll(now)
+      }
       :poll => {
         if twins.clean.notified(device, reading, now).verdict == :changed { return }
         expect twins.noisy.notified(device, reading, now).verdict != :changed
@@ -149,7 +167,11 @@ fn expect_no_new_change(twins: Twins, reading: Int, steps: Int) {
         _ = next.noisy.set(value, next.time)
         _ = next.clean.set(value, next.time)
       }
-      else => next.take_step(step)
+      else => {
+        next.take_step(step)
+        _ = next.noisy.poll(next.time)
+        _ = next.clean.poll(next.time)
+      }
     }
 
     expect_no_new_change(next, reading, steps - 1)

@@ -43,6 +43,7 @@ type Step =
   | overtake(Side)
   | lose_write(Side)
   | lose_report(Side)
+  | tick
   | wait
 
 fn Step.side(self) -> Side? {
@@ -54,8 +55,8 @@ fn Step.side(self) -> Side? {
       | :poll(side)
       | :refresh(side) => side
     :apply(side) | :deliver(side) | :overtake(side) | :lose_write(side) | :lose_report(side) => side
-    :drag(_) | :key_in(_) | :focus | :blur | :escape | :deliver_box | :set(_) | :link | :wait =>
-      none
+    :drag(_) | :key_in(_) | :focus | :blur | :escape | :deliver_box | :set(_) | :link => none
+    :tick | :wait => none
   }
 }
 
@@ -76,12 +77,23 @@ type Device {
   is_owed_value: Bool = false,
   // Whether any write to it has echoed.
   has_echoed: Bool = false,
+  last_write: LastWrite? = none,
+}
+
+type LastWrite { number: Int, time: MonotonicTime, is_answered: Bool }
+
+// A pace is a few ticks long, so that it can run out many times before any write times out.
+const tick = 1us
+
+fn device_link(echoes: Echoes, is_paced: Bool) -> Link<Int, Reading> {
+  if is_paced { Link { ..amp_link(echoes), gap: tick, wait: 3 * tick } } else { amp_link(echoes) }
 }
 
 type World {
   volume: Binding<Int, Reading>,
   echoes: Echoes,
   box_echoes: Echoes,
+  device_link: Link<Int, Reading>,
   time: MonotonicTime,
   slider: Endpoint,
   box: Endpoint,
@@ -98,14 +110,26 @@ type World {
   written: Set<(Endpoint, Int)> = Set(),
 }
 
+// Each test runs with paced devices, and with others.
 fn World.new(echoes: Echoes, box_echoes: Echoes) -> World {
+  link = device_link(echoes, is_paced: each(false, true))
   var volume = Binding<Int, Reading>.new(0)
   slider = volume.link(slider_link())
 
   // The box always answers in time, since an echo that has timed out can't be told from typing.
   box = volume.link(Link { ..box_link(box_echoes), echo_timeout: 24h })
-  devices = List.filled_by(2, _ => Device { endpoint: volume.link(amp_link(echoes)) })
-  var world = World { volume, echoes, box_echoes, time: now(), slider, box, devices }
+  devices = List.filled_by(2, _ => Device { endpoint: volume.link(link) })
+  var world = World {
+    volume,
+    echoes,
+    box_echoes,
+    device_link: link,
+    time: now(),
+    slider,
+    box,
+    devices,
+  }
+
   world.take_step(:set(0))
   world.settle()
   world
@@ -116,7 +140,11 @@ fn World.send(edit self, writes: [Write<Reading>]) {
     expect not @written.has((write.to, write.change.number))
     if write.to == @box { expect not @is_typing and not @has_typo }
     for device in @devices {
-      if write.to == device.endpoint { expect not device.has_focus and not device.has_bad_input }
+      if write.to != device.endpoint { continue }
+      expect not device.has_focus and not device.has_bad_input
+      last = device.last_write else continue
+      expect @time - last.time >= @device_link.gap
+      expect last.is_answered or @time - last.time >= @device_link.wait
     }
 
     @dispatch(write)
@@ -144,6 +172,12 @@ fn World.dispatch(edit self, write: Write<Reading>) {
   for edit device in @devices {
     if write.to == device.endpoint {
       device.inbox.push_back(write)
+      device.last_write = LastWrite {
+        number: write.number,
+        time: @time,
+        is_answered: @echoes is :silent,
+      }
+
       device.has_bad_input = false
       device.garbled = none
       device.is_owed_value = true
@@ -188,7 +222,7 @@ fn World.take_step(edit self, step: Step) {
       @send_change(@volume.set(@intended, @time))
     }
     :link => if @devices.size < Side.all.size {
-      @devices.push(Device { endpoint: @volume.link(amp_link(@echoes)) })
+      @devices.push(Device { endpoint: @volume.link(@device_link) })
     }
     :turn(side, percent) => {
       @devices[Int(side)].percent = amp_step(percent)
@@ -221,10 +255,25 @@ fn World.take_step(edit self, step: Step) {
     :overtake(side) => @hear(side, @devices[Int(side)].reports.pop_back() else return)
     :lose_write(side) => _ = @devices[Int(side)].inbox.pop_front()
     :lose_report(side) => _ = @devices[Int(side)].reports.pop_front()
+    :tick => {
+      @time += tick
+      @poll_binding()
+    }
     :wait => @time += 1s
   }
 
   @expect_screen_in_step()
+  if @devices.any(device => @volume.status(device.endpoint, @time) == :queued) {
+    expect @volume.next_poll() is not none
+  }
+}
+
+fn World.poll_binding(edit self) {
+  before = (@volume.value, @volume.change)
+  is_due = @volume.next_poll() is some(time) and time <= @time
+  writes = @volume.poll(@time)
+  expect writes.is_empty() != is_due and (@volume.value, @volume.change) == before
+  @send(writes)
 }
 
 fn World.key_in(edit self, typing: Typing) {
@@ -271,6 +320,12 @@ fn World.report(edit self, endpoint: Endpoint, reading: Reading, number: Int?) -
     @volume.notified(endpoint, reading, @time)
   }
 
+  for edit device in @devices {
+    if device.endpoint != endpoint { continue }
+    edit last = device.last_write else continue
+    if outcome.verdict == :echo(last.number) { last.is_answered = true }
+  }
+
   if outcome.verdict is :changed {
     expect reading is :amp(percent) and @volume.value == percent * 10
     expect outcome.writes.all(write => write.to != endpoint)
@@ -290,9 +345,11 @@ fn World.settle(edit self) {
   for side in Side.all { @take_step(:release(side)) }
   var rounds = 0
   while @box_reports.size > 0
+      or @volume.next_poll() is not none
       or @devices.any(device => device.inbox.size + device.reports.size > 0) {
     rounds += 1
     expect rounds < 10_000
+    @take_step(:tick)
     @take_step(:deliver_box)
     for side in Side.all {
       @take_step(:apply(side))
