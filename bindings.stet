@@ -109,6 +109,7 @@ pub type Binding<Value: Copy + Owned, Form: Equal + Copy + Owned> {
     and every index, mirror in @mirrors { @links[index].gives(@value, mirror.wanted) }
   claim @links.size == @mirrors.size and every index, link in @links {
     @mirrors[index].outbox.has_settings_of(Outbox.new(link.echoes, link.is_echo, link.echo_timeout))
+      and @mirrors[index].pace.has_settings_of(link.pace())
   }
   // No call leaves an endpoint behind.
   claim every pub method {
@@ -300,11 +301,12 @@ pub fn Binding.blurred(edit self, endpoint: Endpoint, now: MonotonicTime) -> Lis
   claim not @has_focus(endpoint) and @only_touches(old self, endpoint)
   claim @may_send(old self, result) and @tracks(old self, result, now, echo: none)
 
-  // An update that was held is sent now, unless that would erase bad input.
+  // An update that was held is sent now or queued, unless that would erase bad input.
   spec before = old @mirrors[endpoint.index]
   claim @spares_bad_input(old self, endpoint, result) and @adds_no_garbling(old self, endpoint)
   claim before.content is :rejected | :entered(_)
     or (before.holds(before.wanted) and (before.content is not :refused(_) or before.is_written))
+    or @is_waiting_for_pace(endpoint, now)
     or any write in result { write.to == endpoint }
 
   @mirrors[endpoint.index].set_focus(false)
@@ -327,8 +329,28 @@ pub fn Binding.refresh(edit self, endpoint: Endpoint, now: MonotonicTime) -> Lis
 // Returns each queued update that may go now, in the order the endpoints were linked. It does
 // nothing else, so it's safe to call at any time.
 pub fn Binding.poll(edit self, now: MonotonicTime) -> List<Write<Form>> {
+  claim identical(self, Binding { ..old self, mirrors: @mirrors })
+  claim @may_send(old self, result) and @tracks(old self, result, now, echo: none)
+  claim every write in result {
+    (old @mirrors)[write.to.index].is_queued() and (old @mirrors)[write.to.index].is_ready(now)
+  }
+
+  claim every index, before in old @mirrors {
+    if before.is_queued() and before.is_ready(now) {
+      @is_written_by(old self, Endpoint { index }, result)
+    } else {
+      identical(@mirrors[index], before)
+    }
+  }
+
   var writes = List<Write<Form>>()
   for index in 0..@mirrors.size {
+    invariant every write in writes { write.to.index < index }
+    invariant identical(self, Binding { ..old self, mirrors: @mirrors })
+    invariant every later in index..@mirrors.size {
+      identical(@mirrors[later], (old @mirrors)[later])
+    }
+
     if @mirrors[index].is_queued() and @mirrors[index].is_ready(now) {
       writes.push(@write(Endpoint { index }, now))
     }
@@ -442,18 +464,24 @@ fn Binding.forms_of(self, value: Value) -> List<Form> fails CantShow {
 }
 
 fn Binding.all_due_writes(edit self, now: MonotonicTime) -> List<Write<Form>> {
+  proved require every mirror in @mirrors {
+    if mirror.is_due_at_change(now) { mirror.content is not :entered(_) | :rejected }
+  }
+
   claim identical(self, Binding { ..old self, mirrors: @mirrors })
   claim @may_send(old self, result) and @tracks(old self, result, now, echo: none)
-  claim every write in result { (old @mirrors)[write.to.index].is_due_at_change(now) }
+  claim every write in result {
+    (old @mirrors)[write.to.index].is_due_at_change(now)
+      and (old @mirrors)[write.to.index].is_ready(now)
+  }
+
   claim every index, before in old @mirrors {
-    if before.is_due_at_change(now) {
-      identical(@mirrors[index].recorded_form(), some(before.wanted))
-        and @mirrors[index].is_last_written()
-        and not @mirrors[index].has_focus
-        and @adds_no_garbling(old self, Endpoint { index })
-        and any write in result { write.to.index == index }
-    } else {
+    if not before.is_due_at_change(now) {
       identical(@mirrors[index], before)
+    } else if before.is_ready(now) {
+      @is_written_by(old self, Endpoint { index }, result)
+    } else {
+      @mirrors[index].is_queued() and @mirrors[index].only_deferral_differs(before)
     }
   }
 
@@ -600,7 +628,7 @@ internal spec fn Binding.is_up_to_date(self, endpoint: Endpoint) -> Bool {
     :entered(input) => @change.origin == :endpoint(endpoint)
       and identical(@links[endpoint.index].to_value(input), some(@value))
     :unknown | :sent(_) | :showing(_) | :refused(_) =>
-      mirror.has_focus or mirror.holds(mirror.wanted)
+      mirror.has_focus or mirror.is_queued() or mirror.holds(mirror.wanted)
   }
 }
 
@@ -623,6 +651,34 @@ internal spec fn Binding.keeps_record(
     } else {
       is_kept or @recorded_form(endpoint) is none
     }
+}
+
+// Whether an endpoint's typed bad input has given way to a change whose update is still queued.
+internal spec fn Binding.has_given_way(
+  self,
+  before: Binding<Value, Form>,
+  endpoint: Endpoint,
+) -> Bool {
+  before.bad_input(endpoint) is not none
+    and @recorded_form(endpoint) is none
+    and @is_queued(endpoint)
+}
+
+// Whether one of these writes has given an endpoint the current value.
+spec fn Binding.is_written_by(
+  self,
+  before: Binding<Value, Form>,
+  endpoint: Endpoint,
+  writes: [Write<Form>],
+) -> Bool {
+  mirror = @mirrors.get(endpoint.index) else return false
+  earlier = before.mirrors.get(endpoint.index) else return false
+  identical(mirror.recorded_form(), some(earlier.wanted))
+    and mirror.is_last_written()
+    and not mirror.has_focus
+    and not mirror.is_deferred
+    and @adds_no_garbling(before, endpoint)
+    and any write in writes { write.to.index == endpoint.index }
 }
 
 // Whether a write has replaced any input at an endpoint, so that no echo can alter its record.
@@ -648,6 +704,15 @@ internal spec fn Binding.has_fallen_back(self) -> Bool { @is_fallback }
 
 pub spec fn Binding.has_focus(self, endpoint: Endpoint) -> Bool {
   endpoint.index < @mirrors.size and @mirrors[endpoint.index].has_focus
+}
+
+pub spec fn Binding.is_queued(self, endpoint: Endpoint) -> Bool {
+  @mirrors.get(endpoint.index) is some(mirror) and mirror.is_queued()
+}
+
+// Whether an endpoint has a queued update that may not go yet.
+spec fn Binding.is_waiting_for_pace(self, endpoint: Endpoint, now: MonotonicTime) -> Bool {
+  @is_queued(endpoint) and not @mirrors[endpoint.index].is_ready(now)
 }
 
 // The typed input that an endpoint is recorded as holding, if that failed to convert.
@@ -737,11 +802,13 @@ spec fn Binding.follows_change(
       endpoint = Endpoint { index }
       origin == :endpoint(endpoint)
         or @keeps_record(before, endpoint)
+        or @has_given_way(before, endpoint)
         or any write in writes { write.to == endpoint }
     })
     and every index, mirror in @mirrors {
       origin == :endpoint(Endpoint { index })
         or mirror.has_focus
+        or mirror.is_queued()
         or (before.mirrors[index].holds(mirror.wanted)
           and before.mirrors[index].content is not :refused(_))
         or any write in writes { write.to.index == index }

@@ -54,6 +54,10 @@ pub type Mirror<Form: Equal + Copy + Owned> {
     @outbox.applied < @outbox.sent and @outbox.echoes is not :silent
   }
   claim if @content is :rejected { @reading is not none }
+  // An update that was put off is its change's one write, and can't land on newer input.
+  claim if @is_deferred {
+    not @is_written and @content is not :entered(_) | :rejected and not @pace.is_zero()
+  }
 
 pub fn Mirror.new(take wanted: Form, take outbox: Outbox<Form>, pace: Pace) -> Mirror<Form> {
   Mirror { wanted, outbox, pace }
@@ -131,7 +135,11 @@ pub fn Mirror.ready_at(self) -> MonotonicTime {
 pub fn Mirror.is_ready(self, now: MonotonicTime) -> Bool { @ready_at() <= now }
 
 // Records that a write is due, but that the pace forbids it.
-pub fn Mirror.defer(edit self) { @is_deferred = true }
+pub fn Mirror.defer(edit self) {
+  proved require not @is_written and @content is not :entered(_) | :rejected and not @pace.is_zero()
+
+  @is_deferred = true
+}
 
 pub fn Mirror.is_queued(self) -> Bool { @is_deferred and not @has_focus }
 
@@ -266,6 +274,8 @@ pub spec fn Mirror.is_last_written(self) -> Bool {
 // Whether this is what `follow` may make of the state `before`.
 pub spec fn Mirror.has_followed(self, before: Mirror<Form>) -> Bool {
   not @is_written
+    and not @is_deferred
+    and @pace == before.pace
     and @has_focus == before.has_focus
     and identical(@reading, before.reading)
     and identical(@garbled, before.garbled)
@@ -283,6 +293,13 @@ spec fn Mirror.has_heard(self, before: Mirror<Form>, number: Int) -> Bool {
   identical(@wanted, before.wanted)
     and @has_focus == before.has_focus
     and @is_written == before.is_written
+    and @pace == before.pace
+    // It only drops an update that would have sent the same write again.
+    and @is_deferred
+      == (before.is_deferred
+        and not (number == before.outbox.sent
+          and before.content is :sent(form)
+          and form == @wanted))
     and @garbled is none
     and @outbox.adds_nothing(before.outbox)
     and @outbox.has_settings_of(before.outbox)
@@ -296,6 +313,10 @@ spec fn Mirror.has_heard(self, before: Mirror<Form>, number: Int) -> Bool {
     } else {
       is_kept or @content is :unknown
     }
+}
+
+pub spec fn Mirror.only_deferral_differs(self, before: Mirror<Form>) -> Bool {
+  identical(self, Mirror { ..before, is_deferred: @is_deferred })
 }
 
 pub spec fn Mirror.only_garbling_differs(self, before: Mirror<Form>) -> Bool {

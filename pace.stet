@@ -21,3 +21,9 @@ pub fn Pace.ready_at(self, is_answered: Bool) -> MonotonicTime {
   // With no pause nothing is held up, even if the caller's times are out of order.
   if pause > 0s and @last_write is some(time) { time + pause } else { MonotonicTime.distant_past() }
 }
+
+pub spec fn Pace.has_settings_of(self, other: Pace) -> Bool {
+  @gap == other.gap and @wait == other.wait
+}
+
+pub spec fn Pace.is_zero(self) -> Bool { @gap <= 0s and @wait <= 0s }

@@ -12,6 +12,7 @@ pub type Call =
   | focused(Endpoint)
   | blurred(Endpoint)
   | refresh(Endpoint)
+  | poll
 
 pub data Event { call: Call, time: MonotonicTime }
 
@@ -112,13 +113,18 @@ pub type Given = nothing | written(Int) | typed(Int) | bad_input
 pub data Watched { endpoint: Endpoint, given: Given = :nothing, has_focus: Bool = false }
 
 // No update is forgotten. This links an endpoint and watches it through any run of calls. From the
-// next change on, it has been given the current value, unless it has focus or holds a typo.
+// next change on, it has been given the current value, unless it has focus, holds a typo or has an
+// update queued. With no gap and no wait, it never has one.
 pub fn run_and_watch(
   edit binding: Binding<Int, Int>,
   link: Link<Int, Int>,
   events: [Event],
 ) -> Watched fails CantShow {
-  claim if succeeds and not result.has_focus {
+  claim if succeeds and link.gap <= 0s and link.wait <= 0s {
+    not binding.is_queued(result.endpoint)
+  }
+
+  claim if succeeds and not result.has_focus and not binding.is_queued(result.endpoint) {
     match result.given {
       :nothing => binding.change == old binding.change
       :written(form) => link.to_form(binding.value) == form
@@ -165,7 +171,7 @@ spec fn is_recorded(binding: Binding<Int, Int>, endpoint: Endpoint, given: Given
     :nothing => is_unknown
     :written(form) => recorded == form and binding.is_last_written(endpoint)
     :typed(input) => recorded == input or is_unknown
-    :bad_input => binding.bad_input(endpoint) is not none
+    :bad_input => recorded is none
   }
 }
 
@@ -287,7 +293,7 @@ pub fn run_on_old_readings(edit binding: Binding<Int, Int>, polls: [(Endpoint, M
 fn Call.reporter(self) -> Endpoint? {
   match self {
     :edited(endpoint, _) | :notified(endpoint, _) | :acknowledged(endpoint, _, _) => endpoint
-    :link(_) | :set(_) | :focused(_) | :blurred(_) | :refresh(_) => none
+    :link(_) | :set(_) | :focused(_) | :blurred(_) | :refresh(_) | :poll => none
   }
 }
 
@@ -367,6 +373,7 @@ fn handle(edit binding: Binding<Int, Int>, event: Event) -> Response {
     is_input_from(endpoint, event.call, result, binding.has_focus(endpoint))
       or (any write in result.writes { write.to == endpoint })
       or binding.keeps_record(old binding, endpoint)
+      or binding.has_given_way(old binding, endpoint)
   }
 
   // A write is expected to echo until it's answered or times out.
@@ -409,6 +416,7 @@ fn handle(edit binding: Binding<Int, Int>, event: Event) -> Response {
     }
     :blurred(endpoint) => Response { writes: binding.blurred(endpoint, now) }
     :refresh(endpoint) => Response { writes: binding.refresh(endpoint, now) }
+    :poll => Response { writes: binding.poll(now) }
   }
 }
 
@@ -425,6 +433,8 @@ pub fn link_by_tables(
   take echo_pairs: Set<(Int, Int)>,
   echoes: Echoes,
   echo_timeout: Duration,
+  gap: Duration,
+  wait: Duration,
 ) -> Endpoint fails CantShow {
   binding.link(Link {
     to_form: look_up(_, forms),
@@ -432,6 +442,8 @@ pub fn link_by_tables(
     echoes,
     is_echo: is_listed(_, _, echo_pairs),
     echo_timeout,
+    gap,
+    wait,
   })
 }
 
