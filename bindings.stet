@@ -211,7 +211,12 @@ pub fn Binding.notified(
     before.last_seen() == some(old report) or before.reading == some(old report)
   }
 
-  // An old reading never undoes a change that began from one.
+  // An old reading never undoes a change whose update is still queued.
+  claim if before.is_queued() and before.reading == some(old report) {
+    result.verdict is :echo(_) | :repeat
+  }
+
+  // Nor does it undo a change that began from one.
   claim if result.verdict is :changed {
     @is_fallback == (before.reading == some(old report)) and not (@is_fallback and old @is_fallback)
   }
@@ -362,8 +367,12 @@ pub fn Binding.poll(edit self, now: MonotonicTime) -> List<Write<Form>> {
 // Returns the earliest moment at which a poll would return a write, which may be past, or none if
 // nothing is queued. Ask again after any call that edits the binding.
 pub fn Binding.next_poll(self) -> MonotonicTime? {
+  claim is_earliest_queued(result, @mirrors)
+
   var earliest: MonotonicTime? = none
-  for mirror in @mirrors {
+  for index, mirror in @mirrors {
+    invariant is_earliest_queued(earliest, @mirrors[..index])
+
     if not mirror.is_queued() { continue }
     time = mirror.ready_at()
     earliest = if earliest is some(other) { min(other, time) } else { time }
@@ -373,6 +382,8 @@ pub fn Binding.next_poll(self) -> MonotonicTime? {
 }
 
 pub fn Binding.status(self, endpoint: Endpoint, now: MonotonicTime) -> Status {
+  claim (result is :queued) == (@is_queued(endpoint) and not @mirrors[endpoint.index].is_garbled())
+
   mirror = @mirrors[endpoint.index]
   if mirror.is_garbled() { return :invalid }
   if mirror.has_focus and mirror.is_behind(now) { return :held }
@@ -708,6 +719,16 @@ pub spec fn Binding.has_focus(self, endpoint: Endpoint) -> Bool {
 
 pub spec fn Binding.is_queued(self, endpoint: Endpoint) -> Bool {
   @mirrors.get(endpoint.index) is some(mirror) and mirror.is_queued()
+}
+
+// Whether this is the first moment at which a queued update may go, or none if there isn't one.
+spec fn is_earliest_queued<Form: Equal + Copy + Owned>(
+  earliest: MonotonicTime?,
+  mirrors: [Mirror<Form>],
+) -> Bool {
+  time = earliest else return every mirror in mirrors { not mirror.is_queued() }
+  (any mirror in mirrors { mirror.is_queued() and mirror.ready_at() == time })
+    and every mirror in mirrors { not mirror.is_queued() or time <= mirror.ready_at() }
 }
 
 // Whether an endpoint has a queued update that may not go yet.

@@ -289,6 +289,21 @@ pub fn run_on_old_readings(edit binding: Binding<Int, Int>, polls: [(Endpoint, M
   }
 }
 
+// A poll returns a write exactly when one is due, and any next one is due later. So a loop that
+// sleeps until then never spins.
+pub fn poll_at(edit binding: Binding<Int, Int>, now: MonotonicTime) -> List<Write<Int>> {
+  claim (result.size > 0) == ((old binding).next_poll() is some(due) and due <= now)
+  claim if binding.next_poll() is some(next) { now < next }
+
+  // No update is stranded. It stays queued until it's returned.
+  claim every endpoint: Endpoint {
+    (old binding).is_queued(endpoint)
+      == (binding.is_queued(endpoint) or any write in result { write.to == endpoint })
+  }
+
+  binding.poll(now)
+}
+
 // Returns the endpoint that a call reports input or a reply from.
 fn Call.reporter(self) -> Endpoint? {
   match self {
