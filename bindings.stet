@@ -155,7 +155,9 @@ pub fn Binding.set(edit self, take value: Value, now: MonotonicTime) -> List<Wri
 
   claim if fails CantShow(refusal) { @is_first_to_refuse(refusal.endpoint, old value) }
   claim if succeeds {
-    @may_send(old self, result) and @tracks(old self, result, now, echo: none)
+    @may_send(old self, result)
+      and @tracks(old self, result, now, echo: none)
+      and @keeps_pace(old self, result, now, echo: none, is_refresh: false)
   }
 
   @begin_change(value, :program)
@@ -171,6 +173,7 @@ pub fn Binding.edited(
 ) -> Outcome<Form> {
   claim @is_edit(old self, endpoint, old input, result, is_typed: true)
   claim @may_send(old self, result.writes) and @tracks(old self, result.writes, now, echo: none)
+  claim @keeps_pace(old self, result.writes, now, echo: none, is_refresh: false)
 
   @take_input(endpoint, input, now, is_typed: true, is_fallback: false)
 }
@@ -228,6 +231,12 @@ pub fn Binding.notified(
     @tracks(old self, result.writes, now, echo: none)
   }
 
+  claim if result.verdict is :echo(number) {
+    @keeps_pace(old self, result.writes, now, echo: (endpoint, number), is_refresh: false)
+  } else {
+    @keeps_pace(old self, result.writes, now, echo: none, is_refresh: false)
+  }
+
   edit mirror = @mirrors[endpoint.index]
   is_repeat = mirror.is_repeat(report, now, @is_fallback)
   if mirror.recognize(report, now, is_repeat) is some(number) {
@@ -264,6 +273,7 @@ pub fn Binding.acknowledged(
     @is_echo_only(old self, endpoint, result)
       and @may_send(old self, result)
       and @tracks(old self, result, now, echo: (endpoint, number))
+      and @keeps_pace(old self, result, now, echo: (endpoint, number), is_refresh: false)
   }
 
   // A reply only puts an endpoint in step if it shows what was written.
@@ -296,6 +306,7 @@ pub fn Binding.focused(edit self, endpoint: Endpoint) {
   claim @has_focus(endpoint) and @only_touches(old self, endpoint)
   claim @spares_bad_input(old self, endpoint, []) and @adds_no_garbling(old self, endpoint)
   claim identical(@mirrors[endpoint.index].outbox, old @mirrors[endpoint.index].outbox)
+  claim @mirrors[endpoint.index].pace == old @mirrors[endpoint.index].pace
 
   @mirrors[endpoint.index].set_focus(true)
 }
@@ -305,6 +316,7 @@ pub fn Binding.focused(edit self, endpoint: Endpoint) {
 pub fn Binding.blurred(edit self, endpoint: Endpoint, now: MonotonicTime) -> List<Write<Form>> {
   claim not @has_focus(endpoint) and @only_touches(old self, endpoint)
   claim @may_send(old self, result) and @tracks(old self, result, now, echo: none)
+  claim @keeps_pace(old self, result, now, echo: none, is_refresh: false)
 
   // An update that was held is sent now or queued, unless that would erase bad input.
   spec before = old @mirrors[endpoint.index]
@@ -323,6 +335,7 @@ pub fn Binding.blurred(edit self, endpoint: Endpoint, now: MonotonicTime) -> Lis
 // ignores the pace, and replaces a queued update.
 pub fn Binding.refresh(edit self, endpoint: Endpoint, now: MonotonicTime) -> List<Write<Form>> {
   claim @only_touches(old self, endpoint) and @tracks(old self, result, now, echo: none)
+  claim @keeps_pace(old self, result, now, echo: none, is_refresh: true)
   claim @adds_no_garbling(old self, endpoint)
   claim result is [write]
     and write.to == endpoint
@@ -336,6 +349,7 @@ pub fn Binding.refresh(edit self, endpoint: Endpoint, now: MonotonicTime) -> Lis
 pub fn Binding.poll(edit self, now: MonotonicTime) -> List<Write<Form>> {
   claim identical(self, Binding { ..old self, mirrors: @mirrors })
   claim @may_send(old self, result) and @tracks(old self, result, now, echo: none)
+  claim @keeps_pace(old self, result, now, echo: none, is_refresh: false)
   claim every write in result {
     (old @mirrors)[write.to.index].is_queued() and (old @mirrors)[write.to.index].is_ready(now)
   }
@@ -419,6 +433,7 @@ fn Binding.take_input(
   claim @is_edit(old self, endpoint, old input, result, is_typed)
   claim if result.verdict is :changed { @is_fallback == is_fallback }
   claim @may_send(old self, result.writes) and @tracks(old self, result.writes, now, echo: none)
+  claim @keeps_pace(old self, result.writes, now, echo: none, is_refresh: false)
 
   value = @links[endpoint.index].to_value(input) else {
     @mirrors[endpoint.index].reject(input, is_typed)
@@ -481,6 +496,7 @@ fn Binding.all_due_writes(edit self, now: MonotonicTime) -> List<Write<Form>> {
 
   claim identical(self, Binding { ..old self, mirrors: @mirrors })
   claim @may_send(old self, result) and @tracks(old self, result, now, echo: none)
+  claim @keeps_pace(old self, result, now, echo: none, is_refresh: false)
   claim every write in result {
     (old @mirrors)[write.to.index].is_due_at_change(now)
       and (old @mirrors)[write.to.index].is_ready(now)
@@ -610,6 +626,37 @@ internal spec fn Binding.only_adds(
       write.to.index != index or outbox.only_adds(mirror.outbox, write.form, now)
     }) and (outbox.adds_nothing(mirror.outbox) or any write in writes { write.to.index == index })
   }
+}
+
+// Whether the pace allowed each of these writes, unless it's a refresh, and now runs from it. Only
+// an echo of the newest write answers that.
+internal spec fn Binding.keeps_pace(
+  self,
+  before: Binding<Value, Form>,
+  writes: [Write<Form>],
+  now: MonotonicTime,
+  echo: (Endpoint, Int)?,
+  is_refresh: Bool,
+) -> Bool {
+  @mirrors.size >= before.mirrors.size and every index, earlier in before.mirrors {
+    mirror = @mirrors[index]
+    is_answered = earlier.is_answered()
+      or (echo is some((from, number)) and from.index == index and number == earlier.outbox.sent)
+
+    (every write in writes {
+      write.to.index != index
+        or ((is_refresh or earlier.pace.ready_at(is_answered) <= now)
+          and write.number == mirror.outbox.sent
+          and mirror.pace.last_write == now
+          and mirror.is_answered() == (mirror.outbox.echoes is :silent))
+    })
+      and ((mirror.pace == earlier.pace and mirror.is_answered() == is_answered)
+        or any write in writes { write.to.index == index })
+  }
+}
+
+internal spec fn Binding.mirror_of(self, endpoint: Endpoint) -> Mirror<Form>? {
+  @mirrors.get(endpoint.index)
 }
 
 internal spec fn Binding.outbox_of(self, endpoint: Endpoint) -> Outbox<Form>? {

@@ -128,9 +128,9 @@ pub fn Mirror.is_due_at_change(self, now: MonotonicTime) -> Bool {
 }
 
 // Returns the earliest moment at which the pace allows a write, unless an answer comes first.
-pub fn Mirror.ready_at(self) -> MonotonicTime {
-  @pace.ready_at(is_answered: @outbox.applied == @outbox.sent)
-}
+pub fn Mirror.ready_at(self) -> MonotonicTime { @pace.ready_at(@is_answered()) }
+
+pub fn Mirror.is_answered(self) -> Bool { @outbox.applied == @outbox.sent }
 
 pub fn Mirror.is_ready(self, now: MonotonicTime) -> Bool { @ready_at() <= now }
 
@@ -294,6 +294,7 @@ spec fn Mirror.has_heard(self, before: Mirror<Form>, number: Int) -> Bool {
     and @has_focus == before.has_focus
     and @is_written == before.is_written
     and @pace == before.pace
+    and @outbox.applied == max(before.outbox.applied, number)
     // It only drops an update that would have sent the same write again.
     and @is_deferred
       == (before.is_deferred

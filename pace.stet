@@ -4,7 +4,7 @@ pub type Pace {
   gap: Duration,
   // How long a write that isn't answered holds up the next.
   wait: Duration,
-  last_write: MonotonicTime? = none,
+  pub readonly last_write: MonotonicTime? = none,
 }
 
 // A write that has timed out is no longer waited for.

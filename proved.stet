@@ -289,6 +289,79 @@ pub fn run_on_old_readings(edit binding: Binding<Int, Int>, polls: [(Endpoint, M
   }
 }
 
+// An endpoint's newest write, going only by the calls and what they returned.
+pub data LastWrite { number: Int, time: MonotonicTime, is_answered: Bool }
+
+// Whether the write after `last` may go, by the rule in README.md.
+spec fn pace_allows(link: Link<Int, Int>, last: LastWrite, now: MonotonicTime) -> Bool {
+  has_passed(link.gap, last.time, now)
+    and (last.is_answered
+      or has_passed(link.echo_timeout, last.time, now)
+      or has_passed(link.wait, last.time, now))
+}
+
+spec fn has_passed(duration: Duration, since: MonotonicTime, now: MonotonicTime) -> Bool {
+  duration <= 0s or since + duration <= now
+}
+
+// The write before some call that wrote to the same endpoint, and the time of that call.
+pub data Interval { last: LastWrite, end: MonotonicTime }
+
+pub data Pacing { device: Endpoint, intervals: List<Interval>, last: LastWrite? }
+
+// Except by a refresh, no endpoint is written to sooner than its pace allows. This links an
+// endpoint, and lists the intervals between its writes through any run of calls.
+pub fn run_at_pace(edit binding: Binding<Int, Int>, link: Link<Int, Int>, events: [Event]) -> Pacing
+    fails CantShow {
+  claim if succeeds {
+    every interval in result.intervals { pace_allows(link, interval.last, interval.end) }
+  }
+
+  // Nor does a queued update have to wait any longer than that for its poll.
+  claim if succeeds and binding.is_queued(result.device) {
+    binding.next_poll() is some(due) and every now: MonotonicTime {
+      due <= now or (result.last is some(last) and not pace_allows(link, last, now))
+    }
+  }
+
+  device = binding.link(link)
+  var intervals = List<Interval>(), last: LastWrite? = none
+  for event in events {
+    invariant identical(binding.link_of(device), some(link))
+    invariant every interval in intervals { pace_allows(link, interval.last, interval.end) }
+    invariant paces_from(binding, device, last)
+
+    response = handle(edit binding, event)
+    if edit last is some(known) and response.echo(event.call) == (device, known.number) {
+      known.is_answered = true
+    }
+
+    write = response.writes.first_where(each => each.to == device) else continue
+    if last is some(known) and event.call is not :refresh(_) {
+      intervals.push(Interval { last: known, end: event.time })
+    }
+
+    last = LastWrite { number: write.number, time: event.time, is_answered: link.echoes is :silent }
+  }
+
+  Pacing { device, intervals, last }
+}
+
+// Whether the binding runs an endpoint's pace from this write.
+spec fn paces_from(binding: Binding<Int, Int>, endpoint: Endpoint, last: LastWrite?) -> Bool {
+  mirror = binding.mirror_of(endpoint) else return false
+  write = last else return mirror.pace.last_write is none
+  mirror.pace.last_write == write.time
+    and mirror.outbox.sent == write.number
+    and mirror.is_answered() == write.is_answered
+}
+
+// Returns the endpoint and the number of the write whose echo a call reported.
+fn Response.echo(self, call: Call) -> (Endpoint, Int)? {
+  some(:echo(number)) = @verdict else return none
+  (try call.reporter(), number)
+}
+
 // A poll returns a write exactly when one is due, and any next one is due later. So a loop that
 // sleeps until then never spins.
 pub fn poll_at(edit binding: Binding<Int, Int>, now: MonotonicTime) -> List<Write<Int>> {
@@ -411,6 +484,15 @@ fn handle(edit binding: Binding<Int, Int>, event: Event) -> Response {
 
   // No other write is remembered.
   claim binding.only_adds(old binding, result.writes, event.time)
+
+  // Only a refresh ignores the pace.
+  claim binding.keeps_pace(
+    old binding,
+    result.writes,
+    event.time,
+    result.echo(event.call),
+    is_refresh: event.call is :refresh(_),
+  )
 
   now = event.time
   match event.call {
