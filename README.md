@@ -64,6 +64,8 @@ demo/main.stet is a longer program, with a slider, a text box and a thermostat.
 | `acknowledged(endpoint, number, report, now)` | Reports a reply that carries a write's `number`. |
 | `focused(endpoint)`, `blurred(endpoint, now)` | Holds back the endpoint's updates, and then releases the newest. |
 | `refresh(endpoint, now)` | Writes the value to one endpoint whatever it holds, as for Escape or a reconnection. |
+| `poll(now)` | Returns each queued update that its pace now allows, in the order the endpoints were linked. It does nothing else. |
+| `next_poll()` | When a poll is next due, which may be past, or none if nothing is queued. |
 | `value`, `change` | The value, and the number and origin of the change that set it. |
 | `status`, `last_seen`, `awaited_echoes` | Whether an endpoint is in step, what it showed, and which writes haven't echoed. |
 
@@ -87,10 +89,81 @@ A report that matches several writes answers the oldest. Under `:any_order` it m
 - Without numbers, a real change or a status report that matches an expected or tied write is taken for an echo, and a true echo may then count as an edit. A write whose echo was skipped may stay expected until it times out.
 - If an endpoint both replies with numbers and notifies you of the same writes, pass on just one of the two. Otherwise a notification can count as an edit.
 - If the numbered reply to the newest write fails `is_echo`, `status` says `:out_of_step` until the next write or input there, and `last_seen` has what the device really shows. The value stays, and the next change is written to it whatever its form, or is held if it has focus. So a `:numbered` device that rounds needs its own `is_echo` too.
-- Once a write has timed out, the device's old reading is a change, unless the current change itself began from such a reading. Then it's a repeat, and the device stays `:unconfirmed`, so devices that ignore writes can't keep the value changing. For that to work, don't link a device that sends status reports as `:silent`, and have `to_value` refuse a NaN, which is never a repeat.
+- Once a write has timed out, the device's old reading is a change, unless an update is queued there or the current change itself began from such a reading. In that last case it's a repeat, and the device stays `:unconfirmed`, so devices that ignore writes can't keep the value changing. For that to work, don't link a device that sends status reports as `:silent`, and have `to_value` refuse a NaN, which is never a repeat.
 - If a write crosses with a change made at its endpoint, its echo causes one write that puts that change back.
 - A write that was already on its way can land on what's being typed. If that's typed bad input, `status` still says `:invalid`, until the next edit, change or `refresh`.
 - A lost or reordered message can leave a device out of step, or make its next status report count as an edit. Nothing is resent by itself. `status` says `:unconfirmed` when the newest write has timed out, and `refresh` sends it again.
+
+## Pacing a slow device
+A link's `gap` and `wait` are its *pace*. Both are zero by default, and less counts as zero. After a write, the endpoint's next may go once both of these hold, counting from when that write was returned:
+- The gap has passed.
+- That write has been answered or has timed out, or the wait has passed. An echo or a numbered reply, even a refusal, answers it. A `:silent` endpoint's writes are answered at once.
+
+A write that the pace forbids is *queued*, though the value changes at once. An endpoint has one queued update at most, which carries whatever value is current when it goes. Only then does it get a number, and its timeout start. If the pace allows, a change, or that endpoint's echo, numbered reply or blur, returns it. Otherwise only `poll` does, so **a program with a paced link has to poll.**
+
+This is demo/paced.stet, in which a drag of 70 steps sends an amplifier 8 writes.
+
+```stet
+import acme/bindings { Binding, Link, Write }
+import tasks
+
+type Event = drag(Int) | report(Int)
+
+// This stands in for your program's events, and for the amplifier.
+type Outside { events: List<(MonotonicTime, Event)> }
+
+fn Outside.send(edit self, writes: [Write<Int>]) {
+  for write in writes {
+    Console.print("write {write.form}")
+    @events.push((now() + 52ms, :report(write.form)))
+  }
+}
+
+// Waits for the next event, or returns none if the deadline comes first.
+fn Outside.next_event(edit self, deadline: MonotonicTime?) -> Event? {
+  until = deadline else MonotonicTime.distant_future()
+  if @events.find_min_by(event => event.0) is some(first) and @events[first].0 <= until {
+    (time, event) = @events.remove(first)
+    _ = tasks.sleep(time - now())
+    return event
+  }
+
+  _ = tasks.sleep(until - now())
+  none
+}
+
+fn same(level: Int) -> Int? { level }
+fn now() -> MonotonicTime { Clock.monotonic() }
+
+fn main() {
+  var volume = Binding<Int, Int>.new(20)
+  slider = volume.link(Link { to_form: same, to_value: same, echoes: :silent })
+  amp = volume.link(Link { to_form: same, to_value: same, echoes: :in_order, gap: 260ms, wait: 1s })
+  var outside = Outside { events: List.filled_by(70, n => (now() + n * 25ms, Event.drag(21 + n))) }
+
+  while not outside.events.is_empty() or volume.next_poll() is not none {
+    // Any call can move the next poll, so ask each time around.
+    match outside.next_event(deadline: volume.next_poll()) {
+      some(:drag(level)) => outside.send(volume.edited(slider, level, now()).writes)
+      some(:report(level)) => outside.send(volume.notified(amp, level, now()).writes)
+      none => {}
+    }
+
+    outside.send(volume.poll(now()))
+  }
+}
+```
+
+| To choose | |
+|-|-|
+| `gap` | Use the shortest interval between writes that the device can take, such as its rate limit. If it's `:silent`, or echoes before it has finished, use the time that a write takes it. If it echoes once it's ready for more, zero will do. |
+| `wait` | Make it longer than the device's slowest usual reply, such as 1 second for one that takes 250 ms. If it's shorter, writes can still pile up. If it's much longer, a lost or skipped echo holds up the newest value for that long. A wait beyond `echo_timeout` adds nothing, and nor does any on a `:silent` link. |
+
+- `status` says `:queued`, unless a garbled report makes it `:invalid`.
+- A queued update is dropped by a later change that needs no write there, and by valid input or typed bad input there. If it would only resend a write that timed out, that write's late answer drops it too.
+- Focus turns it into a held update. At the blur it goes or is queued, as the pace allows.
+- While it's queued, the endpoint's old reading is a repeat, even if the write before has timed out.
+- `refresh` ignores the pace and replaces it. The pace then runs from that write.
 
 ## Input that fails to convert
 Bad input that comes by `edited`, or at an endpoint with focus, was *typed*. It stays where it is, and its endpoint is `:invalid`. Any valid report from there that isn't an echo is the edit that corrects it.
@@ -98,34 +171,39 @@ Bad input that comes by `edited`, or at an endpoint with focus, was *typed*. It 
 Any other notification that fails to convert is *garbled*. It shows in `status` and `last_seen`, but the next different notification that isn't garbled, or numbered reply, is judged as if it had never come, and the garbled one then stops making the endpoint `:invalid`. A change, or an update that was held, may write over it. So typing that's reported by `notified` is only protected if its focus is reported too.
 
 ## What's proved
-These hold over any run of calls (proved.stet), if the times that you pass never go backward. The first two leave out the write that `refresh` returns.
+These hold over any run of calls (proved.stet), if the times that you pass never go backward. They cover polls, and links with any pace. The first three leave out the write that `refresh` returns.
 - No change writes to an endpoint twice.
 - Nothing is written to an endpoint between `focused` and `blurred`.
+- No endpoint is written to sooner than its pace allows.
+- While an update is queued, a poll is due no later than its pace allows. With no gap and no wait, none is ever queued.
 - On an `:in_order` or `:any_order` link, a notification that matches a write is never taken for an edit, until that write times out or is answered. It's answered once some report has been taken for its echo, or under `:in_order` for a later write's.
 - Typed input that's refused is never written over, `status` stays `:invalid`, and `last_seen` has that input or a garbled report that came after it. That only ends with newer input there that isn't garbled, a `refresh`, or a change while the endpoint doesn't have focus.
-- No update is forgotten. From the first change after an endpoint is linked, its latest write or input stands for the current value, unless it has focus or that input was typed and refused. A garbled report doesn't count as input.
+- No update is forgotten. From the first change after an endpoint is linked, its latest write or input stands for the current value, unless it has focus, that input was typed and refused, or an update is queued. A garbled report doesn't count as input.
 - A notification is only called an echo if it matches a write that was really returned for that endpoint, and that's the newest or hasn't timed out.
 - While nothing happens but endpoints repeating their last readings, the value changes at most once. A `:silent` endpoint's last reading may be what was written to it.
 
-These hold for each call (bindings.stet).
+These hold for each call (bindings.stet, and `poll_at` in proved.stet).
+- A poll returns a write exactly when `next_poll` is at or before its time, and any next poll is then due later. It returns just the queued updates that may go, and leaves the value, the change and all other endpoints alone. `next_poll` is none exactly when nothing is queued.
+- While an update is queued, `status` says `:queued` unless there's a garbled report, and the endpoint's old reading is an echo or a repeat.
 - An echo leaves the value, the change and all other endpoints alone, and a repeat changes nothing, except that it may end the record of a garbled report.
 - A garbled report shows in `last_seen`, and changes nothing but that record.
 - A notification is only called an echo if it matches the write that the verdict names, or one that's tied to it, and no older one that's still expected. It's only called a repeat if it equals `last_seen`, or what that would be without garbled reports.
-- The awaited reply to a write of the current value causes no write. It gives `:in_step` if it passes `is_echo`, and `:out_of_step` if not. A change is written to an endpoint that's `:out_of_step`, unless it has focus or the change began there.
+- The awaited reply to a write of the current value causes no write. It gives `:in_step` if it passes `is_echo`, and `:out_of_step` if not. A change is written or queued for an endpoint that's `:out_of_step`, unless it has focus or the change began there.
 - The default `is_echo` matches a report of exactly what was written.
 - An edit is accepted exactly when it can be read and every endpoint can show it. Otherwise it causes no writes, and leaves the value and the other endpoints alone. The verdict says which of the two failed. It names the first endpoint that can't show the value, and so does a `set` that fails.
 - Each write carries the current value, converted straight to its endpoint's form. The writes that an edit returns never go to the endpoint that it came from.
 
-The proofs are for values and forms that are Ints, with conversions and echo tests given by arbitrary tables. Those about a single call are also checked for the demo's types, except for `acknowledged` and `refresh`, which it doesn't call. They cover calls that return, and stop at the writes that are returned. They say nothing about whether those arrive, or whether your `is_echo` fits the device.
+The proofs are for values and forms that are Ints, with conversions and echo tests given by arbitrary tables. Those about a single call are also checked for the types in demo/main.stet, except for `acknowledged`, `refresh`, `status`, `poll` and `next_poll`, which it doesn't call. They cover calls that return, and stop at the writes that are returned. They say nothing about whether those arrive, or whether your `is_echo` fits the device.
 
 ## What's only tested
 - That every echo that arrives in time is recognized, even if an earlier one was taken for the wrong write's, and that the right writes are tied.
 - That a repeat is recognized, that a write stops being expected at its timeout, and that the newest is recognized even then. The default of 10 seconds is only tested too.
 - That later reports are judged as if a garbled one had never come, and that the next change replaces it.
 - That an endpoint isn't sent what it already shows, and that a crossed change is put back.
+- That a write isn't queued if the pace allows it, that a queued update is dropped when it should be, and that a link with no pace is otherwise unaffected by all this.
 - The numbers that writes carry, `awaited_echoes`, and the rest of `status` and `last_seen`.
 - That the traffic stops, and that real endpoints end up in step.
 
-tests/model.tests compares one endpoint's verdicts, writes and status with a slow model, after each of a generated list of calls. tests/world.tests runs a slider, a box and up to three devices at once, with delayed, reordered and lost messages. The box may echo, the box and the devices take focus, give bad input and are refreshed, and the third device is linked partway through. tests/any_device.tests runs one device with a generated rounding and `is_echo`, whose echoes are delayed, skipped and reordered while its knob is turned. It also tries every order of echoes for four writes under a tolerance. tests/twins.tests makes the same calls on two bindings, of which only one hears the garbled reports. tests/stuck.tests runs three generated devices that ignore writes.
+tests/model.tests compares one endpoint's verdicts, writes, status and next poll with a slow model, after each of a generated list of calls. tests/world.tests runs a slider, a box and up to three devices at once, with delayed, reordered and lost messages. The box may echo, the box and the devices take focus, give bad input and are refreshed, and the third device is linked partway through. tests/any_device.tests runs one device with a generated rounding and `is_echo`, whose echoes are delayed, skipped and reordered while its knob is turned. It also tries every order of echoes for four writes under a tolerance. tests/twins.tests makes the same calls on two bindings, of which only one hears the garbled reports. tests/stuck.tests runs three generated devices that ignore writes. All of those but any_device.tests run both with a pace and without, and tests/pace.tests has worked examples.
 
 One thing is left to a check at run time. Passing an endpoint from another binding is a mistake that's only caught, by a panic, if this one has too few endpoints. Otherwise the call acts on the endpoint that was linked in the same position.
