@@ -1,9 +1,11 @@
 # Open questions
-None.
+- Should a resend that focus or the pace forbids be remembered? The ticket names neither, so rules 3
+  and 8 stand. For now that endpoint is passed over, with nothing held or queued, and a later resend
+  tries again. Remembering it would have a blur or a poll send it instead.
 
 # Rules that must always hold
 1. One edit causes at most one write to each other endpoint, however late that write is sent. A
-   queued update is its change's one write.
+   queued update is its change's one write. A `refresh` or a resend is asked for, and is extra.
 2. A recognized echo never starts a new change, even when rounding altered it.
 3. Nothing overwrites what I'm typing. Only the program's own `refresh` writes to an endpoint that
    has focus.
@@ -17,6 +19,9 @@ None.
 8. Except by a `refresh`, no endpoint is written to sooner than its pace allows.
 9. While an update is queued a poll is due, and a poll at that time always returns a write.
 10. With no gap and no wait, nothing is ever queued, and the pace changes nothing.
+11. A resend never changes the value, and begins no change.
+12. A resend sends nothing to an endpoint that's in step, is awaiting its echo, or has only been
+    linked.
 
 # Other rules
 - Typed input that fails to convert stays through all editing and through losing focus. It only
@@ -61,3 +66,11 @@ None.
   report first, or if the endpoint has had focus meanwhile.
 - Typed bad input gives way to a change as soon as its update is queued, so the status is then
   `:queued`, though the input is still there.
+- A resend passes over an endpoint whose update is queued, even if the pace now allows that. It's
+  left to the poll.
+- A garbled report doesn't hide a missed write from a resend, though the status is `:invalid`.
+- A resend of a write that only a garbled report caused is such a write too, even after a refusal.
+  So its timeout doesn't make the old reading a change.
+- A resend doesn't use up a change's one write. If a change sent nothing because its form was on its
+  way, and that write and its resends all time out, a blur or an older write's reply still sends
+  the change's own.
