@@ -1,30 +1,6 @@
 // A slider, and a slow device whose writes are paced. Times are in ms from the first edit.
-import bindings { Binding, Echoes, Endpoint, Link, Outcome, Status, Write }
-
-fn level(form: Int) -> Int? {
-  if form >= 0 { form } else { none }
-}
-
-fn unpaced(echoes: Echoes) -> Link<Int, Int> { Link { to_form: level, to_value: level, echoes } }
-
-fn paced(echoes: Echoes = :in_order) -> Link<Int, Int> {
-  Link { ..unpaced(echoes), gap: 100ms, wait: 1s }
-}
-
-// The clock stands still in these tests.
-fn at(ms: Int) -> MonotonicTime { Clock.monotonic() + ms * 1ms }
-
-type Desk { binding: Binding<Int, Int>, slider: Endpoint, device: Endpoint }
-
-// The value was set to 20 a minute ago, and the device has answered that, its write 1.
-fn Desk.new(link: Link<Int, Int>) -> Desk {
-  var binding = Binding<Int, Int>.new(0)
-  slider = binding.link(unpaced(:silent))
-  device = binding.link(link)
-  _ = binding.set(20, at(-60_000))
-  _ = binding.acknowledged(device, 1, 20, at(-60_000))
-  Desk { binding, slider, device }
-}
+import bindings { Binding, Echoes, Link, Outcome, Write }
+import ./desk { Desk, at, paced, unpaced }
 
 // The device has been sent 30 as write 2, and 50 is queued.
 fn queued_desk(link: Link<Int, Int> = paced()) -> Desk {
@@ -33,35 +9,6 @@ fn queued_desk(link: Link<Int, Int> = paced()) -> Desk {
   expect desk.drag(50, 10).is_empty()
   desk
 }
-
-// Returns each write's number and form. They all have to be for the device, and the current change.
-fn Desk.sent(self, writes: [Write<Int>]) -> List<(Int, Int)> {
-  expect writes.all(write => write.to == @device and write.change == @binding.change)
-  writes.map(write => (write.number, write.form))
-}
-
-fn Desk.drag(edit self, form: Int, ms: Int) -> List<(Int, Int)> {
-  @sent(@binding.edited(@slider, form, at(ms)).writes)
-}
-
-fn Desk.echo(edit self, form: Int, ms: Int) -> List<(Int, Int)> {
-  outcome = @hear(form, ms)
-  expect outcome.verdict is :echo(_)
-  @sent(outcome.writes)
-}
-
-fn Desk.reply(edit self, number: Int, form: Int, ms: Int) -> List<(Int, Int)> {
-  @sent(@binding.acknowledged(@device, number, form, at(ms)))
-}
-
-fn Desk.hear(edit self, form: Int, ms: Int) -> Outcome<Int> {
-  @binding.notified(@device, form, at(ms))
-}
-
-fn Desk.poll(edit self, ms: Int) -> List<(Int, Int)> { @sent(@binding.poll(at(ms))) }
-fn Desk.blur(edit self, ms: Int) -> List<(Int, Int)> { @sent(@binding.blurred(@device, at(ms))) }
-fn Desk.status(self, ms: Int) -> Status { @binding.status(@device, at(ms)) }
-fn Desk.due(self) -> Duration? { @binding.next_poll().map(time => time - at(0)) }
 
 test "a queued update waits for the echo and the gap, and then carries the newest change" {
   var desk = queued_desk()

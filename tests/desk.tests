@@ -1,0 +1,62 @@
+// A silent slider and one device, for worked examples. Times are in ms from the first edit.
+import bindings { Binding, Echoes, Endpoint, Link, Outcome, Status, Write }
+
+fn level(form: Int) -> Int? {
+  if form >= 0 { form } else { none }
+}
+
+pub fn unpaced(echoes: Echoes) -> Link<Int, Int> {
+  Link { to_form: level, to_value: level, echoes }
+}
+
+pub fn paced(echoes: Echoes = :in_order) -> Link<Int, Int> {
+  Link { ..unpaced(echoes), gap: 100ms, wait: 1s }
+}
+
+// The clock stands still in these tests.
+pub fn at(ms: Int) -> MonotonicTime { Clock.monotonic() + ms * 1ms }
+
+pub data Desk { binding: Binding<Int, Int>, slider: Endpoint, device: Endpoint }
+
+// The value was set to 20 a minute ago, and the device has answered that, its write 1.
+pub fn Desk.new(link: Link<Int, Int>) -> Desk {
+  var binding = Binding<Int, Int>.new(0)
+  slider = binding.link(unpaced(:silent))
+  device = binding.link(link)
+  _ = binding.set(20, at(-60_000))
+  _ = binding.acknowledged(device, 1, 20, at(-60_000))
+  Desk { binding, slider, device }
+}
+
+// Returns each write's number and form. They all have to be for the device, and the current change.
+pub fn Desk.sent(self, writes: [Write<Int>]) -> List<(Int, Int)> {
+  expect writes.all(write => write.to == @device and write.change == @binding.change)
+  writes.map(write => (write.number, write.form))
+}
+
+pub fn Desk.drag(edit self, form: Int, ms: Int) -> List<(Int, Int)> {
+  @sent(@binding.edited(@slider, form, at(ms)).writes)
+}
+
+pub fn Desk.echo(edit self, form: Int, ms: Int) -> List<(Int, Int)> {
+  outcome = @hear(form, ms)
+  expect outcome.verdict is :echo(_)
+  @sent(outcome.writes)
+}
+
+pub fn Desk.reply(edit self, number: Int, form: Int, ms: Int) -> List<(Int, Int)> {
+  @sent(@binding.acknowledged(@device, number, form, at(ms)))
+}
+
+pub fn Desk.hear(edit self, form: Int, ms: Int) -> Outcome<Int> {
+  @binding.notified(@device, form, at(ms))
+}
+
+pub fn Desk.poll(edit self, ms: Int) -> List<(Int, Int)> { @sent(@binding.poll(at(ms))) }
+
+pub fn Desk.blur(edit self, ms: Int) -> List<(Int, Int)> {
+  @sent(@binding.blurred(@device, at(ms)))
+}
+
+pub fn Desk.status(self, ms: Int) -> Status { @binding.status(@device, at(ms)) }
+pub fn Desk.due(self) -> Duration? { @binding.next_poll().map(time => time - at(0)) }
