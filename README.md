@@ -64,6 +64,7 @@ demo/main.stet is a longer program, with a slider, a text box and a thermostat.
 | `acknowledged(endpoint, number, report, now)` | Reports a reply that carries a write's `number`. |
 | `focused(endpoint)`, `blurred(endpoint, now)` | Holds back the endpoint's updates, and then releases the newest. |
 | `refresh(endpoint, now)` | Writes the value to one endpoint whatever it holds, as for Escape or a reconnection. |
+| `resend(now)` | Writes the value again to each endpoint that has missed it, in the order they were linked. |
 | `poll(now)` | Returns each queued update that its pace now allows, in the order the endpoints were linked. It does nothing else. |
 | `next_poll()` | When a poll is next due, which may be past, or none if nothing is queued. |
 | `value`, `change` | The value, and the number and origin of the change that set it. |
@@ -88,11 +89,25 @@ A report that matches several writes answers the oldest. Under `:any_order` it m
 - An echo that isn't recognized counts as an edit, and two devices whose echoes aren't can keep correcting each other. So make `is_echo` cover the real rounding, and the timeout cover the slowest reply.
 - Without numbers, a real change or a status report that matches an expected or tied write is taken for an echo, and a true echo may then count as an edit. A write whose echo was skipped may stay expected until it times out.
 - If an endpoint both replies with numbers and notifies you of the same writes, pass on just one of the two. Otherwise a notification can count as an edit.
-- If the numbered reply to the newest write fails `is_echo`, `status` says `:out_of_step` until the next write or input there, and `last_seen` has what the device really shows. The value stays, and the next change is written to it whatever its form, or is held if it has focus. So a `:numbered` device that rounds needs its own `is_echo` too.
+- If the numbered reply to the newest write fails `is_echo`, `status` says `:out_of_step` until the next write or input there, and `last_seen` has what the device really shows. The value stays, and the next change is written to it whatever its form, or is held if it has focus. `resend` writes to it too. So a `:numbered` device that rounds needs its own `is_echo` too.
 - Once a write has timed out, the device's old reading is a change, unless an update is queued there or the current change itself began from such a reading. In that last case it's a repeat, and the device stays `:unconfirmed`, so devices that ignore writes can't keep the value changing. For that to work, don't link a device that sends status reports as `:silent`, and have `to_value` refuse a NaN, which is never a repeat.
 - If a write crosses with a change made at its endpoint, its echo causes one write that puts that change back.
 - A write that was already on its way can land on what's being typed. If that's typed bad input, `status` still says `:invalid`, until the next edit, change or `refresh`.
-- A lost or reordered message can leave a device out of step, or make its next status report count as an edit. Nothing is resent by itself. `status` says `:unconfirmed` when the newest write has timed out, and `refresh` sends it again.
+- A lost or reordered message can leave a device out of step, or make its next status report count as an edit. Nothing is resent by itself. `status` says `:unconfirmed` when the newest write has timed out, and [`resend`](#sending-again-what-a-device-missed) sends it again.
+
+## Sending again what a device missed
+An endpoint has *missed* the value if the write that carried it there has timed out unanswered, or was refused by its numbered reply. `status` then says `:unconfirmed` or `:out_of_step`. If your link loses writes, do this every few seconds:
+
+```stet
+send(volume.resend(now()))
+```
+
+Each of those endpoints gets another write of the current value and change, with its next number and a timeout of its own, and is then awaiting its echo. That isn't counted as the change's one write. If it's missed too, a later resend tries again, with no limit. So a device that always refuses the value is sent it by every resend.
+
+- A resend passes over an endpoint that has focus, or whose pace doesn't allow a write yet. Nothing is held or queued for it, so it waits for a later resend.
+- It leaves a queued update to `poll`, and never writes over typed bad input. It does write over a garbled report, if the value was missed.
+- If the device's old reading comes after the timeout and before the resend, that's still a change. After the resend it's a repeat, until that write times out too.
+- A `:silent` endpoint never misses the value, as far as the binding can tell. Use `refresh` for one of those.
 
 ## Pacing a slow device
 A link's `gap` and `wait` are its *pace*. Both are zero by default, and less counts as zero. After a write, the endpoint's next may go once both of these hold, counting from when that write was returned:
@@ -164,11 +179,12 @@ fn main() {
 - Focus turns it into a held update. At the blur it goes or is queued, as the pace allows.
 - While it's queued, the endpoint's old reading is a repeat, even if the write before has timed out.
 - `refresh` ignores the pace and replaces it. The pace then runs from that write.
+- `resend` keeps to the pace, which then runs from its write, but it never queues one.
 
 ## Input that fails to convert
 Bad input that comes by `edited`, or at an endpoint with focus, was *typed*. It stays where it is, and its endpoint is `:invalid`. Any valid report from there that isn't an echo is the edit that corrects it.
 
-Any other notification that fails to convert is *garbled*. It shows in `status` and `last_seen`, but the next different notification that isn't garbled, or numbered reply, is judged as if it had never come, and the garbled one then stops making the endpoint `:invalid`. A change, or an update that was held, may write over it. So typing that's reported by `notified` is only protected if its focus is reported too.
+Any other notification that fails to convert is *garbled*. It shows in `status` and `last_seen`, but the next different notification that isn't garbled, or numbered reply, is judged as if it had never come, and the garbled one then stops making the endpoint `:invalid`. A change, a resend, or an update that was held, may write over it. So typing that's reported by `notified` is only protected if its focus is reported too.
 
 ## What's proved
 These hold over any run of calls (proved.stet), if the times that you pass never go backward. They cover polls, and links with any pace. The first three leave out the write that `refresh` returns.

@@ -344,6 +344,20 @@ pub fn Binding.refresh(edit self, endpoint: Endpoint, now: MonotonicTime) -> Lis
   [@write(endpoint, now, is_refresh: true)]
 }
 
+// Writes the current value again to each endpoint that has missed it, because the write timed out
+// or was refused, in the order they were linked. It doesn't begin a change. It passes over one that
+// has focus or a queued update, or whose pace forbids a write, so call it every few seconds.
+pub fn Binding.resend(edit self, now: MonotonicTime) -> List<Write<Form>> {
+  var writes = List<Write<Form>>()
+  for index in 0..@mirrors.size {
+    if not @mirrors[index].is_due_at_resend(now) { continue }
+    @mirrors[index].send(now)
+    writes.push(@newest_write(Endpoint { index }))
+  }
+
+  writes
+}
+
 // Returns each queued update that may go now, in the order the endpoints were linked. It does
 // nothing else, so it's safe to call at any time.
 pub fn Binding.poll(edit self, now: MonotonicTime) -> List<Write<Form>> {
@@ -546,8 +560,13 @@ fn Binding.write(
   now: MonotonicTime,
   is_refresh: Bool = false,
 ) -> Write<Form> {
-  edit mirror = @mirrors[endpoint.index]
-  mirror.write(now, is_refresh)
+  @mirrors[endpoint.index].write(now, is_refresh)
+  @newest_write(endpoint)
+}
+
+// Returns the write that has just been recorded for an endpoint.
+fn Binding.newest_write(self, endpoint: Endpoint) -> Write<Form> {
+  mirror = @mirrors[endpoint.index]
   Write { to: endpoint, form: mirror.wanted, number: mirror.outbox.sent, change: @change }
 }
 

@@ -29,7 +29,8 @@ pub type Mirror<Form: Equal + Copy + Owned> {
   pub readonly wanted: Form,
   pub readonly content: Content<Form> = :unknown,
   pub readonly has_focus: Bool = false,
-  // Whether it has been sent a write, or has refused the wanted form, since the change began.
+  // Whether it has been sent a write other than a resend, or has refused the wanted form, since the
+  // change began.
   pub readonly is_written: Bool = false,
   // What it was last known to show. Unlike the content, this doesn't count writes on their way.
   pub readonly reading: Form? = none,
@@ -143,7 +144,16 @@ pub fn Mirror.defer(edit self) {
 
 pub fn Mirror.is_queued(self) -> Bool { @is_deferred and not @has_focus }
 
-// Records that the wanted form is being sent.
+// Whether a resend writes to the endpoint. A garbled report makes no difference, or it would decide
+// whether the next old reading is a change.
+pub fn Mirror.is_due_at_resend(self, now: MonotonicTime) -> Bool {
+  (@is_unconfirmed(now) or @content is :refused(_))
+    and not @has_focus
+    and not @is_deferred
+    and @is_ready(now)
+}
+
+// Records that the wanted form is being sent, after which the current change owes no write.
 pub fn Mirror.write(edit self, now: MonotonicTime, is_refresh: Bool) {
   @is_copy = not is_refresh and match @content {
     :showing(form) => form == @wanted
@@ -151,8 +161,14 @@ pub fn Mirror.write(edit self, now: MonotonicTime, is_refresh: Bool) {
     :unknown | :entered(_) | :rejected | :refused(_) => false
   }
 
+  @send(now)
   @is_written = true
   @is_deferred = false
+}
+
+// Records that the wanted form is being sent. By itself this is a resend, which isn't the change's
+// one write, and is a copy if the write that was missed was one.
+pub fn Mirror.send(edit self, now: MonotonicTime) {
   @pace.restart(now)
   @outbox.send(@wanted, now)
   if @outbox.echoes is :silent {
