@@ -1,6 +1,6 @@
 // Sending again what a device missed. Times are in ms from the edit to 80.
-import bindings { Echoes, Link, Outcome, Write }
-import ./desk { Desk, at, unpaced }
+import bindings { Binding, Echoes, Link, Outcome, Write }
+import ./desk { Desk, at, paced, unpaced }
 
 // The slider has been edited to 80, and the device has been sent that as write 2.
 fn edited_desk(link: Link<Int, Int> = unpaced(:in_order)) -> Desk {
@@ -78,4 +78,125 @@ test "the old reading is a change before a resend, and a repeat after one" {
 
   expect resent.resend(10_000) == [(3, 80)]
   expect resent.hear(20, 10_500) == Outcome { verdict: :repeat } and resent.binding.value == 80
+}
+
+// At 10,000 the device has missed write 2, in either way.
+fn missed_desk(gap: Duration = 0s) -> Desk {
+  var desk = edited_desk(Link { ..unpaced(each(:numbered, :in_order, :any_order)), gap })
+  if each(false, true) { expect desk.reply(2, 20, 200).is_empty() }
+  expect desk.status(10_000) is :unconfirmed | :out_of_step
+  desk
+}
+
+test "an endpoint with focus waits for a resend after its blur" {
+  var desk = missed_desk()
+  desk.binding.focused(desk.device)
+  before = desk.binding
+  expect desk.resend(10_000).is_empty() and desk.binding == before
+  expect desk.blur(11_000).is_empty() and desk.resend(11_000) == [(3, 80)]
+}
+
+test "typed bad input isn't written over" {
+  var desk = missed_desk()
+  expect desk.binding.edited(desk.device, -1, at(300)).verdict == :unreadable
+  expect desk.resend(10_000).is_empty() and desk.status(10_000) == :invalid
+}
+
+test "a write that crossed with a change at the device isn't sent again" {
+  var desk = edited_desk()
+  expect desk.hear(70, 100).verdict == :changed and desk.resend(10_000).is_empty()
+}
+
+test "a silent endpoint is never sent anything" {
+  var desk = edited_desk(unpaced(:silent))
+  expect desk.resend(10_000).is_empty()
+}
+
+test "a resend keeps to the pace and restarts it, and queues nothing" {
+  var desk = missed_desk(gap: 15s)
+  expect desk.resend(14_999).is_empty() and desk.due() is none and desk.poll(15_000).is_empty()
+  expect desk.resend(15_000) == [(3, 80)]
+  expect desk.drag(60, 15_100).is_empty() and desk.due() == 30s
+}
+
+test "a refusal ends the wait for a resend, but not the gap" {
+  var desk = edited_desk(paced(:numbered))
+  expect desk.reply(2, 20, 50).is_empty()
+  expect desk.resend(99).is_empty() and desk.resend(100) == [(3, 80)]
+}
+
+test "a queued update is left to the poll" {
+  var desk = missed_desk(gap: 15s)
+  form = each(60, 80)
+  expect desk.drag(form, 11_000).is_empty() and desk.resend(15_000).is_empty()
+  expect desk.poll(15_000) == [(3, form)]
+}
+
+test "a garbled report doesn't hide a missed write, so the old reading is still a repeat" {
+  var desk = missed_desk()
+  expect desk.hear(-1, 300).verdict == :unreadable and desk.status(10_000) == :invalid
+  expect desk.resend(10_000) == [(3, 80)] and desk.status(10_000) == :awaiting_echo
+  expect desk.hear(20, 10_500) == Outcome { verdict: :repeat }
+}
+
+test "a garbled report by itself isn't a missed write" {
+  var desk = Desk.new(unpaced(:in_order))
+  expect desk.hear(-1, 0).verdict == :unreadable and desk.resend(10_000).is_empty()
+}
+
+fn is_rounded(written: Int, report: Int) -> Bool { report == written / 5 * 5 }
+
+test "resending what only a garbled report caused doesn't turn a routine report into a change" {
+  var desk = Desk.new(Link { ..unpaced(:numbered), is_echo: is_rounded })
+  expect desk.hear(72, 0).verdict == :changed and desk.hear(-1, 0).verdict == :unreadable
+  expect desk.drag(72, 0) == [(2, 72)]
+  if each(false, true) {
+    expect desk.reply(2, 72, 200).is_empty() and desk.status(200) == :out_of_step
+  }
+
+  expect desk.resend(10_000) == [(3, 72)] and desk.status(20_000) == :unconfirmed
+  expect desk.hear(72, 20_000) == Outcome { verdict: :repeat }
+}
+
+test "once a resend has timed out, the old reading is a change again" {
+  var desk = missed_desk()
+  expect desk.resend(10_000) == [(3, 80)]
+  expect desk.hear(20, 19_999).verdict == :repeat and desk.hear(20, 20_000).verdict == :changed
+}
+
+test "the late echo of the write that was missed answers its resend" {
+  var desk = edited_desk(unpaced(each(:in_order, :any_order)))
+  expect desk.resend(10_000) == [(3, 80)]
+  expect desk.hear(80, 10_050) == Outcome { verdict: :echo(3) }
+  expect desk.hear(80, 10_100) == Outcome { verdict: :repeat }
+}
+
+test "a resend neither uses up a change's one write nor gives it another" {
+  var desk = edited_desk()
+  var unspent = copy desk
+  expect desk.resend(10_000) == [(3, 80)] and desk.blur(20_000).is_empty()
+
+  // This change sends nothing at first, since its form is on its way.
+  expect unspent.drag(80, 100).is_empty() and unspent.resend(10_000) == [(3, 80)]
+  expect unspent.blur(19_999).is_empty() and unspent.blur(20_000) == [(4, 80)]
+  expect unspent.blur(30_000).is_empty()
+}
+
+test "a device that refuses every write is sent it by every resend" {
+  var desk = edited_desk(unpaced(:numbered))
+  for number in 2..1000 {
+    expect desk.reply(number, 20, number).is_empty() and desk.resend(number) == [(number + 1, 80)]
+  }
+}
+
+fn same_float(level: F64) -> F64? { level }
+
+test "a form that holds a NaN is sent again like any other" {
+  var binding = Binding<F64, F64>.new(0.0)
+  device = binding.link(Link { to_form: same_float, to_value: same_float, echoes: :in_order })
+  _ = binding.set(0.0 / 0.0, at(0))
+  expect binding.resend(at(9999)).is_empty()
+  expect binding.resend(at(10_000)) is [write] and write.form.is_nan()
+  expect binding.notified(device, 0.0 / 0.0, at(10_100)) == Outcome { verdict: :echo(2) }
+  expect binding.resend(at(30_000)).is_empty()
 }
