@@ -26,6 +26,7 @@ type Step =
   | focus
   | blur
   | refresh
+  | resend
   | poll
   | wait
 
@@ -147,6 +148,16 @@ fn Model.catch_up(edit self) {
   if not @is_queued or not @pace_allows(@time) { return }
   is_resend = @latest is :write and @sent[@sent.size - 1].form == to_form(@value)
   @write(is_needed: @needs_value() and (not is_resend or @has_missed_write()))
+}
+
+fn Model.resend(edit self) {
+  last = @sent.last() else return
+  has_missed_value =
+    last.form == to_form(@value) and (@is_unconfirmed() or @latest is :refused_write)
+  if not has_missed_value or @has_focus or @is_queued or not @pace_allows(@time) { return }
+  was_change_written = @is_change_written
+  @write(is_needed: @is_newest_needed)
+  @is_change_written = was_change_written
 }
 
 fn Model.set(edit self, value: Int) {
@@ -290,6 +301,10 @@ fn take_step(edit binding: Binding<Int, Int>, edit model: Model, step: Step) -> 
     :refresh => {
       model.write(is_needed: true)
       binding.refresh(endpoint, now)
+    }
+    :resend => {
+      model.resend()
+      binding.resend(now)
     }
     :poll => {
       if model.is_queued { model.catch_up() }
