@@ -41,7 +41,7 @@ type Stuck {
 }
 
 type Which = Int where 0 <= it <= 2
-type Act = poll | garble | reply | refresh | focus | blur | send_queued | wait
+type Act = poll | garble | reply | refresh | resend | focus | blur | send_queued | wait
 
 fn unchanged(level: Int) -> Int? {
   if level >= 0 { level } else { none }
@@ -89,6 +89,7 @@ test "however devices ignore writes, the value stops changing" (
         _ = binding.acknowledged(endpoint, number, reading, time)
       }
       :refresh => _ = binding.refresh(endpoint, time)
+      :resend => _ = binding.resend(time)
       :focus => {
         with_focus.add(which)
         binding.focused(endpoint)
@@ -102,11 +103,13 @@ test "however devices ignore writes, the value stops changing" (
     }
   }
 
+  keeps_resending = each(false, true)
   for _ in 0..10 {
     for which, endpoint in endpoints {
       time += 5s
       _ = binding.notified(endpoint, devices[which].reading, time)
       _ = binding.poll(time)
+      if keeps_resending { _ = binding.resend(time) }
     }
   }
 

@@ -24,6 +24,7 @@ type Step =
   | focus
   | blur
   | refresh
+  | resend
   | send_queued
   | wait
 
@@ -75,6 +76,7 @@ fn Twins.take_step(edit self, step: Step) {
       expect @noisy.blurred(@device, @time) == @clean.blurred(@device, @time)
     }
     :refresh => expect @noisy.refresh(@device, @time) == @clean.refresh(@device, @time)
+    :resend => expect @noisy.resend(@time) == @clean.resend(@time)
     :send_queued => expect @noisy.poll(@time) == @clean.poll(@time)
     :wait => @time += 1s
   }
@@ -118,7 +120,7 @@ test "after a garbled report, all goes on as if it had never come" (rounds: List
 }
 
 // What may happen while the device stays as it is, and answers nothing.
-type Idling = garble | set_again | wait | poll | send_queued
+type Idling = garble | set_again | wait | poll | send_queued | resend
 
 test "nor do the writes that it causes turn a routine report into a change" (
   rounds: List<[Step; 8]>,
@@ -141,6 +143,10 @@ test "nor do the writes that it causes turn a routine report into a change" (
       :send_queued => {
         _ = twins.noisy.poll(now)
         _ = twins.clean.poll(now)
+      }
+      :resend => {
+        _ = twins.noisy.resend(now)
+        _ = twins.clean.resend(now)
       }
       :poll => {
         if twins.clean.notified(device, reading, now).verdict == :changed { return }

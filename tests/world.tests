@@ -38,6 +38,7 @@ type Step =
   | glitch(Side, Glitch)
   | poll(Side)
   | refresh(Side)
+  | resend
   | apply(Side)
   | deliver(Side)
   | overtake(Side)
@@ -56,7 +57,7 @@ fn Step.side(self) -> Side? {
       | :refresh(side) => side
     :apply(side) | :deliver(side) | :overtake(side) | :lose_write(side) | :lose_report(side) => side
     :drag(_) | :key_in(_) | :focus | :blur | :escape | :deliver_box | :set(_) | :link => none
-    :tick | :wait => none
+    :resend | :tick | :wait => none
   }
 }
 
@@ -138,15 +139,32 @@ fn World.new(echoes: Echoes, box_echoes: Echoes) -> World {
 fn World.send(edit self, writes: [Write<Reading>]) {
   for write in writes {
     expect not @written.has((write.to, write.change.number))
-    if write.to == @box { expect not @is_typing and not @has_typo }
-    for device in @devices {
-      if write.to != device.endpoint { continue }
-      expect not device.has_focus and not device.has_bad_input
-      last = device.last_write else continue
-      expect @time - last.time >= @device_link.gap
-      expect last.is_answered or @time - last.time >= @device_link.wait
-    }
+    @written.add((write.to, write.change.number))
+    @expect_allowed(write)
+    @dispatch(write)
+  }
+}
 
+fn World.expect_allowed(self, write: Write<Reading>) {
+  if write.to == @box { expect not @is_typing and not @has_typo }
+  for device in @devices {
+    if write.to != device.endpoint { continue }
+    expect not device.has_focus and not device.has_bad_input
+    last = device.last_write else continue
+    expect @time - last.time >= @device_link.gap
+    expect last.is_answered or @time - last.time >= @device_link.wait
+  }
+}
+
+// A resend isn't its change's one write, but the other rules hold for it.
+fn World.resend(edit self) {
+  before = @volume
+  writes = @volume.resend(@time)
+  expect (@volume.value, @volume.change) == (before.value, before.change)
+  for write in writes {
+    expect before.status(write.to, @time) is :unconfirmed | :out_of_step | :invalid
+    expect @volume.status(write.to, @time) == :awaiting_echo
+    @expect_allowed(write)
     @dispatch(write)
   }
 }
@@ -156,12 +174,12 @@ fn World.refresh(edit self, endpoint: Endpoint) {
   before = (@volume.value, @volume.change)
   writes = @volume.refresh(endpoint, @time)
   expect writes.map(write => write.to) == [endpoint] and (@volume.value, @volume.change) == before
+  @written.add((endpoint, writes[0].change.number))
   @dispatch(writes[0])
 }
 
 fn World.dispatch(edit self, write: Write<Reading>) {
   expect write.change == @volume.change
-  @written.add((write.to, write.change.number))
   if write.to == @slider { @position = write.form }
   if write.to == @box {
     @text = write.form
@@ -243,6 +261,7 @@ fn World.take_step(edit self, step: Step) {
       device.reports.push_back(Report { percent: device.percent })
     }
     :refresh(side) => @refresh(@devices[Int(side)].endpoint)
+    :resend => @resend()
     :apply(side) => {
       edit device = @devices[Int(side)]
       write = device.inbox.pop_front() else return
@@ -435,6 +454,24 @@ test "nor do echoes that overtake each other" (rounds: List<[Step; 8]>) {
   world.settle()
   expect world.volume.value == world.intended
   world.expect_all_in_step()
+}
+
+test "however many writes and echoes are lost, one resend mends it" (rounds: List<[Step; 8]>) {
+  var world = World.new(each(:numbered, :in_order, :any_order), box_echoes: :silent)
+  for step in busy_steps(rounds) {
+    // After a loss, a knob or a status report may count as an edit, or be taken for an echo.
+    if step is :turn(_, _) | :poll(_) | :overtake(_) { continue }
+
+    // So may an echo that comes after its timeout.
+    if step is :wait { world.settle() }
+    world.take_step(step)
+  }
+
+  world.settle()
+  world.run([:wait, :wait, :resend])
+  expect world.volume.value == world.intended
+  world.expect_all_in_step()
+  expect world.volume.resend(world.time + 1m).is_empty()
 }
 
 test "the rules hold through any fault, and a refresh then mends it" (rounds: List<[Step; 8]>) {
