@@ -187,8 +187,8 @@ Bad input that comes by `edited`, or at an endpoint with focus, was *typed*. It 
 Any other notification that fails to convert is *garbled*. It shows in `status` and `last_seen`, but the next different notification that isn't garbled, or numbered reply, is judged as if it had never come, and the garbled one then stops making the endpoint `:invalid`. A change, a resend, or an update that was held, may write over it. So typing that's reported by `notified` is only protected if its focus is reported too.
 
 ## What's proved
-These hold over any run of calls (proved.stet), if the times that you pass never go backward. They cover polls, and links with any pace. The first three leave out the write that `refresh` returns.
-- No change writes to an endpoint twice.
+These hold over any run of calls (proved.stet), if the times that you pass never go backward. They cover polls, resends, and links with any pace. The first three leave out the write that `refresh` returns.
+- No change writes to an endpoint twice, not counting resends.
 - Nothing is written to an endpoint between `focused` and `blurred`.
 - No endpoint is written to sooner than its pace allows.
 - While an update is queued, a poll is due no later than its pace allows. With no gap and no wait, none is ever queued.
@@ -196,9 +196,11 @@ These hold over any run of calls (proved.stet), if the times that you pass never
 - Typed input that's refused is never written over, `status` stays `:invalid`, and `last_seen` has that input or a garbled report that came after it. That only ends with newer input there that isn't garbled, a `refresh`, or a change while the endpoint doesn't have focus.
 - No update is forgotten. From the first change after an endpoint is linked, its latest write or input stands for the current value, unless it has focus, that input was typed and refused, or an update is queued. A garbled report doesn't count as input.
 - A notification is only called an echo if it matches a write that was really returned for that endpoint, and that's the newest or hasn't timed out.
-- While nothing happens but endpoints repeating their last readings, the value changes at most once. A `:silent` endpoint's last reading may be what was written to it.
+- While nothing happens but resends and endpoints repeating their last readings, the value changes at most once. A `:silent` endpoint's last reading may be what was written to it.
 
-These hold for each call (bindings.stet, and `poll_at` in proved.stet).
+These hold for each call (bindings.stet, and `poll_at` and `resend_at` in proved.stet).
+- A resend leaves the value, the change and the endpoints that it doesn't write to alone. It writes to each at most once, in the order they were linked, and doesn't use up the change's one write.
+- A resend only writes to an endpoint that's `:unconfirmed` or `:out_of_step`, or `:invalid` with a garbled report. It writes to all of the first two kinds, unless they have focus or the pace holds them up.
 - A poll returns a write exactly when `next_poll` is at or before its time, and any next poll is then due later. It returns just the queued updates that may go, and leaves the value, the change and all other endpoints alone. `next_poll` is none exactly when nothing is queued.
 - While an update is queued, `status` says `:queued` unless there's a garbled report, and the endpoint's old reading is an echo or a repeat.
 - An echo leaves the value, the change and all other endpoints alone, and a repeat changes nothing, except that it may end the record of a garbled report.
@@ -209,7 +211,7 @@ These hold for each call (bindings.stet, and `poll_at` in proved.stet).
 - An edit is accepted exactly when it can be read and every endpoint can show it. Otherwise it causes no writes, and leaves the value and the other endpoints alone. The verdict says which of the two failed. It names the first endpoint that can't show the value, and so does a `set` that fails.
 - Each write carries the current value, converted straight to its endpoint's form. The writes that an edit returns never go to the endpoint that it came from.
 
-The proofs are for values and forms that are Ints, with conversions and echo tests given by arbitrary tables. Those about a single call are also checked for the types in demo/main.stet, except for `acknowledged`, `refresh`, `status`, `poll` and `next_poll`, which it doesn't call. They cover calls that return, and stop at the writes that are returned. They say nothing about whether those arrive, or whether your `is_echo` fits the device.
+The proofs are for values and forms that are Ints, with conversions and echo tests given by arbitrary tables. Those about a single call are also checked for the types in demo/main.stet, except for `acknowledged`, `refresh`, `resend`, `status`, `poll` and `next_poll`, which it doesn't call. They cover calls that return, and stop at the writes that are returned. They say nothing about whether those arrive, or whether your `is_echo` fits the device.
 
 ## What's only tested
 - That every echo that arrives in time is recognized, even if an earlier one was taken for the wrong write's, and that the right writes are tied.
@@ -217,9 +219,10 @@ The proofs are for values and forms that are Ints, with conversions and echo tes
 - That later reports are judged as if a garbled one had never come, and that the next change replaces it.
 - That an endpoint isn't sent what it already shows, and that a crossed change is put back.
 - That a write isn't queued if the pace allows it, that a queued update is dropped when it should be, and that a link with no pace is otherwise unaffected by all this.
+- That `:unconfirmed` begins just at the timeout, and that the pace holds up a resend no longer than it should. That a resend after a garbled report goes just when the value was missed, and that the endpoint is then `:awaiting_echo`.
 - The numbers that writes carry, `awaited_echoes`, and the rest of `status` and `last_seen`.
-- That the traffic stops, and that real endpoints end up in step.
+- That the traffic stops, and that real endpoints end up in step, with one resend if writes or echoes were lost.
 
-tests/model.tests compares one endpoint's verdicts, writes, status and next poll with a slow model, after each of a generated list of calls. tests/world.tests runs a slider, a box and up to three devices at once, with delayed, reordered and lost messages. The box may echo, the box and the devices take focus, give bad input and are refreshed, and the third device is linked partway through. tests/any_device.tests runs one device with a generated rounding and `is_echo`, whose echoes are delayed, skipped and reordered while its knob is turned. It also tries every order of echoes for four writes under a tolerance. tests/twins.tests makes the same calls on two bindings, of which only one hears the garbled reports. tests/stuck.tests runs three generated devices that ignore writes. All of those but any_device.tests run both with a pace and without, and tests/pace.tests has worked examples.
+tests/model.tests compares one endpoint's verdicts, writes, status and next poll with a slow model, after each of a generated list of calls. tests/world.tests runs a slider, a box and up to three devices at once, with delayed, reordered and lost messages. The box may echo, the box and the devices take focus, give bad input and are refreshed, and the third device is linked partway through. tests/any_device.tests runs one device with a generated rounding and `is_echo`, whose echoes are delayed, skipped and reordered while its knob is turned. It also tries every order of echoes for four writes under a tolerance. tests/twins.tests makes the same calls on two bindings, of which only one hears the garbled reports. tests/stuck.tests runs three generated devices that ignore writes. All of those but any_device.tests run both with a pace and without, and make resends. tests/pace.tests and tests/resend.tests have worked examples.
 
 One thing is left to a check at run time. Passing an endpoint from another binding is a mistake that's only caught, by a panic, if this one has too few endpoints. Otherwise the call acts on the endpoint that was linked in the same position.

@@ -348,8 +348,33 @@ pub fn Binding.refresh(edit self, endpoint: Endpoint, now: MonotonicTime) -> Lis
 // or was refused, in the order they were linked. It doesn't begin a change. It passes over one that
 // has focus or a queued update, or whose pace forbids a write, so call it every few seconds.
 pub fn Binding.resend(edit self, now: MonotonicTime) -> List<Write<Form>> {
+  claim identical(self, Binding { ..old self, mirrors: @mirrors })
+  claim @may_resend(old self, result) and @tracks(old self, result, now, echo: none)
+  claim @keeps_pace(old self, result, now, echo: none, is_refresh: false)
+  claim every write in result { (old @mirrors)[write.to.index].is_due_at_resend(now) }
+  claim every index, before in old @mirrors {
+    @mirrors[index].is_written == before.is_written
+      and if before.is_due_at_resend(now) {
+        @is_written_by(old self, Endpoint { index }, result)
+      } else {
+        identical(@mirrors[index], before)
+      }
+  }
+
   var writes = List<Write<Form>>()
   for index in 0..@mirrors.size {
+    invariant every write in writes { write.to.index < index }
+    invariant identical(self, Binding { ..old self, mirrors: @mirrors })
+    invariant every later in index..@mirrors.size {
+      identical(@mirrors[later], (old @mirrors)[later])
+    }
+
+    invariant every write in writes {
+      @awaits(write, now)
+        and identical(@recorded_form(write.to), some(write.form))
+        and @is_last_written(write.to)
+    }
+
     if not @mirrors[index].is_due_at_resend(now) { continue }
     @mirrors[index].send(now)
     writes.push(@newest_write(Endpoint { index }))
@@ -601,6 +626,24 @@ pub spec fn Binding.may_send(self, before: Binding<Value, Form>, writes: [Write<
         and not @has_focus(write.to)
         and not before.is_spent(write.to, write.change.number)
         and @is_spent(write.to, write.change.number)
+    }
+}
+
+// The same for a resend, whose writes aren't counted as their change's.
+internal spec fn Binding.may_resend(
+  self,
+  before: Binding<Value, Form>,
+  writes: [Write<Form>],
+) -> Bool {
+  (every i in 0..writes.size {
+    every j in 0..i { writes[j].to.index < writes[i].to.index }
+  })
+    and every write in writes {
+      write.to.index < @mirrors.size
+        and write.change == @change
+        and @links[write.to.index].gives(@value, write.form)
+        and not @has_focus(write.to)
+        and @is_spent(write.to, @change.number) == before.is_spent(write.to, @change.number)
     }
 }
 

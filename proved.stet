@@ -12,6 +12,7 @@ pub type Call =
   | focused(Endpoint)
   | blurred(Endpoint)
   | refresh(Endpoint)
+  | resend
   | poll
 
 pub data Event { call: Call, time: MonotonicTime }
@@ -20,7 +21,7 @@ pub data Event { call: Call, time: MonotonicTime }
 data Response { writes: List<Write<Int>> = [], verdict: Verdict? = none }
 
 // Whatever happens, in whatever order, no change writes to an endpoint twice. The program asks for
-// a refresh by name, so neither this rule nor the next counts its write.
+// a refresh or a resend by name, so their writes aren't counted.
 pub fn run(edit binding: Binding<Int, Int>, events: [Event]) -> List<Write<Int>> {
   claim every i in 0..result.size {
     every j in 0..i {
@@ -33,13 +34,13 @@ pub fn run(edit binding: Binding<Int, Int>, events: [Event]) -> List<Write<Int>>
     invariant every write in writes { binding.is_spent(write.to, write.change.number) }
 
     response = handle(edit binding, event)
-    if event.call is not :refresh(_) { writes.append(response.writes) }
+    if event.call is not :refresh(_) | :resend { writes.append(response.writes) }
   }
 
   writes
 }
 
-// From when an endpoint is focused until it's blurred, nothing is written to it.
+// From when an endpoint is focused until it's blurred, nothing but a refresh writes to it.
 pub fn run_while_typing(
   edit binding: Binding<Int, Int>,
   box: Endpoint,
@@ -276,16 +277,23 @@ spec fn only_remembers(
   }
 }
 
+pub type Idling = old_reading(Endpoint) | resend
+
 // However often and however late endpoints repeat their old readings, the value changes at most
-// once.
-pub fn run_on_old_readings(edit binding: Binding<Int, Int>, polls: [(Endpoint, MonotonicTime)]) {
+// once, whatever is resent in between.
+pub fn run_on_old_readings(edit binding: Binding<Int, Int>, steps: [(Idling, MonotonicTime)]) {
   claim binding.change.number <= old binding.change.number + 1
 
-  for (endpoint, now) in polls {
+  for (step, now) in steps {
     invariant binding.change.number == old binding.change.number
       or (binding.change.number == old binding.change.number + 1 and binding.has_fallen_back())
 
-    if binding.reading(endpoint) is some(reading) { _ = binding.notified(endpoint, reading, now) }
+    match step {
+      :old_reading(endpoint) => if binding.reading(endpoint) is some(reading) {
+        _ = binding.notified(endpoint, reading, now)
+      }
+      :resend => _ = binding.resend(now)
+    }
   }
 }
 
@@ -377,11 +385,33 @@ pub fn poll_at(edit binding: Binding<Int, Int>, now: MonotonicTime) -> List<Writ
   binding.poll(now)
 }
 
+// A resend goes by what `status` says, so that the program doesn't have to.
+pub fn resend_at(edit binding: Binding<Int, Int>, now: MonotonicTime) -> List<Write<Int>> {
+  // Nothing that's in step, awaiting its echo, only linked, held or queued is disturbed.
+  claim every write in result {
+    (old binding).status(write.to, now) is :unconfirmed | :out_of_step
+      or ((old binding).status(write.to, now) is :invalid
+        and (old binding).garbled_report(write.to) is not none)
+  }
+
+  // No device is left at the wrong level, unless focus or its pace forbids a write.
+  claim every endpoint: Endpoint {
+    if (old binding).mirror_of(endpoint) is some(mirror)
+        and (old binding).status(endpoint, now) is :unconfirmed | :out_of_step
+        and not mirror.has_focus
+        and mirror.is_ready(now) {
+      any write in result { write.to == endpoint }
+    }
+  }
+
+  binding.resend(now)
+}
+
 // Returns the endpoint that a call reports input or a reply from.
 fn Call.reporter(self) -> Endpoint? {
   match self {
     :edited(endpoint, _) | :notified(endpoint, _) | :acknowledged(endpoint, _, _) => endpoint
-    :link(_) | :set(_) | :focused(_) | :blurred(_) | :refresh(_) | :poll => none
+    :link(_) | :set(_) | :focused(_) | :blurred(_) | :refresh(_) | :resend | :poll => none
   }
 }
 
@@ -402,7 +432,8 @@ fn is_input_from(endpoint: Endpoint, call: Call, response: Response, has_focus: 
 // Makes one call. Its claims are the steps from which the rules above follow.
 fn handle(edit binding: Binding<Int, Int>, event: Event) -> Response {
   // A change gets one chance to write to each endpoint.
-  claim event.call is :refresh(_) or binding.may_send(old binding, result.writes)
+  claim event.call is :refresh(_) | :resend or binding.may_send(old binding, result.writes)
+  claim if event.call is :resend { binding.may_resend(old binding, result.writes) }
   claim every endpoint: Endpoint, change: Int {
     if (old binding).is_spent(endpoint, change) { binding.is_spent(endpoint, change) }
   }
@@ -513,6 +544,7 @@ fn handle(edit binding: Binding<Int, Int>, event: Event) -> Response {
     }
     :blurred(endpoint) => Response { writes: binding.blurred(endpoint, now) }
     :refresh(endpoint) => Response { writes: binding.refresh(endpoint, now) }
+    :resend => Response { writes: binding.resend(now) }
     :poll => Response { writes: binding.poll(now) }
   }
 }
