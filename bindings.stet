@@ -369,11 +369,9 @@ pub fn Binding.resend(edit self, now: MonotonicTime) -> List<Write<Form>> {
       identical(@mirrors[later], (old @mirrors)[later])
     }
 
-    invariant every write in writes {
-      @awaits(write, now)
-        and identical(@recorded_form(write.to), some(write.form))
-        and @is_last_written(write.to)
-    }
+    invariant every write in writes { @awaits(write, now) }
+    invariant every write in writes { identical(@recorded_form(write.to), some(write.form)) }
+    invariant every write in writes { @mirrors[write.to.index].is_last_written() }
 
     if not @mirrors[index].is_due_at_resend(now) { continue }
     @mirrors[index].send(now)
