@@ -72,3 +72,64 @@ README.md or NOTES.md allows each of these. I saw each of them, and they could h
    and is sent 22 while at 20, so it says nothing, and each resend after a timeout writes 22 again.
    A write is then nearly always expected. Turn its knob to 25 and back to 20, and the 20 is taken
    for an echo, so the device is sent 25.
+
+# Second review of 2027-01-07, at 15920a6
+I looked at devices that do only what their link allows, and at the limits that README.md and
+NOTES.md name. From another project I made 30 million short random runs against one simulated device,
+on each link that echoes, with and without a pace. Each mixed up to four of skipped or overtaking
+echoes, lost writes, status reports, knob turns, focus, garbled and typed input, refreshes, resends
+and timeouts. I also tried times that go backward, and released a program whose forms are records of
+floats. 30 s of edits at 1,000 a second took under 10 ms with `:in_order`, and up to 16 s with
+`:any_order` when every other echo was skipped.
+
+The setup is as above, and the numbering goes on from there. I didn't try bugs 1 to 3 again.
+
+## Bugs
+**4. After a drag that overshoots, a routine report can undo a later edit, and a knob turn is
+ignored.** The device is `:any_order`, and echoes exactly. Edit the slider to 50 at 0, to 80 at 50 and
+back to 50 at 100. The device takes all three writes and skips the first echo, as its link allows. So
+it reports "80" at 250 and "50" at 300, after which `last_seen` is "80". Each case goes on from there.
+- Edit to 70 at 60,000. The device reports "50" at 60,050, and echoes "70" at 60,200.
+  - Right: a repeat, and all end at 70. README.md says that a repeat of the last report isn't an edit,
+    and the newest write hasn't timed out. Its warning is about lost or reordered messages, and there
+    are none. It is a repeat under `:in_order`, or if the first echo isn't skipped.
+  - Seen: `:changed`. The slider is sent 50, and the echo of 70 has the device put back to 50.
+  - Resending every 3 s doesn't prevent it, with the edit at 10,000 and the report at 10,150.
+- With a gap of 100 ms, and the first three edits that far apart, edit to 60 at 60,000 and to 70 at
+  60,010, which is queued. The device reports "50" at 60,050.
+  - Right: a repeat, since README.md says that the old reading is one while an update is queued.
+  - Seen: `:changed`, and 70 is never sent.
+- The knob is turned to 80 at 3,000.
+  - Right: a change, as under `:in_order`. The last report was "50", and the write of 80 has echoed.
+  - Seen: `:repeat`. The value stays 50, and a resend at 12,000 puts the device back to 50.
+
+## Gaps for the owner to decide
+I saw each of these. Unless it says otherwise, the device is `:in_order`.
+
+6. **Any status report that isn't exactly the last one undoes a drag.** Edit to 80 at 0. Each of these
+   at 50 is a change, and the answer to the write of 80 then has the device put back.
+   - "21", from a device whose `is_echo` allows a difference of 1.
+   - "020", from a `:numbered` device whose reply said "20". It converts to the same value.
+   - "55", from a device that has only been linked, and has been at 55 all along.
+7. **Under `:any_order`, status reports can undo a drag with nothing lost or reordered.** Edit to 80 at
+   0, to 20 at 50 and to 60 at 210. The device reports its status, "20", at 60, echoes "80" at 200,
+   reports that again at 220, and echoes "20" at 250 and "60" at 400. The value ends at 20, and the
+   device is sent 20. Under `:in_order` all end at 60.
+8. **One garbled report while a device has focus does lasting harm,** since it counts as typed. The
+   device gets focus, reports "x" and loses focus.
+   - A minute later, edit to 80. A routine "20" before the echo is a change, and undoes the edit. The
+     same happens to a queued update, even if the device has echoed a write since the "x".
+   - If a write of 80 was lost just before the "x", a resend at 10,000 returns nothing.
+9. **A report that fails to convert is an echo if `is_echo` matches it.** The device reports "-1" for
+   an error, which `to_value` refuses, and `is_echo` allows a difference of 1. Edit to 0, and lose the
+   write. The "-1" makes it `:in_step`, a resend returns nothing, and its next "20" is a change.
+   README.md says that such a report is garbled, and doesn't warn that `is_echo` is asked first.
+10. **The same typo twice can be written over.** "4x" comes by `notified` with focus. After the blur,
+    an edit to 80 is written there, and its echo is skipped. "4x" is typed again with focus, which is
+    a repeat, and a resend after the blur and the timeout writes over it. By `edited` it stays.
+11. **A NaN anywhere in a form hides a refusal.** With the default `is_echo`, a `:numbered` device is
+    sent the record (80, NaN) and replies (20, NaN). It's `:in_step`, and a resend returns nothing.
+
+These limits, which the owner has already accepted, act as described: a knob turned to a skipped
+echo's value, a write that lands on a typo, a `:silent` device's status reports, typing without focus,
+and an endpoint from another binding.
