@@ -1,8 +1,3 @@
-# Open questions
-- Should a resend that focus or the pace forbids be remembered? The ticket names neither, so rules 3
-  and 8 stand. For now that endpoint is passed over, with nothing held or queued, and a later resend
-  tries again. Remembering it would have a blur or a poll send it instead.
-
 # Rules that must always hold
 1. One edit causes at most one write to each other endpoint, however late that write is sent. A
    queued update is its change's one write. A `refresh` or a resend is asked for, and is extra.
@@ -66,6 +61,8 @@
   report first, or if the endpoint has had focus meanwhile.
 - Typed bad input gives way to a change as soon as its update is queued, so the status is then
   `:queued`, though the input is still there.
+- A resend that focus or the pace forbids isn't remembered. Nothing is held or queued for it, so no
+  blur or poll sends it, and it's left to a later resend.
 - A resend passes over an endpoint whose update is queued, even if the pace now allows that. It's
   left to the poll.
 - A garbled report doesn't hide a missed write from a resend, though the status is `:invalid`.
