@@ -54,6 +54,13 @@ pub fn Desk.hear(edit self, form: Int, ms: Int) -> Outcome<Int> {
 
 pub fn Desk.poll(edit self, ms: Int) -> List<(Int, Int)> { @sent(@binding.poll(at(ms))) }
 
+pub fn Desk.resend(edit self, ms: Int) -> List<(Int, Int)> {
+  before = (@binding.value, @binding.change)
+  writes = @binding.resend(at(ms))
+  expect (@binding.value, @binding.change) == before
+  @sent(writes)
+}
+
 pub fn Desk.blur(edit self, ms: Int) -> List<(Int, Int)> {
   @sent(@binding.blurred(@device, at(ms)))
 }

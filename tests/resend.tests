@@ -9,13 +9,6 @@ fn edited_desk(link: Link<Int, Int> = unpaced(:in_order)) -> Desk {
   desk
 }
 
-fn Desk.resend(edit self, ms: Int) -> List<(Int, Int)> {
-  before = (@binding.value, @binding.change)
-  writes = @binding.resend(at(ms))
-  expect (@binding.value, @binding.change) == before
-  @sent(writes)
-}
-
 test "a write that timed out is sent again, and its echo is recognized" {
   var desk = edited_desk()
   change = desk.binding.change
