@@ -67,3 +67,11 @@ pub fn Desk.blur(edit self, ms: Int) -> List<(Int, Int)> {
 
 pub fn Desk.status(self, ms: Int) -> Status { @binding.status(@device, at(ms)) }
 pub fn Desk.due(self) -> Duration? { @binding.next_poll().map(time => time - at(0)) }
+pub fn Desk.last_seen(self) -> Int? { @binding.last_seen(@device) }
+
+pub fn Desk.expect_all_in_step(self, value: Int, ms: Int) {
+  expect @binding.value == value
+  for endpoint in [@slider, @device] {
+    expect @binding.status(endpoint, at(ms)) == :in_step and @binding.last_seen(endpoint) == value
+  }
+}

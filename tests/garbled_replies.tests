@@ -1,0 +1,62 @@
+// A numbered reply is garbled if it fails to convert, and fails the echo test for its write.
+import bindings { Link, Outcome }
+import ./desk { Desk, at, paced, unpaced }
+
+// Neither of these replies can be read.
+const err = -1
+const ok = -2
+
+test "an unreadable reply answers nothing, and the next routine report is a repeat" {
+  var desk = Desk.new(unpaced(:numbered))
+  expect desk.drag(80, 0) == [(2, 80)] and desk.reply(2, err, 200).is_empty()
+  expect desk.status(200) == :invalid and desk.last_seen() == err
+  expect desk.binding.awaited_echoes(desk.device, at(200)) == [2]
+  expect desk.hear(20, 1000) == Outcome { verdict: :repeat }
+  expect desk.binding.value == 80 and desk.status(1000) == :awaiting_echo
+  expect desk.resend(9999).is_empty() and desk.resend(10_000) == [(3, 80)]
+}
+
+test "two devices whose replies are unreadable only take the value back once" {
+  Desk { binding: start, device: a, .. } = Desk.new(unpaced(:numbered))
+  var binding = start
+  b = binding.link(unpaced(:numbered))
+  _ = binding.refresh(b, at(-60_000))
+  _ = binding.acknowledged(b, 1, 20, at(-60_000))
+
+  expect binding.notified(b, 30, at(0)).verdict == :changed
+  expect binding.acknowledged(a, 2, err, at(100)).is_empty()
+  expect binding.notified(a, 20, at(1000)).verdict == :repeat
+  expect binding.notified(b, 30, at(2000)).verdict == :repeat
+  expect binding.notified(a, 20, at(11_000)).verdict == :changed
+  expect binding.acknowledged(b, 2, err, at(11_100)).is_empty()
+  for (device, level, ms) in [(b, 30, 12_000), (a, 20, 13_000), (b, 30, 30_000), (a, 20, 31_000)] {
+    expect binding.notified(device, level, at(ms)) == Outcome { verdict: :repeat }
+  }
+
+  expect binding.value == 20 and binding.status(b, at(31_000)) == :unconfirmed
+}
+
+test "it's garbled even with focus, so it doesn't keep out a held update" {
+  var desk = Desk.new(unpaced(each(:numbered, :in_order, :any_order)))
+  _ = desk.drag(80, 0)
+  desk.binding.focused(desk.device)
+  expect desk.reply(2, err, 200).is_empty() and desk.status(200) == :invalid
+  expect desk.drag(60, 300).is_empty() and desk.blur(400) == [(3, 60)]
+}
+
+test "it doesn't release a queued update" {
+  var desk = Desk.new(paced(:numbered))
+  expect desk.drag(30, 0) == [(2, 30)] and desk.drag(50, 10).is_empty()
+  expect desk.reply(2, err, each(200, 2000)).is_empty() and desk.due() == 1s
+}
+
+fn is_ok_or_same(written: Int, report: Int) -> Bool { report == ok or report == written }
+
+test "a reply that passes the echo test answers its write, however late and however often" {
+  var desk = Desk.new(Link { ..unpaced(:numbered), is_echo: is_ok_or_same })
+  _ = desk.drag(80, 0)
+  for (number, ms) in [(2, 200), (2, 300), (1, 60_000)] {
+    expect desk.reply(number, ok, ms).is_empty()
+    expect desk.status(ms) == :in_step and desk.last_seen() == ok
+  }
+}
