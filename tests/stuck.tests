@@ -104,8 +104,13 @@ test "however devices ignore writes, the value stops changing" (
   }
 
   keeps_resending = each(false, true)
+  replies_are_garbled = each(false, true)
   for _ in 0..10 {
     for which, endpoint in endpoints {
+      if binding.awaited_echoes(endpoint, time).last() is some(number) and replies_are_garbled {
+        _ = binding.acknowledged(endpoint, number, -99, time)
+      }
+
       time += 5s
       _ = binding.notified(endpoint, devices[which].reading, time)
       _ = binding.poll(time)

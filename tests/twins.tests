@@ -1,4 +1,5 @@
-// Makes the same calls on two bindings, except that only one of them hears the garbled reports.
+// Makes the same calls on two bindings, except that only one of them hears the garbled reports,
+// whether they're notifications or numbered replies.
 import bindings { Binding, Echoes, Endpoint, Link }
 
 type Value = Int where 0 <= it <= 7
@@ -60,12 +61,7 @@ fn Twins.take_step(edit self, step: Step) {
       @garbled = none
     }
     :notify(form) => @notify(form)
-    :reply(writes_ago, form) => {
-      number = (@clean.awaited_echoes(@device, @time).last() else 1) - writes_ago
-      writes = @clean.acknowledged(@device, number, form, @time) catch _ { return }
-      expect @noisy.acknowledged(@device, number, form, @time) == writes
-      @garbled = none
-    }
+    :reply(writes_ago, form) => @reply(writes_ago, form)
     :focus => {
       @has_focus = true
       @noisy.focused(@device)
@@ -79,6 +75,19 @@ fn Twins.take_step(edit self, step: Step) {
     :resend => expect @noisy.resend(@time) == @clean.resend(@time)
     :send_queued => expect @noisy.poll(@time) == @clean.poll(@time)
     :wait => @time += 1s
+  }
+}
+
+fn Twins.reply(edit self, writes_ago: Int, form: Int) {
+  number = (@clean.awaited_echoes(@device, @time).last() else 1) - writes_ago
+  writes = @noisy.acknowledged(@device, number, form, @time) catch _ { return }
+  if form >= 4 {
+    expect writes.is_empty()
+    expect @noisy.status(@device, @time) == :invalid and @noisy.last_seen(@device) == form
+    @garbled = form
+  } else {
+    expect @clean.acknowledged(@device, number, form, @time) == writes
+    @garbled = none
   }
 }
 
@@ -106,6 +115,8 @@ fn Twins.run(echoes: Echoes, rounds: [[Step; 8]]) -> Twins {
     twins.take_step(step)
     expect twins.noisy.value == twins.clean.value
     expect twins.noisy.next_poll() == twins.clean.next_poll()
+    expect twins.noisy.awaited_echoes(device, twins.time)
+      == twins.clean.awaited_echoes(device, twins.time)
     if twins.garbled is none {
       expect twins.noisy.status(device, twins.time) == twins.clean.status(device, twins.time)
       expect twins.noisy.last_seen(device) == twins.clean.last_seen(device)
@@ -119,8 +130,8 @@ test "after a garbled report, all goes on as if it had never come" (rounds: List
   _ = Twins.run(each(Echoes.all), rounds)
 }
 
-// What may happen while the device stays as it is, and answers nothing.
-type Idling = garble | set_again | wait | poll | send_queued | resend
+// What may happen while the device stays as it is, and gives no answer that can be read.
+type Idling = garble | garble_reply | set_again | wait | poll | send_queued | resend
 
 test "nor do the writes that it causes turn a routine report into a change" (
   rounds: List<[Step; 8]>,
@@ -134,6 +145,7 @@ test "nor do the writes that it causes turn a routine report into a change" (
     now = twins.time
     match step {
       :garble => _ = twins.noisy.notified(device, 5, now)
+      :garble_reply => twins.reply(0, 5)
       :set_again => {
         value = twins.clean.value
         _ = twins.noisy.set(value, now)
