@@ -7,7 +7,8 @@
 4. Bad input that I typed stays where I typed it, and changes nothing else.
 5. No update is forgotten. Every endpoint is given the current value, unless it has focus, holds
    bad input that was typed, or has an update queued.
-6. A garbled report never turns a later echo or routine report into a change.
+6. A garbled report, whether a notification or a numbered reply, never turns a later echo or routine
+   report into a change.
 7. Devices that ignore writes can't keep the value changing forever. That leaves out a `:silent`
    endpoint that sends status reports, and a reading that holds a NaN, since neither can be told
    from a real change.
@@ -36,14 +37,14 @@
 - An echo that matches no unanswered write, and only counts by a tie, leaves `last_seen` at the last
   report that wasn't garbled.
 - Valid input isn't reformatted where it was typed, until a later change, a crossing or a `refresh`.
-- A numbered reply is tested by `is_echo` on any link, if it's the first for the newest write and
-  no input has come since. A refusal causes no write, even if a later change had the same form.
-  It does answer the write, so it may release a queued update of another form.
+- A numbered reply that converts can be a refusal on any link, if it's the first answer to the
+  newest write and no input has come since. A refusal causes no write, even if a later change had
+  the same form. It does answer the write, so it may release a queued update of another form.
 - A garbled report may be what the endpoint really shows, so the next change is written there
   even with the same form, unless it has focus by then or a write is still on its way. Any write
   ends that `:invalid`.
-- The same garbled report again is a repeat, unless the endpoint now has focus, when it was typed,
-  or a write has since timed out.
+- A notification of the same garbled report is a repeat, unless the endpoint now has focus, when it
+  was typed, or a write has since timed out. A garbled reply is recorded anew each time.
 - Every valid `edited` and `set` is a new change, even if the value is the same.
 - Once the newest write has timed out, a repeat of the endpoint's old reading is a change, since it
   shows that the write didn't take. That leaves out a write that only a garbled report caused.

@@ -89,7 +89,7 @@ A report that matches several writes answers the oldest. Under `:any_order` it m
 - An echo that isn't recognized counts as an edit, and two devices whose echoes aren't can keep correcting each other. So make `is_echo` cover the real rounding, and the timeout cover the slowest reply.
 - Without numbers, a real change or a status report that matches an expected or tied write is taken for an echo, and a true echo may then count as an edit. A write whose echo was skipped may stay expected until it times out.
 - If an endpoint both replies with numbers and notifies you of the same writes, pass on just one of the two. Otherwise a notification can count as an edit.
-- If the numbered reply to the newest write fails `is_echo`, `status` says `:out_of_step` until the next write or input there, and `last_seen` has what the device really shows. The value stays, and the next change is written to it whatever its form, or is held if it has focus. `resend` writes to it too. So a `:numbered` device that rounds needs its own `is_echo` too.
+- If the numbered reply to the newest write converts but fails `is_echo`, that's a *refusal*. `status` says `:out_of_step` until the next write or input there, and `last_seen` has what the device really shows. The value stays, and the next change is written to it whatever its form, or is held if it has focus. `resend` writes to it too. So a `:numbered` device that rounds needs its own `is_echo` too.
 - Once a write has timed out, the device's old reading is a change, unless an update is queued there or the current change itself began from such a reading. In that last case it's a repeat, and the device stays `:unconfirmed`, so devices that ignore writes can't keep the value changing. For that to work, don't link a device that sends status reports as `:silent`, and have `to_value` refuse a NaN, which is never a repeat.
 - If a write crosses with a change made at its endpoint, its echo causes one write that puts that change back.
 - A write that was already on its way can land on what's being typed. If that's typed bad input, `status` still says `:invalid`, until the next edit, change or `refresh`.
@@ -184,7 +184,12 @@ fn main() {
 ## Input that fails to convert
 Bad input that comes by `edited`, or at an endpoint with focus, was *typed*. It stays where it is, and its endpoint is `:invalid`. Any valid report from there that isn't an echo is the edit that corrects it.
 
-Any other notification that fails to convert is *garbled*. It shows in `status` and `last_seen`, but the next different notification that isn't garbled, or numbered reply, is judged as if it had never come, and the garbled one then stops making the endpoint `:invalid`. A change, a resend, or an update that was held, may write over it. So typing that's reported by `notified` is only protected if its focus is reported too.
+Any other notification that fails to convert is *garbled*, unless it's an echo. So is a numbered reply that fails to convert, even with focus, unless it passes `is_echo` for its write, as an "OK" may. A garbled reply answers no write and returns none, so that write can still time out and be resent.
+
+A garbled report shows in `status` and `last_seen`, but the next different notification or numbered reply that isn't garbled is judged as if it had never come, and the garbled one then stops making the endpoint `:invalid`. A change, a resend, or an update that was held, may write over it. So typing that's reported by `notified` is only protected if its focus is reported too.
+
+- An "OK" that passes `is_echo` becomes the device's reading, so its next status report is a change. If such a device sends status reports, pass `acknowledged` the form that was written in place of the "OK".
+- The binding remembers its last two writes to an endpoint, and any that hadn't timed out when the newest was sent. A reply to an older one can't be tested against it. So if it fails to convert it's garbled, unless that write or a later one has been answered and the reply passes `is_echo` for the newest.
 
 ## What's proved
 These hold over any run of calls, with any pace, if the times that you pass never go backward (proved.stet). The first three leave out the write that `refresh` returns.

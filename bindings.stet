@@ -259,6 +259,9 @@ pub fn Binding.notified(
 // may return a queued update, or a write that puts the current value back. If the reply to the
 // newest write fails the link's `is_echo`, the endpoint is `:out_of_step`, and the next change is
 // written to it.
+//
+// But a reply that fails both `is_echo` and to convert is garbled, even with focus. It answers no
+// write, and later reports are judged as if it had never come.
 pub fn Binding.acknowledged(
   edit self,
   endpoint: Endpoint,
@@ -294,9 +297,16 @@ pub fn Binding.acknowledged(
         == if @links[endpoint.index].is_echo(written, old report) { :in_step } else { :out_of_step }
   }
 
-  edit mirror = @mirrors[endpoint.index]
-  if not 1 <= number <= mirror.outbox.sent { fail UnknownWrite { endpoint, number } }
-  mirror.hear_reply(number, report)
+  if not 1 <= number <= @mirrors[endpoint.index].outbox.sent {
+    fail UnknownWrite { endpoint, number }
+  }
+
+  if @is_garbled_reply(endpoint, number, report) {
+    @mirrors[endpoint.index].reject(report, is_typed: false)
+    return []
+  }
+
+  @mirrors[endpoint.index].hear_reply(number, report)
   @due_writes(endpoint, now)
 }
 
@@ -458,6 +468,16 @@ pub fn Binding.awaited_echoes(self, endpoint: Endpoint, now: MonotonicTime) -> L
 
 // Returns what `last_seen` would if there had been no garbled reports.
 internal fn Binding.reading(self, endpoint: Endpoint) -> Form? { @mirrors[endpoint.index].reading }
+
+fn Binding.is_garbled_reply(self, endpoint: Endpoint, number: Int, report: Form) -> Bool {
+  not @mirrors[endpoint.index].outbox.is_echo_of(number, report) and not @converts(endpoint, report)
+}
+
+// Whether input can be read, and every endpoint can show its value.
+fn Binding.converts(self, endpoint: Endpoint, input: Form) -> Bool {
+  value = @links[endpoint.index].to_value(input) else return false
+  @links.all(link => link.to_form(value) is not none)
+}
 
 fn Binding.take_input(
   edit self,

@@ -21,7 +21,7 @@ fn Content.cross(edit self, report: Form) {
   }
 }
 
-// A notification that failed to convert while the endpoint didn't have focus.
+// A report that failed to convert, and that wasn't typed or an echo.
 pub data Garbled<Form: Equal + Copy + Owned> { report: Form, is_overwritten: Bool = false }
 
 pub type Mirror<Form: Equal + Copy + Owned> {

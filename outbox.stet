@@ -21,6 +21,9 @@ pub type Outbox<Form: Equal + Copy + Owned> {
   pub readonly applied: Int = 0,
   expected: Deque<Expected<Form>> = Deque(),
   ties: Ties<Form> = Ties.new(),
+  // The last two writes and any that hadn't timed out by the newest, even if they've been answered.
+  // They're only for testing numbered replies.
+  recent: Deque<Expected<Form>> = Deque(),
 }
   claim 0 <= @applied <= @sent and every write in @expected { 1 <= write.number <= @sent }
   claim is_oldest_first(@expected.items())
@@ -41,6 +44,14 @@ pub fn Outbox.send(edit self, take form: Form, now: MonotonicTime) {
     or @has(Expected { number: @sent, form: old form, deadline: now + @timeout })
 
   @sent += 1
+  while @recent.size > 1 and @recent[0].deadline <= now {
+    decreases @recent.size
+
+    @recent.pop_front()
+  }
+
+  write = Expected { number: @sent, form, deadline: now + @timeout }
+  @recent.push_back(write)
   if @echoes is :silent {
     @applied = @sent
     return
@@ -53,7 +64,17 @@ pub fn Outbox.send(edit self, take form: Form, now: MonotonicTime) {
     @expected.pop_front()
   }
 
-  @expected.push_back(Expected { number: @sent, form, deadline: now + @timeout })
+  @expected.push_back(write)
+}
+
+// Whether a numbered reply passes the link's test for its write. If that has been forgotten, the
+// newest stands in for it, but only where the reply is too late to be taken for a reading.
+pub fn Outbox.is_echo_of(self, number: Int, report: Form) -> Bool {
+  require 1 <= number <= @sent
+
+  position = @recent.size - 1 - (@sent - number)
+  if position >= 0 { return @is_echo(@recent[position].form, report) }
+  number <= @applied and @recent.last() is some(newest) and @is_echo(newest.form, report)
 }
 
 // Returns the number of the write that a report is the echo of. `is_repeat` says that the

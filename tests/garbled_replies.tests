@@ -60,3 +60,25 @@ test "a reply that passes the echo test answers its write, however late and howe
     expect desk.status(ms) == :in_step and desk.last_seen() == ok
   }
 }
+
+// This device's reply to a write of 80 is -80, which can't be read.
+fn is_negated(written: Int, report: Int) -> Bool { report == -written }
+
+test "a reply is tested against its own write, even if that's answered or has just timed out" {
+  var desk = Desk.new(Link { ..unpaced(:numbered), is_echo: is_negated })
+  for level in [50, 60, 80] { _ = desk.drag(level, 0) }
+  for (number, reply) in [(2, -50), (4, -80), (2, -50)] {
+    expect desk.reply(number, reply, 100).is_empty() and desk.status(100) != :invalid
+  }
+
+  expect desk.reply(2, -80, 100).is_empty() and desk.status(100) == :invalid
+  expect desk.drag(30, 200) == [(5, 30)] and desk.drag(40, 20_000) == [(6, 40)]
+  expect desk.reply(5, -30, 20_100).is_empty() and desk.status(20_100) == :awaiting_echo
+}
+
+test "an unreadable reply to a write that has been forgotten never becomes the reading" {
+  var desk = Desk.new(Link { ..unpaced(:numbered), is_echo: is_negated })
+  for (level, ms) in [(50, 0), (60, 0), (80, 20_000)] { _ = desk.drag(level, ms) }
+  expect desk.reply(2, -80, 20_100).is_empty() and desk.status(20_100) == :invalid
+  expect desk.hear(20, 20_200) == Outcome { verdict: :repeat }
+}

@@ -5,8 +5,8 @@ import bindings { Binding, Echoes, Endpoint, Link, Outcome, Status, UnknownWrite
 type Value = Int where 0 <= it <= 7
 
 // Forms 0 to 3 stand for the even values. 4 is another way to write 2, 5 can be read but not shown,
-// and 6 can't be read.
-type Form = Int where 0 <= it <= 6
+// and 6 can't be read. Nor can 7, but it passes the echo test for an odd form.
+type Form = Int where 0 <= it <= 7
 
 const values_of_forms = [0, 2, 4, 6, 2, 99]
 const echo_timeout = 2s
@@ -16,7 +16,10 @@ fn to_form(value: Int) -> Int? {
 }
 
 fn to_value(form: Int) -> Int? { values_of_forms.get(form) }
-fn is_echo(written: Int, report: Int) -> Bool { report == written or report == written / 2 * 2 }
+
+fn is_echo(written: Int, report: Int) -> Bool {
+  report == written or report == written / 2 * 2 or (report == 7 and written % 2 == 1)
+}
 
 type Step =
   | set(Value)
@@ -199,18 +202,10 @@ fn Model.can_answer(self, write: Sent, report: Int) -> Bool {
 }
 
 fn Model.notify(edit self, report: Int) -> Verdict {
-  if not @has_focus and @garbled is some((garbled, _)) and garbled == report {
-    if @is_garbled() or not @is_unconfirmed() { return :repeat }
-  }
+  is_garbled_again = not @has_focus and @garbled is some((garbled, _)) and garbled == report
+  is_repeat = (is_garbled_again and (@is_garbled() or not @is_unconfirmed()))
+    or (@last_seen == report and (@is_from_old_reading or @is_queued or not @has_missed_write()))
 
-  is_repeat =
-    @last_seen == report and (@is_from_old_reading or @is_queued or not @has_missed_write())
-  if not @has_focus and not is_repeat and @refusal(report) is some(verdict) {
-    @garbled = (report, @sent.size)
-    return verdict
-  }
-
-  @garbled = none
   var candidates = @awaited()
   if @latest is :write and not @sent[@sent.size - 1].is_answered {
     candidates.push_unique(@sent.size)
@@ -233,10 +228,33 @@ fn Model.notify(edit self, report: Int) -> Verdict {
     return :echo(number)
   }
 
-  if is_repeat { :repeat } else { @input(report, is_old_reading: @last_seen == report) }
+  if is_repeat {
+    if not is_garbled_again { @garbled = none }
+    return :repeat
+  }
+
+  if not @has_focus and @refusal(report) is some(verdict) {
+    @garbled = (report, @sent.size)
+    return verdict
+  }
+
+  @input(report, is_old_reading: @last_seen == report)
+}
+
+fn Model.passes_echo_test(self, number: Int, report: Int) -> Bool {
+  write = @sent[number - 1]
+  newest = @sent[@sent.size - 1]
+  is_forgotten = number <= @sent.size - 2 and write.deadline <= newest.time
+  if not is_forgotten { return is_echo(write.form, report) }
+  number <= @newest_applied and is_echo(newest.form, report)
 }
 
 fn Model.reply(edit self, number: Int, report: Int) {
+  if @refusal(report) is not none and not @passes_echo_test(number, report) {
+    @garbled = (report, @sent.size)
+    return
+  }
+
   if @is_waiting() and number == @sent.size and not is_echo(@sent[number - 1].form, report) {
     @latest = :refused_write
     @is_changed_since_refusal = false
