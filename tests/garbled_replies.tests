@@ -82,3 +82,13 @@ test "an unreadable reply to a write that has been forgotten never becomes the r
   expect desk.reply(2, -80, 20_100).is_empty() and desk.status(20_100) == :invalid
   expect desk.hear(20, 20_200) == Outcome { verdict: :repeat }
 }
+
+fn is_rounded(written: Int, report: Int) -> Bool { report == written / 5 * 5 }
+
+test "a refusal of the write that replaced it doesn't turn a routine report into a change" {
+  var desk = Desk.new(Link { ..unpaced(:numbered), is_echo: is_rounded })
+  expect desk.hear(72, 0).verdict == :changed and desk.reply(1, err, 10).is_empty()
+  expect desk.drag(72, 20) == [(2, 72)] and desk.reply(2, 72, 100).is_empty()
+  expect desk.drag(72, 200) == [(3, 72)]
+  expect desk.hear(72, 11_000) == Outcome { verdict: :repeat }
+}
