@@ -15,7 +15,10 @@ fn to_value(form: Int) -> Int? {
   if form <= 4 { form * 2 } else { none }
 }
 
-fn is_echo(written: Int, report: Int) -> Bool { report == written or report == written / 2 * 2 }
+// A strict test only accepts the rounded form, even from a device that shows just what was written.
+fn is_echo(written: Int, report: Int, is_strict: Bool) -> Bool {
+  report == written / 2 * 2 or (report == written and not is_strict)
+}
 
 type Step =
   | set(Value)
@@ -106,10 +109,19 @@ fn Twins.notify(edit self, form: Int) {
 }
 
 // Each test runs with no pace, with a wait, and with a gap that outlasts the timeout.
-fn Twins.run(echoes: Echoes, rounds: [[Step; 8]]) -> Twins {
+fn Twins.run(echoes: Echoes, rounds: [[Step; 8]], is_strict: Bool = false) -> Twins {
   (gap, wait) = each((0s, 0s), (0s, 1s), (3s, 0s))
   var binding = Binding<Int, Int>.new(0)
-  device = binding.link(Link { to_form, to_value, echoes, is_echo, echo_timeout: 2s, gap, wait })
+  device = binding.link(Link {
+    to_form,
+    to_value,
+    echoes,
+    is_echo: is_echo(_, _, is_strict),
+    echo_timeout: 2s,
+    gap,
+    wait,
+  })
+
   var twins = Twins { noisy: binding, clean: binding, device, time: Clock.monotonic() }
   for step in rounds.flat_map(round => round.list()) {
     twins.take_step(step)
@@ -168,11 +180,17 @@ test "nor do the writes that it causes turn a routine report into a change" (
   }
 }
 
-// From here, tries every run of this many steps, until the twins disagree on whether there was a
-// change. The reports are `reading`, and the echo of a write of 2.
-fn expect_no_new_change(twins: Twins, reading: Int, steps: Int) {
-  if steps == 0 { return }
-  for step in [Step.notify(5), :set(twins.clean.value), :wait, :notify(reading), :notify(2)] {
+// Replies to the newest write that's awaited, which may be one that the other twin never sent.
+fn answer(edit binding: Binding<Int, Int>, device: Endpoint, form: Int, now: MonotonicTime) {
+  number = binding.awaited_echoes(device, now).last() else return
+  _ = binding.acknowledged(device, number, form, now)
+}
+
+// From here, tries every run of `length` of these steps. A report that isn't a change for the clean
+// twin mustn't be one for the other. A report or a reply of 5 is garbled.
+fn expect_no_new_change(twins: Twins, steps: [Step], length: Int) {
+  if length == 0 { return }
+  for step in steps {
     var next = copy twins
     match step {
       :notify(5) => _ = next.noisy.notified(next.device, 5, next.time)
@@ -180,6 +198,11 @@ fn expect_no_new_change(twins: Twins, reading: Int, steps: Int) {
         verdict = next.noisy.notified(next.device, form, next.time).verdict
         if next.clean.notified(next.device, form, next.time).verdict == :changed { continue }
         expect verdict != :changed
+      }
+      :reply(writes_ago, 5) => next.reply(writes_ago, 5)
+      :reply(_, form) => {
+        answer(edit next.noisy, next.device, form, next.time)
+        answer(edit next.clean, next.device, form, next.time)
       }
       :set(value) => {
         _ = next.noisy.set(value, next.time)
@@ -192,7 +215,7 @@ fn expect_no_new_change(twins: Twins, reading: Int, steps: Int) {
       }
     }
 
-    expect_no_new_change(next, reading, steps - 1)
+    expect_no_new_change(next, steps, length - 1)
   }
 }
 
@@ -202,5 +225,13 @@ test "nor do they in any short race with a write that's on its way" {
   twins.take_step(:set(4))
   is_crossed = each(false, true)
   if is_crossed { twins.take_step(:input(0)) }
-  expect_no_new_change(twins, reading: if is_crossed { 0 } else { 1 }, steps: 7)
+  reading = if is_crossed { 0 } else { 1 }
+  steps = [Step.notify(5), :set(twins.clean.value), :wait, :notify(reading), :notify(2)]
+  expect_no_new_change(twins, steps, length: 7)
+}
+
+test "nor do they however the device replies to them, if it stays as it is" {
+  var twins = Twins.run(:numbered, [], is_strict: each(false, true))
+  for step in [Step.set(0), :reply(0, 0), :input(1)] { twins.take_step(step) }
+  expect_no_new_change(twins, [:reply(0, 5), :reply(0, 1), :set(2), :wait, :notify(1)], length: 7)
 }
