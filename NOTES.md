@@ -68,7 +68,8 @@
   left to the poll.
 - A garbled report doesn't hide a missed write from a resend, though the status is `:invalid`.
 - A resend of a write that only a garbled report caused is such a write too, even after a refusal.
-  So its timeout doesn't make the old reading a change.
+  So its timeout doesn't make the old reading a change. The same goes for a later change's write of
+  that form, if the refusal showed that very form.
 - A resend doesn't use up a change's one write. If a change sent nothing because its form was on its
   way, and that write and its resends all time out, a blur or an older write's reply still sends
   the change's own.

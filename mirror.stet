@@ -158,7 +158,8 @@ pub fn Mirror.write(edit self, now: MonotonicTime, is_refresh: Bool) {
   @is_copy = not is_refresh and match @content {
     :showing(form) => form == @wanted
     :sent(form) => form == @wanted and @is_copy
-    :unknown | :entered(_) | :rejected | :refused(_) => false
+    :refused(form) => form == @wanted and @is_copy and @reading == some(form)
+    :unknown | :entered(_) | :rejected => false
   }
 
   @send(now)
