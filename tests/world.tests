@@ -425,22 +425,31 @@ test "everything ends up in step, however edits and knobs cross" (rounds: List<[
   world.expect_all_in_step()
 }
 
-test "echoes and status reports never alter what was put in" (rounds: List<[Step; 8]>) {
-  var world = World.new(each(:numbered, :in_order), box_echoes: each(Echoes.all))
+// Takes those steps in which no knob is turned and no report overtakes another.
+fn World.expect_value_kept(edit self, steps: [Step]) {
   left_out = each(Hazard.all)
-  for step in busy_steps(rounds) {
-    if is_fault(step) or step is :turn(_, _) | :overtake(_) { continue }
-    if step.hazard() == left_out { continue }
+  for step in steps {
+    if step is :turn(_, _) | :overtake(_) or step.hazard() == left_out { continue }
 
     // A new device that speaks first sets the value, as if it had been turned.
-    if step is :poll(:rear) and not world.devices.all(device => device.has_echoed) { continue }
-    world.take_step(step)
-    expect world.volume.value == world.intended
+    if step is :poll(:rear) and not @devices.all(device => device.has_echoed) { continue }
+    @take_step(step)
+    expect @volume.value == @intended
   }
 
-  world.settle()
-  expect world.volume.value == world.intended
-  world.expect_all_in_step()
+  @settle()
+  expect @volume.value == @intended
+  @expect_all_in_step()
+}
+
+test "echoes and status reports never alter what was put in" (rounds: List<[Step; 8]>) {
+  var world = World.new(each(:numbered, :in_order), box_echoes: each(Echoes.all))
+  world.expect_value_kept(busy_steps(rounds).filter(step => not is_fault(step)))
+}
+
+test "nor do status reports, whichever numbered replies are lost" (rounds: List<[Step; 8]>) {
+  var world = World.new(:numbered, box_echoes: :silent)
+  world.expect_value_kept(busy_steps(rounds).filter(step => step is not :lose_write(_) | :wait))
 }
 
 test "nor do echoes that overtake each other" (rounds: List<[Step; 8]>) {
