@@ -26,7 +26,8 @@
 - A write that lands on typed bad input doesn't end `:invalid`, since its echo may just be slow. So
   a box can show an older value while it's `:invalid`, and isn't updated on blur.
 - If a write crosses with a change made at the same endpoint, its echo causes the current value to
-  be sent back, once. That finishes the current change, and doesn't start one.
+  be sent back, once. That finishes the current change, and doesn't start one. On a numbered link
+  its reply does so even if a notification had answered the write before that change.
 - A report that could be an echo or a real change is an echo. So if a device skips an echo, turning
   its knob to that value within the timeout is ignored or put back, and `status` may say `:in_step`.
   With a tolerance under `:any_order`, that can be any value that a drag has just passed.

@@ -78,17 +78,20 @@ Each link says how its endpoint answers writes.
 | `echoes` | The endpoint |
 |-|-|
 | `:silent` | Never reports a write, like most widgets. |
-| `:numbered` | Replies with the write's number, which you pass to `acknowledged`. Prefer this, since nothing has to be guessed. |
+| `:numbered` | Replies with the write's number, which you pass to `acknowledged`. Prefer this, since the least has to be guessed. |
 | `:in_order` | Reports its new state after writes, in order, and may skip some. |
 | `:any_order` | The same, but its reports can overtake each other. |
 
 For the last two, a report is an echo if the link's `is_echo` matches it to a write that's still expected. By default that's `==`, except that any two forms that hold a NaN match. Give your own for an endpoint that rounds, and have it match a NaN if your conversions let one through. A write is expected for `echo_timeout`, which is 10 seconds by default. The newest is recognized even after that, unless the endpoint has changed since.
 
+On a `:numbered` link a reply may be lost. So a notification that would otherwise be a change is an echo if it matches an expected write that's newer than any answered, with the same rule for the newest. A repeat, or a notification that fails to convert, answers nothing there.
+
 A report that matches several writes answers the oldest. Under `:any_order` it may really be the echo of another, so those writes are *tied*: until they time out, a report that matches one of them can answer any other. That only matters if `is_echo` allows several reports for one write, as a tolerance does.
 
 - An echo that isn't recognized counts as an edit, and two devices whose echoes aren't can keep correcting each other. So make `is_echo` cover the real rounding, and the timeout cover the slowest reply.
 - Without numbers, a real change or a status report that matches an expected or tied write is taken for an echo, and a true echo may then count as an edit. A write whose echo was skipped may stay expected until it times out.
-- If an endpoint both replies with numbers and notifies you of the same writes, pass on just one of the two. Otherwise a notification can count as an edit.
+- On a `:numbered` link, a real change that matches such a write is taken for its echo too. The write is then answered, so its reply is no longer tested for a refusal, and a resend won't repeat it if it was lost. That reply, or an older write's, only counts if a change has since begun at the device, which it then crosses. Otherwise a status report of what it showed is a change. So is one that only matches writes older than one that's answered.
+- If an endpoint both replies with numbers and notifies you of the same writes, pass on just one of the two. Otherwise a notification that a later reply has overtaken can count as an edit.
 - If the numbered reply to the newest write converts but fails `is_echo`, that's a *refusal*. `status` says `:out_of_step` until the next write or input there, and `last_seen` has what the device really shows. The value stays, and the next change is written to it whatever its form, or is held if it has focus. `resend` writes to it too. So a `:numbered` device that rounds needs its own `is_echo` too.
 - Once a write has timed out, the device's old reading is a change, unless an update is queued there or the current change itself began from such a reading. In that last case it's a repeat, and the device stays `:unconfirmed`, so devices that ignore writes can't keep the value changing. For that to work, don't link a device that sends status reports as `:silent`, and have `to_value` refuse a NaN, which is never a repeat.
 - If a write crosses with a change made at its endpoint, its echo causes one write that puts that change back.
@@ -189,7 +192,7 @@ Any other notification that fails to convert is *garbled*, unless it's an echo. 
 A garbled report shows in `status` and `last_seen`, but the next different notification or numbered reply that isn't garbled is judged as if it had never come, and the garbled one then stops making the endpoint `:invalid`. A change, a resend, or an update that was held, may write over it. So typing that's reported by `notified` is only protected if its focus is reported too.
 
 - An "OK" that passes `is_echo` becomes the device's reading, so its next status report is a change. If such a device sends status reports, pass `acknowledged` the form that was written in place of the "OK".
-- The binding remembers its last two writes to an endpoint, and any that hadn't timed out when the newest was sent. A reply to an older one can't be tested against it. So if it fails to convert it's garbled, unless that write or a later one has been answered and the reply passes `is_echo` for the newest.
+- The binding remembers its last two writes to an endpoint, and any that hadn't timed out when the newest was sent. A reply to an older one can't be tested against it. So if it fails to convert it's garbled, unless it passes `is_echo` for the newest write, and an answer to its own write or a later one has already made it old news.
 
 ## What's proved
 These hold over any run of calls, with any pace, if the times that you pass never go backward (proved.stet). The first three leave out the write that `refresh` returns.

@@ -251,6 +251,11 @@ pub fn Binding.notified(
 
   is_old_reading = mirror.reading == some(report)
   is_typed = mirror.has_focus
+  if mirror.account_for(report, now) is some(number) and @converts(endpoint, report) {
+    @mirrors[endpoint.index].hear_matched_echo(number, report, now)
+    return Outcome { verdict: :echo(number), writes: @due_writes(endpoint, now) }
+  }
+
   @take_input(endpoint, report, now, is_typed, is_fallback: is_old_reading)
 }
 

@@ -47,10 +47,10 @@ pub type Mirror<Form: Equal + Copy + Owned> {
   // Once a change's one write has been sent, no echo can show that another is needed.
   claim if @is_written and @content is not :rejected {
     identical(@content, :sent(@wanted))
-      or (identical(@content, :showing(@wanted)) and @outbox.applied == @outbox.sent)
+      or (identical(@content, :showing(@wanted)) and @outbox.landed == @outbox.sent)
       or (@content is :refused(_) and @holds(@wanted))
   }
-  claim if @content is :refused(_) { @outbox.applied == @outbox.sent }
+  claim if @content is :refused(_) { @outbox.landed == @outbox.sent }
   claim if @content is :sent(_) {
     @outbox.applied < @outbox.sent and @outbox.echoes is not :silent
   }
@@ -83,6 +83,7 @@ pub fn Mirror.enter(edit self, take input: Form) {
   @content = :entered(input)
   @is_written = false
   @is_deferred = false
+  @outbox.hear_change()
 }
 
 // Records input that failed to convert.
@@ -187,6 +188,11 @@ pub fn Mirror.recognize(self, report: Form, now: MonotonicTime, is_repeat: Bool)
   @outbox.recognize(report, now, is_repeat, is_newest_current: @content is :sent(_))
 }
 
+// Returns the number of a write that accounts for a report which would otherwise begin a change.
+pub fn Mirror.account_for(self, report: Form, now: MonotonicTime) -> Int? {
+  @outbox.account_for(report, now, is_newest_current: @content is :sent(_))
+}
+
 // Whether a report says nothing new. After a write has timed out, the same report is news, since it
 // shows that the write didn't take, unless the current change began from such news. Nor is it news
 // while an update is queued, since it would undo a change that the endpoint was never sent.
@@ -235,7 +241,9 @@ pub fn Mirror.hear_matched_echo(edit self, number: Int, report: Form, now: Monot
 // Records a reply that carried a write's number.
 pub fn Mirror.hear_reply(edit self, number: Int, report: Form) {
   was_waiting = @content is :sent(_)
+  is_news = number > @outbox.landed
   @hear_echo(number, report)
+  if is_news { @outbox.mark_replied(number) }
   if was_waiting and @content is :showing(form) and not @outbox.is_echo(form, report) {
     // Sending it again is left to the next change, even if an earlier one sent this write.
     if form == @wanted { @is_written = true }
@@ -248,7 +256,7 @@ fn Mirror.hear_echo(edit self, number: Int, take report: Form) {
   claim @has_heard(old self, number)
 
   @garbled = none
-  is_overtaken = number <= @outbox.applied
+  is_overtaken = number <= @outbox.landed
   @outbox.settle(number)
   if is_overtaken { return }
 
@@ -284,8 +292,7 @@ pub spec fn Mirror.recorded_form(self) -> Form? {
 }
 
 pub spec fn Mirror.is_last_written(self) -> Bool {
-  @content is :sent(_) | :refused(_)
-    or (@content is :showing(_) and @outbox.applied == @outbox.sent)
+  @content is :sent(_) | :refused(_) or (@content is :showing(_) and @outbox.landed == @outbox.sent)
 }
 
 // Whether this is what `follow` may make of the state `before`.
@@ -312,6 +319,7 @@ spec fn Mirror.has_heard(self, before: Mirror<Form>, number: Int) -> Bool {
     and @is_written == before.is_written
     and @pace == before.pace
     and @outbox.applied == max(before.outbox.applied, number)
+    and @outbox.landed == max(before.outbox.landed, number)
     // It only drops an update that would have sent the same write again.
     and @is_deferred
       == (before.is_deferred

@@ -5,7 +5,7 @@ import ./ties { Ties }
 // How an endpoint answers writes.
 pub type Echoes =
   | silent     // It never reports them.
-  | numbered   // It replies with the write's number, so its other reports are never echoes.
+  | numbered   // It replies with the write's number.
   | in_order   // It reports them in the order they were sent, and may skip some.
   | any_order  // Its reports of them can overtake each other.
 
@@ -19,6 +19,10 @@ pub type Outbox<Form: Equal + Copy + Owned> {
   // have been applied.
   pub readonly sent: Int = 0,
   pub readonly applied: Int = 0,
+  // The newest write whose answer would be old news. That's `applied`, except after `hear_change`.
+  pub readonly landed: Int = 0,
+  // The newest write whose numbered reply wasn't old news.
+  replied: Int = 0,
   expected: Deque<Expected<Form>> = Deque(),
   ties: Ties<Form> = Ties.new(),
   // The last two writes and any that hadn't timed out by the newest, even if they've been answered.
@@ -26,6 +30,7 @@ pub type Outbox<Form: Equal + Copy + Owned> {
   recent: Deque<Expected<Form>> = Deque(),
 }
   claim 0 <= @applied <= @sent and every write in @expected { 1 <= write.number <= @sent }
+  claim 0 <= @replied <= @landed <= @applied and (@echoes is :numbered or @landed == @applied)
   claim is_oldest_first(@expected.items())
   claim @echoes is :any_order or @ties.is_empty()
 
@@ -54,6 +59,7 @@ pub fn Outbox.send(edit self, take form: Form, now: MonotonicTime) {
   @recent.push_back(write)
   if @echoes is :silent {
     @applied = @sent
+    @landed = @sent
     return
   }
 
@@ -74,7 +80,7 @@ pub fn Outbox.is_echo_of(self, number: Int, report: Form) -> Bool {
 
   position = @recent.size - 1 - (@sent - number)
   if position >= 0 { return @is_echo(@recent[position].form, report) }
-  number <= @applied and @recent.last() is some(newest) and @is_echo(newest.form, report)
+  number <= @landed and @recent.last() is some(newest) and @is_echo(newest.form, report)
 }
 
 // Returns the number of the write that a report is the echo of. `is_repeat` says that the
@@ -94,8 +100,7 @@ pub fn Outbox.recognize(
   if @echoes is :numbered { return none }
   tied = @ties.answerable(@expected, report, now, @is_echo)
   for write in @expected {
-    // The newest write doesn't time out, since a report that matches it is in step anyway.
-    if write.deadline <= now and not (write.number == @sent and is_newest_current) { continue }
+    if @is_too_late(write, now, is_newest_current) { continue }
     if @is_echo(write.form, report) or tied.has(write.number) { return write.number }
 
     // A repeat is likelier to be a status report than an echo that skipped some writes. Taking it
@@ -104,6 +109,28 @@ pub fn Outbox.recognize(
   }
 
   none
+}
+
+// Returns the number of a write that accounts for a report which would otherwise begin a change. On
+// a numbered link, that's one whose reply may have been lost.
+pub fn Outbox.account_for(self, report: Form, now: MonotonicTime, is_newest_current: Bool) -> Int? {
+  if @echoes is not :numbered { return none }
+  for write in @expected {
+    if write.number <= @applied or @is_too_late(write, now, is_newest_current) { continue }
+    if @is_echo(write.form, report) { return write.number }
+  }
+
+  none
+}
+
+// The newest write doesn't time out, since a report that matches it is in step anyway.
+fn Outbox.is_too_late(
+  self,
+  write: Expected<Form>,
+  now: MonotonicTime,
+  is_newest_current: Bool,
+) -> Bool {
+  write.deadline <= now and not (write.number == @sent and is_newest_current)
 }
 
 // Returns the number of the newest unanswered write that a report matches, not counting ties.
@@ -141,6 +168,7 @@ pub fn Outbox.settle(edit self, number: Int) {
   }
 
   @applied = max(@applied, number)
+  @landed = max(@landed, number)
   if @echoes is :in_order {
     while @expected.first() is some(oldest) and oldest.number <= number {
       decreases @expected.size
@@ -150,6 +178,19 @@ pub fn Outbox.settle(edit self, number: Int) {
   } else if @position_of(number) is some(position) {
     @expected.remove(position)
   }
+}
+
+// Records that the answer to a write, which has been settled, was its numbered reply.
+pub fn Outbox.mark_replied(edit self, number: Int) {
+  proved require number <= @landed
+
+  @replied = max(@replied, number)
+}
+
+// Records that a change has begun at the endpoint. A notification may have answered a write that
+// was still on its way, and then only its numbered reply can show that it landed on this change.
+pub fn Outbox.hear_change(edit self) {
+  if @echoes is :numbered { @landed = @replied }
 }
 
 fn Outbox.position_of(self, number: Int) -> Int? {

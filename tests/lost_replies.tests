@@ -57,3 +57,13 @@ test "a repeat or a report that fails to convert answers nothing, even if it mat
   expect desk.hear(-1, 200).verdict == :unreadable
   expect desk.binding.awaited_echoes(desk.device, at(200)) == [2, 3]
 }
+
+test "if a knob passes a write's level before that lands, its reply still puts the knob back" {
+  var desk = Desk.new(unpaced(:numbered))
+  expect desk.drag(80, 0) == [(2, 80)]
+  expect desk.hear(80, 50).verdict == :echo(2) and desk.hear(90, 60).verdict == :changed
+  if each(false, true) { expect desk.drag(90, 70).is_empty() }
+  expect desk.reply(2, 80, 100) == [(3, 90)] and desk.hear(80, 110).verdict == :repeat
+  expect desk.reply(3, 90, 200).is_empty() and desk.reply(2, 80, 210).is_empty()
+  desk.expect_all_in_step(90, 210)
+}

@@ -63,6 +63,9 @@ type Model {
   // Write number n is at index n - 1.
   sent: List<Sent> = [],
   newest_applied: Int = 0,
+  newest_replied: Int = 0,
+  // An answer to a write that's no newer than this shows nothing.
+  old_news: Int = 0,
   // Whether the newest write would have been sent if there had been no garbled reports.
   is_newest_needed: Bool = false,
   is_queued: Bool = false,
@@ -141,6 +144,7 @@ fn Model.write(edit self, is_needed: Bool) {
   @is_change_written = true
   if @echoes is :silent {
     @newest_applied = @sent.size
+    @old_news = @sent.size
     @last_seen = form
     @garbled = none
   }
@@ -192,6 +196,7 @@ fn Model.input(edit self, form: Int, is_old_reading: Bool = false) -> Verdict {
   @is_source = true
   @is_change_written = false
   @is_from_old_reading = is_old_reading
+  if @echoes is :numbered { @old_news = @newest_replied }
   :changed
 }
 
@@ -211,7 +216,11 @@ fn Model.notify(edit self, report: Int) -> Verdict {
     candidates.push_unique(@sent.size)
   }
 
-  if @echoes is :numbered { candidates.clear() }
+  would_change = not is_repeat and @refusal(report) is none
+  if @echoes is :numbered {
+    candidates.retain(each => would_change and each > @newest_applied)
+  }
+
   if @echoes is :in_order and is_repeat { candidates.truncate(1) }
   candidates.retain(each => @can_answer(@sent[each - 1], report))
   if candidates.first() is some(number) {
@@ -246,7 +255,7 @@ fn Model.passes_echo_test(self, number: Int, report: Int) -> Bool {
   newest = @sent[@sent.size - 1]
   is_forgotten = number <= @sent.size - 2 and write.deadline <= newest.time
   if not is_forgotten { return is_echo(write.form, report) }
-  number <= @newest_applied and is_echo(newest.form, report)
+  number <= @old_news and is_echo(newest.form, report)
 }
 
 fn Model.reply(edit self, number: Int, report: Int) {
@@ -260,6 +269,7 @@ fn Model.reply(edit self, number: Int, report: Int) {
     @is_changed_since_refusal = false
   }
 
+  if number > @old_news { @newest_replied = number }
   @echo(number, report)
 }
 
@@ -268,8 +278,9 @@ fn Model.echo(edit self, number: Int, report: Int) {
   first_answered = if @echoes is :in_order { 1 } else { number }
   for answered in first_answered..=number { @sent[answered - 1].is_answered = true }
 
-  if number > @newest_applied {
-    @newest_applied = number
+  @newest_applied = max(@newest_applied, number)
+  if number > @old_news {
+    @old_news = number
     if @latest is not :bad_input { @last_seen = report }
     @cross(report)
   }

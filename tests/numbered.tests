@@ -22,11 +22,11 @@ test "numbered replies can overtake each other" {
   expect panel.volume.status(panel.amp, now()) == :in_step
 }
 
-test "a real change is seen even if it matches a write on its way" {
+test "a real change is seen even if it matches a write that has been answered" {
   var panel = new_panel(:numbered)
   for value in [300, 400] { _ = panel.volume.set(value, now()) }
-  expect panel.volume.notified(panel.amp, :amp(30), now()).verdict == :changed
   expect panel.volume.acknowledged(panel.amp, 2, :amp(30), now()).is_empty()
+  expect panel.hear(70) == :changed and panel.hear(30) == :changed
   expect forms(panel.volume.acknowledged(panel.amp, 3, :amp(40), now())) == [:amp(30)]
 }
 
