@@ -1,0 +1,47 @@
+// A drag goes to 50, 80 and back to 50, on a link whose echoes may come in any order.
+import bindings { Link, Outcome }
+import ./desk { Desk, at, unpaced }
+
+// The device skips the first echo, so its 50 is counted for write 2 though it echoes write 4.
+fn overshot_desk(gap: Duration = 0s) -> Desk {
+  var desk = Desk.new(Link { ..unpaced(:any_order), gap })
+  for (level, ms) in [(50, 0), (80, 50), (50, 100)] { expect desk.drag(level, ms).size == 1 }
+  expect desk.hear(80, 250) == Outcome { verdict: :echo(3) }
+  expect desk.hear(50, 300) == Outcome { verdict: :echo(2) }
+  desk
+}
+
+test "the device is last seen at its last report, so its routine report doesn't undo an edit" {
+  var desk = overshot_desk()
+  expect desk.last_seen() == 50
+  expect desk.drag(70, 60_000) == [(5, 70)]
+  expect desk.hear(50, 60_050) == Outcome { verdict: :repeat }
+  expect desk.hear(70, 60_200) == Outcome { verdict: :echo(5) }
+  desk.expect_all_in_step(70, 60_200)
+}
+
+test "nor does it undo one that's queued" {
+  var desk = overshot_desk(gap: 50ms)
+  expect desk.drag(60, 60_000) == [(5, 60)] and desk.drag(70, 60_010).is_empty()
+  expect desk.hear(50, 60_020) == Outcome { verdict: :repeat } and desk.poll(60_050) == [(6, 70)]
+}
+
+test "a turn of its knob to the overshoot is a change" {
+  var desk = overshot_desk()
+  expect desk.hear(80, 3000).verdict == :changed
+}
+
+test "with no drag back, the same echoes have overtaken each other" {
+  var desk = Desk.new(unpaced(:any_order))
+  for (level, ms) in [(50, 0), (80, 50)] { _ = desk.drag(level, ms) }
+  expect desk.echo(80, 250).is_empty() and desk.echo(50, 300).is_empty()
+  expect desk.last_seen() == 80 and desk.hear(80, 3000) == Outcome { verdict: :repeat }
+}
+
+test "typed bad input stays through those echoes" {
+  var desk = Desk.new(unpaced(:any_order))
+  for (level, ms) in [(50, 0), (80, 50), (50, 100)] { _ = desk.drag(level, ms) }
+  expect desk.binding.edited(desk.device, -1, at(200)).verdict == :unreadable
+  expect desk.echo(80, 250).is_empty() and desk.echo(50, 300).is_empty()
+  expect desk.status(300) == :invalid and desk.last_seen() == -1
+}
