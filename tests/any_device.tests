@@ -1,5 +1,6 @@
 // Runs a binding against a device that rounds in any way, with any `is_echo` that allows for that.
 // It does all that its link says it may, and it's known here which write each report really echoes.
+import arrays
 import bindings { Binding, Echoes, Endpoint, Link, Outcome, Write }
 
 type Level = Int where 0 <= it <= 4
@@ -25,6 +26,10 @@ fn is_echo(written: Int, report: Int, quirks: Quirks) -> Bool {
 type Position = Int where 0 <= it <= 3
 
 type Step = set(Level) | apply | turn | deliver(Position) | skip(Position) | wait
+
+fn Step.without_overtaking(self) -> Step {
+  if self is :deliver(_) { :deliver(0) } else { self }
+}
 
 type Echo { level: Int, deadline: MonotonicTime }
 type Report = echo(Echo) | turn(Int)
@@ -123,6 +128,20 @@ test "no timely echo is an edit, and it all ends in step" (
   var rig = Rig.new(each(:in_order, :any_order), quirks)
   rig.run(rounds)
   expect rig.level == shown(rig.binding.value, quirks)
+}
+
+test "if no echo overtakes another, the device is last seen at its last report" (
+  quirks: Quirks,
+  rounds: List<[Step; 8]>,
+) {
+  var rig = Rig.new(each(:in_order, :any_order), quirks)
+  rig.run(rounds.map(round => arrays.map(round, step => step.without_overtaking())))
+  expect rig.binding.last_seen(rig.device) == rig.level
+
+  // So its routine report can't undo a later edit.
+  later = rig.time + 1m
+  _ = rig.binding.set(99, later)
+  expect rig.binding.notified(rig.device, rig.level, later).verdict == :repeat
 }
 
 fn is_near(written: Int, report: Int) -> Bool { (written - report).abs() <= 1 }
