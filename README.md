@@ -86,11 +86,12 @@ For the last two, a report is an echo if the link's `is_echo` matches it to a wr
 
 On a `:numbered` link a reply may be lost. So a notification that would otherwise be a change is an echo if it matches an expected write that's newer than any answered, with the same rule for the newest. A repeat, or a notification that fails to convert, answers nothing there.
 
-A report that matches several writes answers the oldest. Under `:any_order` it may really be the echo of another, so those writes are *tied*: until they time out, a report that matches one of them can answer any other. That only matters if `is_echo` allows several reports for one write, as a tolerance does.
+A report that matches several writes answers the oldest. Under `:any_order` it may really be the echo of another, so those writes are *tied*: until they time out, a report that matches one of them can answer any other. That only matters if `is_echo` allows several reports for one write, as a tolerance does. Whichever write an echo is counted for, it becomes `last_seen` if it matches an expected write that's newer than any answered, unless typed bad input is there.
 
 - An echo that isn't recognized counts as an edit, and two devices whose echoes aren't can keep correcting each other. So make `is_echo` cover the real rounding, and the timeout cover the slowest reply.
 - Without numbers, a real change or a status report that matches an expected or tied write is taken for an echo, and a true echo may then count as an edit. A write whose echo was skipped may stay expected until it times out.
-- On a `:numbered` link, a real change that matches such a write is taken for its echo too. The write is then answered, so its reply is no longer tested for a refusal, and a resend won't repeat it if it was lost. That reply, or an older write's, only counts if a change has since begun at the device, which it then crosses. Otherwise a status report of what it showed is a change. So is one that only matches writes older than one that's answered.
+- Under `:any_order`, an old write's overtaken echo that also matches a write newer than any answered becomes `last_seen` too. Until the newer write lands, a status report of what the device really shows is then a change.
+- On a `:numbered` link, a real change that matches a write newer than any answered is taken for its echo. The write is then answered, so its reply is no longer tested for a refusal, and a resend won't repeat it if it was lost. That reply, or an older write's, only counts if a change has since begun at the device, which it then crosses. Otherwise a status report of what it showed is a change. So is one that only matches writes older than one that's answered.
 - If an endpoint both replies with numbers and notifies you of the same writes, pass on just one of the two. Otherwise a notification that a later reply has overtaken can count as an edit.
 - If the numbered reply to the newest write converts but fails `is_echo`, that's a *refusal*. `status` says `:out_of_step` until the next write or input there, and `last_seen` has what the device really shows. The value stays, and the next change is written to it whatever its form, or is held if it has focus. `resend` writes to it too. So a `:numbered` device that rounds needs its own `is_echo` too.
 - Once a write has timed out, the device's old reading is a change, unless an update is queued there or the current change itself began from such a reading. In that last case it's a repeat, and the device stays `:unconfirmed`, so devices that ignore writes can't keep the value changing. For that to work, don't link a device that sends status reports as `:silent`, and have `to_value` refuse a NaN, which is never a repeat.

@@ -230,7 +230,7 @@ pub fn Mirror.hear_matched_echo(edit self, number: Int, report: Form, now: Monot
 
   // Even if write `number` is old news, the report may be the echo of one that has just landed.
   newest = @outbox.newest_match(report, now)
-  if newest is some(landed) and landed > @outbox.applied { @content.cross(report) }
+  if newest is some(matched) and matched > @outbox.applied { @see(report) }
 
   // If it only matches writes that were counted as answered, a newer one's echo has overtaken it.
   shown = if newest is none and @reading is some(seen) { seen } else { report }
@@ -260,19 +260,19 @@ fn Mirror.hear_echo(edit self, number: Int, take report: Form) {
   @outbox.settle(number)
   if is_overtaken { return }
 
-  match @content {
-    // A late echo doesn't show that the input has gone, and taking it so would let a write erase
-    // it.
-    :rejected => return
-    :sent(form) => if number == @outbox.sent {
-      // An update that would only have sent this write again is no longer needed.
-      if form == @wanted { @is_deferred = false }
-      @content = :showing(form)
-    }
-    :entered(_) | :showing(_) => @content.cross(report)
-    :unknown | :refused(_) => {}
+  @see(report)
+  if @content is :sent(form) and number == @outbox.sent {
+    // An update that would only have sent this write again is no longer needed.
+    if form == @wanted { @is_deferred = false }
+    @content = :showing(form)
   }
+}
 
+// Records what the endpoint showed once a write had landed, that's newer than any known to have.
+fn Mirror.see(edit self, take report: Form) {
+  // A late echo doesn't show that bad input has gone, and taking it so would let a write erase it.
+  if @content is :rejected { return }
+  @content.cross(report)
   @reading = report
 }
 

@@ -232,7 +232,11 @@ fn Model.notify(edit self, report: Int) -> Verdict {
     }
 
     matches = candidates.filter(each => is_echo(@sent[each - 1].form, report))
-    if matches.any(each => each > @newest_applied) { @cross(report) }
+    if matches.any(each => each > @newest_applied) {
+      if @latest is not :bad_input { @last_seen = report }
+      @cross(report)
+    }
+
     @echo(number, if matches.is_empty() { @last_seen else report } else { report })
     return :echo(number)
   }
