@@ -1,0 +1,78 @@
+// A write that timed out may only have been late, and then both it and its resend echo.
+import bindings { Echoes, Link, Outcome }
+import ./desk { Desk, at, unpaced }
+
+fn is_within(written: Int, report: Int, tolerance: Int) -> Bool {
+  (written - report).abs() <= tolerance
+}
+
+// Write 2, of 80, has timed out, and has been resent at 10,000 as write 3.
+fn resent_desk(echoes: Echoes, tolerance: Int = 0) -> Desk {
+  var desk = Desk.new(Link { ..unpaced(echoes), is_echo: is_within(_, _, tolerance) })
+  expect desk.drag(80, 0) == [(2, 80)] and desk.resend(10_000) == [(3, 80)]
+  desk
+}
+
+test "a second echo that's overtaken doesn't undo a newer edit, until the resend times out" {
+  var desk = resent_desk(:any_order)
+  expect desk.hear(80, 10_050) == Outcome { verdict: :echo(3) }
+  expect desk.drag(60, 10_100) == [(4, 60)] and desk.echo(60, 10_200).is_empty()
+  for ms in [10_250, 19_999] {
+    expect desk.hear(80, ms) == Outcome { verdict: :echo(3) }
+    desk.expect_all_in_step(60, ms)
+  }
+
+  expect desk.hear(80, 20_000).verdict == :changed
+}
+
+test "a repeat is still one, and a change at the device ends the wait for a second echo" {
+  var desk = resent_desk(each(:in_order, :any_order))
+  expect desk.hear(80, 10_050).verdict == :echo(3) and desk.hear(80, 10_200).verdict == :repeat
+  var edited = copy desk
+  expect desk.hear(70, 11_000).verdict == :changed and desk.hear(80, 12_000).verdict == :changed
+  _ = edited.binding.edited(edited.device, 70, at(11_000))
+  expect edited.hear(80, 12_000).verdict == :changed
+}
+
+test "where echoes come in order, it's recognized until a later write has echoed" {
+  var desk = resent_desk(:in_order, tolerance: 1)
+  expect desk.hear(79, 10_050) == Outcome { verdict: :echo(3) }
+  expect desk.drag(60, 10_100) == [(4, 60)]
+  expect desk.hear(81, 10_150) == Outcome { verdict: :echo(3) }
+  expect desk.last_seen() == 81 and desk.status(10_150) == :awaiting_echo
+  expect desk.hear(60, 10_250) == Outcome { verdict: :echo(4) }
+  desk.expect_all_in_step(60, 10_250)
+  expect desk.hear(80, 11_000).verdict == :changed
+}
+
+test "a second echo becomes the reading, so a routine report of it is a repeat" {
+  var desk = resent_desk(each(:in_order, :any_order), tolerance: 1)
+  expect desk.hear(79, 10_050).verdict == :echo(3)
+  expect desk.hear(81, 10_150) == Outcome { verdict: :echo(3) }
+  expect desk.hear(81, 30_000).verdict == :repeat and desk.binding.value == 80
+}
+
+test "it leaves typed bad input where it is" {
+  var desk = resent_desk(each(:in_order, :any_order))
+  expect desk.hear(80, 10_050).verdict == :echo(3)
+  expect desk.binding.edited(desk.device, -1, at(10_100)).verdict == :unreadable
+  expect desk.hear(80, 10_150) == Outcome { verdict: :echo(3) }
+  expect desk.status(10_150) == :invalid and desk.last_seen() == -1
+}
+
+test "a report that fails to convert isn't a second echo, even if it matches" {
+  var desk = resent_desk(each(:in_order, :any_order), tolerance: 100)
+  expect desk.hear(80, 10_050).verdict == :echo(3) and desk.hear(-1, 10_100).verdict == :unreadable
+}
+
+test "a numbered link has no second echo" {
+  var desk = resent_desk(:numbered, tolerance: 1)
+  expect desk.reply(3, 79, 10_050).is_empty() and desk.hear(81, 10_150).verdict == :changed
+}
+
+test "nor has the resend of a write that was refused" {
+  var desk = Desk.new(Link { ..unpaced(each(:in_order, :any_order)), is_echo: is_within(_, _, 1) })
+  _ = desk.drag(80, 0)
+  expect desk.reply(2, 20, 200).is_empty() and desk.resend(10_000) == [(3, 80)]
+  expect desk.hear(79, 10_050).verdict == :echo(3) and desk.hear(81, 10_150).verdict == :changed
+}
