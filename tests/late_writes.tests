@@ -76,3 +76,41 @@ test "nor has the resend of a write that was refused" {
   expect desk.reply(2, 20, 200).is_empty() and desk.resend(10_000) == [(3, 80)]
   expect desk.hear(79, 10_050).verdict == :echo(3) and desk.hear(81, 10_150).verdict == :changed
 }
+
+type Tens = Int where 6 <= it <= 9
+type Jitter = Int where -1 <= it <= 1
+
+// A position among the echoes that are on their way.
+type Position = Int where 0 <= it <= 2
+
+type Step = drag(Tens) | deliver(Position, Jitter) | skip(Position)
+
+test "no echo undoes an edit, however many resends a late write has had" (steps: [Step; 12]) {
+  echoes = each(Echoes.in_order, :any_order)
+  tolerance = each(0, 1)
+  var desk = resent_desk(echoes, tolerance)
+  var on_their_way: List<Int> = [80, 80], ms = 10_000, intended = 80
+  for _ in 0..each(0..3) {
+    ms += 10_000
+    on_their_way.append(desk.resend(ms).map(((_, form)) => form))
+  }
+
+  for step in steps {
+    ms += 800
+    match step {
+      :drag(tens) => {
+        // README.md says that a second echo may then be taken for this write's, and skip others.
+        if tens == 8 and echoes is :in_order and tolerance > 0 { continue }
+        intended = tens * 10
+        on_their_way.append(desk.drag(intended, ms).map(((_, form)) => form))
+      }
+      :deliver(position, jitter) => if position < on_their_way.size {
+        level = on_their_way.remove(if echoes is :in_order { 0 } else { position })
+        expect desk.hear(level + jitter * tolerance, ms).writes.is_empty()
+      }
+      :skip(position) => if position < on_their_way.size { _ = on_their_way.remove(position) }
+    }
+
+    expect desk.binding.value == intended
+  }
+}
