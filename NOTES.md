@@ -71,6 +71,8 @@
 - A resend of a write that only a garbled report caused is such a write too, even after a refusal.
   So its timeout doesn't make the old reading a change. The same goes for a later change's write of
   that form, if the refusal showed that very form.
+- If a write that only a garbled report caused comes straight after a resend, it doesn't count as a
+  later write when the resend's second echo is judged, because of rule 6.
 - A resend doesn't use up a change's one write. If a change sent nothing because its form was on its
   way, and that write and its resends all time out, a blur or an older write's reply still sends
   the change's own.

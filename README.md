@@ -108,6 +108,11 @@ send(volume.resend(now()))
 
 Each of those endpoints gets another write of the current value and change, with its next number and a timeout of its own, and is then awaiting its echo. That isn't counted as the change's one write. If it's missed too, a later resend tries again, with no limit. So a device that always refuses the value is sent it by every resend.
 
+A write that timed out may only have been late, and then both it and its resend echo. So on an `:in_order` or `:any_order` link, until such a resend times out, a report that matches it and would otherwise be a change is its echo, even if it has had one. That report becomes `last_seen`, unless a later write has echoed or typed bad input is there. This ends early once a change begins at that endpoint or, under `:in_order`, once a later write has echoed.
+
+- Meanwhile, turning the knob to the value that was resent is ignored, even after a later edit under `:any_order`. `status` may then say `:in_step`, and the device's first status report after the timeout is a change.
+- A second echo that also matches a later write is taken for that write's. With a tolerance, a true echo may then count as an edit.
+- Only `resend` allows for a second echo. A `refresh` or a change that writes the same form again doesn't, and nor does the resend of a refused write.
 - A resend passes over an endpoint that has focus, or whose pace doesn't allow a write yet. Nothing is held or queued for it, so it waits for a later resend.
 - It leaves a queued update to `poll`, and never writes over typed bad input. It does write over a garbled report, if the value was missed.
 - If the device's old reading comes after the timeout and before the resend, that's still a change. After the resend it's a repeat, until that write times out too.

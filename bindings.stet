@@ -252,7 +252,7 @@ pub fn Binding.notified(
   is_old_reading = mirror.reading == some(report)
   is_typed = mirror.has_focus
   if mirror.account_for(report, now) is some(number) and @converts(endpoint, report) {
-    @mirrors[endpoint.index].hear_matched_echo(number, report, now)
+    @mirrors[endpoint.index].hear_accounted_echo(number, report)
     return Outcome { verdict: :echo(number), writes: @due_writes(endpoint, now) }
   }
 
@@ -389,7 +389,7 @@ pub fn Binding.resend(edit self, now: MonotonicTime) -> List<Write<Form>> {
     invariant every write in writes { @mirrors[write.to.index].is_last_written() }
 
     if not @mirrors[index].is_due_at_resend(now) { continue }
-    @mirrors[index].send(now)
+    @mirrors[index].resend(now)
     writes.push(@newest_write(Endpoint { index }))
   }
 

@@ -168,11 +168,18 @@ pub fn Mirror.write(edit self, now: MonotonicTime, is_refresh: Bool) {
   @is_deferred = false
 }
 
-// Records that the wanted form is being sent. By itself this is a resend, which isn't the change's
-// one write, and is a copy if the write that was missed was one.
-pub fn Mirror.send(edit self, now: MonotonicTime) {
+// Records that the wanted form is being sent again. That isn't the change's one write, and is a
+// copy if the write that was missed was one.
+pub fn Mirror.resend(edit self, now: MonotonicTime) {
+  has_timed_out = @is_unconfirmed(now)
+  @send(now)
+  if has_timed_out { @outbox.mark_resend() }
+}
+
+fn Mirror.send(edit self, now: MonotonicTime) {
   @pace.restart(now)
   @outbox.send(@wanted, now)
+  if @is_copy { @outbox.mark_copy() }
   if @outbox.echoes is :silent {
     @reading = @wanted
     @garbled = none
@@ -236,6 +243,16 @@ pub fn Mirror.hear_matched_echo(edit self, number: Int, report: Form, now: Monot
   shown = if newest is none and @reading is some(seen) { seen } else { report }
   @outbox.tie_candidates(report, now)
   @hear_echo(number, shown)
+}
+
+// Records a report that `account_for` has found to be the echo of write `number`.
+pub fn Mirror.hear_accounted_echo(edit self, number: Int, report: Form) {
+  claim @has_heard(old self, number)
+
+  @hear_echo(number, report)
+
+  // A resend's second echo is old news to `hear_echo`, but may be the endpoint's latest state.
+  if @content is not :rejected and not @outbox.is_past_resend() { @reading = report }
 }
 
 // Records a reply that carried a write's number.

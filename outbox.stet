@@ -11,6 +11,13 @@ pub type Echoes =
 
 pub data Expected<Form: Equal + Copy + Owned> { number: Int, form: Form, deadline: MonotonicTime }
 
+// A resend of a write that timed out. If that write was only late, they both echo.
+type Resend<Form: Equal + Copy + Owned> {
+  write: Expected<Form>,
+  // The number of the last write that doesn't count as later. See `mark_copy`.
+  last_copy: Int,
+}
+
 pub type Outbox<Form: Equal + Copy + Owned> {
   pub readonly echoes: Echoes,
   pub readonly is_echo: fn(Form, Form) -> Bool,
@@ -25,6 +32,8 @@ pub type Outbox<Form: Equal + Copy + Owned> {
   replied: Int = 0,
   expected: Deque<Expected<Form>> = Deque(),
   ties: Ties<Form> = Ties.new(),
+  // One is enough, since it has timed out by the time that there's another.
+  resend: Resend<Form>? = none,
   // The last two writes and any that hadn't timed out by the newest, even if they've been answered.
   // They're only for testing numbered replies.
   recent: Deque<Expected<Form>> = Deque(),
@@ -73,6 +82,24 @@ pub fn Outbox.send(edit self, take form: Form, now: MonotonicTime) {
   @expected.push_back(write)
 }
 
+// Records that the newest write is a resend of one that timed out.
+pub fn Outbox.mark_resend(edit self) {
+  if @echoes is :in_order | :any_order and @expected.last() is some(write) {
+    @resend = Resend { write, last_copy: write.number }
+  }
+}
+
+// Records that only a garbled report caused the newest write. If that copies a resend, its echo
+// mustn't count as a later write's, or the garbled report would turn the resend's into a change.
+pub fn Outbox.mark_copy(edit self) {
+  if edit @resend is some(resend) and resend.last_copy == @sent - 1 { resend.last_copy = @sent }
+}
+
+// Whether a write that's later than the resend has echoed.
+pub fn Outbox.is_past_resend(self) -> Bool {
+  @resend is some(resend) and @applied > resend.last_copy
+}
+
 // Whether a numbered reply passes the link's test for its write. If that has been forgotten, the
 // newest stands in for it, but only where the reply is too late to be taken for a reading.
 pub fn Outbox.is_echo_of(self, number: Int, report: Form) -> Bool {
@@ -112,9 +139,14 @@ pub fn Outbox.recognize(
 }
 
 // Returns the number of a write that accounts for a report which would otherwise begin a change. On
-// a numbered link, that's one whose reply may have been lost.
+// a numbered link, that's one whose reply may have been lost. On others it's the resend.
 pub fn Outbox.account_for(self, report: Form, now: MonotonicTime, is_newest_current: Bool) -> Int? {
-  if @echoes is not :numbered { return none }
+  if @echoes is not :numbered {
+    write = (try @resend).write
+    if write.deadline <= now or (@echoes is :in_order and @is_past_resend()) { return none }
+    return if @is_echo(write.form, report) { write.number } else { none }
+  }
+
   for write in @expected {
     if write.number <= @applied or @is_too_late(write, now, is_newest_current) { continue }
     if @is_echo(write.form, report) { return write.number }
@@ -187,9 +219,12 @@ pub fn Outbox.mark_replied(edit self, number: Int) {
   @replied = max(@replied, number)
 }
 
-// Records that a change has begun at the endpoint. A notification may have answered a write that
-// was still on its way, and then only its numbered reply can show that it landed on this change.
+// Records that a change has begun at the endpoint.
 pub fn Outbox.hear_change(edit self) {
+  @resend = none
+
+  // A notification may have answered a write that was still on its way, and then only its numbered
+  // reply can show that it landed on this change.
   if @echoes is :numbered { @landed = @replied }
 }
 

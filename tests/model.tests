@@ -36,7 +36,17 @@ type Step =
 type WritesAgo = Int where -1 <= it <= 3
 
 // Writes have the same `tie` once a report could have been the echo of either.
-type Sent { form: Int, time: MonotonicTime, deadline: MonotonicTime, is_answered: Bool, tie: Int }
+type Sent {
+  form: Int,
+  time: MonotonicTime,
+  deadline: MonotonicTime,
+  is_answered: Bool,
+  tie: Int,
+  // Whether it would have been sent if there had been no garbled reports.
+  is_needed: Bool,
+  // Whether it resent a write that timed out, and no change has begun at the endpoint since.
+  may_echo_again: Bool = false,
+}
 
 // What the endpoint was last given.
 type Latest = in_doubt | write | refused_write | input(Int) | bad_input
@@ -66,8 +76,6 @@ type Model {
   newest_replied: Int = 0,
   // An answer to a write that's no newer than this shows nothing.
   old_news: Int = 0,
-  // Whether the newest write would have been sent if there had been no garbled reports.
-  is_newest_needed: Bool = false,
   is_queued: Bool = false,
   // Whether the pace has put off a write that only a garbled report called for.
   owes_copy: Bool = false,
@@ -77,7 +85,7 @@ fn Model.is_waiting(self) -> Bool { @latest is :write and @newest_applied < @sen
 
 fn Model.is_unconfirmed(self) -> Bool { @is_waiting() and @sent[@sent.size - 1].deadline <= @time }
 
-fn Model.has_missed_write(self) -> Bool { @is_unconfirmed() and @is_newest_needed }
+fn Model.has_missed_write(self) -> Bool { @is_unconfirmed() and @sent[@sent.size - 1].is_needed }
 
 fn Model.is_garbled(self) -> Bool { @garbled is some((_, writes)) and writes == @sent.size }
 
@@ -138,8 +146,15 @@ fn Model.write(edit self, is_needed: Bool) {
   @drop_update()
   form = @value / 2
   deadline = @time + echo_timeout
-  @sent.push(Sent { form, time: @time, deadline, is_answered: @echoes is :silent, tie: @sent.size })
-  @is_newest_needed = is_needed
+  @sent.push(Sent {
+    form,
+    time: @time,
+    deadline,
+    is_answered: @echoes is :silent,
+    tie: @sent.size,
+    is_needed,
+  })
+
   @latest = :write
   @is_change_written = true
   if @echoes is :silent {
@@ -163,7 +178,9 @@ fn Model.resend(edit self) {
     last.form == to_form(@value) and (@is_unconfirmed() or @latest is :refused_write)
   if not has_missed_value or @has_focus or @is_queued or not @pace_allows(@time) { return }
   was_change_written = @is_change_written
-  @write(is_needed: @is_newest_needed)
+  has_timed_out = @is_unconfirmed()
+  @write(is_needed: last.is_needed)
+  @sent[@sent.size - 1].may_echo_again = has_timed_out and @echoes is not :numbered
   @is_change_written = was_change_written
 }
 
@@ -196,6 +213,7 @@ fn Model.input(edit self, form: Int, is_old_reading: Bool = false) -> Verdict {
   @is_source = true
   @is_change_written = false
   @is_from_old_reading = is_old_reading
+  for edit write in @sent { write.may_echo_again = false }
   if @echoes is :numbered { @old_news = @newest_replied }
   :changed
 }
@@ -241,6 +259,7 @@ fn Model.notify(edit self, report: Int) -> Verdict {
     return :echo(number)
   }
 
+  if would_change and @echo_again(report) is some(number) { return :echo(number) }
   if is_repeat {
     if not is_garbled_again { @garbled = none }
     return :repeat
@@ -252,6 +271,18 @@ fn Model.notify(edit self, report: Int) -> Verdict {
   }
 
   @input(report, is_old_reading: @last_seen == report)
+}
+
+fn Model.echo_again(edit self, report: Int) -> Int? {
+  index = try @sent.find_where(write => {
+    write.may_echo_again and @time < write.deadline and is_echo(write.form, report)
+  })
+
+  has_later_echoed = @sent[index + 1..@newest_applied].any(write => write.is_needed)
+  if has_later_echoed and @echoes is :in_order { return none }
+  if not has_later_echoed and @latest is not :bad_input { @last_seen = report }
+  @echo(index + 1, report)
+  index + 1
 }
 
 fn Model.passes_echo_test(self, number: Int, report: Int) -> Bool {

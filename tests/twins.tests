@@ -235,3 +235,9 @@ test "nor do they however the device replies to them, if it stays as it is" {
   for step in [Step.set(0), :reply(0, 0), :input(1)] { twins.take_step(step) }
   expect_no_new_change(twins, [:reply(0, 5), :reply(0, 1), :set(2), :wait, :notify(1)], length: 7)
 }
+
+test "nor do they turn a resend's second echo into one" {
+  var twins = Twins.run(each(:in_order, :any_order), [])
+  for step in [Step.set(2), :wait, :wait, :wait, :resend] { twins.take_step(step) }
+  expect_no_new_change(twins, [:reply(0, 5), :set(2), :wait, :notify(0), :notify(1)], length: 6)
+}
