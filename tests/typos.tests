@@ -36,3 +36,70 @@ test "an unreadable reading that wasn't typed is still a repeat with focus" {
   desk.binding.focused(desk.device)
   expect desk.hear(-2, 200) == Outcome { verdict: :repeat } and desk.status(200) == :in_step
 }
+
+type Level = Int where 0 <= it <= 2
+type Typo = Int where -2 <= it <= -1
+
+type Step =
+  | key_in(Typo)
+  | blur
+  | drag(Level)
+  | echo
+  | skip_echo
+  | garble_reply
+  | refresh
+  | resend
+  | poll
+  | wait
+
+test "whatever came before, a typo stays until something has the right to replace it" (
+  rounds: List<[Step; 8]>,
+) {
+  echoes = each(Echoes.all)
+  var desk = Desk.new(Link { ..unpaced(echoes), gap: each(0s, 8s) })
+  var unechoed = Deque<(Int, Int)>(), ms = 0, has_focus = false, has_typo = false
+  for step in rounds.flat_map(round => round.list()) {
+    var writes = List<(Int, Int)>()
+    match step {
+      :key_in(input) => {
+        desk.binding.focused(desk.device)
+        has_focus = true
+        has_typo = true
+        writes = desk.sent(desk.hear(input, ms).writes)
+      }
+      :blur => {
+        has_focus = false
+        writes = desk.blur(ms)
+      }
+      :drag(level) => {
+        if not has_focus { has_typo = false }
+        writes = desk.drag(level, ms)
+      }
+      :echo => if unechoed.pop_front() is some((number, form)) {
+        writes = if echoes is :numbered {
+          desk.reply(number, form, ms)
+        } else {
+          desk.sent(desk.hear(form, ms).writes)
+        }
+      }
+      :skip_echo => _ = unechoed.pop_front()
+      :garble_reply => writes = desk.reply(1, -9, ms)
+      :refresh => {
+        has_typo = false
+        writes = desk.sent(desk.binding.refresh(desk.device, at(ms)))
+      }
+      :resend => writes = desk.resend(ms)
+      :poll => writes = desk.poll(ms)
+      // An echo that came after its timeout couldn't be told from typing.
+      :wait => {
+        unechoed.clear()
+        ms += 6000
+      }
+    }
+
+    if has_typo { expect writes.is_empty() and desk.status(ms) == :invalid }
+    if echoes is not :silent {
+      for write in writes { unechoed.push_back(write) }
+    }
+  }
+}
