@@ -191,7 +191,7 @@ fn main() {
 - `resend` keeps to the pace, which then runs from its write, but it never queues one.
 
 ## Input that fails to convert
-Bad input that comes by `edited`, or at an endpoint with focus, was *typed*. It stays where it is, and its endpoint is `:invalid`. Any valid report from there that isn't an echo is the edit that corrects it.
+Bad input that comes by `edited`, or at an endpoint with focus, was *typed*. It stays where it is, and its endpoint is `:invalid`. Any valid report from there that isn't an echo is the edit that corrects it. Once it has given way to a change or a `refresh`, the same notification with focus is typed bad input again, and not a repeat.
 
 Any other notification that fails to convert is *garbled*, unless it's an echo. So is a numbered reply that fails to convert, even with focus, unless it passes `is_echo` for its write, as an "OK" may. A garbled reply answers no write and returns none, so that write can still time out and be resent.
 

@@ -34,6 +34,8 @@ pub type Mirror<Form: Equal + Copy + Owned> {
   pub readonly is_written: Bool = false,
   // What it was last known to show. Unlike the content, this doesn't count writes on their way.
   pub readonly reading: Form? = none,
+  // The last bad input that was typed there. It may still be the reading after it has given way.
+  pub readonly typo: Form? = none,
   // Its last report, if that was garbled. The other fields stay as if it had never come.
   pub readonly garbled: Garbled<Form>? = none,
   // Whether the newest write has the form that it already had, and is only due to a garbled report.
@@ -90,6 +92,7 @@ pub fn Mirror.enter(edit self, take input: Form) {
 pub fn Mirror.reject(edit self, take input: Form, is_typed: Bool) {
   if is_typed {
     @reading = input
+    @typo = input
     @garbled = none
     @content = :rejected
     @is_deferred = false
@@ -205,7 +208,13 @@ pub fn Mirror.account_for(self, report: Form, now: MonotonicTime) -> Int? {
 // while an update is queued, since it would undo a change that the endpoint was never sent.
 pub fn Mirror.is_repeat(self, report: Form, now: MonotonicTime, is_fallback: Bool) -> Bool {
   if @is_garbled_again(report) and (@is_garbled() or not @is_unconfirmed(now)) { return true }
+  if @is_typed_again(report) { return false }
   @reading == some(report) and (is_fallback or @is_queued() or not @has_missed_write(now))
+}
+
+// Whether bad input that has given way is back. It has to be recorded again to be protected.
+fn Mirror.is_typed_again(self, report: Form) -> Bool {
+  @has_focus and @content is not :rejected and @typo == some(report)
 }
 
 // With focus the same report was typed, and has to be recorded as that.

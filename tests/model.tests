@@ -68,6 +68,7 @@ type Model {
   is_from_old_reading: Bool = false,
   // This leaves out garbled reports.
   last_seen: Int? = none,
+  last_typo: Int? = none,
   // Its last report, if that was garbled, and how many writes had been sent by then.
   garbled: (Int, Int)? = none,
   // Write number n is at index n - 1.
@@ -206,7 +207,10 @@ fn Model.input(edit self, form: Int, is_old_reading: Bool = false) -> Verdict {
   @garbled = none
   @latest = :bad_input
   @drop_update()
-  if @refusal(form) is some(verdict) { return verdict }
+  if @refusal(form) is some(verdict) {
+    @last_typo = form
+    return verdict
+  }
 
   @value = values_of_forms[form]
   @latest = :input(form)
@@ -226,8 +230,11 @@ fn Model.can_answer(self, write: Sent, report: Int) -> Bool {
 
 fn Model.notify(edit self, report: Int) -> Verdict {
   is_garbled_again = not @has_focus and @garbled is some((garbled, _)) and garbled == report
+  is_typed_again = @has_focus and @last_typo == report and @latest is not :bad_input
   is_repeat = (is_garbled_again and (@is_garbled() or not @is_unconfirmed()))
-    or (@last_seen == report and (@is_from_old_reading or @is_queued or not @has_missed_write()))
+    or (@last_seen == report
+      and not is_typed_again
+      and (@is_from_old_reading or @is_queued or not @has_missed_write()))
 
   var candidates = @awaited()
   if @latest is :write and not @sent[@sent.size - 1].is_answered {
