@@ -206,7 +206,7 @@ These hold over any run of calls, with any pace, if the times that you pass neve
 - Nothing is written to an endpoint between `focused` and `blurred`.
 - No endpoint is written to sooner than its pace allows.
 - While an update is queued, a poll is due no later than its pace allows. With no gap and no wait, none is ever queued.
-- On an `:in_order` or `:any_order` link, a notification that matches a write is never taken for an edit, until that write times out or is answered. A write is answered once some report has been taken for its echo, or under `:in_order` for a later write's. That report may really be a status report or an older write's late echo, and the true echo isn't covered after that.
+- On any link but a `:silent` one, a notification that matches a write never begins a change, until that write times out or is answered. Except under `:numbered`, it isn't taken for bad input either. A write is answered once some report has been taken for its echo, or under `:in_order` and `:numbered` for a later write's. That report may really be a status report or an older write's late echo, and the true echo isn't covered after that.
 - Typed input that's refused is never written over, `status` stays `:invalid`, and `last_seen` has that input or a garbled report that came after it. That only ends with newer input there that isn't garbled, a `refresh`, or a change while the endpoint doesn't have focus.
 - No update is forgotten. From the first change after an endpoint is linked, its latest write or input stands for the current value, unless it has focus, that input was typed and refused, or an update is queued. A garbled report doesn't count as input.
 - A notification is only called an echo if it matches a write that was really returned for that endpoint, and that's the newest or hasn't timed out.
@@ -218,10 +218,13 @@ These hold for each call (bindings.stet, and `poll_at` and `resend_at` in proved
 - A poll returns a write exactly when `next_poll` is at or before its time, and any next poll is then due later. It returns just the queued updates that may go, and leaves the value, the change and all other endpoints alone. `next_poll` is none exactly when nothing is queued.
 - While an update is queued, `status` says `:queued` unless there's a garbled report, and the endpoint's old reading is an echo or a repeat.
 - An echo leaves the value, the change and all other endpoints alone, and a repeat changes nothing, except that it may end the record of a garbled report.
-- A garbled notification shows in `last_seen`, and changes nothing but that record. This doesn't cover a numbered reply that fails to convert. That's recorded as the device's reading, so its next routine report counts as an edit (REVIEWS.md, bug 1).
-- When a notification is called the echo of a write, it matches that write or one that's tied to it, and matches no older one that's still expected.
+- A garbled notification or reply shows in `last_seen`, returns no write, and changes nothing but that record. That the right replies are garbled is only proved of the awaited reply below.
+- When a notification is called the echo of a write, it matches that write or one that's tied to it, and matches no older one that's still expected. On a `:numbered` link, that only counts writes newer than any answered.
+- An echo that matches an expected write newer than any answered becomes `last_seen`, unless typed bad input is there.
+- While a resend is on record as one that may echo again, a report that matches it begins no change.
+- If the last bad input that was typed is notified again with focus, it's then on record as typed bad input, unless it's an echo.
 - A notification is only called a repeat if it equals `last_seen`, or what that would be without garbled reports.
-- The awaited reply to a write of the current value causes no write. It gives `:in_step` if it passes `is_echo`, and `:out_of_step` if not. A change is written or queued for an endpoint that's `:out_of_step`, unless it has focus or the change began there.
+- The awaited reply to a write of the current value causes no write. It gives `:in_step` if it passes `is_echo`. If not, it gives `:out_of_step` if it converts, and otherwise `:invalid`. A change is written or queued for an endpoint that's `:out_of_step`, unless it has focus or the change began there.
 - The default `is_echo` matches a report of exactly what was written.
 - An edit is accepted exactly when it can be read and every endpoint can show it. Otherwise it causes no writes, and leaves the value and the other endpoints alone. The verdict says which of the two failed. If an endpoint can't show the value, the verdict names the first such one, and so does a `set` that fails.
 - Each write carries the current value, converted straight to its endpoint's form. The writes that an edit returns never go to the endpoint that it came from.
@@ -231,9 +234,10 @@ Where these rules speak of `status`, `last_seen` or a last reading, they go by t
 The proofs are for values and forms that are Ints, with conversions and echo tests given by arbitrary tables. Those about a single call are also checked for the types in demo/main.stet, except for `acknowledged`, `refresh`, `resend`, `status`, `poll` and `next_poll`, which it doesn't call. They cover calls that return, and stop at the writes that are returned. They say nothing about whether those arrive, or whether your `is_echo` fits the device.
 
 ## What's only tested
-- That every echo that arrives in time is recognized, even if an earlier one was taken for the wrong write's, and that the right writes are tied. That can fail once an echo has come after its timeout (REVIEWS.md, bug 2).
+- That every echo that arrives in time is recognized, even if an earlier one was taken for the wrong write's, and that the right writes are tied. That can fail once an echo has come after its timeout.
+- That the right resends are on record as ones that may echo again, and for just as long as they should be, and what their second echoes do to `last_seen`.
 - That a repeat is recognized, that a write stops being expected at its timeout, and that the newest is recognized even then. The default of 10 seconds is only tested too.
-- That later reports are judged as if a garbled one had never come, and that the next change replaces it.
+- That a reply to an older write is tested against that write. That later reports are judged as if a garbled one had never come, and that the next change replaces it.
 - That an endpoint isn't sent what it already shows, and that a crossed change is put back.
 - That a write isn't queued if the pace allows it, that a queued update is dropped when it should be, and that a link with no pace is otherwise unaffected by all this.
 - That `:unconfirmed` begins just at the timeout, and that the pace holds up a resend no longer than it should. That a resend writes over a garbled report just when the value was missed. That an endpoint is `:awaiting_echo` after a resend.
@@ -241,6 +245,6 @@ The proofs are for values and forms that are Ints, with conversions and echo tes
 - That the traffic stops, and that real endpoints end up in step.
 - That one resend makes up for lost writes and echoes, if no knob is turned, no status report comes, and no echo is late or out of order.
 
-tests/model.tests compares one endpoint's verdicts, writes, status and next poll with a slow model, after each of a generated list of calls. tests/world.tests runs a slider, a box and up to three devices at once, with delayed, reordered and lost messages. The box may echo, the box and the devices take focus, give bad input and are refreshed, and the third device is linked partway through. tests/any_device.tests runs one device with a generated rounding and `is_echo`, whose echoes are delayed, skipped and reordered while its knob is turned. It also tries every order of echoes for four writes under a tolerance. tests/twins.tests makes the same calls on two bindings, of which only one hears the garbled reports. tests/stuck.tests runs three generated devices that ignore writes. All of those but any_device.tests run both with a pace and without, and make resends. tests/pace.tests and tests/resend.tests have worked examples.
+tests/model.tests compares one endpoint's verdicts, writes, status and next poll with a slow model, after each of a generated list of calls. tests/world.tests runs a slider, a box and up to three devices at once, with delayed, reordered and lost messages. The box may echo, the box and the devices take focus, give bad input and are refreshed, and the third device is linked partway through. tests/any_device.tests runs one device with a generated rounding and `is_echo`, whose echoes are delayed, skipped and reordered while its knob is turned. It also tries every order of echoes for four writes under a tolerance. tests/twins.tests makes the same calls on two bindings, of which only one hears the garbled reports. tests/stuck.tests runs three generated devices that ignore writes. tests/typos.tests types bad input in a box whose echoes may be skipped. All of those but any_device.tests run both with a pace and without, and make resends. tests/late_writes.tests draws the edits and echoes that follow a late write's resends. The other files in tests/ have worked examples.
 
 One thing is left to a check at run time. Passing an endpoint from another binding is a mistake that's only caught, by a panic, if this one has too few endpoints. Otherwise the call acts on the endpoint that was linked in the same position.

@@ -203,15 +203,32 @@ pub fn Binding.notified(
   // A report that matches a write that's expected to echo is never taken for input.
   claim if before.outbox.expects(old report, now) { result.verdict is :echo(_) | :repeat }
 
+  // Nor does a lost numbered reply, or a resend's second echo, lead to a change.
+  claim if before.outbox.accounts_for(old report, now) { result.verdict is not :changed }
+
   // Nor is a real change swallowed, unless it looks like one of those or like what was there.
   // Only writes that were really sent are remembered, as every call's `tracks` says.
   claim if result.verdict is :echo(number) {
-    before.outbox.is_oldest_match(number, old report, now)
+    (before.outbox.is_oldest_match(number, old report, now)
+        or (before.outbox.is_accounted_to(number, old report, now)
+          and not before.outbox.expects(old report, now)))
       and before.outbox.remembers_match(old report, now)
   }
 
   claim if result.verdict is :repeat {
     before.last_seen() == some(old report) or before.reading == some(old report)
+  }
+
+  // An echo that may be the endpoint's latest state is never forgotten.
+  claim if result.verdict is :echo(_) and before.is_news(old report, now) {
+    identical(@last_seen(endpoint), some(old report))
+  }
+
+  // Nor is a typo that's typed again, whether or not it had given way.
+  claim if before.has_focus
+      and before.typo == some(old report)
+      and not (old self).converts(endpoint, old report) {
+    result.verdict is :echo(_) or @bad_input(endpoint) == some(old report)
   }
 
   // An old reading never undoes a change whose update is still queued.
@@ -237,8 +254,10 @@ pub fn Binding.notified(
     @keeps_pace(old self, result.writes, now, echo: none, is_refresh: false)
   }
 
+  // Forms that are equal needn't convert alike, as with 0.0 and -0.0.
+  is_typed_again = @mirrors[endpoint.index].is_old_typo(report) and not @converts(endpoint, report)
   edit mirror = @mirrors[endpoint.index]
-  is_repeat = mirror.is_repeat(report, now, @is_fallback)
+  is_repeat = mirror.is_repeat(report, now, @is_fallback) and not is_typed_again
   if mirror.recognize(report, now, is_repeat) is some(number) {
     mirror.hear_matched_echo(number, report, now)
     return Outcome { verdict: :echo(number), writes: @due_writes(endpoint, now) }
@@ -277,6 +296,11 @@ pub fn Binding.acknowledged(
   claim fails == not 1 <= number <= (old @mirrors)[endpoint.index].outbox.sent
   claim if fails {
     identical(self, old self)
+  } else if (old self).is_garbled_reply(endpoint, number, old report) {
+    result.is_empty()
+      and @only_garbling_differs(old self, endpoint)
+      and @status(endpoint, now) is :invalid
+      and identical(@last_seen(endpoint), some(old report))
   } else {
     @is_echo_only(old self, endpoint, result)
       and @may_send(old self, result)
@@ -299,7 +323,13 @@ pub fn Binding.acknowledged(
     result.is_empty()
       and before.content is :sent(written)
       and @status(endpoint, now)
-        == if @links[endpoint.index].is_echo(written, old report) { :in_step } else { :out_of_step }
+        == if @links[endpoint.index].is_echo(written, old report) {
+          :in_step
+        } else if (old self).converts(endpoint, old report) {
+          :out_of_step
+        } else {
+          :invalid
+        }
   }
 
   if not 1 <= number <= @mirrors[endpoint.index].outbox.sent {
@@ -474,14 +504,17 @@ pub fn Binding.awaited_echoes(self, endpoint: Endpoint, now: MonotonicTime) -> L
 // Returns what `last_seen` would if there had been no garbled reports.
 internal fn Binding.reading(self, endpoint: Endpoint) -> Form? { @mirrors[endpoint.index].reading }
 
-fn Binding.is_garbled_reply(self, endpoint: Endpoint, number: Int, report: Form) -> Bool {
+internal fn Binding.is_garbled_reply(self, endpoint: Endpoint, number: Int, report: Form) -> Bool {
   not @mirrors[endpoint.index].outbox.is_echo_of(number, report) and not @converts(endpoint, report)
 }
 
 // Whether input can be read, and every endpoint can show its value.
 fn Binding.converts(self, endpoint: Endpoint, input: Form) -> Bool {
+  claim result == (@links[endpoint.index].to_value(input) is some(held) and @can_show(held))
+
   value = @links[endpoint.index].to_value(input) else return false
-  @links.all(link => link.to_form(value) is not none)
+  _ = @forms_of(value) catch _ { return false }
+  true
 }
 
 fn Binding.take_input(

@@ -56,7 +56,8 @@ pub type Mirror<Form: Equal + Copy + Owned> {
   claim if @content is :sent(_) {
     @outbox.applied < @outbox.sent and @outbox.echoes is not :silent
   }
-  claim if @content is :rejected { @reading is not none }
+  claim if @content is :sent(form) { identical(@outbox.newest_form(), some(form)) }
+  claim if @content is :rejected { @reading is not none and identical(@reading, @typo) }
   // An update that was put off is its change's one write, and can't land on newer input.
   claim if @is_deferred {
     not @is_written and @content is not :entered(_) | :rejected and not @pace.is_zero()
@@ -208,12 +209,11 @@ pub fn Mirror.account_for(self, report: Form, now: MonotonicTime) -> Int? {
 // while an update is queued, since it would undo a change that the endpoint was never sent.
 pub fn Mirror.is_repeat(self, report: Form, now: MonotonicTime, is_fallback: Bool) -> Bool {
   if @is_garbled_again(report) and (@is_garbled() or not @is_unconfirmed(now)) { return true }
-  if @is_typed_again(report) { return false }
   @reading == some(report) and (is_fallback or @is_queued() or not @has_missed_write(now))
 }
 
-// Whether bad input that has given way is back. It has to be recorded again to be protected.
-fn Mirror.is_typed_again(self, report: Form) -> Bool {
+// Whether typed bad input that has given way is back. It has to be recorded again to be protected.
+pub fn Mirror.is_old_typo(self, report: Form) -> Bool {
   @has_focus and @content is not :rejected and @typo == some(report)
 }
 
@@ -238,6 +238,10 @@ fn Mirror.has_missed_write(self, now: MonotonicTime) -> Bool {
 // Records an echo that had no number. `number` is the oldest write that it could be the echo of.
 pub fn Mirror.hear_matched_echo(edit self, number: Int, report: Form, now: MonotonicTime) {
   claim @has_heard(old self, number)
+  claim if (old self).is_news(report, now)
+      and (@outbox.echoes is :any_order or number > old @outbox.landed) {
+    identical(@reading, some(report))
+  }
 
   if @outbox.echoes is not :any_order {
     @hear_echo(number, report)
@@ -257,6 +261,9 @@ pub fn Mirror.hear_matched_echo(edit self, number: Int, report: Form, now: Monot
 // Records a report that `account_for` has found to be the echo of write `number`.
 pub fn Mirror.hear_accounted_echo(edit self, number: Int, report: Form) {
   claim @has_heard(old self, number)
+  claim if @outbox.echoes is :numbered and @content is not :rejected {
+    identical(@reading, some(report))
+  }
 
   @hear_echo(number, report)
 
@@ -279,14 +286,20 @@ pub fn Mirror.hear_reply(edit self, number: Int, report: Form) {
 
 // Records that a write has echoed, and what the endpoint made of it.
 fn Mirror.hear_echo(edit self, number: Int, take report: Form) {
+  require number <= @outbox.sent
   claim @has_heard(old self, number)
+  claim identical(
+    @reading,
+    if number > old @outbox.landed and @content is not :rejected {
+      some(old report)
+    } else {
+      old @reading
+    },
+  )
 
   @garbled = none
-  is_overtaken = number <= @outbox.landed
+  if number > @outbox.landed { @see(report) }
   @outbox.settle(number)
-  if is_overtaken { return }
-
-  @see(report)
   if @content is :sent(form) and number == @outbox.sent {
     // An update that would only have sent this write again is no longer needed.
     if form == @wanted { @is_deferred = false }
@@ -296,6 +309,8 @@ fn Mirror.hear_echo(edit self, number: Int, take report: Form) {
 
 // Records what the endpoint showed once a write had landed, that's newer than any known to have.
 fn Mirror.see(edit self, take report: Form) {
+  proved require @outbox.landed < @outbox.sent
+
   // A late echo doesn't show that bad input has gone, and taking it so would let a write erase it.
   if @content is :rejected { return }
   @content.cross(report)
@@ -321,6 +336,11 @@ pub spec fn Mirror.is_last_written(self) -> Bool {
   @content is :sent(_) | :refused(_) or (@content is :showing(_) and @outbox.landed == @outbox.sent)
 }
 
+// Whether an echo has to become the reading, whichever write it's counted for.
+pub spec fn Mirror.is_news(self, report: Form, now: MonotonicTime) -> Bool {
+  @outbox.matches_newer(report, now) and @content is not :rejected
+}
+
 // Whether this is what `follow` may make of the state `before`.
 pub spec fn Mirror.has_followed(self, before: Mirror<Form>) -> Bool {
   not @is_written
@@ -328,6 +348,7 @@ pub spec fn Mirror.has_followed(self, before: Mirror<Form>) -> Bool {
     and @pace == before.pace
     and @has_focus == before.has_focus
     and identical(@reading, before.reading)
+    and identical(@typo, before.typo)
     and identical(@garbled, before.garbled)
     and identical(@outbox, before.outbox)
     and (@content is :rejected) == (before.content is :rejected and @has_focus)
@@ -341,6 +362,7 @@ pub spec fn Mirror.has_followed(self, before: Mirror<Form>) -> Bool {
 spec fn Mirror.has_heard(self, before: Mirror<Form>, number: Int) -> Bool {
   is_kept = identical(@recorded_form(), before.recorded_form())
   identical(@wanted, before.wanted)
+    and identical(@typo, before.typo)
     and @has_focus == before.has_focus
     and @is_written == before.is_written
     and @pace == before.pace

@@ -42,6 +42,13 @@ pub type Outbox<Form: Equal + Copy + Owned> {
   claim 0 <= @replied <= @landed <= @applied and (@echoes is :numbered or @landed == @applied)
   claim is_oldest_first(@expected.items())
   claim @echoes is :any_order or @ties.is_empty()
+  claim @echoes is not :silent or @expected.is_empty()
+  claim if @echoes is :in_order {
+    every write in @expected { write.number > @applied }
+  }
+  claim if @resend is some(resend) {
+    1 <= resend.write.number <= @sent and @echoes is :in_order | :any_order
+  }
 
 pub fn Outbox.new(
   echoes: Echoes,
@@ -53,7 +60,7 @@ pub fn Outbox.new(
 
 pub fn Outbox.send(edit self, take form: Form, now: MonotonicTime) {
   claim @sent == old @sent + 1 and @keeps(old self, now, echoed: none)
-  claim @only_adds(old self, old form, now)
+  claim @only_adds(old self, old form, now) and identical(@newest_form(), some(old form))
   claim @echoes is :silent
     or @has(Expected { number: @sent, form: old form, deadline: now + @timeout })
 
@@ -141,6 +148,12 @@ pub fn Outbox.recognize(
 // Returns the number of a write that accounts for a report which would otherwise begin a change. On
 // a numbered link, that's one whose reply may have been lost. On others it's the resend.
 pub fn Outbox.account_for(self, report: Form, now: MonotonicTime, is_newest_current: Bool) -> Int? {
+  claim if result is some(number) {
+    number <= @sent and @is_accounted_to(number, report, now) and @remembers_match(report, now)
+  }
+
+  claim if @accounts_for(report, now) { result is not none }
+
   if @echoes is not :numbered {
     write = (try @resend).write
     if write.deadline <= now or (@echoes is :in_order and @is_past_resend()) { return none }
@@ -168,6 +181,7 @@ fn Outbox.is_too_late(
 // Returns the number of the newest unanswered write that a report matches, not counting ties.
 pub fn Outbox.newest_match(self, report: Form, now: MonotonicTime) -> Int? {
   claim if result is some(number) { number <= @sent }
+  claim if @matches_newer(report, now) { result is some(number) and number > @applied }
 
   for position in reverse 0..@expected.size {
     write = @expected[position]
@@ -283,19 +297,63 @@ pub spec fn Outbox.is_oldest_match(self, number: Int, report: Form, now: Monoton
     }
 }
 
+// Whether a report passes the link's test for an expected write that's newer than any answered.
+pub spec fn Outbox.matches_newer(self, report: Form, now: MonotonicTime) -> Bool {
+  any write in @expected {
+    write.number > @applied and now < write.deadline and @is_echo(write.form, report)
+  }
+}
+
+// Whether a report passes the link's test for a resend that may still echo again.
+spec fn Outbox.matches_resend(self, report: Form, now: MonotonicTime) -> Bool {
+  resend = @resend else return false
+  now < resend.write.deadline
+    and @is_echo(resend.write.form, report)
+    and (@echoes is :any_order or @applied <= resend.last_copy)
+}
+
+// Whether a report may be due to a write whose numbered reply was lost, or to a resend.
+pub spec fn Outbox.accounts_for(self, report: Form, now: MonotonicTime) -> Bool {
+  (@echoes is :numbered and @matches_newer(report, now)) or @matches_resend(report, now)
+}
+
+// Whether this is the number of that resend, or of the oldest such write. Only the newest write may
+// have timed out.
+pub spec fn Outbox.is_accounted_to(self, number: Int, report: Form, now: MonotonicTime) -> Bool {
+  if @echoes is not :numbered {
+    return @matches_resend(report, now)
+      and @resend is some(resend)
+      and resend.write.number == number
+  }
+
+  number > @applied
+    and (any write in @expected {
+      write.number == number
+        and @is_echo(write.form, report)
+        and (now < write.deadline or number == @sent)
+    })
+    and every write in @expected {
+      not @applied < write.number < number
+        or write.deadline <= now
+        or not @is_echo(write.form, report)
+    }
+}
+
+pub spec fn Outbox.newest_form(self) -> Form? { (try @recent.last()).form }
+
 pub spec fn Outbox.has(self, write: Expected<Form>) -> Bool {
   any each in @expected { identical(each, write) }
 }
 
-// Whether a write is expected or tied. No other can make a report count as an echo.
+// Whether a write is expected, tied or the resend. No other can make a notification an echo.
 pub spec fn Outbox.remembers(self, write: Expected<Form>) -> Bool {
-  @has(write) or @ties.has(write)
+  @has(write) or @ties.has(write) or (@resend is some(resend) and identical(resend.write, write))
 }
 
 // Whether a report passes the link's test for a write that's remembered, and that's the newest or
 // hasn't timed out.
 pub spec fn Outbox.remembers_match(self, report: Form, now: MonotonicTime) -> Bool {
-  @ties.has_match(report, now, @is_echo) or any write in @expected {
+  @ties.has_match(report, now, @is_echo) or @matches_resend(report, now) or any write in @expected {
     @is_echo(write.form, report) and (now < write.deadline or write.number == @sent)
   }
 }
@@ -317,13 +375,14 @@ pub spec fn Outbox.only_adds(self, before: Outbox<Form>, form: Form, now: Monoto
 }
 
 // Whether every write that was expected in the state `before` still is, unless it has timed out or
-// the echo of the write numbered `echoed` answered it.
+// the echo of the write numbered `echoed` answered it. No other counts as newly applied.
 pub spec fn Outbox.keeps(self, before: Outbox<Form>, now: MonotonicTime, echoed: Int?) -> Bool {
-  every write in before.expected {
-    @has(write)
-      or write.deadline <= now
-      or (echoed is some(number) and answers(before.echoes, number, write.number))
-  }
+  (@echoes is :silent or @applied == before.applied or echoed == @applied)
+    and every write in before.expected {
+      @has(write)
+        or write.deadline <= now
+        or (echoed is some(number) and answers(before.echoes, number, write.number))
+    }
 }
 
 // Whether the echo of one write shows that no echo of another is still to come.

@@ -17,8 +17,12 @@ pub type Call =
 
 pub data Event { call: Call, time: MonotonicTime }
 
-// What a call returned. Only a report from an endpoint has a verdict.
-data Response { writes: List<Write<Int>> = [], verdict: Verdict? = none }
+// What a call returned. Only a report from an endpoint has a verdict, and a garbled reply has none.
+data Response {
+  writes: List<Write<Int>> = [],
+  verdict: Verdict? = none,
+  is_garbled_reply: Bool = false,
+}
 
 // Whatever happens, in whatever order, no change writes to an endpoint twice. The program asks for
 // a refresh or a resend by name, so their writes aren't counted.
@@ -192,14 +196,15 @@ pub fn run_until_echo(
 ) -> LateReport? {
   claim if result is some(late) and (old binding).link_of(device) is some(link) {
     is_expected = match link.echoes {
-      :silent | :numbered => false
-      :in_order => late.echoed.all(number => number < late.write.number)
+      :silent => false
+      :numbered | :in_order => late.echoed.all(number => number < late.write.number)
       :any_order => not late.echoed.has(late.write.number)
     }
 
     is_in_time = now < cause.time + link.echo_timeout and events.all(event => event.time <= now)
     if is_expected and is_in_time and link.is_echo(late.write.form, report) {
       late.verdict is :echo(_) | :repeat
+        or (link.echoes is :numbered and late.verdict is :unreadable | :unshowable(_))
     }
   }
 
@@ -213,6 +218,11 @@ pub fn run_until_echo(
         and (binding.awaits(write, cause.time)
           or (any earlier in events[..done] { cause.time + known.echo_timeout <= earlier.time })
           or any number in echoed { answers(known.echoes, number, write.number) })
+    }
+
+    invariant if link is some(known) and known.echoes is :numbered {
+      (binding.outbox_of(device) is some(outbox) and outbox.applied < write.number)
+        or any number in echoed { number >= write.number }
     }
 
     response = handle(edit binding, event)
@@ -417,6 +427,10 @@ fn Call.reporter(self) -> Endpoint? {
 
 // Returns the report that a call passed on from an endpoint, if it was garbled.
 fn garbled_from(endpoint: Endpoint, call: Call, response: Response, has_focus: Bool) -> Int? {
+  if call is :acknowledged(from, _, report) {
+    return if from == endpoint and response.is_garbled_reply { report } else { none }
+  }
+
   :notified(from, report) = call else return none
   is_refused = response.verdict is some(:unreadable | :unshowable(_))
   if from == endpoint and is_refused and not has_focus { report } else { none }
@@ -513,6 +527,14 @@ fn handle(edit binding: Binding<Int, Int>, event: Event) -> Response {
     }
   }
 
+  claim every endpoint: Endpoint {
+    if (old binding).outbox_of(endpoint) is some(before) and before.echoes is not :silent {
+      binding.outbox_of(endpoint) is some(outbox)
+        and (outbox.applied == before.applied
+          or result.echo(event.call) == (endpoint, outbox.applied))
+    }
+  }
+
   // No other write is remembered.
   claim binding.only_adds(old binding, result.writes, event.time)
 
@@ -535,8 +557,13 @@ fn handle(edit binding: Binding<Int, Int>, event: Event) -> Response {
     :edited(endpoint, input) => response_of(binding.edited(endpoint, input, now))
     :notified(endpoint, report) => response_of(binding.notified(endpoint, report, now))
     :acknowledged(endpoint, number, report) => {
+      before = binding
       writes = binding.acknowledged(endpoint, number, report, now) catch _ { return Response {} }
-      Response { writes, verdict: :echo(number) }
+      if before.is_garbled_reply(endpoint, number, report) {
+        Response { writes, is_garbled_reply: true }
+      } else {
+        Response { writes, verdict: :echo(number) }
+      }
     }
     :focused(endpoint) => {
       binding.focused(endpoint)
