@@ -1,6 +1,5 @@
 // Runs a binding against a device that rounds in any way, with any `is_echo` that allows for that.
 // It does all that its link says it may, and it's known here which write each report really echoes.
-import arrays
 import bindings { Binding, Echoes, Endpoint, Link, Outcome, Write }
 
 type Level = Int where 0 <= it <= 4
@@ -112,9 +111,9 @@ fn Rig.take_step(edit self, step: Step) {
   }
 }
 
-fn Rig.run(edit self, rounds: [[Step; 8]]) {
+fn Rig.run(edit self, steps: [Step]) {
   @take_step(:set(0))
-  for step in rounds.flat_map(round => round.list()) { @take_step(step) }
+  for step in steps { @take_step(step) }
   while @inbox.size + @reports.size > 0 {
     @apply()
     @deliver(0)
@@ -126,7 +125,7 @@ test "no timely echo is an edit, and it all ends in step" (
   rounds: List<[Step; 8]>,
 ) {
   var rig = Rig.new(each(:in_order, :any_order), quirks)
-  rig.run(rounds)
+  rig.run(rounds.flat_map(round => round.list()))
   expect rig.level == shown(rig.binding.value, quirks)
 }
 
@@ -135,7 +134,7 @@ test "if no echo overtakes another, the device is last seen at its last report" 
   rounds: List<[Step; 8]>,
 ) {
   var rig = Rig.new(each(:in_order, :any_order), quirks)
-  rig.run(rounds.map(round => arrays.map(round, step => step.without_overtaking())))
+  rig.run(rounds.flat_map(round => round.map(step => step.without_overtaking())))
   expect rig.binding.last_seen(rig.device) == rig.level
 
   // So its routine report can't undo a later edit.
