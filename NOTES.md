@@ -1,3 +1,11 @@
+# Open questions
+- Should an "OK" that passes the echo test become the device's reading? The ticket leaves it as it
+  was, so it does. The device's next status report is then a change, and two devices that say "OK"
+  but ignore their writes can flip the value forever, against rule 7. It also gets past rule 6, if a
+  garbled report caused the write.
+- How long should a write be kept for testing its reply? Keeping them all would take memory without
+  end, so for now it's as README.md says. A very late "OK" can then be garbled.
+
 # Rules that must always hold
 1. One edit causes at most one write to each other endpoint, however late that write is sent. A
    queued update is its change's one write. A `refresh` or a resend is asked for, and is extra.
@@ -18,6 +26,8 @@
 11. A resend never changes the value, and begins no change.
 12. A resend sends nothing to an endpoint that's in step, is awaiting its echo, or has only been
     linked.
+13. A notification is only called an echo if it matches a write that was really sent there, and
+    that's the newest or hasn't timed out.
 
 # Other rules
 - Typed input that fails to convert stays through all editing and through losing focus. It only
@@ -58,7 +68,7 @@
 - Only an answer to the newest write ends the wait. A report that matches several writes answers the
   oldest, and a change made at the endpoint answers none.
 - A queued update that would only resend a write that timed out is dropped if that write's echo or
-  numbered reply comes after all, even a refusal.
+  numbered reply comes after all, even a refusal, unless that's garbled.
 - A queued update that only replaces a garbled report still goes if a repeat or an echo ends that
   report first, or if the endpoint has had focus meanwhile.
 - Typed bad input gives way to a change as soon as its update is queued, so the status is then

@@ -61,7 +61,7 @@ demo/main.stet is a longer program, with a slider, a text box and a thermostat.
 | `set(value, now)` | Changes the value from the program. It fails if some endpoint can't show it. |
 | `edited(endpoint, input, now)` | Reports someone's input. The verdict says whether it converted. |
 | `notified(endpoint, report, now)` | Reports a notification. Unless it's an echo, a repeat of the last one or garbled, it counts as an edit. |
-| `acknowledged(endpoint, number, report, now)` | Reports a reply that carries a write's `number`. |
+| `acknowledged(endpoint, number, report, now)` | Reports a reply that carries a write's `number`. Unless it's garbled, it answers that write. |
 | `focused(endpoint)`, `blurred(endpoint, now)` | Holds back the endpoint's updates, and then releases the newest. |
 | `refresh(endpoint, now)` | Writes the value to one endpoint whatever it holds, as for Escape or a reconnection. |
 | `resend(now)` | Writes the value again to each endpoint that has missed it, in the order they were linked. |
@@ -91,10 +91,11 @@ A report that matches several writes answers the oldest. Under `:any_order` it m
 - An echo that isn't recognized counts as an edit, and two devices whose echoes aren't can keep correcting each other. So make `is_echo` cover the real rounding, and the timeout cover the slowest reply.
 - Without numbers, a real change or a status report that matches an expected or tied write is taken for an echo, and a true echo may then count as an edit. A write whose echo was skipped may stay expected until it times out.
 - Under `:any_order`, an old write's overtaken echo that also matches a write newer than any answered becomes `last_seen` too. Until the newer write lands, a status report of what the device really shows is then a change.
-- On a `:numbered` link, a real change that matches a write newer than any answered is taken for its echo. The write is then answered, so its reply is no longer tested for a refusal, and a resend won't repeat it if it was lost. That reply, or an older write's, only counts if a change has since begun at the device, which it then crosses. Otherwise a status report of what it showed is a change. So is one that only matches writes older than one that's answered.
+- On a `:numbered` link, a real change that matches a write newer than any answered is taken for its echo. That write is then answered, so it can't be refused or resent. Its reply, or an older write's, is ignored unless it crosses a change made at the device, and a status report of what that reply showed can count as an edit.
+- There too, a status report that comes after a newer write has been answered is a change, even if it matches an older write.
 - If an endpoint both replies with numbers and notifies you of the same writes, pass on just one of the two. Otherwise a notification that a later reply has overtaken can count as an edit.
 - If the numbered reply to the newest write converts but fails `is_echo`, that's a *refusal*. `status` says `:out_of_step` until the next write or input there, and `last_seen` has what the device really shows. The value stays, and the next change is written to it whatever its form, or is held if it has focus. `resend` writes to it too. So a `:numbered` device that rounds needs its own `is_echo` too.
-- Once a write has timed out, the device's old reading is a change, unless an update is queued there or the current change itself began from such a reading. In that last case it's a repeat, and the device stays `:unconfirmed`, so devices that ignore writes can't keep the value changing. For that to work, don't link a device that sends status reports as `:silent`, and have `to_value` refuse a NaN, which is never a repeat.
+- Once a write has timed out, the device's old reading is a change, unless an update is queued there or the current change itself began from such a reading. In that last case it's a repeat, and the device stays `:unconfirmed`, so devices that ignore writes can't keep the value changing. For that to work, don't link a device that sends status reports as `:silent`, and have `to_value` refuse a NaN, which is never a repeat. Nor does it work for a device that says ["OK"](#input-that-fails-to-convert) to a write that it ignores.
 - If a write crosses with a change made at its endpoint, its echo causes one write that puts that change back.
 - A write that was already on its way can land on what's being typed. If that's typed bad input, `status` still says `:invalid`, until the next edit, change or `refresh`.
 - A lost or reordered message can leave a device out of step, or make its next status report count as an edit. Nothing is resent by itself. `status` says `:unconfirmed` when the newest write has timed out, and [`resend`](#sending-again-what-a-device-missed) sends it again.
@@ -121,9 +122,9 @@ A write that timed out may only have been late, and then both it and its resend 
 ## Pacing a slow device
 A link's `gap` and `wait` are its *pace*. Both are zero by default, and less counts as zero. After a write, the endpoint's next may go once both of these hold, counting from when that write was returned:
 - The gap has passed.
-- That write has been answered or has timed out, or the wait has passed. An echo or a numbered reply, even a refusal, answers it. A `:silent` endpoint's writes are answered at once.
+- That write has been answered or has timed out, or the wait has passed. An echo or a numbered reply answers it, even a refusal, but a garbled reply doesn't. A `:silent` endpoint's writes are answered at once.
 
-A write that the pace forbids is *queued*, though the value changes at once. An endpoint has one queued update at most, which carries whatever value is current when it goes. Only then does it get a number, and its timeout start. If the pace allows, a change, or that endpoint's echo, numbered reply or blur, returns it. Otherwise only `poll` does, so **a program with a paced link has to poll.**
+A write that the pace forbids is *queued*, though the value changes at once. An endpoint has one queued update at most, which carries whatever value is current when it goes. Only then does it get a number, and its timeout start. If the pace allows, a change, or that endpoint's blur, echo or numbered reply that isn't garbled, returns it. Otherwise only `poll` does, so **a program with a paced link has to poll.**
 
 This is demo/paced.stet, in which a drag of 70 steps sends an amplifier 8 writes.
 
@@ -198,7 +199,7 @@ Any other notification that fails to convert is *garbled*, unless it's an echo. 
 A garbled report shows in `status` and `last_seen`, but the next different notification or numbered reply that isn't garbled is judged as if it had never come, and the garbled one then stops making the endpoint `:invalid`. A change, a resend, or an update that was held, may write over it. So typing that's reported by `notified` is only protected if its focus is reported too.
 
 - An "OK" that passes `is_echo` becomes the device's reading, so its next status report is a change. If such a device sends status reports, pass `acknowledged` the form that was written in place of the "OK".
-- The binding remembers its last two writes to an endpoint, and any that hadn't timed out when the newest was sent. A reply to an older one can't be tested against it. So if it fails to convert it's garbled, unless it passes `is_echo` for the newest write, and an answer to its own write or a later one has already made it old news.
+- The binding remembers its last two writes to an endpoint, and any that hadn't timed out when the newest was sent, so a long `echo_timeout` costs memory. A reply to an older one can't be tested against it. So if it fails to convert it's garbled, unless it passes `is_echo` for the newest write, and an answer to its own write or a later one has already made it old news.
 
 ## What's proved
 These hold over any run of calls, with any pace, if the times that you pass never go backward (proved.stet). The first three leave out the write that `refresh` returns.
@@ -229,7 +230,7 @@ These hold for each call (bindings.stet, and `poll_at` and `resend_at` in proved
 - An edit is accepted exactly when it can be read and every endpoint can show it. Otherwise it causes no writes, and leaves the value and the other endpoints alone. The verdict says which of the two failed. If an endpoint can't show the value, the verdict names the first such one, and so does a `set` that fails.
 - Each write carries the current value, converted straight to its endpoint's form. The writes that an edit returns never go to the endpoint that it came from.
 
-Where these rules speak of `status`, `last_seen` or a last reading, they go by the binding's own record. That the record follows each echo and timeout correctly is mostly only tested.
+Where these rules speak of `status`, `last_seen`, a last reading or the last bad input, they go by the binding's own record. That the record follows each echo and timeout correctly is mostly only tested.
 
 The proofs are for values and forms that are Ints, with conversions and echo tests given by arbitrary tables. Those about a single call are also checked for the types in demo/main.stet, except for `acknowledged`, `refresh`, `resend`, `status`, `poll` and `next_poll`, which it doesn't call. They cover calls that return, and stop at the writes that are returned. They say nothing about whether those arrive, or whether your `is_echo` fits the device.
 

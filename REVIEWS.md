@@ -1,3 +1,5 @@
+Since these reviews, bugs 1 to 4 and gaps 1 and 10 have been fixed. The other gaps still stand.
+
 # Review of 2027-01-07, at 90a7364
 I tried the resend beside focus, the pace, refusals, late echoes and unreadable reports, and with
 zero, negative and huge durations. I ran README.md's two programs from another project, and 144,000
