@@ -85,4 +85,4 @@
   later write when the resend's second echo is judged, because of rule 6.
 - A resend doesn't use up a change's one write. If a change sent nothing because its form was on its
   way, and that write and its resends all time out, a blur or an older write's reply still sends
-  the change's own.
+  the change's own. A refusal of that form does use it up.

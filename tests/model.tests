@@ -63,7 +63,6 @@ type Model {
   // Whether its input began the current change, and no write has crossed with that.
   is_source: Bool = false,
   is_change_written: Bool = false,
-  is_changed_since_refusal: Bool = false,
   // Whether the current change began from its old reading.
   is_from_old_reading: Bool = false,
   // This leaves out garbled reports.
@@ -96,9 +95,8 @@ fn Model.shown(self) -> Int? {
 
 fn Model.needs_value(self) -> Bool {
   not @is_change_written and match @latest {
-    :in_doubt => true
+    :in_doubt | :refused_write => true
     :write => @sent[@sent.size - 1].form != to_form(@value) or @is_unconfirmed()
-    :refused_write => @sent[@sent.size - 1].form != to_form(@value) or @is_changed_since_refusal
     :input(form) => not @is_source and form != to_form(@value)
     :bad_input => false
   }
@@ -189,7 +187,6 @@ fn Model.set(edit self, value: Int) {
   @value = value
   @is_source = false
   @is_change_written = false
-  @is_changed_since_refusal = true
   @is_from_old_reading = false
   if @latest is :bad_input and not @has_focus { @latest = :in_doubt }
   is_on_its_way = @newest_applied < @sent.size and @awaited().has(@sent.size)
@@ -308,7 +305,7 @@ fn Model.reply(edit self, number: Int, report: Int) {
 
   if @is_waiting() and number == @sent.size and not is_echo(@sent[number - 1].form, report) {
     @latest = :refused_write
-    @is_changed_since_refusal = false
+    if @sent[number - 1].form == to_form(@value) { @is_change_written = true }
   }
 
   if number > @old_news { @newest_replied = number }

@@ -193,3 +193,10 @@ test "a form that holds a NaN is sent again like any other" {
   expect binding.notified(device, 0.0 / 0.0, at(10_100)) == Outcome { verdict: :echo(2) }
   expect binding.resend(at(30_000)).is_empty()
 }
+
+test "a refusal uses up the change's one write, even if a resend then times out" {
+  var desk = Desk.new(unpaced(:numbered))
+  expect desk.drag(80, 0) == [(2, 80)] and desk.drag(80, 100).is_empty()
+  expect desk.reply(2, 20, 200).is_empty() and desk.resend(300) == [(3, 80)]
+  expect desk.blur(20_000).is_empty()
+}
