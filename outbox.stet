@@ -65,28 +65,28 @@ pub fn Outbox.send(edit self, take form: Form, now: MonotonicTime) {
     or @has(Expected { number: @sent, form: old form, deadline: now + @timeout })
 
   @sent += 1
+  write = Expected { number: @sent, form, deadline: now + @timeout }
+  if @echoes is :silent {
+    @applied = @sent
+    @landed = @sent
+  } else {
+    // Without this, the queue of an endpoint that has stopped answering would grow forever.
+    while @expected.first() is some(oldest) and oldest.deadline <= now {
+      decreases @expected.size
+
+      @expected.pop_front()
+    }
+
+    @expected.push_back(write)
+  }
+
   while @recent.size > 1 and @recent[0].deadline <= now {
     decreases @recent.size
 
     @recent.pop_front()
   }
 
-  write = Expected { number: @sent, form, deadline: now + @timeout }
   @recent.push_back(write)
-  if @echoes is :silent {
-    @applied = @sent
-    @landed = @sent
-    return
-  }
-
-  // Without this, the queue of an endpoint that has stopped answering would grow forever.
-  while @expected.first() is some(oldest) and oldest.deadline <= now {
-    decreases @expected.size
-
-    @expected.pop_front()
-  }
-
-  @expected.push_back(write)
 }
 
 // Records that the newest write is a resend of one that timed out.
