@@ -1,0 +1,106 @@
+// An "OK" is a numbered reply that fails to convert, but passes the echo test for its write. While
+// it's the reading, the first report of what that write left takes its place.
+import bindings { Echoes, Link, Outcome }
+import ./desk { Desk, at, unpaced }
+
+// None of these can be read.
+const err = -1
+const ok = -2
+const typo = -4
+
+const repeat = Outcome<Int> { verdict: :repeat }
+
+fn is_ok_or_within(written: Int, report: Int, tolerance: Int) -> Bool {
+  report == ok or (written - report).abs() <= tolerance
+}
+
+fn ok_desk(echoes: Echoes = :numbered, tolerance: Int = 0) -> Desk {
+  Desk.new(Link { ..unpaced(echoes), is_echo: is_ok_or_within(_, _, tolerance) })
+}
+
+// The device has said "OK" to write 2, of 80.
+fn confirmed_desk(echoes: Echoes = :numbered, tolerance: Int = 0) -> Desk {
+  var desk = ok_desk(echoes, tolerance)
+  expect desk.drag(80, 0) == [(2, 80)] and desk.reply(2, ok, 100).is_empty()
+  desk
+}
+
+test "a status report after an OK doesn't undo a drag" {
+  var desk = ok_desk(each(:numbered, :in_order, :any_order))
+  expect desk.drag(50, 0) == [(2, 50)] and desk.drag(80, 100) == [(3, 80)]
+  change = desk.binding.change
+  expect desk.reply(2, ok, 120).is_empty() and desk.last_seen() == ok
+  expect desk.hear(50, 150) == repeat
+  expect desk.last_seen() == 50 and desk.status(150) == :awaiting_echo
+  expect desk.reply(3, ok, 300).is_empty() and desk.hear(80, 1000) == repeat
+  desk.expect_all_in_step(80, 1000)
+  expect desk.binding.change == change and change.origin == :endpoint(desk.slider)
+}
+
+fn is_ok_or_nearest_5(written: Int, report: Int) -> Bool {
+  report == ok or report == (written + 2) / 5 * 5
+}
+
+type Meanwhile = nothing | garbled_report | focus
+
+test "a rounded report takes an OK's place, however late it comes" {
+  var desk = Desk.new(Link { ..unpaced(:numbered), is_echo: is_ok_or_nearest_5 })
+  expect desk.drag(83, 0) == [(2, 83)] and desk.reply(2, ok, 100).is_empty()
+  match each(Meanwhile.all) {
+    :nothing => {}
+    :garbled_report => expect desk.hear(err, 30_000).verdict == :unreadable
+    :focus => desk.binding.focused(desk.device)
+  }
+
+  expect desk.hear(85, 60_000) == repeat and desk.binding.value == 83
+  expect desk.status(60_000) == :in_step and desk.last_seen() == 85
+}
+
+test "the old level after an OK is a change, and so then is the level that was written" {
+  var desk = confirmed_desk()
+  expect desk.hear(20, 1000).verdict == :changed and desk.hear(80, 2000).verdict == :changed
+}
+
+test "the report that takes an OK's place can still show that a newer write has timed out" {
+  var desk = confirmed_desk()
+  expect desk.drag(60, 60_000) == [(3, 60)]
+  var late = copy desk, resent = copy desk
+  expect desk.hear(80, 60_050) == repeat and desk.binding.value == 60
+  expect late.hear(80, 70_000).verdict == :changed and late.binding.value == 80
+  expect resent.resend(70_000) == [(4, 60)] and resent.hear(80, 70_050) == repeat
+}
+
+test "a report of a write that crossed with the knob doesn't undo the knob's change" {
+  var desk = ok_desk()
+  expect desk.drag(80, 0) == [(2, 80)] and desk.hear(70, 50).verdict == :changed
+  expect desk.reply(2, ok, 100) == [(3, 70)]
+  expect desk.hear(80, 150) == repeat and desk.binding.value == 70
+  expect desk.reply(3, ok, 200).is_empty() and desk.hear(70, 1000) == repeat
+  desk.expect_all_in_step(70, 1000)
+}
+
+test "an OK that was overtaken isn't the reading" {
+  var desk = ok_desk()
+  expect desk.drag(50, 0) == [(2, 50)] and desk.drag(80, 100) == [(3, 80)]
+  expect desk.reply(3, ok, 200).is_empty() and desk.reply(2, ok, 250).is_empty()
+  var other = copy desk
+  expect desk.hear(80, 1000) == repeat and other.hear(50, 1000).verdict == :changed
+}
+
+test "only the first report that matches takes an OK's place" {
+  var desk = confirmed_desk(tolerance: 1)
+  expect desk.hear(79, 1000) == repeat and desk.binding.value == 80
+  expect desk.hear(81, 2000).verdict == :changed
+}
+
+test "typed bad input is the reading, whether it came before an OK or after it" {
+  var desk = ok_desk()
+  expect desk.drag(80, 0) == [(2, 80)]
+  typed_at = each(50, 150)
+  if typed_at > 100 { expect desk.reply(2, ok, 100).is_empty() }
+  expect desk.binding.edited(desk.device, typo, at(typed_at)).verdict == :unreadable
+  if typed_at < 100 { expect desk.reply(2, ok, 100).is_empty() }
+  expect desk.status(150) == :invalid and desk.last_seen() == typo
+  expect desk.hear(80, 200).verdict == :changed
+  desk.expect_all_in_step(80, 200)
+}
