@@ -67,6 +67,8 @@ type Model {
   is_from_old_reading: Bool = false,
   // This leaves out garbled reports.
   last_seen: Int? = none,
+  // If that came as an "OK", the number of the write that it replied to.
+  ok_to: Int? = none,
   last_typo: Int? = none,
   // Its last report, if that was garbled, and how many writes had been sent by then.
   garbled: (Int, Int)? = none,
@@ -91,6 +93,11 @@ fn Model.is_garbled(self) -> Bool { @garbled is some((_, writes)) and writes == 
 
 fn Model.shown(self) -> Int? {
   if @garbled is some((report, _)) { report } else { @last_seen }
+}
+
+fn Model.see(edit self, form: Int, ok_to: Int? = none) {
+  @last_seen = form
+  @ok_to = ok_to
 }
 
 fn Model.needs_value(self) -> Bool {
@@ -159,7 +166,7 @@ fn Model.write(edit self, is_needed: Bool) {
   if @echoes is :silent {
     @newest_applied = @sent.size
     @old_news = @sent.size
-    @last_seen = form
+    @see(form)
     @garbled = none
   }
 }
@@ -200,7 +207,7 @@ fn Model.refusal(self, form: Int) -> Verdict? {
 }
 
 fn Model.input(edit self, form: Int, is_old_reading: Bool = false) -> Verdict {
-  @last_seen = form
+  @see(form)
   @garbled = none
   @latest = :bad_input
   @drop_update()
@@ -226,6 +233,12 @@ fn Model.can_answer(self, write: Sent, report: Int) -> Bool {
 }
 
 fn Model.notify(edit self, report: Int) -> Verdict {
+  if @ok_to is some(number)
+      and @refusal(report) is none
+      and is_echo(@sent[number - 1].form, report) {
+    @see(report)
+  }
+
   is_garbled_again = not @has_focus and @garbled is some((garbled, _)) and garbled == report
   is_typed_again = @has_focus and @last_typo == report and @latest is not :bad_input
   is_repeat = (is_garbled_again and (@is_garbled() or not @is_unconfirmed()))
@@ -255,11 +268,16 @@ fn Model.notify(edit self, report: Int) -> Verdict {
 
     matches = candidates.filter(each => is_echo(@sent[each - 1].form, report))
     if matches.any(each => each > @newest_applied) {
-      if @latest is not :bad_input { @last_seen = report }
+      if @latest is not :bad_input { @see(report) }
       @cross(report)
     }
 
-    @echo(number, if matches.is_empty() { @last_seen else report } else { report })
+    if matches.is_empty() {
+      @echo(number, @last_seen else report, @ok_to)
+    } else {
+      @echo(number, report)
+    }
+
     return :echo(number)
   }
 
@@ -284,7 +302,7 @@ fn Model.echo_again(edit self, report: Int) -> Int? {
 
   has_later_echoed = @sent[index + 1..@newest_applied].any(write => write.is_needed)
   if has_later_echoed and @echoes is :in_order { return none }
-  if not has_later_echoed and @latest is not :bad_input { @last_seen = report }
+  if not has_later_echoed and @latest is not :bad_input { @see(report) }
   @echo(index + 1, report)
   index + 1
 }
@@ -309,10 +327,10 @@ fn Model.reply(edit self, number: Int, report: Int) {
   }
 
   if number > @old_news { @newest_replied = number }
-  @echo(number, report)
+  @echo(number, report, ok_to: if @refusal(report) is none { none } else { number })
 }
 
-fn Model.echo(edit self, number: Int, report: Int) {
+fn Model.echo(edit self, number: Int, report: Int, ok_to: Int? = none) {
   @garbled = none
   first_answered = if @echoes is :in_order { 1 } else { number }
   for answered in first_answered..=number { @sent[answered - 1].is_answered = true }
@@ -320,7 +338,7 @@ fn Model.echo(edit self, number: Int, report: Int) {
   @newest_applied = max(@newest_applied, number)
   if number > @old_news {
     @old_news = number
-    if @latest is not :bad_input { @last_seen = report }
+    if @latest is not :bad_input { @see(report, ok_to) }
     @cross(report)
   }
 

@@ -86,8 +86,15 @@ type LastWrite { number: Int, time: MonotonicTime, is_answered: Bool }
 // A pace is a few ticks long, so that it can run out many times before any write times out.
 const tick = 1us
 
+const ok = Reading.text("OK")
+
+fn is_ok_or_echo(written: Reading, report: Reading) -> Bool {
+  report == ok or amp_link().is_echo(written, report)
+}
+
 fn device_link(echoes: Echoes, is_paced: Bool) -> Link<Int, Reading> {
-  if is_paced { Link { ..amp_link(echoes), gap: tick, wait: 3 * tick } } else { amp_link(echoes) }
+  link = Link { ..amp_link(echoes), is_echo: is_ok_or_echo }
+  if is_paced { Link { ..link, gap: tick, wait: 3 * tick } } else { link }
 }
 
 type World {
@@ -95,6 +102,8 @@ type World {
   echoes: Echoes,
   box_echoes: Echoes,
   device_link: Link<Int, Reading>,
+  // Whether the devices' numbered replies say "OK" in place of a level.
+  says_ok: Bool,
   time: MonotonicTime,
   slider: Endpoint,
   box: Endpoint,
@@ -111,7 +120,7 @@ type World {
   written: Set<(Endpoint, Int)> = Set(),
 }
 
-// Each test runs with paced devices, and with others.
+// Each test runs with paced devices and with others, and with both kinds of numbered reply.
 fn World.new(echoes: Echoes, box_echoes: Echoes) -> World {
   link = device_link(echoes, is_paced: each(false, true))
   var volume = Binding<Int, Reading>.new(0)
@@ -125,6 +134,7 @@ fn World.new(echoes: Echoes, box_echoes: Echoes) -> World {
     echoes,
     box_echoes,
     device_link: link,
+    says_ok: echoes is :numbered and each(false, true),
     time: now(),
     slider,
     box,
@@ -318,7 +328,8 @@ fn World.hear(edit self, side: Side, report: Report) {
   first = @devices[0].endpoint
   endpoint = @devices[Int(side)].endpoint
   number = if @echoes is :numbered { report.number } else { none }
-  verdict = @report(endpoint, :amp(report.percent), number)
+  reading = if @says_ok and number is not none { ok } else { :amp(report.percent) }
+  verdict = @report(endpoint, reading, number)
   edit device = @devices[Int(side)]
   if verdict is :echo(_) { device.has_echoed = true }
   if device.garbled != report.percent or device.has_focus { device.garbled = none }
