@@ -180,7 +180,9 @@ pub fn Binding.edited(
 
 // Reports a notification, which may be the echo of a write or a change made at the endpoint. Unless
 // it's an echo or a repeat, it counts as an edit. But if it fails to convert while the endpoint
-// doesn't have focus, it's garbled, and later reports are judged as if it had never come.
+// doesn't have focus, it's garbled, and later reports are judged as if it had never come. If it
+// converts, and matches a write whose "OK" is the last reading, it first takes that reading's
+// place.
 //
 // If an echo shows that an older write may have replaced the endpoint's own change, the outcome has
 // a write that puts the current value back. An echo also returns a queued update that may now go.
@@ -191,11 +193,17 @@ pub fn Binding.notified(
   now: MonotonicTime,
 ) -> Outcome<Form> {
   spec before = old @mirrors[endpoint.index]
+  spec is_after_ok = before.matches_ok(old report) and (old self).converts(endpoint, old report)
+  spec is_reading = before.has_reading(old report) or is_after_ok
   claim match result.verdict {
     :echo(_) => @is_echo_only(old self, endpoint, result.writes)
     :repeat => result.writes.is_empty()
-      and @only_garbling_differs(old self, endpoint)
       and @adds_no_garbling(old self, endpoint)
+      and if is_after_ok {
+        @only_reading_differs(old self, endpoint, old report)
+      } else {
+        @only_garbling_differs(old self, endpoint)
+      }
     :changed | :unreadable | :unshowable(_) =>
       @is_edit(old self, endpoint, old report, result, is_typed: before.has_focus)
   }
@@ -215,9 +223,7 @@ pub fn Binding.notified(
       and before.outbox.remembers_match(old report, now)
   }
 
-  claim if result.verdict is :repeat {
-    before.last_seen() == some(old report) or before.reading == some(old report)
-  }
+  claim if result.verdict is :repeat { before.last_seen() == some(old report) or is_reading }
 
   // An echo that may be the endpoint's latest state is never forgotten.
   claim if result.verdict is :echo(_) and before.is_news(old report, now) {
@@ -232,13 +238,11 @@ pub fn Binding.notified(
   }
 
   // An old reading never undoes a change whose update is still queued.
-  claim if before.is_queued() and before.reading == some(old report) {
-    result.verdict is :echo(_) | :repeat
-  }
+  claim if before.is_queued() and is_reading { result.verdict is :echo(_) | :repeat }
 
   // Nor does it undo a change that began from one.
   claim if result.verdict is :changed {
-    @is_fallback == (before.reading == some(old report)) and not (@is_fallback and old @is_fallback)
+    @is_fallback == is_reading and not (@is_fallback and old @is_fallback)
   }
 
   claim @may_send(old self, result.writes)
@@ -256,8 +260,13 @@ pub fn Binding.notified(
 
   // Forms that are equal needn't convert alike, as with 0.0 and -0.0.
   is_typed_again = @mirrors[endpoint.index].is_old_typo(report) and not @converts(endpoint, report)
+  replaces_ok = @mirrors[endpoint.index].matches_ok(report) and @converts(endpoint, report)
   edit mirror = @mirrors[endpoint.index]
-  is_repeat = mirror.is_repeat(report, now, @is_fallback) and not is_typed_again
+
+  // A report that replaces an "OK" is the reading, even if a NaN keeps it from equaling itself.
+  is_old_reading = replaces_ok or mirror.has_reading(report)
+  if replaces_ok { mirror.replace_ok(report) }
+  is_repeat = mirror.is_repeat(report, now, is_old_reading, @is_fallback) and not is_typed_again
   if mirror.recognize(report, now, is_repeat) is some(number) {
     mirror.hear_matched_echo(number, report, now)
     return Outcome { verdict: :echo(number), writes: @due_writes(endpoint, now) }
@@ -268,7 +277,6 @@ pub fn Binding.notified(
     return Outcome { verdict: :repeat }
   }
 
-  is_old_reading = mirror.reading == some(report)
   is_typed = mirror.has_focus
   if mirror.account_for(report, now) is some(number) and @converts(endpoint, report) {
     @mirrors[endpoint.index].hear_accounted_echo(number, report)
@@ -285,7 +293,8 @@ pub fn Binding.notified(
 // written to it.
 //
 // But a reply that fails both `is_echo` and to convert is garbled, even with focus. It answers no
-// write, and later reports are judged as if it had never come.
+// write, and later reports are judged as if it had never come. One that only fails to convert is an
+// "OK", whose place as the reading is taken by the first notification that matches its write.
 pub fn Binding.acknowledged(
   edit self,
   endpoint: Endpoint,
@@ -341,7 +350,8 @@ pub fn Binding.acknowledged(
     return []
   }
 
-  @mirrors[endpoint.index].hear_reply(number, report)
+  is_ok = not @converts(endpoint, report)
+  @mirrors[endpoint.index].hear_reply(number, report, is_ok)
   @due_writes(endpoint, now)
 }
 
@@ -502,7 +512,9 @@ pub fn Binding.awaited_echoes(self, endpoint: Endpoint, now: MonotonicTime) -> L
 }
 
 // Returns what `last_seen` would if there had been no garbled reports.
-internal fn Binding.reading(self, endpoint: Endpoint) -> Form? { @mirrors[endpoint.index].reading }
+internal fn Binding.reading(self, endpoint: Endpoint) -> Form? {
+  @mirrors[endpoint.index].reading?.form
+}
 
 internal fn Binding.is_garbled_reply(self, endpoint: Endpoint, number: Int, report: Form) -> Bool {
   not @mirrors[endpoint.index].outbox.is_echo_of(number, report) and not @converts(endpoint, report)
@@ -904,7 +916,7 @@ spec fn Binding.is_waiting_for_pace(self, endpoint: Endpoint, now: MonotonicTime
 // The typed input that an endpoint is recorded as holding, if that failed to convert.
 pub spec fn Binding.bad_input(self, endpoint: Endpoint) -> Form? {
   mirror = try @mirrors.get(endpoint.index)
-  if mirror.content is :rejected { mirror.reading } else { none }
+  if mirror.content is :rejected { mirror.reading?.form } else { none }
 }
 
 // Whether any bad input that an endpoint held is still recorded, and wasn't written over.
@@ -936,6 +948,18 @@ spec fn Binding.only_garbling_differs(
   @only_touches(before, endpoint)
     and @mirrors.get(endpoint.index) is some(mirror)
     and mirror.only_garbling_differs(before.mirrors[endpoint.index])
+}
+
+// The same, except that this form has also become that endpoint's reading.
+spec fn Binding.only_reading_differs(
+  self,
+  before: Binding<Value, Form>,
+  endpoint: Endpoint,
+  form: Form,
+) -> Bool {
+  @only_touches(before, endpoint)
+    and @mirrors.get(endpoint.index) is some(mirror)
+    and mirror.only_reading_differs(before.mirrors[endpoint.index], form)
 }
 
 internal spec fn Binding.garbled_report(self, endpoint: Endpoint) -> Form? {

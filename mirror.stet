@@ -1,7 +1,7 @@
 // What a binding knows about one endpoint, and the decision to write to it. Everything here is in
 // the endpoint's own form, so this module never sees the shared value or a conversion.
 
-import ./outbox { Outbox }
+import ./outbox { Expected, Outbox }
 import ./pace { Pace }
 
 // What the endpoint holds, as far as the binding can tell.
@@ -21,6 +21,14 @@ fn Content.cross(edit self, report: Form) {
   }
 }
 
+pub data Reading<Form: Equal + Copy + Owned> {
+  form: Form,
+  // The write that it replied to, if it's an "OK". That's a numbered reply which fails to convert
+  // but passes the echo test, so it shows that the write landed and not what the endpoint made of
+  // it.
+  confirmed: Expected<Form>? = none,
+}
+
 // A report that failed to convert, and that wasn't typed or an echo.
 pub data Garbled<Form: Equal + Copy + Owned> { report: Form, is_overwritten: Bool = false }
 
@@ -33,7 +41,7 @@ pub type Mirror<Form: Equal + Copy + Owned> {
   // change began.
   pub readonly is_written: Bool = false,
   // What it was last known to show. Unlike the content, this doesn't count writes on their way.
-  pub readonly reading: Form? = none,
+  pub readonly reading: Reading<Form>? = none,
   // The last bad input that was typed there. It may still be the reading after it has given way.
   pub readonly typo: Form? = none,
   // Its last report, if that was garbled. The other fields stay as if it had never come.
@@ -57,7 +65,9 @@ pub type Mirror<Form: Equal + Copy + Owned> {
     @outbox.applied < @outbox.sent and @outbox.echoes is not :silent
   }
   claim if @content is :sent(form) { identical(@outbox.newest_form(), some(form)) }
-  claim if @content is :rejected { @reading is not none and identical(@reading, @typo) }
+  claim if @content is :rejected {
+    @typo is some(form) and identical(@reading, some(Reading { form }))
+  }
   // An update that was put off is its change's one write, and can't land on newer input.
   claim if @is_deferred {
     not @is_written and @content is not :entered(_) | :rejected and not @pace.is_zero()
@@ -81,7 +91,7 @@ pub fn Mirror.follow(edit self, take wanted: Form) {
 
 // Records that the current change began with this input.
 pub fn Mirror.enter(edit self, take input: Form) {
-  @reading = input
+  @reading = Reading { form: input }
   @garbled = none
   @content = :entered(input)
   @is_written = false
@@ -92,7 +102,7 @@ pub fn Mirror.enter(edit self, take input: Form) {
 // Records input that failed to convert.
 pub fn Mirror.reject(edit self, take input: Form, is_typed: Bool) {
   if is_typed {
-    @reading = input
+    @reading = Reading { form: input }
     @typo = input
     @garbled = none
     @content = :rejected
@@ -103,7 +113,25 @@ pub fn Mirror.reject(edit self, take input: Form, is_typed: Bool) {
 }
 
 pub fn Mirror.last_seen(self) -> Form? {
-  if @garbled is some(garbled) { garbled.report } else { @reading }
+  if @garbled is some(garbled) { garbled.report } else { @reading?.form }
+}
+
+pub fn Mirror.has_reading(self, form: Form) -> Bool {
+  @reading is some(reading) and reading.form == form
+}
+
+// Whether the reading is an "OK", and a report passes the link's test for the write it replied to.
+pub fn Mirror.matches_ok(self, report: Form) -> Bool {
+  @reading is some(reading)
+    and reading.confirmed is some(write)
+    and @outbox.is_echo(write.form, report)
+}
+
+// Records what the endpoint made of the write that it said "OK" to.
+pub fn Mirror.replace_ok(edit self, take report: Form) {
+  proved require @matches_ok(report)
+
+  @reading = Reading { form: report }
 }
 
 // Whether it may still be showing a garbled report.
@@ -163,7 +191,7 @@ pub fn Mirror.write(edit self, now: MonotonicTime, is_refresh: Bool) {
   @is_copy = not is_refresh and match @content {
     :showing(form) => form == @wanted
     :sent(form) => form == @wanted and @is_copy
-    :refused(form) => form == @wanted and @is_copy and @reading == some(form)
+    :refused(form) => form == @wanted and @is_copy and @has_reading(form)
     :unknown | :entered(_) | :rejected => false
   }
 
@@ -185,7 +213,7 @@ fn Mirror.send(edit self, now: MonotonicTime) {
   @outbox.send(@wanted, now)
   if @is_copy { @outbox.mark_copy() }
   if @outbox.echoes is :silent {
-    @reading = @wanted
+    @reading = Reading { form: @wanted }
     @garbled = none
     @content = :showing(@wanted)
   } else {
@@ -207,9 +235,15 @@ pub fn Mirror.account_for(self, report: Form, now: MonotonicTime) -> Int? {
 // Whether a report says nothing new. After a write has timed out, the same report is news, since it
 // shows that the write didn't take, unless the current change began from such news. Nor is it news
 // while an update is queued, since it would undo a change that the endpoint was never sent.
-pub fn Mirror.is_repeat(self, report: Form, now: MonotonicTime, is_fallback: Bool) -> Bool {
+pub fn Mirror.is_repeat(
+  self,
+  report: Form,
+  now: MonotonicTime,
+  is_old_reading: Bool,
+  is_fallback: Bool,
+) -> Bool {
   if @is_garbled_again(report) and (@is_garbled() or not @is_unconfirmed(now)) { return true }
-  @reading == some(report) and (is_fallback or @is_queued() or not @has_missed_write(now))
+  is_old_reading and (is_fallback or @is_queued() or not @has_missed_write(now))
 }
 
 // Whether typed bad input that has given way is back. It has to be recorded again to be protected.
@@ -240,20 +274,21 @@ pub fn Mirror.hear_matched_echo(edit self, number: Int, report: Form, now: Monot
   claim @has_heard(old self, number)
   claim if (old self).is_news(report, now)
       and (@outbox.echoes is :any_order or number > old @outbox.landed) {
-    identical(@reading, some(report))
+    identical(@reading?.form, some(report))
   }
 
+  heard = Reading { form: report }
   if @outbox.echoes is not :any_order {
-    @hear_echo(number, report)
+    @hear_echo(number, heard)
     return
   }
 
   // Even if write `number` is old news, the report may be the echo of one that has just landed.
   newest = @outbox.newest_match(report, now)
-  if newest is some(matched) and matched > @outbox.applied { @see(report) }
+  if newest is some(matched) and matched > @outbox.applied { @see(heard) }
 
   // If it only matches writes that were counted as answered, a newer one's echo has overtaken it.
-  shown = if newest is none and @reading is some(seen) { seen } else { report }
+  shown = if newest is none and @reading is some(seen) { seen } else { heard }
   @outbox.tie_candidates(report, now)
   @hear_echo(number, shown)
 }
@@ -262,20 +297,22 @@ pub fn Mirror.hear_matched_echo(edit self, number: Int, report: Form, now: Monot
 pub fn Mirror.hear_accounted_echo(edit self, number: Int, report: Form) {
   claim @has_heard(old self, number)
   claim if @outbox.echoes is :numbered and @content is not :rejected {
-    identical(@reading, some(report))
+    identical(@reading?.form, some(report))
   }
 
-  @hear_echo(number, report)
+  heard = Reading { form: report }
+  @hear_echo(number, heard)
 
   // A resend's second echo is old news to `hear_echo`, but may be the endpoint's latest state.
-  if @content is not :rejected and not @outbox.is_past_resend() { @reading = report }
+  if @content is not :rejected and not @outbox.is_past_resend() { @reading = heard }
 }
 
 // Records a reply that carried a write's number.
-pub fn Mirror.hear_reply(edit self, number: Int, report: Form) {
+pub fn Mirror.hear_reply(edit self, number: Int, report: Form, is_ok: Bool) {
   was_waiting = @content is :sent(_)
   is_news = number > @outbox.landed
-  @hear_echo(number, report)
+  confirmed = if is_ok { @outbox.recent_write(number) } else { none }
+  @hear_echo(number, Reading { form: report, confirmed })
   if is_news { @outbox.mark_replied(number) }
   if was_waiting and @content is :showing(form) and not @outbox.is_echo(form, report) {
     // Sending it again is left to the next change, even if an earlier one sent this write.
@@ -285,20 +322,20 @@ pub fn Mirror.hear_reply(edit self, number: Int, report: Form) {
 }
 
 // Records that a write has echoed, and what the endpoint made of it.
-fn Mirror.hear_echo(edit self, number: Int, take report: Form) {
+fn Mirror.hear_echo(edit self, number: Int, take heard: Reading<Form>) {
   require number <= @outbox.sent
   claim @has_heard(old self, number)
   claim identical(
     @reading,
     if number > old @outbox.landed and @content is not :rejected {
-      some(old report)
+      some(old heard)
     } else {
       old @reading
     },
   )
 
   @garbled = none
-  if number > @outbox.landed { @see(report) }
+  if number > @outbox.landed { @see(heard) }
   @outbox.settle(number)
   if @content is :sent(form) and number == @outbox.sent {
     // An update that would only have sent this write again is no longer needed.
@@ -308,13 +345,13 @@ fn Mirror.hear_echo(edit self, number: Int, take report: Form) {
 }
 
 // Records what the endpoint showed once a write had landed, that's newer than any known to have.
-fn Mirror.see(edit self, take report: Form) {
+fn Mirror.see(edit self, take heard: Reading<Form>) {
   proved require @outbox.landed < @outbox.sent
 
   // A late echo doesn't show that bad input has gone, and taking it so would let a write erase it.
   if @content is :rejected { return }
-  @content.cross(report)
-  @reading = report
+  @content.cross(heard.form)
+  @reading = heard
 }
 
 // Whether the endpoint shows this form, will once its writes have been applied, or has refused it.
@@ -395,4 +432,8 @@ pub spec fn Mirror.only_deferral_differs(self, before: Mirror<Form>) -> Bool {
 
 pub spec fn Mirror.only_garbling_differs(self, before: Mirror<Form>) -> Bool {
   identical(self, Mirror { ..before, garbled: @garbled })
+}
+
+pub spec fn Mirror.only_reading_differs(self, before: Mirror<Form>, form: Form) -> Bool {
+  identical(self, Mirror { ..before, reading: Reading { form }, garbled: @garbled })
 }

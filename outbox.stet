@@ -35,7 +35,7 @@ pub type Outbox<Form: Equal + Copy + Owned> {
   // One is enough, since it has timed out by the time that there's another.
   resend: Resend<Form>? = none,
   // The last two writes and any that hadn't timed out by the newest, even if they've been answered.
-  // They're only for testing numbered replies.
+  // They're only for matching numbered replies to their writes.
   recent: Deque<Expected<Form>> = Deque(),
 }
   claim 0 <= @applied <= @sent and every write in @expected { 1 <= write.number <= @sent }
@@ -112,9 +112,15 @@ pub fn Outbox.is_past_resend(self) -> Bool {
 pub fn Outbox.is_echo_of(self, number: Int, report: Form) -> Bool {
   require 1 <= number <= @sent
 
-  position = @recent.size - 1 - (@sent - number)
-  if position >= 0 { return @is_echo(@recent[position].form, report) }
+  if @recent_write(number) is some(write) { return @is_echo(write.form, report) }
   number <= @landed and @recent.last() is some(newest) and @is_echo(newest.form, report)
+}
+
+// Returns the write with this number, unless it has been forgotten.
+pub fn Outbox.recent_write(self, number: Int) -> read Expected<Form>? {
+  require 1 <= number <= @sent
+
+  @recent.get(@recent.size - 1 - (@sent - number))
 }
 
 // Returns the number of the write that a report is the echo of. `is_repeat` says that the
