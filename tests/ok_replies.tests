@@ -1,6 +1,6 @@
 // An "OK" is a numbered reply that fails to convert, but passes the echo test for its write. While
 // it's the reading, the first report of what that write left takes its place.
-import bindings { Echoes, Link, Outcome }
+import bindings { Binding, Echoes, Link, Outcome }
 import ./desk { Desk, at, unpaced }
 
 // None of these can be read.
@@ -103,4 +103,78 @@ test "typed bad input is the reading, whether it came before an OK or after it" 
   expect desk.status(150) == :invalid and desk.last_seen() == typo
   expect desk.hear(80, 200).verdict == :changed
   desk.expect_all_in_step(80, 200)
+}
+
+test "an OK keeps its write, even once that's too old for testing replies" {
+  var desk = confirmed_desk()
+  for (level, ms) in [(50, 20_000), (60, 40_000), (70, 60_000)] { _ = desk.drag(level, ms) }
+  expect desk.hear(80, 60_050) == repeat and desk.last_seen() == 80
+}
+
+test "a report that fails to convert doesn't take an OK's place, even if it matches" {
+  var desk = confirmed_desk(tolerance: 100)
+  expect desk.hear(ok, 200) == repeat and desk.hear(err, 300).verdict == :unreadable
+  expect desk.hear(80, 400) == repeat
+  desk.expect_all_in_step(80, 400)
+}
+
+test "an OK that comes as a notification is a reading like any other" {
+  var desk = confirmed_desk(each(:in_order, :any_order))
+  expect desk.drag(60, 200) == [(3, 60)] and desk.echo(ok, 300).is_empty()
+  expect desk.last_seen() == ok and desk.hear(each(60, 80), 1000).verdict == :changed
+}
+
+test "an echo that only counts by a tie leaves an OK as the reading" {
+  var desk = ok_desk(:any_order, tolerance: 1)
+  for level in [41, 80, 43] { _ = desk.drag(level, 0) }
+
+  // 42 ties writes 2 and 4, and 40 is only near write 2.
+  expect desk.hear(42, 100).verdict == :echo(2) and desk.reply(3, ok, 200).is_empty()
+  expect desk.hear(40, 300).verdict == :echo(4) and desk.last_seen() == ok
+  expect desk.hear(80, 400) == repeat
+}
+
+test "an OK to a write that only a garbled report caused leaves a routine report a repeat" {
+  var desk = ok_desk()
+  expect desk.hear(err, 0).verdict == :unreadable and desk.drag(20, 100) == [(2, 20)]
+  expect desk.reply(2, ok, 200).is_empty() and desk.hear(20, 30_000) == repeat
+}
+
+test "a report that takes an OK's place can't undo a queued update" {
+  var desk = Desk.new(Link { ..unpaced(:numbered), is_echo: is_ok_or_within(_, _, 0), gap: 15s })
+  expect desk.drag(80, 0) == [(2, 80)] and desk.reply(2, ok, 100).is_empty()
+  expect desk.drag(60, 15_000) == [(3, 60)] and desk.drag(70, 15_100).is_empty()
+  expect desk.hear(80, 26_000) == repeat and desk.poll(30_000) == [(4, 70)]
+}
+
+test "two devices that say OK and then miss their writes only take the value back once" {
+  Desk { binding: start, device: a, slider } = confirmed_desk()
+  var binding = start
+  b = binding.link(Link { ..unpaced(:numbered), is_echo: is_ok_or_within(_, _, 0) })
+  _ = binding.edited(slider, 60, at(200))
+  expect binding.acknowledged(b, 1, ok, at(300)).is_empty()
+  expect binding.notified(a, 80, at(11_000)).verdict == :changed
+  expect binding.notified(b, 60, at(22_000)) == repeat and binding.value == 80
+}
+
+fn unless_negative(level: F64) -> F64? {
+  if level < 0.0 { none } else { level }
+}
+
+fn is_ok_or_nan(_written: F64, report: F64) -> Bool { report == F64(ok) or report.is_nan() }
+
+test "a report that takes an OK's place is a repeat even if it holds a NaN, but only that once" {
+  var binding = Binding<F64, F64>.new(20.0)
+  device = binding.link(Link {
+    to_form: unless_negative,
+    to_value: unless_negative,
+    echoes: :numbered,
+    is_echo: is_ok_or_nan,
+  })
+
+  nan = 0.0 / 0.0
+  _ = binding.set(nan, at(0))
+  expect binding.acknowledged(device, 1, F64(ok), at(100)).is_empty()
+  expect binding.notified(device, nan, at(1000)).verdict == :repeat
+  expect binding.notified(device, nan, at(2000)).verdict == :changed
 }
