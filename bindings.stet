@@ -525,8 +525,7 @@ fn Binding.converts(self, endpoint: Endpoint, input: Form) -> Bool {
   claim result == (@links[endpoint.index].to_value(input) is some(held) and @can_show(held))
 
   value = @links[endpoint.index].to_value(input) else return false
-  _ = @forms_of(value) catch _ { return false }
-  true
+  @links.all(link => link.to_form(value) is not none)
 }
 
 fn Binding.take_input(

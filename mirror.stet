@@ -277,20 +277,23 @@ pub fn Mirror.hear_matched_echo(edit self, number: Int, report: Form, now: Monot
     identical(@reading?.form, some(report))
   }
 
-  heard = Reading { form: report }
   if @outbox.echoes is not :any_order {
-    @hear_echo(number, heard)
+    @hear_echo(number, Reading { form: report })
     return
   }
 
   // Even if write `number` is old news, the report may be the echo of one that has just landed.
   newest = @outbox.newest_match(report, now)
-  if newest is some(matched) and matched > @outbox.applied { @see(heard) }
+  if newest is some(matched) and matched > @outbox.applied { @see(Reading { form: report }) }
+
+  @outbox.tie_candidates(report, now)
 
   // If it only matches writes that were counted as answered, a newer one's echo has overtaken it.
-  shown = if newest is none and @reading is some(seen) { seen } else { heard }
-  @outbox.tie_candidates(report, now)
-  @hear_echo(number, shown)
+  if newest is none and @reading is some(seen) {
+    @hear_echo(number, seen)
+  } else {
+    @hear_echo(number, Reading { form: report })
+  }
 }
 
 // Records a report that `account_for` has found to be the echo of write `number`.
