@@ -111,6 +111,10 @@ pub type Binding<Value: Copy + Owned, Form: Equal + Copy + Owned> {
     @mirrors[index].outbox.has_settings_of(Outbox.new(link.echoes, link.is_echo, link.echo_timeout))
       and @mirrors[index].pace.has_settings_of(link.pace())
   }
+  // A write whose "OK" is the reading has been answered, so it can't time out.
+  claim every mirror in @mirrors {
+    if mirror.confirmed() is some(write) { write.number <= mirror.outbox.applied }
+  }
   // No call leaves an endpoint behind.
   claim every pub method {
     every index in 0..old @mirrors.size {
@@ -213,6 +217,14 @@ pub fn Binding.notified(
 
   // Nor does a lost numbered reply, or a resend's second echo, lead to a change.
   claim if before.outbox.accounts_for(old report, now) { result.verdict is not :changed }
+
+  // Nor does a report of the newest write, once the endpoint has said "OK" to it.
+  claim if before.confirmed() is some(write)
+      and write.number == before.outbox.sent
+      and @links[endpoint.index].is_echo(write.form, old report)
+      and (old self).converts(endpoint, old report) {
+    result.verdict is :echo(_) | :repeat
+  }
 
   // Nor is a real change swallowed, unless it looks like one of those or like what was there.
   // Only writes that were really sent are remembered, as every call's `tracks` says.
@@ -341,6 +353,20 @@ pub fn Binding.acknowledged(
         }
   }
 
+  // An "OK" to the awaited write goes on record with that write, and a reply that converts doesn't.
+  claim if (old self).is_waiting_for(endpoint, number)
+      and before.content is :sent(written)
+      and succeeds {
+    confirmed = @mirrors[endpoint.index].confirmed()
+    if (old self).converts(endpoint, old report) {
+      confirmed is none
+    } else if @links[endpoint.index].is_echo(written, old report) {
+      confirmed is some(write) and write.number == number and identical(write.form, written)
+    } else {
+      identical(confirmed, before.confirmed())
+    }
+  }
+
   if not 1 <= number <= @mirrors[endpoint.index].outbox.sent {
     fail UnknownWrite { endpoint, number }
   }
@@ -361,6 +387,7 @@ pub fn Binding.focused(edit self, endpoint: Endpoint) {
   claim @has_focus(endpoint) and @only_touches(old self, endpoint)
   claim @spares_bad_input(old self, endpoint, []) and @adds_no_garbling(old self, endpoint)
   claim identical(@mirrors[endpoint.index].outbox, old @mirrors[endpoint.index].outbox)
+  claim identical(@mirrors[endpoint.index].reading, old @mirrors[endpoint.index].reading)
   claim @mirrors[endpoint.index].pace == old @mirrors[endpoint.index].pace
 
   @mirrors[endpoint.index].set_focus(true)
@@ -627,6 +654,11 @@ fn Binding.all_due_writes(edit self, now: MonotonicTime) -> List<Write<Form>> {
       identical(@mirrors[later], (old @mirrors)[later])
     }
 
+    invariant every done in 0..index { @mirrors[done].confirms_nothing((old @mirrors)[done]) }
+    invariant every write in writes { @awaits(write, now) }
+    invariant every write in writes { identical(@recorded_form(write.to), some(write.form)) }
+    invariant every write in writes { @mirrors[write.to.index].is_last_written() }
+
     if not @mirrors[index].is_due_at_change(now) { continue }
     if @mirrors[index].is_ready(now) {
       writes.push(@write(Endpoint { index }, now))
@@ -742,7 +774,8 @@ spec fn Binding.tracks(
     }
 }
 
-// Whether these writes are all that has been added to those that are remembered.
+// Whether these writes are all that has been added to those that are remembered, and any write that
+// an "OK" has newly confirmed was one of those.
 internal spec fn Binding.only_adds(
   self,
   before: Binding<Value, Form>,
@@ -753,7 +786,10 @@ internal spec fn Binding.only_adds(
     outbox = @mirrors[index].outbox
     (every write in writes {
       write.to.index != index or outbox.only_adds(mirror.outbox, write.form, now)
-    }) and (outbox.adds_nothing(mirror.outbox) or any write in writes { write.to.index == index })
+    })
+      and (outbox.adds_nothing(mirror.outbox) or any write in writes { write.to.index == index })
+      and (@mirrors[index].confirms_nothing(mirror)
+        or (@mirrors[index].confirmed() is some(write) and mirror.outbox.remembers(write)))
   }
 }
 

@@ -271,7 +271,7 @@ fn Mirror.has_missed_write(self, now: MonotonicTime) -> Bool {
 
 // Records an echo that had no number. `number` is the oldest write that it could be the echo of.
 pub fn Mirror.hear_matched_echo(edit self, number: Int, report: Form, now: MonotonicTime) {
-  claim @has_heard(old self, number)
+  claim @has_heard(old self, number) and @confirms_nothing(old self)
   claim if (old self).is_news(report, now)
       and (@outbox.echoes is :any_order or number > old @outbox.landed) {
     identical(@reading?.form, some(report))
@@ -298,7 +298,7 @@ pub fn Mirror.hear_matched_echo(edit self, number: Int, report: Form, now: Monot
 
 // Records a report that `account_for` has found to be the echo of write `number`.
 pub fn Mirror.hear_accounted_echo(edit self, number: Int, report: Form) {
-  claim @has_heard(old self, number)
+  claim @has_heard(old self, number) and @confirms_nothing(old self)
   claim if @outbox.echoes is :numbered and @content is not :rejected {
     identical(@reading?.form, some(report))
   }
@@ -372,6 +372,9 @@ pub spec fn Mirror.recorded_form(self) -> Form? {
   }
 }
 
+// The write whose "OK" is the reading.
+pub spec fn Mirror.confirmed(self) -> Expected<Form>? { (try @reading).confirmed }
+
 pub spec fn Mirror.is_last_written(self) -> Bool {
   @content is :sent(_) | :refused(_) or (@content is :showing(_) and @outbox.landed == @outbox.sent)
 }
@@ -427,6 +430,11 @@ spec fn Mirror.has_heard(self, before: Mirror<Form>, number: Int) -> Bool {
     } else {
       is_kept or @content is :unknown
     }
+}
+
+// Whether no "OK" has become the reading since the state `before`.
+pub spec fn Mirror.confirms_nothing(self, before: Mirror<Form>) -> Bool {
+  @confirmed() is none or identical(@confirmed(), before.confirmed())
 }
 
 pub spec fn Mirror.only_deferral_differs(self, before: Mirror<Form>) -> Bool {

@@ -41,6 +41,9 @@ pub type Outbox<Form: Equal + Copy + Owned> {
   claim 0 <= @applied <= @sent and every write in @expected { 1 <= write.number <= @sent }
   claim 0 <= @replied <= @landed <= @applied and (@echoes is :numbered or @landed == @applied)
   claim is_oldest_first(@expected.items())
+  claim every position in 0..@recent.size {
+    @recent[position].number == @sent - (@recent.size - 1 - position)
+  }
   claim @echoes is :any_order or @ties.is_empty()
   claim @echoes is not :silent or @expected.is_empty()
   claim if @echoes is :in_order {
@@ -119,6 +122,7 @@ pub fn Outbox.is_echo_of(self, number: Int, report: Form) -> Bool {
 // Returns the write with this number, unless it has been forgotten.
 pub fn Outbox.recent_write(self, number: Int) -> read Expected<Form>? {
   require 1 <= number <= @sent
+  claim if result is some(write) { write.number == number and @remembers(write) }
 
   @recent.get(@recent.size - 1 - (@sent - number))
 }
@@ -351,9 +355,13 @@ pub spec fn Outbox.has(self, write: Expected<Form>) -> Bool {
   any each in @expected { identical(each, write) }
 }
 
-// Whether a write is expected, tied or the resend. No other can make a notification an echo.
+// Whether a write is expected, tied, the resend or recent. No other can make a notification an
+// echo, or be confirmed by an "OK".
 pub spec fn Outbox.remembers(self, write: Expected<Form>) -> Bool {
-  @has(write) or @ties.has(write) or (@resend is some(resend) and identical(resend.write, write))
+  @has(write)
+    or @ties.has(write)
+    or (@resend is some(resend) and identical(resend.write, write))
+    or any each in @recent { identical(each, write) }
 }
 
 // Whether a report passes the link's test for a write that's remembered, and that's the newest or

@@ -236,11 +236,13 @@ pub fn run_until_echo(
 
 pub data Sent { form: Int, time: MonotonicTime }
 
-// All the writes that were returned for an endpoint, and the verdict on one last report from it.
-pub data History { sent: List<Sent>, verdict: Verdict }
+// All the writes that were returned for an endpoint, what it was then known to show, and the
+// verdict on one last report from it.
+pub data History { sent: List<Sent>, last_seen: Int?, reading: Int?, verdict: Verdict }
 
 // A real change isn't swallowed. This links an endpoint and lists its writes through any run of
 // calls. A report is only an echo if it matches one of them that's the newest or hasn't timed out.
+// It's only a repeat if it's what the endpoint was known to show, or matches one of them.
 pub fn run_and_report(
   edit binding: Binding<Int, Int>,
   link: Link<Int, Int>,
@@ -255,6 +257,12 @@ pub fn run_and_report(
     }
   }
 
+  claim if succeeds and result.verdict is :repeat {
+    result.last_seen == report
+      or result.reading == report
+      or any write in result.sent { link.is_echo(write.form, report) }
+  }
+
   device = binding.link(link)
   var sent = List<Sent>()
   for event in events {
@@ -267,19 +275,22 @@ pub fn run_and_report(
     }
   }
 
-  History { sent, verdict: binding.notified(device, report, now).verdict }
+  last_seen = binding.last_seen(device)
+  reading = binding.reading(device)
+  History { sent, last_seen, reading, verdict: binding.notified(device, report, now).verdict }
 }
 
-// Whether each write that the binding expects or has tied for an endpoint is one of these.
+// Whether each write that the binding remembers for an endpoint, or keeps with its "OK", is one of
+// these.
 spec fn only_remembers(
   binding: Binding<Int, Int>,
   endpoint: Endpoint,
   sent: [Sent],
   timeout: Duration,
 ) -> Bool {
-  outbox = binding.outbox_of(endpoint) else return false
-  outbox.sent == sent.size and every write: Expected<Int> {
-    if outbox.remembers(write) {
+  mirror = binding.mirror_of(endpoint) else return false
+  mirror.outbox.sent == sent.size and every write: Expected<Int> {
+    if mirror.outbox.remembers(write) or mirror.confirmed() == write {
       1 <= write.number <= sent.size
         and write.form == sent[write.number - 1].form
         and write.deadline == sent[write.number - 1].time + timeout
