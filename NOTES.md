@@ -1,10 +1,5 @@
 # Open questions
-- Should an "OK" that passes the echo test become the device's reading? The ticket leaves it as it
-  was, so it does. The device's next status report is then a change, and two devices that say "OK"
-  but ignore their writes can flip the value forever, against rule 7. It also gets past rule 6, if a
-  garbled report caused the write.
-- How long should a write be kept for testing its reply? Keeping them all would take memory without
-  end, so for now it's as README.md says. A very late "OK" can then be garbled.
+None.
 
 # Rules that must always hold
 1. One edit causes at most one write to each other endpoint, however late that write is sent. A
@@ -16,10 +11,11 @@
 5. No update is forgotten. Every endpoint is given the current value, unless it has focus, holds
    bad input that was typed, or has an update queued.
 6. A garbled report, whether a notification or a numbered reply, never turns a later echo or routine
-   report into a change.
+   report into a change. That leaves out a device that confirms a write, by "OK" or otherwise, and
+   then reports its old level, since that can't be told from a knob that was turned back.
 7. Devices that ignore writes can't keep the value changing forever. That leaves out a `:silent`
-   endpoint that sends status reports, and a reading that holds a NaN, since neither can be told
-   from a real change.
+   endpoint that sends status reports, a reading that holds a NaN, and a device that confirms a
+   write and then reports its old level, since none of those can be told from a real change.
 8. Except by a `refresh`, no endpoint is written to sooner than its pace allows.
 9. While an update is queued a poll is due, and a poll at that time always returns a write.
 10. With no gap and no wait, nothing is ever queued, and the pace changes nothing.
@@ -28,6 +24,10 @@
     linked.
 13. A notification is only called an echo if it matches a write that was really sent there, and
     that's the newest or hasn't timed out.
+14. While an "OK" is the reading and its write is the newest, a report that converts and matches
+    that write never begins a change.
+15. A notification that converts is a change, unless it's the last reading or matches a write that
+    was really sent there.
 
 # Other rules
 - Typed input that fails to convert stays through all editing and through losing focus. It only
@@ -56,13 +56,15 @@
   ends that `:invalid`.
 - A notification of the same garbled report is a repeat, unless the endpoint now has focus, when it
   was typed, or a write has since timed out. A garbled reply is recorded anew each time.
+- An "OK" is only the reading if no answer to its write or a later one has made it old news, and no
+  typed bad input is there. It stays the reading through garbled reports, focus and later writes.
 - Every valid `edited` and `set` is a new change, even if the value is the same.
 - Once the newest write has timed out, a repeat of the endpoint's old reading is a change, since it
   shows that the write didn't take. That leaves out a write that only a garbled report caused.
   If the current change itself began from such a reading, it's a repeat, even after a `refresh`.
   It's also a repeat while an update is queued there, but not once focus has made that a held one.
 - A form that holds a NaN is never a repeat, and each change sends it again, since its other parts
-  can't be compared.
+  can't be compared. The one exception is a report that takes an "OK"'s place, because of rule 14.
 - If several endpoints can't show a value, the refusal names the one that was linked first.
 - An endpoint that can't show the current value can't be linked. Endpoints are never unlinked.
 - Only an answer to the newest write ends the wait. A report that matches several writes answers the

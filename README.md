@@ -95,7 +95,7 @@ A report that matches several writes answers the oldest. Under `:any_order` it m
 - There too, a status report that comes after a newer write has been answered is a change, even if it matches an older write.
 - If an endpoint both replies with numbers and notifies you of the same writes, pass on just one of the two. Otherwise a notification that a later reply has overtaken can count as an edit.
 - If the numbered reply to the newest write converts but fails `is_echo`, that's a *refusal*. `status` says `:out_of_step` until the next write or input there, and `last_seen` has what the device really shows. The value stays, and the next change is written to it whatever its form, or is held if it has focus. `resend` writes to it too. So a `:numbered` device that rounds needs its own `is_echo` too.
-- Once a write has timed out, the device's old reading is a change, unless an update is queued there or the current change itself began from such a reading. In that last case it's a repeat, and the device stays `:unconfirmed`, so devices that ignore writes can't keep the value changing. For that to work, don't link a device that sends status reports as `:silent`, and have `to_value` refuse a NaN, which is never a repeat. Nor does it work for a device that says ["OK"](#input-that-fails-to-convert) to a write that it ignores.
+- Once a write has timed out, the device's old reading is a change, unless an update is queued there or the current change itself began from such a reading. In that last case it's a repeat, and the device stays `:unconfirmed`, so devices that ignore writes can't keep the value changing. For that to work, don't link a device that sends status reports as `:silent`, and have `to_value` refuse a NaN, which is never a repeat. Nor does it work for a device that [confirms](#a-device-that-says-ok) a write that it ignores.
 - If a write crosses with a change made at its endpoint, its echo causes one write that puts that change back.
 - A write that was already on its way can land on what's being typed. If that's typed bad input, `status` still says `:invalid`, until the next edit, change or `refresh`.
 - A lost or reordered message can leave a device out of step, or make its next status report count as an edit. Nothing is resent by itself. `status` says `:unconfirmed` when the newest write has timed out, and [`resend`](#sending-again-what-a-device-missed) sends it again.
@@ -194,11 +194,17 @@ fn main() {
 ## Input that fails to convert
 Bad input that comes by `edited`, or at an endpoint with focus, was *typed*. It stays where it is, and its endpoint is `:invalid`. Any valid report from there that isn't an echo is the edit that corrects it. Once it has given way to a change or a `refresh`, the same notification with focus is typed bad input again, and not a repeat.
 
-Any other notification that fails to convert is *garbled*, unless it's an echo. So is a numbered reply that fails to convert, even with focus, unless it passes `is_echo` for its write, as an "OK" may. A garbled reply answers no write and returns none, so that write can still time out and be resent.
+Any other notification that fails to convert is *garbled*, unless it's an echo. So is a numbered reply that fails to convert, even with focus, unless it passes `is_echo` for its write, as an ["OK"](#a-device-that-says-ok) does. A garbled reply answers no write and returns none, so that write can still time out and be resent.
 
 A garbled report shows in `status` and `last_seen`, but the next different notification or numbered reply that isn't garbled is judged as if it had never come, and the garbled one then stops making the endpoint `:invalid`. A change, a resend, or an update that was held, may write over it. So typing that's reported by `notified` is only protected if its focus is reported too.
 
-- An "OK" that passes `is_echo` becomes the device's reading, so its next status report is a change. If such a device sends status reports, pass `acknowledged` the form that was written in place of the "OK".
+## A device that says "OK"
+An *"OK"* is a numbered reply, on any link, that fails to convert but passes `is_echo` for its write. It answers that write and becomes the device's reading, as a reply that showed a level would.
+
+While it's the reading, the first notification that converts and passes `is_echo` for that write takes its place, however late it comes. That's then judged as a report of the last reading. So it's usually a repeat, but it's a change if it shows that a newer write has timed out. With a tolerance, a different report after that is a change, even if it matches the write too.
+
+- A device that confirms a write, by "OK" or otherwise, and then reports its old level can't be told from one whose knob was turned back. That's a change, even if only a garbled report caused the write, and two such devices can keep the value changing forever.
+- An "OK" that comes by `notified` gets none of this. On an `:in_order` or `:any_order` link it's an echo and becomes the reading, so the next status report is a change, unless that's an echo too. If such a device sends status reports, don't pass its "OK" on, and its report of the new level will be the echo.
 - The binding remembers its last two writes to an endpoint, and any that hadn't timed out when the newest was sent, so a long `echo_timeout` costs memory. A reply to an older one can't be tested against it. So if it fails to convert it's garbled, unless it passes `is_echo` for the newest write, and an answer to its own write or a later one has already made it old news.
 
 ## What's proved
@@ -211,6 +217,7 @@ These hold over any run of calls, with any pace, if the times that you pass neve
 - Typed input that's refused is never written over, `status` stays `:invalid`, and `last_seen` has that input or a garbled report that came after it. That only ends with newer input there that isn't garbled, a `refresh`, or a change while the endpoint doesn't have focus.
 - No update is forgotten. From the first change after an endpoint is linked, its latest write or input stands for the current value, unless it has focus, that input was typed and refused, or an update is queued. A garbled report doesn't count as input.
 - A notification is only called an echo if it matches a write that was really returned for that endpoint, and that's the newest or hasn't timed out.
+- A notification is only called a repeat if it equals `last_seen`, or what that would be without garbled reports, or matches a write that was really returned for that endpoint.
 - If endpoints only repeat their last readings, the value changes at most once, however often you resend. That leaves out runs with numbered replies, polls or any other call in between. A `:silent` endpoint's last reading may be what was written to it.
 
 These hold for each call (bindings.stet, and `poll_at` and `resend_at` in proved.stet).
@@ -218,13 +225,14 @@ These hold for each call (bindings.stet, and `poll_at` and `resend_at` in proved
 - A resend only writes to an endpoint that's `:unconfirmed` or `:out_of_step`, or `:invalid` with a garbled report. It writes to every one that's `:unconfirmed` or `:out_of_step`, unless that has focus or its pace holds it up.
 - A poll returns a write exactly when `next_poll` is at or before its time, and any next poll is then due later. It returns just the queued updates that may go, and leaves the value, the change and all other endpoints alone. `next_poll` is none exactly when nothing is queued.
 - While an update is queued, `status` says `:queued` unless there's a garbled report, and the endpoint's old reading is an echo or a repeat.
-- An echo leaves the value, the change and all other endpoints alone, and a repeat changes nothing, except that it may end the record of a garbled report.
+- An echo leaves the value, the change and all other endpoints alone, and a repeat changes nothing, except that it may end the record of a garbled report, and becomes the reading if it takes an "OK"'s place.
 - A garbled notification or reply shows in `last_seen`, returns no write, and changes nothing but that record. That the right replies are garbled is only proved of the awaited reply below.
 - When a notification is called the echo of a write, it matches that write or one that's tied to it, and matches no older one that's still expected. On a `:numbered` link, that only counts writes newer than any answered.
 - An echo that matches an expected write newer than any answered becomes `last_seen`, unless typed bad input is there.
 - While a resend is on record as one that may echo again, a report that matches it begins no change.
 - If the last bad input that was typed is notified again with focus, it's then on record as typed bad input, unless it's an echo.
-- A notification is only called a repeat if it equals `last_seen`, or what that would be without garbled reports.
+- A notification is only called a repeat if it equals `last_seen`, or what that would be without garbled reports, or if it converts and matches the write whose "OK" is the reading.
+- An "OK" to the awaited write goes on record with that write, and a reply that converts doesn't. While an "OK" to the newest write is on record as the reading, a report that converts and matches that write is an echo or a repeat.
 - The awaited reply to a write of the current value causes no write. It gives `:in_step` if it passes `is_echo`. If not, it gives `:out_of_step` if it converts, and otherwise `:invalid`. A change is written or queued for an endpoint that's `:out_of_step`, unless it has focus or the change began there.
 - The default `is_echo` matches a report of exactly what was written.
 - An edit is accepted exactly when it can be read and every endpoint can show it. Otherwise it causes no writes, and leaves the value and the other endpoints alone. The verdict says which of the two failed. If an endpoint can't show the value, the verdict names the first such one, and so does a `set` that fails.
@@ -239,6 +247,7 @@ The proofs are for values and forms that are Ints, with conversions and echo tes
 - That the right resends are on record as ones that may echo again, and for just as long as they should be, and what their second echoes do to `last_seen`.
 - That a repeat is recognized, that a write stops being expected at its timeout, and that the newest is recognized even then. The default of 10 seconds is only tested too.
 - That a reply to an older write is tested against that write. That later reports are judged as if a garbled one had never come, and that the next change replaces it.
+- That an "OK" to an older write goes on record with that write, that an "OK" stays on record for just as long as it's the reading, and how a report that takes its place is judged once there's a newer write.
 - That an endpoint isn't sent what it already shows, and that a crossed change is put back.
 - That a write isn't queued if the pace allows it, that a queued update is dropped when it should be, and that a link with no pace is otherwise unaffected by all this.
 - That `:unconfirmed` begins just at the timeout, and that the pace holds up a resend no longer than it should. That a resend writes over a garbled report just when the value was missed. That an endpoint is `:awaiting_echo` after a resend.
@@ -246,6 +255,6 @@ The proofs are for values and forms that are Ints, with conversions and echo tes
 - That the traffic stops, and that real endpoints end up in step.
 - That one resend makes up for lost writes and echoes, if no knob is turned, no status report comes, and no echo is late or out of order.
 
-tests/model.tests compares one endpoint's verdicts, writes, status and next poll with a slow model, after each of a generated list of calls. tests/world.tests runs a slider, a box and up to three devices at once, with delayed, reordered and lost messages. The box may echo, the box and the devices take focus, give bad input and are refreshed, and the third device is linked partway through. tests/any_device.tests runs one device with a generated rounding and `is_echo`, whose echoes are delayed, skipped and reordered while its knob is turned. It also tries every order of echoes for four writes under a tolerance. tests/twins.tests makes the same calls on two bindings, of which only one hears the garbled reports. tests/stuck.tests runs three generated devices that ignore writes. tests/typos.tests types bad input in a box whose echoes may be skipped. All of those but any_device.tests run both with a pace and without, and make resends. tests/late_writes.tests draws the edits and echoes that follow a late write's resends. The other files in tests/ have worked examples.
+tests/model.tests compares one endpoint's verdicts, writes, status and next poll with a slow model, after each of a generated list of calls. tests/world.tests runs a slider, a box and up to three devices at once, with delayed, reordered and lost messages. The box may echo, the box and the devices take focus, give bad input and are refreshed, numbered replies show a level or say "OK", and the third device is linked partway through. tests/any_device.tests runs one device with a generated rounding and `is_echo`, whose echoes are delayed, skipped and reordered while its knob is turned. It also tries every order of echoes for four writes under a tolerance. tests/twins.tests makes the same calls on two bindings, of which only one hears the garbled reports. tests/stuck.tests runs three generated devices that ignore writes. tests/typos.tests types bad input in a box whose echoes may be skipped. All of those but any_device.tests run both with a pace and without, and make resends. tests/late_writes.tests draws the edits and echoes that follow a late write's resends. The other files in tests/ have worked examples.
 
 One thing is left to a check at run time. Passing an endpoint from another binding is a mistake that's only caught, by a panic, if this one has too few endpoints. Otherwise the call acts on the endpoint that was linked in the same position.
