@@ -1,6 +1,7 @@
 // Runs a binding against a device that rounds in any way, with any `is_echo` that allows for that.
 // It does all that its link says it may, and it's known here which write each report really echoes.
 import bindings { Binding, Echoes, Endpoint, Link, Outcome, Write }
+import ./helpers { is_within, steps_of, unchanged }
 
 type Level = Int where 0 <= it <= 4
 
@@ -8,8 +9,6 @@ type Level = Int where 0 <= it <= 4
 type Quirks { rounded: [Level; 5], tolerated: [[Bool; 5]; 5] }
 
 const echo_timeout = 3s
-
-fn unchanged(level: Int) -> Int? { level }
 
 // Each turn of the knob is to a new level above these, so that it can't be taken for an echo.
 fn shown(written: Int, quirks: Quirks) -> Int {
@@ -125,7 +124,7 @@ test "no timely echo is an edit, and it all ends in step" (
   rounds: List<[Step; 8]>,
 ) {
   var rig = Rig.new(each(:in_order, :any_order), quirks)
-  rig.run(rounds.flat_map(round => round.list()))
+  rig.run(steps_of(rounds))
   expect rig.level == shown(rig.binding.value, quirks)
 }
 
@@ -134,7 +133,7 @@ test "if no echo overtakes another, the device is last seen at its last report" 
   rounds: List<[Step; 8]>,
 ) {
   var rig = Rig.new(each(:in_order, :any_order), quirks)
-  rig.run(rounds.flat_map(round => round.map(step => step.without_overtaking())))
+  rig.run(steps_of(rounds).map(step => step.without_overtaking()))
   expect rig.binding.last_seen(rig.device) == rig.level
 
   // So its routine report can't undo a later edit.
@@ -143,9 +142,7 @@ test "if no echo overtakes another, the device is last seen at its last report" 
   expect rig.binding.notified(rig.device, rig.level, later).verdict == :repeat
 }
 
-fn is_near(written: Int, report: Int) -> Bool { (written - report).abs() <= 1 }
-
-// Delivers these echoes in every order, each as high and as low as `is_near` allows.
+// Delivers these echoes in every order, each as high and as low as a tolerance of 1 allows.
 fn expect_all_recognized(binding: Binding<Int, Int>, device: Endpoint, written: [Int]) {
   for position, level in written {
     var rest = copy written
@@ -166,7 +163,7 @@ test "no echo is an edit, in any order, for any four writes to a device with a t
     to_form: unchanged,
     to_value: unchanged,
     echoes: :any_order,
-    is_echo: is_near,
+    is_echo: is_within(_, _, 1),
   })
 
   writes = List

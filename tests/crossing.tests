@@ -1,6 +1,7 @@
 // A write and a change made at its endpoint can pass each other on the way.
 import bindings { Binding }
-import ./panel { Panel, Reading, box_link, forms, new_panel, now }
+import ./helpers { now }
+import ./panel { Panel, Reading, box_link, forms, new_panel }
 
 // The knob is turned to 70 while writes of 30 and 40 are on their way to the amplifier.
 fn crossed_panel() -> Panel {

@@ -1,20 +1,18 @@
 // A silent slider and one device, for worked examples. Times are in ms from the first edit.
 import bindings { Binding, Echoes, Endpoint, Link, Outcome, Status, Write }
-
-fn level(form: Int) -> Int? {
-  if form >= 0 { form } else { none }
-}
+import ./helpers { at, is_within, unless_negative }
 
 pub fn unpaced(echoes: Echoes) -> Link<Int, Int> {
-  Link { to_form: level, to_value: level, echoes }
+  Link { to_form: unless_negative, to_value: unless_negative, echoes }
 }
 
 pub fn paced(echoes: Echoes = :in_order) -> Link<Int, Int> {
   Link { ..unpaced(echoes), gap: 100ms, wait: 1s }
 }
 
-// The clock stands still in these tests.
-pub fn at(ms: Int) -> MonotonicTime { Clock.monotonic() + ms * 1ms }
+pub fn tolerant(echoes: Echoes, tolerance: Int = 1) -> Link<Int, Int> {
+  Link { ..unpaced(echoes), is_echo: is_within(_, _, tolerance) }
+}
 
 pub data Desk { binding: Binding<Int, Int>, slider: Endpoint, device: Endpoint }
 
@@ -26,6 +24,14 @@ pub fn Desk.new(link: Link<Int, Int>) -> Desk {
   _ = binding.set(20, at(-60_000))
   _ = binding.acknowledged(device, 1, 20, at(-60_000))
   Desk { binding, slider, device }
+}
+
+// Links another device, which has answered its write 1 in the same way.
+pub fn Desk.add_device(edit self, link: Link<Int, Int>) -> Endpoint {
+  device = @binding.link(link)
+  _ = @binding.refresh(device, at(-60_000))
+  _ = @binding.acknowledged(device, 1, 20, at(-60_000))
+  device
 }
 
 // Returns each write's number and form. They all have to be for the device, and the current change.

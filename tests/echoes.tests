@@ -1,5 +1,6 @@
 import bindings { Binding, Link, Outcome }
-import ./panel { Reading, amp_link, box_link, forms, new_panel, now }
+import ./helpers { now, unchanged }
+import ./panel { Reading, amp_link, box_link, forms, new_panel }
 
 test "an echo that rounding altered starts nothing" {
   var panel = new_panel()
@@ -161,11 +162,14 @@ test "a silent endpoint can go back to where it was" {
   expect panel.hear(20) == :changed
 }
 
-fn unchanged(celsius: F64) -> F64? { celsius }
-
 test "by default a NaN is the echo of a NaN, so two devices don't pass it back and forth" {
   var target = Binding<F64, F64>.new(20.0)
-  link = Link { to_form: unchanged, to_value: unchanged, echoes: each(:in_order, :any_order) }
+  link = Link<F64, F64> {
+    to_form: unchanged,
+    to_value: unchanged,
+    echoes: each(:in_order, :any_order),
+  }
+
   left = target.link(link)
   right = target.link(link)
   nan = 0.0 / 0.0

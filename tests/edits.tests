@@ -1,5 +1,6 @@
 import bindings { Binding, CantShow, Change, Outcome }
-import ./panel { Panel, Reading, amp_link, box_link, forms, new_panel, now }
+import ./helpers { now }
+import ./panel { Reading, amp_link, box_link, forms, new_panel }
 
 test "an edit is written once to each other endpoint, and says where it began" {
   var panel = new_panel()

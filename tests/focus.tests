@@ -1,4 +1,5 @@
-import ./panel { box_link, forms, new_panel, now }
+import ./helpers { now }
+import ./panel { box_link, forms, new_panel }
 
 test "updates wait for focus to end, and then only the newest is sent" {
   var panel = new_panel()

@@ -1,6 +1,7 @@
 // A notification is garbled if it fails to convert while its endpoint doesn't have focus.
 import bindings { Echoes, Outcome, Verdict }
-import ./panel { Panel, forms, new_panel, now }
+import ./helpers { now }
+import ./panel { Panel, forms, new_panel }
 
 // The amplifier reports something that can't be read, or that can't be shown.
 fn Panel.garble(edit self) {

@@ -1,10 +1,7 @@
 // A numbered reply is garbled if it fails to convert, and fails the echo test for its write.
 import bindings { Link, Outcome }
-import ./desk { Desk, at, paced, unpaced }
-
-// Neither of these replies can be read.
-const err = -1
-const ok = -2
+import ./desk { Desk, paced, unpaced }
+import ./helpers { allowing_ok, at, err, is_rounded_down, ok }
 
 test "an unreadable reply answers nothing, and the next routine report is a repeat" {
   var desk = Desk.new(unpaced(:numbered))
@@ -17,23 +14,21 @@ test "an unreadable reply answers nothing, and the next routine report is a repe
 }
 
 test "two devices whose replies are unreadable only take the value back once" {
-  Desk { binding: start, device: a, .. } = Desk.new(unpaced(:numbered))
-  var binding = start
-  b = binding.link(unpaced(:numbered))
-  _ = binding.refresh(b, at(-60_000))
-  _ = binding.acknowledged(b, 1, 20, at(-60_000))
+  var desk = Desk.new(unpaced(:numbered))
+  a = desk.device
+  b = desk.add_device(unpaced(:numbered))
 
-  expect binding.notified(b, 30, at(0)).verdict == :changed
-  expect binding.acknowledged(a, 2, err, at(100)).is_empty()
-  expect binding.notified(a, 20, at(1000)).verdict == :repeat
-  expect binding.notified(b, 30, at(2000)).verdict == :repeat
-  expect binding.notified(a, 20, at(11_000)).verdict == :changed
-  expect binding.acknowledged(b, 2, err, at(11_100)).is_empty()
+  expect desk.binding.notified(b, 30, at(0)).verdict == :changed
+  expect desk.binding.acknowledged(a, 2, err, at(100)).is_empty()
+  expect desk.binding.notified(a, 20, at(1000)).verdict == :repeat
+  expect desk.binding.notified(b, 30, at(2000)).verdict == :repeat
+  expect desk.binding.notified(a, 20, at(11_000)).verdict == :changed
+  expect desk.binding.acknowledged(b, 2, err, at(11_100)).is_empty()
   for (device, level, ms) in [(b, 30, 12_000), (a, 20, 13_000), (b, 30, 30_000), (a, 20, 31_000)] {
-    expect binding.notified(device, level, at(ms)) == Outcome { verdict: :repeat }
+    expect desk.binding.notified(device, level, at(ms)) == Outcome { verdict: :repeat }
   }
 
-  expect binding.value == 20 and binding.status(b, at(31_000)) == :unconfirmed
+  expect desk.binding.value == 20 and desk.binding.status(b, at(31_000)) == :unconfirmed
 }
 
 test "it's garbled even with focus, so it doesn't keep out a held update" {
@@ -50,10 +45,8 @@ test "it doesn't release a queued update" {
   expect desk.reply(2, err, each(200, 2000)).is_empty() and desk.due() == 1s
 }
 
-fn is_ok_or_same(written: Int, report: Int) -> Bool { report == ok or report == written }
-
 test "a reply that passes the echo test answers its write, however late and however often" {
-  var desk = Desk.new(Link { ..unpaced(:numbered), is_echo: is_ok_or_same })
+  var desk = Desk.new(allowing_ok(unpaced(:numbered), ok))
   _ = desk.drag(80, 0)
   for (number, ms) in [(2, 200), (2, 300), (1, 60_000)] {
     expect desk.reply(number, ok, ms).is_empty()
@@ -83,10 +76,8 @@ test "an unreadable reply to a write that has been forgotten never becomes the r
   expect desk.hear(20, 20_200) == Outcome { verdict: :repeat }
 }
 
-fn is_rounded(written: Int, report: Int) -> Bool { report == written / 5 * 5 }
-
 test "a refusal of the write that replaced it doesn't turn a routine report into a change" {
-  var desk = Desk.new(Link { ..unpaced(:numbered), is_echo: is_rounded })
+  var desk = Desk.new(Link { ..unpaced(:numbered), is_echo: is_rounded_down })
   expect desk.hear(72, 0).verdict == :changed and desk.reply(1, err, 10).is_empty()
   expect desk.drag(72, 20) == [(2, 72)] and desk.reply(2, 72, 100).is_empty()
   expect desk.drag(72, 200) == [(3, 72)]

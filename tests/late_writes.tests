@@ -1,14 +1,11 @@
 // A write that timed out may only have been late, and then both it and its resend echo.
-import bindings { Echoes, Link, Outcome }
-import ./desk { Desk, at, unpaced }
-
-fn is_within(written: Int, report: Int, tolerance: Int) -> Bool {
-  (written - report).abs() <= tolerance
-}
+import bindings { Echoes, Outcome }
+import ./desk { Desk, tolerant }
+import ./helpers { at }
 
 // Write 2, of 80, has timed out, and has been resent at 10,000 as write 3.
 fn resent_desk(echoes: Echoes, tolerance: Int = 0) -> Desk {
-  var desk = Desk.new(Link { ..unpaced(echoes), is_echo: is_within(_, _, tolerance) })
+  var desk = Desk.new(tolerant(echoes, tolerance))
   expect desk.drag(80, 0) == [(2, 80)] and desk.resend(10_000) == [(3, 80)]
   desk
 }
@@ -71,7 +68,7 @@ test "a numbered link has no second echo" {
 }
 
 test "nor has the resend of a write that was refused" {
-  var desk = Desk.new(Link { ..unpaced(each(:in_order, :any_order)), is_echo: is_within(_, _, 1) })
+  var desk = Desk.new(tolerant(each(:in_order, :any_order)))
   _ = desk.drag(80, 0)
   expect desk.reply(2, 20, 200).is_empty() and desk.resend(10_000) == [(3, 80)]
   expect desk.hear(79, 10_050).verdict == :echo(3) and desk.hear(81, 10_150).verdict == :changed

@@ -1,6 +1,7 @@
 // On a numbered link, a status report can stand in for a reply that was lost.
 import bindings { Link, Outcome }
-import ./desk { Desk, at, unpaced }
+import ./desk { Desk, tolerant, unpaced }
+import ./helpers { at, is_nearest_5 }
 
 // The device has been sent 50 as write 2, and 80 as write 3.
 fn dragged_desk() -> Desk {
@@ -30,8 +31,6 @@ test "it answers the oldest write that it matches, and only that" {
   expect desk.binding.awaited_echoes(desk.device, at(150)) == [2, 4, 5]
 }
 
-fn is_nearest_5(written: Int, report: Int) -> Bool { report == (written + 2) / 5 * 5 }
-
 test "the newest write is recognized after its timeout, and its reply then changes nothing" {
   var desk = Desk.new(Link { ..unpaced(:numbered), is_echo: is_nearest_5 })
   expect desk.drag(83, 0) == [(2, 83)]
@@ -47,10 +46,8 @@ test "an older write isn't, and nor is the newest once the device has changed" {
   expect desk.hear(50, 10_000).verdict == :changed and desk.hear(80, 10_100).verdict == :changed
 }
 
-fn is_near(written: Int, report: Int) -> Bool { (written - report).abs() <= 1 }
-
 test "a repeat or a report that fails to convert answers nothing, even if it matches" {
-  var desk = Desk.new(Link { ..unpaced(:numbered), is_echo: is_near })
+  var desk = Desk.new(tolerant(:numbered))
   expect desk.drag(21, 0) == [(2, 21)] and desk.drag(0, 0) == [(3, 0)]
   expect desk.hear(20, 100).verdict == :repeat
   if each(false, true) { desk.binding.focused(desk.device) }

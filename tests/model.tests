@@ -1,6 +1,7 @@
 // Checks all that a binding says about one endpoint against a slow model of README.md and NOTES.md,
 // which keeps every write. Unlike the world's, these reports needn't come from any real device.
 import bindings { Binding, Echoes, Endpoint, Link, Outcome, Status, UnknownWrite, Verdict, Write }
+import ./helpers { steps_of }
 
 type Value = Int where 0 <= it <= 7
 
@@ -415,7 +416,7 @@ fn expect_agreement(echoes: Echoes, gap: Duration, wait: Duration, rounds: [[Ste
   endpoint = binding.link(Link { to_form, to_value, echoes, is_echo, echo_timeout, gap, wait })
   var model = Model { endpoint, echoes, gap, wait, time: Clock.monotonic() }
   var writes = List<(Int, Int)>()
-  for step in rounds.flat_map(round => round.list()) {
+  for step in steps_of(rounds) {
     writes.append(take_step(edit binding, edit model, step))
     expect writes == List.filled_by(model.sent.size, index => (index + 1, model.sent[index].form))
     expect binding.value == model.value

@@ -1,5 +1,6 @@
 import bindings { Binding, Link, UnknownWrite }
-import ./panel { Reading, amp_link, forms, new_panel, now }
+import ./helpers { now }
+import ./panel { Reading, amp_link, forms, new_panel }
 
 test "a numbered reply is an echo whatever it says, however late and however often" {
   var panel = new_panel(:numbered)

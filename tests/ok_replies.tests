@@ -1,21 +1,13 @@
 // An "OK" is a numbered reply that fails to convert, but passes the echo test for its write. While
 // it's the reading, the first report of what that write left takes its place.
 import bindings { Binding, Echoes, Link, Outcome }
-import ./desk { Desk, at, unpaced }
-
-// None of these can be read.
-const err = -1
-const ok = -2
-const typo = -4
+import ./desk { Desk, tolerant, unpaced }
+import ./helpers { allowing_ok, at, err, is_nearest_5, ok, typo }
 
 const repeat = Outcome<Int> { verdict: :repeat }
 
-fn is_ok_or_within(written: Int, report: Int, tolerance: Int) -> Bool {
-  report == ok or (written - report).abs() <= tolerance
-}
-
 fn ok_desk(echoes: Echoes = :numbered, tolerance: Int = 0) -> Desk {
-  Desk.new(Link { ..unpaced(echoes), is_echo: is_ok_or_within(_, _, tolerance) })
+  Desk.new(allowing_ok(tolerant(echoes, tolerance), ok))
 }
 
 // The device has said "OK" to write 2, of 80.
@@ -37,14 +29,10 @@ test "a status report after an OK doesn't undo a drag" {
   expect desk.binding.change == change and change.origin == :endpoint(desk.slider)
 }
 
-fn is_ok_or_nearest_5(written: Int, report: Int) -> Bool {
-  report == ok or report == (written + 2) / 5 * 5
-}
-
 type Meanwhile = nothing | garbled_report | focus
 
 test "a rounded report takes an OK's place, however late it comes" {
-  var desk = Desk.new(Link { ..unpaced(:numbered), is_echo: is_ok_or_nearest_5 })
+  var desk = Desk.new(allowing_ok(Link { ..unpaced(:numbered), is_echo: is_nearest_5 }, ok))
   expect desk.drag(83, 0) == [(2, 83)] and desk.reply(2, ok, 100).is_empty()
   match each(Meanwhile.all) {
     :nothing => {}
@@ -141,37 +129,30 @@ test "an OK to a write that only a garbled report caused leaves a routine report
 }
 
 test "a report that takes an OK's place can't undo a queued update" {
-  var desk = Desk.new(Link { ..unpaced(:numbered), is_echo: is_ok_or_within(_, _, 0), gap: 15s })
+  var desk = Desk.new(allowing_ok(Link { ..unpaced(:numbered), gap: 15s }, ok))
   expect desk.drag(80, 0) == [(2, 80)] and desk.reply(2, ok, 100).is_empty()
   expect desk.drag(60, 15_000) == [(3, 60)] and desk.drag(70, 15_100).is_empty()
   expect desk.hear(80, 26_000) == repeat and desk.poll(30_000) == [(4, 70)]
 }
 
 test "two devices that say OK and then miss their writes only take the value back once" {
-  Desk { binding: start, device: a, slider } = confirmed_desk()
-  var binding = start
-  b = binding.link(Link { ..unpaced(:numbered), is_echo: is_ok_or_within(_, _, 0) })
-  _ = binding.edited(slider, 60, at(200))
-  expect binding.acknowledged(b, 1, ok, at(300)).is_empty()
-  expect binding.notified(a, 80, at(11_000)).verdict == :changed
-  expect binding.notified(b, 60, at(22_000)) == repeat and binding.value == 80
+  var desk = confirmed_desk()
+  other = desk.binding.link(allowing_ok(unpaced(:numbered), ok))
+  _ = desk.binding.edited(desk.slider, 60, at(200))
+  expect desk.binding.acknowledged(other, 1, ok, at(300)).is_empty()
+  expect desk.hear(80, 11_000).verdict == :changed
+  expect desk.binding.notified(other, 60, at(22_000)) == repeat and desk.binding.value == 80
 }
 
-fn unless_negative(level: F64) -> F64? {
+// Unlike `unless_negative`, this takes floats, and lets a NaN through.
+fn unless_below_zero(level: F64) -> F64? {
   if level < 0.0 { none } else { level }
 }
 
-fn is_ok_or_nan(_written: F64, report: F64) -> Bool { report == F64(ok) or report.is_nan() }
-
 test "a report that takes an OK's place is a repeat even if it holds a NaN, but only that once" {
   var binding = Binding<F64, F64>.new(20.0)
-  device = binding.link(Link {
-    to_form: unless_negative,
-    to_value: unless_negative,
-    echoes: :numbered,
-    is_echo: is_ok_or_nan,
-  })
-
+  link = Link { to_form: unless_below_zero, to_value: unless_below_zero, echoes: :numbered }
+  device = binding.link(allowing_ok(link, F64(ok)))
   nan = 0.0 / 0.0
   _ = binding.set(nan, at(0))
   expect binding.acknowledged(device, 1, F64(ok), at(100)).is_empty()

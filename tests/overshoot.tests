@@ -1,6 +1,7 @@
 // A drag goes to 50, 80 and back to 50, on a link whose echoes may come in any order.
 import bindings { Link, Outcome }
-import ./desk { Desk, at, unpaced }
+import ./desk { Desk, unpaced }
+import ./helpers { at }
 
 // The device skips the first echo, so its 50 is counted for write 2 though it echoes write 4.
 fn overshot_desk(gap: Duration = 0s) -> Desk {

@@ -1,6 +1,7 @@
 // A slider, and a slow device whose writes are paced. Times are in ms from the first edit.
 import bindings { Binding, Echoes, Link, Outcome, Write }
-import ./desk { Desk, at, paced, unpaced }
+import ./desk { Desk, paced, unpaced }
+import ./helpers { at }
 
 // The device has been sent 30 as write 2, and 50 is queued.
 fn queued_desk(link: Link<Int, Int> = paced()) -> Desk {
@@ -95,35 +96,34 @@ test "a refresh ignores the pace and restarts it, and a garbled report drops not
 }
 
 test "a long drag sends a paced device 8 writes, and another device all 70" {
-  Desk { binding: first, slider, device } = Desk.new(paced())
-  var binding = first
-  other = binding.link(unpaced(:in_order))
-  _ = binding.refresh(other, at(-60_000))
-  _ = binding.notified(other, 20, at(-60_000))
-
+  var desk = Desk.new(paced())
+  other = desk.add_device(unpaced(:in_order))
   var sent = List<(Int, Write<Int>)>()
   for ms in 0..3000 {
-    var writes = binding.poll(at(ms))
+    var writes = desk.binding.poll(at(ms))
     if ms % 25 == 0 and ms <= 1725 {
-      writes.append(binding.edited(slider, 21 + ms / 25, at(ms)).writes)
+      writes.append(desk.binding.edited(desk.slider, 21 + ms / 25, at(ms)).writes)
     }
 
     for (time, write) in sent {
       if time + 251 == ms {
-        writes.append(binding.notified(write.to, write.form, at(ms)).writes)
+        writes.append(desk.binding.notified(write.to, write.form, at(ms)).writes)
       }
     }
 
     for write in writes { sent.push((ms, write)) }
   }
 
-  slow = sent.filter(((_, write)) => write.to == device)
+  slow = sent.filter(((_, write)) => write.to == desk.device)
   expect slow.map(((_, write)) => write.form) == [21, 31, 41, 51, 61, 71, 81, 90]
   expect slow[7].0 == 1757
-  expect sent.filter(((_, write)) => write.to != device).map(((_, write)) => (write.to, write.form))
+  expect sent
+      .filter(((_, write)) => write.to != desk.device)
+      .map(((_, write)) => (write.to, write.form))
     == List.filled_by(70, index => (other, 21 + index))
-  for endpoint in [slider, device, other] {
-    expect binding.status(endpoint, at(3000)) == :in_step and binding.last_seen(endpoint) == 90
+  for endpoint in [desk.slider, desk.device, other] {
+    expect desk.binding.status(endpoint, at(3000)) == :in_step
+      and desk.binding.last_seen(endpoint) == 90
   }
 }
 

@@ -1,5 +1,6 @@
 // The binding that most tests use: a volume in tenths of a percent, shown in three places.
 import bindings { Binding, Echoes, Endpoint, Link, Status, Verdict, Write }
+import ./helpers { nearest_5, now }
 
 pub type Reading = slider(Int) | text(Text) | amp(Int)
 
@@ -24,10 +25,8 @@ fn to_tenths(reading: Reading) -> Int? {
 }
 
 // The amplifier only has steps of 5%, and takes the nearest.
-pub fn amp_step(percent: Int) -> Int { (percent + 2) / 5 * 5 }
-
 fn is_amp_echo(written: Reading, report: Reading) -> Bool {
-  written is :amp(percent) and report == :amp(amp_step(percent))
+  written is :amp(percent) and report == :amp(nearest_5(percent))
 }
 
 pub fn slider_link() -> Link<Int, Reading> {
@@ -41,8 +40,6 @@ pub fn box_link(echoes: Echoes = :silent) -> Link<Int, Reading> {
 pub fn amp_link(echoes: Echoes = :in_order) -> Link<Int, Reading> {
   Link { to_form: to_amp, to_value: to_tenths, echoes, is_echo: is_amp_echo, echo_timeout: 2s }
 }
-
-pub fn now() -> MonotonicTime { Clock.monotonic() }
 
 // Returns a panel on which everything shows 20%. Write 1 to the amplifier has already echoed.
 pub fn new_panel(amp_echoes: Echoes = :in_order) -> Panel {

@@ -1,6 +1,7 @@
 // Sending again what a device missed. Times are in ms from the edit to 80.
-import bindings { Binding, Echoes, Link, Outcome, Write }
-import ./desk { Desk, at, paced, unpaced }
+import bindings { Binding, Link, Outcome, Write }
+import ./desk { Desk, paced, unpaced }
+import ./helpers { at, is_rounded_down, unchanged }
 
 // The slider has been edited to 80, and the device has been sent that as write 2.
 fn edited_desk(link: Link<Int, Int> = unpaced(:in_order)) -> Desk {
@@ -36,21 +37,15 @@ test "a write that was refused is sent again" {
 }
 
 test "only the devices that missed it are sent it, in the order they were linked" {
-  Desk { binding: start, slider, device: first } = Desk.new(unpaced(:in_order))
-  var binding = start
-  second = binding.link(unpaced(:in_order))
-  third = binding.link(unpaced(:in_order))
-  for device in [second, third] {
-    _ = binding.refresh(device, at(-60_000))
-    _ = binding.notified(device, 20, at(-60_000))
-  }
-
-  _ = binding.edited(slider, 80, at(0))
-  expect binding.notified(second, 80, at(100)).verdict == :echo(2)
-  fourth = binding.link(unpaced(:in_order))
-  expect binding.resend(at(10_000)).map(write => (write.to, write.number, write.form))
-    == [(first, 3, 80), (third, 3, 80)]
-  expect binding.status(fourth, at(10_000)) == :unwritten
+  var desk = Desk.new(unpaced(:in_order))
+  second = desk.add_device(unpaced(:in_order))
+  third = desk.add_device(unpaced(:in_order))
+  _ = desk.binding.edited(desk.slider, 80, at(0))
+  expect desk.binding.notified(second, 80, at(100)).verdict == :echo(2)
+  fourth = desk.binding.link(unpaced(:in_order))
+  expect desk.binding.resend(at(10_000)).map(write => (write.to, write.number, write.form))
+    == [(desk.device, 3, 80), (third, 3, 80)]
+  expect desk.binding.status(fourth, at(10_000)) == :unwritten
 }
 
 test "only the newest write counts, and the resend carries its change" {
@@ -137,10 +132,8 @@ test "a garbled report by itself isn't a missed write" {
   expect desk.hear(-1, 0).verdict == :unreadable and desk.resend(10_000).is_empty()
 }
 
-fn is_rounded(written: Int, report: Int) -> Bool { report == written / 5 * 5 }
-
 test "resending what only a garbled report caused doesn't turn a routine report into a change" {
-  var desk = Desk.new(Link { ..unpaced(:numbered), is_echo: is_rounded })
+  var desk = Desk.new(Link { ..unpaced(:numbered), is_echo: is_rounded_down })
   expect desk.hear(72, 0).verdict == :changed and desk.hear(-1, 0).verdict == :unreadable
   expect desk.drag(72, 0) == [(2, 72)]
   if each(false, true) {
@@ -182,11 +175,9 @@ test "a device that refuses every write is sent it by every resend" {
   }
 }
 
-fn same_float(level: F64) -> F64? { level }
-
 test "a form that holds a NaN is sent again like any other" {
   var binding = Binding<F64, F64>.new(0.0)
-  device = binding.link(Link { to_form: same_float, to_value: same_float, echoes: :in_order })
+  device = binding.link(Link { to_form: unchanged, to_value: unchanged, echoes: :in_order })
   _ = binding.set(0.0 / 0.0, at(0))
   expect binding.resend(at(9999)).is_empty()
   expect binding.resend(at(10_000)) is [write] and write.form.is_nan()

@@ -1,6 +1,7 @@
 // Devices that ignore their writes, and keep reporting what they showed before.
 import bindings { Binding, Link, Outcome }
-import ./panel { Reading, amp_link, forms, now, slider_link }
+import ./helpers { is_within, now, steps_of, unless_negative }
+import ./panel { Reading, amp_link, forms, slider_link }
 
 test "two devices that ignore writes only take the value back once" {
   var volume = Binding<Int, Reading>.new(200)
@@ -43,18 +44,10 @@ type Stuck {
 type Which = Int where 0 <= it <= 2
 type Act = poll | garble | reply | refresh | resend | focus | blur | send_queued | wait
 
-fn unchanged(level: Int) -> Int? {
-  if level >= 0 { level } else { none }
-}
-
-fn is_within(written: Int, report: Int, tolerance: Int) -> Bool {
-  (written - report).abs() <= tolerance
-}
-
 fn Stuck.link(self, is_paced: Bool) -> Link<Int, Int> {
   Link {
-    to_form: unchanged,
-    to_value: unchanged,
+    to_form: unless_negative,
+    to_value: unless_negative,
     echoes: match @answering {
       :numbered => :numbered
       :in_order => :in_order
@@ -76,7 +69,7 @@ test "however devices ignore writes, the value stops changing" (
   is_paced = each(false, true)
   endpoints = devices.map(device => binding.link(device.link(is_paced)))
   _ = binding.set(start, time)
-  for (which, act) in rounds.flat_map(round => round.list()) {
+  for (which, act) in steps_of(rounds) {
     endpoint = endpoints[which]
     reading = devices[which].reading
     match act {

@@ -1,6 +1,7 @@
 // Makes the same calls on two bindings, except that only one of them hears the garbled reports,
 // whether they're notifications or numbered replies.
 import bindings { Binding, Echoes, Endpoint, Link }
+import ./helpers { steps_of }
 
 type Value = Int where 0 <= it <= 7
 
@@ -123,7 +124,7 @@ fn Twins.run(echoes: Echoes, rounds: [[Step; 8]], is_strict: Bool = false) -> Tw
   })
 
   var twins = Twins { noisy: binding, clean: binding, device, time: Clock.monotonic() }
-  for step in rounds.flat_map(round => round.list()) {
+  for step in steps_of(rounds) {
     twins.take_step(step)
     expect twins.noisy.value == twins.clean.value
     expect twins.noisy.next_poll() == twins.clean.next_poll()

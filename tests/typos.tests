@@ -1,8 +1,7 @@
 // Here the desk's device is a box, whose typing is reported by `notified`.
 import bindings { Echoes, Link, Outcome }
-import ./desk { Desk, at, unpaced }
-
-const typo = -4
+import ./desk { Desk, unpaced }
+import ./helpers { at, steps_of, typo }
 
 // The typo was left in the box, and has given way to write 2, which never echoes.
 fn overwritten_desk() -> Desk {
@@ -58,7 +57,7 @@ test "whatever came before, a typo stays until something has the right to replac
   echoes = each(Echoes.all)
   var desk = Desk.new(Link { ..unpaced(echoes), gap: each(0s, 8s) })
   var unechoed = Deque<(Int, Int)>(), ms = 0, has_focus = false, has_typo = false
-  for step in rounds.flat_map(round => round.list()) {
+  for step in steps_of(rounds) {
     var writes = List<(Int, Int)>()
     match step {
       :key_in(input) => {

@@ -1,7 +1,8 @@
 // Runs a binding among people and devices that all act at once. The world keeps its own record of
 // what each endpoint really shows, and checks every write against the rules in NOTES.md.
 import bindings { Binding, Echoes, Endpoint, Link, Outcome, Verdict, Write }
-import ./panel { Reading, amp_link, amp_step, box_link, now, slider_link }
+import ./helpers { allowing_ok, nearest_5, now, steps_of }
+import ./panel { Reading, amp_link, box_link, slider_link }
 
 // There are few values, so that they often match each other, before rounding or after it.
 type Percent = Int where 0 <= it <= 16
@@ -88,12 +89,8 @@ const tick = 1us
 
 const ok = Reading.text("OK")
 
-fn is_ok_or_echo(written: Reading, report: Reading) -> Bool {
-  report == ok or amp_link().is_echo(written, report)
-}
-
 fn device_link(echoes: Echoes, is_paced: Bool) -> Link<Int, Reading> {
-  link = Link { ..amp_link(echoes), is_echo: is_ok_or_echo }
+  link = allowing_ok(amp_link(echoes), ok)
   if is_paced { Link { ..link, gap: tick, wait: 3 * tick } } else { link }
 }
 
@@ -253,7 +250,7 @@ fn World.take_step(edit self, step: Step) {
       @devices.push(Device { endpoint: @volume.link(@device_link) })
     }
     :turn(side, percent) => {
-      @devices[Int(side)].percent = amp_step(percent)
+      @devices[Int(side)].percent = nearest_5(percent)
       @take_step(:poll(side))
     }
     :grab(side) => {
@@ -276,7 +273,7 @@ fn World.take_step(edit self, step: Step) {
       edit device = @devices[Int(side)]
       write = device.inbox.pop_front() else return
       :amp(percent) = write.form else panic("a device was sent another endpoint's form")
-      device.percent = amp_step(percent)
+      device.percent = nearest_5(percent)
       if @echoes is :silent { return }
       device.reports.push_back(Report { percent: device.percent, number: write.number })
     }
@@ -407,7 +404,7 @@ fn World.expect_all_in_step(self) {
     is_invalid = device.has_bad_input or device.garbled is not none
     expect (@volume.status(device.endpoint, @time) == :invalid) == is_invalid
     if device.is_owed_value and not device.has_bad_input {
-      expect device.percent == amp_step((@volume.value + 5) / 10)
+      expect device.percent == nearest_5((@volume.value + 5) / 10)
     }
   }
 }
@@ -427,12 +424,9 @@ fn Step.hazard(self) -> Hazard? {
   }
 }
 
-// A plain list of steps is mostly short, and seldom fills a device's queues.
-fn busy_steps(rounds: [[Step; 8]]) -> List<Step> { rounds.flat_map(round => round.list()) }
-
 test "everything ends up in step, however edits and knobs cross" (rounds: List<[Step; 8]>) {
   var world = World.new(each(:numbered, :in_order, :any_order), box_echoes: each(Echoes.all))
-  world.run(busy_steps(rounds).filter(step => not is_fault(step) and step is not :overtake(_)))
+  world.run(steps_of(rounds).filter(step => not is_fault(step) and step is not :overtake(_)))
   world.expect_all_in_step()
 }
 
@@ -455,17 +449,17 @@ fn World.expect_value_kept(edit self, steps: [Step]) {
 
 test "echoes and status reports never alter what was put in" (rounds: List<[Step; 8]>) {
   var world = World.new(each(:numbered, :in_order), box_echoes: each(Echoes.all))
-  world.expect_value_kept(busy_steps(rounds).filter(step => not is_fault(step)))
+  world.expect_value_kept(steps_of(rounds).filter(step => not is_fault(step)))
 }
 
 test "nor do status reports, whichever numbered replies are lost" (rounds: List<[Step; 8]>) {
   var world = World.new(:numbered, box_echoes: :silent)
-  world.expect_value_kept(busy_steps(rounds).filter(step => step is not :lose_write(_) | :wait))
+  world.expect_value_kept(steps_of(rounds).filter(step => step is not :lose_write(_) | :wait))
 }
 
 test "nor do echoes that overtake each other" (rounds: List<[Step; 8]>) {
   var world = World.new(each(:numbered, :any_order), box_echoes: each(Echoes.all))
-  for step in busy_steps(rounds) {
+  for step in steps_of(rounds) {
     if is_fault(step) or step is :turn(_, _) | :poll(_) { continue }
     world.take_step(step)
     expect world.volume.value == world.intended
@@ -478,7 +472,7 @@ test "nor do echoes that overtake each other" (rounds: List<[Step; 8]>) {
 
 test "however many writes and echoes are lost, one resend mends it" (rounds: List<[Step; 8]>) {
   var world = World.new(each(:numbered, :in_order, :any_order), box_echoes: :silent)
-  for step in busy_steps(rounds) {
+  for step in steps_of(rounds) {
     // After a loss, a knob or a status report may count as an edit, or be taken for an echo.
     if step is :turn(_, _) | :poll(_) | :overtake(_) { continue }
 
@@ -496,7 +490,7 @@ test "however many writes and echoes are lost, one resend mends it" (rounds: Lis
 
 test "the rules hold through any fault, and a refresh then mends it" (rounds: List<[Step; 8]>) {
   var world = World.new(each(Echoes.all), box_echoes: each(Echoes.all))
-  world.run(busy_steps(rounds))
+  world.run(steps_of(rounds))
   for side in Side.all { world.take_step(:refresh(side)) }
   world.settle()
   world.expect_all_in_step()
