@@ -75,6 +75,18 @@ pub fn Desk.status(self, ms: Int) -> Status { @binding.status(@device, at(ms)) }
 pub fn Desk.due(self) -> Duration? { @binding.next_poll().map(time => time - at(0)) }
 pub fn Desk.last_seen(self) -> Int? { @binding.last_seen(@device) }
 
+// The device reports a level, which begins a change that only the slider is sent.
+pub fn Desk.expect_change(edit self, level: Int, ms: Int) {
+  outcome = @hear(level, ms)
+  expect outcome.verdict == :changed and @binding.value == level
+  expect outcome.writes.map(write => (write.to, write.form)) == [(@slider, level)]
+}
+
+pub fn Desk.expect_echo(edit self, form: Int, ms: Int, of: Int, writes: [(Int, Int)]) {
+  outcome = @hear(form, ms)
+  expect outcome.verdict == :echo(of) and @sent(outcome.writes) == writes
+}
+
 pub fn Desk.expect_all_in_step(self, value: Int, ms: Int) {
   expect @binding.value == value
   for endpoint in [@slider, @device] {

@@ -22,6 +22,15 @@ test "a second echo that's overtaken doesn't undo a newer edit, until the resend
   expect desk.hear(80, 20_000).verdict == :changed
 }
 
+test "a second echo that's overtaken isn't the reading, even if the device has focus" {
+  var desk = resent_desk(:any_order)
+  expect desk.hear(80, 10_050) == Outcome { verdict: :echo(3) }
+  expect desk.drag(60, 10_100) == [(4, 60)] and desk.echo(60, 10_200).is_empty()
+  desk.binding.focused(desk.device)
+  expect desk.hear(80, 10_250) == Outcome { verdict: :echo(3) }
+  desk.expect_all_in_step(60, 10_250)
+}
+
 test "a repeat is still one, and a change at the device ends the wait for a second echo" {
   var desk = resent_desk(each(:in_order, :any_order))
   expect desk.hear(80, 10_050).verdict == :echo(3) and desk.hear(80, 10_200).verdict == :repeat
