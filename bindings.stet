@@ -8,7 +8,7 @@
 pub module
 
 import ./mirror { Mirror }
-import ./outbox { Expected, Outbox }
+import ./outbox { SentWrite, Outbox }
 import ./pace { Pace }
 
 // One of the places that show the value. Use it only with the binding that it came from.
@@ -99,7 +99,7 @@ pub type Binding<Value: Copy + Owned, Form: Equal + Copy + Owned> {
   pub readonly change: Change = Change { number: 0, origin: :program },
   // Whether that change began from an endpoint's old reading, after a write to it had timed out.
   // If another such reading could undo it, two devices that ignore writes would take turns forever.
-  is_fallback: Bool = false,
+  is_from_old_reading: Bool = false,
   // These two have an item for each endpoint.
   links: List<Link<Value, Form>> = [],
   mirrors: List<Mirror<Form>> = [],
@@ -113,7 +113,7 @@ pub type Binding<Value: Copy + Owned, Form: Equal + Copy + Owned> {
   }
   // A write whose "OK" is the reading has been answered, so it can't time out.
   claim every mirror in @mirrors {
-    if mirror.confirmed() is some(write) { write.number <= mirror.outbox.applied }
+    if mirror.okayed_write() is some(write) { write.number <= mirror.outbox.applied }
   }
   // No call leaves an endpoint behind.
   claim every pub method {
@@ -165,7 +165,7 @@ pub fn Binding.set(edit self, take value: Value, now: MonotonicTime) -> List<Wri
   }
 
   @begin_change(value, :program)
-  @all_due_writes(now)
+  @spread_change(now)
 }
 
 // Reports that someone changed what an endpoint shows. This is never taken for an echo.
@@ -179,7 +179,7 @@ pub fn Binding.edited(
   claim @may_send(old self, result.writes) and @tracks(old self, result.writes, now, echo: none)
   claim @keeps_pace(old self, result.writes, now, echo: none, is_refresh: false)
 
-  @take_input(endpoint, input, now, is_typed: true, is_fallback: false)
+  @take_input(endpoint, input, now, is_typed: true, is_from_old_reading: false)
 }
 
 // Reports a notification, which may be the echo of a write or a change made at the endpoint. Unless
@@ -219,7 +219,7 @@ pub fn Binding.notified(
   claim if before.outbox.accounts_for(old report, now) { result.verdict is not :changed }
 
   // Nor does a report of the newest write, once the endpoint has said "OK" to it.
-  claim if before.confirmed() is some(write)
+  claim if before.okayed_write() is some(write)
       and write.number == before.outbox.sent
       and @links[endpoint.index].is_echo(write.form, old report)
       and (old self).converts(endpoint, old report) {
@@ -254,7 +254,7 @@ pub fn Binding.notified(
 
   // Nor does it undo a change that began from one.
   claim if result.verdict is :changed {
-    @is_fallback == is_reading and not (@is_fallback and old @is_fallback)
+    @is_from_old_reading == is_reading and not (@is_from_old_reading and old @is_from_old_reading)
   }
 
   claim @may_send(old self, result.writes)
@@ -278,10 +278,11 @@ pub fn Binding.notified(
   // A report that replaces an "OK" is the reading, even if a NaN keeps it from equaling itself.
   is_old_reading = replaces_ok or mirror.has_reading(report)
   if replaces_ok { mirror.replace_ok(report) }
-  is_repeat = mirror.is_repeat(report, now, is_old_reading, @is_fallback) and not is_typed_again
+  is_repeat =
+    mirror.is_repeat(report, now, is_old_reading, @is_from_old_reading) and not is_typed_again
   if mirror.recognize(report, now, is_repeat) is some(number) {
     mirror.hear_matched_echo(number, report, now)
-    return Outcome { verdict: :echo(number), writes: @due_writes(endpoint, now) }
+    return Outcome { verdict: :echo(number), writes: @catch_up(endpoint, now) }
   }
 
   if is_repeat {
@@ -292,10 +293,10 @@ pub fn Binding.notified(
   is_typed = mirror.has_focus
   if mirror.account_for(report, now) is some(number) and @converts(endpoint, report) {
     @mirrors[endpoint.index].hear_accounted_echo(number, report)
-    return Outcome { verdict: :echo(number), writes: @due_writes(endpoint, now) }
+    return Outcome { verdict: :echo(number), writes: @catch_up(endpoint, now) }
   }
 
-  @take_input(endpoint, report, now, is_typed, is_fallback: is_old_reading)
+  @take_input(endpoint, report, now, is_typed, is_from_old_reading: is_old_reading)
 }
 
 // Reports a reply that carries a write's number, along with what the endpoint then showed. It's an
@@ -357,13 +358,13 @@ pub fn Binding.acknowledged(
   claim if (old self).is_waiting_for(endpoint, number)
       and before.content is :sent(written)
       and succeeds {
-    confirmed = @mirrors[endpoint.index].confirmed()
+    okayed = @mirrors[endpoint.index].okayed_write()
     if (old self).converts(endpoint, old report) {
-      confirmed is none
+      okayed is none
     } else if @links[endpoint.index].is_echo(written, old report) {
-      confirmed is some(write) and write.number == number and identical(write.form, written)
+      okayed is some(write) and write.number == number and identical(write.form, written)
     } else {
-      identical(confirmed, before.confirmed())
+      identical(okayed, before.okayed_write())
     }
   }
 
@@ -372,13 +373,13 @@ pub fn Binding.acknowledged(
   }
 
   if @is_garbled_reply(endpoint, number, report) {
-    @mirrors[endpoint.index].reject(report, is_typed: false)
+    @mirrors[endpoint.index].hear_garbled(report)
     return []
   }
 
   is_ok = not @converts(endpoint, report)
   @mirrors[endpoint.index].hear_reply(number, report, is_ok)
-  @due_writes(endpoint, now)
+  @catch_up(endpoint, now)
 }
 
 // Reports that someone has begun to edit an endpoint. Its updates are held until it's blurred.
@@ -403,13 +404,13 @@ pub fn Binding.blurred(edit self, endpoint: Endpoint, now: MonotonicTime) -> Lis
   // An update that was held is sent now or queued, unless that would erase bad input.
   spec before = old @mirrors[endpoint.index]
   claim @spares_bad_input(old self, endpoint, result) and @adds_no_garbling(old self, endpoint)
-  claim before.content is :rejected | :entered(_)
+  claim before.content is :bad_input | :entered(_)
     or (before.holds(before.wanted) and (before.content is not :refused(_) or before.is_written))
     or @is_waiting_for_pace(endpoint, now)
     or any write in result { write.to == endpoint }
 
   @mirrors[endpoint.index].set_focus(false)
-  @due_writes(endpoint, now)
+  @catch_up(endpoint, now)
 }
 
 // Writes the current value to one endpoint, whatever it holds and even if it has focus. Use it for
@@ -523,7 +524,7 @@ pub fn Binding.status(self, endpoint: Endpoint, now: MonotonicTime) -> Status {
   if mirror.is_queued() { return :queued }
   match mirror.content {
     :unknown => :unwritten
-    :rejected => :invalid
+    :bad_input => :invalid
     :sent(_) => if mirror.is_unconfirmed(now) { :unconfirmed } else { :awaiting_echo }
     :refused(_) => :out_of_step
     :entered(_) | :showing(_) => :in_step
@@ -561,26 +562,30 @@ fn Binding.take_input(
   take input: Form,
   now: MonotonicTime,
   is_typed: Bool,
-  is_fallback: Bool,
+  is_from_old_reading: Bool,
 ) -> Outcome<Form> {
   claim @is_edit(old self, endpoint, old input, result, is_typed)
-  claim if result.verdict is :changed { @is_fallback == is_fallback }
+  claim if result.verdict is :changed { @is_from_old_reading == is_from_old_reading }
   claim @may_send(old self, result.writes) and @tracks(old self, result.writes, now, echo: none)
   claim @keeps_pace(old self, result.writes, now, echo: none, is_refresh: false)
 
-  value = @links[endpoint.index].to_value(input) else {
-    @mirrors[endpoint.index].reject(input, is_typed)
-    return Outcome { verdict: :unreadable }
+  verdict = @try_change(endpoint, input)
+  if verdict is :changed {
+    @is_from_old_reading = is_from_old_reading
+    @mirrors[endpoint.index].enter(input)
+    return Outcome { verdict, writes: @spread_change(now) }
   }
 
-  @begin_change(value, :endpoint(endpoint)) catch e {
-    @mirrors[endpoint.index].reject(input, is_typed)
-    return Outcome { verdict: :unshowable(e.endpoint) }
-  }
+  edit mirror = @mirrors[endpoint.index]
+  if is_typed { mirror.hear_typo(input) } else { mirror.hear_garbled(input) }
+  Outcome { verdict }
+}
 
-  @is_fallback = is_fallback
-  @mirrors[endpoint.index].enter(input)
-  Outcome { verdict: :changed, writes: @all_due_writes(now) }
+// Begins a change from an endpoint's input, or says why that fails to convert.
+fn Binding.try_change(edit self, endpoint: Endpoint, input: Form) -> Verdict {
+  value = @links[endpoint.index].to_value(input) else return :unreadable
+  @begin_change(value, :endpoint(endpoint)) catch e { return :unshowable(e.endpoint) }
+  :changed
 }
 
 fn Binding.begin_change(edit self, take value: Value, origin: Origin) fails CantShow {
@@ -600,7 +605,7 @@ fn Binding.begin_change(edit self, take value: Value, origin: Origin) fails Cant
   forms = @forms_of(value)
   @value = value
   @change = Change { number: @change.number + 1, origin }
-  @is_fallback = false
+  @is_from_old_reading = false
   for index, form in take forms { @mirrors[index].follow(form) }
 }
 
@@ -622,9 +627,11 @@ fn Binding.forms_of(self, value: Value) -> List<Form> fails CantShow {
   forms
 }
 
-fn Binding.all_due_writes(edit self, now: MonotonicTime) -> List<Write<Form>> {
+// Writes or queues a change that has just begun, for each endpoint that needs it. Only here does a
+// garbled report cause a write.
+fn Binding.spread_change(edit self, now: MonotonicTime) -> List<Write<Form>> {
   proved require every mirror in @mirrors {
-    if mirror.is_due_at_change(now) { mirror.content is not :entered(_) | :rejected }
+    if mirror.is_due_at_change(now) { mirror.content is not :entered(_) | :bad_input }
   }
 
   claim identical(self, Binding { ..old self, mirrors: @mirrors })
@@ -654,7 +661,7 @@ fn Binding.all_due_writes(edit self, now: MonotonicTime) -> List<Write<Form>> {
       identical(@mirrors[later], (old @mirrors)[later])
     }
 
-    invariant every done in 0..index { @mirrors[done].confirms_nothing((old @mirrors)[done]) }
+    invariant every done in 0..index { @mirrors[done].adds_no_ok((old @mirrors)[done]) }
     invariant every write in writes { @awaits(write, now) }
     invariant every write in writes { identical(@recorded_form(write.to), some(write.form)) }
     invariant every write in writes { @mirrors[write.to.index].is_last_written() }
@@ -670,7 +677,9 @@ fn Binding.all_due_writes(edit self, now: MonotonicTime) -> List<Write<Form>> {
   writes
 }
 
-fn Binding.due_writes(edit self, endpoint: Endpoint, now: MonotonicTime) -> List<Write<Form>> {
+// Writes or queues the update that the current change still owes one endpoint, if any. A blur or an
+// echo may have released it, or shown that it's needed.
+fn Binding.catch_up(edit self, endpoint: Endpoint, now: MonotonicTime) -> List<Write<Form>> {
   edit mirror = @mirrors[endpoint.index]
   if not mirror.is_due(now) { return [] }
   if mirror.is_ready(now) { return [@write(endpoint, now)] }
@@ -788,8 +797,8 @@ internal spec fn Binding.only_adds(
       write.to.index != index or outbox.only_adds(mirror.outbox, write.form, now)
     })
       and (outbox.adds_nothing(mirror.outbox) or any write in writes { write.to.index == index })
-      and (@mirrors[index].confirms_nothing(mirror)
-        or (@mirrors[index].confirmed() is some(write) and mirror.outbox.remembers(write)))
+      and (@mirrors[index].adds_no_ok(mirror)
+        or (@mirrors[index].okayed_write() is some(write) and mirror.outbox.remembers(write)))
   }
 }
 
@@ -832,7 +841,7 @@ internal spec fn Binding.outbox_of(self, endpoint: Endpoint) -> Outbox<Form>? {
 pub spec fn Binding.awaits(self, write: Write<Form>, sent_at: MonotonicTime) -> Bool {
   link = @link_of(write.to) else return false
   deadline = sent_at + link.echo_timeout
-  link.echoes is :silent or @mirrors[write.to.index].outbox.has(Expected {
+  link.echoes is :silent or @mirrors[write.to.index].outbox.has(SentWrite {
     number: write.number,
     form: write.form,
     deadline,
@@ -847,7 +856,7 @@ pub spec fn Binding.link_of(self, endpoint: Endpoint) -> Link<Value, Form>? {
 internal spec fn Binding.is_up_to_date(self, endpoint: Endpoint) -> Bool {
   mirror = @mirrors.get(endpoint.index) else return false
   match mirror.content {
-    :rejected => true
+    :bad_input => true
     :entered(input) => @change.origin == :endpoint(endpoint)
       and identical(@links[endpoint.index].to_value(input), some(@value))
     :unknown | :sent(_) | :showing(_) | :refused(_) =>
@@ -923,7 +932,7 @@ pub spec fn Binding.is_spent(self, endpoint: Endpoint, change: Int) -> Bool {
       and @mirrors[endpoint.index].is_written)
 }
 
-internal spec fn Binding.has_fallen_back(self) -> Bool { @is_fallback }
+internal spec fn Binding.began_from_old_reading(self) -> Bool { @is_from_old_reading }
 
 pub spec fn Binding.has_focus(self, endpoint: Endpoint) -> Bool {
   endpoint.index < @mirrors.size and @mirrors[endpoint.index].has_focus
@@ -951,7 +960,7 @@ spec fn Binding.is_waiting_for_pace(self, endpoint: Endpoint, now: MonotonicTime
 // The typed input that an endpoint is recorded as holding, if that failed to convert.
 pub spec fn Binding.bad_input(self, endpoint: Endpoint) -> Form? {
   mirror = try @mirrors.get(endpoint.index)
-  if mirror.content is :rejected { mirror.reading?.form } else { none }
+  if mirror.content is :bad_input { mirror.reading?.form } else { none }
 }
 
 // Whether any bad input that an endpoint held is still recorded, and wasn't written over.

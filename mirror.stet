@@ -1,14 +1,14 @@
 // What a binding knows about one endpoint, and the decision to write to it. Everything here is in
 // the endpoint's own form, so this module never sees the shared value or a conversion.
 
-import ./outbox { Expected, Outbox }
+import ./outbox { SentWrite, Outbox }
 import ./pace { Pace }
 
 // What the endpoint holds, as far as the binding can tell.
 pub type Content<Form: Equal + Copy + Owned> =
   | unknown        // It hasn't been written to, or an echo crossed with its input.
   | entered(Form)  // Its own input, which began the current change.
-  | rejected       // What was typed there, which failed to convert.
+  | bad_input      // What was typed there, which failed to convert.
   | sent(Form)     // The newest write, which hasn't echoed yet.
   | showing(Form)
   | refused(Form)  // The newest write, whose numbered reply showed something else.
@@ -21,12 +21,13 @@ fn Content.cross(edit self, report: Form) {
   }
 }
 
+// What an endpoint was last known to show.
 pub data Reading<Form: Equal + Copy + Owned> {
   form: Form,
   // The write that it replied to, if it's an "OK". That's a numbered reply which fails to convert
   // but passes the echo test, so it shows that the write landed and not what the endpoint made of
   // it.
-  confirmed: Expected<Form>? = none,
+  ok_to: SentWrite<Form>? = none,
 }
 
 // A report that failed to convert, and that wasn't typed or an echo.
@@ -46,8 +47,9 @@ pub type Mirror<Form: Equal + Copy + Owned> {
   pub readonly typo: Form? = none,
   // Its last report, if that was garbled. The other fields stay as if it had never come.
   pub readonly garbled: Garbled<Form>? = none,
-  // Whether the newest write has the form that it already had, and is only due to a garbled report.
-  is_copy: Bool = false,
+  // Whether the newest write is a repair: one that only a garbled report caused, since the endpoint
+  // already had its form.
+  is_repair: Bool = false,
   // Whether the pace has put off the current change's write. That's queued, or held while there's
   // focus. It can't be worked out from the content, which is also behind if a write was lost.
   pub readonly is_deferred: Bool = false,
@@ -55,7 +57,7 @@ pub type Mirror<Form: Equal + Copy + Owned> {
   pub readonly outbox: Outbox<Form>,
 }
   // Once a change's one write has been sent, no echo can show that another is needed.
-  claim if @is_written and @content is not :rejected {
+  claim if @is_written and @content is not :bad_input {
     identical(@content, :sent(@wanted))
       or (identical(@content, :showing(@wanted)) and @outbox.landed == @outbox.sent)
       or (@content is :refused(_) and @holds(@wanted))
@@ -65,12 +67,12 @@ pub type Mirror<Form: Equal + Copy + Owned> {
     @outbox.applied < @outbox.sent and @outbox.echoes is not :silent
   }
   claim if @content is :sent(form) { identical(@outbox.newest_form(), some(form)) }
-  claim if @content is :rejected {
+  claim if @content is :bad_input {
     @typo is some(form) and identical(@reading, some(Reading { form }))
   }
   // An update that was put off is its change's one write, and can't land on newer input.
   claim if @is_deferred {
-    not @is_written and @content is not :entered(_) | :rejected and not @pace.is_zero()
+    not @is_written and @content is not :entered(_) | :bad_input and not @pace.is_zero()
   }
 
 pub fn Mirror.new(take wanted: Form, take outbox: Outbox<Form>, pace: Pace) -> Mirror<Form> {
@@ -84,7 +86,7 @@ pub fn Mirror.follow(edit self, take wanted: Form) {
   @is_deferred = false
   match @content {
     :entered(form) => @content = :showing(form)
-    :rejected => if not @has_focus { @content = :unknown }
+    :bad_input => if not @has_focus { @content = :unknown }
     :unknown | :sent(_) | :showing(_) | :refused(_) => {}
   }
 }
@@ -99,18 +101,16 @@ pub fn Mirror.enter(edit self, take input: Form) {
   @outbox.hear_change()
 }
 
-// Records input that failed to convert.
-pub fn Mirror.reject(edit self, take input: Form, is_typed: Bool) {
-  if is_typed {
-    @reading = Reading { form: input }
-    @typo = input
-    @garbled = none
-    @content = :rejected
-    @is_deferred = false
-  } else {
-    @garbled = Garbled { report: input }
-  }
+// Records typed input that failed to convert.
+pub fn Mirror.hear_typo(edit self, take input: Form) {
+  @reading = Reading { form: input }
+  @typo = input
+  @garbled = none
+  @content = :bad_input
+  @is_deferred = false
 }
+
+pub fn Mirror.hear_garbled(edit self, take report: Form) { @garbled = Garbled { report } }
 
 pub fn Mirror.last_seen(self) -> Form? {
   if @garbled is some(garbled) { garbled.report } else { @reading?.form }
@@ -122,9 +122,7 @@ pub fn Mirror.has_reading(self, form: Form) -> Bool {
 
 // Whether the reading is an "OK", and a report passes the link's test for the write it replied to.
 pub fn Mirror.matches_ok(self, report: Form) -> Bool {
-  @reading is some(reading)
-    and reading.confirmed is some(write)
-    and @outbox.is_echo(write.form, report)
+  @reading is some(reading) and reading.ok_to is some(write) and @outbox.is_echo(write.form, report)
 }
 
 // Records what the endpoint made of the write that it said "OK" to.
@@ -145,7 +143,7 @@ pub fn Mirror.is_behind(self, now: MonotonicTime) -> Bool {
   if @is_deferred { return true }
   match @content {
     :unknown | :refused(_) => true
-    :entered(_) | :rejected => false
+    :entered(_) | :bad_input => false
     :sent(form) => form != @wanted or @outbox.is_overdue(now)
     :showing(form) => form != @wanted
   }
@@ -155,10 +153,10 @@ pub fn Mirror.is_due(self, now: MonotonicTime) -> Bool { @is_behind(now) and not
 
 // Whether a change that has just begun writes to the endpoint. A garbled report may be what it
 // really shows, so that's replaced even if the form is the same as before. But a write that's on
-// its way is left to do that, since a copy could be confused with it.
+// its way is left to do that, since a repair could be confused with it.
 pub fn Mirror.is_due_at_change(self, now: MonotonicTime) -> Bool {
-  needs_copy = @is_garbled() and not @is_written and not @outbox.is_waiting(now)
-  (@is_behind(now) or needs_copy) and not @has_focus
+  needs_repair = @is_garbled() and not @is_written and not @outbox.is_waiting(now)
+  (@is_behind(now) or needs_repair) and not @has_focus
 }
 
 // Returns the earliest moment at which the pace allows a write, unless an answer comes first.
@@ -170,7 +168,9 @@ pub fn Mirror.is_ready(self, now: MonotonicTime) -> Bool { @ready_at() <= now }
 
 // Records that a write is due, but that the pace forbids it.
 pub fn Mirror.defer(edit self) {
-  proved require not @is_written and @content is not :entered(_) | :rejected and not @pace.is_zero()
+  proved require not @is_written
+    and @content is not :entered(_) | :bad_input
+    and not @pace.is_zero()
 
   @is_deferred = true
 }
@@ -188,11 +188,11 @@ pub fn Mirror.is_due_at_resend(self, now: MonotonicTime) -> Bool {
 
 // Records that the wanted form is being sent, after which the current change owes no write.
 pub fn Mirror.write(edit self, now: MonotonicTime, is_refresh: Bool) {
-  @is_copy = not is_refresh and match @content {
+  @is_repair = not is_refresh and match @content {
     :showing(form) => form == @wanted
-    :sent(form) => form == @wanted and @is_copy
-    :refused(form) => form == @wanted and @is_copy and @has_reading(form)
-    :unknown | :entered(_) | :rejected => false
+    :sent(form) => form == @wanted and @is_repair
+    :refused(form) => form == @wanted and @is_repair and @has_reading(form)
+    :unknown | :entered(_) | :bad_input => false
   }
 
   @send(now)
@@ -201,7 +201,7 @@ pub fn Mirror.write(edit self, now: MonotonicTime, is_refresh: Bool) {
 }
 
 // Records that the wanted form is being sent again. That isn't the change's one write, and is a
-// copy if the write that was missed was one.
+// repair if the write that was missed was one.
 pub fn Mirror.resend(edit self, now: MonotonicTime) {
   has_timed_out = @is_unconfirmed(now)
   @send(now)
@@ -211,7 +211,7 @@ pub fn Mirror.resend(edit self, now: MonotonicTime) {
 fn Mirror.send(edit self, now: MonotonicTime) {
   @pace.restart(now)
   @outbox.send(@wanted, now)
-  if @is_copy { @outbox.mark_copy() }
+  if @is_repair { @outbox.mark_repair() }
   if @outbox.echoes is :silent {
     @reading = Reading { form: @wanted }
     @garbled = none
@@ -240,15 +240,15 @@ pub fn Mirror.is_repeat(
   report: Form,
   now: MonotonicTime,
   is_old_reading: Bool,
-  is_fallback: Bool,
+  is_from_old_reading: Bool,
 ) -> Bool {
   if @is_garbled_again(report) and (@is_garbled() or not @is_unconfirmed(now)) { return true }
-  is_old_reading and (is_fallback or @is_queued() or not @has_missed_write(now))
+  is_old_reading and (is_from_old_reading or @is_queued() or not @has_missed_write(now))
 }
 
 // Whether typed bad input that has given way is back. It has to be recorded again to be protected.
 pub fn Mirror.is_old_typo(self, report: Form) -> Bool {
-  @has_focus and @content is not :rejected and @typo == some(report)
+  @has_focus and @content is not :bad_input and @typo == some(report)
 }
 
 // With focus the same report was typed, and has to be recorded as that.
@@ -264,14 +264,14 @@ pub fn Mirror.is_unconfirmed(self, now: MonotonicTime) -> Bool {
   @content is :sent(_) and @outbox.is_overdue(now)
 }
 
-// A copy that times out doesn't count, since the endpoint would show the same if it had taken.
+// A repair that times out doesn't count, since the endpoint would show the same if it had taken.
 fn Mirror.has_missed_write(self, now: MonotonicTime) -> Bool {
-  @is_unconfirmed(now) and not @is_copy
+  @is_unconfirmed(now) and not @is_repair
 }
 
 // Records an echo that had no number. `number` is the oldest write that it could be the echo of.
 pub fn Mirror.hear_matched_echo(edit self, number: Int, report: Form, now: MonotonicTime) {
-  claim @has_heard(old self, number) and @confirms_nothing(old self)
+  claim @has_heard(old self, number) and @adds_no_ok(old self)
   claim if (old self).is_news(report, now)
       and (@outbox.echoes is :any_order or number > old @outbox.landed) {
     identical(@reading?.form, some(report))
@@ -298,8 +298,8 @@ pub fn Mirror.hear_matched_echo(edit self, number: Int, report: Form, now: Monot
 
 // Records a report that `account_for` has found to be the echo of write `number`.
 pub fn Mirror.hear_accounted_echo(edit self, number: Int, report: Form) {
-  claim @has_heard(old self, number) and @confirms_nothing(old self)
-  claim if @outbox.echoes is :numbered and @content is not :rejected {
+  claim @has_heard(old self, number) and @adds_no_ok(old self)
+  claim if @outbox.echoes is :numbered and @content is not :bad_input {
     identical(@reading?.form, some(report))
   }
 
@@ -307,15 +307,15 @@ pub fn Mirror.hear_accounted_echo(edit self, number: Int, report: Form) {
   @hear_echo(number, heard)
 
   // A resend's second echo is old news to `hear_echo`, but may be the endpoint's latest state.
-  if @content is not :rejected and not @outbox.is_past_resend() { @reading = heard }
+  if @content is not :bad_input and not @outbox.is_past_resend() { @reading = heard }
 }
 
 // Records a reply that carried a write's number.
 pub fn Mirror.hear_reply(edit self, number: Int, report: Form, is_ok: Bool) {
   was_waiting = @content is :sent(_)
   is_news = number > @outbox.landed
-  confirmed = if is_ok { @outbox.recent_write(number) } else { none }
-  @hear_echo(number, Reading { form: report, confirmed })
+  ok_to = if is_ok { @outbox.recent_write(number) } else { none }
+  @hear_echo(number, Reading { form: report, ok_to })
   if is_news { @outbox.mark_replied(number) }
   if was_waiting and @content is :showing(form) and not @outbox.is_echo(form, report) {
     // Sending it again is left to the next change, even if an earlier one sent this write.
@@ -330,7 +330,7 @@ fn Mirror.hear_echo(edit self, number: Int, take heard: Reading<Form>) {
   claim @has_heard(old self, number)
   claim identical(
     @reading,
-    if number > old @outbox.landed and @content is not :rejected {
+    if number > old @outbox.landed and @content is not :bad_input {
       some(old heard)
     } else {
       old @reading
@@ -352,7 +352,7 @@ fn Mirror.see(edit self, take heard: Reading<Form>) {
   proved require @outbox.landed < @outbox.sent
 
   // A late echo doesn't show that bad input has gone, and taking it so would let a write erase it.
-  if @content is :rejected { return }
+  if @content is :bad_input { return }
   @content.cross(heard.form)
   @reading = heard
 }
@@ -373,7 +373,7 @@ pub spec fn Mirror.recorded_form(self) -> Form? {
 }
 
 // The write whose "OK" is the reading.
-pub spec fn Mirror.confirmed(self) -> Expected<Form>? { (try @reading).confirmed }
+pub spec fn Mirror.okayed_write(self) -> SentWrite<Form>? { (try @reading).ok_to }
 
 pub spec fn Mirror.is_last_written(self) -> Bool {
   @content is :sent(_) | :refused(_) or (@content is :showing(_) and @outbox.landed == @outbox.sent)
@@ -381,7 +381,7 @@ pub spec fn Mirror.is_last_written(self) -> Bool {
 
 // Whether an echo has to become the reading, whichever write it's counted for.
 pub spec fn Mirror.is_news(self, report: Form, now: MonotonicTime) -> Bool {
-  @outbox.matches_newer(report, now) and @content is not :rejected
+  @outbox.matches_newer(report, now) and @content is not :bad_input
 }
 
 // Whether this is what `follow` may make of the state `before`.
@@ -394,7 +394,7 @@ pub spec fn Mirror.has_followed(self, before: Mirror<Form>) -> Bool {
     and identical(@typo, before.typo)
     and identical(@garbled, before.garbled)
     and identical(@outbox, before.outbox)
-    and (@content is :rejected) == (before.content is :rejected and @has_focus)
+    and (@content is :bad_input) == (before.content is :bad_input and @has_focus)
     and @content is not :entered(_)
     and (@content is :refused(_)) == (before.content is :refused(_))
     and identical(@recorded_form(), before.recorded_form())
@@ -421,8 +421,8 @@ spec fn Mirror.has_heard(self, before: Mirror<Form>, number: Int) -> Bool {
     and @outbox.adds_nothing(before.outbox)
     and @outbox.has_settings_of(before.outbox)
     and @outbox.keeps(before.outbox, MonotonicTime.distant_past(), echoed: number)
-    and (@content is :rejected) == (before.content is :rejected)
-    and (@content is not :rejected or identical(@reading, before.reading))
+    and (@content is :bad_input) == (before.content is :bad_input)
+    and (@content is not :bad_input or identical(@reading, before.reading))
     and (@content is not :entered(_) or before.content is :entered(_))
     // An echo can put the endpoint's own input in doubt, but never a write that came after that.
     and if before.is_last_written() {
@@ -433,8 +433,8 @@ spec fn Mirror.has_heard(self, before: Mirror<Form>, number: Int) -> Bool {
 }
 
 // Whether no "OK" has become the reading since the state `before`.
-pub spec fn Mirror.confirms_nothing(self, before: Mirror<Form>) -> Bool {
-  @confirmed() is none or identical(@confirmed(), before.confirmed())
+pub spec fn Mirror.adds_no_ok(self, before: Mirror<Form>) -> Bool {
+  @okayed_write() is none or identical(@okayed_write(), before.okayed_write())
 }
 
 pub spec fn Mirror.only_deferral_differs(self, before: Mirror<Form>) -> Bool {

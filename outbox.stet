@@ -9,13 +9,14 @@ pub type Echoes =
   | in_order   // It reports them in the order they were sent, and may skip some.
   | any_order  // Its reports of them can overtake each other.
 
-pub data Expected<Form: Equal + Copy + Owned> { number: Int, form: Form, deadline: MonotonicTime }
+// A write that was returned for the endpoint, whether or not it has been answered since.
+pub data SentWrite<Form: Equal + Copy + Owned> { number: Int, form: Form, deadline: MonotonicTime }
 
 // A resend of a write that timed out. If that write was only late, they both echo.
 type Resend<Form: Equal + Copy + Owned> {
-  write: Expected<Form>,
-  // The number of the last write that doesn't count as later. See `mark_copy`.
-  last_copy: Int,
+  write: SentWrite<Form>,
+  // The number of the last write that doesn't count as later. See `mark_repair`.
+  last_repair: Int,
 }
 
 pub type Outbox<Form: Equal + Copy + Owned> {
@@ -30,13 +31,13 @@ pub type Outbox<Form: Equal + Copy + Owned> {
   pub readonly landed: Int = 0,
   // The newest write whose numbered reply wasn't old news.
   replied: Int = 0,
-  expected: Deque<Expected<Form>> = Deque(),
+  expected: Deque<SentWrite<Form>> = Deque(),
   ties: Ties<Form> = Ties.new(),
   // One is enough, since it has timed out by the time that there's another.
   resend: Resend<Form>? = none,
   // The last two writes and any that hadn't timed out by the newest, even if they've been answered.
   // They're only for matching numbered replies to their writes.
-  recent: Deque<Expected<Form>> = Deque(),
+  recent: Deque<SentWrite<Form>> = Deque(),
 }
   claim 0 <= @applied <= @sent and every write in @expected { 1 <= write.number <= @sent }
   claim 0 <= @replied <= @landed <= @applied and (@echoes is :numbered or @landed == @applied)
@@ -65,10 +66,10 @@ pub fn Outbox.send(edit self, take form: Form, now: MonotonicTime) {
   claim @sent == old @sent + 1 and @keeps(old self, now, echoed: none)
   claim @only_adds(old self, old form, now) and identical(@newest_form(), some(old form))
   claim @echoes is :silent
-    or @has(Expected { number: @sent, form: old form, deadline: now + @timeout })
+    or @has(SentWrite { number: @sent, form: old form, deadline: now + @timeout })
 
   @sent += 1
-  write = Expected { number: @sent, form, deadline: now + @timeout }
+  write = SentWrite { number: @sent, form, deadline: now + @timeout }
   if @echoes is :silent {
     @applied = @sent
     @landed = @sent
@@ -95,19 +96,19 @@ pub fn Outbox.send(edit self, take form: Form, now: MonotonicTime) {
 // Records that the newest write is a resend of one that timed out.
 pub fn Outbox.mark_resend(edit self) {
   if @echoes is :in_order | :any_order and @expected.last() is some(write) {
-    @resend = Resend { write, last_copy: write.number }
+    @resend = Resend { write, last_repair: write.number }
   }
 }
 
-// Records that only a garbled report caused the newest write. If that copies a resend, its echo
+// Records that only a garbled report caused the newest write. If that repeats a resend, its echo
 // mustn't count as a later write's, or the garbled report would turn the resend's into a change.
-pub fn Outbox.mark_copy(edit self) {
-  if edit @resend is some(resend) and resend.last_copy == @sent - 1 { resend.last_copy = @sent }
+pub fn Outbox.mark_repair(edit self) {
+  if edit @resend is some(resend) and resend.last_repair == @sent - 1 { resend.last_repair = @sent }
 }
 
 // Whether a write that's later than the resend has echoed.
 pub fn Outbox.is_past_resend(self) -> Bool {
-  @resend is some(resend) and @applied > resend.last_copy
+  @resend is some(resend) and @applied > resend.last_repair
 }
 
 // Whether a numbered reply passes the link's test for its write. If that has been forgotten, the
@@ -120,7 +121,7 @@ pub fn Outbox.is_echo_of(self, number: Int, report: Form) -> Bool {
 }
 
 // Returns the write with this number, unless it has been forgotten.
-pub fn Outbox.recent_write(self, number: Int) -> read Expected<Form>? {
+pub fn Outbox.recent_write(self, number: Int) -> read SentWrite<Form>? {
   require 1 <= number <= @sent
   claim if result is some(write) { write.number == number and @remembers(write) }
 
@@ -181,7 +182,7 @@ pub fn Outbox.account_for(self, report: Form, now: MonotonicTime, is_newest_curr
 // The newest write doesn't time out, since a report that matches it is in step anyway.
 fn Outbox.is_too_late(
   self,
-  write: Expected<Form>,
+  write: SentWrite<Form>,
   now: MonotonicTime,
   is_newest_current: Bool,
 ) -> Bool {
@@ -280,7 +281,7 @@ pub fn Outbox.is_waiting(self, now: MonotonicTime) -> Bool {
   @applied < @sent and not @is_overdue(now)
 }
 
-spec fn is_oldest_first<Form: Equal + Copy + Owned>(writes: [Expected<Form>]) -> Bool {
+spec fn is_oldest_first<Form: Equal + Copy + Owned>(writes: [SentWrite<Form>]) -> Bool {
   every i in 0..writes.size {
     every j in 0..i { writes[j].number < writes[i].number }
   }
@@ -319,7 +320,7 @@ spec fn Outbox.matches_resend(self, report: Form, now: MonotonicTime) -> Bool {
   resend = @resend else return false
   now < resend.write.deadline
     and @is_echo(resend.write.form, report)
-    and (@echoes is :any_order or @applied <= resend.last_copy)
+    and (@echoes is :any_order or @applied <= resend.last_repair)
 }
 
 // Whether a report may be due to a write whose numbered reply was lost, or to a resend.
@@ -351,13 +352,13 @@ pub spec fn Outbox.is_accounted_to(self, number: Int, report: Form, now: Monoton
 
 pub spec fn Outbox.newest_form(self) -> Form? { (try @recent.last()).form }
 
-pub spec fn Outbox.has(self, write: Expected<Form>) -> Bool {
+pub spec fn Outbox.has(self, write: SentWrite<Form>) -> Bool {
   any each in @expected { identical(each, write) }
 }
 
 // Whether a write is expected, tied, the resend or recent. No other can make a notification an
 // echo, or be confirmed by an "OK".
-pub spec fn Outbox.remembers(self, write: Expected<Form>) -> Bool {
+pub spec fn Outbox.remembers(self, write: SentWrite<Form>) -> Bool {
   @has(write)
     or @ties.has(write)
     or (@resend is some(resend) and identical(resend.write, write))
@@ -375,16 +376,16 @@ pub spec fn Outbox.remembers_match(self, report: Form, now: MonotonicTime) -> Bo
 // Whether it has sent nothing since the state `before`, and remembers nothing new.
 pub spec fn Outbox.adds_nothing(self, before: Outbox<Form>) -> Bool {
   @sent == before.sent
-    and every write: Expected<Form> { not @remembers(write) or before.remembers(write) }
+    and every write: SentWrite<Form> { not @remembers(write) or before.remembers(write) }
 }
 
 // Whether it has sent this one form since the state `before`, and remembers nothing else that's
 // new.
 pub spec fn Outbox.only_adds(self, before: Outbox<Form>, form: Form, now: MonotonicTime) -> Bool {
-  @sent == before.sent + 1 and every write: Expected<Form> {
+  @sent == before.sent + 1 and every write: SentWrite<Form> {
     not @remembers(write)
       or before.remembers(write)
-      or identical(write, Expected { number: @sent, form, deadline: now + @timeout })
+      or identical(write, SentWrite { number: @sent, form, deadline: now + @timeout })
   }
 }
 

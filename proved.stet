@@ -1,6 +1,6 @@
 // This file is only here for its proofs, and the package's users can't import it.
 import ./bindings { Binding, CantShow, Echoes, Endpoint, Link, Outcome, Status, Verdict, Write }
-import ./outbox { Expected, answers }
+import ./outbox { SentWrite, answers }
 
 // Every call that edits a binding.
 pub type Call =
@@ -289,8 +289,8 @@ spec fn only_remembers(
   timeout: Duration,
 ) -> Bool {
   mirror = binding.mirror_of(endpoint) else return false
-  mirror.outbox.sent == sent.size and every write: Expected<Int> {
-    if mirror.outbox.remembers(write) or mirror.confirmed() == write {
+  mirror.outbox.sent == sent.size and every write: SentWrite<Int> {
+    if mirror.outbox.remembers(write) or mirror.okayed_write() == write {
       1 <= write.number <= sent.size
         and write.form == sent[write.number - 1].form
         and write.deadline == sent[write.number - 1].time + timeout
@@ -307,7 +307,8 @@ pub fn run_on_old_readings(edit binding: Binding<Int, Int>, steps: [(Idling, Mon
 
   for (step, now) in steps {
     invariant binding.change.number == old binding.change.number
-      or (binding.change.number == old binding.change.number + 1 and binding.has_fallen_back())
+      or (binding.change.number == old binding.change.number + 1
+        and binding.began_from_old_reading())
 
     match step {
       :old_reading(endpoint) => if binding.reading(endpoint) is some(reading) {

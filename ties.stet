@@ -2,24 +2,24 @@
 // them. The oldest is counted as answered, but its own echo may be the one that's still to come. So
 // those writes are tied: from then on, a report that matches one of them can answer any other.
 
-import ./outbox { Expected }
+import ./outbox { SentWrite }
 
 // Each tie has its writes by number. A write is in at most one, and stays there until it times out,
 // even once it's answered.
-pub type Ties<Form: Equal + Copy + Owned> { ties: List<Map<Int, Expected<Form>>> = [] }
+pub type Ties<Form: Equal + Copy + Owned> { ties: List<Map<Int, SentWrite<Form>>> = [] }
 
 pub fn Ties.new() -> Ties<Form> { Ties {} }
 
 // Ties these writes to each other, and to all that they were tied to before.
-pub fn Ties.join(edit self, writes: [Expected<Form>], now: MonotonicTime) {
+pub fn Ties.join(edit self, writes: [SentWrite<Form>], now: MonotonicTime) {
   // A tie only ever holds writes that it was given.
-  claim every write: Expected<Form> {
+  claim every write: SentWrite<Form> {
     if @has(write) {
       (old self).has(write) or any each in writes { identical(each, write) }
     }
   }
 
-  var joined = Map<Int, Expected<Form>>()
+  var joined = Map<Int, SentWrite<Form>>()
   for edit tie in @ties {
     invariant every _, write in joined { (old self).has(write) }
     invariant every each in @ties {
@@ -50,7 +50,7 @@ pub fn Ties.join(edit self, writes: [Expected<Form>], now: MonotonicTime) {
 // Returns the numbers of those among `writes` that are tied to one that the report matches.
 pub fn Ties.answerable(
   self,
-  writes: Deque<Expected<Form>>,
+  writes: Deque<SentWrite<Form>>,
   report: Form,
   now: MonotonicTime,
   is_echo: fn(Form, Form) -> Bool,
@@ -70,7 +70,7 @@ pub fn Ties.answerable(
 
 pub spec fn Ties.is_empty(self) -> Bool { @ties.is_empty() }
 
-pub spec fn Ties.has(self, write: Expected<Form>) -> Bool {
+pub spec fn Ties.has(self, write: SentWrite<Form>) -> Bool {
   any tie in @ties {
     any _, each in tie { identical(each, write) }
   }

@@ -81,7 +81,7 @@ type Model {
   old_news: Int = 0,
   is_queued: Bool = false,
   // Whether the pace has put off a write that only a garbled report called for.
-  owes_copy: Bool = false,
+  owes_repair: Bool = false,
 }
 
 fn Model.is_waiting(self) -> Bool { @latest is :write and @newest_applied < @sent.size }
@@ -112,7 +112,7 @@ fn Model.needs_value(self) -> Bool {
 
 fn Model.status(self) -> Status {
   if @is_garbled() { return :invalid }
-  if @has_focus and (@needs_value() or @owes_copy) { return :held }
+  if @has_focus and (@needs_value() or @owes_repair) { return :held }
   if @is_queued { return :queued }
   if @latest is :in_doubt { return :unwritten }
   if @latest is :bad_input { return :invalid }
@@ -146,7 +146,7 @@ fn Model.next_poll(self) -> MonotonicTime? {
 
 fn Model.drop_update(edit self) {
   @is_queued = false
-  @owes_copy = false
+  @owes_repair = false
 }
 
 fn Model.write(edit self, is_needed: Bool) {
@@ -173,7 +173,7 @@ fn Model.write(edit self, is_needed: Bool) {
 }
 
 fn Model.catch_up(edit self) {
-  @is_queued = (@needs_value() or @owes_copy) and not @has_focus
+  @is_queued = (@needs_value() or @owes_repair) and not @has_focus
   if not @is_queued or not @pace_allows(@time) { return }
   is_resend = @latest is :write and @sent[@sent.size - 1].form == to_form(@value)
   @write(is_needed: @needs_value() and (not is_resend or @has_missed_write()))
@@ -198,7 +198,7 @@ fn Model.set(edit self, value: Int) {
   @is_from_old_reading = false
   if @latest is :bad_input and not @has_focus { @latest = :in_doubt }
   is_on_its_way = @newest_applied < @sent.size and @awaited().has(@sent.size)
-  @owes_copy = @is_garbled() and not @has_focus and not is_on_its_way and not @needs_value()
+  @owes_repair = @is_garbled() and not @has_focus and not is_on_its_way and not @needs_value()
   @catch_up()
 }
 
