@@ -8,7 +8,7 @@
 pub module
 
 import ./mirror { Mirror }
-import ./outbox { SentWrite, Outbox }
+import ./outbox { Outbox, SentWrite }
 import ./pace { Pace }
 
 // One of the places that show the value. Use it only with the binding that it came from.
@@ -113,7 +113,7 @@ pub type Binding<Value: Copy + Owned, Form: Equal + Copy + Owned> {
   }
   // A write whose "OK" is the reading has been answered, so it can't time out.
   claim every mirror in @mirrors {
-    if mirror.okayed_write() is some(write) { write.number <= mirror.outbox.applied }
+    if mirror.okayed_write() is some(write) { write.number <= mirror.outbox.newest_answered }
   }
   // No call leaves an endpoint behind.
   claim every pub method {
@@ -687,7 +687,8 @@ fn Binding.catch_up(edit self, endpoint: Endpoint, now: MonotonicTime) -> List<W
   []
 }
 
-fn Binding.write(
+// Left to itself, the compiler makes this a call, which slows each edit by a few percent.
+inline fn Binding.write(
   edit self,
   endpoint: Endpoint,
   now: MonotonicTime,
@@ -784,7 +785,7 @@ spec fn Binding.tracks(
 }
 
 // Whether these writes are all that has been added to those that are remembered, and any write that
-// an "OK" has newly confirmed was one of those.
+// has newly gone on record with an "OK" was one of those.
 internal spec fn Binding.only_adds(
   self,
   before: Binding<Value, Form>,

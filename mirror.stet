@@ -1,7 +1,7 @@
 // What a binding knows about one endpoint, and the decision to write to it. Everything here is in
 // the endpoint's own form, so this module never sees the shared value or a conversion.
 
-import ./outbox { SentWrite, Outbox }
+import ./outbox { Answer, Outbox, Purpose, SentWrite }
 import ./pace { Pace }
 
 // What the endpoint holds, as far as the binding can tell.
@@ -59,12 +59,12 @@ pub type Mirror<Form: Equal + Copy + Owned> {
   // Once a change's one write has been sent, no echo can show that another is needed.
   claim if @is_written and @content is not :bad_input {
     identical(@content, :sent(@wanted))
-      or (identical(@content, :showing(@wanted)) and @outbox.landed == @outbox.sent)
+      or (identical(@content, :showing(@wanted)) and @outbox.old_news == @outbox.sent)
       or (@content is :refused(_) and @holds(@wanted))
   }
-  claim if @content is :refused(_) { @outbox.landed == @outbox.sent }
+  claim if @content is :refused(_) { @outbox.old_news == @outbox.sent }
   claim if @content is :sent(_) {
-    @outbox.applied < @outbox.sent and @outbox.echoes is not :silent
+    @outbox.newest_answered < @outbox.sent and @outbox.echoes is not :silent
   }
   claim if @content is :sent(form) { identical(@outbox.newest_form(), some(form)) }
   claim if @content is :bad_input {
@@ -162,7 +162,7 @@ pub fn Mirror.is_due_at_change(self, now: MonotonicTime) -> Bool {
 // Returns the earliest moment at which the pace allows a write, unless an answer comes first.
 pub fn Mirror.ready_at(self) -> MonotonicTime { @pace.ready_at(@is_answered()) }
 
-pub fn Mirror.is_answered(self) -> Bool { @outbox.applied == @outbox.sent }
+pub fn Mirror.is_answered(self) -> Bool { @outbox.newest_answered == @outbox.sent }
 
 pub fn Mirror.is_ready(self, now: MonotonicTime) -> Bool { @ready_at() <= now }
 
@@ -195,7 +195,7 @@ pub fn Mirror.write(edit self, now: MonotonicTime, is_refresh: Bool) {
     :unknown | :entered(_) | :bad_input => false
   }
 
-  @send(now)
+  @send(now, if @is_repair { :repair } else { :ordinary })
   @is_written = true
   @is_deferred = false
 }
@@ -203,15 +203,20 @@ pub fn Mirror.write(edit self, now: MonotonicTime, is_refresh: Bool) {
 // Records that the wanted form is being sent again. That isn't the change's one write, and is a
 // repair if the write that was missed was one.
 pub fn Mirror.resend(edit self, now: MonotonicTime) {
-  has_timed_out = @is_unconfirmed(now)
-  @send(now)
-  if has_timed_out { @outbox.mark_resend() }
+  purpose: Purpose = if @is_unconfirmed(now) {
+    :retry
+  } else if @is_repair {
+    :repair
+  } else {
+    :ordinary
+  }
+
+  @send(now, purpose)
 }
 
-fn Mirror.send(edit self, now: MonotonicTime) {
+fn Mirror.send(edit self, now: MonotonicTime, purpose: Purpose) {
   @pace.restart(now)
-  @outbox.send(@wanted, now)
-  if @is_repair { @outbox.mark_repair() }
+  @outbox.send(@wanted, now, purpose)
   if @outbox.echoes is :silent {
     @reading = Reading { form: @wanted }
     @garbled = none
@@ -273,26 +278,28 @@ fn Mirror.has_missed_write(self, now: MonotonicTime) -> Bool {
 pub fn Mirror.hear_matched_echo(edit self, number: Int, report: Form, now: MonotonicTime) {
   claim @has_heard(old self, number) and @adds_no_ok(old self)
   claim if (old self).is_news(report, now)
-      and (@outbox.echoes is :any_order or number > old @outbox.landed) {
+      and (@outbox.echoes is :any_order or number > old @outbox.old_news) {
     identical(@reading?.form, some(report))
   }
 
   if @outbox.echoes is not :any_order {
-    @hear_echo(number, Reading { form: report })
+    @hear_echo(number, Reading { form: report }, by: :notification)
     return
   }
 
   // Even if write `number` is old news, the report may be the echo of one that has just landed.
   newest = @outbox.newest_match(report, now)
-  if newest is some(matched) and matched > @outbox.applied { @see(Reading { form: report }) }
+  if newest is some(matched) and matched > @outbox.newest_answered {
+    @see(Reading { form: report })
+  }
 
   @outbox.tie_candidates(report, now)
 
   // If it only matches writes that were counted as answered, a newer one's echo has overtaken it.
   if newest is none and @reading is some(seen) {
-    @hear_echo(number, seen)
+    @hear_echo(number, seen, by: :notification)
   } else {
-    @hear_echo(number, Reading { form: report })
+    @hear_echo(number, Reading { form: report }, by: :notification)
   }
 }
 
@@ -304,19 +311,17 @@ pub fn Mirror.hear_accounted_echo(edit self, number: Int, report: Form) {
   }
 
   heard = Reading { form: report }
-  @hear_echo(number, heard)
+  @hear_echo(number, heard, by: :notification)
 
   // A resend's second echo is old news to `hear_echo`, but may be the endpoint's latest state.
-  if @content is not :bad_input and not @outbox.is_past_resend() { @reading = heard }
+  if @content is not :bad_input and not @outbox.is_past_retry() { @reading = heard }
 }
 
 // Records a reply that carried a write's number.
 pub fn Mirror.hear_reply(edit self, number: Int, report: Form, is_ok: Bool) {
   was_waiting = @content is :sent(_)
-  is_news = number > @outbox.landed
-  ok_to = if is_ok { @outbox.recent_write(number) } else { none }
-  @hear_echo(number, Reading { form: report, ok_to })
-  if is_news { @outbox.mark_replied(number) }
+  ok_to = if is_ok { @outbox.write_numbered(number) } else { none }
+  @hear_echo(number, Reading { form: report, ok_to }, by: :reply)
   if was_waiting and @content is :showing(form) and not @outbox.is_echo(form, report) {
     // Sending it again is left to the next change, even if an earlier one sent this write.
     if form == @wanted { @is_written = true }
@@ -325,12 +330,12 @@ pub fn Mirror.hear_reply(edit self, number: Int, report: Form, is_ok: Bool) {
 }
 
 // Records that a write has echoed, and what the endpoint made of it.
-fn Mirror.hear_echo(edit self, number: Int, take heard: Reading<Form>) {
+fn Mirror.hear_echo(edit self, number: Int, take heard: Reading<Form>, by: Answer) {
   require number <= @outbox.sent
   claim @has_heard(old self, number)
   claim identical(
     @reading,
-    if number > old @outbox.landed and @content is not :bad_input {
+    if number > old @outbox.old_news and @content is not :bad_input {
       some(old heard)
     } else {
       old @reading
@@ -338,8 +343,8 @@ fn Mirror.hear_echo(edit self, number: Int, take heard: Reading<Form>) {
   )
 
   @garbled = none
-  if number > @outbox.landed { @see(heard) }
-  @outbox.settle(number)
+  if number > @outbox.old_news { @see(heard) }
+  @outbox.settle(number, by)
   if @content is :sent(form) and number == @outbox.sent {
     // An update that would only have sent this write again is no longer needed.
     if form == @wanted { @is_deferred = false }
@@ -349,7 +354,7 @@ fn Mirror.hear_echo(edit self, number: Int, take heard: Reading<Form>) {
 
 // Records what the endpoint showed once a write had landed, that's newer than any known to have.
 fn Mirror.see(edit self, take heard: Reading<Form>) {
-  proved require @outbox.landed < @outbox.sent
+  proved require @outbox.old_news < @outbox.sent
 
   // A late echo doesn't show that bad input has gone, and taking it so would let a write erase it.
   if @content is :bad_input { return }
@@ -376,7 +381,8 @@ pub spec fn Mirror.recorded_form(self) -> Form? {
 pub spec fn Mirror.okayed_write(self) -> SentWrite<Form>? { (try @reading).ok_to }
 
 pub spec fn Mirror.is_last_written(self) -> Bool {
-  @content is :sent(_) | :refused(_) or (@content is :showing(_) and @outbox.landed == @outbox.sent)
+  @content is :sent(_) | :refused(_)
+    or (@content is :showing(_) and @outbox.old_news == @outbox.sent)
 }
 
 // Whether an echo has to become the reading, whichever write it's counted for.
@@ -409,8 +415,8 @@ spec fn Mirror.has_heard(self, before: Mirror<Form>, number: Int) -> Bool {
     and @has_focus == before.has_focus
     and @is_written == before.is_written
     and @pace == before.pace
-    and @outbox.applied == max(before.outbox.applied, number)
-    and @outbox.landed == max(before.outbox.landed, number)
+    and @outbox.newest_answered == max(before.outbox.newest_answered, number)
+    and @outbox.old_news == max(before.outbox.old_news, number)
     // It only drops an update that would have sent the same write again.
     and @is_deferred
       == (before.is_deferred

@@ -1,4 +1,4 @@
-// The writes to one endpoint that are still expected to echo back.
+// The writes that one endpoint has been sent, and which of them a report or a reply answers.
 
 import ./ties { Ties }
 
@@ -12,10 +12,21 @@ pub type Echoes =
 // A write that was returned for the endpoint, whether or not it has been answered since.
 pub data SentWrite<Form: Equal + Copy + Owned> { number: Int, form: Form, deadline: MonotonicTime }
 
-// A resend of a write that timed out. If that write was only late, they both echo.
-type Resend<Form: Equal + Copy + Owned> {
+// Why a write is sent, so far as that bears on which echoes to allow for.
+pub type Purpose =
+  | retry   // It resends a write that timed out.
+  | repair  // Only a garbled report caused it.
+  | ordinary
+
+// How a write was answered. A numbered reply names its write, but a notification is only matched to
+// one, so it may really be a status report or a turn of the knob.
+pub type Answer = notification | reply
+
+// A retry. The write before it may only have been late, and then they both echo.
+type Retry<Form: Equal + Copy + Owned> {
   write: SentWrite<Form>,
-  // The number of the last write that doesn't count as later. See `mark_repair`.
+  // The number of the last repair that came straight after it, or else its own. Their echoes
+  // mustn't count as a later write's, or a garbled report would turn the second echo into a change.
   last_repair: Int,
 }
 
@@ -23,35 +34,43 @@ pub type Outbox<Form: Equal + Copy + Owned> {
   pub readonly echoes: Echoes,
   pub readonly is_echo: fn(Form, Form) -> Bool,
   timeout: Duration,
-  // Writes are numbered from 1. These are the newest that was sent, and the newest that's known to
-  // have been applied.
+  // How many writes have been sent, which is also the newest one's number.
   pub readonly sent: Int = 0,
-  pub readonly applied: Int = 0,
-  // The newest write whose answer would be old news. That's `applied`, except after `hear_change`.
-  pub readonly landed: Int = 0,
-  // The newest write whose numbered reply wasn't old news.
-  replied: Int = 0,
-  expected: Deque<SentWrite<Form>> = Deque(),
+  // How far has the endpoint got? This is the newest write that has been answered in either way.
+  // The pace and the timeout go by it.
+  pub readonly newest_answered: Int = 0,
+  // Does an answer say anything about what the endpoint shows now? Not if it's to this write or an
+  // older one. This is `newest_answered`, except after `hear_change` on a numbered link.
+  pub readonly old_news: Int = 0,
+  // How far has it got for certain? This is the newest write whose numbered reply wasn't old news.
+  // It's only kept for `hear_change`.
+  newest_replied: Int = 0,
+  // Which writes may a notification be the echo of? These are oldest first. One that has timed out
+  // stays until the next is sent.
+  unanswered: Deque<SentWrite<Form>> = Deque(),
+  // Which others may that echo answer, if echoes can overtake each other?
   ties: Ties<Form> = Ties.new(),
-  // One is enough, since it has timed out by the time that there's another.
-  resend: Resend<Form>? = none,
-  // The last two writes and any that hadn't timed out by the newest, even if they've been answered.
-  // They're only for matching numbered replies to their writes.
-  recent: Deque<SentWrite<Form>> = Deque(),
+  // Which write may echo again once it has been answered? One is enough, since it has timed out by
+  // the time that there's another.
+  may_echo_twice: Retry<Form>? = none,
+  // Which write does a numbered reply name? These are the last two, and any that hadn't timed out
+  // when the newest was sent, whether or not they've been answered.
+  by_number: Deque<SentWrite<Form>> = Deque(),
 }
-  claim 0 <= @applied <= @sent and every write in @expected { 1 <= write.number <= @sent }
-  claim 0 <= @replied <= @landed <= @applied and (@echoes is :numbered or @landed == @applied)
-  claim is_oldest_first(@expected.items())
-  claim every position in 0..@recent.size {
-    @recent[position].number == @sent - (@recent.size - 1 - position)
+  claim 0 <= @newest_answered <= @sent and every write in @unanswered { 1 <= write.number <= @sent }
+  claim 0 <= @newest_replied <= @old_news <= @newest_answered
+    and (@echoes is :numbered or @old_news == @newest_answered)
+  claim is_oldest_first(@unanswered.items())
+  claim every position in 0..@by_number.size {
+    @by_number[position].number == @sent - (@by_number.size - 1 - position)
   }
   claim @echoes is :any_order or @ties.is_empty()
-  claim @echoes is not :silent or @expected.is_empty()
+  claim @echoes is not :silent or @unanswered.is_empty()
   claim if @echoes is :in_order {
-    every write in @expected { write.number > @applied }
+    every write in @unanswered { write.number > @newest_answered }
   }
-  claim if @resend is some(resend) {
-    1 <= resend.write.number <= @sent and @echoes is :in_order | :any_order
+  claim if @may_echo_twice is some(retry) {
+    1 <= retry.write.number <= @sent and @echoes is :in_order | :any_order
   }
 
 pub fn Outbox.new(
@@ -62,7 +81,7 @@ pub fn Outbox.new(
   Outbox { echoes, is_echo, timeout }
 }
 
-pub fn Outbox.send(edit self, take form: Form, now: MonotonicTime) {
+pub fn Outbox.send(edit self, take form: Form, now: MonotonicTime, purpose: Purpose) {
   claim @sent == old @sent + 1 and @keeps(old self, now, echoed: none)
   claim @only_adds(old self, old form, now) and identical(@newest_form(), some(old form))
   claim @echoes is :silent
@@ -71,44 +90,41 @@ pub fn Outbox.send(edit self, take form: Form, now: MonotonicTime) {
   @sent += 1
   write = SentWrite { number: @sent, form, deadline: now + @timeout }
   if @echoes is :silent {
-    @applied = @sent
-    @landed = @sent
+    @newest_answered = @sent
+    @old_news = @sent
   } else {
     // Without this, the queue of an endpoint that has stopped answering would grow forever.
-    while @expected.first() is some(oldest) and oldest.deadline <= now {
-      decreases @expected.size
+    while @unanswered.first() is some(oldest) and oldest.deadline <= now {
+      decreases @unanswered.size
 
-      @expected.pop_front()
+      @unanswered.pop_front()
     }
 
-    @expected.push_back(write)
+    @unanswered.push_back(write)
   }
 
-  while @recent.size > 1 and @recent[0].deadline <= now {
-    decreases @recent.size
-
-    @recent.pop_front()
+  match purpose {
+    :retry => if @echoes is :in_order | :any_order {
+      @may_echo_twice = Retry { write, last_repair: @sent }
+    }
+    :repair => if edit @may_echo_twice is some(retry) and retry.last_repair == @sent - 1 {
+      retry.last_repair = @sent
+    }
+    :ordinary => {}
   }
 
-  @recent.push_back(write)
-}
+  while @by_number.size > 1 and @by_number[0].deadline <= now {
+    decreases @by_number.size
 
-// Records that the newest write is a resend of one that timed out.
-pub fn Outbox.mark_resend(edit self) {
-  if @echoes is :in_order | :any_order and @expected.last() is some(write) {
-    @resend = Resend { write, last_repair: write.number }
+    @by_number.pop_front()
   }
+
+  @by_number.push_back(write)
 }
 
-// Records that only a garbled report caused the newest write. If that repeats a resend, its echo
-// mustn't count as a later write's, or the garbled report would turn the resend's into a change.
-pub fn Outbox.mark_repair(edit self) {
-  if edit @resend is some(resend) and resend.last_repair == @sent - 1 { resend.last_repair = @sent }
-}
-
-// Whether a write that's later than the resend has echoed.
-pub fn Outbox.is_past_resend(self) -> Bool {
-  @resend is some(resend) and @applied > resend.last_repair
+// Whether a write that's later than the retry has echoed.
+pub fn Outbox.is_past_retry(self) -> Bool {
+  @may_echo_twice is some(retry) and @newest_answered > retry.last_repair
 }
 
 // Whether a numbered reply passes the link's test for its write. If that has been forgotten, the
@@ -116,16 +132,16 @@ pub fn Outbox.is_past_resend(self) -> Bool {
 pub fn Outbox.is_echo_of(self, number: Int, report: Form) -> Bool {
   require 1 <= number <= @sent
 
-  if @recent_write(number) is some(write) { return @is_echo(write.form, report) }
-  number <= @landed and @recent.last() is some(newest) and @is_echo(newest.form, report)
+  if @write_numbered(number) is some(write) { return @is_echo(write.form, report) }
+  number <= @old_news and @by_number.last() is some(newest) and @is_echo(newest.form, report)
 }
 
 // Returns the write with this number, unless it has been forgotten.
-pub fn Outbox.recent_write(self, number: Int) -> read SentWrite<Form>? {
+pub fn Outbox.write_numbered(self, number: Int) -> read SentWrite<Form>? {
   require 1 <= number <= @sent
   claim if result is some(write) { write.number == number and @remembers(write) }
 
-  @recent.get(@recent.size - 1 - (@sent - number))
+  @by_number.get(@by_number.size - 1 - (@sent - number))
 }
 
 // Returns the number of the write that a report is the echo of. `is_repeat` says that the
@@ -143,8 +159,8 @@ pub fn Outbox.recognize(
   claim if @expects(report, now) and not is_repeat { result is not none }
 
   if @echoes is :numbered { return none }
-  tied = @ties.answerable(@expected, report, now, @is_echo)
-  for write in @expected {
+  tied = @ties.answerable(@unanswered, report, now, @is_echo)
+  for write in @unanswered {
     if @is_too_late(write, now, is_newest_current) { continue }
     if @is_echo(write.form, report) or tied.has(write.number) { return write.number }
 
@@ -166,13 +182,13 @@ pub fn Outbox.account_for(self, report: Form, now: MonotonicTime, is_newest_curr
   claim if @accounts_for(report, now) { result is not none }
 
   if @echoes is not :numbered {
-    write = (try @resend).write
-    if write.deadline <= now or (@echoes is :in_order and @is_past_resend()) { return none }
+    write = (try @may_echo_twice).write
+    if write.deadline <= now or (@echoes is :in_order and @is_past_retry()) { return none }
     return if @is_echo(write.form, report) { write.number } else { none }
   }
 
-  for write in @expected {
-    if write.number <= @applied or @is_too_late(write, now, is_newest_current) { continue }
+  for write in @unanswered {
+    if write.number <= @newest_answered or @is_too_late(write, now, is_newest_current) { continue }
     if @is_echo(write.form, report) { return write.number }
   }
 
@@ -192,11 +208,14 @@ fn Outbox.is_too_late(
 // Returns the number of the newest unanswered write that a report matches, not counting ties.
 pub fn Outbox.newest_match(self, report: Form, now: MonotonicTime) -> Int? {
   claim if result is some(number) { number <= @sent }
-  claim if @matches_newer(report, now) { result is some(number) and number > @applied }
+  claim if @matches_newer(report, now) { result is some(number) and number > @newest_answered }
 
-  for position in reverse 0..@expected.size {
-    write = @expected[position]
-    if write.deadline <= now and write.number != @sent { continue }
+  for position in reverse 0..@unanswered.size {
+    write = @unanswered[position]
+
+    // The report is already known to be an echo, so the newest write counts even if the endpoint
+    // has changed since. That only makes a difference if the caller's times have gone backward.
+    if @is_too_late(write, now, is_newest_current: true) { continue }
     if @is_echo(write.form, report) { return write.number }
   }
 
@@ -208,58 +227,52 @@ pub fn Outbox.tie_candidates(edit self, report: Form, now: MonotonicTime) {
   require @echoes is :any_order
   claim identical(self, Outbox { ..old self, ties: @ties }) and @adds_nothing(old self)
 
-  tied = @ties.answerable(@expected, report, now, @is_echo)
-  candidates = @expected.filter(write => {
+  tied = @ties.answerable(@unanswered, report, now, @is_echo)
+  candidates = @unanswered.filter(write => {
     now < write.deadline and (@is_echo(write.form, report) or tied.has(write.number))
   })
 
   @ties.join(candidates.into_list(), now)
 }
 
-// Records a write's echo.
-pub fn Outbox.settle(edit self, number: Int) {
+// Records that a write has been answered.
+pub fn Outbox.settle(edit self, number: Int, by: Answer) {
   require number <= @sent
   claim @keeps(old self, MonotonicTime.distant_past(), echoed: number) and @adds_nothing(old self)
-  claim every write in @expected {
+  claim every write in @unanswered {
     (old self).has(write) and not answers(@echoes, number, write.number)
   }
 
-  @applied = max(@applied, number)
-  @landed = max(@landed, number)
+  if by is :reply and number > @old_news { @newest_replied = number }
+  @newest_answered = max(@newest_answered, number)
+  @old_news = max(@old_news, number)
   if @echoes is :in_order {
-    while @expected.first() is some(oldest) and oldest.number <= number {
-      decreases @expected.size
+    while @unanswered.first() is some(oldest) and oldest.number <= number {
+      decreases @unanswered.size
 
-      @expected.pop_front()
+      @unanswered.pop_front()
     }
   } else if @position_of(number) is some(position) {
-    @expected.remove(position)
+    @unanswered.remove(position)
   }
-}
-
-// Records that the answer to a write, which has been settled, was its numbered reply.
-pub fn Outbox.mark_replied(edit self, number: Int) {
-  proved require number <= @landed
-
-  @replied = max(@replied, number)
 }
 
 // Records that a change has begun at the endpoint.
 pub fn Outbox.hear_change(edit self) {
-  @resend = none
+  @may_echo_twice = none
 
   // A notification may have answered a write that was still on its way, and then only its numbered
   // reply can show that it landed on this change.
-  if @echoes is :numbered { @landed = @replied }
+  if @echoes is :numbered { @old_news = @newest_replied }
 }
 
 fn Outbox.position_of(self, number: Int) -> Int? {
   claim match result {
-    some(position) => 0 <= position < @expected.size and @expected[position].number == number
-    none => every write in @expected { write.number != number }
+    some(position) => 0 <= position < @unanswered.size and @unanswered[position].number == number
+    none => every write in @unanswered { write.number != number }
   }
 
-  for position, write in @expected {
+  for position, write in @unanswered {
     if write.number == number { return position }
   }
 
@@ -268,17 +281,17 @@ fn Outbox.position_of(self, number: Int) -> Int? {
 
 // Returns the numbers of the writes that have neither echoed nor timed out.
 pub fn Outbox.awaited(self, now: MonotonicTime) -> List<Int> {
-  @expected.filter_map(write => if now < write.deadline { write.number } else { none })
+  @unanswered.filter_map(write => if now < write.deadline { write.number } else { none })
 }
 
 // Whether the newest write has timed out with no echo.
 pub fn Outbox.is_overdue(self, now: MonotonicTime) -> Bool {
-  @applied < @sent and @expected.last() is some(newest) and newest.deadline <= now
+  @newest_answered < @sent and @unanswered.last() is some(newest) and newest.deadline <= now
 }
 
 // Whether the newest write has neither echoed nor timed out.
 pub fn Outbox.is_waiting(self, now: MonotonicTime) -> Bool {
-  @applied < @sent and not @is_overdue(now)
+  @newest_answered < @sent and not @is_overdue(now)
 }
 
 spec fn is_oldest_first<Form: Equal + Copy + Owned>(writes: [SentWrite<Form>]) -> Bool {
@@ -290,87 +303,89 @@ spec fn is_oldest_first<Form: Equal + Copy + Owned>(writes: [SentWrite<Form>]) -
 // Whether a report passes the link's test for a write that's still expected to echo.
 pub spec fn Outbox.expects(self, report: Form, now: MonotonicTime) -> Bool {
   @echoes is not :numbered
-    and any write in @expected { now < write.deadline and @is_echo(write.form, report) }
+    and any write in @unanswered { now < write.deadline and @is_echo(write.form, report) }
 }
 
 // Whether a report passes the link's test for the write with this number or one that's tied to it,
 // and for no older one that's still expected. Only the newest write may have timed out.
 pub spec fn Outbox.is_oldest_match(self, number: Int, report: Form, now: MonotonicTime) -> Bool {
   @echoes is not :numbered
-    and (any write in @expected {
+    and (any write in @unanswered {
       write.number == number
         and (@is_echo(write.form, report)
           or (@echoes is :any_order and @ties.can_answer(number, report, now, @is_echo)))
         and (now < write.deadline or number == @sent)
     })
-    and every write in @expected {
+    and every write in @unanswered {
       write.number >= number or write.deadline <= now or not @is_echo(write.form, report)
     }
 }
 
 // Whether a report passes the link's test for an expected write that's newer than any answered.
 pub spec fn Outbox.matches_newer(self, report: Form, now: MonotonicTime) -> Bool {
-  any write in @expected {
-    write.number > @applied and now < write.deadline and @is_echo(write.form, report)
+  any write in @unanswered {
+    write.number > @newest_answered and now < write.deadline and @is_echo(write.form, report)
   }
 }
 
-// Whether a report passes the link's test for a resend that may still echo again.
-spec fn Outbox.matches_resend(self, report: Form, now: MonotonicTime) -> Bool {
-  resend = @resend else return false
-  now < resend.write.deadline
-    and @is_echo(resend.write.form, report)
-    and (@echoes is :any_order or @applied <= resend.last_repair)
+// Whether a report passes the link's test for a retry that may still echo again.
+spec fn Outbox.matches_retry(self, report: Form, now: MonotonicTime) -> Bool {
+  retry = @may_echo_twice else return false
+  now < retry.write.deadline
+    and @is_echo(retry.write.form, report)
+    and (@echoes is :any_order or @newest_answered <= retry.last_repair)
 }
 
 // Whether a report may be due to a write whose numbered reply was lost, or to a resend.
 pub spec fn Outbox.accounts_for(self, report: Form, now: MonotonicTime) -> Bool {
-  (@echoes is :numbered and @matches_newer(report, now)) or @matches_resend(report, now)
+  (@echoes is :numbered and @matches_newer(report, now)) or @matches_retry(report, now)
 }
 
 // Whether this is the number of that resend, or of the oldest such write. Only the newest write may
 // have timed out.
 pub spec fn Outbox.is_accounted_to(self, number: Int, report: Form, now: MonotonicTime) -> Bool {
   if @echoes is not :numbered {
-    return @matches_resend(report, now)
-      and @resend is some(resend)
-      and resend.write.number == number
+    return @matches_retry(report, now)
+      and @may_echo_twice is some(retry)
+      and retry.write.number == number
   }
 
-  number > @applied
-    and (any write in @expected {
+  number > @newest_answered
+    and (any write in @unanswered {
       write.number == number
         and @is_echo(write.form, report)
         and (now < write.deadline or number == @sent)
     })
-    and every write in @expected {
-      not @applied < write.number < number
+    and every write in @unanswered {
+      not @newest_answered < write.number < number
         or write.deadline <= now
         or not @is_echo(write.form, report)
     }
 }
 
-pub spec fn Outbox.newest_form(self) -> Form? { (try @recent.last()).form }
+pub spec fn Outbox.newest_form(self) -> Form? { (try @by_number.last()).form }
 
 pub spec fn Outbox.has(self, write: SentWrite<Form>) -> Bool {
-  any each in @expected { identical(each, write) }
+  any each in @unanswered { identical(each, write) }
 }
 
-// Whether a write is expected, tied, the resend or recent. No other can make a notification an
-// echo, or be confirmed by an "OK".
+// Whether a write is in any of the four places. No other can make a notification an echo, or go on
+// record with an "OK".
 pub spec fn Outbox.remembers(self, write: SentWrite<Form>) -> Bool {
   @has(write)
     or @ties.has(write)
-    or (@resend is some(resend) and identical(resend.write, write))
-    or any each in @recent { identical(each, write) }
+    or (@may_echo_twice is some(retry) and identical(retry.write, write))
+    or any each in @by_number { identical(each, write) }
 }
 
 // Whether a report passes the link's test for a write that's remembered, and that's the newest or
 // hasn't timed out.
 pub spec fn Outbox.remembers_match(self, report: Form, now: MonotonicTime) -> Bool {
-  @ties.has_match(report, now, @is_echo) or @matches_resend(report, now) or any write in @expected {
-    @is_echo(write.form, report) and (now < write.deadline or write.number == @sent)
-  }
+  @ties.has_match(report, now, @is_echo)
+    or @matches_retry(report, now)
+    or any write in @unanswered {
+      @is_echo(write.form, report) and (now < write.deadline or write.number == @sent)
+    }
 }
 
 // Whether it has sent nothing since the state `before`, and remembers nothing new.
@@ -392,8 +407,8 @@ pub spec fn Outbox.only_adds(self, before: Outbox<Form>, form: Form, now: Monoto
 // Whether every write that was expected in the state `before` still is, unless it has timed out or
 // the echo of the write numbered `echoed` answered it. No other counts as newly applied.
 pub spec fn Outbox.keeps(self, before: Outbox<Form>, now: MonotonicTime, echoed: Int?) -> Bool {
-  (@echoes is :silent or @applied == before.applied or echoed == @applied)
-    and every write in before.expected {
+  (@echoes is :silent or @newest_answered == before.newest_answered or echoed == @newest_answered)
+    and every write in before.unanswered {
       @has(write)
         or write.deadline <= now
         or (echoed is some(number) and answers(before.echoes, number, write.number))
