@@ -7,6 +7,8 @@
 
 pub module
 
+part judge
+
 import ./mirror { Mirror }
 import ./outbox { Outbox, SentWrite }
 import ./pace { Pace }
@@ -186,7 +188,7 @@ pub fn Binding.edited(
 // it's an echo or a repeat, it counts as an edit. But if it fails to convert while the endpoint
 // doesn't have focus, it's garbled, and later reports are judged as if it had never come. If it
 // converts, and matches a write whose "OK" is the last reading, it first takes that reading's
-// place.
+// place. `judge`, in judge.stet, has the order in which these are tried.
 //
 // If an echo shows that an older write may have replaced the endpoint's own change, the outcome has
 // a write that puts the current value back. An echo also returns a queued update that may now go.
@@ -216,7 +218,10 @@ pub fn Binding.notified(
   claim if before.outbox.expects(old report, now) { result.verdict is :echo(_) | :repeat }
 
   // Nor does a lost numbered reply, or a resend's second echo, lead to a change.
-  claim if before.outbox.accounts_for(old report, now) { result.verdict is not :changed }
+  claim if before.outbox.may_be_lost_reply(old report, now)
+      or before.outbox.matches_retry(old report, now) {
+    result.verdict is not :changed
+  }
 
   // Nor does a report of the newest write, once the endpoint has said "OK" to it.
   claim if before.okayed_write() is some(write)
@@ -230,7 +235,8 @@ pub fn Binding.notified(
   // Only writes that were really sent are remembered, as every call's `tracks` says.
   claim if result.verdict is :echo(number) {
     (before.outbox.is_oldest_match(number, old report, now)
-        or (before.outbox.is_accounted_to(number, old report, now)
+        or ((before.outbox.is_lost_reply_to(number, old report, now)
+            or before.outbox.is_second_echo_of(number, old report, now))
           and not before.outbox.expects(old report, now)))
       and before.outbox.remembers_match(old report, now)
   }
@@ -270,33 +276,32 @@ pub fn Binding.notified(
     @keeps_pace(old self, result.writes, now, echo: none, is_refresh: false)
   }
 
-  // Forms that are equal needn't convert alike, as with 0.0 and -0.0.
-  is_typed_again = @mirrors[endpoint.index].is_old_typo(report) and not @converts(endpoint, report)
-  replaces_ok = @mirrors[endpoint.index].matches_ok(report) and @converts(endpoint, report)
+  likeness = @likeness(endpoint, report)
+  judgment = @judge(endpoint, report, likeness, now)
   edit mirror = @mirrors[endpoint.index]
-
-  // A report that replaces an "OK" is the reading, even if a NaN keeps it from equaling itself.
-  is_old_reading = replaces_ok or mirror.has_reading(report)
-  if replaces_ok { mirror.replace_ok(report) }
-  is_repeat =
-    mirror.is_repeat(report, now, is_old_reading, @is_from_old_reading) and not is_typed_again
-  if mirror.recognize(report, now, is_repeat) is some(number) {
-    mirror.hear_matched_echo(number, report, now)
-    return Outcome { verdict: :echo(number), writes: @catch_up(endpoint, now) }
+  if likeness is :replaces_ok { mirror.replace_ok(report) }
+  match judgment {
+    :expected_echo(number) => {
+      mirror.hear_expected_echo(number, report, now)
+      @echo_outcome(endpoint, number, now)
+    }
+    :repeat => {
+      mirror.hear_repeat(report)
+      Outcome { verdict: :repeat }
+    }
+    :lost_reply(number) => {
+      mirror.hear_lost_reply(number, report)
+      @echo_outcome(endpoint, number, now)
+    }
+    :second_echo(number) => {
+      mirror.hear_second_echo(number, report)
+      @echo_outcome(endpoint, number, now)
+    }
+    :input => {
+      is_typed = mirror.has_focus
+      @take_input(endpoint, report, now, is_typed, is_from_old_reading: likeness is not :new)
+    }
   }
-
-  if is_repeat {
-    mirror.hear_repeat(report)
-    return Outcome { verdict: :repeat }
-  }
-
-  is_typed = mirror.has_focus
-  if mirror.account_for(report, now) is some(number) and @converts(endpoint, report) {
-    @mirrors[endpoint.index].hear_accounted_echo(number, report)
-    return Outcome { verdict: :echo(number), writes: @catch_up(endpoint, now) }
-  }
-
-  @take_input(endpoint, report, now, is_typed, is_from_old_reading: is_old_reading)
 }
 
 // Reports a reply that carries a write's number, along with what the endpoint then showed. It's an
@@ -629,7 +634,7 @@ fn Binding.forms_of(self, value: Value) -> List<Form> fails CantShow {
 
 // Writes or queues a change that has just begun, for each endpoint that needs it. Only here does a
 // garbled report cause a write.
-fn Binding.spread_change(edit self, now: MonotonicTime) -> List<Write<Form>> {
+inline fn Binding.spread_change(edit self, now: MonotonicTime) -> List<Write<Form>> {
   proved require every mirror in @mirrors {
     if mirror.is_due_at_change(now) { mirror.content is not :entered(_) | :bad_input }
   }
@@ -677,6 +682,15 @@ fn Binding.spread_change(edit self, now: MonotonicTime) -> List<Write<Form>> {
   writes
 }
 
+fn Binding.echo_outcome(
+  edit self,
+  endpoint: Endpoint,
+  number: Int,
+  now: MonotonicTime,
+) -> Outcome<Form> {
+  Outcome { verdict: :echo(number), writes: @catch_up(endpoint, now) }
+}
+
 // Writes or queues the update that the current change still owes one endpoint, if any. A blur or an
 // echo may have released it, or shown that it's needed.
 fn Binding.catch_up(edit self, endpoint: Endpoint, now: MonotonicTime) -> List<Write<Form>> {
@@ -687,7 +701,6 @@ fn Binding.catch_up(edit self, endpoint: Endpoint, now: MonotonicTime) -> List<W
   []
 }
 
-// Left to itself, the compiler makes this a call, which slows each edit by a few percent.
 inline fn Binding.write(
   edit self,
   endpoint: Endpoint,

@@ -227,31 +227,21 @@ fn Mirror.send(edit self, now: MonotonicTime, purpose: Purpose) {
   }
 }
 
-// Returns the number of the write that a report is the echo of.
-pub fn Mirror.recognize(self, report: Form, now: MonotonicTime, is_repeat: Bool) -> Int? {
-  @outbox.recognize(report, now, is_repeat, is_newest_current: @content is :sent(_))
+pub fn Mirror.find_expected_echo(self, report: Form, now: MonotonicTime, is_repeat: Bool) -> Int? {
+  @outbox.find_expected_echo(report, now, is_repeat, is_newest_current: @content is :sent(_))
 }
 
-// Returns the number of a write that accounts for a report which would otherwise begin a change.
-pub fn Mirror.account_for(self, report: Form, now: MonotonicTime) -> Int? {
-  @outbox.account_for(report, now, is_newest_current: @content is :sent(_))
+pub fn Mirror.find_lost_reply(self, report: Form, now: MonotonicTime) -> Int? {
+  @outbox.find_lost_reply(report, now, is_newest_current: @content is :sent(_))
 }
 
-// Whether a report says nothing new. After a write has timed out, the same report is news, since it
-// shows that the write didn't take, unless the current change began from such news. Nor is it news
-// while an update is queued, since it would undo a change that the endpoint was never sent.
-pub fn Mirror.is_repeat(
-  self,
-  report: Form,
-  now: MonotonicTime,
-  is_old_reading: Bool,
-  is_from_old_reading: Bool,
-) -> Bool {
-  if @is_garbled_again(report) and (@is_garbled() or not @is_unconfirmed(now)) { return true }
-  is_old_reading and (is_from_old_reading or @is_queued() or not @has_missed_write(now))
+// Whether a report is the last garbled one again. It's recorded anew if a write has been sent over
+// it and has timed out.
+pub fn Mirror.repeats_garbled(self, report: Form, now: MonotonicTime) -> Bool {
+  @is_garbled_again(report) and (@is_garbled() or not @is_unconfirmed(now))
 }
 
-// Whether typed bad input that has given way is back. It has to be recorded again to be protected.
+// Whether typed bad input that has given way is back.
 pub fn Mirror.is_old_typo(self, report: Form) -> Bool {
   @has_focus and @content is not :bad_input and @typo == some(report)
 }
@@ -270,12 +260,12 @@ pub fn Mirror.is_unconfirmed(self, now: MonotonicTime) -> Bool {
 }
 
 // A repair that times out doesn't count, since the endpoint would show the same if it had taken.
-fn Mirror.has_missed_write(self, now: MonotonicTime) -> Bool {
+pub fn Mirror.has_missed_write(self, now: MonotonicTime) -> Bool {
   @is_unconfirmed(now) and not @is_repair
 }
 
-// Records an echo that had no number. `number` is the oldest write that it could be the echo of.
-pub fn Mirror.hear_matched_echo(edit self, number: Int, report: Form, now: MonotonicTime) {
+// Records a notification as the echo of write `number`, the oldest that it could be the echo of.
+pub fn Mirror.hear_expected_echo(edit self, number: Int, report: Form, now: MonotonicTime) {
   claim @has_heard(old self, number) and @adds_no_ok(old self)
   claim if (old self).is_news(report, now)
       and (@outbox.echoes is :any_order or number > old @outbox.old_news) {
@@ -303,17 +293,23 @@ pub fn Mirror.hear_matched_echo(edit self, number: Int, report: Form, now: Monot
   }
 }
 
-// Records a report that `account_for` has found to be the echo of write `number`.
-pub fn Mirror.hear_accounted_echo(edit self, number: Int, report: Form) {
+// Records a notification in place of the numbered reply to write `number`.
+pub fn Mirror.hear_lost_reply(edit self, number: Int, report: Form) {
+  proved require number > @outbox.newest_answered
   claim @has_heard(old self, number) and @adds_no_ok(old self)
-  claim if @outbox.echoes is :numbered and @content is not :bad_input {
-    identical(@reading?.form, some(report))
-  }
+  claim if @content is not :bad_input { identical(@reading?.form, some(report)) }
+
+  @hear_echo(number, Reading { form: report }, by: :notification)
+}
+
+// Records a notification as another echo of the retry, which is write `number`.
+pub fn Mirror.hear_second_echo(edit self, number: Int, report: Form) {
+  claim @has_heard(old self, number) and @adds_no_ok(old self)
 
   heard = Reading { form: report }
   @hear_echo(number, heard, by: :notification)
 
-  // A resend's second echo is old news to `hear_echo`, but may be the endpoint's latest state.
+  // It's old news to `hear_echo`, but may be the endpoint's latest state.
   if @content is not :bad_input and not @outbox.is_past_retry() { @reading = heard }
 }
 

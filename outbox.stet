@@ -144,10 +144,10 @@ pub fn Outbox.write_numbered(self, number: Int) -> read SentWrite<Form>? {
   @by_number.get(@by_number.size - 1 - (@sent - number))
 }
 
-// Returns the number of the write that a report is the echo of. `is_repeat` says that the
-// endpoint's last report was the same. `is_newest_current` says that it hasn't changed since the
-// newest write.
-pub fn Outbox.recognize(
+// Returns the number of the oldest unanswered write that a report can answer. `is_repeat` says that
+// the endpoint's last report was the same. `is_newest_current` says that it hasn't changed since
+// the newest write.
+pub fn Outbox.find_expected_echo(
   self,
   report: Form,
   now: MonotonicTime,
@@ -158,7 +158,7 @@ pub fn Outbox.recognize(
   claim if result is not none { @remembers_match(report, now) }
   claim if @expects(report, now) and not is_repeat { result is not none }
 
-  if @echoes is :numbered { return none }
+  if @echoes is :numbered or @unanswered.is_empty() { return none }
   tied = @ties.answerable(@unanswered, report, now, @is_echo)
   for write in @unanswered {
     if @is_too_late(write, now, is_newest_current) { continue }
@@ -172,27 +172,40 @@ pub fn Outbox.recognize(
   none
 }
 
-// Returns the number of a write that accounts for a report which would otherwise begin a change. On
-// a numbered link, that's one whose reply may have been lost. On others it's the resend.
-pub fn Outbox.account_for(self, report: Form, now: MonotonicTime, is_newest_current: Bool) -> Int? {
+// On a numbered link, returns the number of the oldest write that a report matches, of those that
+// are newer than any answered.
+pub fn Outbox.find_lost_reply(
+  self,
+  report: Form,
+  now: MonotonicTime,
+  is_newest_current: Bool,
+) -> Int? {
   claim if result is some(number) {
-    number <= @sent and @is_accounted_to(number, report, now) and @remembers_match(report, now)
+    number <= @sent and @is_lost_reply_to(number, report, now) and @remembers_match(report, now)
   }
 
-  claim if @accounts_for(report, now) { result is not none }
+  claim if @may_be_lost_reply(report, now) { result is not none }
 
-  if @echoes is not :numbered {
-    write = (try @may_echo_twice).write
-    if write.deadline <= now or (@echoes is :in_order and @is_past_retry()) { return none }
-    return if @is_echo(write.form, report) { write.number } else { none }
-  }
-
+  if @echoes is not :numbered { return none }
   for write in @unanswered {
     if write.number <= @newest_answered or @is_too_late(write, now, is_newest_current) { continue }
     if @is_echo(write.form, report) { return write.number }
   }
 
   none
+}
+
+// Returns the number of the retry, if a report matches it and it may still echo again.
+pub fn Outbox.find_second_echo(self, report: Form, now: MonotonicTime) -> Int? {
+  claim if result is some(number) {
+    number <= @sent and @is_second_echo_of(number, report, now) and @remembers_match(report, now)
+  }
+
+  claim if @matches_retry(report, now) { result is not none }
+
+  write = (try @may_echo_twice).write
+  if write.deadline <= now or (@echoes is :in_order and @is_past_retry()) { return none }
+  if @is_echo(write.form, report) { write.number } else { none }
 }
 
 // The newest write doesn't time out, since a report that matches it is in step anyway.
@@ -329,28 +342,28 @@ pub spec fn Outbox.matches_newer(self, report: Form, now: MonotonicTime) -> Bool
 }
 
 // Whether a report passes the link's test for a retry that may still echo again.
-spec fn Outbox.matches_retry(self, report: Form, now: MonotonicTime) -> Bool {
+pub spec fn Outbox.matches_retry(self, report: Form, now: MonotonicTime) -> Bool {
   retry = @may_echo_twice else return false
   now < retry.write.deadline
     and @is_echo(retry.write.form, report)
     and (@echoes is :any_order or @newest_answered <= retry.last_repair)
 }
 
-// Whether a report may be due to a write whose numbered reply was lost, or to a resend.
-pub spec fn Outbox.accounts_for(self, report: Form, now: MonotonicTime) -> Bool {
-  (@echoes is :numbered and @matches_newer(report, now)) or @matches_retry(report, now)
+// Whether it does, and this is that retry's number.
+pub spec fn Outbox.is_second_echo_of(self, number: Int, report: Form, now: MonotonicTime) -> Bool {
+  @matches_retry(report, now) and @may_echo_twice is some(retry) and retry.write.number == number
 }
 
-// Whether this is the number of that resend, or of the oldest such write. Only the newest write may
-// have timed out.
-pub spec fn Outbox.is_accounted_to(self, number: Int, report: Form, now: MonotonicTime) -> Bool {
-  if @echoes is not :numbered {
-    return @matches_retry(report, now)
-      and @may_echo_twice is some(retry)
-      and retry.write.number == number
-  }
+// Whether a report may be due to a write whose numbered reply was lost.
+pub spec fn Outbox.may_be_lost_reply(self, report: Form, now: MonotonicTime) -> Bool {
+  @echoes is :numbered and @matches_newer(report, now)
+}
 
-  number > @newest_answered
+// Whether this is the number of the oldest such write. Only the newest write may
+// have timed out.
+pub spec fn Outbox.is_lost_reply_to(self, number: Int, report: Form, now: MonotonicTime) -> Bool {
+  @echoes is :numbered
+    and number > @newest_answered
     and (any write in @unanswered {
       write.number == number
         and @is_echo(write.form, report)
