@@ -1,5 +1,5 @@
-// Decides what a notification is. Nothing here changes the binding, and `notified` then records
-// what was decided.
+// Decides what a notification or a numbered reply is. Nothing here changes the binding, and the
+// caller then records what was decided.
 
 part of bindings
 
@@ -63,4 +63,16 @@ inline fn Binding.likeness(self, endpoint: Endpoint, report: Form) -> Likeness {
 // began from an old reading.
 fn Binding.heeds_old_reading(self, mirror: Mirror<Form>, now: MonotonicTime) -> Bool {
   not @is_from_old_reading and not mirror.is_queued() and mirror.has_missed_write(now)
+}
+
+internal fn Binding.is_garbled_reply(self, endpoint: Endpoint, number: Int, report: Form) -> Bool {
+  not @mirrors[endpoint.index].outbox.is_echo_of(number, report) and not @converts(endpoint, report)
+}
+
+// Whether input can be read, and every endpoint can show its value.
+fn Binding.converts(self, endpoint: Endpoint, input: Form) -> Bool {
+  claim result == (@links[endpoint.index].to_value(input) is some(held) and @can_show(held))
+
+  value = @links[endpoint.index].to_value(input) else return false
+  @links.all(link => link.to_form(value) is not none)
 }

@@ -358,6 +358,8 @@ fn Mirror.see(edit self, take heard: Reading<Form>) {
   @reading = heard
 }
 
+// ---- Terms for claims, which are never compiled ----
+
 // Whether the endpoint shows this form, will once its writes have been applied, or has refused it.
 // It takes both comparisons, since a form may hold a NaN.
 pub spec fn Mirror.holds(self, form: Form) -> Bool {

@@ -307,6 +307,8 @@ pub fn Outbox.is_waiting(self, now: MonotonicTime) -> Bool {
   @newest_answered < @sent and not @is_overdue(now)
 }
 
+// ---- Terms for claims, which are never compiled ----
+
 spec fn is_oldest_first<Form: Equal + Copy + Owned>(writes: [SentWrite<Form>]) -> Bool {
   every i in 0..writes.size {
     every j in 0..i { writes[j].number < writes[i].number }
