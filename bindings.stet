@@ -164,11 +164,7 @@ pub fn Binding.set(edit self, take value: Value, now: MonotonicTime) -> List<Wri
   }
 
   claim if fails CantShow(refusal) { @is_first_to_refuse(refusal.endpoint, old value) }
-  claim if succeeds {
-    @may_send(old self, result)
-      and @tracks(old self, result, now, echo: none)
-      and @keeps_pace(old self, result, now, echo: none, is_refresh: false)
-  }
+  claim if succeeds { @keeps_write_rules(old self, result, now, echo: none) }
 
   @begin_change(value, :program)
   @spread_change(now)
@@ -182,8 +178,7 @@ pub fn Binding.edited(
   now: MonotonicTime,
 ) -> Outcome<Form> {
   claim @is_edit(old self, endpoint, old input, result, is_typed: true)
-  claim @may_send(old self, result.writes) and @tracks(old self, result.writes, now, echo: none)
-  claim @keeps_pace(old self, result.writes, now, echo: none, is_refresh: false)
+  claim @keeps_write_rules(old self, result.writes, now, echo: none)
 
   @take_input(endpoint, input, now, is_typed: true, is_from_old_reading: false)
 }
@@ -236,7 +231,7 @@ pub fn Binding.notified(
   }
 
   // Nor is a real change swallowed, unless it looks like one of those or like what was there.
-  // Only writes that were really sent are remembered, as every call's `tracks` says.
+  // Only writes that were really sent are remembered, as every call's `tracks_and_paces` says.
   claim if result.verdict is :echo(number) {
     (before.outbox.is_oldest_match(number, old report, now)
         or ((before.outbox.is_lost_reply_to(number, old report, now)
@@ -267,18 +262,7 @@ pub fn Binding.notified(
     @is_from_old_reading == is_reading and not (@is_from_old_reading and old @is_from_old_reading)
   }
 
-  claim @may_send(old self, result.writes)
-  claim if result.verdict is :echo(number) {
-    @tracks(old self, result.writes, now, echo: (endpoint, number))
-  } else {
-    @tracks(old self, result.writes, now, echo: none)
-  }
-
-  claim if result.verdict is :echo(number) {
-    @keeps_pace(old self, result.writes, now, echo: (endpoint, number), is_refresh: false)
-  } else {
-    @keeps_pace(old self, result.writes, now, echo: none, is_refresh: false)
-  }
+  claim @keeps_write_rules(old self, result.writes, now, result.verdict.echo_from(endpoint))
 
   likeness = @likeness(endpoint, report)
   judgment = @judge(endpoint, report, likeness, now)
@@ -334,9 +318,7 @@ pub fn Binding.acknowledged(
       and identical(@last_seen(endpoint), some(old report))
   } else {
     @is_echo_only(old self, endpoint, result)
-      and @may_send(old self, result)
-      and @tracks(old self, result, now, echo: (endpoint, number))
-      and @keeps_pace(old self, result, now, echo: (endpoint, number), is_refresh: false)
+      and @keeps_write_rules(old self, result, now, echo: (endpoint, number))
   }
 
   // A reply only puts an endpoint in step if it shows what was written.
@@ -407,8 +389,7 @@ pub fn Binding.focused(edit self, endpoint: Endpoint) {
 // that has to be queued. Input that failed to convert is left where it is.
 pub fn Binding.blurred(edit self, endpoint: Endpoint, now: MonotonicTime) -> List<Write<Form>> {
   claim not @has_focus(endpoint) and @only_touches(old self, endpoint)
-  claim @may_send(old self, result) and @tracks(old self, result, now, echo: none)
-  claim @keeps_pace(old self, result, now, echo: none, is_refresh: false)
+  claim @keeps_write_rules(old self, result, now, echo: none)
 
   // An update that was held is sent now or queued, unless that would erase bad input.
   spec before = old @mirrors[endpoint.index]
@@ -426,9 +407,8 @@ pub fn Binding.blurred(edit self, endpoint: Endpoint, now: MonotonicTime) -> Lis
 // the Escape key, a new endpoint or a device that has reconnected. It doesn't begin a change. It
 // ignores the pace, and replaces a queued update.
 pub fn Binding.refresh(edit self, endpoint: Endpoint, now: MonotonicTime) -> List<Write<Form>> {
-  claim @only_touches(old self, endpoint) and @tracks(old self, result, now, echo: none)
-  claim @keeps_pace(old self, result, now, echo: none, is_refresh: true)
-  claim @adds_no_garbling(old self, endpoint)
+  claim @only_touches(old self, endpoint) and @adds_no_garbling(old self, endpoint)
+  claim @tracks_and_paces(old self, result, now, echo: none, is_refresh: true)
   claim result is [write]
     and write.to == endpoint
     and @links[endpoint.index].gives(@value, write.form)
@@ -441,8 +421,8 @@ pub fn Binding.refresh(edit self, endpoint: Endpoint, now: MonotonicTime) -> Lis
 // has focus or a queued update, or whose pace forbids a write, so call it every few seconds.
 pub fn Binding.resend(edit self, now: MonotonicTime) -> List<Write<Form>> {
   claim identical(self, Binding { ..old self, mirrors: @mirrors })
-  claim @may_resend(old self, result) and @tracks(old self, result, now, echo: none)
-  claim @keeps_pace(old self, result, now, echo: none, is_refresh: false)
+  claim @may_resend(old self, result)
+    and @tracks_and_paces(old self, result, now, echo: none, is_refresh: false)
   claim every write in result { (old @mirrors)[write.to.index].is_due_at_resend(now) }
   claim every index, before in old @mirrors {
     @mirrors[index].is_written == before.is_written
@@ -477,8 +457,7 @@ pub fn Binding.resend(edit self, now: MonotonicTime) -> List<Write<Form>> {
 // nothing else, so it's safe to call at any time.
 pub fn Binding.poll(edit self, now: MonotonicTime) -> List<Write<Form>> {
   claim identical(self, Binding { ..old self, mirrors: @mirrors })
-  claim @may_send(old self, result) and @tracks(old self, result, now, echo: none)
-  claim @keeps_pace(old self, result, now, echo: none, is_refresh: false)
+  claim @keeps_write_rules(old self, result, now, echo: none)
   claim every write in result {
     (old @mirrors)[write.to.index].is_queued() and (old @mirrors)[write.to.index].is_ready(now)
   }

@@ -15,8 +15,7 @@ fn Binding.take_input(
 ) -> Outcome<Form> {
   claim @is_edit(old self, endpoint, old input, result, is_typed)
   claim if result.verdict is :changed { @is_from_old_reading == is_from_old_reading }
-  claim @may_send(old self, result.writes) and @tracks(old self, result.writes, now, echo: none)
-  claim @keeps_pace(old self, result.writes, now, echo: none, is_refresh: false)
+  claim @keeps_write_rules(old self, result.writes, now, echo: none)
 
   verdict = @try_change(endpoint, input)
   if verdict is :changed {
@@ -84,8 +83,7 @@ inline fn Binding.spread_change(edit self, now: MonotonicTime) -> List<Write<For
   }
 
   claim identical(self, Binding { ..old self, mirrors: @mirrors })
-  claim @may_send(old self, result) and @tracks(old self, result, now, echo: none)
-  claim @keeps_pace(old self, result, now, echo: none, is_refresh: false)
+  claim @keeps_write_rules(old self, result, now, echo: none)
   claim every write in result {
     (old @mirrors)[write.to.index].is_due_at_change(now)
       and (old @mirrors)[write.to.index].is_ready(now)

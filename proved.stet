@@ -221,7 +221,7 @@ pub fn run_until_echo(
     }
 
     invariant if link is some(known) and known.echoes is :numbered {
-      (binding.outbox_of(device) is some(outbox) and outbox.newest_answered < write.number)
+      (binding.mirror_of(device) is some(mirror) and mirror.outbox.newest_answered < write.number)
         or any number in echoed { number >= write.number }
     }
 
@@ -540,8 +540,8 @@ fn handle(edit binding: Binding<Int, Int>, event: Event) -> Response {
   }
 
   claim every endpoint: Endpoint {
-    if (old binding).outbox_of(endpoint) is some(before) and before.echoes is not :silent {
-      binding.outbox_of(endpoint) is some(outbox)
+    if (old binding).mirror_of(endpoint)?.outbox is some(before) and before.echoes is not :silent {
+      binding.mirror_of(endpoint)?.outbox is some(outbox)
         and (outbox.newest_answered == before.newest_answered
           or result.echo(event.call) == (endpoint, outbox.newest_answered))
     }

@@ -36,10 +36,6 @@ internal spec fn Binding.mirror_of(self, endpoint: Endpoint) -> Mirror<Form>? {
   @mirrors.get(endpoint.index)
 }
 
-internal spec fn Binding.outbox_of(self, endpoint: Endpoint) -> Outbox<Form>? {
-  (try @mirrors.get(endpoint.index)).outbox
-}
-
 pub spec fn Binding.has_focus(self, endpoint: Endpoint) -> Bool {
   endpoint.index < @mirrors.size and @mirrors[endpoint.index].has_focus
 }
@@ -205,19 +201,37 @@ internal spec fn Binding.has_given_way(
 
 // ---- The rules for any call that returns writes ----
 
-// Whether a call that began in the state `before` was allowed to return these writes.
+// Whether a call's writes keep every rule for an ordinary update. Only `resend` and `refresh`
+// return other writes. `echo` is the endpoint and the write whose echo the call reported, if it
+// did.
+spec fn Binding.keeps_write_rules(
+  self,
+  before: Binding<Value, Form>,
+  writes: [Write<Form>],
+  now: MonotonicTime,
+  echo: (Endpoint, Int)?,
+) -> Bool {
+  @may_send(before, writes) and @tracks_and_paces(before, writes, now, echo, is_refresh: false)
+}
+
+// The part of those rules that every call keeps.
+spec fn Binding.tracks_and_paces(
+  self,
+  before: Binding<Value, Form>,
+  writes: [Write<Form>],
+  now: MonotonicTime,
+  echo: (Endpoint, Int)?,
+  is_refresh: Bool,
+) -> Bool {
+  @tracks(before, writes, now, echo) and @keeps_pace(before, writes, now, echo, is_refresh)
+}
+
+// Whether a call was allowed to return these writes, each as its change's one write to its
+// endpoint.
 pub spec fn Binding.may_send(self, before: Binding<Value, Form>, writes: [Write<Form>]) -> Bool {
-  (every i in 0..writes.size {
-    every j in 0..i { writes[j].to.index < writes[i].to.index }
-  })
-    and every write in writes {
-      write.to.index < @mirrors.size
-        and write.change == @change
-        and @links[write.to.index].gives(@value, write.form)
-        and not @has_focus(write.to)
-        and not before.is_spent(write.to, write.change.number)
-        and @is_spent(write.to, write.change.number)
-    }
+  @may_deliver(writes) and every write in writes {
+    not before.is_spent(write.to, write.change.number) and @is_spent(write.to, write.change.number)
+  }
 }
 
 // The same for a resend, whose writes aren't counted as their change's.
@@ -226,6 +240,14 @@ internal spec fn Binding.may_resend(
   before: Binding<Value, Form>,
   writes: [Write<Form>],
 ) -> Bool {
+  @may_deliver(writes) and every write in writes {
+    @is_spent(write.to, @change.number) == before.is_spent(write.to, @change.number)
+  }
+}
+
+// Whether these writes carry the current value and change to endpoints that don't have focus, one
+// to each, in the order they were linked.
+spec fn Binding.may_deliver(self, writes: [Write<Form>]) -> Bool {
   (every i in 0..writes.size {
     every j in 0..i { writes[j].to.index < writes[i].to.index }
   })
@@ -234,7 +256,6 @@ internal spec fn Binding.may_resend(
         and write.change == @change
         and @links[write.to.index].gives(@value, write.form)
         and not @has_focus(write.to)
-        and @is_spent(write.to, @change.number) == before.is_spent(write.to, @change.number)
     }
 }
 
@@ -314,6 +335,11 @@ internal spec fn Binding.keeps_pace(
 
 // ---- What each kind of call does ----
 
+spec fn Verdict.echo_from(self, endpoint: Endpoint) -> (Endpoint, Int)? {
+  if self is :echo(number) { (endpoint, number) } else { none }
+}
+
+// Whether a call did no more than an echo from this endpoint may.
 spec fn Binding.is_echo_only(
   self,
   before: Binding<Value, Form>,
@@ -345,6 +371,8 @@ spec fn Binding.is_written_by(
     and any write in writes { write.to.index == endpoint.index }
 }
 
+// Whether a call began one change from this origin, and wrote, queued or held it for every other
+// endpoint that needs it.
 spec fn Binding.follows_change(
   self,
   before: Binding<Value, Form>,
@@ -381,6 +409,7 @@ spec fn Binding.follows_change(
     }
 }
 
+// Whether a call took this input as an edit, which begins a change exactly if it converts.
 spec fn Binding.is_edit(
   self,
   before: Binding<Value, Form>,
