@@ -292,15 +292,15 @@ pub fn Binding.notified(
   }
 }
 
-// Reports a reply that carries a write's number, along with what the endpoint then showed. It's an
-// echo whatever it says, however late it is and however often it arrives. As with `notified`, it
-// may return a queued update, or a write that puts the current value back. If the reply to the
-// newest write fails the link's `is_echo`, the endpoint is `:out_of_step`, and the next change is
-// written to it.
-//
-// But a reply that fails both `is_echo` and to convert is garbled, even with focus. It answers no
-// write, and later reports are judged as if it had never come. One that only fails to convert is an
-// "OK", whose place as the reading is taken by the first notification that matches its write.
+// Reports a reply that carries a write's number, along with what the endpoint then showed. Unless
+// it's garbled, it answers that write, however late it is and however often it arrives. As with
+// `notified`, it may return a queued update, or a write that puts the current value back.
+// - If it converts but fails the link's `is_echo` for the newest write, it's a refusal. The
+//   endpoint is then `:out_of_step`, and the next change is written to it.
+// - If it passes `is_echo` but fails to convert, it's an "OK". The first notification that matches
+//   its write then takes its place as the reading.
+// - If it fails both, it's garbled, even with focus. It answers no write, and later reports are
+//   judged as if it had never come.
 pub fn Binding.acknowledged(
   edit self,
   endpoint: Endpoint,

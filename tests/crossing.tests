@@ -1,7 +1,7 @@
 // A write and a change made at its endpoint can pass each other on the way.
 import bindings { Binding }
 import ./helpers { now }
-import ./panel { Panel, Reading, box_link, forms, new_panel }
+import ./panel { Form, Panel, box_link, forms, new_panel }
 
 // The knob is turned to 70 while writes of 30 and 40 are on their way to the amplifier.
 fn crossed_panel() -> Panel {
@@ -24,19 +24,19 @@ test "a change that older writes replaced is put back, once" {
   expect panel.volume.change == change and panel.volume.status(panel.amp, now()) == :in_step
 }
 
-test "it's put back even if a later change had no need to write" {
+test "a crossed change is put back even if a later change had no need to write" {
   var panel = crossed_panel()
   expect forms(panel.volume.set(701, now())) == [:text("70.1")]
   expect forms(panel.volume.notified(panel.amp, :amp(30), now()).writes) == [:amp(70)]
 }
 
-test "it isn't put back if a later write is on its way" {
+test "a crossed change isn't put back if a later write is on its way" {
   var panel = crossed_panel()
   _ = panel.volume.set(900, now())
   expect panel.volume.notified(panel.amp, :amp(30), now()).writes.is_empty()
 }
 
-test "it isn't put back until the editing has ended" {
+test "a crossed change isn't put back until the editing has ended" {
   var panel = crossed_panel()
   panel.volume.focused(panel.amp)
   expect panel.volume.notified(panel.amp, :amp(30), now()).writes.is_empty()
@@ -44,7 +44,7 @@ test "it isn't put back until the editing has ended" {
 }
 
 test "a slow echo isn't taken to show that the typing after its write has gone" {
-  var volume = Binding<Int, Reading>.new(0)
+  var volume = Binding<Int, Form>.new(0)
   box = volume.link(box_link(each(:in_order, :any_order)))
   _ = volume.set(50, now())
   volume.focused(box)
@@ -57,7 +57,7 @@ test "a slow echo isn't taken to show that the typing after its write has gone" 
 }
 
 test "a late echo doesn't disturb input that failed to convert" {
-  var volume = Binding<Int, Reading>.new(0)
+  var volume = Binding<Int, Form>.new(0)
   box = volume.link(box_link(:in_order))
   _ = volume.set(50, now())
   _ = volume.edited(box, :text("5x"), now())
@@ -66,8 +66,8 @@ test "a late echo doesn't disturb input that failed to convert" {
   expect volume.status(box, now()) == :invalid and volume.last_seen(box) == :text("5x")
 }
 
-test "nor does a numbered reply, even if the value has moved on meanwhile" {
-  var volume = Binding<Int, Reading>.new(0)
+test "a numbered reply doesn't disturb typed bad input, even if the value has moved on" {
+  var volume = Binding<Int, Form>.new(0)
   box = volume.link(box_link(each(:numbered, :in_order, :any_order)))
   for value in [40, 50] { _ = volume.set(value, now()) }
   volume.focused(box)
@@ -105,7 +105,7 @@ test "after bad input is typed, a report of the old reading is the edit that cor
   expect panel.volume.status(panel.amp, now()) == :in_step and panel.volume.value == 450
 }
 
-test "it's put back even if the echo also matches an older write, whose echo was skipped" {
+test "a crossed change is put back even if the echo also matches an older, skipped write" {
   var panel = new_panel(:any_order)
   for value in [300, 400, 300] { _ = panel.volume.set(value, now()) }
   expect panel.volume.notified(panel.amp, :amp(40), now()).verdict == :echo(3)

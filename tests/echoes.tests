@@ -1,6 +1,6 @@
 import bindings { Binding, Link, Outcome }
 import ./helpers { now, unchanged }
-import ./panel { Reading, amp_link, box_link, forms, new_panel }
+import ./panel { Form, amp_link, box_link, forms, new_panel }
 
 test "an echo that rounding altered starts nothing" {
   var panel = new_panel()
@@ -42,12 +42,12 @@ test "echoes can overtake each other if the link says so" {
   expect panel.hear(40) == :changed
 }
 
-fn is_within_a_step(written: Reading, report: Reading) -> Bool {
+fn is_within_a_step(written: Form, report: Form) -> Bool {
   written is :amp(sent) and report is :amp(shown) and (sent - shown).abs() < 5
 }
 
 test "an echo that matches two writes doesn't leave the other's to be taken for an edit" {
-  var volume = Binding<Int, Reading>.new(0)
+  var volume = Binding<Int, Form>.new(0)
   amp = volume.link(Link { ..amp_link(:any_order), is_echo: is_within_a_step })
   for value in [410, 460] { _ = volume.set(value, now()) }
 
@@ -61,8 +61,8 @@ test "an echo that matches two writes doesn't leave the other's to be taken for 
   expect volume.notified(amp, :amp(42), now()).verdict == :changed
 }
 
-test "nor does a chain of such echoes" {
-  var volume = Binding<Int, Reading>.new(0)
+test "a chain of echoes that each match two writes leaves none to be taken for an edit" {
+  var volume = Binding<Int, Form>.new(0)
   amp = volume.link(Link { ..amp_link(:any_order), is_echo: is_within_a_step })
   for value in [410, 460, 360] { _ = volume.set(value, now()) }
 
@@ -97,7 +97,7 @@ test "a write stops being expected at its timeout" {
 }
 
 test "by default a write is expected for 10 seconds" {
-  var volume = Binding<Int, Reading>.new(0)
+  var volume = Binding<Int, Form>.new(0)
   box = volume.link(box_link(each(:in_order, :any_order)))
   start = now()
   for value in [50, 60] { _ = volume.set(value, start) }
@@ -114,7 +114,7 @@ test "by default a write is expected for 10 seconds" {
 
 test "the longest timeout doesn't overflow, and the shortest still allows the newest echo" {
   echo_timeout = each(Duration.from_ms(Int.max_value()), 0s, -1s)
-  var volume = Binding<Int, Reading>.new(0)
+  var volume = Binding<Int, Form>.new(0)
   box = volume.link(Link { ..box_link(:in_order), echo_timeout })
   for value in [50, 60] { _ = volume.set(value, now()) }
   next_century = now() + 100 * 365 * 24h
@@ -146,7 +146,7 @@ test "a write that timed out is sent again by the next change, and not before" {
 }
 
 test "by default an echo has to be exact, and an edit is never one" {
-  var volume = Binding<Int, Reading>.new(0)
+  var volume = Binding<Int, Form>.new(0)
   box = volume.link(box_link(:in_order))
   _ = volume.set(50, now())
   var typed = copy volume, reworded = copy volume

@@ -1,6 +1,6 @@
 import bindings { Binding, CantShow, Change, Outcome }
 import ./helpers { now }
-import ./panel { Reading, amp_link, box_link, forms, new_panel }
+import ./panel { Form, amp_link, box_link, forms, new_panel }
 
 test "an edit is written once to each other endpoint, and says where it began" {
   var panel = new_panel()
@@ -40,7 +40,7 @@ test "input that another endpoint can't show changes nothing else" {
   expect forms(panel.volume.edited(panel.box, :text("20"), now()).writes) == []
 }
 
-test "a later change replaces rejected input, even with the form that was there before" {
+test "a later change replaces typed bad input, even with the form that was there before" {
   var panel = new_panel()
   _ = panel.volume.edited(panel.box, :text(""), now())
   expect forms(panel.volume.edited(panel.slider, :slider(20), now()).writes) == [:text("20.0")]
@@ -54,7 +54,7 @@ test "the program can't set a value that an endpoint can't show" {
 }
 
 test "a refusal names the first endpoint that can't show the value, wherever it was linked" {
-  var volume = Binding<Int, Reading>.new(0)
+  var volume = Binding<Int, Form>.new(0)
   position = each(0..3)
   endpoints = List.filled_by(3, index => {
     volume.link(if index == position { amp_link() } else { box_link() })
@@ -62,20 +62,20 @@ test "a refusal names the first endpoint that can't show the value, wherever it 
 
   if each(false, true) { _ = volume.link(amp_link()) }
   refuser = endpoints[position]
-  input: Reading = :text("150")
+  input: Form = :text("150")
   expect volume.edited(endpoints[each(0..3)], input, now()).verdict == :unshowable(refuser)
   expect volume.set(1500, now()) fails CantShow(refusal) and refusal.endpoint == refuser
   expect "{CantShow { endpoint: refuser }}" == "endpoint {position} can't show the value"
 }
 
 test "an endpoint that can't show the value isn't linked" {
-  var volume = Binding<Int, Reading>.new(1500)
+  var volume = Binding<Int, Form>.new(1500)
   expect volume.link(amp_link()) fails CantShow { .. }
   _ = volume.link(box_link())
   expect forms(volume.set(1600, now())) == [:text("160.0")]
 }
 
 test "a binding with no endpoints just holds its value" {
-  var volume = Binding<Int, Reading>.new(1)
+  var volume = Binding<Int, Form>.new(1)
   expect volume.set(2, now()).is_empty() and volume.value == 2
 }

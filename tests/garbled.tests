@@ -1,4 +1,5 @@
-// A notification is garbled if it fails to convert while its endpoint doesn't have focus.
+// A notification is garbled if it fails to convert while its endpoint doesn't have focus. A
+// repair is a write that only such a report caused.
 import bindings { Echoes, Outcome, Verdict }
 import ./helpers { now }
 import ./panel { Panel, forms, new_panel }
@@ -23,7 +24,7 @@ test "a garbled report doesn't let a stale reading undo an edit" {
   expect panel.amp_status() == :in_step and panel.volume.value == 600
 }
 
-test "nor does it let a rounded reading replace the value" {
+test "a garbled report doesn't let a rounded reading replace the value" {
   var panel = new_panel()
   panel.drag([43])
   is_before_echo = each(false, true)
@@ -116,7 +117,7 @@ test "a change replaces a garbled report, even with the form that was there befo
   expect panel.amp_status() != :invalid
 }
 
-test "if that write goes unanswered, a routine report still isn't a change" {
+test "if a repair goes unanswered, a routine report still isn't a change" {
   var panel = new_panel(:numbered)
   panel.drag([43])
   _ = panel.volume.acknowledged(panel.amp, 2, :amp(45), now())
@@ -129,7 +130,7 @@ test "if that write goes unanswered, a routine report still isn't a change" {
   expect panel.hear(45, after: 22s) == :repeat and panel.volume.value == 430
 }
 
-test "nor is a report of the device's own last input" {
+test "if a repair goes unanswered, a report of the device's own last input isn't a change" {
   var panel = new_panel(each(:numbered, :in_order, :any_order))
   panel.drag([60])
   expect panel.hear(72) == :changed
@@ -138,7 +139,7 @@ test "nor is a report of the device's own last input" {
   expect panel.hear(72, after: 11s) == :repeat and panel.volume.value == 721
 }
 
-test "a write that's on its way isn't copied, and the old reading shows if it didn't take" {
+test "a write on its way needs no repair, and the old reading shows if it didn't take" {
   var panel = new_panel(each(:numbered, :in_order, :any_order))
   panel.drag([60])
   panel.garble()
@@ -157,7 +158,7 @@ test "a change after a garbled report doesn't make a crossed write look like old
   expect [70, 30, 30].all(percent => panel.hear(percent) != :changed)
 }
 
-test "nor does it stop a write that timed out from being sent again" {
+test "a change after a garbled report doesn't stop a write that timed out from being sent again" {
   var panel = new_panel()
   panel.drag([60])
   panel.garble()

@@ -31,7 +31,7 @@ test "two devices whose replies are unreadable only take the value back once" {
   expect desk.binding.value == 20 and desk.binding.status(b, at(31_000)) == :unconfirmed
 }
 
-test "it's garbled even with focus, so it doesn't keep out a held update" {
+test "an unreadable reply is garbled even with focus, so it doesn't keep out a held update" {
   var desk = Desk.new(unpaced(each(:numbered, :in_order, :any_order)))
   _ = desk.drag(80, 0)
   desk.binding.focused(desk.device)
@@ -39,7 +39,7 @@ test "it's garbled even with focus, so it doesn't keep out a held update" {
   expect desk.drag(60, 300).is_empty() and desk.blur(400) == [(3, 60)]
 }
 
-test "it doesn't release a queued update" {
+test "a garbled reply doesn't release a queued update" {
   var desk = Desk.new(paced(:numbered))
   expect desk.drag(30, 0) == [(2, 30)] and desk.drag(50, 10).is_empty()
   expect desk.reply(2, err, each(200, 2000)).is_empty() and desk.due() == 1s
@@ -76,7 +76,7 @@ test "an unreadable reply to a write that has been forgotten never becomes the r
   expect desk.hear(20, 20_200) == Outcome { verdict: :repeat }
 }
 
-test "a refusal of the write that replaced it doesn't turn a routine report into a change" {
+test "a refusal of a repair doesn't turn a routine report into a change" {
   var desk = Desk.new(Link { ..unpaced(:numbered), is_echo: is_rounded_down })
   expect desk.hear(72, 0).verdict == :changed and desk.reply(1, err, 10).is_empty()
   expect desk.drag(72, 20) == [(2, 72)] and desk.reply(2, 72, 100).is_empty()

@@ -31,7 +31,7 @@ test "a second echo that's overtaken isn't the reading, even if the device has f
   desk.expect_all_in_step(60, 10_250)
 }
 
-test "a repeat is still one, and a change at the device ends the wait for a second echo" {
+test "a repeat isn't a second echo, and a change at the device ends the wait for one" {
   var desk = resent_desk(each(:in_order, :any_order))
   expect desk.hear(80, 10_050).verdict == :echo(3) and desk.hear(80, 10_200).verdict == :repeat
   var edited = copy desk
@@ -40,7 +40,7 @@ test "a repeat is still one, and a change at the device ends the wait for a seco
   expect edited.hear(80, 12_000).verdict == :changed
 }
 
-test "where echoes come in order, it's recognized until a later write has echoed" {
+test "where echoes come in order, a second echo is recognized until a later write has echoed" {
   var desk = resent_desk(:in_order, tolerance: 1)
   expect desk.hear(79, 10_050) == Outcome { verdict: :echo(3) }
   expect desk.drag(60, 10_100) == [(4, 60)]
@@ -58,7 +58,7 @@ test "a second echo becomes the reading, so a routine report of it is a repeat" 
   expect desk.hear(81, 30_000).verdict == :repeat and desk.binding.value == 80
 }
 
-test "it leaves typed bad input where it is" {
+test "a second echo leaves typed bad input where it is" {
   var desk = resent_desk(each(:in_order, :any_order))
   expect desk.hear(80, 10_050).verdict == :echo(3)
   expect desk.binding.edited(desk.device, -1, at(10_100)).verdict == :unreadable
@@ -76,7 +76,7 @@ test "a numbered link has no second echo" {
   expect desk.reply(3, 79, 10_050).is_empty() and desk.hear(81, 10_150).verdict == :changed
 }
 
-test "nor has the resend of a write that was refused" {
+test "the resend of a write that was refused has no second echo" {
   var desk = Desk.new(tolerant(each(:in_order, :any_order)))
   _ = desk.drag(80, 0)
   expect desk.reply(2, 20, 200).is_empty() and desk.resend(10_000) == [(3, 80)]

@@ -10,7 +10,7 @@ fn dragged_desk() -> Desk {
   desk
 }
 
-test "a status report that matches a write on its way is its echo" {
+test "a status report that matches a numbered write on its way is its echo" {
   var desk = dragged_desk()
   if each(false, true) { expect desk.reply(2, -1, 120).is_empty() }
   expect desk.hear(50, 150) == Outcome { verdict: :echo(2) }
@@ -18,20 +18,20 @@ test "a status report that matches a write on its way is its echo" {
   desk.expect_all_in_step(80, 300)
 }
 
-test "once a newer write has been answered, it's a change" {
+test "a status report of a numbered write is a change once a newer write has been answered" {
   var desk = dragged_desk()
   if each(false, true) { expect desk.reply(2, -1, 120).is_empty() }
   expect desk.reply(3, 80, 300).is_empty() and desk.hear(50, 3000).verdict == :changed
 }
 
-test "it answers the oldest write that it matches, and only that" {
+test "a status report answers the oldest numbered write that it matches, and only that" {
   var desk = dragged_desk()
   expect desk.drag(60, 110) == [(4, 60)] and desk.drag(80, 120) == [(5, 80)]
   expect desk.hear(80, 150) == Outcome { verdict: :echo(3) }
   expect desk.binding.awaited_echoes(desk.device, at(150)) == [2, 4, 5]
 }
 
-test "the newest write is recognized after its timeout, and its reply then changes nothing" {
+test "the newest write's report is an echo after its timeout, and its reply then changes nothing" {
   var desk = Desk.new(Link { ..unpaced(:numbered), is_echo: is_nearest_5 })
   expect desk.drag(83, 0) == [(2, 83)]
   expect desk.hear(85, 30_000) == Outcome { verdict: :echo(2) }
@@ -41,7 +41,7 @@ test "the newest write is recognized after its timeout, and its reply then chang
   expect desk.resend(31_000).is_empty()
 }
 
-test "an older write isn't, and nor is the newest once the device has changed" {
+test "a late report is a change if it's of an older write, or the device has changed since" {
   var desk = dragged_desk()
   expect desk.hear(50, 10_000).verdict == :changed and desk.hear(80, 10_100).verdict == :changed
 }

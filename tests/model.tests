@@ -434,6 +434,10 @@ test "a binding agrees with the model after every call" (rounds: List<[Step; 8]>
 // These fall on both sides of zero, and of the timeout.
 type Seconds = Int where -1 <= it <= 4
 
-test "so does one with any pace" (gap: Seconds, wait: Seconds, rounds: List<[Step; 8]>) {
+test "a binding with any pace agrees with the model after every call" (
+  gap: Seconds,
+  wait: Seconds,
+  rounds: List<[Step; 8]>,
+) {
   expect_agreement(each(Echoes.all), gap * 1s, wait * 1s, rounds)
 }

@@ -1,8 +1,8 @@
 import bindings { Binding, Link, UnknownWrite }
 import ./helpers { now }
-import ./panel { Reading, amp_link, forms, new_panel }
+import ./panel { Form, amp_link, forms, new_panel }
 
-test "a numbered reply is an echo whatever it says, however late and however often" {
+test "a reply that converts answers its write, whatever its level, however late and however often" {
   var panel = new_panel(:numbered)
   write = panel.volume.set(900, now())[2]
   for delay in [1h, 2h] {
@@ -70,7 +70,7 @@ test "a device that refused a write isn't in step, and is sent the same form aga
 test "only the reply to the newest write is tested, by the link's own is_echo" {
   is_default = each(false, true)
   link = amp_link(:numbered)
-  var volume = Binding<Int, Reading>.new(200)
+  var volume = Binding<Int, Form>.new(200)
   amp = volume.link(
     if is_default {
       Link { to_form: link.to_form, to_value: link.to_value, echoes: :numbered }

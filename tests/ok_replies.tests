@@ -6,19 +6,19 @@ import ./helpers { allowing_ok, at, err, is_nearest_5, ok, typo }
 
 const repeat = Outcome<Int> { verdict: :repeat }
 
-fn ok_desk(echoes: Echoes = :numbered, tolerance: Int = 0) -> Desk {
+fn desk_allowing_ok(echoes: Echoes = :numbered, tolerance: Int = 0) -> Desk {
   Desk.new(allowing_ok(tolerant(echoes, tolerance), ok))
 }
 
 // The device has said "OK" to write 2, of 80.
-fn confirmed_desk(echoes: Echoes = :numbered, tolerance: Int = 0) -> Desk {
-  var desk = ok_desk(echoes, tolerance)
+fn okayed_desk(echoes: Echoes = :numbered, tolerance: Int = 0) -> Desk {
+  var desk = desk_allowing_ok(echoes, tolerance)
   expect desk.drag(80, 0) == [(2, 80)] and desk.reply(2, ok, 100).is_empty()
   desk
 }
 
 test "a status report after an OK doesn't undo a drag" {
-  var desk = ok_desk(each(:numbered, :in_order, :any_order))
+  var desk = desk_allowing_ok(each(:numbered, :in_order, :any_order))
   expect desk.drag(50, 0) == [(2, 50)] and desk.drag(80, 100) == [(3, 80)]
   change = desk.binding.change
   expect desk.reply(2, ok, 120).is_empty() and desk.last_seen() == ok
@@ -45,12 +45,12 @@ test "a rounded report takes an OK's place, however late it comes" {
 }
 
 test "the old level after an OK is a change, and so then is the level that was written" {
-  var desk = confirmed_desk()
+  var desk = okayed_desk()
   expect desk.hear(20, 1000).verdict == :changed and desk.hear(80, 2000).verdict == :changed
 }
 
 test "the report that takes an OK's place can still show that a newer write has timed out" {
-  var desk = confirmed_desk()
+  var desk = okayed_desk()
   expect desk.drag(60, 60_000) == [(3, 60)]
   var late = copy desk, resent = copy desk
   expect desk.hear(80, 60_050) == repeat and desk.binding.value == 60
@@ -59,7 +59,7 @@ test "the report that takes an OK's place can still show that a newer write has 
 }
 
 test "a report of a write that crossed with the knob doesn't undo the knob's change" {
-  var desk = ok_desk()
+  var desk = desk_allowing_ok()
   expect desk.drag(80, 0) == [(2, 80)] and desk.hear(70, 50).verdict == :changed
   expect desk.reply(2, ok, 100) == [(3, 70)]
   expect desk.hear(80, 150) == repeat and desk.binding.value == 70
@@ -68,7 +68,7 @@ test "a report of a write that crossed with the knob doesn't undo the knob's cha
 }
 
 test "an OK that was overtaken isn't the reading" {
-  var desk = ok_desk()
+  var desk = desk_allowing_ok()
   expect desk.drag(50, 0) == [(2, 50)] and desk.drag(80, 100) == [(3, 80)]
   expect desk.reply(3, ok, 200).is_empty() and desk.reply(2, ok, 250).is_empty()
   var other = copy desk
@@ -76,13 +76,13 @@ test "an OK that was overtaken isn't the reading" {
 }
 
 test "only the first report that matches takes an OK's place" {
-  var desk = confirmed_desk(tolerance: 1)
+  var desk = okayed_desk(tolerance: 1)
   expect desk.hear(79, 1000) == repeat and desk.binding.value == 80
   expect desk.hear(81, 2000).verdict == :changed
 }
 
 test "typed bad input is the reading, whether it came before an OK or after it" {
-  var desk = ok_desk()
+  var desk = desk_allowing_ok()
   expect desk.drag(80, 0) == [(2, 80)]
   typed_at = each(50, 150)
   if typed_at > 100 { expect desk.reply(2, ok, 100).is_empty() }
@@ -94,26 +94,26 @@ test "typed bad input is the reading, whether it came before an OK or after it" 
 }
 
 test "an OK keeps its write, even once that's too old for testing replies" {
-  var desk = confirmed_desk()
+  var desk = okayed_desk()
   for (level, ms) in [(50, 20_000), (60, 40_000), (70, 60_000)] { _ = desk.drag(level, ms) }
   expect desk.hear(80, 60_050) == repeat and desk.last_seen() == 80
 }
 
 test "a report that fails to convert doesn't take an OK's place, even if it matches" {
-  var desk = confirmed_desk(tolerance: 100)
+  var desk = okayed_desk(tolerance: 100)
   expect desk.hear(ok, 200) == repeat and desk.hear(err, 300).verdict == :unreadable
   expect desk.hear(80, 400) == repeat
   desk.expect_all_in_step(80, 400)
 }
 
 test "an OK that comes as a notification is a reading like any other" {
-  var desk = confirmed_desk(each(:in_order, :any_order))
+  var desk = okayed_desk(each(:in_order, :any_order))
   expect desk.drag(60, 200) == [(3, 60)] and desk.echo(ok, 300).is_empty()
   expect desk.last_seen() == ok and desk.hear(each(60, 80), 1000).verdict == :changed
 }
 
 test "an echo that only counts by a tie leaves an OK as the reading" {
-  var desk = ok_desk(:any_order, tolerance: 1)
+  var desk = desk_allowing_ok(:any_order, tolerance: 1)
   for level in [41, 80, 43] { _ = desk.drag(level, 0) }
 
   // 42 ties writes 2 and 4, and 40 is only near write 2.
@@ -122,8 +122,8 @@ test "an echo that only counts by a tie leaves an OK as the reading" {
   expect desk.hear(80, 400) == repeat
 }
 
-test "an OK to a write that only a garbled report caused leaves a routine report a repeat" {
-  var desk = ok_desk()
+test "an OK to a repair leaves a routine report a repeat" {
+  var desk = desk_allowing_ok()
   expect desk.hear(err, 0).verdict == :unreadable and desk.drag(20, 100) == [(2, 20)]
   expect desk.reply(2, ok, 200).is_empty() and desk.hear(20, 30_000) == repeat
 }
@@ -136,7 +136,7 @@ test "a report that takes an OK's place can't undo a queued update" {
 }
 
 test "two devices that say OK and then miss their writes only take the value back once" {
-  var desk = confirmed_desk()
+  var desk = okayed_desk()
   other = desk.binding.link(allowing_ok(unpaced(:numbered), ok))
   _ = desk.binding.edited(desk.slider, 60, at(200))
   expect desk.binding.acknowledged(other, 1, ok, at(300)).is_empty()

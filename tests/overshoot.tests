@@ -12,7 +12,7 @@ fn overshot_desk(gap: Duration = 0s) -> Desk {
   desk
 }
 
-test "the device is last seen at its last report, so its routine report doesn't undo an edit" {
+test "after an overshoot, the last report is the reading, so its repeat doesn't undo an edit" {
   var desk = overshot_desk()
   expect desk.last_seen() == 50
   expect desk.drag(70, 60_000) == [(5, 70)]
@@ -21,25 +21,25 @@ test "the device is last seen at its last report, so its routine report doesn't 
   desk.expect_all_in_step(70, 60_200)
 }
 
-test "nor does it undo one that's queued" {
+test "after an overshoot, a routine report doesn't undo an edit that's queued" {
   var desk = overshot_desk(gap: 50ms)
   expect desk.drag(60, 60_000) == [(5, 60)] and desk.drag(70, 60_010).is_empty()
   expect desk.hear(50, 60_020) == Outcome { verdict: :repeat } and desk.poll(60_050) == [(6, 70)]
 }
 
-test "a turn of its knob to the overshoot is a change" {
+test "after an overshoot, a turn of the knob to that level is a change" {
   var desk = overshot_desk()
   expect desk.hear(80, 3000).verdict == :changed
 }
 
-test "with no drag back, the same echoes have overtaken each other" {
+test "with no drag back, echoes in reverse order have overtaken each other" {
   var desk = Desk.new(unpaced(:any_order))
   for (level, ms) in [(50, 0), (80, 50)] { _ = desk.drag(level, ms) }
   expect desk.echo(80, 250).is_empty() and desk.echo(50, 300).is_empty()
   expect desk.last_seen() == 80 and desk.hear(80, 3000) == Outcome { verdict: :repeat }
 }
 
-test "typed bad input stays through those echoes" {
+test "typed bad input stays through the echoes of an overshoot" {
   var desk = Desk.new(unpaced(:any_order))
   for (level, ms) in [(50, 0), (80, 50), (50, 100)] { _ = desk.drag(level, ms) }
   expect desk.binding.edited(desk.device, -1, at(200)).verdict == :unreadable

@@ -26,7 +26,7 @@ test "a queued update waits for the echo and the gap, and then carries the newes
   expect slow.echo(30, 250) == [(3, 55)] and slow.binding.change == change
 }
 
-test "with no echo it goes after the wait, and a poll neither resends it nor fills a new device" {
+test "a queued update goes after the wait, and a poll neither resends it nor fills a new device" {
   var desk = queued_desk()
   expect desk.poll(999).is_empty() and desk.poll(1000) == [(3, 50)]
   expect desk.status(10_999) == :awaiting_echo and desk.status(11_000) == :unconfirmed
@@ -34,7 +34,7 @@ test "with no echo it goes after the wait, and a poll neither resends it nor fil
   expect desk.due() is none and desk.poll(11_000).is_empty()
 }
 
-test "while it's queued the old reading is a repeat, even if the write before has timed out" {
+test "while an update is queued the old reading is a repeat, even after the last write's timeout" {
   var desk = queued_desk(paced(each(:numbered, :in_order, :any_order)))
   expect desk.hear(20, 11_000) == Outcome { verdict: :repeat } and desk.binding.value == 50
   expect desk.status(11_000) == :queued and desk.poll(11_000) == [(3, 50)]
@@ -43,7 +43,7 @@ test "while it's queued the old reading is a repeat, even if the write before ha
   expect desk.hear(20, 20_999).verdict == :repeat and desk.hear(20, 21_000).verdict == :changed
 }
 
-test "it's dropped by a drag back to what was last sent" {
+test "a queued update is dropped by a drag back to what was last sent" {
   var desk = queued_desk()
   expect desk.drag(30, 20).is_empty() and desk.status(20) == :awaiting_echo and desk.due() is none
   var lost = copy desk
@@ -51,7 +51,7 @@ test "it's dropped by a drag back to what was last sent" {
   expect lost.poll(11_000).is_empty() and lost.status(11_000) == :unconfirmed
 }
 
-test "it's dropped by a change at the device, and the write that puts that back is paced too" {
+test "a change at the device drops a queued update, and the write that puts it back is paced" {
   var desk = queued_desk()
   outcome = desk.hear(70, 20)
   expect outcome.verdict == :changed and desk.due() is none
@@ -79,7 +79,7 @@ test "typed bad input drops a queued update" {
   expect desk.status(200) == :invalid and desk.due() is none and desk.poll(500).is_empty()
 }
 
-test "a refusal answers a write" {
+test "a refusal answers a write, and releases a queued update" {
   var desk = queued_desk(paced(:numbered))
   expect desk.reply(2, 20, 200) == [(3, 50)]
   expect desk.binding.value == 50 and desk.status(200) == :awaiting_echo
@@ -177,7 +177,7 @@ test "a queued resend is dropped if the write that timed out is answered after a
   expect lost.poll(20_000) == [(3, 30)]
 }
 
-test "the write that replaces a garbled report is queued, and its timeout still shows nothing" {
+test "a repair is queued like any update, and its timeout still shows nothing" {
   var desk = Desk.new(paced(:numbered))
   expect desk.drag(30, 0) == [(2, 30)] and desk.reply(2, 30, 10).is_empty()
   expect desk.hear(-1, 20).verdict == :unreadable and desk.due() is none

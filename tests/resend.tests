@@ -21,7 +21,7 @@ test "a write that timed out is sent again, and its echo is recognized" {
   expect desk.resend(30_000).is_empty()
 }
 
-test "if that's lost too, only another resend sends it" {
+test "if a resend is lost too, only another resend sends the value" {
   var desk = edited_desk()
   expect desk.resend(10_000) == [(3, 80)] and desk.resend(19_999).is_empty()
   expect desk.status(20_000) == :unconfirmed and desk.due() is none and desk.poll(20_000).is_empty()
@@ -36,7 +36,7 @@ test "a write that was refused is sent again" {
   expect desk.resend(30_000).is_empty()
 }
 
-test "only the devices that missed it are sent it, in the order they were linked" {
+test "a resend only writes to the devices that missed the value, in the order they were linked" {
   var desk = Desk.new(unpaced(:in_order))
   second = desk.add_device(unpaced(:in_order))
   third = desk.add_device(unpaced(:in_order))
@@ -84,7 +84,7 @@ test "an endpoint with focus waits for a resend after its blur" {
   expect desk.blur(11_000).is_empty() and desk.resend(11_000) == [(3, 80)]
 }
 
-test "typed bad input isn't written over" {
+test "a resend doesn't write over typed bad input" {
   var desk = missed_desk()
   expect desk.binding.edited(desk.device, -1, at(300)).verdict == :unreadable
   expect desk.resend(10_000).is_empty() and desk.status(10_000) == :invalid
@@ -95,7 +95,7 @@ test "a write that crossed with a change at the device isn't sent again" {
   expect desk.hear(70, 100).verdict == :changed and desk.resend(10_000).is_empty()
 }
 
-test "a silent endpoint is never sent anything" {
+test "a resend never writes to a silent endpoint" {
   var desk = edited_desk(unpaced(:silent))
   expect desk.resend(10_000).is_empty()
 }
@@ -113,7 +113,7 @@ test "a refusal ends the wait for a resend, but not the gap" {
   expect desk.resend(99).is_empty() and desk.resend(100) == [(3, 80)]
 }
 
-test "a queued update is left to the poll" {
+test "a resend leaves a queued update to the poll" {
   var desk = missed_desk(gap: 15s)
   form = each(60, 80)
   expect desk.drag(form, 11_000).is_empty() and desk.resend(15_000).is_empty()
@@ -132,7 +132,7 @@ test "a garbled report by itself isn't a missed write" {
   expect desk.hear(-1, 0).verdict == :unreadable and desk.resend(10_000).is_empty()
 }
 
-test "resending what only a garbled report caused doesn't turn a routine report into a change" {
+test "resending a repair doesn't turn a routine report into a change" {
   var desk = Desk.new(Link { ..unpaced(:numbered), is_echo: is_rounded_down })
   expect desk.hear(72, 0).verdict == :changed and desk.hear(-1, 0).verdict == :unreadable
   expect desk.drag(72, 0) == [(2, 72)]
@@ -168,7 +168,7 @@ test "a resend neither uses up a change's one write nor gives it another" {
   expect unspent.blur(30_000).is_empty()
 }
 
-test "a device that refuses every write is sent it by every resend" {
+test "a device that refuses every write is sent the value by every resend" {
   var desk = edited_desk(unpaced(:numbered))
   for number in 2..1000 {
     expect desk.reply(number, 20, number).is_empty() and desk.resend(number) == [(number + 1, 80)]

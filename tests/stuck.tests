@@ -1,10 +1,10 @@
 // Devices that ignore their writes, and keep reporting what they showed before.
 import bindings { Binding, Link, Outcome }
 import ./helpers { is_within, now, steps_of, unless_negative }
-import ./panel { Reading, amp_link, forms, slider_link }
+import ./panel { Form, amp_link, forms, slider_link }
 
 test "two devices that ignore writes only take the value back once" {
-  var volume = Binding<Int, Reading>.new(200)
+  var volume = Binding<Int, Form>.new(200)
   link = Link { ..amp_link(each(:numbered, :in_order, :any_order)), echo_timeout: 10s }
   _ = volume.link(slider_link())
   a = volume.link(link)
@@ -42,7 +42,7 @@ type Stuck {
 }
 
 type Which = Int where 0 <= it <= 2
-type Act = poll | garble | reply | refresh | resend | focus | blur | send_queued | wait
+type Act = report_status | garble | reply | refresh | resend | focus | blur | poll | wait
 
 fn Stuck.link(self, is_paced: Bool) -> Link<Int, Int> {
   Link {
@@ -73,7 +73,7 @@ test "however devices ignore writes, the value stops changing" (
     endpoint = endpoints[which]
     reading = devices[which].reading
     match act {
-      :poll => _ = binding.notified(endpoint, reading, time)
+      :report_status => _ = binding.notified(endpoint, reading, time)
       // With focus it would be someone's typing.
       :garble => if not with_focus.has(which) {
         expect binding.notified(endpoint, -99, time).verdict is :unreadable | :repeat
@@ -91,7 +91,7 @@ test "however devices ignore writes, the value stops changing" (
         with_focus.swap_remove(which)
         _ = binding.blurred(endpoint, time)
       }
-      :send_queued => _ = binding.poll(time)
+      :poll => _ = binding.poll(time)
       :wait => time += 1s
     }
   }

@@ -30,7 +30,7 @@ type Step =
   | blur
   | refresh
   | resend
-  | send_queued
+  | poll
   | wait
 
 type WritesAgo = Int where 0 <= it <= 2
@@ -77,7 +77,7 @@ fn Twins.take_step(edit self, step: Step) {
     }
     :refresh => expect @noisy.refresh(@device, @time) == @clean.refresh(@device, @time)
     :resend => expect @noisy.resend(@time) == @clean.resend(@time)
-    :send_queued => expect @noisy.poll(@time) == @clean.poll(@time)
+    :poll => expect @noisy.poll(@time) == @clean.poll(@time)
     :wait => @time += 1s
   }
 }
@@ -143,10 +143,12 @@ test "after a garbled report, all goes on as if it had never come" (rounds: List
   _ = Twins.run(each(Echoes.all), rounds)
 }
 
-// What may happen while the device stays as it is, and gives no answer that can be read.
-type Idling = garble | garble_reply | set_again | wait | poll | send_queued | resend
+// The tests from here on are about repairs, which are the writes that only a garbled report causes.
 
-test "nor do the writes that it causes turn a routine report into a change" (
+// What may happen while the device stays as it is, and gives no answer that can be read.
+type Idling = garble | garble_reply | set_again | wait | report_status | poll | resend
+
+test "repairs don't turn a routine report into a change" (
   rounds: List<[Step; 8]>,
   idling: [Idling; 12],
 ) {
@@ -165,7 +167,7 @@ test "nor do the writes that it causes turn a routine report into a change" (
         _ = twins.clean.set(value, now)
       }
       :wait => twins.time += 2s
-      :send_queued => {
+      :poll => {
         _ = twins.noisy.poll(now)
         _ = twins.clean.poll(now)
       }
@@ -173,7 +175,7 @@ test "nor do the writes that it causes turn a routine report into a change" (
         _ = twins.noisy.resend(now)
         _ = twins.clean.resend(now)
       }
-      :poll => {
+      :report_status => {
         if twins.clean.notified(device, reading, now).verdict == :changed { return }
         expect twins.noisy.notified(device, reading, now).verdict != :changed
       }
@@ -220,7 +222,7 @@ fn expect_no_new_change(twins: Twins, steps: [Step], length: Int) {
   }
 }
 
-test "nor do they in any short race with a write that's on its way" {
+test "repairs cause no change in any short race with a write that's on its way" {
   var twins = Twins.run(each(Echoes.all), [])
   twins.take_step(:input(1))
   twins.take_step(:set(4))
@@ -231,13 +233,13 @@ test "nor do they in any short race with a write that's on its way" {
   expect_no_new_change(twins, steps, length: 7)
 }
 
-test "nor do they however the device replies to them, if it stays as it is" {
+test "repairs cause no change however the device replies to them, if it stays as it is" {
   var twins = Twins.run(:numbered, [], is_strict: each(false, true))
   for step in [Step.set(0), :reply(0, 0), :input(1)] { twins.take_step(step) }
   expect_no_new_change(twins, [:reply(0, 5), :reply(0, 1), :set(2), :wait, :notify(1)], length: 7)
 }
 
-test "nor do they turn a resend's second echo into one" {
+test "repairs don't turn a resend's second echo into a change" {
   var twins = Twins.run(each(:in_order, :any_order), [])
   for step in [Step.set(2), :wait, :wait, :wait, :resend] { twins.take_step(step) }
   expect_no_new_change(twins, [:reply(0, 5), :set(2), :wait, :notify(0), :notify(1)], length: 6)

@@ -22,7 +22,7 @@ test "the same typo again isn't written over by a resend or a held update" {
   expect desk.status(10_100) == :invalid
 }
 
-test "without focus it's only the old reading" {
+test "without focus, a typo that has given way is only the old reading" {
   var desk = overwritten_desk()
   expect desk.hear(typo, 300) == Outcome { verdict: :repeat } and desk.status(300) == :awaiting_echo
 }

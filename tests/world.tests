@@ -2,7 +2,7 @@
 // what each endpoint really shows, and checks every write against the rules in NOTES.md.
 import bindings { Binding, Echoes, Endpoint, Link, Outcome, Verdict, Write }
 import ./helpers { allowing_ok, nearest_5, now, steps_of }
-import ./panel { Reading, amp_link, box_link, slider_link }
+import ./panel { Form, amp_link, box_link, slider_link }
 
 // There are few values, so that they often match each other, before rounding or after it.
 type Percent = Int where 0 <= it <= 16
@@ -37,7 +37,7 @@ type Step =
   | grab(Side)
   | release(Side)
   | glitch(Side, Glitch)
-  | poll(Side)
+  | report_status(Side)
   | refresh(Side)
   | resend
   | apply(Side)
@@ -54,7 +54,7 @@ fn Step.side(self) -> Side? {
       | :glitch(side, _)
       | :grab(side)
       | :release(side)
-      | :poll(side)
+      | :report_status(side)
       | :refresh(side) => side
     :apply(side) | :deliver(side) | :overtake(side) | :lose_write(side) | :lose_report(side) => side
     :drag(_) | :key_in(_) | :focus | :blur | :escape | :deliver_box | :set(_) | :link => none
@@ -68,7 +68,7 @@ type Report { percent: Int, number: Int? = none }
 type Device {
   endpoint: Endpoint,
   percent: Int = 0,
-  inbox: Deque<Write<Reading>> = Deque(),
+  inbox: Deque<Write<Form>> = Deque(),
   reports: Deque<Report> = Deque(),
   has_focus: Bool = false,
   // Whether it gave bad input while it had focus, that nothing has had the right to replace.
@@ -87,28 +87,28 @@ type LastWrite { number: Int, time: MonotonicTime, is_answered: Bool }
 // A pace is a few ticks long, so that it can run out many times before any write times out.
 const tick = 1us
 
-const ok = Reading.text("OK")
+const ok = Form.text("OK")
 
-fn device_link(echoes: Echoes, is_paced: Bool) -> Link<Int, Reading> {
+fn device_link(echoes: Echoes, is_paced: Bool) -> Link<Int, Form> {
   link = allowing_ok(amp_link(echoes), ok)
   if is_paced { Link { ..link, gap: tick, wait: 3 * tick } } else { link }
 }
 
 type World {
-  volume: Binding<Int, Reading>,
+  volume: Binding<Int, Form>,
   echoes: Echoes,
   box_echoes: Echoes,
-  device_link: Link<Int, Reading>,
+  device_link: Link<Int, Form>,
   // Whether the devices' numbered replies say "OK" in place of a level.
   says_ok: Bool,
   time: MonotonicTime,
   slider: Endpoint,
   box: Endpoint,
   devices: List<Device>,
-  position: Reading = :slider(0),
-  text: Reading = :text(""),
+  position: Form = :slider(0),
+  text: Form = :text(""),
   // The box shows a write at once, but may only report it after more has been typed.
-  box_reports: Deque<Write<Reading>> = Deque(),
+  box_reports: Deque<Write<Form>> = Deque(),
   is_typing: Bool = false,
   // The last thing that a person or the program put in, if it was valid.
   intended: Int = 0,
@@ -120,7 +120,7 @@ type World {
 // Each test runs with paced devices and with others, and with both kinds of numbered reply.
 fn World.new(echoes: Echoes, box_echoes: Echoes) -> World {
   link = device_link(echoes, is_paced: each(false, true))
-  var volume = Binding<Int, Reading>.new(0)
+  var volume = Binding<Int, Form>.new(0)
   slider = volume.link(slider_link())
 
   // The box always answers in time, since an echo that has timed out can't be told from typing.
@@ -143,7 +143,7 @@ fn World.new(echoes: Echoes, box_echoes: Echoes) -> World {
   world
 }
 
-fn World.send(edit self, writes: [Write<Reading>]) {
+fn World.send(edit self, writes: [Write<Form>]) {
   for write in writes {
     expect not @written.has((write.to, write.change.number))
     @written.add((write.to, write.change.number))
@@ -152,7 +152,7 @@ fn World.send(edit self, writes: [Write<Reading>]) {
   }
 }
 
-fn World.expect_allowed(self, write: Write<Reading>) {
+fn World.expect_allowed(self, write: Write<Form>) {
   if write.to == @box { expect not @is_typing and not @has_typo }
   for device in @devices {
     if write.to != device.endpoint { continue }
@@ -185,7 +185,7 @@ fn World.refresh(edit self, endpoint: Endpoint) {
   @dispatch(writes[0])
 }
 
-fn World.dispatch(edit self, write: Write<Reading>) {
+fn World.dispatch(edit self, write: Write<Form>) {
   expect write.change == @volume.change
   if write.to == @slider { @position = write.form }
   if write.to == @box {
@@ -210,7 +210,7 @@ fn World.dispatch(edit self, write: Write<Reading>) {
   }
 }
 
-fn World.send_change(edit self, writes: [Write<Reading>]) {
+fn World.send_change(edit self, writes: [Write<Form>]) {
   if not @is_typing { @has_typo = false }
   for edit device in @devices {
     device.is_owed_value = true
@@ -251,7 +251,7 @@ fn World.take_step(edit self, step: Step) {
     }
     :turn(side, percent) => {
       @devices[Int(side)].percent = nearest_5(percent)
-      @take_step(:poll(side))
+      @take_step(:report_status(side))
     }
     :grab(side) => {
       @devices[Int(side)].has_focus = true
@@ -263,7 +263,7 @@ fn World.take_step(edit self, step: Step) {
     }
     :glitch(side, glitch) =>
       @devices[Int(side)].reports.push_back(Report { percent: glitch.percent })
-    :poll(side) => {
+    :report_status(side) => {
       edit device = @devices[Int(side)]
       device.reports.push_back(Report { percent: device.percent })
     }
@@ -283,7 +283,7 @@ fn World.take_step(edit self, step: Step) {
     :lose_report(side) => _ = @devices[Int(side)].reports.pop_front()
     :tick => {
       @time += tick
-      @poll_binding()
+      @poll()
     }
     :wait => @time += 1s
   }
@@ -294,7 +294,7 @@ fn World.take_step(edit self, step: Step) {
   }
 }
 
-fn World.poll_binding(edit self) {
+fn World.poll(edit self) {
   before = (@volume.value, @volume.change)
   is_due = @volume.next_poll() is some(time) and time <= @time
   writes = @volume.poll(@time)
@@ -316,7 +316,7 @@ fn World.key_in(edit self, typing: Typing) {
   }
 }
 
-fn World.hear_box(edit self, write: Write<Reading>) {
+fn World.hear_box(edit self, write: Write<Form>) {
   number = if @box_echoes is :numbered { some(write.number) } else { none }
   expect @report(@box, write.form, number) is :echo(_)
 }
@@ -325,8 +325,8 @@ fn World.hear(edit self, side: Side, report: Report) {
   first = @devices[0].endpoint
   endpoint = @devices[Int(side)].endpoint
   number = if @echoes is :numbered { report.number } else { none }
-  reading = if @says_ok and number is not none { ok } else { :amp(report.percent) }
-  verdict = @report(endpoint, reading, number)
+  form = if @says_ok and number is not none { ok } else { :amp(report.percent) }
+  verdict = @report(endpoint, form, number)
   edit device = @devices[Int(side)]
   if verdict is :echo(_) { device.has_echoed = true }
   if device.garbled != report.percent or device.has_focus { device.garbled = none }
@@ -338,13 +338,13 @@ fn World.hear(edit self, side: Side, report: Report) {
   }
 }
 
-fn World.report(edit self, endpoint: Endpoint, reading: Reading, number: Int?) -> Verdict {
+fn World.report(edit self, endpoint: Endpoint, form: Form, number: Int?) -> Verdict {
   before = (@volume.value, @volume.change)
   outcome = if number is some(known) {
-    writes = @volume.acknowledged(endpoint, known, reading, @time)
+    writes = @volume.acknowledged(endpoint, known, form, @time)
     Outcome { verdict: :echo(known), writes }
   } else {
-    @volume.notified(endpoint, reading, @time)
+    @volume.notified(endpoint, form, @time)
   }
 
   for edit device in @devices {
@@ -354,7 +354,7 @@ fn World.report(edit self, endpoint: Endpoint, reading: Reading, number: Int?) -
   }
 
   if outcome.verdict is :changed {
-    expect reading is :amp(percent) and @volume.value == percent * 10
+    expect form is :amp(percent) and @volume.value == percent * 10
     expect outcome.writes.all(write => write.to != endpoint)
     @send_change(outcome.writes)
   } else {
@@ -413,13 +413,13 @@ fn is_fault(step: Step) -> Bool { step is :lose_write(_) | :lose_report(_) | :wa
 
 // A glitch at a device with focus counts as typed, and a status report is then the edit that
 // corrects it. That takes all three of these.
-type Hazard = grab | glitch | poll
+type Hazard = grab | glitch | report_status
 
 fn Step.hazard(self) -> Hazard? {
   match self {
     :grab(_) => :grab
     :glitch(_, _) => :glitch
-    :poll(_) => :poll
+    :report_status(_) => :report_status
     else => none
   }
 }
@@ -437,7 +437,7 @@ fn World.expect_value_kept(edit self, steps: [Step]) {
     if step is :turn(_, _) | :overtake(_) or step.hazard() == left_out { continue }
 
     // A new device that speaks first sets the value, as if it had been turned.
-    if step is :poll(:rear) and not @devices.all(device => device.has_echoed) { continue }
+    if step is :report_status(:rear) and not @devices.all(device => device.has_echoed) { continue }
     @take_step(step)
     expect @volume.value == @intended
   }
@@ -452,15 +452,17 @@ test "echoes and status reports never alter what was put in" (rounds: List<[Step
   world.expect_value_kept(steps_of(rounds).filter(step => not is_fault(step)))
 }
 
-test "nor do status reports, whichever numbered replies are lost" (rounds: List<[Step; 8]>) {
+test "status reports never alter what was put in, whichever numbered replies are lost" (
+  rounds: List<[Step; 8]>,
+) {
   var world = World.new(:numbered, box_echoes: :silent)
   world.expect_value_kept(steps_of(rounds).filter(step => step is not :lose_write(_) | :wait))
 }
 
-test "nor do echoes that overtake each other" (rounds: List<[Step; 8]>) {
+test "echoes that overtake each other never alter what was put in" (rounds: List<[Step; 8]>) {
   var world = World.new(each(:numbered, :any_order), box_echoes: each(Echoes.all))
   for step in steps_of(rounds) {
-    if is_fault(step) or step is :turn(_, _) | :poll(_) { continue }
+    if is_fault(step) or step is :turn(_, _) | :report_status(_) { continue }
     world.take_step(step)
     expect world.volume.value == world.intended
   }
@@ -474,7 +476,7 @@ test "however many writes and echoes are lost, one resend mends it" (rounds: Lis
   var world = World.new(each(:numbered, :in_order, :any_order), box_echoes: :silent)
   for step in steps_of(rounds) {
     // After a loss, a knob or a status report may count as an edit, or be taken for an echo.
-    if step is :turn(_, _) | :poll(_) | :overtake(_) { continue }
+    if step is :turn(_, _) | :report_status(_) | :overtake(_) { continue }
 
     // So may an echo that comes after its timeout.
     if step is :wait { world.settle() }
