@@ -56,55 +56,6 @@ test "a slow echo isn't taken to show that the typing after its write has gone" 
   expect forms(volume.blurred(box, now())) == [:text("5.0")]
 }
 
-test "a late echo doesn't disturb input that failed to convert" {
-  var volume = Binding<Int, Form>.new(0)
-  box = volume.link(box_link(:in_order))
-  _ = volume.set(50, now())
-  _ = volume.edited(box, :text("5x"), now())
-  outcome = volume.notified(box, :text("5.0"), now())
-  expect outcome.verdict == :echo(1) and outcome.writes.is_empty()
-  expect volume.status(box, now()) == :invalid and volume.last_seen(box) == :text("5x")
-}
-
-test "a numbered reply doesn't disturb typed bad input, even if the value has moved on" {
-  var volume = Binding<Int, Form>.new(0)
-  box = volume.link(box_link(each(:numbered, :in_order, :any_order)))
-  for value in [40, 50] { _ = volume.set(value, now()) }
-  volume.focused(box)
-  _ = volume.edited(box, :text("5x"), now())
-  if each(false, true) { _ = volume.set(60, now()) }
-  if each(false, true) { expect volume.blurred(box, now()).is_empty() }
-
-  expect volume.acknowledged(box, 1, :text("4.0"), now()).is_empty()
-  expect volume.acknowledged(box, 2, :text("5.0"), now()).is_empty()
-  expect volume.blurred(box, now()).is_empty()
-  expect volume.status(box, now()) == :invalid and volume.last_seen(box) == :text("5x")
-}
-
-test "writes are still expected after their endpoint reports something bad" {
-  var panel = new_panel(each(:in_order, :any_order))
-  for value in [310, 430] { _ = panel.volume.set(value, now()) }
-  bad = each(-5, 150)
-  expect panel.volume.notified(panel.amp, :amp(bad), now()).verdict is :unreadable | :unshowable(_)
-  expect panel.volume.awaited_echoes(panel.amp, now()) == [2, 3]
-  expect panel.volume.notified(panel.amp, :amp(30), now()).verdict == :echo(2)
-  expect panel.volume.notified(panel.amp, :amp(45), now()).verdict == :echo(3)
-  expect panel.volume.value == 430
-}
-
-test "after bad input is typed, a report of the old reading is the edit that corrects it" {
-  var panel = new_panel()
-  _ = panel.volume.set(433, now())
-  panel.volume.focused(panel.amp)
-  _ = panel.volume.notified(panel.amp, :amp(-5), now())
-  if each(false, true) { expect panel.volume.blurred(panel.amp, now()).is_empty() }
-  expect panel.volume.notified(panel.amp, :amp(-5), now()).verdict == :repeat
-  expect panel.volume.notified(panel.amp, :amp(45), now()).verdict == :echo(2)
-  expect panel.volume.status(panel.amp, now()) == :invalid
-  expect panel.volume.notified(panel.amp, :amp(45), now()).verdict == :changed
-  expect panel.volume.status(panel.amp, now()) == :in_step and panel.volume.value == 450
-}
-
 test "a crossed change is put back even if the echo also matches an older, skipped write" {
   var panel = new_panel(:any_order)
   for value in [300, 400, 300] { _ = panel.volume.set(value, now()) }

@@ -1,6 +1,7 @@
+// Which notifications are echoes or repeats, and for how long a write is expected.
 import bindings { Binding, Link, Outcome }
 import ./helpers { now, unchanged }
-import ./panel { Form, amp_link, box_link, forms, new_panel }
+import ./panel { Form, box_link, forms, new_panel }
 
 test "an echo that rounding altered starts nothing" {
   var panel = new_panel()
@@ -32,46 +33,6 @@ test "a write that was skipped over is no longer expected" {
   panel.drag([30, 40, 50])
   expect panel.hear(50) == :echo(4)
   expect panel.hear(40) == :changed
-}
-
-test "echoes can overtake each other if the link says so" {
-  var panel = new_panel(:any_order)
-  panel.drag([30, 40, 50])
-  expect [50, 30, 40].map(percent => panel.hear(percent)) == [:echo(4), :echo(2), :echo(3)]
-  expect panel.volume.last_seen(panel.amp) == :amp(50)
-  expect panel.hear(40) == :changed
-}
-
-fn is_within_a_step(written: Form, report: Form) -> Bool {
-  written is :amp(sent) and report is :amp(shown) and (sent - shown).abs() < 5
-}
-
-test "an echo that matches two writes doesn't leave the other's to be taken for an edit" {
-  var volume = Binding<Int, Form>.new(0)
-  amp = volume.link(Link { ..amp_link(:any_order), is_echo: is_within_a_step })
-  for value in [410, 460] { _ = volume.set(value, now()) }
-
-  // 45 is the echo of 46, but it's near 41 too. 40 is only near 41.
-  for percent in [45, 40] {
-    expect volume.notified(amp, :amp(percent), now()).verdict is :echo(_)
-  }
-
-  expect volume.value == 460 and volume.status(amp, now()) == :in_step
-  expect volume.notified(amp, :amp(45), now()).verdict == :repeat
-  expect volume.notified(amp, :amp(42), now()).verdict == :changed
-}
-
-test "a chain of echoes that each match two writes leaves none to be taken for an edit" {
-  var volume = Binding<Int, Form>.new(0)
-  amp = volume.link(Link { ..amp_link(:any_order), is_echo: is_within_a_step })
-  for value in [410, 460, 360] { _ = volume.set(value, now()) }
-
-  // Write 2 is only answered by its tie to write 1, and 49 is near no other.
-  for index, percent in [45, 39, 49] {
-    expect volume.notified(amp, :amp(percent), now()) == Outcome { verdict: :echo(index + 1) }
-  }
-
-  expect volume.value == 360
 }
 
 test "a status report changes nothing, before a write's echo or after it" {

@@ -1,3 +1,4 @@
+// Edits, `set` and `link`, and what they write or refuse.
 import bindings { Binding, CantShow, Change, Outcome }
 import ./helpers { now }
 import ./panel { Form, amp_link, box_link, forms, new_panel }

@@ -1,3 +1,4 @@
+// Updates that focus holds back, and `refresh`.
 import ./helpers { now }
 import ./panel { box_link, forms, new_panel }
 

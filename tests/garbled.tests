@@ -56,21 +56,15 @@ test "a crossed change is put back after a garbled report" {
   expect panel.volume.value == 700
 }
 
-test "bad input at an endpoint with focus was typed, so the old reading corrects it" {
-  var panel = new_panel()
-  panel.volume.focused(panel.amp)
-  panel.drag([70])
-  expect panel.hear(-5) == :unreadable
-  outcome = panel.volume.notified(panel.amp, :amp(20), now())
-  expect outcome.verdict == :changed and forms(outcome.writes) == [:slider(20), :text("20.0")]
-}
-
-test "bad input that comes by edited was typed, so an echo leaves it" {
-  var panel = new_panel()
-  panel.drag([60])
-  expect panel.volume.edited(panel.amp, :amp(-5), now()).verdict == :unreadable
-  expect panel.volume.notified(panel.amp, :amp(60), now()) == Outcome { verdict: :echo(2) }
-  expect panel.amp_status() == :invalid and panel.volume.last_seen(panel.amp) == :amp(-5)
+test "writes are still expected after their endpoint reports something bad" {
+  var panel = new_panel(each(:in_order, :any_order))
+  for value in [310, 430] { _ = panel.volume.set(value, now()) }
+  bad = each(-5, 150)
+  expect panel.volume.notified(panel.amp, :amp(bad), now()).verdict is :unreadable | :unshowable(_)
+  expect panel.volume.awaited_echoes(panel.amp, now()) == [2, 3]
+  expect panel.volume.notified(panel.amp, :amp(30), now()).verdict == :echo(2)
+  expect panel.volume.notified(panel.amp, :amp(45), now()).verdict == :echo(3)
+  expect panel.volume.value == 430
 }
 
 test "a refresh doesn't make a garbled report count" {

@@ -1,4 +1,4 @@
-// The binding that most tests use: a volume in tenths of a percent, shown in three places.
+// A binding for worked examples: a volume in tenths of a percent, shown in three places.
 import bindings { Binding, Echoes, Endpoint, Link, Status, Verdict, Write }
 import ./helpers { nearest_5, now }
 

@@ -1,7 +1,66 @@
-// Here the desk's device is a box, whose typing is reported by `notified`.
-import bindings { Echoes, Link, Outcome }
+// Bad input is typed if it comes by `edited`, or while its endpoint has focus.
+import bindings { Binding, Echoes, Link, Outcome }
 import ./desk { Desk, unpaced }
-import ./helpers { at, steps_of, typo }
+import ./helpers { at, now, steps_of, typo }
+import ./panel { Form, box_link, forms, new_panel }
+
+test "bad input at an endpoint with focus was typed, so the old reading corrects it" {
+  var panel = new_panel()
+  panel.volume.focused(panel.amp)
+  panel.drag([70])
+  expect panel.hear(-5) == :unreadable
+  outcome = panel.volume.notified(panel.amp, :amp(20), now())
+  expect outcome.verdict == :changed and forms(outcome.writes) == [:slider(20), :text("20.0")]
+}
+
+test "bad input that comes by edited was typed, so an echo leaves it" {
+  var panel = new_panel()
+  panel.drag([60])
+  expect panel.volume.edited(panel.amp, :amp(-5), now()).verdict == :unreadable
+  expect panel.volume.notified(panel.amp, :amp(60), now()) == Outcome { verdict: :echo(2) }
+  expect panel.amp_status() == :invalid and panel.volume.last_seen(panel.amp) == :amp(-5)
+}
+
+test "a late echo doesn't disturb input that failed to convert" {
+  var volume = Binding<Int, Form>.new(0)
+  box = volume.link(box_link(:in_order))
+  _ = volume.set(50, now())
+  _ = volume.edited(box, :text("5x"), now())
+  outcome = volume.notified(box, :text("5.0"), now())
+  expect outcome.verdict == :echo(1) and outcome.writes.is_empty()
+  expect volume.status(box, now()) == :invalid and volume.last_seen(box) == :text("5x")
+}
+
+test "a numbered reply doesn't disturb typed bad input, even if the value has moved on" {
+  var volume = Binding<Int, Form>.new(0)
+  box = volume.link(box_link(each(:numbered, :in_order, :any_order)))
+  for value in [40, 50] { _ = volume.set(value, now()) }
+  volume.focused(box)
+  _ = volume.edited(box, :text("5x"), now())
+  if each(false, true) { _ = volume.set(60, now()) }
+  if each(false, true) { expect volume.blurred(box, now()).is_empty() }
+
+  expect volume.acknowledged(box, 1, :text("4.0"), now()).is_empty()
+  expect volume.acknowledged(box, 2, :text("5.0"), now()).is_empty()
+  expect volume.blurred(box, now()).is_empty()
+  expect volume.status(box, now()) == :invalid and volume.last_seen(box) == :text("5x")
+}
+
+test "after bad input is typed, a report of the old reading is the edit that corrects it" {
+  var panel = new_panel()
+  _ = panel.volume.set(433, now())
+  panel.volume.focused(panel.amp)
+  _ = panel.volume.notified(panel.amp, :amp(-5), now())
+  if each(false, true) { expect panel.volume.blurred(panel.amp, now()).is_empty() }
+  expect panel.volume.notified(panel.amp, :amp(-5), now()).verdict == :repeat
+  expect panel.volume.notified(panel.amp, :amp(45), now()).verdict == :echo(2)
+  expect panel.volume.status(panel.amp, now()) == :invalid
+  expect panel.volume.notified(panel.amp, :amp(45), now()).verdict == :changed
+  expect panel.volume.status(panel.amp, now()) == :in_step and panel.volume.value == 450
+}
+
+// ---- A typo that's typed again ----
+// Here the desk's device is a box, whose typing is reported by `notified`.
 
 // The typo was left in the box, and has given way to write 2, which never echoes.
 fn overwritten_desk() -> Desk {
