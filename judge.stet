@@ -1,5 +1,5 @@
 // Decides what a notification or a numbered reply is. Nothing here changes the binding, and the
-// caller then records what was decided.
+// caller then records what was decided. The functions that are marked inline are so for speed.
 
 part of bindings
 

@@ -81,7 +81,7 @@ fn Rig.deliver(edit self, position: Int) {
   }
 }
 
-// A turn that's overtaken is news of a state that has gone, which README.md says isn't mended.
+// A turn that's overtaken is news of a state that has gone, which is one of README.md's limits.
 fn Rig.may_arrive_next(self, position: Int) -> Bool {
   position < @reports.size
     and (position == 0 or @echoes is :any_order)
